@@ -1,0 +1,17 @@
+// Short ways to write the values that tests need.
+import time
+import tzdata
+import zone
+import ./calendar { Day }
+
+pub fn zone_named(name: Str) -> zone.Zone { tzdata.load(name) else panic("that's a zone") }
+
+pub fn day_of(date: Str, zone_name: Str = "UTC") -> Day {
+  Day(time.Date.parse(date) else panic("that's a date"), zone_named(zone_name))
+}
+
+// A time such as 09:15 or 09:14:30, in UTC on 2027-03-01.
+pub fn at(clock: Str) -> Moment {
+  seconds = if clock.size == 5 { ":00" } else { "" }
+  time.parse("2027-03-01T{clock}{seconds}Z") else panic("that's a time")
+}
