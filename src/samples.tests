@@ -2,6 +2,7 @@
 import time
 import tzdata
 import zone
+import ./amounts { Partner, Slot }
 import ./calendar { Day }
 
 pub fn zone_named(name: Str) -> zone.Zone { tzdata.load(name) else panic("that's a zone") }
@@ -14,4 +15,12 @@ pub fn day_of(date: Str, zone_name: Str = "UTC") -> Day {
 pub fn at(clock: Str) -> Moment {
   seconds = if clock.size == 5 { ":00" } else { "" }
   time.parse("2027-03-01T{clock}{seconds}Z") else panic("that's a time")
+}
+
+pub fn slot_at(clock: Str, partner: Partner = "ALPHA") -> Slot {
+  Slot { partner, start: at(clock) }
+}
+
+pub fn trade_file(lines: [Str]) -> Text {
+  "id,partner,side,start,end,mw\n" + lines.map(line => "{line}\n").join("")
 }
