@@ -2,7 +2,7 @@
 import time
 import tzdata
 import zone
-import ./amounts { Partner, Slot }
+import ./amounts { Amounts, Mw, Partner, Slot }
 import ./calendar { Day }
 
 pub fn zone_named(name: Str) -> zone.Zone { tzdata.load(name) else panic("that's a zone") }
@@ -23,4 +23,9 @@ pub fn slot_at(clock: Str, partner: Partner = "ALPHA") -> Slot {
 
 pub fn trade_file(lines: [Str]) -> Text {
   "id,partner,side,start,end,mw\n" + lines.map(line => "{line}\n").join("")
+}
+
+// Amounts with ALPHA, by the time at which each quarter hour starts.
+pub fn amounts_at(pairs: [(Str, Mw)]) -> Amounts {
+  Map.of(pairs, ((clock, mw)) => (slot_at(clock), mw))
 }

@@ -1,0 +1,131 @@
+// The numbered versions of one day's schedule. Only this module can make or change them, and it
+// never lets one alter a quarter hour whose cutoff has passed.
+//
+// Each version builds on the last that reached the operator. So only one is outgoing at a time, and
+// the next can't be issued until we know whether that one arrived.
+import ./amounts { Amounts, Mw, Slot, amount_in, apply, differences }
+
+// The longest that a call may take to reach the operator.
+pub const travel_time = 30s
+
+// A version that can't be delivered holds up the next for no longer than this.
+const lifetime = 2m
+
+// `changes` has the slots that differ from the previous delivered version.
+pub data Version { number: Int, issued_at: Moment, valid_until: Moment, changes: Amounts }
+
+pub type History {
+  pub readonly last_number: Int = 0,
+  pub readonly delivered: List<Version> = [],
+  pub readonly outgoing: Version? = none,
+}
+  // Numbers only go up, so none is used twice.
+  claim every i in 0..@delivered.size {
+    every j in 0..i { @delivered[j].number < @delivered[i].number }
+  }
+  claim every version in @delivered { version.number <= @last_number }
+  claim if @outgoing is some(next) {
+    next.number == @last_number and every version in @delivered { version.number < next.number }
+  }
+  claim every method { @last_number >= old @last_number }
+
+  // What was delivered is never rewritten.
+  claim every method {
+    @delivered.size >= (old @delivered).size
+      and every index, version in old @delivered { identical(@delivered[index], version) }
+  }
+
+pub fn History.new() -> History { History {} }
+
+// Whether a change that's sent now would arrive before the cutoff, which is `cutoff` before
+// `start`.
+pub fn is_open(start: Moment, cutoff: Duration, now: Moment) -> Bool {
+  now + travel_time < start - cutoff
+}
+
+pub fn Version.can_arrive_in_time(self, now: Moment) -> Bool { now + travel_time < @valid_until }
+
+// What the last of these versions says of a slot.
+pub spec fn amount_after(versions: [Version], slot: Slot) -> Mw {
+  last = versions.last() else return 0
+  last.changes.get(slot) else amount_after(versions[..versions.size - 1], slot)
+}
+
+pub spec fn History.newest_amount(self, slot: Slot) -> Mw {
+  if @outgoing is some(version) and version.changes.get(slot) is some(mw) { return mw }
+  amount_after(@delivered, slot)
+}
+
+// Returns all of the newest version, which may still be outgoing.
+pub fn History.newest_amounts(self) -> Amounts {
+  claim every slot: Slot { amount_in(result, slot) == @newest_amount(slot) }
+
+  var totals = Amounts()
+  for index, version in @delivered {
+    invariant every slot: Slot {
+      amount_in(totals, slot) == amount_after(@delivered[..index], slot)
+    }
+
+    apply(edit totals, version.changes)
+  }
+
+  if @outgoing is some(version) { apply(edit totals, version.changes) }
+  totals
+}
+
+// Returns the traded amounts that no version has yet, and that there's still time to send.
+pub fn History.unsent(self, traded: Amounts, cutoff: Duration, now: Moment) -> Amounts {
+  claim every slot: Slot {
+    result.has(slot)
+      == (is_open(slot.start, cutoff, now) and amount_in(traded, slot) != @newest_amount(slot))
+  }
+
+  claim every slot, mw in result { mw == amount_in(traded, slot) }
+
+  var changes = differences(@newest_amounts(), traded)
+  changes.retain((slot, _) => is_open(slot.start, cutoff, now))
+  changes
+}
+
+pub fn History.issue(edit self, traded: Amounts, cutoff: Duration, now: Moment) {
+  require @outgoing is none
+  claim @outgoing is some(version) and version.number == old @last_number + 1
+  claim identical(@delivered, old @delivered)
+
+  // A quarter hour past its cutoff is left as it was, and one that's open gets what we traded.
+  claim every slot: Slot {
+    if now >= slot.start - cutoff { @newest_amount(slot) == (old self).newest_amount(slot) }
+  }
+
+  claim every slot: Slot {
+    if now + 30s < slot.start - cutoff { @newest_amount(slot) == amount_in(traded, slot) }
+  }
+
+  // However long it's held up, it expires by the cutoff of anything that it alters.
+  claim @outgoing is some(version) and every slot: Slot {
+    if @newest_amount(slot) != (old self).newest_amount(slot) {
+      version.valid_until <= slot.start - cutoff
+    }
+  }
+
+  changes = @unsent(traded, cutoff, now)
+  var valid_until = now + lifetime
+  for slot, _ in changes { valid_until = min(valid_until, slot.start - cutoff) }
+
+  @last_number += 1
+  @outgoing = Version { number: @last_number, issued_at: now, valid_until, changes }
+}
+
+// Records that the operator has this version, if it's the outgoing one.
+pub fn History.confirm(edit self, number: Int) {
+  claim every slot: Slot { @newest_amount(slot) == (old self).newest_amount(slot) }
+
+  if @outgoing?.number == number and @outgoing.take() is some(version) { @delivered.push(version) }
+}
+
+// Gives up on this version, if it's the outgoing one. Its number isn't used again.
+pub fn History.withdraw(edit self, number: Int) {
+  claim identical(@delivered, old @delivered)
+
+  if @outgoing?.number == number { @outgoing = none }
+}
