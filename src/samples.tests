@@ -4,6 +4,7 @@ import tzdata
 import zone
 import ./amounts { Amounts, Mw, Partner, Slot }
 import ./calendar { Day }
+import ./schedules { Schedule, Timing }
 
 pub fn zone_named(name: Str) -> zone.Zone { tzdata.load(name) else panic("that's a zone") }
 
@@ -28,4 +29,20 @@ pub fn trade_file(lines: [Str]) -> Text {
 // Amounts with ALPHA, by the time at which each quarter hour starts.
 pub fn amounts_at(pairs: [(Str, Mw)]) -> Amounts {
   Map.of(pairs, ((clock, mw)) => (slot_at(clock), mw))
+}
+
+pub const timing = Timing { cutoff: 15m, lead: 5m, gather: 30m }
+
+// Sets the trades, and delivers a version that has them.
+pub fn deliver(edit schedule: Schedule, clock: Str, pairs: [(Str, Mw)]) {
+  schedule.set_traded(amounts_at(pairs), timing.cutoff, at(clock))
+  schedule.history.issue(schedule.traded, timing.cutoff, at(clock))
+  schedule.history.confirm(schedule.history.last_number)
+}
+
+// A schedule whose first version was delivered at 08:00.
+pub fn schedule_with(pairs: [(Str, Mw)]) -> Schedule {
+  var schedule = Schedule { day: day_of("2027-03-01") }
+  deliver(edit schedule, "08:00", pairs)
+  schedule
 }

@@ -1,0 +1,46 @@
+import ./amounts { Mw }
+import ./samples { amounts_at, at, day_of, schedule_with }
+
+fn Schedule.trade(edit self, clock: Str, pairs: [(Str, Mw)]) {
+  @set_traded(amounts_at(pairs), 15m, at(clock))
+}
+
+fn Schedule.is_due_at(self, clock: Str) -> Bool { @is_version_due(samples.timing, at(clock)) }
+
+test "a day's first version goes as soon as there's something to send" {
+  var schedule = Schedule { day: day_of("2027-03-01") }
+  expect not schedule.is_due_at("08:00")
+  schedule.trade("08:00", [("20:00", 5)])
+  expect schedule.is_due_at("08:00")
+}
+
+test "changes are gathered from the first, so a busy desk can't put them off" {
+  var schedule = schedule_with([("20:00", 5)])
+  schedule.trade("09:00", [("20:00", 6)])
+  schedule.trade("09:25", [("20:00", 7)])
+  expect not schedule.is_due_at("09:29:59") and schedule.is_due_at("09:30")
+}
+
+test "a near cutoff ends the gathering, until it's too late" {
+  var schedule = schedule_with([("10:00", 5)])
+  schedule.trade("09:35", [("10:00", 6)])
+  expect not schedule.is_due_at("09:39:59") and schedule.is_due_at("09:40")
+  expect schedule.is_due_at("09:44:29") and not schedule.is_due_at(each("09:44:30", "12:00"))
+}
+
+test "a change that's undone needs no version" {
+  var schedule = schedule_with([("20:00", 5)])
+  schedule.trade("09:00", [("20:00", 6)])
+  schedule.trade("09:05", [("20:00", 5)])
+  expect not schedule.is_due_at("12:00")
+}
+
+test "a version holds up the next while it's outgoing, and is replaced at once if it's lost" {
+  var schedule = schedule_with([("20:00", 5)])
+  schedule.trade("09:00", [("20:00", 6)])
+  schedule.issue_if_due(samples.timing, at("09:30"))
+  schedule.trade("09:31", [("20:00", 7)])
+  expect not schedule.is_due_at("12:00")
+  schedule.history.withdraw(2)
+  expect schedule.is_due_at("09:32")
+}
