@@ -9,12 +9,16 @@ pub data Timing {
   gather: Duration,  // the longest that a change waits for others
 }
 
+// The operator's answer to one version. Each Text is its reason for a rejection.
+pub type Verdict = accepted | partly_rejected(Map<Slot, Text>) | rejected(Text)
+
 pub data Schedule {
   day: Day,
   history: History = History(),
   traded: Amounts = Map(),
   // When the oldest change that's waiting for a version came.
   gathering_since: Moment = Moment.epoch(),
+  verdicts: Map<Int, Verdict> = Map(),  // by version number
 }
 
 pub fn Schedule.set_traded(edit self, traded: Amounts, cutoff: Duration, now: Moment) {
@@ -44,4 +48,25 @@ pub fn Schedule.is_version_due(self, timing: Timing, now: Moment) -> Bool {
 
 pub fn Schedule.issue_if_due(edit self, timing: Timing, now: Moment) {
   if @is_version_due(timing, now) { @history.issue(@traded, timing.cutoff, now) }
+}
+
+// Returns false if we sent no such version. A verdict may overtake the reply to our own call, and
+// then it's also the proof of delivery.
+pub fn Schedule.record_verdict(edit self, number: Int, verdict: Verdict) -> Bool {
+  // A verdict on one version says nothing of any other, or of one that's yet to be issued.
+  claim every other: Int {
+    other == number or identical(@verdicts.get(other), (old @verdicts).get(other))
+  }
+
+  claim if number > old @history.last_number { not result }
+  claim if result {
+    identical(@verdicts[number], verdict)
+  } else {
+    identical(@verdicts, old @verdicts)
+  }
+
+  @history.confirm(number)
+  if not @history.was_delivered(number) { return false }
+  @verdicts[number] = verdict
+  true
 }

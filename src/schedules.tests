@@ -44,3 +44,14 @@ test "a version holds up the next while it's outgoing, and is replaced at once i
   schedule.history.withdraw(2)
   expect schedule.is_due_at("09:32")
 }
+
+test "a verdict counts only for a version that was sent" {
+  var schedule = schedule_with([("20:00", 5)])
+  expect not schedule.record_verdict(each(-1, 0, 2), :accepted)
+  schedule.trade("09:00", [("20:00", 6)])
+  schedule.issue_if_due(samples.timing, at("09:30"))
+
+  expect schedule.record_verdict(1, :accepted)
+  expect schedule.verdicts.keys() == [1] and schedule.history.outgoing?.number == 2
+  expect schedule.record_verdict(2, :accepted) and schedule.history.outgoing is none
+}

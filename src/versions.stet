@@ -129,3 +129,7 @@ pub fn History.withdraw(edit self, number: Int) {
 
   if @outgoing?.number == number { @outgoing = none }
 }
+
+pub fn History.was_delivered(self, number: Int) -> Bool {
+  @delivered.any(version => version.number == number)
+}

@@ -1,0 +1,123 @@
+// Works out where one slot stands, from the versions and the answers to them. Nothing here is
+// stored, so the order in which the answers came makes no difference.
+import ./amounts { Mw, Slot, amount_in }
+import ./schedules { Schedule, Verdict }
+import ./versions { Version, amount_after, is_open }
+
+pub table Group | title: Str {
+  agreed        | "agreed"
+  pending       | "pending"
+  to_fix        | "to fix"
+  too_late      | "too late"
+}
+
+pub type State = agreed | unsent | unanswered | rejected(reason: Text)
+
+pub data Standing { state: State, is_open: Bool, traded: Mw, sent: Mw, accepted: Mw }
+
+pub fn Standing.group(self) -> Group { group_of(@state, @is_open) }
+
+table group_of(state: State, is_still_open: Bool) -> Group {
+  :agreed      | _     => :agreed
+  :unanswered  | _     => :pending
+  _            | false => :too_late
+  :unsent      | true  => :pending
+  :rejected(_) | true  => :to_fix
+}
+
+pub fn standing_of(schedule: Schedule, slot: Slot, cutoff: Duration, now: Moment) -> Standing {
+  // A slot is agreed only if the last amount that the operator accepted is the one that we traded.
+  claim if result.group() is :agreed {
+    accepted_amount(schedule.history.delivered, schedule.verdicts, slot)
+      == amount_in(schedule.traded, slot)
+  }
+
+  // Nobody is told to give up while there's time, or to fix what can't be changed.
+  claim if now + 30s < slot.start - cutoff { result.group() is not :too_late }
+  claim if now >= slot.start - cutoff { result.group() is not :to_fix }
+
+  Progress { sent, accepted, rejection, is_in_doubt } = progress_of(schedule, slot)
+  traded = amount_in(schedule.traded, slot)
+  has_time = is_open(slot.start, cutoff, now)
+  is_settled = accepted == traded and not is_in_doubt
+
+  state: State = if sent != traded and (has_time or not is_settled) {
+    :unsent
+  } else if accepted != traded and rejection is some(reason) {
+    :rejected(reason)
+  } else if is_settled {
+    :agreed
+  } else {
+    :unanswered
+  }
+
+  Standing { state, is_open: has_time, traded, sent, accepted }
+}
+
+// What a run of versions has done to a slot.
+data Progress {
+  sent: Mw = 0,
+  accepted: Mw = 0,
+  rejection: Text? = none,    // why `sent` was turned down
+  is_in_doubt: Bool = false,  // an answer that's still to come could change `accepted`
+}
+
+fn progress_of(schedule: Schedule, slot: Slot) -> Progress {
+  claim result.accepted == accepted_amount(schedule.history.delivered, schedule.verdicts, slot)
+
+  delivered = schedule.history.delivered
+  var progress = Progress {}
+  for index, version in delivered {
+    invariant progress.sent == amount_after(delivered[..index], slot)
+    invariant progress.accepted == accepted_amount(delivered[..index], schedule.verdicts, slot)
+
+    progress.follow_version(version, slot)
+    if schedule.verdicts.get(version.number) is some(verdict) {
+      progress.follow_verdict(verdict, slot)
+    } else {
+      progress.await_verdict()
+    }
+  }
+
+  if schedule.history.outgoing is some(version) {
+    progress.follow_version(version, slot)
+    progress.await_verdict()
+  }
+
+  progress
+}
+
+fn Progress.follow_version(edit self, version: Version, slot: Slot) {
+  @sent = version.changes.get(slot) else return
+  @rejection = none
+}
+
+fn Progress.follow_verdict(edit self, verdict: Verdict, slot: Slot) {
+  @rejection = match verdict {
+    :accepted => none
+    :partly_rejected(reasons) => reasons.get(slot)
+    :rejected(reason) => reason
+  }
+
+  if @rejection is none {
+    @accepted = @sent
+    @is_in_doubt = false
+  }
+}
+
+fn Progress.await_verdict(edit self) {
+  if @sent != @accepted { @is_in_doubt = true }
+}
+
+// The slot's amount in the newest version whose own verdict accepts it.
+pub spec fn accepted_amount(delivered: [Version], verdicts: Map<Int, Verdict>, slot: Slot) -> Mw {
+  last = delivered.last() else return 0
+  is_accepted = match verdicts.get(last.number) {
+    some(:accepted) => true
+    some(:partly_rejected(reasons)) => not reasons.has(slot)
+    some(:rejected(_)) | none => false
+  }
+
+  if is_accepted { return amount_after(delivered, slot) }
+  accepted_amount(delivered[..delivered.size - 1], verdicts, slot)
+}

@@ -1,0 +1,68 @@
+import ./samples { amounts_at, at, deliver, schedule_with, slot_at }
+
+fn seen(schedule: Schedule, quarter: Str, clock: Str = "09:00") -> (Group, State) {
+  standing = standing_of(schedule, slot_at(quarter), 15m, at(clock))
+  (standing.group(), standing.state)
+}
+
+fn rejecting(quarter: Str) -> Verdict {
+  :partly_rejected(Map.of_pairs([(slot_at(quarter), "over the limit")]))
+}
+
+test "accepting an old version leaves a newer change pending" {
+  var schedule = schedule_with([("10:00", 5), ("10:15", 5)])
+  deliver(edit schedule, "08:30", [("10:00", 8), ("10:15", 5)])
+  expect schedule.record_verdict(1, :accepted)
+  expect seen(schedule, "10:00", each("09:00", "12:00")) == (:pending, :unanswered)
+  expect seen(schedule, "10:15") == (:agreed, :agreed)
+}
+
+test "a change back to an accepted amount needs its own acceptance" {
+  var schedule = schedule_with([("10:00", 5)])
+  deliver(edit schedule, "08:30", [("10:00", 8)])
+  deliver(edit schedule, "08:40", [("10:00", 5)])
+  for number in 1..=3 {
+    expect seen(schedule, "10:00") == (:pending, :unanswered)
+    expect schedule.record_verdict(number, :accepted)
+  }
+
+  expect seen(schedule, "10:00") == (:agreed, :agreed)
+}
+
+test "a delayed answer to an old version doesn't undo a newer one" {
+  var schedule = schedule_with([("10:00", 5)])
+  deliver(edit schedule, "08:30", [("10:00", 8)])
+  expect schedule.record_verdict(2, :accepted)
+  expect schedule.record_verdict(1, each(Verdict.accepted, rejecting("10:00"), :rejected("no")))
+  expect seen(schedule, "10:00") == (:agreed, :agreed)
+}
+
+test "a partial rejection can be fixed until the cutoff, and accepts the rest" {
+  var schedule = schedule_with([("10:00", 5), ("10:15", 5)])
+  expect schedule.record_verdict(1, rejecting("10:00"))
+  expect seen(schedule, "10:15") == (:agreed, :agreed)
+
+  // A version that only repeats the amount doesn't hide the rejection.
+  deliver(edit schedule, "08:30", [("10:00", 5), ("10:15", 6)])
+  expect seen(schedule, "10:00") == (:to_fix, :rejected("over the limit"))
+  expect seen(schedule, "10:00", "09:45") == (:too_late, :rejected("over the limit"))
+
+  deliver(edit schedule, "08:40", [("10:00", 4), ("10:15", 6)])
+  expect seen(schedule, "10:00") == (:pending, :unanswered)
+}
+
+test "when a whole version is rejected, what was agreed before still is" {
+  var schedule = schedule_with([("10:00", 5), ("10:15", 5)])
+  deliver(edit schedule, "08:30", [("10:15", 5)])
+  expect schedule.record_verdict(1, :accepted) and schedule.record_verdict(2, :rejected("no"))
+  expect seen(schedule, "10:00") == (:to_fix, :rejected("no"))
+  expect seen(schedule, "10:15") == (:agreed, :agreed)
+}
+
+test "a trade that isn't sent by its cutoff is too late" {
+  var schedule = schedule_with([("10:00", 5)])
+  expect schedule.record_verdict(1, :accepted)
+  schedule.set_traded(amounts_at([("10:00", 6)]), 15m, at("09:00"))
+  expect seen(schedule, "10:00") == (:pending, :unsent)
+  expect seen(schedule, "10:00", "09:45") == (:too_late, :unsent)
+}
