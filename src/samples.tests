@@ -4,7 +4,7 @@ import tzdata
 import zone
 import ./amounts { Amounts, Mw, Partner, Slot }
 import ./calendar { Day }
-import ./schedules { Schedule, Timing }
+import ./schedules { Report, Schedule, Timing }
 
 pub fn zone_named(name: Str) -> zone.Zone { tzdata.load(name) else panic("that's a zone") }
 
@@ -31,7 +31,7 @@ pub fn amounts_at(pairs: [(Str, Mw)]) -> Amounts {
   Map.of(pairs, ((clock, mw)) => (slot_at(clock), mw))
 }
 
-pub const timing = Timing { cutoff: 15m, lead: 5m, gather: 30m }
+pub const timing = Timing { cutoff: 15m, lead: 5m, gather: 30m, chase: 10m }
 
 // Sets the trades, and delivers a version that has them.
 pub fn deliver(edit schedule: Schedule, clock: Str, pairs: [(Str, Mw)]) {
@@ -45,4 +45,8 @@ pub fn schedule_with(pairs: [(Str, Mw)]) -> Schedule {
   var schedule = Schedule { day: day_of("2027-03-01") }
   deliver(edit schedule, "08:00", pairs)
   schedule
+}
+
+pub fn report_of(version: Int, pairs: [(Str, Mw)]) -> Report {
+  Report { version, declared: Map.of(pairs, ((clock, mw)) => (at(clock), mw)) }
 }

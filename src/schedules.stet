@@ -1,16 +1,21 @@
 // All that's known about one delivery day, and when its next version is due.
-import ./amounts { Amounts, Slot, amount_in }
+import ./amounts { Amounts, Mw, Partner, Slot, amount_in }
 import ./calendar { Day }
-import ./versions { History }
+import ./versions { History, is_open }
 
 pub data Timing {
   cutoff: Duration,  // before a quarter hour starts
   lead: Duration,    // before a cutoff, when gathering stops
   gather: Duration,  // the longest that a change waits for others
+  chase: Duration,   // between reminders, and between offers of a rejected amount
 }
 
 // The operator's answer to one version. Each Text is its reason for a rejection.
 pub type Verdict = accepted | partly_rejected(Map<Slot, Text>) | rejected(Text)
+
+// All the quarter hours in which one partner declared something other than one of our versions.
+// The amounts have our sign, so they'd equal ours if they matched.
+pub data Report { version: Int, declared: Map<Moment, Mw> }
 
 pub data Schedule {
   day: Day,
@@ -19,6 +24,8 @@ pub data Schedule {
   // When the oldest change that's waiting for a version came.
   gathering_since: Moment = Moment.epoch(),
   verdicts: Map<Int, Verdict> = Map(),  // by version number
+  reports: Map<Partner, Report> = Map(),
+  reminded_at: Map<Partner, Moment> = Map(),
 }
 
 pub fn Schedule.set_traded(edit self, traded: Amounts, cutoff: Duration, now: Moment) {
@@ -37,6 +44,7 @@ pub fn Schedule.is_version_due(self, timing: Timing, now: Moment) -> Bool {
   }
 
   if @history.outgoing is not none { return false }
+  if @is_offer_due(timing, now) { return true }
   waiting = @history.unsent(@traded, timing.cutoff, now)
   if waiting.is_empty() { return false }
 
@@ -44,6 +52,19 @@ pub fn Schedule.is_version_due(self, timing: Timing, now: Moment) -> Bool {
   if @history.delivered.last()?.number != @history.last_number { return true }
   now >= @gathering_since + timing.gather
     or waiting.any((slot, _) => slot.start - timing.cutoff <= now + timing.lead)
+}
+
+// What was rejected is offered again while it's open, as the cause may have been put right.
+fn Schedule.is_offer_due(self, timing: Timing, now: Moment) -> Bool {
+  newest = @history.delivered.last() else return false
+  if now < newest.issued_at + timing.chase { return false }
+  rejected = match @verdicts.get(newest.number) {
+    some(:partly_rejected(reasons)) => reasons.keys()
+    some(:rejected(_)) => @history.newest_amounts().keys()
+    some(:accepted) | none => return false
+  }
+
+  rejected.any(slot => is_open(slot.start, timing.cutoff, now))
 }
 
 pub fn Schedule.issue_if_due(edit self, timing: Timing, now: Moment) {
@@ -68,5 +89,19 @@ pub fn Schedule.record_verdict(edit self, number: Int, verdict: Verdict) -> Bool
   @history.confirm(number)
   if not @history.was_delivered(number) { return false }
   @verdicts[number] = verdict
+  true
+}
+
+// Replaces the partner's report, unless that's about a newer version. Returns false if we sent no
+// such version.
+pub fn Schedule.record_report(edit self, partner: Partner, report: Report) -> Bool {
+  @history.confirm(report.version)
+  if not @history.was_delivered(report.version) { return false }
+  if @reports.get(partner) is some(known) {
+    if known.version > report.version { return true }
+    if known.declared != report.declared { @reminded_at.swap_remove(partner) }
+  }
+
+  @reports[partner] = report
   true
 }

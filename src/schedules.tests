@@ -55,3 +55,11 @@ test "a verdict counts only for a version that was sent" {
   expect schedule.verdicts.keys() == [1] and schedule.history.outgoing?.number == 2
   expect schedule.record_verdict(2, :accepted) and schedule.history.outgoing is none
 }
+
+test "a rejected amount is offered again, until its cutoff" {
+  var schedule = schedule_with([("10:00", 5)])
+  reasons: Map<Slot, Text> = Map.of_pairs([(samples.slot_at("10:00"), "no")])
+  expect schedule.record_verdict(1, each(Verdict.rejected("no"), :partly_rejected(reasons)))
+  expect not schedule.is_due_at("08:09:59") and schedule.is_due_at("08:10")
+  expect not schedule.is_due_at("09:45")
+}

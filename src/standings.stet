@@ -11,18 +11,25 @@ pub table Group | title: Str {
   too_late      | "too late"
 }
 
-pub type State = agreed | unsent | unanswered | rejected(reason: Text)
+pub type State = agreed | unsent | unanswered | rejected(reason: Text) | mismatch
 
-pub data Standing { state: State, is_open: Bool, traded: Mw, sent: Mw, accepted: Mw }
+pub data Standing {
+  state: State,
+  is_open: Bool,
+  traded: Mw,
+  sent: Mw,
+  accepted: Mw,
+  declared: Mw?,  // the partner's amount, if it's known to differ from `traded`
+}
 
 pub fn Standing.group(self) -> Group { group_of(@state, @is_open) }
 
 table group_of(state: State, is_still_open: Bool) -> Group {
-  :agreed      | _     => :agreed
-  :unanswered  | _     => :pending
-  _            | false => :too_late
-  :unsent      | true  => :pending
-  :rejected(_) | true  => :to_fix
+  :agreed                   | _     => :agreed
+  :unanswered               | _     => :pending
+  _                         | false => :too_late
+  :unsent                   | true  => :pending
+  :rejected(_) or :mismatch | true  => :to_fix
 }
 
 pub fn standing_of(schedule: Schedule, slot: Slot, cutoff: Duration, now: Moment) -> Standing {
@@ -32,12 +39,21 @@ pub fn standing_of(schedule: Schedule, slot: Slot, cutoff: Duration, now: Moment
       == amount_in(schedule.traded, slot)
   }
 
+  // Nor is it agreed while the partner has declared an amount that we've never sent or traded.
+  claim if schedule.reports.get(slot.partner) is some(report)
+      and report.declared.get(slot.start) is some(theirs)
+      and theirs != amount_in(schedule.traded, slot)
+      and not was_sent(schedule.history.delivered, slot, theirs) {
+    result.group() is not :agreed and result.declared == theirs
+  }
+
   // Nobody is told to give up while there's time, or to fix what can't be changed.
   claim if now + 30s < slot.start - cutoff { result.group() is not :too_late }
   claim if now >= slot.start - cutoff { result.group() is not :to_fix }
 
-  Progress { sent, accepted, rejection, is_in_doubt } = progress_of(schedule, slot)
+  Progress { sent, accepted, rejection, is_in_doubt, disputed } = progress_of(schedule, slot)
   traded = amount_in(schedule.traded, slot)
+  declared = if disputed == traded { none } else { disputed }
   has_time = is_open(slot.start, cutoff, now)
   is_settled = accepted == traded and not is_in_doubt
 
@@ -45,35 +61,49 @@ pub fn standing_of(schedule: Schedule, slot: Slot, cutoff: Duration, now: Moment
     :unsent
   } else if accepted != traded and rejection is some(reason) {
     :rejected(reason)
+  } else if declared is not none {
+    :mismatch
   } else if is_settled {
     :agreed
   } else {
     :unanswered
   }
 
-  Standing { state, is_open: has_time, traded, sent, accepted }
+  Standing { state, is_open: has_time, traded, sent, accepted, declared }
 }
 
 // What a run of versions has done to a slot.
 data Progress {
   sent: Mw = 0,
   accepted: Mw = 0,
-  rejection: Text? = none,    // why `sent` was turned down
+  rejection: Text? = none,  // why `sent` was turned down
   is_in_doubt: Bool = false,  // an answer that's still to come could change `accepted`
+  disputed: Mw? = none,  // what the partner declared, until the operator accepts the same from us
 }
 
 fn progress_of(schedule: Schedule, slot: Slot) -> Progress {
   claim result.accepted == accepted_amount(schedule.history.delivered, schedule.verdicts, slot)
+  claim if declared_for(schedule, slot) is some(theirs)
+      and not was_sent(schedule.history.delivered, slot, theirs) {
+    result.disputed == theirs
+  }
 
   delivered = schedule.history.delivered
-  var progress = Progress {}
+  reported_version = schedule.reports.get(slot.partner)?.version
+  var progress = Progress { disputed: declared_for(schedule, slot) }
   for index, version in delivered {
     invariant progress.sent == amount_after(delivered[..index], slot)
     invariant progress.accepted == accepted_amount(delivered[..index], schedule.verdicts, slot)
 
+    invariant if declared_for(schedule, slot) is some(theirs)
+        and not was_sent(delivered[..index], slot, theirs) {
+      progress.disputed == theirs
+    }
+
     progress.follow_version(version, slot)
     if schedule.verdicts.get(version.number) is some(verdict) {
       progress.follow_verdict(verdict, slot)
+      if reported_version is some(number) and version.number >= number { progress.settle_dispute() }
     } else {
       progress.await_verdict()
     }
@@ -85,6 +115,11 @@ fn progress_of(schedule: Schedule, slot: Slot) -> Progress {
   }
 
   progress
+}
+
+fn declared_for(schedule: Schedule, slot: Slot) -> Mw? {
+  report = try schedule.reports.get(slot.partner)
+  report.declared.get(slot.start)
 }
 
 fn Progress.follow_version(edit self, version: Version, slot: Slot) {
@@ -105,6 +140,10 @@ fn Progress.follow_verdict(edit self, verdict: Verdict, slot: Slot) {
   }
 }
 
+fn Progress.settle_dispute(edit self) {
+  if @rejection is none and @disputed == @sent { @disputed = none }
+}
+
 fn Progress.await_verdict(edit self) {
   if @sent != @accepted { @is_in_doubt = true }
 }
@@ -120,4 +159,9 @@ pub spec fn accepted_amount(delivered: [Version], verdicts: Map<Int, Verdict>, s
 
   if is_accepted { return amount_after(delivered, slot) }
   accepted_amount(delivered[..delivered.size - 1], verdicts, slot)
+}
+
+pub spec fn was_sent(delivered: [Version], slot: Slot, mw: Mw) -> Bool {
+  not delivered.is_empty()
+    and (amount_after(delivered, slot) == mw or was_sent(delivered[..delivered.size - 1], slot, mw))
 }

@@ -1,4 +1,4 @@
-import ./samples { amounts_at, at, deliver, schedule_with, slot_at }
+import ./samples { amounts_at, at, deliver, report_of, schedule_with, slot_at }
 
 fn seen(schedule: Schedule, quarter: Str, clock: Str = "09:00") -> (Group, State) {
   standing = standing_of(schedule, slot_at(quarter), 15m, at(clock))
@@ -65,4 +65,38 @@ test "a trade that isn't sent by its cutoff is too late" {
   schedule.set_traded(amounts_at([("10:00", 6)]), 15m, at("09:00"))
   expect seen(schedule, "10:00") == (:pending, :unsent)
   expect seen(schedule, "10:00", "09:45") == (:too_late, :unsent)
+}
+
+fn disputed_schedule() -> Schedule {
+  var schedule = schedule_with([("10:00", 5)])
+  expect schedule.record_report("ALPHA", report_of(1, [("10:00", 4)]))
+  expect schedule.record_verdict(1, :accepted)
+  schedule
+}
+
+test "a mismatch outlasts acceptances, and ends with a report that leaves it out" {
+  var schedule = disputed_schedule()
+  deliver(edit schedule, "08:30", [("10:00", 6)])
+  expect schedule.record_verdict(2, :accepted)
+  expect seen(schedule, "10:00") == (:to_fix, :mismatch)
+  expect seen(schedule, "10:00", "09:45") == (:too_late, :mismatch)
+
+  expect schedule.record_report("ALPHA", report_of(2, []))
+  expect schedule.record_report("ALPHA", report_of(1, [("10:00", 4)]))  // This one was delayed.
+  expect not schedule.record_report("ALPHA", report_of(3, [("10:00", 4)]))
+  expect seen(schedule, "10:00") == (:agreed, :agreed)
+}
+
+test "a mismatch ends for good once the operator accepts the partner's amount from us" {
+  var schedule = disputed_schedule()
+  for (number, mw) in [(2, Mw.units(4000)), (3, 9)] {
+    deliver(edit schedule, "08:30", [("10:00", mw)])
+    expect seen(schedule, "10:00") == (:pending, :unanswered)
+    expect schedule.record_verdict(number, :accepted)
+    expect seen(schedule, "10:00") == (:agreed, :agreed)
+  }
+
+  // The partner now turns out to have stayed at our earlier amount.
+  expect schedule.record_report("ALPHA", report_of(3, [("10:00", 4)]))
+  expect seen(schedule, "10:00") == (:to_fix, :mismatch)
 }

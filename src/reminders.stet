@@ -1,0 +1,49 @@
+// Decides which partners to remind of their mismatches.
+import ./amounts { Mw, Partner, Slot }
+import ./schedules { Schedule, Timing }
+import ./standings { standing_of }
+
+// `interval` counts the day's quarter hours from 1, and `fix_by` is its cutoff.
+pub data Dispute { interval: Int, ours: Mw, theirs: Mw, fix_by: Moment }
+pub data Reminder { partner: Partner, disputes: List<Dispute> }
+
+pub fn due_reminders(schedule: Schedule, timing: Timing, now: Moment) -> List<Reminder> {
+  schedule.reports.filter_map((partner, _) => {
+    disputes = open_disputes(schedule, partner, timing.cutoff, now)
+    last = schedule.reminded_at.get(partner)
+    if disputes.any(dispute => dispute.is_due(last, timing, now)) {
+      Reminder { partner, disputes }
+    } else {
+      none
+    }
+  })
+}
+
+fn open_disputes(
+  schedule: Schedule,
+  partner: Partner,
+  cutoff: Duration,
+  now: Moment,
+) -> List<Dispute> {
+  var disputes = List<Dispute>()
+  for index, start in schedule.day.quarters() {
+    if not schedule.reports[partner].declared.has(start) { continue }
+    standing = standing_of(schedule, Slot { partner, start }, cutoff, now)
+    if standing.is_open and standing.declared is some(theirs) {
+      disputes.push(Dispute {
+        interval: index + 1,
+        ours: standing.traded,
+        theirs,
+        fix_by: start - cutoff,
+      })
+    }
+  }
+
+  disputes
+}
+
+// A partner hears at once, then at regular times, and also gets a last call before the cutoff.
+fn Dispute.is_due(self, reminded_at: Moment?, timing: Timing, now: Moment) -> Bool {
+  last = reminded_at else return true
+  now >= last + timing.chase or last < @fix_by - timing.lead <= now
+}

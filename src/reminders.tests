@@ -1,0 +1,44 @@
+import ./samples { amounts_at, at, report_of, schedule_with }
+
+fn due_at(schedule: Schedule, clock: Str) -> List<Reminder> {
+  due_reminders(schedule, samples.timing, at(clock))
+}
+
+fn disputed_schedule() -> Schedule {
+  var schedule = schedule_with([("10:00", 5)])
+  expect schedule.record_report("ALPHA", report_of(1, [("12:00", 1), ("10:00", 4)]))
+  schedule
+}
+
+test "a reminder lists what can still be fixed, even where we have no trade" {
+  schedule = disputed_schedule()
+  ten = Dispute { interval: 41, ours: 5, theirs: 4, fix_by: at("09:45") }
+  noon = Dispute { interval: 49, ours: 0, theirs: 1, fix_by: at("11:45") }
+  expect due_at(schedule, "09:00") == [Reminder { partner: "ALPHA", disputes: [ten, noon] }]
+  expect due_at(schedule, "09:45") == [Reminder { partner: "ALPHA", disputes: [noon] }]
+  expect due_at(schedule, "11:45").is_empty()
+}
+
+test "reminders are spaced out, apart from a last call" {
+  var schedule = disputed_schedule()
+  for (last, next) in [("09:00", "09:10"), ("09:38", "09:40"), ("09:40", "09:50")] {
+    schedule.reminded_at["ALPHA"] = at(last)
+    expect due_reminders(schedule, samples.timing, at(next) - 1s).is_empty()
+    expect due_at(schedule, next).size == 1
+  }
+}
+
+test "news is chased at once, but a repeated report isn't" {
+  var schedule = disputed_schedule()
+  schedule.reminded_at["ALPHA"] = at("09:00")
+  expect schedule.record_report("ALPHA", report_of(1, [("10:00", 4), ("12:00", 1)]))
+  expect due_at(schedule, "09:01").is_empty()
+  expect schedule.record_report("ALPHA", report_of(1, [("10:00", 3)]))
+  expect due_at(schedule, "09:01").size == 1
+}
+
+test "a partner isn't chased once our trades say that it was right" {
+  var schedule = disputed_schedule()
+  schedule.set_traded(amounts_at([("10:00", 4), ("12:00", 1)]), 15m, at("09:00"))
+  expect due_at(schedule, "09:00").is_empty()
+}
