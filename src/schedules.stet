@@ -58,10 +58,11 @@ pub fn Schedule.is_version_due(self, timing: Timing, now: Moment) -> Bool {
 fn Schedule.is_offer_due(self, timing: Timing, now: Moment) -> Bool {
   newest = @history.delivered.last() else return false
   if now < newest.issued_at + timing.chase { return false }
-  rejected = match @verdicts.get(newest.number) {
-    some(:partly_rejected(reasons)) => reasons.keys()
-    some(:rejected(_)) => @history.newest_amounts().keys()
-    some(:accepted) | none => return false
+  verdict = @verdicts.get(newest.number) else return false
+  rejected = match verdict {
+    :partly_rejected(reasons) => reasons.keys()
+    :rejected(_) => @history.newest_amounts().keys()
+    :accepted => return false
   }
 
   rejected.any(slot => is_open(slot.start, timing.cutoff, now))
