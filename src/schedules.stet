@@ -1,4 +1,5 @@
 // All that's known about one delivery day, and when its next version is due.
+import bytes { Bytes }
 import ./amounts { Amounts, Mw, Partner, Slot, amount_in }
 import ./calendar { Day }
 import ./versions { History, is_open }
@@ -27,6 +28,8 @@ pub data Schedule {
   reports: Map<Partner, Report> = Map(),
   reminded_at: Map<Partner, Moment> = Map(),
 }
+
+pub Schedule is Bytes { is_saved = true }
 
 pub fn Schedule.set_traded(edit self, traded: Amounts, cutoff: Duration, now: Moment) {
   if @history.unsent(@traded, cutoff, now).is_empty() { @gathering_since = now }

@@ -3,6 +3,7 @@
 //
 // Each version builds on the last that reached the operator. So only one is outgoing at a time, and
 // the next can't be issued until we know whether that one arrived.
+import bytes { Bytes }
 import ./amounts { Amounts, Mw, Slot, amount_in, apply, differences }
 
 // The longest that a call may take to reach the operator.
@@ -34,6 +35,8 @@ pub type History {
     @delivered.size >= (old @delivered).size
       and every index, version in old @delivered { identical(@delivered[index], version) }
   }
+
+pub History is Bytes
 
 pub fn History.new() -> History { History {} }
 

@@ -1,0 +1,80 @@
+// The state folder, which has a file for each day and one about the keeper itself. The tasks share
+// nothing else, so a restart carries on from just what they saw.
+import bytes { Bytes }
+import error
+import io
+import semaphore
+import time
+import ./calendar { Day }
+import ./schedules { Schedule }
+
+// Changes take turns, since other tasks run while one is being saved.
+pub shared port Turns = semaphore.Semaphore
+
+pub data Overview {
+  zone_name: Text,
+  cutoff: Duration,
+  last_message: Int = 0,  // the id of the last of the operator's messages that was dealt with
+  alerts: Map<Text, Text> = Map(),  // what's failing now, and why
+}
+
+pub Overview is Bytes { is_saved = true }
+
+pub data StateFolder { top: Path }
+
+// Creates the folder if it's new, and keeps other keepers out until the result is dropped.
+pub fn StateFolder.occupy(self) -> io.Lock {
+  io.make_folders(@days())
+
+  // The wait outlasts the moment for which `is_occupied` holds the lock.
+  io.lock("{@top}/", 2s) catch io.Error { reason: :busy, .. } {
+    fail error.other("another keeper is using {@top.display()}")
+  }
+}
+
+pub fn StateFolder.is_occupied(self) -> Bool {
+  _lock = io.lock("{@top}/", 0s, shared: true) catch io.Error { reason: :busy, .. } { return true }
+  false
+}
+
+pub fn StateFolder.overview(self) -> Overview? { load<Overview>(@overview_file()) }
+
+pub fn StateFolder.save_overview(self, overview: Overview) {
+  io.save(@overview_file(), bytes.encode(overview))
+}
+
+pub fn StateFolder.change_overview(self, change: fn(edit Overview)) {
+  semaphore.with_permit(Turns, () => {
+    var overview = @overview() else fail io.error(@overview_file(), :missing)
+    change(edit overview)
+    @save_overview(overview)
+  })
+}
+
+// Lists the dates that have a schedule, in order.
+pub fn StateFolder.dates_from(self, first: time.Date) -> List<time.Date> {
+  io.list_names(@days()).filter_map(name => time.Date.parse(name)).filter(date => date >= first)
+}
+
+pub fn StateFolder.schedule(self, date: time.Date) -> Schedule? { load<Schedule>(@day_file(date)) }
+
+// Returns the changed schedule, once it's safely on disk.
+pub fn StateFolder.change_schedule(self, day: Day, change: fn(edit Schedule)) -> Schedule {
+  semaphore.with_permit(Turns, () => {
+    var schedule = @schedule(day.date) else Schedule { day }
+    change(edit schedule)
+
+    // This saves even if nothing changed. What was read may come from a save that never synced.
+    io.save(@day_file(day.date), bytes.encode(schedule))
+    schedule
+  })
+}
+
+fn StateFolder.overview_file(self) -> Path { "{@top}/overview" }
+fn StateFolder.days(self) -> Path { "{@top}/days" }
+fn StateFolder.day_file(self, date: time.Date) -> Path { "{@days()}/{date.text()}" }
+
+fn load<T: Bytes<bytes.Anywhere> + Owned>(file: Path) -> T? {
+  saved = io.read(file) catch io.Error { reason: :missing, .. } { return none }
+  some(bytes.try_decode<T>(saved) else fail error.other("{file.display()} is damaged"))
+}
