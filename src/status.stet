@@ -1,0 +1,120 @@
+// Describes a day for the back office.
+import unicode
+import zone
+import ./amounts { Mw, Partner, Slot }
+import ./calendar { quarter_hour }
+import ./schedules { Schedule }
+import ./standings { Group, Standing, standing_of }
+
+// Neighboring quarter hours with one partner that all stand alike.
+data Stretch { partner: Partner, start: Moment, end: Moment, standing: Standing }
+
+pub fn describe_day(schedule: Schedule, market: zone.Zone, cutoff: Duration, now: Moment) -> Text {
+  stretches = stretches_of(schedule, cutoff, now)
+  totals = Group.all.map(group => {
+    members = stretches.filter(stretch => stretch.standing.group() == group)
+    "{members.sum(stretch => (stretch.end - stretch.start) / quarter_hour)} {group.title}"
+  })
+
+  var rows: List<List<Text>> = [["partner", "from", "to", "traded", "sent", "accepted", "status"]]
+  for stretch in stretches {
+    standing = stretch.standing
+    rows.push([
+      stretch.partner,
+      market.format("%H:%M %Z", stretch.start),
+      market.format("%H:%M %Z", stretch.end),
+      short(standing.traded),
+      short(standing.sent),
+      short(standing.accepted),
+      describe_standing(standing),
+    ])
+  }
+
+  "{schedule.day.date} has {schedule.day.quarter_count()} quarter hours: {totals.join(", ")}\n"
+    + "versions: {describe_versions(schedule)}\n"
+    + unicode.format_table(rows, [:left, :left, :left, :right, :right, :right])
+}
+
+fn stretches_of(schedule: Schedule, cutoff: Duration, now: Moment) -> List<Stretch> {
+  var stretches = List<Stretch>()
+  for slot in mentioned_slots(schedule) {
+    standing = standing_of(schedule, slot, cutoff, now)
+    end = slot.start + quarter_hour
+    if edit stretches.last() is some(last)
+        and last.partner == slot.partner
+        and last.end == slot.start
+        and last.standing == standing {
+      last.end = end
+    } else {
+      stretches.push(Stretch { partner: slot.partner, start: slot.start, end, standing })
+    }
+  }
+
+  stretches
+}
+
+fn mentioned_slots(schedule: Schedule) -> List<Slot> {
+  var slots = Set.of(schedule.traded.keys())
+  slots.extend(schedule.history.newest_amounts().keys())
+  for partner, report in schedule.reports {
+    for start, _ in report.declared { slots.add(Slot { partner, start }) }
+  }
+
+  slots.keys().sorted_by(slot => (slot.partner[..], slot.start))
+}
+
+fn describe_standing(standing: Standing) -> Text {
+  var details: List<Text> = match standing.state {
+    :agreed | :mismatch => []
+    :unsent => ["not sent"]
+    :unanswered => ["no answer yet"]
+    :rejected(reason) => ["rejected ({reason})"]
+  }
+
+  if standing.declared is some(theirs) { details.push("the partner has {short(theirs)}") }
+  title = standing.group().title
+  if details.is_empty() { title } else { "{title}: {details.join(", ")}" }
+}
+
+// Returns a line such as "1-4 accepted, 5 unanswered".
+fn describe_versions(schedule: Schedule) -> Text {
+  newest = schedule.history.last_number
+  var runs = List<Text>(), first = 1
+  for number in 1..=newest {
+    fate = fate_of(schedule, number)
+    if number < newest and fate_of(schedule, number + 1) == fate { continue }
+    runs.push(
+      if first == number { "{number} {fate.title}" } else { "{first}-{number} {fate.title}" }
+    )
+    first = number + 1
+  }
+
+  if runs.is_empty() { "none" } else { runs.join(", ") }
+}
+
+table Fate        | title: Str {
+  outgoing        | "being sent"
+  withdrawn       | "never arrived"
+  unanswered      | "unanswered"
+  accepted        | "accepted"
+  partly_rejected | "partly rejected"
+  rejected        | "rejected"
+}
+
+fn fate_of(schedule: Schedule, number: Int) -> Fate {
+  // A version is shown as accepted only on its own verdict.
+  claim (result is :accepted) == (schedule.verdicts.get(number) is some(:accepted))
+
+  if schedule.verdicts.get(number) is some(verdict) {
+    return match verdict {
+      :accepted => :accepted
+      :partly_rejected(_) => :partly_rejected
+      :rejected(_) => :rejected
+    }
+  }
+
+  if schedule.history.was_delivered(number) { return :unanswered }
+  if schedule.history.outgoing?.number == number { :outgoing } else { :withdrawn }
+}
+
+fn short(mw: Mw) -> Text { mw.text().without_trailing_zeros() }

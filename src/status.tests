@@ -1,0 +1,41 @@
+import ./samples { amounts_at, at, day_of, deliver, report_of, schedule_with, slot_at, zone_named }
+
+test "a day shows what's agreed, pending, to fix and too late" {
+  var pairs: List<(Str, Mw)> = [
+    ("09:00", 5),
+    ("10:00", 5),
+    ("10:15", 5),
+    ("11:00", 5),
+    ("12:00", -20),
+  ]
+  var schedule = schedule_with(pairs)
+  expect schedule.record_verdict(1, :partly_rejected(Map.of_pairs([
+    (slot_at("12:00"), "no\nroom"),
+  ])))
+  expect schedule.record_report("BETA", report_of(1, [("10:00", 0.25)]))
+  pairs.push(("13:00", 1))
+  deliver(edit schedule, "08:30", pairs)
+  deliver(edit schedule, "08:35", pairs)
+  schedule.set_traded(amounts_at(pairs[1..]), 15m, at("09:00"))
+
+  expect describe_day(schedule, zone_named("UTC"), 15m, at("09:00")) == """
+    2027-03-01 has 96 quarter hours: 3 agreed, 1 pending, 2 to fix, 1 too late
+    versions: 1 partly rejected, 2-3 unanswered
+    partner  from       to         traded  sent  accepted  status
+    ALPHA    09:00 UTC  09:15 UTC       0     5         5  too late: not sent
+    ALPHA    10:00 UTC  10:30 UTC       5     5         5  agreed
+    ALPHA    11:00 UTC  11:15 UTC       5     5         5  agreed
+    ALPHA    12:00 UTC  12:15 UTC     -20   -20         0  to fix: rejected (no\u{fffd}room)
+    ALPHA    13:00 UTC  13:15 UTC       1     1         0  pending: no answer yet
+    BETA     10:00 UTC  10:15 UTC       0     0         0  to fix: the partner has 0.25
+
+    """
+}
+
+test "the repeated hour is told apart by its zone's name" {
+  var schedule = Schedule { day: day_of("2027-10-31", "Europe/Berlin") }
+  for start in schedule.day.quarters()[8..12] { schedule.traded[Slot { partner: "A", start }] = 1 }
+  shown = describe_day(schedule, zone_named("Europe/Berlin"), 15m, at("09:00"))
+  expect shown.contains("has 100 quarter hours") and shown.contains("versions: none")
+  expect shown.contains("02:00 CEST  02:00 CET")
+}
