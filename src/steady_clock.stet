@@ -1,0 +1,26 @@
+// The time of day, except that it never runs backward. Otherwise setting the machine's clock back
+// would reopen a quarter hour whose cutoff had passed.
+
+pub shared port Time = SteadyClock { read }
+
+pub type SteadyClock { started: MonotonicTime, started_at: Moment }
+
+pub fn SteadyClock.new() -> SteadyClock {
+  started_at = Clock.now()
+  SteadyClock { started: Clock.monotonic(), started_at }
+}
+
+pub fn SteadyClock.read(edit self, wall: Moment, monotonic: MonotonicTime) -> Moment {
+  elapsed = monotonic - @started
+  @started_at = max(@started_at, wall - elapsed)
+  @started_at + elapsed
+}
+
+pub fn now() -> Moment { Time.read(Clock.now(), Clock.monotonic()) }
+
+test "it follows a jump forward, and ticks on through a jump back" {
+  var steady = SteadyClock()
+  SteadyClock { started, started_at } = copy steady
+  expect steady.read(started_at + 1h, started + 1s) == started_at + 1h
+  expect steady.read(started_at, started + 3s) == started_at + 1h + 2s
+}
