@@ -21,9 +21,7 @@ pub type History {
   pub readonly outgoing: Version? = none,
 }
   // Numbers only go up, so none is used twice.
-  claim every i in 0..@delivered.size {
-    every j in 0..i { @delivered[j].number < @delivered[i].number }
-  }
+  claim every i in 1..@delivered.size { @delivered[i - 1].number < @delivered[i].number }
   claim every version in @delivered { version.number <= @last_number }
   claim if @outgoing is some(next) {
     next.number == @last_number and every version in @delivered { version.number < next.number }

@@ -1,0 +1,56 @@
+// Runs one of the keeper's jobs over and over. A failure becomes an alert, and the job is tried
+// again, since the next cutoff is coming whatever went wrong.
+import system
+import tasks
+import time
+import ./state { StateFolder }
+
+// Returns when the task is canceled.
+pub fn repeat<E: Shown>(folder: StateFolder, duty: Str, pause: Duration, work: fn() fails E) {
+  var logged: Text? = none, is_published = false
+  loop {
+    problem = problem_of(work)
+    if tasks.is_canceled() { return }
+    if problem != logged {
+      Log.line(system.unquoted_line("{duty}: {problem else "working again"}"))
+      logged = problem
+      is_published = false
+    }
+
+    // If the disk won't take the alert, it's in the log, and the next round tries again.
+    if not is_published {
+      is_published = problem_of(() => publish(folder, duty, logged)) is none
+    }
+
+    if tasks.sleep(pause) is not :woke { return }
+  }
+}
+
+fn publish(folder: StateFolder, duty: Str, problem: Text?) {
+  folder.change_overview((edit overview) => {
+    if problem is some(reason) {
+      overview.alerts[duty] = reason
+    } else {
+      overview.alerts.swap_remove(duty)
+    }
+  })
+}
+
+pub data DaysFailed { problems: List<Text> }
+
+pub DaysFailed is Shown {
+  fn text(self) -> Text { @problems.join("; ") }
+}
+
+// Works on the dates side by side, so that one that fails doesn't stop the others.
+pub fn for_each_date<E: Shown>(dates: [time.Date], work: concurrent fn(time.Date) fails E) {
+  outcomes =
+    tasks.map(dates, date => problem_of(() => work(date)).map(problem => "{date}: {problem}"))
+  problems = outcomes.filter_map(problem => problem)
+  if not problems.is_empty() { fail DaysFailed { problems } }
+}
+
+fn problem_of<E: Shown>(work: fn() fails E) -> Text? {
+  work() catch e { return "{e}" }
+  none
+}
