@@ -5,6 +5,8 @@ import tasks
 import time
 import ./state { StateFolder }
 
+pub fn log(message: Str) { Log.line(system.unquoted_line(message)) }
+
 // Returns when the task is canceled.
 pub fn repeat<E: Shown>(folder: StateFolder, duty: Str, pause: Duration, work: fn() fails E) {
   var logged: Text? = none, is_published = false
@@ -12,7 +14,7 @@ pub fn repeat<E: Shown>(folder: StateFolder, duty: Str, pause: Duration, work: f
     problem = problem_of(work)
     if tasks.is_canceled() { return }
     if problem != logged {
-      Log.line(system.unquoted_line("{duty}: {problem else "working again"}"))
+      log("{duty}: {problem else "working again"}")
       logged = problem
       is_published = false
     }

@@ -1,10 +1,13 @@
 // The running keeper. Each of its duties is a task, so a slow one doesn't hold up the others.
+import error
 import tasks
 import time
 import zone
 import ./calendar { Day }
-import ./duties { for_each_date }
-import ./schedules { Timing }
+import ./documents { outgoing_document }
+import ./duties { for_each_date, log }
+import ./operator { Operator }
+import ./schedules { Schedule, Timing }
 import ./state { StateFolder }
 import ./steady_clock { now }
 import ./trade_watch { TradeWatch }
@@ -15,6 +18,7 @@ const tick = 1s
 pub data Keeper {
   folder: StateFolder,
   trade_file: Path,
+  operator: Operator,
   market: zone.Zone,
   timing: Timing,
   days_ahead: Size,
@@ -23,7 +27,17 @@ pub data Keeper {
 // Returns when the task is canceled.
 pub fn Keeper.run(self) {
   var booking = Booking { watch: TradeWatch(@trade_file) }
-  duties.repeat(@folder, "reading trades", tick, () => @follow_trades(edit booking))
+
+  // The trades may have changed while no keeper ran, so they get their two looks before anything is
+  // sent. A failure here is reported when the duty meets it again.
+  @follow_trades(edit booking) catch _ {}
+  if tasks.sleep(tick) is not :woke { return }
+  @follow_trades(edit booking) catch _ {}
+
+  _ = tasks.all(
+    () => duties.repeat(@folder, "reading trades", tick, () => @follow_trades(edit booking)),
+    () => duties.repeat(@folder, "sending versions", tick, () => @send_versions()),
+  )
 }
 
 fn Keeper.today(self) -> time.Date { @market.to_local(now()).date }
@@ -68,4 +82,58 @@ fn Keeper.book_day(self, trades: [Trade], day: Day) {
     day,
     (edit schedule) => schedule.set_traded(traded, @timing.cutoff, now()),
   )
+}
+
+// ## Versions
+
+fn Keeper.send_versions(self) {
+  // An outage may have left one of yesterday's versions in doubt.
+  yesterday = @market.to_local(now() - 24h).date
+  for_each_date(@folder.dates_from(yesterday), date => {
+    var schedule = @folder.schedule(date) else return
+    if schedule.history.outgoing is some(version) {
+      if version.can_arrive_in_time(now()) { return @send_version(schedule.day) }
+      if now() < version.valid_until {
+        fail error.other("version {version.number} may or may not have arrived")
+      }
+
+      schedule = @settle_expired(schedule.day, version.number)
+    }
+
+    if schedule.is_version_due(@timing, now()) {
+      @check_records(schedule)
+      @send_version(schedule.day)
+    }
+  })
+}
+
+// Sends the outgoing version, after issuing one if it's due.
+fn Keeper.send_version(self, day: Day) {
+  saved = @folder.change_schedule(day, (edit schedule) => schedule.issue_if_due(@timing, now()))
+  version = saved.history.outgoing else return
+  document = outgoing_document(day, saved.history) else panic("a version is outgoing")
+  if not version.can_arrive_in_time(now()) { return }  // The save may have been slow.
+
+  @operator.submit(document)
+  log("{day.date}: sent version {version.number}")
+  _ = @folder.change_schedule(day, (edit schedule) => schedule.history.confirm(version.number))
+}
+
+// Once a version has expired, no try at sending it is still on its way. So what the operator says
+// of it is final.
+fn Keeper.settle_expired(self, day: Day, number: Int) -> Schedule {
+  has_arrived = @operator.newest_version(day.date) == number
+  outcome = if has_arrived { "did arrive" } else { "never arrived" }
+  log("{day.date}: version {number} {outcome}")
+  @folder.change_schedule(day, (edit schedule) => {
+    if has_arrived { schedule.history.confirm(number) } else { schedule.history.withdraw(number) }
+  })
+}
+
+// With a new state folder, or one from a backup, we couldn't repeat the closed quarter hours.
+fn Keeper.check_records(self, schedule: Schedule) {
+  newest = @operator.newest_version(schedule.day.date)
+  if newest > schedule.history.last_number {
+    fail error.other("the operator has a version {newest}, which isn't in this state folder")
+  }
 }

@@ -1,6 +1,9 @@
 // keeper run --trades FILE --state FOLDER [OPTIONS]
 // keeper status --state FOLDER [--day DATE]
+//
+// OPERATOR_URL says where the grid operator is, and OPERATOR_TOKEN is its token, if it needs one.
 import cli
+import client
 import error
 import io
 import printf
@@ -10,6 +13,7 @@ import time
 import tzdata
 import zone
 import ./keeper { Keeper }
+import ./operator { Operator }
 import ./schedules { Timing }
 import ./state { Overview, StateFolder, Turns }
 import ./status { describe_day }
@@ -57,6 +61,7 @@ fn run(options: RunOptions) {
   keeper = Keeper {
     folder: StateFolder { top: options.state.path() },
     trade_file: options.trades.path(),
+    operator: Operator.from_settings(),
     market: zone_named(options.zone),
     timing: Timing {
       cutoff: options.cutoff,
@@ -69,7 +74,9 @@ fn run(options: RunOptions) {
 
   _lock = keeper.folder.occupy()
   record_market(keeper.folder, options.zone, options.cutoff)
-  with Turns = semaphore.Semaphore.new(1), Time = SteadyClock() {
+  with Turns = semaphore.Semaphore.new(1),
+      Time = SteadyClock(),
+      Http = client.new_pool(quiet: true) {
     _ = sockets.until_signal([:int, :term, :hup], 5s, () => keeper.run())
   }
 }

@@ -1,10 +1,12 @@
 // These tests run the real main on a simulated machine. Each begins on 2027-03-01 at 09:00 UTC.
 import server/scenarios {
-  CommandResult, HostProcess, move_clock, run_command, start_command, wait, write_file,
+  CommandResult, HostProcess, Peers, peer_address, set_peer, set_disk_fault, move_clock,
+  run_command, start_command, wait, write_file,
 }
+import ./fake_operator { FakeOperator }
 import ./samples { trade_file }
 
-with scenarios
+with scenarios, Peers = FakeOperator {}
 
 // A purchase from ALPHA, between two times on the first day.
 fn purchase(id: Int, from: Str, to: Str, mw: Int) -> Text {
@@ -22,7 +24,8 @@ fn start_keeper(options: Str = "--zone UTC") -> HostProcess {
 }
 
 fn with_machine(scene: fn()) {
-  scenarios.run(main, autostart: false, () => {
+  variables: [Str] = ["OPERATOR_URL={peer_address("operator")}", "OPERATOR_TOKEN=placeholder"]
+  scenarios.run(main, autostart: false, settings: variables, () => {
     write_trades([purchase(1, "09:30", "10:30", 5)])
     scene()
   })
@@ -60,12 +63,105 @@ test "a bad trade file raises one alert and cancels nothing, even on a new day" 
 
     move_clock(24h)
     wait(3s)
-    expect shown().count("96 pending") == 1 and shown().contains("2027-03-03")
+    expect shown().count("96 pending") == 2 and shown().contains("2027-03-03")
     expect keeper.stderr().count("listed twice") == 1
 
     write_trades([week])
     wait(3s)
     expect not shown().contains("WARNING")
+  })
+}
+
+// ## Versions
+
+// What each version that arrived says of ALPHA's four quarter hours from 09:30 UTC.
+fn received() -> Text {
+  Peers.received.map(version => "{version.number}: {version.series["ALPHA"][38..42]}").join(", ")
+}
+
+test "changes are gathered into one version, which goes before the cutoff" {
+  with_machine(() => {
+    _ = start_keeper()
+    for mw in [6, 7] {
+      write_trades([purchase(1, "09:30", "10:30", mw)])
+      wait(4m)
+    }
+
+    expect received() == "1: [5, 5, 5, 5]"
+    wait(2m)
+    expect received() == "1: [5, 5, 5, 5], 2: [7, 7, 7, 7]"
+  })
+}
+
+test "setting the clock back doesn't reopen a quarter hour" {
+  with_machine(() => {
+    _ = start_keeper("--zone UTC --gather 0s")
+    move_clock(20m)
+    wait(2s)
+    move_clock(-20m)
+    write_trades([purchase(1, "09:30", "10:30", 7)])
+    wait(5s)
+    expect received() == "1: [5, 5, 5, 5], 2: [5, 7, 7, 7]"
+  })
+}
+
+test "a day when the clocks change is sent with its own number of quarter hours" {
+  (days, count) = each((27, 92), (244, 100))
+  with_machine(() => {
+    write_trades(["1,ALPHA,buy,2027-01-01T00:00:00Z,2028-01-01T00:00:00Z,5"])
+    move_clock(24h * days)
+    _ = start_keeper("")
+    by_day = Peers.received.sorted_by(version => version.day[..])
+    expect by_day.map(version => version.series["ALPHA"].size) == [count, 96]
+  })
+}
+
+test "when an outage spans a cutoff, the next version repeats what really arrived" {
+  did_arrive = each(false, true)
+  with_machine(() => {
+    _ = start_keeper("--zone UTC --gather 0s")
+    move_clock(14m)
+    Peers.failing_puts = if did_arrive { :after_work } else { :before_work }
+    write_trades([purchase(1, "09:30", "10:30", 7)])
+    wait(10s)
+    expect shown().contains("WARNING: sending versions") and shown().contains("2 being sent")
+
+    write_trades([purchase(1, "09:30", "10:30", 9)])
+    wait(30s)
+    Peers.failing_puts = none
+    wait(30s)
+    expect received()
+      == if did_arrive {
+        "1: [5, 5, 5, 5], 2: [7, 7, 7, 7], 3: [7, 9, 9, 9]"
+      } else {
+        "1: [5, 5, 5, 5], 3: [5, 9, 9, 9]"
+      }
+
+    expect shown().contains("1 too late") and not shown().contains("WARNING")
+  })
+}
+
+test "nothing is sent that can't be saved" {
+  with_machine(() => {
+    keeper = start_keeper()
+    write_trades([purchase(1, "09:30", "10:30", 7)])
+    wait(3s)
+    set_disk_fault(:full)
+    move_clock(10m)
+    wait(5s)
+    expect Peers.received.size == 1 and keeper.stderr().count("sending versions") == 1
+    set_disk_fault(:ok)
+    wait(2s)
+    expect Peers.received.size == 2
+  })
+}
+
+test "a keeper that has lost its records doesn't start a day's numbers again" {
+  with_machine(() => {
+    start_keeper().signal(:kill)
+    keeper = start_command("run --trades trades.csv --state other --zone UTC")
+    wait(5s)
+    expect Peers.received.size == 1 and keeper.stderr().contains("the operator has a version 1")
   })
 }
 

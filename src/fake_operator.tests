@@ -1,0 +1,78 @@
+// A grid operator for the scenes. It checks the spec's rules on each version that arrives, and
+// reads the JSON without any of the keeper's code.
+import json
+import time
+import server/scenarios { FakeResponse, PeerRequest, Peers }
+
+pub data Received { day: Text, number: Int, body: Text, series: Map<Text, List<F64>> }
+
+pub type FailurePoint = before_work | after_work
+
+pub shared type FakeOperator {
+  pub received: List<Received> = [],
+  pub failing_puts: FailurePoint? = none,
+}
+
+pub FakeOperator is Peers {
+  fn respond(edit self, request: PeerRequest) -> FakeResponse {
+    if request.header("authorization") != "Bearer placeholder" {
+      return FakeResponse { status: 401 }
+    }
+
+    match request.route {
+      ["PUT", "schedules", day, number] => {
+        expect day == request.text_at("day") and number == "{request.int_at("version")}"
+        if @failing_puts == :before_work { return FakeResponse { status: 500 } }
+        response = @receive(request)
+        if @failing_puts == :after_work { FakeResponse { status: 500 } } else { response }
+      }
+      ["GET", "schedules", day] => {
+        newest = @received.last_where(version => version.day == day)?.number else 0
+        FakeResponse { body: json.object().put("version", newest).finish() }
+      }
+      else => FakeResponse { status: 404 }
+    }
+  }
+}
+
+fn FakeOperator.receive(edit self, request: PeerRequest) -> FakeResponse {
+  version = read_version(request) catch e { panic("the document is malformed: {e}") }
+  earlier = @received.filter(other => other.day == version.day)
+  if earlier.first_where(other => other.number == version.number) is some(same) {
+    expect same.body == version.body  // A number never stands for two schedules.
+    return FakeResponse {}
+  }
+
+  expect earlier.all(other => other.number < version.number)
+  start = time.parse(request.text_at("start")) else panic("the start isn't a time")
+  was = earlier.last()?.series else Map()
+  for partner, _ in was { expect version.series.has(partner) }
+  for partner, values in version.series {
+    for index, mw in values {
+      if request.at >= start + 15m * index - 15m {
+        // A quarter hour past its cutoff is never altered.
+        expect mw == if was.get(partner) is some(before) { before[index] } else { 0.0 }
+      }
+    }
+  }
+
+  @received.push(version)
+  FakeResponse { status: 202 }
+}
+
+fn read_version(request: PeerRequest) -> Received {
+  document = json.parse(request.body)
+  var series = Map<Text, List<F64>>()
+  for item in document.at("series").items() {
+    var values = List<F64>()
+    for mw in item.at("mw").items() { values.push(mw.float()) }
+    series[item.at("partner").text()] = values
+  }
+
+  Received {
+    day: request.text_at("day"),
+    number: request.int_at("version"),
+    body: request.body,
+    series,
+  }
+}
