@@ -1,0 +1,77 @@
+// What the operator tells us, and how it changes a schedule.
+import json { Json }
+import time
+import ./amounts { Mw, Partner, Slot }
+import ./calendar { Day }
+import ./schedules { Report, Schedule }
+
+pub data Message { day: time.Date, version: Int, news: News }
+
+pub type News = accepted | rejected(Refusal) | partly_rejected(Rejections) | mismatch(Mismatch)
+
+pub data Refusal { reason: Text = "no reason given" }
+pub data Rejections { rejections: List<Rejection> }
+pub data Rejection { partner: Partner, interval: Int, reason: Text = "no reason given" }
+pub data Mismatch { partner: Partner, declared: List<Declared> }
+pub data Declared { interval: Int, mw: Mw }
+
+data Heading is Json { day: time.Date, version: Int }
+
+News is Json { tag = :member("type") }
+
+// A message that would be no more use if it were read again.
+pub data Unusable { reason: Text }
+
+pub fn read_message(text: Str) -> Message {
+  {
+    Heading { day, version } = json.decode<Heading>(text)
+    Message { day, version, news: json.decode<News>(text) }
+  } catch e {
+    fail Unusable { reason: "{e}" }
+  }
+}
+
+pub fn Message.apply_to(self, edit schedule: Schedule) {
+  day = schedule.day
+  is_known = match @news {
+    :accepted => schedule.record_verdict(@version, :accepted)
+    :rejected(refusal) => schedule.record_verdict(@version, :rejected(refusal.reason))
+    :partly_rejected(listed) => {
+      var reasons = Map<Slot, Text>()
+      for item in listed.rejections {
+        reasons[Slot { partner: item.partner, start: start_of(day, item.interval) }] = item.reason
+      }
+
+      schedule.record_verdict(@version, :partly_rejected(reasons))
+    }
+    :mismatch(mismatch) => {
+      var declared = Map<Moment, Mw>()
+      for item in mismatch.declared { declared[start_of(day, item.interval)] = item.mw }
+      schedule.record_report(mismatch.partner, Report { version: @version, declared })
+    }
+  }
+
+  if not is_known { fail @unknown_version() }
+}
+
+pub fn Message.unknown_version(self) -> Unusable {
+  Unusable { reason: "we delivered no version {@version} for {@day}" }
+}
+
+pub fn Message.summary(self) -> Text {
+  outcome: Text = match @news {
+    :accepted => "was accepted"
+    :rejected(refusal) => "was rejected ({refusal.reason})"
+    :partly_rejected(listed) =>
+      "had {listed.rejections.size.with_noun("amount", "amounts")} rejected"
+    :mismatch(mismatch) =>
+      "has {mismatch.declared.size.with_noun("mismatch", "mismatches")} with {mismatch.partner}"
+  }
+
+  "{@day}: version {@version} {outcome}"
+}
+
+fn start_of(day: Day, interval: Int) -> Moment {
+  day.start_of_interval(interval)
+    else fail Unusable { reason: "{day.date} has no interval {interval}" }
+}
