@@ -10,6 +10,8 @@ pub type FailurePoint = before_work | after_work
 
 pub shared type FakeOperator {
   pub received: List<Received> = [],
+  pub messages: List<Text> = [],
+  pub accepts_at_once: Bool = false,
   pub failing_puts: FailurePoint? = none,
 }
 
@@ -29,6 +31,10 @@ pub FakeOperator is Peers {
       ["GET", "schedules", day] => {
         newest = @received.last_where(version => version.day == day)?.number else 0
         FakeResponse { body: json.object().put("version", newest).finish() }
+      }
+      ["GET", "messages"] => {
+        after = request.query["after"].to_int() else panic("`after` isn't a number")
+        FakeResponse { body: json.object().raw_list("messages", @messages[after..]).finish() }
       }
       else => FakeResponse { status: 404 }
     }
@@ -56,6 +62,12 @@ fn FakeOperator.receive(edit self, request: PeerRequest) -> FakeResponse {
     }
   }
 
+  if @accepts_at_once {
+    @messages.push(
+      message_json(@messages.size + 1, version.day, version.number, `"type":"accepted"`)
+    )
+  }
+
   @received.push(version)
   FakeResponse { status: 202 }
 }
@@ -75,4 +87,8 @@ fn read_version(request: PeerRequest) -> Received {
     body: request.body,
     series,
   }
+}
+
+pub fn message_json(id: Int, day: Str, version: Int, fields: Str) -> Text {
+  "\{\"id\":{id},\"day\":\"{day}\",\"version\":{version},{fields}\}"
 }

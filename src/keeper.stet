@@ -6,7 +6,8 @@ import zone
 import ./calendar { Day }
 import ./documents { outgoing_document }
 import ./duties { for_each_date, log }
-import ./operator { Operator }
+import ./messages { Unusable, read_message }
+import ./operator { Envelope, Operator }
 import ./schedules { Schedule, Timing }
 import ./state { StateFolder }
 import ./steady_clock { now }
@@ -14,6 +15,7 @@ import ./trade_watch { TradeWatch }
 import ./trades { Trade, net }
 
 const tick = 1s
+const slow_tick = 5s
 
 pub data Keeper {
   folder: StateFolder,
@@ -37,6 +39,7 @@ pub fn Keeper.run(self) {
   _ = tasks.all(
     () => duties.repeat(@folder, "reading trades", tick, () => @follow_trades(edit booking)),
     () => duties.repeat(@folder, "sending versions", tick, () => @send_versions()),
+    () => duties.repeat(@folder, "reading messages", slow_tick, () => @follow_messages()),
   )
 }
 
@@ -136,4 +139,26 @@ fn Keeper.check_records(self, schedule: Schedule) {
   if newest > schedule.history.last_number {
     fail error.other("the operator has a version {newest}, which isn't in this state folder")
   }
+}
+
+// ## Messages
+
+// A message is marked as read only after it's recorded. Recording it twice does no harm.
+fn Keeper.follow_messages(self) {
+  for envelope in @operator.messages_after(@folder.existing_overview().last_message) {
+    @record_message(envelope) catch Unusable(e) {
+      why = "message {envelope.id} was ignored: {e.reason}"
+      log(why)
+      @folder.change_overview((edit overview) => overview.last_ignored = (now(), why))
+    }
+
+    @folder.change_overview((edit overview) => overview.last_message = envelope.id)
+  }
+}
+
+fn Keeper.record_message(self, envelope: Envelope) {
+  message = read_message(envelope.text)
+  day = @folder.schedule(message.day)?.day else fail message.unknown_version()
+  _ = @folder.change_schedule(day, (edit schedule) => message.apply_to(edit schedule))
+  log(message.summary())
 }

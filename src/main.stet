@@ -93,7 +93,7 @@ fn record_market(folder: StateFolder, zone_name: Str, cutoff: Duration) {
 
 fn show_status(options: StatusOptions) {
   folder = StateFolder { top: options.state.path() }
-  overview = folder.overview() else fail error.other("no keeper has used {folder.top.display()}")
+  overview = folder.existing_overview()
   market = zone_named(overview.zone_name)
   now = Clock.now()
 
@@ -101,6 +101,10 @@ fn show_status(options: StatusOptions) {
   if not folder.is_occupied() { warnings.add("WARNING: the keeper isn't running\n") }
   for duty, problem in overview.alerts {
     warnings.add("WARNING: {duty}: {printf.replace_control_chars(problem)}\n")
+  }
+
+  if overview.last_ignored is some((ignored_at, why)) and now < ignored_at + 24h {
+    warnings.add("WARNING: {printf.replace_control_chars(why)}\n")
   }
 
   io.write_stdout(warnings)

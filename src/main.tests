@@ -3,7 +3,7 @@ import server/scenarios {
   CommandResult, HostProcess, Peers, peer_address, set_peer, set_disk_fault, move_clock,
   run_command, start_command, wait, write_file,
 }
-import ./fake_operator { FakeOperator }
+import ./fake_operator { FakeOperator, message_json }
 import ./samples { trade_file }
 
 with scenarios, Peers = FakeOperator {}
@@ -162,6 +162,60 @@ test "a keeper that has lost its records doesn't start a day's numbers again" {
     keeper = start_command("run --trades trades.csv --state other --zone UTC")
     wait(5s)
     expect Peers.received.size == 1 and keeper.stderr().contains("the operator has a version 1")
+  })
+}
+
+// ## Messages
+
+// Has the operator say something of a version, and gives the keeper time to hear it.
+fn announce(version: Int, fields: Str, day: Str = "2027-03-01") {
+  message = message_json(Peers.messages.size + 1, day, version, fields)
+  Peers.messages.push(message)
+  wait(11s)
+}
+
+const acceptance = `"type":"accepted"`
+
+test "a delayed acceptance counts only for its own version, even after the day has ended" {
+  with_machine(() => {
+    _ = start_keeper("--zone UTC --gather 0s")
+    write_trades([purchase(1, "09:30", "10:30", 5), purchase(2, "10:15", "10:30", 1)])
+    wait(3s)
+    announce(1, acceptance)
+    expect shown().contains("3 agreed, 1 pending") and shown().contains("1 accepted, 2 unanswered")
+
+    move_clock(72h)
+    announce(2, acceptance)
+    expect shown("--day 2027-03-01").contains("4 agreed, 0 pending")
+    expect shown() == "nothing is scheduled from today on"
+  })
+}
+
+test "a rejected amount is offered again, and may then be accepted" {
+  with_machine(() => {
+    _ = start_keeper()
+    announce(
+      1,
+      `"type":"partly_rejected","rejections":[{"partner":"ALPHA","interval":41,"reason":"limit"}]`,
+    )
+    expect shown().contains("ALPHA 10:00 UTC 10:15 UTC 5 5 0 to fix: rejected (limit)")
+    Peers.accepts_at_once = true
+    move_clock(10m)
+    wait(10s)
+    expect shown().contains("4 agreed") and shown().contains("1 partly rejected, 2 accepted")
+  })
+}
+
+test "an unusable message is reported, and doesn't hold up the next" {
+  with_machine(() => {
+    keeper = start_keeper()
+    announce(1, `"type":"admired"`)
+    announce(1, acceptance, "9999-12-31")
+    announce(2, acceptance)
+    expect shown().starts_with("WARNING: message 3 was ignored: we delivered no version 2")
+    expect shown().contains("0 agreed") and keeper.stderr().count("was ignored") == 3
+    announce(1, acceptance)
+    expect shown().contains("4 agreed")
   })
 }
 

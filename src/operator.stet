@@ -2,6 +2,7 @@
 import error
 import json { Json }
 import settings
+import system
 import time
 import web
 import ./documents { Document }
@@ -26,4 +27,22 @@ data Newest is Json { version: Size }
 // Returns the number of the newest version that the operator has received, or 0.
 pub fn Operator.newest_version(self, date: time.Date) -> Int {
   @api.get_json<Newest>("/schedules/{date.text()}").version
+}
+
+// A message that's left as JSON, so that one that can't be read doesn't hold up the rest.
+pub data Envelope { id: Int, text: Text }
+
+data Feed is Json { messages: List<json.RawJson> }
+data Numbered is Json { id: Int }
+
+// Returns the messages that follow the one with this id, in order.
+pub fn Operator.messages_after(self, id: Int) -> List<Envelope> {
+  feed = @api.request("/messages?after={id}", web.Request {
+    max_body: system.no_limit,
+  }).parse_json<Feed>()
+
+  feed.messages
+    .map(raw => Envelope { id: raw.decode<Numbered>().id, text: raw.text() })
+    .filter(envelope => envelope.id > id)
+    .sorted_by(envelope => envelope.id)
 }

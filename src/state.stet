@@ -15,6 +15,7 @@ pub data Overview {
   zone_name: Text,
   cutoff: Duration,
   last_message: Int = 0,  // the id of the last of the operator's messages that was dealt with
+  last_ignored: (Moment, Text)? = none,  // when a message was last unusable, and why
   alerts: Map<Text, Text> = Map(),  // what's failing now, and why
 }
 
@@ -39,13 +40,17 @@ pub fn StateFolder.is_occupied(self) -> Bool {
 
 pub fn StateFolder.overview(self) -> Overview? { load<Overview>(@overview_file()) }
 
+pub fn StateFolder.existing_overview(self) -> Overview {
+  @overview() else fail error.other("no keeper has used {@top.display()}")
+}
+
 pub fn StateFolder.save_overview(self, overview: Overview) {
   io.save(@overview_file(), bytes.encode(overview))
 }
 
 pub fn StateFolder.change_overview(self, change: fn(edit Overview)) {
   semaphore.with_permit(Turns, () => {
-    var overview = @overview() else fail io.error(@overview_file(), :missing)
+    var overview = @existing_overview()
     change(edit overview)
     @save_overview(overview)
   })
@@ -59,7 +64,11 @@ pub fn StateFolder.dates_from(self, first: time.Date) -> List<time.Date> {
 pub fn StateFolder.schedule(self, date: time.Date) -> Schedule? { load<Schedule>(@day_file(date)) }
 
 // Returns the changed schedule, once it's safely on disk.
-pub fn StateFolder.change_schedule(self, day: Day, change: fn(edit Schedule)) -> Schedule {
+pub fn StateFolder.change_schedule<E>(
+  self,
+  day: Day,
+  change: fn(edit Schedule) fails E,
+) -> Schedule {
   semaphore.with_permit(Turns, () => {
     var schedule = @schedule(day.date) else Schedule { day }
     change(edit schedule)
