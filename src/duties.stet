@@ -2,7 +2,6 @@
 // again, since the next cutoff is coming whatever went wrong.
 import system
 import tasks
-import time
 import ./state { StateFolder }
 
 pub fn log(message: Str) { Log.line(system.unquoted_line(message)) }
@@ -38,18 +37,20 @@ fn publish(folder: StateFolder, duty: Str, problem: Text?) {
   })
 }
 
-pub data DaysFailed { problems: List<Text> }
+pub data SomeFailed { problems: List<Text> }
 
-pub DaysFailed is Shown {
+pub SomeFailed is Shown {
   fn text(self) -> Text { @problems.join("; ") }
 }
 
-// Works on the dates side by side, so that one that fails doesn't stop the others.
-pub fn for_each_date<E: Shown>(dates: [time.Date], work: concurrent fn(time.Date) fails E) {
-  outcomes =
-    tasks.map(dates, date => problem_of(() => work(date)).map(problem => "{date}: {problem}"))
+// Works on the items side by side, so that one that fails doesn't stop the others.
+pub fn try_each<T: Shown, E: Shown>(items: [T], work: concurrent fn(T) fails E) {
+  outcomes = tasks.map(items, max_tasks: 40, item => {
+    problem_of(() => work(item)).map(problem => "{item}: {problem}")
+  })
+
   problems = outcomes.filter_map(problem => problem)
-  if not problems.is_empty() { fail DaysFailed { problems } }
+  if not problems.is_empty() { fail SomeFailed { problems } }
 }
 
 fn problem_of<E: Shown>(work: fn() fails E) -> Text? {

@@ -11,6 +11,7 @@ pub type FailurePoint = before_work | after_work
 pub shared type FakeOperator {
   pub received: List<Received> = [],
   pub messages: List<Text> = [],
+  pub reminders: List<Text> = [],
   pub accepts_at_once: Bool = false,
   pub failing_puts: FailurePoint? = none,
 }
@@ -35,6 +36,10 @@ pub FakeOperator is Peers {
       ["GET", "messages"] => {
         after = request.query["after"].to_int() else panic("`after` isn't a number")
         FakeResponse { body: json.object().raw_list("messages", @messages[after..]).finish() }
+      }
+      ["POST", "reminders", _] if request.text_at("partner") != "UNKNOWN" => {
+        @reminders.push(request.body)
+        FakeResponse { status: 202 }
       }
       else => FakeResponse { status: 404 }
     }

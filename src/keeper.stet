@@ -5,9 +5,10 @@ import time
 import zone
 import ./calendar { Day }
 import ./documents { outgoing_document }
-import ./duties { for_each_date, log }
+import ./duties { log, try_each }
 import ./messages { Unusable, read_message }
 import ./operator { Envelope, Operator }
+import ./reminders { due_reminders }
 import ./schedules { Schedule, Timing }
 import ./state { StateFolder }
 import ./steady_clock { now }
@@ -40,6 +41,7 @@ pub fn Keeper.run(self) {
     () => duties.repeat(@folder, "reading trades", tick, () => @follow_trades(edit booking)),
     () => duties.repeat(@folder, "sending versions", tick, () => @send_versions()),
     () => duties.repeat(@folder, "reading messages", slow_tick, () => @follow_messages()),
+    () => duties.repeat(@folder, "chasing partners", slow_tick, () => @chase_partners()),
   )
 }
 
@@ -64,7 +66,7 @@ fn Keeper.book(self, edit booking: Booking) {
   trades = booking.watch.trades else return
   dates = @dates_in_view()
   if dates == booking.booked_dates { return }
-  for_each_date(dates, date => @book_day(trades, Day(date, @market)))
+  try_each(dates, date => @book_day(trades, Day(date, @market)))
   booking.booked_dates = dates
 }
 
@@ -92,7 +94,7 @@ fn Keeper.book_day(self, trades: [Trade], day: Day) {
 fn Keeper.send_versions(self) {
   // An outage may have left one of yesterday's versions in doubt.
   yesterday = @market.to_local(now() - 24h).date
-  for_each_date(@folder.dates_from(yesterday), date => {
+  try_each(@folder.dates_from(yesterday), date => {
     var schedule = @folder.schedule(date) else return
     if schedule.history.outgoing is some(version) {
       if version.can_arrive_in_time(now()) { return @send_version(schedule.day) }
@@ -161,4 +163,23 @@ fn Keeper.record_message(self, envelope: Envelope) {
   day = @folder.schedule(message.day)?.day else fail message.unknown_version()
   _ = @folder.change_schedule(day, (edit schedule) => message.apply_to(edit schedule))
   log(message.summary())
+}
+
+// ## Reminders
+
+// A reminder is recorded after it's sent, since one too many is better than none.
+fn Keeper.chase_partners(self) {
+  try_each(@folder.dates_from(@today()), date => {
+    schedule = @folder.schedule(date) else return
+    due_at = now()
+    try_each(due_reminders(schedule, @timing, due_at), reminder => {
+      @operator.remind(date, reminder)
+      log("{date}: sent the {reminder}")
+      chased = schedule.reports[reminder.partner]
+      _ = @folder.change_schedule(
+        schedule.day,
+        (edit latest) => latest.record_reminder(reminder.partner, chased, due_at),
+      )
+    })
+  })
 }

@@ -219,6 +219,30 @@ test "an unusable message is reported, and doesn't hold up the next" {
   })
 }
 
+// ## Reminders
+
+test "a partner is chased until its mismatch is cleared, though another can't be reached" {
+  with_machine(() => {
+    Peers.accepts_at_once = true
+    _ = start_keeper()
+    announce(1, `"type":"mismatch","partner":"UNKNOWN","declared":[{"interval":50,"mw":1}]`)
+    announce(1, `"type":"mismatch","partner":"ALPHA","declared":[{"interval":41,"mw":4}]`)
+    expect shown().contains("ALPHA 10:00 UTC 10:15 UTC 5 5 5 to fix: the partner has 4")
+    expect shown().starts_with("WARNING: chasing partners: 2027-03-01: reminder to UNKNOWN")
+    dispute = `{"interval":41,"ours":5.000,"theirs":4.000,"fix_by":"2027-03-01T09:45:00.000Z"}`
+    expect Peers.reminders == [`{"partner":"ALPHA","disputes":[` + dispute + `]}`]
+
+    move_clock(10m)
+    wait(10s)
+    expect Peers.reminders.size == 2
+
+    announce(1, `"type":"mismatch","partner":"ALPHA","declared":[]`)
+    move_clock(10m)
+    wait(10s)
+    expect Peers.reminders.size == 2 and shown().contains("4 agreed")
+  })
+}
+
 // ## Starting and stopping
 
 test "a second keeper is refused, and the status says when the first has stopped" {

@@ -6,6 +6,7 @@ import system
 import time
 import web
 import ./documents { Document }
+import ./reminders { Reminder }
 
 pub type Operator { api: web.Client }
 
@@ -45,4 +46,9 @@ pub fn Operator.messages_after(self, id: Int) -> List<Envelope> {
     .map(raw => Envelope { id: raw.decode<Numbered>().id, text: raw.text() })
     .filter(envelope => envelope.id > id)
     .sorted_by(envelope => envelope.id)
+}
+
+// The operator passes it on to the partner.
+pub fn Operator.remind(self, date: time.Date, reminder: Reminder) {
+  _ = @api.post("/reminders/{date.text()}", :json(json.encode(reminder)))
 }

@@ -1,4 +1,5 @@
 // Decides which partners to remind of their mismatches.
+import json { Json }
 import ./amounts { Mw, Partner, Slot }
 import ./schedules { Schedule, Timing }
 import ./standings { standing_of }
@@ -6,6 +7,12 @@ import ./standings { standing_of }
 // `interval` counts the day's quarter hours from 1, and `fix_by` is its cutoff.
 pub data Dispute { interval: Int, ours: Mw, theirs: Mw, fix_by: Moment }
 pub data Reminder { partner: Partner, disputes: List<Dispute> }
+
+pub Reminder is Json
+
+pub Reminder is Shown {
+  fn text(self) -> Text { "reminder to {@partner}" }
+}
 
 pub fn due_reminders(schedule: Schedule, timing: Timing, now: Moment) -> List<Reminder> {
   schedule.reports.filter_map((partner, _) => {

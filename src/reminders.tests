@@ -34,6 +34,7 @@ test "news is chased at once, but a repeated report isn't" {
   expect schedule.record_report("ALPHA", report_of(1, [("10:00", 4), ("12:00", 1)]))
   expect due_at(schedule, "09:01").is_empty()
   expect schedule.record_report("ALPHA", report_of(1, [("10:00", 3)]))
+  schedule.record_reminder("ALPHA", report_of(1, [("10:00", 4), ("12:00", 1)]), at("09:01"))
   expect due_at(schedule, "09:01").size == 1
 }
 

@@ -109,3 +109,8 @@ pub fn Schedule.record_report(edit self, partner: Partner, report: Report) -> Bo
   @reports[partner] = report
   true
 }
+
+// A report that came while the reminder was on its way still needs one of its own.
+pub fn Schedule.record_reminder(edit self, partner: Partner, chased: Report, now: Moment) {
+  if @reports.get(partner) == chased { @reminded_at[partner] = now }
+}
