@@ -12,6 +12,8 @@ pub shared type FakeOperator {
   pub received: List<Received> = [],
   pub messages: List<Text> = [],
   pub reminders: List<Text> = [],
+  pub feed_delay: Duration = 0s,
+  pub checks_expiry: Bool = false,
   pub accepts_at_once: Bool = false,
   pub failing_puts: FailurePoint? = none,
 }
@@ -35,7 +37,10 @@ pub FakeOperator is Peers {
       }
       ["GET", "messages"] => {
         after = request.query["after"].to_int() else panic("`after` isn't a number")
-        FakeResponse { body: json.object().raw_list("messages", @messages[after..]).finish() }
+        FakeResponse {
+          body: json.object().raw_list("messages", @messages[after..]).finish(),
+          delay_ms: @feed_delay.ms(),
+        }
       }
       ["POST", "reminders", _] if request.text_at("partner") != "UNKNOWN" => {
         @reminders.push(request.body)
@@ -53,6 +58,9 @@ fn FakeOperator.receive(edit self, request: PeerRequest) -> FakeResponse {
     expect same.body == version.body  // A number never stands for two schedules.
     return FakeResponse {}
   }
+
+  valid_until = time.parse(request.text_at("valid_until")) else panic("that isn't a time")
+  if @checks_expiry and request.at >= valid_until { return FakeResponse { status: 410 } }
 
   expect earlier.all(other => other.number < version.number)
   start = time.parse(request.text_at("start")) else panic("the start isn't a time")

@@ -1,7 +1,8 @@
 // These tests run the real main on a simulated machine. Each begins on 2027-03-01 at 09:00 UTC.
+import sim
 import server/scenarios {
-  CommandResult, HostProcess, Peers, peer_address, set_peer, set_disk_fault, move_clock,
-  run_command, start_command, wait, write_file,
+  CommandResult, HostProcess, Peers, becomes_true, main_host, peer_address, set_peer,
+  set_disk_fault, move_clock, run_command, start_command, wait, write_file,
 }
 import ./fake_operator { FakeOperator, message_json }
 import ./samples { trade_file }
@@ -240,6 +241,72 @@ test "a partner is chased until its mismatch is cleared, though another can't be
     move_clock(10m)
     wait(10s)
     expect Peers.reminders.size == 2 and shown().contains("4 agreed")
+  })
+}
+
+// ## Failures. The fake operator checks each version that arrives.
+
+test "a hanging message feed doesn't make a change miss its cutoff" {
+  with_machine(() => {
+    Peers.feed_delay = 25s
+    _ = start_keeper()
+    move_clock(14m + 22s)
+    write_trades([purchase(1, "09:30", "10:30", 7)])
+    wait(4s)
+    expect received() == "1: [5, 5, 5, 5], 2: [7, 7, 7, 7]"
+  })
+}
+
+// A trade changes 40 s before its first cutoff and again just after that, while things go wrong.
+fn race_a_cutoff(except: [sim.FaultKind]) {
+  with_machine(() => {
+    Peers.accepts_at_once = true
+    main_host().start_service("{run_arguments} --zone UTC --gather 0s")
+    wait(3s)
+    move_clock(14m + 17s)
+    write_trades([purchase(1, "09:30", "23:45", 7)])
+    simulate(except: except, () => wait(6s))
+
+    wait(40s)
+    write_trades([purchase(1, "09:30", "23:45", 9)])
+    expect becomes_true(
+      5m,
+      () => Peers.received.last() is some(last) and last.series["ALPHA"][94] == 9.0,
+    )
+    wait(20s)
+    expect shown().ends_with("23:45 UTC 9 9 9 agreed") and shown().contains(" 0 pending")
+    expect not shown().contains("WARNING")
+  })
+}
+
+test "whatever fails, closed quarter hours stay as they were and open ones end up agreed" {
+  // Only the operator can turn back a call that's on its way when the date jumps. See the next
+  // test.
+  race_a_cutoff([:clock_jump])
+}
+
+test "that holds when the date jumps too, if the operator checks valid_until" {
+  Peers.checks_expiry = true
+  race_a_cutoff([])
+}
+
+test "a busy half hour with a flaky operator and power cuts" {
+  with_machine(() => {
+    Peers.accepts_at_once = true
+    set_peer("operator", :flaky(50))
+    main_host().start_service("{run_arguments} --zone UTC --gather 0s")
+    for mw in 1..=30 {
+      write_trades([purchase(1, "09:30", "23:45", mw)])
+      wait(62s)
+      if mw % 7 == 0 {
+        main_host().power_loss()
+        main_host().start()
+      }
+    }
+
+    set_peer("operator", :ok)
+    wait(3m)
+    expect shown().ends_with("23:45 UTC 30 30 30 agreed") and shown().contains(" 0 pending")
   })
 }
 
