@@ -29,6 +29,8 @@ pub data Keeper {
 
 // Returns when the task is canceled.
 pub fn Keeper.run(self) {
+  claim never uses Operator.submit except [Keeper.send_version]
+
   var booking = Booking { watch: TradeWatch(@trade_file) }
 
   // The trades may have changed while no keeper ran, so they get their two looks before anything is
@@ -114,6 +116,19 @@ fn Keeper.send_versions(self) {
 
 // Sends the outgoing version, after issuing one if it's due.
 fn Keeper.send_version(self, day: Day) {
+  // Only a version that's on disk is sent, so a restart can't give its number to another.
+  claim before Operator.submit(_, sent) {
+    last StateFolder.change_schedule returned kept
+      and kept.history.outgoing is some(issued)
+      and sent.version == issued.number
+      and every series in sent.series { documents.says_newest(series, day, kept.history) }
+  }
+
+  // It's sent only while it has more than 30 s left.
+  claim before Operator.submit(_, sent) {
+    last now returned moment and moment + 30s < sent.valid_until
+  }
+
   saved = @folder.change_schedule(day, (edit schedule) => schedule.issue_if_due(@timing, now()))
   version = saved.history.outgoing else return
   document = outgoing_document(day, saved.history) else panic("a version is outgoing")

@@ -100,3 +100,34 @@ test "a mismatch ends for good once the operator accepts the partner's amount fr
   expect schedule.record_report("ALPHA", report_of(3, [("10:00", 4)]))
   expect seen(schedule, "10:00") == (:to_fix, :mismatch)
 }
+
+type Small = Int where 0 <= it <= 2
+type Answer = yes | no | none_yet
+type Story = List<(Small, Answer)> where it.size <= 6
+
+test "a slot is agreed just if it ends up right however the missing answers go" (story: Story) {
+  var schedule = schedule_with([]), traded = 0
+
+  // Every amount that the operator could hold in the end.
+  var outcomes: List<Int> = [0]
+  for (amount, answer) in story {
+    traded = amount
+    deliver(edit schedule, "08:00", [("10:00", Mw.units(amount))])
+    match answer {
+      :yes => outcomes = [amount]
+      :no => {}
+      :none_yet => outcomes.push(amount)
+    }
+  }
+
+  for index, (_, answer) in reverse story {
+    if answer is :none_yet { continue }
+    expect schedule.record_verdict(
+      index + 2,
+      if answer is :yes { :accepted } else { rejecting("10:00") },
+    )
+  }
+
+  (group, _) = seen(schedule, "10:00", each("09:00", "12:00"))
+  expect (group is :agreed) == outcomes.all(outcome => outcome == traded)
+}
