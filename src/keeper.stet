@@ -11,7 +11,7 @@ import ./operator { Envelope, Operator }
 import ./reminders { due_reminders }
 import ./schedules { Schedule, Timing }
 import ./state { StateFolder }
-import ./steady_clock { now }
+import ./steady_clock { check_machine_clock, now }
 import ./trade_watch { TradeWatch }
 import ./trades { Trade, net }
 
@@ -44,6 +44,7 @@ pub fn Keeper.run(self) {
     () => duties.repeat(@folder, "sending versions", tick, () => @send_versions()),
     () => duties.repeat(@folder, "reading messages", slow_tick, () => @follow_messages()),
     () => duties.repeat(@folder, "chasing partners", slow_tick, () => @chase_partners()),
+    () => duties.repeat(@folder, "keeping time", slow_tick, () => check_machine_clock()),
   )
 }
 

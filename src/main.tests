@@ -103,6 +103,8 @@ test "setting the clock back doesn't reopen a quarter hour" {
     write_trades([purchase(1, "09:30", "10:30", 7)])
     wait(5s)
     expect received() == "1: [5, 5, 5, 5], 2: [5, 7, 7, 7]"
+    wait(5s)
+    expect shown().starts_with("WARNING: keeping time: the machine's clock was set back")
   })
 }
 
@@ -275,7 +277,13 @@ fn race_a_cutoff(except: [sim.FaultKind]) {
     )
     wait(20s)
     expect shown().ends_with("23:45 UTC 9 9 9 agreed") and shown().contains(" 0 pending")
-    expect not shown().contains("WARNING")
+    clock_warnings = if except.has(:clock_jump) {
+      0
+    } else {
+      shown().count("WARNING: keeping time")
+    }
+
+    expect shown().count("WARNING") == clock_warnings
   })
 }
 

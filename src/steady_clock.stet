@@ -1,5 +1,6 @@
 // The time of day, except that it never runs backward. Otherwise setting the machine's clock back
 // would reopen a quarter hour whose cutoff had passed.
+import error
 
 pub shared port Time = SteadyClock { read }
 
@@ -17,6 +18,13 @@ pub fn SteadyClock.read(edit self, wall: Moment, monotonic: MonotonicTime) -> Mo
 }
 
 pub fn now() -> Moment { Time.read(Clock.now(), Clock.monotonic()) }
+
+// The keeper can't tell whether the machine's clock was wrong before or is wrong now, so it asks.
+pub fn check_machine_clock() {
+  if now() > Clock.now() + 5s {
+    fail error.other("the machine's clock was set back. If it's right now, restart the keeper")
+  }
+}
 
 test "it follows a jump forward, and ticks on through a jump back" {
   var steady = SteadyClock()
