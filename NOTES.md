@@ -13,3 +13,20 @@
 4. For each quarter hour that's still open, a new version says exactly what our trades net to.
 5. A version number never stands for two different schedules, even after a crash.
 6. Nothing is shown as agreed unless the operator accepted the amount that we traded, and no partner is known to dispute it.
+
+## Other rules
+- A quarter hour counts as closed from 30 seconds before its cutoff, which is the time allowed for a call to arrive.
+- A day's first version goes at once. A day with nothing to declare gets none.
+- An unconfirmed version is retried each second, and expires after two minutes or at the first cutoff that it races. The keeper then asks whether it arrived. If it didn't, its number is skipped and a replacement goes at once.
+- If the operator has a newer version than the state folder knows of, that day isn't sent until the right folder is back.
+- A rejected amount is offered again in a new version after each `--chase`, until its cutoff.
+- A partner is reminded at once, after each `--chase`, and `--lead` before each disputed cutoff. A crash may repeat a reminder.
+- A mismatch ends when a newer report leaves it out, or when the operator accepts the partner's amount from us. It isn't shown or chased while our trades net to that amount.
+- A second verdict on a version replaces the first.
+- A quarter hour that was sent in time stays pending past its cutoff, until the answer comes.
+- A message that can't be read, or is about a version that wasn't delivered, is logged and skipped. The status warns of the last one for 24 hours.
+- A trade file that's missing or has one bad line is refused whole, and the last good trades stay in force. After a restart, that holds only for the days that were already netted.
+- A trade has at most 10,000,000 MW. Partners' codes are compared exactly, including their case.
+- Once a day has ended, the trade file no longer changes it, but late messages do. Old days are never deleted.
+- A running keeper ignores a clock that's set back, and warns of it. A restart trusts the clock again.
+- A state folder keeps its zone for good, but `--cutoff` may change between runs. Zone rules are built in, so a change in the law needs a new build.
