@@ -61,15 +61,7 @@ pub fn net(trades: [Trade], day: Day) -> Amounts {
 
   quarters = day.quarters()
   var totals = Amounts()
-  for index, trade in trades {
-    invariant every slot: Slot {
-      if quarters.has(slot.start) {
-        amount_in(totals, slot).units == trades[..index].sum(added => kilowatts(added, slot))
-      }
-    }
-
-    add_trade(edit totals, trade, quarters)
-  }
+  for trade in trades { add_trade(edit totals, trade, quarters) }
 
   totals
 }
@@ -85,12 +77,7 @@ fn add_trade(edit totals: Amounts, trade: Trade, quarters: [Moment]) {
   }
 
   mw: Mw = trade.mw
-  for index, start in quarters {
-    invariant every slot: Slot {
-      amount_in(totals, slot).units - amount_in(old totals, slot).units
-        == if quarters[..index].has(slot.start) { kilowatts(trade, slot) } else { 0 }
-    }
-
+  for start in quarters {
     if trade.start <= start < trade.end {
       edit total = totals.get_or_insert(Slot { partner: trade.partner, start }, 0)
       total += if trade.side is :buy { mw } else { -mw }

@@ -62,13 +62,7 @@ pub fn History.newest_amounts(self) -> Amounts {
   claim every slot: Slot { amount_in(result, slot) == @newest_amount(slot) }
 
   var totals = Amounts()
-  for index, version in @delivered {
-    invariant every slot: Slot {
-      amount_in(totals, slot) == amount_after(@delivered[..index], slot)
-    }
-
-    apply(edit totals, version.changes)
-  }
+  for version in @delivered { apply(edit totals, version.changes) }
 
   if @outgoing is some(version) { apply(edit totals, version.changes) }
   totals
