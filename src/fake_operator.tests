@@ -12,6 +12,7 @@ pub shared type FakeOperator {
   pub received: List<Received> = [],
   pub messages: List<Text> = [],
   pub reminders: List<Text> = [],
+  pub cutoff: Duration = 15m,
   pub feed_delay: Duration = 0s,
   pub checks_expiry: Bool = false,
   pub accepts_at_once: Bool = false,
@@ -68,10 +69,11 @@ fn FakeOperator.receive(edit self, request: PeerRequest) -> FakeResponse {
   for partner, _ in was { expect version.series.has(partner) }
   for partner, values in version.series {
     for index, mw in values {
-      if request.at >= start + 15m * index - 15m {
-        // A quarter hour past its cutoff is never altered.
-        expect mw == if was.get(partner) is some(before) { before[index] } else { 0.0 }
-      }
+      if mw == if was.get(partner) is some(before) { before[index] } else { 0.0 } { continue }
+
+      // A quarter hour past its cutoff is never altered, and the version expires by then.
+      closes_at = start + 15m * index - @cutoff
+      expect request.at < closes_at and valid_until <= closes_at
     }
   }
 

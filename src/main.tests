@@ -5,7 +5,7 @@ import server/scenarios {
   set_disk_fault, move_clock, run_command, start_command, wait, write_file,
 }
 import ./fake_operator { FakeOperator, message_json }
-import ./samples { trade_file }
+import ./samples { at, trade_file }
 
 with scenarios, Peers = FakeOperator {}
 
@@ -13,6 +13,8 @@ with scenarios, Peers = FakeOperator {}
 fn purchase(id: Int, from: Str, to: Str, mw: Int) -> Text {
   "{id},ALPHA,buy,2027-03-01T{from}:00Z,2027-03-01T{to}:00Z,{mw}"
 }
+
+const purchase_all_year = "1,ALPHA,buy,2027-01-01T00:00:00Z,2028-01-01T00:00:00Z,5"
 
 fn write_trades(lines: [Str]) { write_file("trades.csv", trade_file(lines)) }
 
@@ -31,6 +33,8 @@ fn with_machine(scene: fn()) {
     scene()
   })
 }
+
+fn skip_to(moment: Moment) { move_clock(moment - Clock.now()) }
 
 // Returns the status with single spaces, so that a test needn't count them.
 fn shown(options: Str = "") -> Text {
@@ -111,7 +115,7 @@ test "setting the clock back doesn't reopen a quarter hour" {
 test "a day when the clocks change is sent with its own number of quarter hours" {
   (days, count) = each((27, 92), (244, 100))
   with_machine(() => {
-    write_trades(["1,ALPHA,buy,2027-01-01T00:00:00Z,2028-01-01T00:00:00Z,5"])
+    write_trades([purchase_all_year])
     move_clock(24h * days)
     _ = start_keeper("")
     by_day = Peers.received.sorted_by(version => version.day[..])
@@ -179,6 +183,11 @@ fn announce(version: Int, fields: Str, day: Str = "2027-03-01") {
 
 const acceptance = `"type":"accepted"`
 
+// ALPHA declared nothing for this interval.
+fn mismatch_at(interval: Int) -> Text {
+  `"type":"mismatch","partner":"ALPHA","declared":[{"mw":0,"interval":` + "{interval}\}]"
+}
+
 test "a delayed acceptance counts only for its own version, even after the day has ended" {
   with_machine(() => {
     _ = start_keeper("--zone UTC --gather 0s")
@@ -244,6 +253,102 @@ test "a partner is chased until its mismatch is cleared, though another can't be
     wait(10s)
     expect Peers.reminders.size == 2 and shown().contains("4 agreed")
   })
+}
+
+// ## Options. Each gets a value that no other has, so that two can't be swapped unnoticed.
+
+test "--cutoff decides what's sent, what's too late and when a mismatch must be fixed by" {
+  (cutoff, first, late_count, fix_by) = each(
+    (0s, "1: [5, 5, 5, 5]", 0, "10:15"),
+    (40m, "1: [0, 5, 5, 5]", 1, "09:35"),
+    (1h, "1: [0, 0, 0, 5]", 3, "09:15"),
+  )
+
+  with_machine(() => {
+    Peers.cutoff = cutoff
+    _ = start_keeper("--zone UTC --cutoff {cutoff}")
+    expect received() == first and shown().contains("0 to fix, {late_count} too late")
+    announce(1, mismatch_at(42))
+    expect Peers.reminders is [reminder] and reminder.contains("2027-03-01T{fix_by}:00.000Z")
+  })
+}
+
+test "a change is sent until 30 s before --cutoff, and no later" {
+  cutoff = each(0s, 7m, 25m)
+  (time_left, second) = each((36s, "2: [7, 7, 7, 7]"), (30s, "2: [5, 7, 7, 7]"))
+  with_machine(() => {
+    Peers.cutoff = cutoff
+    _ = start_keeper("--zone UTC --gather 0s --cutoff {cutoff}")
+    skip_to(at("09:30") - cutoff - time_left)
+    write_trades([purchase(1, "09:30", "10:30", 7)])
+    wait(5s)
+    expect received() == "1: [5, 5, 5, 5], {second}"
+  })
+}
+
+test "a change waits for --gather, or until --lead before its cutoff" {
+  (options, due) = each(
+    ("", "09:15"),
+    ("--gather 3m", "09:03"),
+    ("--gather 2h", "09:55"),
+    ("--gather 2h --lead 22m", "09:38"),
+  )
+
+  with_machine(() => {
+    _ = start_keeper("--zone UTC {options}")
+    write_trades([purchase(1, "09:30", "10:15", 5)])
+    wait(3s)
+    expect count_around(due, () => Peers.received.size) == (1, 2)
+  })
+}
+
+test "--chase spaces the offers of a rejected amount" {
+  (options, due) = each(("", "09:10"), ("--chase 4m", "09:04"))
+  with_machine(() => {
+    _ = start_keeper("--zone UTC {options}")
+    announce(1, `"type":"rejected","reason":"busy"`)
+    expect shown().contains("4 to fix, 0 too late versions: 1 rejected")
+    expect count_around(due, () => Peers.received.size) == (1, 2)
+  })
+}
+
+test "--chase spaces reminders, and --lead times the last call" {
+  (options, due) = each(("", "09:10"), ("--chase 4m", "09:04"), ("--chase 2h --lead 22m", "09:38"))
+  with_machine(() => {
+    _ = start_keeper("--zone UTC {options}")
+    announce(1, mismatch_at(42))
+    expect count_around(due, () => Peers.reminders.size) == (1, 2)
+  })
+}
+
+test "--days-ahead counts from the day whose quarter hours are closing" {
+  (options, days) =
+    each(("", "01 02"), ("--days-ahead 3", "01 02 03 04"), ("--cutoff 20h", "02 03"))
+
+  with_machine(() => {
+    write_trades([purchase_all_year])
+    _ = start_keeper("--zone UTC {options}")
+    expect Peers.received.map(version => version.day.last_bytes(2)).sorted().join(" ") == days
+  })
+}
+
+test "a day that was sent still follows its trades after --days-ahead is lowered" {
+  with_machine(() => {
+    write_trades(["1,ALPHA,buy,2027-03-04T09:30:00Z,2027-03-04T10:30:00Z,5"])
+    start_keeper("--zone UTC --days-ahead 3").signal(:kill)
+    write_trades([])
+    _ = start_keeper("--zone UTC --gather 0s")
+    expect received() == "1: [5, 5, 5, 5], 2: [0, 0, 0, 0]"
+  })
+}
+
+// Returns the count just before this time, and again 25 s after it.
+fn count_around(clock: Str, count: fn() -> Int) -> (Int, Int) {
+  skip_to(at(clock) - 8s)
+  wait(7s)
+  before = count()
+  wait(26s)
+  (before, count())
 }
 
 // ## Failures. The fake operator checks each version that arrives.
