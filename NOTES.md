@@ -5,6 +5,7 @@
 - **What should a later version say of a rejected amount, once its cutoff has passed?** It repeats what was last delivered, because going back to the accepted amount would alter a closed quarter hour.
 - **How is a partner chased?** By reminders that the operator passes on. The keeper never adopts a partner's figure: only the trade file changes an amount.
 - **Which market is it?** The defaults are Europe/Berlin and a cutoff 15 minutes before each quarter hour begins. Both are options.
+- **May a shorter `--cutoff` reopen a quarter hour?** No: whatever the old one had closed by the restart stays closed. So a `--cutoff` that's too long by mistake, such as 15h for 15m, can't be taken back for the hours that it closed.
 
 ## Rules that must always hold
 1. A quarter hour past its cutoff is never altered in a later version.
@@ -28,5 +29,5 @@
 - A trade file that's missing or has one bad line is refused whole, and the last good trades stay in force. After a restart, that holds only for the days that were already netted.
 - A trade has at most 10,000,000 MW. Partners' codes are compared exactly, including their case.
 - Once a day has ended, the trade file no longer changes it, but late messages do. Old days are never deleted.
-- A running keeper ignores a clock that's set back, and warns of it. A restart trusts the clock again.
+- A running keeper ignores a clock that's set back, and warns of it. A restart trusts the clock again. If `--cutoff` was shortened while the clock was ahead, up to 24 hours stay closed.
 - A state folder keeps its zone for good, but `--cutoff` may change between runs. Zone rules are built in, so a change in the law needs a new build.

@@ -1,9 +1,9 @@
-import ./samples { amounts_at, at, day_of }
+import ./samples { amounts_at, at, day_of, usual_cutoff }
 
 test "a document has the whole day, even for a partner whose trades are gone" {
   var history = History()
   day = day_of("2027-03-01")
-  history.issue(amounts_at([("23:45", -1.5)]), 15m, at("09:00"))
+  history.issue(amounts_at([("23:45", -1.5)]), usual_cutoff, at("09:00"))
   expect json.encode(outgoing_document(day, history) else panic("it was just issued"))
     == `{"day":"2027-03-01","version":1,"start":"2027-03-01T00:00:00.000Z",`
       + `"valid_until":"2027-03-01T09:02:00.000Z","series":[{"partner":"ALPHA","mw":[`
@@ -12,7 +12,7 @@ test "a document has the whole day, even for a partner whose trades are gone" {
 
   history.confirm(1)
   expect outgoing_document(day, history) is none
-  history.issue(Amounts(), 15m, at("09:01"))
+  history.issue(Amounts(), usual_cutoff, at("09:01"))
   expect outgoing_document(day, history)?.series
     == [Series { partner: "ALPHA", mw: List.filled(96, Mw.units(0)) }]
 }

@@ -74,7 +74,7 @@ fn Keeper.book(self, edit booking: Booking) {
 }
 
 fn Keeper.dates_in_view(self) -> List<time.Date> {
-  closing = @market.to_local(now() + @timing.cutoff).date
+  closing = @market.to_local(now() + @timing.cutoff.notice).date
   last = closing.plus_days(@days_ahead) else panic("the clock is at the end of the year 9999")
   var dates = @today().through(last)
 

@@ -12,6 +12,7 @@ import sockets
 import time
 import tzdata
 import zone
+import ./cutoffs { Cutoff, Notice }
 import ./keeper { Keeper }
 import ./operator { Operator }
 import ./schedules { Timing }
@@ -28,7 +29,7 @@ data RunOptions {
   trades: cli.File,              // the CSV file of all current trades
   state: cli.File,               // the folder for the keeper's records
   zone: Text = "Europe/Berlin",  // the market's time zone
-  cutoff: Span = 15m,            // how long before its start a quarter hour closes
+  cutoff: Notice = 15m,          // how long before its start a quarter hour closes
   lead: Lead = 5m,               // how long before a cutoff to stop gathering changes
   gather: Span = 15m,            // the longest that a change waits for others
   chase: Pause = 10m,            // how often to follow up a mismatch or a rejection
@@ -58,22 +59,21 @@ fn zone_named(name: Str) -> zone.Zone {
 }
 
 fn run(options: RunOptions) {
+  folder = StateFolder { top: options.state.path() }
+  grid_operator = Operator.from_settings()
+  market = zone_named(options.zone)
+
+  _lock = folder.occupy()
+  cutoff = record_market(folder, options.zone, options.cutoff, Clock.now())
   keeper = Keeper {
-    folder: StateFolder { top: options.state.path() },
+    folder,
     trade_file: options.trades.path(),
-    operator: Operator.from_settings(),
-    market: zone_named(options.zone),
-    timing: Timing {
-      cutoff: options.cutoff,
-      lead: options.lead,
-      gather: options.gather,
-      chase: options.chase,
-    },
+    operator: grid_operator,
+    market,
+    timing: Timing { cutoff, lead: options.lead, gather: options.gather, chase: options.chase },
     days_ahead: options.days_ahead,
   }
 
-  _lock = keeper.folder.occupy()
-  record_market(keeper.folder, options.zone, options.cutoff)
   with Turns = semaphore.Semaphore.new(1),
       Time = SteadyClock(),
       Http = client.new_pool(quiet: true) {
@@ -81,14 +81,18 @@ fn run(options: RunOptions) {
   }
 }
 
-// Another zone would move every quarter hour of the days that have been sent.
-fn record_market(folder: StateFolder, zone_name: Str, cutoff: Duration) {
-  overview = folder.overview() else Overview { zone_name, cutoff }
+// Saves this run's zone and cutoff, and returns the cutoff.
+fn record_market(folder: StateFolder, zone_name: Str, notice: Notice, now: Moment) -> Cutoff {
+  overview = folder.overview() else Overview { zone_name, notice }
+
+  // Another zone would move every quarter hour of the days that have been sent.
   if overview.zone_name != zone_name {
     fail error.other("{folder.top.display()} is for the zone {overview.zone_name}")
   }
 
-  folder.save_overview(Overview { ..overview, cutoff })
+  cutoff = overview.cutoff().changed_to(notice, now)
+  folder.save_overview(Overview { ..overview, notice, closed_through: cutoff.closed_through })
+  cutoff
 }
 
 fn show_status(options: StatusOptions) {
@@ -117,7 +121,7 @@ fn show_status(options: StatusOptions) {
 
   days = dates.map(date => {
     schedule = folder.schedule(date) else return "{date} has no schedule\n"
-    describe_day(schedule, market, overview.cutoff, now)
+    describe_day(schedule, market, overview.cutoff(), now)
   })
 
   io.write_stdout(

@@ -425,6 +425,30 @@ test "a busy half hour with a flaky operator and power cuts" {
 
 // ## Starting and stopping
 
+test "a restart with a shorter cutoff doesn't reopen a quarter hour" {
+  with_machine(() => {
+    first = start_keeper("--zone UTC --gather 0s --cutoff 25m")
+    skip_to(at("09:06"))
+    write_trades([purchase(1, "09:30", "10:30", 7)])
+    wait(3s)
+    too_late = "09:30 UTC 09:45 UTC 7 5 0 too late"
+    expect shown().contains(too_late)
+    first.signal(:kill)
+
+    // The second restart no longer sees the longer cutoff.
+    start_keeper("--zone UTC --gather 0s --cutoff 5m").signal(:kill)
+    _ = start_keeper("--zone UTC --gather 0s --cutoff 5m")
+    expect shown().contains(too_late) and received() == "1: [5, 5, 5, 5], 2: [5, 7, 7, 7]"
+
+    // The next quarter hour was still open, so it gets the extra time.
+    Peers.cutoff = 5m
+    skip_to(at("09:22"))
+    write_trades([purchase(1, "09:30", "10:30", 9)])
+    wait(3s)
+    expect received().ends_with("3: [5, 9, 9, 9]")
+  })
+}
+
 test "a second keeper is refused, and the status says when the first has stopped" {
   with_machine(() => {
     keeper = start_keeper()

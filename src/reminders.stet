@@ -1,6 +1,7 @@
 // Decides which partners to remind of their mismatches.
 import json { Json }
 import ./amounts { Mw, Partner, Slot }
+import ./cutoffs { Cutoff }
 import ./schedules { Schedule, Timing }
 import ./standings { standing_of }
 
@@ -29,7 +30,7 @@ pub fn due_reminders(schedule: Schedule, timing: Timing, now: Moment) -> List<Re
 fn open_disputes(
   schedule: Schedule,
   partner: Partner,
-  cutoff: Duration,
+  cutoff: Cutoff,
   now: Moment,
 ) -> List<Dispute> {
   var disputes = List<Dispute>()
@@ -41,7 +42,7 @@ fn open_disputes(
         interval: index + 1,
         ours: standing.traded,
         theirs,
-        fix_by: start - cutoff,
+        fix_by: start - cutoff.notice,
       })
     }
   }

@@ -1,4 +1,4 @@
-import ./samples { amounts_at, at, report_of, schedule_with }
+import ./samples { amounts_at, at, report_of, schedule_with, usual_cutoff }
 
 fn due_at(schedule: Schedule, clock: Str) -> List<Reminder> {
   due_reminders(schedule, samples.timing, at(clock))
@@ -40,6 +40,6 @@ test "news is chased at once, but a repeated report isn't" {
 
 test "a partner isn't chased once our trades say that it was right" {
   var schedule = disputed_schedule()
-  schedule.set_traded(amounts_at([("10:00", 4), ("12:00", 1)]), 15m, at("09:00"))
+  schedule.set_traded(amounts_at([("10:00", 4), ("12:00", 1)]), usual_cutoff, at("09:00"))
   expect due_at(schedule, "09:00").is_empty()
 }

@@ -4,6 +4,7 @@ import tzdata
 import zone
 import ./amounts { Amounts, Mw, Partner, Slot }
 import ./calendar { Day }
+import ./cutoffs { Cutoff }
 import ./schedules { Report, Schedule, Timing }
 
 pub fn zone_named(name: Str) -> zone.Zone { tzdata.load(name) else panic("that's a zone") }
@@ -31,7 +32,8 @@ pub fn amounts_at(pairs: [(Str, Mw)]) -> Amounts {
   Map.of(pairs, ((clock, mw)) => (slot_at(clock), mw))
 }
 
-pub const timing = Timing { cutoff: 15m, lead: 5m, gather: 30m, chase: 10m }
+pub const usual_cutoff = Cutoff { notice: 15m }
+pub const timing = Timing { cutoff: usual_cutoff, lead: 5m, gather: 30m, chase: 10m }
 
 // Sets the trades, and delivers a version that has them.
 pub fn deliver(edit schedule: Schedule, clock: Str, pairs: [(Str, Mw)]) {

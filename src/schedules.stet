@@ -2,10 +2,11 @@
 import bytes { Bytes }
 import ./amounts { Amounts, Mw, Partner, Slot, amount_in }
 import ./calendar { Day }
-import ./versions { History, is_open }
+import ./cutoffs { Cutoff }
+import ./versions { History }
 
 pub data Timing {
-  cutoff: Duration,  // before a quarter hour starts
+  cutoff: Cutoff,
   lead: Duration,    // before a cutoff, when gathering stops
   gather: Duration,  // the longest that a change waits for others
   chase: Duration,   // between reminders, and between offers of a rejected amount
@@ -31,7 +32,7 @@ pub data Schedule {
 
 pub Schedule is Bytes { is_saved = true }
 
-pub fn Schedule.set_traded(edit self, traded: Amounts, cutoff: Duration, now: Moment) {
+pub fn Schedule.set_traded(edit self, traded: Amounts, cutoff: Cutoff, now: Moment) {
   if @history.unsent(@traded, cutoff, now).is_empty() { @gathering_since = now }
   @traded = traded
 }
@@ -41,7 +42,8 @@ pub fn Schedule.is_version_due(self, timing: Timing, now: Moment) -> Bool {
   claim every slot: Slot {
     if @history.outgoing is none
         and amount_in(@traded, slot) != @history.newest_amount(slot)
-        and now + 30s < slot.start - timing.cutoff <= now + timing.lead {
+        and timing.cutoff.leaves_time(slot.start, now)
+        and slot.start - timing.cutoff.notice <= now + timing.lead {
       result
     }
   }
@@ -54,7 +56,7 @@ pub fn Schedule.is_version_due(self, timing: Timing, now: Moment) -> Bool {
   // A day's first version doesn't wait, and nor does the replacement for one that never arrived.
   if @history.delivered.last()?.number != @history.last_number { return true }
   now >= @gathering_since + timing.gather
-    or waiting.any((slot, _) => slot.start - timing.cutoff <= now + timing.lead)
+    or waiting.any((slot, _) => slot.start - timing.cutoff.notice <= now + timing.lead)
 }
 
 // What was rejected is offered again while it's open, as the cause may have been put right.
@@ -68,7 +70,7 @@ fn Schedule.is_offer_due(self, timing: Timing, now: Moment) -> Bool {
     :accepted => return false
   }
 
-  rejected.any(slot => is_open(slot.start, timing.cutoff, now))
+  rejected.any(slot => timing.cutoff.is_open(slot.start, now))
 }
 
 pub fn Schedule.issue_if_due(edit self, timing: Timing, now: Moment) {

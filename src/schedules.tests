@@ -1,8 +1,8 @@
 import ./amounts { Mw }
-import ./samples { amounts_at, at, day_of, schedule_with }
+import ./samples { amounts_at, at, day_of, schedule_with, usual_cutoff }
 
 fn Schedule.trade(edit self, clock: Str, pairs: [(Str, Mw)]) {
-  @set_traded(amounts_at(pairs), 15m, at(clock))
+  @set_traded(amounts_at(pairs), usual_cutoff, at(clock))
 }
 
 fn Schedule.is_due_at(self, clock: Str) -> Bool { @is_version_due(samples.timing, at(clock)) }

@@ -1,8 +1,9 @@
 // Works out where one slot stands, from the versions and the answers to them. Nothing here is
 // stored, so the order in which the answers came makes no difference.
 import ./amounts { Mw, Slot, amount_in }
+import ./cutoffs { Cutoff }
 import ./schedules { Schedule, Verdict }
-import ./versions { Version, amount_after, is_open }
+import ./versions { Version, amount_after }
 
 pub table Group | title: Str {
   agreed        | "agreed"
@@ -32,7 +33,7 @@ table group_of(state: State, is_still_open: Bool) -> Group {
   :rejected(_) or :mismatch | true  => :to_fix
 }
 
-pub fn standing_of(schedule: Schedule, slot: Slot, cutoff: Duration, now: Moment) -> Standing {
+pub fn standing_of(schedule: Schedule, slot: Slot, cutoff: Cutoff, now: Moment) -> Standing {
   // A slot is agreed only if the last amount that the operator accepted is the one that we traded.
   claim if result.group() is :agreed {
     accepted_amount(schedule.history.delivered, schedule.verdicts, slot)
@@ -48,13 +49,13 @@ pub fn standing_of(schedule: Schedule, slot: Slot, cutoff: Duration, now: Moment
   }
 
   // Nobody is told to give up while there's time, or to fix what can't be changed.
-  claim if now + 30s < slot.start - cutoff { result.group() is not :too_late }
-  claim if now >= slot.start - cutoff { result.group() is not :to_fix }
+  claim if cutoff.leaves_time(slot.start, now) { result.group() is not :too_late }
+  claim if cutoff.has_passed(slot.start, now) { result.group() is not :to_fix }
 
   Progress { sent, accepted, rejection, is_in_doubt, disputed } = progress_of(schedule, slot)
   traded = amount_in(schedule.traded, slot)
   declared = if disputed == traded { none } else { disputed }
-  has_time = is_open(slot.start, cutoff, now)
+  has_time = cutoff.is_open(slot.start, now)
   is_settled = accepted == traded and not is_in_doubt
 
   state: State = if sent != traded and (has_time or not is_settled) {

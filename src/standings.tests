@@ -1,7 +1,7 @@
-import ./samples { amounts_at, at, deliver, report_of, schedule_with, slot_at }
+import ./samples { amounts_at, at, deliver, report_of, schedule_with, slot_at, usual_cutoff }
 
 fn seen(schedule: Schedule, quarter: Str, clock: Str = "09:00") -> (Group, State) {
-  standing = standing_of(schedule, slot_at(quarter), 15m, at(clock))
+  standing = standing_of(schedule, slot_at(quarter), usual_cutoff, at(clock))
   (standing.group(), standing.state)
 }
 
@@ -62,7 +62,7 @@ test "when a whole version is rejected, what was agreed before still is" {
 test "a trade that isn't sent by its cutoff is too late" {
   var schedule = schedule_with([("10:00", 5)])
   expect schedule.record_verdict(1, :accepted)
-  schedule.set_traded(amounts_at([("10:00", 6)]), 15m, at("09:00"))
+  schedule.set_traded(amounts_at([("10:00", 6)]), usual_cutoff, at("09:00"))
   expect seen(schedule, "10:00") == (:pending, :unsent)
   expect seen(schedule, "10:00", "09:45") == (:too_late, :unsent)
 }

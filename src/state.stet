@@ -6,6 +6,7 @@ import io
 import semaphore
 import time
 import ./calendar { Day }
+import ./cutoffs { Cutoff, Notice }
 import ./schedules { Schedule }
 
 // Changes take turns, since other tasks run while one is being saved.
@@ -13,13 +14,22 @@ pub shared port Turns = semaphore.Semaphore
 
 pub data Overview {
   zone_name: Text,
-  cutoff: Duration,
+  notice: Duration,  // This and the next are the last run's Cutoff.
+  closed_through: Moment? = none,
   last_message: Int = 0,  // the id of the last of the operator's messages that was dealt with
   last_ignored: (Moment, Text)? = none,  // when a message was last unusable, and why
   alerts: Map<Text, Text> = Map(),  // what's failing now, and why
 }
 
-pub Overview is Bytes { is_saved = true }
+pub Overview is Bytes {
+  is_saved = true
+  notice as "cutoff"
+}
+
+pub fn Overview.cutoff(self) -> Cutoff {
+  notice = Notice.of(@notice) else fail error.other("the saved cutoff is damaged")
+  Cutoff { notice, closed_through: @closed_through }
+}
 
 pub data StateFolder { top: Path }
 

@@ -3,13 +3,14 @@ import unicode
 import zone
 import ./amounts { Mw, Partner, Slot }
 import ./calendar { quarter_hour }
+import ./cutoffs { Cutoff }
 import ./schedules { Schedule }
 import ./standings { Group, Standing, standing_of }
 
 // Neighboring quarter hours with one partner that all stand alike.
 data Stretch { partner: Partner, start: Moment, end: Moment, standing: Standing }
 
-pub fn describe_day(schedule: Schedule, market: zone.Zone, cutoff: Duration, now: Moment) -> Text {
+pub fn describe_day(schedule: Schedule, market: zone.Zone, cutoff: Cutoff, now: Moment) -> Text {
   stretches = stretches_of(schedule, cutoff, now)
   totals = Group.all.map(group => {
     members = stretches.filter(stretch => stretch.standing.group() == group)
@@ -35,7 +36,7 @@ pub fn describe_day(schedule: Schedule, market: zone.Zone, cutoff: Duration, now
     + unicode.format_table(rows, [:left, :left, :left, :right, :right, :right])
 }
 
-fn stretches_of(schedule: Schedule, cutoff: Duration, now: Moment) -> List<Stretch> {
+fn stretches_of(schedule: Schedule, cutoff: Cutoff, now: Moment) -> List<Stretch> {
   var stretches = List<Stretch>()
   for slot in mentioned_slots(schedule) {
     standing = standing_of(schedule, slot, cutoff, now)

@@ -1,4 +1,6 @@
-import ./samples { amounts_at, at, day_of, deliver, report_of, schedule_with, slot_at, zone_named }
+import ./samples {
+  amounts_at, at, day_of, deliver, report_of, schedule_with, slot_at, zone_named, usual_cutoff,
+}
 
 test "a day shows what's agreed, pending, to fix and too late" {
   var pairs: List<(Str, Mw)> = [
@@ -16,9 +18,9 @@ test "a day shows what's agreed, pending, to fix and too late" {
   pairs.push(("13:00", 1))
   deliver(edit schedule, "08:30", pairs)
   deliver(edit schedule, "08:35", pairs)
-  schedule.set_traded(amounts_at(pairs[1..]), 15m, at("09:00"))
+  schedule.set_traded(amounts_at(pairs[1..]), usual_cutoff, at("09:00"))
 
-  expect describe_day(schedule, zone_named("UTC"), 15m, at("09:00")) == """
+  expect describe_day(schedule, zone_named("UTC"), usual_cutoff, at("09:00")) == """
     2027-03-01 has 96 quarter hours: 3 agreed, 1 pending, 2 to fix, 1 too late
     versions: 1 partly rejected, 2-3 unanswered
     partner  from       to         traded  sent  accepted  status
@@ -35,7 +37,7 @@ test "a day shows what's agreed, pending, to fix and too late" {
 test "the repeated hour is told apart by its zone's name" {
   var schedule = Schedule { day: day_of("2027-10-31", "Europe/Berlin") }
   for start in schedule.day.quarters()[8..12] { schedule.traded[Slot { partner: "A", start }] = 1 }
-  shown = describe_day(schedule, zone_named("Europe/Berlin"), 15m, at("09:00"))
+  shown = describe_day(schedule, zone_named("Europe/Berlin"), usual_cutoff, at("09:00"))
   expect shown.contains("has 100 quarter hours") and shown.contains("versions: none")
   expect shown.contains("02:00 CEST  02:00 CET")
 }

@@ -5,9 +5,7 @@
 // the next can't be issued until we know whether that one arrived.
 import bytes { Bytes }
 import ./amounts { Amounts, Mw, Slot, amount_in, apply, differences }
-
-// The longest that a call may take to reach the operator.
-pub const travel_time = 30s
+import ./cutoffs { Cutoff, travel_time }
 
 // A version that can't be delivered holds up the next for no longer than this.
 const lifetime = 2m
@@ -38,12 +36,6 @@ pub History is Bytes
 
 pub fn History.new() -> History { History {} }
 
-// Whether a change that's sent now would arrive before the cutoff, which is `cutoff` before
-// `start`.
-pub fn is_open(start: Moment, cutoff: Duration, now: Moment) -> Bool {
-  now + travel_time < start - cutoff
-}
-
 pub fn Version.can_arrive_in_time(self, now: Moment) -> Bool { now + travel_time < @valid_until }
 
 // What the last of these versions says of a slot.
@@ -69,43 +61,43 @@ pub fn History.newest_amounts(self) -> Amounts {
 }
 
 // Returns the traded amounts that no version has yet, and that there's still time to send.
-pub fn History.unsent(self, traded: Amounts, cutoff: Duration, now: Moment) -> Amounts {
+pub fn History.unsent(self, traded: Amounts, cutoff: Cutoff, now: Moment) -> Amounts {
   claim every slot: Slot {
     result.has(slot)
-      == (is_open(slot.start, cutoff, now) and amount_in(traded, slot) != @newest_amount(slot))
+      == (cutoff.leaves_time(slot.start, now) and amount_in(traded, slot) != @newest_amount(slot))
   }
 
   claim every slot, mw in result { mw == amount_in(traded, slot) }
 
   var changes = differences(@newest_amounts(), traded)
-  changes.retain((slot, _) => is_open(slot.start, cutoff, now))
+  changes.retain((slot, _) => cutoff.is_open(slot.start, now))
   changes
 }
 
-pub fn History.issue(edit self, traded: Amounts, cutoff: Duration, now: Moment) {
+pub fn History.issue(edit self, traded: Amounts, cutoff: Cutoff, now: Moment) {
   require @outgoing is none
   claim @outgoing is some(version) and version.number == old @last_number + 1
   claim identical(@delivered, old @delivered)
 
   // A quarter hour past its cutoff is left as it was, and one that's open gets what we traded.
   claim every slot: Slot {
-    if now >= slot.start - cutoff { @newest_amount(slot) == (old self).newest_amount(slot) }
+    if cutoff.has_passed(slot.start, now) { @newest_amount(slot) == (old self).newest_amount(slot) }
   }
 
   claim every slot: Slot {
-    if now + 30s < slot.start - cutoff { @newest_amount(slot) == amount_in(traded, slot) }
+    if cutoff.leaves_time(slot.start, now) { @newest_amount(slot) == amount_in(traded, slot) }
   }
 
   // However long it's held up, it expires by the cutoff of anything that it alters.
   claim @outgoing is some(version) and every slot: Slot {
     if @newest_amount(slot) != (old self).newest_amount(slot) {
-      version.valid_until <= slot.start - cutoff
+      version.valid_until <= slot.start - cutoff.notice
     }
   }
 
   changes = @unsent(traded, cutoff, now)
   var valid_until = now + lifetime
-  for slot, _ in changes { valid_until = min(valid_until, slot.start - cutoff) }
+  for slot, _ in changes { valid_until = min(valid_until, slot.start - cutoff.notice) }
 
   @last_number += 1
   @outgoing = Version { number: @last_number, issued_at: now, valid_until, changes }

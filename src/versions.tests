@@ -1,8 +1,8 @@
-import ./samples { amounts_at, at, slot_at }
+import ./samples { amounts_at, at, slot_at, usual_cutoff }
 
 fn after_first_version() -> History {
   var history = History()
-  history.issue(amounts_at([("10:00", 5), ("10:15", 5)]), 15m, at("09:00"))
+  history.issue(amounts_at([("10:00", 5), ("10:15", 5)]), usual_cutoff, at("09:00"))
   history.confirm(1)
   history
 }
@@ -11,7 +11,7 @@ test "a later version repeats a closed quarter hour, and changes an open one" {
   var history = after_first_version()
   history.issue(
     amounts_at([("10:00", 8), ("10:15", 8)]),
-    15m,
+    usual_cutoff,
     at(each("09:44:30", "09:45", "09:59:29")),
   )
   expect history.newest_amounts() == amounts_at([("10:00", 5), ("10:15", 8)])
@@ -19,13 +19,13 @@ test "a later version repeats a closed quarter hour, and changes an open one" {
 
 test "a canceled trade is zeroed only where there's still time" {
   var history = after_first_version()
-  history.issue(Amounts(), 15m, at("09:50"))
+  history.issue(Amounts(), usual_cutoff, at("09:50"))
   expect history.newest_amounts() == amounts_at([("10:00", 5), ("10:15", 0)])
 }
 
 test "a version expires at the first cutoff that it races" {
   var history = after_first_version()
-  history.issue(amounts_at([("10:15", 8), ("10:00", 8)]), 15m, at("09:44"))
+  history.issue(amounts_at([("10:15", 8), ("10:00", 8)]), usual_cutoff, at("09:44"))
   version = history.outgoing else panic("it was just issued")
   expect version.valid_until == at("09:45") and history.delivered[0].valid_until == at("09:02")
   expect version.can_arrive_in_time(at("09:44:29"))
@@ -35,9 +35,9 @@ test "a version expires at the first cutoff that it races" {
 test "after a version that never arrived, the next has a new number and builds on what did" {
   var history = after_first_version()
   traded = amounts_at([("10:00", 8), ("10:15", 8)])
-  history.issue(traded, 15m, at("09:44"))
+  history.issue(traded, usual_cutoff, at("09:44"))
   history.withdraw(2)
-  history.issue(traded, 15m, at("09:46"))
+  history.issue(traded, usual_cutoff, at("09:46"))
   history.confirm(2)
   history.withdraw(2)
   expect history.outgoing?.number == 3 and history.delivered.size == 1
