@@ -14,6 +14,8 @@ import ./state { StateFolder }
 import ./steady_clock { check_machine_clock, now }
 import ./trade_watch { TradeWatch }
 import ./trades { Trade, net }
+import ./versions { amount_after }
+import ./amounts
 
 const tick = 1s
 const slow_tick = 5s
@@ -100,7 +102,7 @@ fn Keeper.send_versions(self) {
   try_each(@folder.dates_from(yesterday), date => {
     var schedule = @folder.schedule(date) else return
     if schedule.history.outgoing is some(version) {
-      if version.can_arrive_in_time(now()) { return @send_version(schedule.day) }
+      if version.can_arrive_in_time(@timing.cutoff, now()) { return @send_version(schedule.day) }
       if now() < version.valid_until {
         fail error.other("version {version.number} may or may not have arrived")
       }
@@ -130,10 +132,24 @@ fn Keeper.send_version(self, day: Day) {
     last now returned moment and moment + 30s < sent.valid_until
   }
 
+  // Whatever it alters is still open by this run's cutoff, and it expires before that closes.
+  claim before Operator.submit(_, sent) {
+    last StateFolder.change_schedule returned kept
+      and last now returned moment
+      and every slot: amounts.Slot {
+        if kept.history.newest_amount(slot) != amount_after(kept.history.delivered, slot) {
+          @timing.cutoff.leaves_time(slot.start, moment)
+            and sent.valid_until <= slot.start - @timing.cutoff.notice
+        }
+      }
+  }
+
   saved = @folder.change_schedule(day, (edit schedule) => schedule.issue_if_due(@timing, now()))
   version = saved.history.outgoing else return
   document = outgoing_document(day, saved.history) else panic("a version is outgoing")
-  if not version.can_arrive_in_time(now()) { return }  // The save may have been slow.
+
+  // The save may have been slow.
+  if not version.can_arrive_in_time(@timing.cutoff, now()) { return }
 
   @operator.submit(document)
   log("{day.date}: sent version {version.number}")

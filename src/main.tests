@@ -449,6 +449,23 @@ test "a restart with a shorter cutoff doesn't reopen a quarter hour" {
   })
 }
 
+test "a restart with a longer cutoff doesn't retry a version that's now too late" {
+  with_machine(() => {
+    first = start_keeper("--zone UTC --gather 0s")
+    skip_to(at("09:06"))
+    Peers.failing_puts = :before_work
+    write_trades([purchase(1, "09:30", "10:30", 7)])
+    wait(3s)
+    first.signal(:kill)
+
+    Peers.failing_puts = none
+    Peers.cutoff = 25m
+    _ = start_keeper("--zone UTC --gather 0s --cutoff 25m")
+    wait(2m)
+    expect received() == "1: [5, 5, 5, 5], 3: [5, 7, 7, 7]"
+  })
+}
+
 test "a second keeper is refused, and the status says when the first has stopped" {
   with_machine(() => {
     keeper = start_keeper()

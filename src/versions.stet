@@ -36,7 +36,12 @@ pub History is Bytes
 
 pub fn History.new() -> History { History {} }
 
-pub fn Version.can_arrive_in_time(self, now: Moment) -> Bool { now + travel_time < @valid_until }
+// Its own expiry isn't enough to go by, since a run with a shorter cutoff may have issued it.
+pub fn Version.can_arrive_in_time(self, cutoff: Cutoff, now: Moment) -> Bool {
+  now + travel_time < @valid_until and @changes.all((slot, _) => {
+    cutoff.is_open(slot.start, now) and @valid_until <= slot.start - cutoff.notice
+  })
+}
 
 // What the last of these versions says of a slot.
 pub spec fn amount_after(versions: [Version], slot: Slot) -> Mw {

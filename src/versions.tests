@@ -28,8 +28,8 @@ test "a version expires at the first cutoff that it races" {
   history.issue(amounts_at([("10:15", 8), ("10:00", 8)]), usual_cutoff, at("09:44"))
   version = history.outgoing else panic("it was just issued")
   expect version.valid_until == at("09:45") and history.delivered[0].valid_until == at("09:02")
-  expect version.can_arrive_in_time(at("09:44:29"))
-  expect not version.can_arrive_in_time(at("09:44:30"))
+  expect version.can_arrive_in_time(usual_cutoff, at("09:44:29"))
+  expect not version.can_arrive_in_time(usual_cutoff, at("09:44:30"))
 }
 
 test "after a version that never arrived, the next has a new number and builds on what did" {
