@@ -20,6 +20,7 @@ pub Document is Json
 pub fn outgoing_document(day: Day, history: History) -> Document? {
   claim result?.version == history.outgoing?.number
   claim result?.valid_until == history.outgoing?.valid_until
+  claim if result is some(document) { document.day == day.date and document.start == day.start }
 
   // Each series has one amount for each of the day's quarter hours, and it's that version's.
   claim if result is some(document) {

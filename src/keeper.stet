@@ -15,7 +15,7 @@ import ./steady_clock { check_machine_clock, now }
 import ./trade_watch { TradeWatch }
 import ./trades { Trade, net }
 import ./versions { amount_after }
-import ./amounts
+import ./amounts { Slot }
 
 const tick = 1s
 const slow_tick = 5s
@@ -31,8 +31,6 @@ pub data Keeper {
 
 // Returns when the task is canceled.
 pub fn Keeper.run(self) {
-  claim never uses Operator.submit except [Keeper.send_version]
-
   var booking = Booking { watch: TradeWatch(@trade_file) }
 
   // The trades may have changed while no keeper ran, so they get their two looks before anything is
@@ -100,6 +98,15 @@ fn Keeper.send_versions(self) {
   // An outage may have left one of yesterday's versions in doubt.
   yesterday = @market.to_local(now() - 24h).date
   try_each(@folder.dates_from(yesterday), date => {
+    // A version that may still be on its way is never given up.
+    claim before Keeper.settle_expired(_, _, number) {
+      last StateFolder.schedule returned some(kept)
+        and kept.history.outgoing is some(doubtful)
+        and doubtful.number == number
+        and last now returned moment
+        and moment >= doubtful.valid_until
+    }
+
     var schedule = @folder.schedule(date) else return
     if schedule.history.outgoing is some(version) {
       if version.can_arrive_in_time(@timing.cutoff, now()) { return @send_version(schedule.day) }
@@ -136,7 +143,7 @@ fn Keeper.send_version(self, day: Day) {
   claim before Operator.submit(_, sent) {
     last StateFolder.change_schedule returned kept
       and last now returned moment
-      and every slot: amounts.Slot {
+      and every slot: Slot {
         if kept.history.newest_amount(slot) != amount_after(kept.history.delivered, slot) {
           @timing.cutoff.leaves_time(slot.start, moment)
             and sent.valid_until <= slot.start - @timing.cutoff.notice

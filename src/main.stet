@@ -54,11 +54,27 @@ RunOptions is cli.Cli {
 
 StatusOptions is cli.Cli { state as "--state FOLDER", day as "--day DATE" }
 
+// Every version leaves through the one function that has the claims about sending.
+claim never uses Operator.submit except [Keeper.send_version]
+
 fn zone_named(name: Str) -> zone.Zone {
   tzdata.load(name) else fail error.other("{name} isn't a time zone, such as Europe/Berlin")
 }
 
 fn run(options: RunOptions) {
+  // The keeper gets each option in its own place.
+  claim before Keeper.run(started) {
+    started.timing.cutoff.notice == options.cutoff
+      and started.timing.lead == options.lead
+      and started.timing.gather == options.gather
+      and started.timing.chase == options.chase
+      and started.days_ahead == options.days_ahead
+  }
+
+  claim before Keeper.run(started) {
+    last record_market returned recorded and started.timing.cutoff == recorded
+  }
+
   folder = StateFolder { top: options.state.path() }
   grid_operator = Operator.from_settings()
   market = zone_named(options.zone)
@@ -83,6 +99,13 @@ fn run(options: RunOptions) {
 
 // Saves this run's zone and cutoff, and returns the cutoff.
 fn record_market(folder: StateFolder, zone_name: Str, notice: Notice, now: Moment) -> Cutoff {
+  // `status` and the next run will find the cutoff that this run goes by.
+  claim if succeeds {
+    last StateFolder.save_overview(_, saved) returned _
+      and saved.notice == result.notice
+      and saved.closed_through == result.closed_through
+  }
+
   overview = folder.overview() else Overview { zone_name, notice }
 
   // Another zone would move every quarter hour of the days that have been sent.

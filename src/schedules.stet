@@ -74,6 +74,15 @@ fn Schedule.is_offer_due(self, timing: Timing, now: Moment) -> Bool {
 }
 
 pub fn Schedule.issue_if_due(edit self, timing: Timing, now: Moment) {
+  // A version that's due is issued, with the traded amount for all that's still open.
+  claim if (old self).is_version_due(timing, now) {
+    @history.outgoing is not none and every slot: Slot {
+      if timing.cutoff.leaves_time(slot.start, now) {
+        @history.newest_amount(slot) == amount_in(@traded, slot)
+      }
+    }
+  }
+
   if @is_version_due(timing, now) { @history.issue(@traded, timing.cutoff, now) }
 }
 

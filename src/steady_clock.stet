@@ -12,9 +12,24 @@ pub fn SteadyClock.new() -> SteadyClock {
 }
 
 pub fn SteadyClock.read(edit self, wall: Moment, monotonic: MonotonicTime) -> Moment {
+  // It's never behind the machine's clock, which would keep a quarter hour open too long.
+  claim if monotonic >= old @started { result >= wall }
+
   elapsed = monotonic - @started
   @started_at = max(@started_at, wall - elapsed)
   @started_at + elapsed
+}
+
+// Nothing calls this. It's here for its claim, which holds whatever the wall clock does.
+pub fn never_runs_backward(
+  edit steady: SteadyClock,
+  first: (Moment, MonotonicTime),
+  second: (Moment, MonotonicTime),
+) -> Bool {
+  claim if first.1 <= second.1 { result }
+
+  earlier = steady.read(first.0, first.1)
+  earlier <= steady.read(second.0, second.1)
 }
 
 pub fn now() -> Moment { Time.read(Clock.now(), Clock.monotonic()) }

@@ -32,6 +32,18 @@ pub type History {
       and every index, version in old @delivered { identical(@delivered[index], version) }
   }
 
+  // Nor is an outgoing version, so each retry and the record of its delivery say the same.
+  claim every method {
+    if @outgoing is some(next) {
+      next.number > old @last_number or identical(@outgoing, old @outgoing)
+    }
+  }
+  claim every method {
+    @delivered.size == (old @delivered).size
+      or (@delivered.size == (old @delivered).size + 1
+        and identical(@delivered.last(), old @outgoing))
+  }
+
 pub History is Bytes
 
 pub fn History.new() -> History { History {} }
@@ -111,6 +123,11 @@ pub fn History.issue(edit self, traded: Amounts, cutoff: Cutoff, now: Moment) {
 // Records that the operator has this version, if it's the outgoing one.
 pub fn History.confirm(edit self, number: Int) {
   claim every slot: Slot { @newest_amount(slot) == (old self).newest_amount(slot) }
+  claim if (old @outgoing)?.number == number {
+    @was_delivered(number)
+  } else {
+    identical(self, old self)
+  }
 
   if @outgoing?.number == number and @outgoing.take() is some(version) { @delivered.push(version) }
 }
