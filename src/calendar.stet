@@ -30,5 +30,13 @@ pub fn Day.quarters(self) -> List<Moment> {
 
 // Returns the start of the quarter hour that the operator calls `interval`, counting from 1.
 pub fn Day.start_of_interval(self, interval: Int) -> Moment? {
+  claim (result is not none) == (1 <= interval <= @quarter_count())
+  claim if result is some(start) { @is_interval(interval, start) }
+
   if 1 <= interval <= @quarter_count() { @start + quarter_hour * (interval - 1) } else { none }
+}
+
+// Intervals count the time that has really passed since the day began, whatever the clocks show.
+pub spec fn Day.is_interval(self, interval: Int, start: Moment) -> Bool {
+  start.micros() == @start.micros() + (interval - 1) * 15m.micros()
 }

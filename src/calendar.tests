@@ -33,3 +33,9 @@ test "intervals count from 1" {
   expect day.start_of_interval(1) == at("00:00") and day.start_of_interval(96) == at("23:45")
   expect day.start_of_interval(each(Int.min_value(), 0, 97)) is none
 }
+
+test "a day has no interval after its last" {
+  (date, count) = each(("2027-03-28", 92), ("2027-10-31", 100))
+  day = day_of(date, "Europe/Berlin")
+  expect day.start_of_interval(count) == day.end - 15m and day.start_of_interval(count + 1) is none
+}

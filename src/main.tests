@@ -183,6 +183,11 @@ fn announce(version: Int, fields: Str, day: Str = "2027-03-01") {
 
 const acceptance = `"type":"accepted"`
 
+fn rejection_at(interval: Int) -> Text {
+  `"type":"partly_rejected","rejections":[{"partner":"ALPHA","reason":"no","interval":`
+    + "{interval}\}]"
+}
+
 // ALPHA declared nothing for this interval.
 fn mismatch_at(interval: Int) -> Text {
   `"type":"mismatch","partner":"ALPHA","declared":[{"mw":0,"interval":` + "{interval}\}]"
@@ -252,6 +257,33 @@ test "a partner is chased until its mismatch is cleared, though another can't be
     move_clock(10m)
     wait(10s)
     expect Peers.reminders.size == 2 and shown().contains("4 agreed")
+  })
+}
+
+test "an interval names the same quarter hour everywhere on a day when the clocks change" {
+  (day, interval, utc, local) = each(
+    ("2027-03-28", 1, "2027-03-27T23:00", "00:00 CET 00:15 CET"),
+    ("2027-03-28", 8, "2027-03-28T00:45", "01:45 CET 03:00 CEST"),
+    ("2027-03-28", 9, "2027-03-28T01:00", "03:00 CEST 03:15 CEST"),
+    ("2027-03-28", 92, "2027-03-28T21:45", "23:45 CEST 00:00 CEST"),
+    ("2027-10-31", 9, "2027-10-31T00:00", "02:00 CEST 02:15 CEST"),
+    ("2027-10-31", 13, "2027-10-31T01:00", "02:00 CET 02:15 CET"),
+    ("2027-10-31", 100, "2027-10-31T22:45", "23:45 CET 00:00 CET"),
+  )
+
+  start = time.parse("{utc}:00Z") else panic("that's a time")
+  with_machine(() => {
+    write_trades(["1,ALPHA,buy,{start},{start + 15m},5"])
+    skip_to(start - 2h)
+    _ = start_keeper("")
+    expect Peers.received is [version] and version.series["ALPHA"].find(5.0) == interval - 1
+
+    announce(1, rejection_at(interval), day)
+    announce(1, mismatch_at(interval), day)
+    expect shown().ends_with("status ALPHA {local} 5 5 0 to fix: rejected (no), the partner has 0")
+    expect Peers.reminders is [reminder]
+      and reminder.contains("\"interval\":{interval},\"ours\":5.000,")
+      and reminder.contains("\"fix_by\":\"{start - 15m}\"")
   })
 }
 

@@ -36,17 +36,10 @@ pub fn Message.apply_to(self, edit schedule: Schedule) {
   is_known = match @news {
     :accepted => schedule.record_verdict(@version, :accepted)
     :rejected(refusal) => schedule.record_verdict(@version, :rejected(refusal.reason))
-    :partly_rejected(listed) => {
-      var reasons = Map<Slot, Text>()
-      for item in listed.rejections {
-        reasons[Slot { partner: item.partner, start: start_of(day, item.interval) }] = item.reason
-      }
-
-      schedule.record_verdict(@version, :partly_rejected(reasons))
-    }
+    :partly_rejected(listed) =>
+      schedule.record_verdict(@version, :partly_rejected(reasons_by_slot(day, listed.rejections)))
     :mismatch(mismatch) => {
-      var declared = Map<Moment, Mw>()
-      for item in mismatch.declared { declared[start_of(day, item.interval)] = item.mw }
+      declared = declared_by_start(day, mismatch.declared)
       schedule.record_report(mismatch.partner, Report { version: @version, declared })
     }
   }
@@ -69,6 +62,45 @@ pub fn Message.summary(self) -> Text {
   }
 
   "{@day}: version {@version} {outcome}"
+}
+
+fn reasons_by_slot(day: Day, rejections: [Rejection]) -> Map<Slot, Text> {
+  // Just the quarter hours that the operator named are rejected.
+  claim if succeeds {
+    every slot: Slot {
+      result.has(slot) == any item in rejections {
+        item.partner == slot.partner and day.is_interval(item.interval, slot.start)
+      }
+    }
+  }
+
+  claim succeeds == every item in rejections { 1 <= item.interval <= day.quarter_count() }
+
+  var reasons = Map<Slot, Text>()
+  for item in rejections {
+    reasons[Slot { partner: item.partner, start: start_of(day, item.interval) }] = item.reason
+  }
+
+  reasons
+}
+
+fn declared_by_start(day: Day, items: [Declared]) -> Map<Moment, Mw> {
+  // Just the quarter hours that the operator named are disputed, each with its own amount.
+  claim if succeeds {
+    every start: Moment {
+      result.has(start) == any item in items { day.is_interval(item.interval, start) }
+    }
+  }
+
+  claim if succeeds {
+    every start, mw in result {
+      any item in items { day.is_interval(item.interval, start) and item.mw == mw }
+    }
+  }
+
+  var declared = Map<Moment, Mw>()
+  for item in items { declared[start_of(day, item.interval)] = item.mw }
+  declared
 }
 
 fn start_of(day: Day, interval: Int) -> Moment {

@@ -1,9 +1,9 @@
 // Decides which partners to remind of their mismatches.
 import json { Json }
-import ./amounts { Mw, Partner, Slot }
+import ./amounts { Mw, Partner, Slot, amount_in }
 import ./cutoffs { Cutoff }
 import ./schedules { Schedule, Timing }
-import ./standings { standing_of }
+import ./standings { declared_for, standing_of }
 
 // `interval` counts the day's quarter hours from 1, and `fix_by` is its cutoff.
 pub data Dispute { interval: Int, ours: Mw, theirs: Mw, fix_by: Moment }
@@ -33,6 +33,15 @@ fn open_disputes(
   cutoff: Cutoff,
   now: Moment,
 ) -> List<Dispute> {
+  // Each has the amounts and the cutoff of the quarter hour that its number names.
+  claim every dispute in result {
+    schedule.day.start_of_interval(dispute.interval) is some(start)
+      and dispute.ours == amount_in(schedule.traded, Slot { partner, start })
+      and declared_for(schedule, Slot { partner, start }) == dispute.theirs
+      and dispute.fix_by == start - cutoff.notice
+      and cutoff.leaves_time(start, now)
+  }
+
   var disputes = List<Dispute>()
   for index, start in schedule.day.quarters() {
     if not schedule.reports[partner].declared.has(start) { continue }

@@ -48,6 +48,8 @@ pub fn standing_of(schedule: Schedule, slot: Slot, cutoff: Cutoff, now: Moment) 
     result.group() is not :agreed and result.declared == theirs
   }
 
+  claim result.declared is none or result.declared == declared_for(schedule, slot)
+
   // Nobody is told to give up while there's time, or to fix what can't be changed.
   claim if cutoff.leaves_time(slot.start, now) { result.group() is not :too_late }
   claim if cutoff.has_passed(slot.start, now) { result.group() is not :to_fix }
@@ -89,6 +91,8 @@ fn progress_of(schedule: Schedule, slot: Slot) -> Progress {
     result.disputed == theirs
   }
 
+  claim result.disputed is none or result.disputed == declared_for(schedule, slot)
+
   delivered = schedule.history.delivered
   reported_version = schedule.reports.get(slot.partner)?.version
   var progress = Progress { disputed: declared_for(schedule, slot) }
@@ -118,7 +122,7 @@ fn progress_of(schedule: Schedule, slot: Slot) -> Progress {
   progress
 }
 
-fn declared_for(schedule: Schedule, slot: Slot) -> Mw? {
+pub fn declared_for(schedule: Schedule, slot: Slot) -> Mw? {
   report = try schedule.reports.get(slot.partner)
   report.declared.get(slot.start)
 }
