@@ -40,15 +40,12 @@ pub fn standing_of(schedule: Schedule, slot: Slot, cutoff: Cutoff, now: Moment) 
       == amount_in(schedule.traded, slot)
   }
 
-  // Nor is it agreed while the partner has declared an amount that we've never sent or traded.
-  claim if schedule.reports.get(slot.partner) is some(report)
-      and report.declared.get(slot.start) is some(theirs)
-      and theirs != amount_in(schedule.traded, slot)
-      and not was_sent(schedule.history.delivered, slot, theirs) {
-    result.group() is not :agreed and result.declared == theirs
+  // Nor is it agreed while the partner disputes it, and just then is the partner's amount shown.
+  claim if is_disputed(schedule, slot) {
+    result.group() is not :agreed and result.declared == declared_for(schedule, slot)
+  } else {
+    result.declared is none
   }
-
-  claim result.declared is none or result.declared == declared_for(schedule, slot)
 
   // Nobody is told to give up while there's time, or to fix what can't be changed.
   claim if cutoff.leaves_time(slot.start, now) { result.group() is not :too_late }
@@ -86,12 +83,7 @@ data Progress {
 
 fn progress_of(schedule: Schedule, slot: Slot) -> Progress {
   claim result.accepted == accepted_amount(schedule.history.delivered, schedule.verdicts, slot)
-  claim if declared_for(schedule, slot) is some(theirs)
-      and not was_sent(schedule.history.delivered, slot, theirs) {
-    result.disputed == theirs
-  }
-
-  claim result.disputed is none or result.disputed == declared_for(schedule, slot)
+  claim result.disputed == unmet_amount(schedule, schedule.history.delivered, slot)
 
   delivered = schedule.history.delivered
   reported_version = schedule.reports.get(slot.partner)?.version
@@ -99,11 +91,7 @@ fn progress_of(schedule: Schedule, slot: Slot) -> Progress {
   for index, version in delivered {
     invariant progress.sent == amount_after(delivered[..index], slot)
     invariant progress.accepted == accepted_amount(delivered[..index], schedule.verdicts, slot)
-
-    invariant if declared_for(schedule, slot) is some(theirs)
-        and not was_sent(delivered[..index], slot, theirs) {
-      progress.disputed == theirs
-    }
+    invariant progress.disputed == unmet_amount(schedule, delivered[..index], slot)
 
     progress.follow_version(version, slot)
     if schedule.verdicts.get(version.number) is some(verdict) {
@@ -153,20 +141,41 @@ fn Progress.await_verdict(edit self) {
   if @sent != @accepted { @is_in_doubt = true }
 }
 
-// The slot's amount in the newest version whose own verdict accepts it.
-pub spec fn accepted_amount(delivered: [Version], verdicts: Map<Int, Verdict>, slot: Slot) -> Mw {
-  last = delivered.last() else return 0
-  is_accepted = match verdicts.get(last.number) {
+// ## The terms of the claims
+
+pub spec fn accepts(verdicts: Map<Int, Verdict>, version: Version, slot: Slot) -> Bool {
+  match verdicts.get(version.number) {
     some(:accepted) => true
     some(:partly_rejected(reasons)) => not reasons.has(slot)
     some(:rejected(_)) | none => false
   }
+}
 
-  if is_accepted { return amount_after(delivered, slot) }
+// The slot's amount in the newest version whose own verdict accepts it.
+pub spec fn accepted_amount(delivered: [Version], verdicts: Map<Int, Verdict>, slot: Slot) -> Mw {
+  last = delivered.last() else return 0
+  if accepts(verdicts, last, slot) { return amount_after(delivered, slot) }
   accepted_amount(delivered[..delivered.size - 1], verdicts, slot)
 }
 
-pub spec fn was_sent(delivered: [Version], slot: Slot, mw: Mw) -> Bool {
-  not delivered.is_empty()
-    and (amount_after(delivered, slot) == mw or was_sent(delivered[..delivered.size - 1], slot, mw))
+// What the partner declared, unless the operator accepted the same from us in the version that the
+// report is about, or a later one. What an earlier version had doesn't count.
+pub spec fn unmet_amount(schedule: Schedule, delivered: [Version], slot: Slot) -> Mw? {
+  claim result is none or result == declared_for(schedule, slot)
+
+  report = try schedule.reports.get(slot.partner)
+  theirs = try report.declared.get(slot.start)
+  last = delivered.last() else return theirs
+  if last.number >= report.version
+      and accepts(schedule.verdicts, last, slot)
+      and amount_after(delivered, slot) == theirs {
+    return none
+  }
+
+  unmet_amount(schedule, delivered[..delivered.size - 1], slot)
+}
+
+pub spec fn is_disputed(schedule: Schedule, slot: Slot) -> Bool {
+  unmet_amount(schedule, schedule.history.delivered, slot) is some(theirs)
+    and theirs != amount_in(schedule.traded, slot)
 }

@@ -101,6 +101,21 @@ test "a mismatch ends for good once the operator accepts the partner's amount fr
   expect seen(schedule, "10:00") == (:to_fix, :mismatch)
 }
 
+test "a partner that declared nothing disputes a new trade, though an earlier version had 0" {
+  var schedule = schedule_with([("12:00", 1)])
+  deliver(edit schedule, "08:30", [("10:00", 5)])
+  expect schedule.record_verdict(1, :accepted) and schedule.record_verdict(2, :accepted)
+  expect schedule.record_report("ALPHA", report_of(2, [("10:00", 0)]))
+  expect seen(schedule, "10:00") == (:to_fix, :mismatch)
+
+  // Nor does a later 0 end it, unless that's accepted.
+  deliver(edit schedule, "08:40", [])
+  deliver(edit schedule, "08:50", [("10:00", 5)])
+  if each(false, true) { expect schedule.record_verdict(3, rejecting("10:00")) }
+  expect schedule.record_verdict(4, :accepted)
+  expect seen(schedule, "10:00") == (:to_fix, :mismatch)
+}
+
 type Small = Int where 0 <= it <= 2
 type Answer = yes | no | none_yet
 type Story = List<(Small, Answer)> where it.size <= 6
