@@ -47,6 +47,18 @@ pub fn standing_of(schedule: Schedule, slot: Slot, cutoff: Cutoff, now: Moment) 
     result.declared is none
   }
 
+  // Nor while a version with another amount could still be accepted, even if a later one went back
+  // to the accepted amount. If nothing else is wrong, it's pending.
+  claim if awaits_other_amount(schedule, slot) { result.group() is not :agreed }
+  claim if awaits_other_amount(schedule, slot) and is_in_order(schedule, slot) {
+    result.group() is :pending
+  }
+
+  // Otherwise it does become agreed.
+  claim if not awaits_other_amount(schedule, slot) and is_in_order(schedule, slot) {
+    result.group() is :agreed
+  }
+
   // Nobody is told to give up while there's time, or to fix what can't be changed.
   claim if cutoff.leaves_time(slot.start, now) { result.group() is not :too_late }
   claim if cutoff.has_passed(slot.start, now) { result.group() is not :to_fix }
@@ -84,6 +96,10 @@ data Progress {
 fn progress_of(schedule: Schedule, slot: Slot) -> Progress {
   claim result.accepted == accepted_amount(schedule.history.delivered, schedule.verdicts, slot)
   claim result.disputed == unmet_amount(schedule, schedule.history.delivered, slot)
+  claim result.sent == schedule.history.newest_amount(slot)
+  claim if result.accepted == amount_in(schedule.traded, slot) {
+    result.is_in_doubt == awaits_other_amount(schedule, slot)
+  }
 
   delivered = schedule.history.delivered
   reported_version = schedule.reports.get(slot.partner)?.version
@@ -92,6 +108,7 @@ fn progress_of(schedule: Schedule, slot: Slot) -> Progress {
     invariant progress.sent == amount_after(delivered[..index], slot)
     invariant progress.accepted == accepted_amount(delivered[..index], schedule.verdicts, slot)
     invariant progress.disputed == unmet_amount(schedule, delivered[..index], slot)
+    invariant progress.is_in_doubt == could_change(delivered[..index], schedule.verdicts, slot)
 
     progress.follow_version(version, slot)
     if schedule.verdicts.get(version.number) is some(verdict) {
@@ -178,4 +195,68 @@ pub spec fn unmet_amount(schedule: Schedule, delivered: [Version], slot: Slot) -
 pub spec fn is_disputed(schedule: Schedule, slot: Slot) -> Bool {
   unmet_amount(schedule, schedule.history.delivered, slot) is some(theirs)
     and theirs != amount_in(schedule.traded, slot)
+}
+
+// Whether a version since the last accepted one has another amount, and no answer yet.
+pub spec fn could_change(delivered: [Version], verdicts: Map<Int, Verdict>, slot: Slot) -> Bool {
+  last = delivered.last() else return false
+  if accepts(verdicts, last, slot) { return false }
+  is_other = amount_after(delivered, slot) != accepted_amount(delivered, verdicts, slot)
+  (is_other and not verdicts.has(last.number))
+    or could_change(delivered[..delivered.size - 1], verdicts, slot)
+}
+
+pub spec fn awaits_other_amount(schedule: Schedule, slot: Slot) -> Bool {
+  history = schedule.history
+  is_other = history.newest_amount(slot) != amount_in(schedule.traded, slot)
+  (is_other and history.outgoing is not none)
+    or could_change(history.delivered, schedule.verdicts, slot)
+}
+
+// The traded amount is the last that was sent and the last that was accepted, and is undisputed.
+pub spec fn is_in_order(schedule: Schedule, slot: Slot) -> Bool {
+  traded = amount_in(schedule.traded, slot)
+  schedule.history.newest_amount(slot) == traded
+    and accepted_amount(schedule.history.delivered, schedule.verdicts, slot) == traded
+    and not is_disputed(schedule, slot)
+}
+
+// ## What the back office relies on
+
+// Whichever of the missing verdicts come, and whatever they say, the operator is left with the
+// traded amount in a slot that's shown as agreed.
+pub proof fn agreed_is_safe(
+  schedule: Schedule,
+  slot: Slot,
+  cutoff: Cutoff,
+  now: Moment,
+  later: Map<Int, Verdict>,
+) {
+  require keeps_verdicts(schedule.verdicts, later)
+
+  claim if standing_of(schedule, slot, cutoff, now).group() is :agreed {
+    accepted_amount(schedule.history.delivered, later, slot) == amount_in(schedule.traded, slot)
+  }
+
+  stays_accepted(schedule.history.delivered, schedule.verdicts, later, slot)
+}
+
+pub spec fn keeps_verdicts(verdicts: Map<Int, Verdict>, later: Map<Int, Verdict>) -> Bool {
+  every number, verdict in verdicts { later.has(number) and identical(later[number], verdict) }
+}
+
+proof fn stays_accepted(
+  delivered: [Version],
+  verdicts: Map<Int, Verdict>,
+  later: Map<Int, Verdict>,
+  slot: Slot,
+) {
+  require keeps_verdicts(verdicts, later)
+
+  claim could_change(delivered, verdicts, slot)
+    or accepted_amount(delivered, later, slot) == accepted_amount(delivered, verdicts, slot)
+
+  if not delivered.is_empty() {
+    stays_accepted(delivered[..delivered.size - 1], verdicts, later, slot)
+  }
 }
