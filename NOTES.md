@@ -25,7 +25,7 @@
 - A mismatch ends when a newer report leaves it out, or when the operator accepts the partner's amount from us. It isn't shown or chased while our trades net to that amount.
 - A second verdict on a version replaces the first.
 - A quarter hour that was sent in time stays pending past its cutoff, until the answer comes.
-- A message that can't be read, or is about a version that wasn't delivered, is logged and skipped. The status warns of the last one for 24 hours.
+- A message that can't be read, has no usable `id`, or is about a version that wasn't delivered, is logged and skipped. The status warns of the last one for 24 hours.
 - A trade file that's missing or has one bad line is refused whole, and the last good trades stay in force. After a restart, that holds only for the days that were already netted.
 - A trade has at most 10,000,000 MW. Partners' codes are compared exactly, including their case.
 - Once a day has ended, the trade file no longer changes it, but late messages do. Old days are never deleted.

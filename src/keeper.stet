@@ -42,7 +42,10 @@ pub fn Keeper.run(self) {
   _ = tasks.all(
     () => duties.repeat(@folder, "reading trades", tick, () => @follow_trades(edit booking)),
     () => duties.repeat(@folder, "sending versions", tick, () => @send_versions()),
-    () => duties.repeat(@folder, "reading messages", slow_tick, () => @follow_messages()),
+    () => {
+      var unnumbered = Set<Text>()
+      duties.repeat(@folder, "reading messages", slow_tick, () => @follow_messages(edit unnumbered))
+    },
     () => duties.repeat(@folder, "chasing partners", slow_tick, () => @chase_partners()),
     () => duties.repeat(@folder, "keeping time", slow_tick, () => check_machine_clock()),
   )
@@ -185,16 +188,26 @@ fn Keeper.check_records(self, schedule: Schedule) {
 // ## Messages
 
 // A message is marked as read only after it's recorded. Recording it twice does no harm.
-fn Keeper.follow_messages(self) {
-  for envelope in @operator.messages_after(@folder.existing_overview().last_message) {
+// One with no id can't be marked and may keep coming, so `unnumbered` has those of the last round.
+fn Keeper.follow_messages(self, edit unnumbered: Set<Text>) {
+  inbox = @operator.messages_after(@folder.existing_overview().last_message)
+  for text in inbox.unnumbered.difference(unnumbered) {
+    @warn_of_ignored("a message with no usable id was ignored: {text.first_bytes(200)}")
+  }
+
+  unnumbered = inbox.unnumbered
+  for envelope in inbox.envelopes {
     @record_message(envelope) catch Unusable(e) {
-      why = "message {envelope.id} was ignored: {e.reason}"
-      log(why)
-      @folder.change_overview((edit overview) => overview.last_ignored = (now(), why))
+      @warn_of_ignored("message {envelope.id} was ignored: {e.reason}")
     }
 
     @folder.change_overview((edit overview) => overview.last_message = envelope.id)
   }
+}
+
+fn Keeper.warn_of_ignored(self, why: Str) {
+  log(why)
+  @folder.change_overview((edit overview) => overview.last_ignored = (now(), why))
 }
 
 fn Keeper.record_message(self, envelope: Envelope) {

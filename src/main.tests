@@ -236,6 +236,44 @@ test "an unusable message is reported, and doesn't hold up the next" {
   })
 }
 
+test "a message with no usable id is reported once, and doesn't hold up the next" {
+  bad = each(
+    `{"day":"2027-03-01","version":1,"type":"accepted"}`,
+    `{"id":null}`,
+    `{"id":"one"}`,
+    `{"id":0}`,
+    `{"id":1.5}`,
+    `{"id":99999999999999999999}`,
+    `null`,
+    `[]`,
+  )
+
+  with_machine(() => {
+    keeper = start_keeper()
+    Peers.messages.push(bad)
+    wait(16s)
+    expect shown().starts_with("WARNING: a message with no usable id was ignored: {bad}")
+    expect shown().contains("0 agreed")
+    announce(1, acceptance)
+    expect shown().contains("4 agreed") and keeper.stderr().count("was ignored") == 1
+
+    move_clock(23h + 59m)
+    expect shown().contains("WARNING")
+    move_clock(1m)
+    expect not shown().contains("WARNING")
+  })
+}
+
+test "messages count in the order of their ids, and one that's repeated doesn't count again" {
+  with_machine(() => {
+    _ = start_keeper()
+    rejection = message_json(1, "2027-03-01", 1, `"type":"rejected"`)
+    Peers.messages = [message_json(2, "2027-03-01", 1, acceptance), rejection, rejection]
+    wait(16s)
+    expect shown().contains("4 agreed")
+  })
+}
+
 // ## Reminders
 
 test "a partner is chased until its mismatch is cleared, though another can't be reached" {

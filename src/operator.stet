@@ -33,19 +33,34 @@ pub fn Operator.newest_version(self, date: time.Date) -> Int {
 // A message that's left as JSON, so that one that can't be read doesn't hold up the rest.
 pub data Envelope { id: Int, text: Text }
 
-data Feed is Json { messages: List<json.RawJson> }
-data Numbered is Json { id: Int }
+pub data Inbox {
+  envelopes: List<Envelope> = [],  // in the order of their ids
+  unnumbered: Set<Text> = Set(),   // the messages that have no usable id
+}
 
-// Returns the messages that follow the one with this id, in order.
-pub fn Operator.messages_after(self, id: Int) -> List<Envelope> {
+type MessageId = Int where it >= 1
+
+data Feed is Json { messages: List<json.RawJson> }
+data Numbered is Json { id: MessageId }
+
+// Returns the messages that follow the one with this id.
+pub fn Operator.messages_after(self, id: Int) -> Inbox {
   feed = @api.request("/messages?after={id}", web.Request {
     max_body: system.no_limit,
   }).parse_json<Feed>()
 
-  feed.messages
-    .map(raw => Envelope { id: raw.decode<Numbered>().id, text: raw.text() })
-    .filter(envelope => envelope.id > id)
-    .sorted_by(envelope => envelope.id)
+  var inbox = Inbox {}
+  for raw in feed.messages {
+    text = raw.text()
+    if json.try_decode<Numbered>(text) is some(numbered) {
+      if numbered.id > id { inbox.envelopes.push(Envelope { id: numbered.id, text }) }
+    } else {
+      inbox.unnumbered.add(text)
+    }
+  }
+
+  inbox.envelopes.sort_by(envelope => envelope.id)
+  inbox
 }
 
 // The operator passes it on to the partner.
