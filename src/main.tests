@@ -298,6 +298,28 @@ test "a partner is chased until its mismatch is cleared, though another can't be
   })
 }
 
+test "a partner's amount that isn't whole kilowatts is still a mismatch, and so is the next" {
+  (field, theirs) = each(
+    (`,"mw":3.3333`, "3.3333"),
+    (`,"mw":5.0001`, "5.0001"),
+    (`,"mw":1e30`, "1e30"),
+    (`,"mw":"n/a"`, `"n/a"`),
+    (`,"mw":null`, "null"),
+    ("", "null"),
+  )
+
+  with_machine(() => {
+    Peers.accepts_at_once = true
+    _ = start_keeper()
+    declared = `[{"interval":40` + field + `},{"interval":41,"mw":0}]`
+    announce(1, `"type":"mismatch","partner":"ALPHA","declared":` + declared)
+    expect shown().contains("09:45 UTC 10:00 UTC 5 5 5 to fix: the partner has {theirs} ALPHA")
+    expect shown().contains("10:00 UTC 10:15 UTC 5 5 5 to fix: the partner has 0")
+    expect Peers.reminders is [reminder] and reminder.contains("\"theirs\":{theirs},")
+    expect not shown().contains("WARNING")
+  })
+}
+
 test "an interval names the same quarter hour everywhere on a day when the clocks change" {
   (day, interval, utc, local) = each(
     ("2027-03-28", 1, "2027-03-27T23:00", "00:00 CET 00:15 CET"),

@@ -3,7 +3,7 @@ import json { Json }
 import time
 import ./amounts { Mw, Partner, Slot }
 import ./calendar { Day }
-import ./schedules { Report, Schedule }
+import ./schedules { Figure, Report, Schedule }
 
 pub data Message { day: time.Date, version: Int, news: News }
 
@@ -13,7 +13,7 @@ pub data Refusal { reason: Text = "no reason given" }
 pub data Rejections { rejections: List<Rejection> }
 pub data Rejection { partner: Partner, interval: Int, reason: Text = "no reason given" }
 pub data Mismatch { partner: Partner, declared: List<Declared> }
-pub data Declared { interval: Int, mw: Mw }
+pub data Declared { interval: Int, mw: json.RawJson? }
 
 data Heading is Json { day: time.Date, version: Int }
 
@@ -84,7 +84,7 @@ fn reasons_by_slot(day: Day, rejections: [Rejection]) -> Map<Slot, Text> {
   reasons
 }
 
-fn declared_by_start(day: Day, items: [Declared]) -> Map<Moment, Mw> {
+fn declared_by_start(day: Day, items: [Declared]) -> Map<Moment, Figure> {
   // Just the quarter hours that the operator named are disputed, each with its own amount.
   claim if succeeds {
     every start: Moment {
@@ -93,14 +93,21 @@ fn declared_by_start(day: Day, items: [Declared]) -> Map<Moment, Mw> {
   }
 
   claim if succeeds {
-    every start, mw in result {
-      any item in items { day.is_interval(item.interval, start) and item.mw == mw }
+    every start, figure in result {
+      any item in items {
+        day.is_interval(item.interval, start) and item.figure() == figure
+      }
     }
   }
 
-  var declared = Map<Moment, Mw>()
-  for item in items { declared[start_of(day, item.interval)] = item.mw }
+  var declared = Map<Moment, Figure>()
+  for item in items { declared[start_of(day, item.interval)] = item.figure() }
   declared
+}
+
+fn Declared.figure(self) -> Figure {
+  written = @mw else return :other("null")
+  :exact(json.try_decode<Mw>(written.text()) else return :other(written.text()))
 }
 
 fn start_of(day: Day, interval: Int) -> Moment {

@@ -2,11 +2,11 @@
 import json { Json }
 import ./amounts { Mw, Partner, Slot, amount_in }
 import ./cutoffs { Cutoff }
-import ./schedules { Schedule, Timing }
+import ./schedules { Figure, Schedule, Timing }
 import ./standings { declared_for, standing_of }
 
 // `interval` counts the day's quarter hours from 1, and `fix_by` is its cutoff.
-pub data Dispute { interval: Int, ours: Mw, theirs: Mw, fix_by: Moment }
+pub data Dispute { interval: Int, ours: Mw, theirs: json.RawJson, fix_by: Moment }
 pub data Reminder { partner: Partner, disputes: List<Dispute> }
 
 pub Reminder is Json
@@ -37,7 +37,8 @@ fn open_disputes(
   claim every dispute in result {
     schedule.day.start_of_interval(dispute.interval) is some(start)
       and dispute.ours == amount_in(schedule.traded, Slot { partner, start })
-      and declared_for(schedule, Slot { partner, start }) == dispute.theirs
+      and declared_for(schedule, Slot { partner, start }) is some(theirs)
+      and dispute.theirs == as_json(theirs)
       and dispute.fix_by == start - cutoff.notice
       and cutoff.leaves_time(start, now)
   }
@@ -50,13 +51,20 @@ fn open_disputes(
       disputes.push(Dispute {
         interval: index + 1,
         ours: standing.traded,
-        theirs,
+        theirs: as_json(theirs),
         fix_by: start - cutoff.notice,
       })
     }
   }
 
   disputes
+}
+
+fn as_json(figure: Figure) -> json.RawJson {
+  match figure {
+    :exact(mw) => json.encode_raw(mw)
+    :other(written) => json.RawJson.read_json(written) else panic("it was read as JSON")
+  }
 }
 
 // A partner hears at once, then at regular times, and also gets a last call before the cutoff.

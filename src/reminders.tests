@@ -12,8 +12,8 @@ fn disputed_schedule() -> Schedule {
 
 test "a reminder lists what can still be fixed, even where we have no trade" {
   schedule = disputed_schedule()
-  ten = Dispute { interval: 41, ours: 5, theirs: 4, fix_by: at("09:45") }
-  noon = Dispute { interval: 49, ours: 0, theirs: 1, fix_by: at("11:45") }
+  ten = Dispute { interval: 41, ours: 5, theirs: json.encode_raw<Mw>(4), fix_by: at("09:45") }
+  noon = Dispute { interval: 49, ours: 0, theirs: json.encode_raw<Mw>(1), fix_by: at("11:45") }
   expect due_at(schedule, "09:00") == [Reminder { partner: "ALPHA", disputes: [ten, noon] }]
   expect due_at(schedule, "09:45") == [Reminder { partner: "ALPHA", disputes: [noon] }]
   expect due_at(schedule, "11:45").is_empty()

@@ -5,7 +5,7 @@ import zone
 import ./amounts { Amounts, Mw, Partner, Slot }
 import ./calendar { Day }
 import ./cutoffs { Cutoff }
-import ./schedules { Report, Schedule, Timing }
+import ./schedules { Figure, Report, Schedule, Timing }
 
 pub fn zone_named(name: Str) -> zone.Zone { tzdata.load(name) else panic("that's a zone") }
 
@@ -50,5 +50,5 @@ pub fn schedule_with(pairs: [(Str, Mw)]) -> Schedule {
 }
 
 pub fn report_of(version: Int, pairs: [(Str, Mw)]) -> Report {
-  Report { version, declared: Map.of(pairs, ((clock, mw)) => (at(clock), mw)) }
+  Report { version, declared: Map.of(pairs, ((clock, mw)) => (at(clock), Figure.exact(mw))) }
 }

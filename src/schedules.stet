@@ -15,9 +15,26 @@ pub data Timing {
 // The operator's answer to one version. Each Text is its reason for a rejection.
 pub type Verdict = accepted | partly_rejected(Map<Slot, Text>) | rejected(Text)
 
+// What a partner declared. One that isn't an Mw, such as 3.3333, is kept as the operator's JSON.
+// Rounding it could make it equal ours, and hide the mismatch.
+pub type Figure = exact(Mw) | other(Text)
+
 // All the quarter hours in which one partner declared something other than one of our versions.
 // The amounts have our sign, so they'd equal ours if they matched.
-pub data Report { version: Int, declared: Map<Moment, Mw> }
+pub data Report { version: Int, declared: Map<Moment, Figure> }
+
+pub Report is Bytes {
+  version = 2
+  fn upgrade(take old: ReportV1) -> Report {
+    var declared = Map<Moment, Figure>()
+    for start, mw in old.declared { declared[start] = :exact(mw) }
+    Report { version: old.version, declared }
+  }
+}
+
+data ReportV1 { version: Int, declared: Map<Moment, Mw> }
+
+pub ReportV1 is Bytes
 
 pub data Schedule {
   day: Day,

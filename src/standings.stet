@@ -2,7 +2,7 @@
 // stored, so the order in which the answers came makes no difference.
 import ./amounts { Mw, Slot, amount_in }
 import ./cutoffs { Cutoff }
-import ./schedules { Schedule, Verdict }
+import ./schedules { Figure, Schedule, Verdict }
 import ./versions { Version, amount_after }
 
 pub table Group | title: Str {
@@ -20,7 +20,7 @@ pub data Standing {
   traded: Mw,
   sent: Mw,
   accepted: Mw,
-  declared: Mw?,  // the partner's amount, if it's known to differ from `traded`
+  declared: Figure?,  // the partner's amount, if it's known to differ from `traded`
 }
 
 pub fn Standing.group(self) -> Group { group_of(@state, @is_open) }
@@ -65,7 +65,7 @@ pub fn standing_of(schedule: Schedule, slot: Slot, cutoff: Cutoff, now: Moment) 
 
   Progress { sent, accepted, rejection, is_in_doubt, disputed } = progress_of(schedule, slot)
   traded = amount_in(schedule.traded, slot)
-  declared = if disputed == traded { none } else { disputed }
+  declared = if disputed == :exact(traded) { none } else { disputed }
   has_time = cutoff.is_open(slot.start, now)
   is_settled = accepted == traded and not is_in_doubt
 
@@ -88,9 +88,10 @@ pub fn standing_of(schedule: Schedule, slot: Slot, cutoff: Cutoff, now: Moment) 
 data Progress {
   sent: Mw = 0,
   accepted: Mw = 0,
-  rejection: Text? = none,  // why `sent` was turned down
+  rejection: Text? = none,    // why `sent` was turned down
   is_in_doubt: Bool = false,  // an answer that's still to come could change `accepted`
-  disputed: Mw? = none,  // what the partner declared, until the operator accepts the same from us
+  // what the partner declared, until the operator accepts the same from us
+  disputed: Figure? = none,
 }
 
 fn progress_of(schedule: Schedule, slot: Slot) -> Progress {
@@ -127,7 +128,7 @@ fn progress_of(schedule: Schedule, slot: Slot) -> Progress {
   progress
 }
 
-pub fn declared_for(schedule: Schedule, slot: Slot) -> Mw? {
+pub fn declared_for(schedule: Schedule, slot: Slot) -> Figure? {
   report = try schedule.reports.get(slot.partner)
   report.declared.get(slot.start)
 }
@@ -151,7 +152,7 @@ fn Progress.follow_verdict(edit self, verdict: Verdict, slot: Slot) {
 }
 
 fn Progress.settle_dispute(edit self) {
-  if @rejection is none and @disputed == @sent { @disputed = none }
+  if @rejection is none and @disputed == :exact(@sent) { @disputed = none }
 }
 
 fn Progress.await_verdict(edit self) {
@@ -177,7 +178,7 @@ pub spec fn accepted_amount(delivered: [Version], verdicts: Map<Int, Verdict>, s
 
 // What the partner declared, unless the operator accepted the same from us in the version that the
 // report is about, or a later one. What an earlier version had doesn't count.
-pub spec fn unmet_amount(schedule: Schedule, delivered: [Version], slot: Slot) -> Mw? {
+pub spec fn unmet_amount(schedule: Schedule, delivered: [Version], slot: Slot) -> Figure? {
   claim result is none or result == declared_for(schedule, slot)
 
   report = try schedule.reports.get(slot.partner)
@@ -185,7 +186,7 @@ pub spec fn unmet_amount(schedule: Schedule, delivered: [Version], slot: Slot) -
   last = delivered.last() else return theirs
   if last.number >= report.version
       and accepts(schedule.verdicts, last, slot)
-      and amount_after(delivered, slot) == theirs {
+      and theirs == :exact(amount_after(delivered, slot)) {
     return none
   }
 
@@ -194,7 +195,7 @@ pub spec fn unmet_amount(schedule: Schedule, delivered: [Version], slot: Slot) -
 
 pub spec fn is_disputed(schedule: Schedule, slot: Slot) -> Bool {
   unmet_amount(schedule, schedule.history.delivered, slot) is some(theirs)
-    and theirs != amount_in(schedule.traded, slot)
+    and theirs != :exact(amount_in(schedule.traded, slot))
 }
 
 // Whether a version since the last accepted one has another amount, and no answer yet.

@@ -1,3 +1,4 @@
+import codec
 import system { Disks, FakeDisk }
 import tasks
 import ./samples { day_of, report_of, schedule_with, slot_at }
@@ -46,4 +47,31 @@ test "a folder has one keeper at a time" {
   expect folder.occupy() fails error.Error { .. }
   _ = take lock
   expect not folder.is_occupied()
+}
+
+// These were saved by the first release, with `--cutoff 25m`.
+const first_overview = "85429a839cbab34fcbb5d61b002f68590260e04d4575726f70652f4265726c696e"
+const first_day = """
+  872b0a2551a89f41aeb2c5aecbfbd26201c192d36282f461686d1e0004bd00a664064547414d4d414b6f766572203530
+  30204d57606a82f461686d1e00408c759e64064442455441390f2782f461686d1e002931ab9e64064442455441390f27
+  82f461686d1e0012d6e09e64064442455441390f2782f461686d1e00fb7a169f64064442455441390f2782f461686d1e
+  0004bd00a664064547414d4d411aa0bb0d1e5825c5af876406832b08241ff461195b511e00dc3208ab64061e007c5bea
+  966406837f10e64d53e401e0a104766b278263ecbffa011e5544ecb68764066a82f461686d1e00408c759e6406444245
+  5441390f2782f461686d1e002931ab9e64064442455441390f2782f461686d1e0012d6e09e64064442455441390f2782
+  f461686d1e00fb7a169f64064442455441390f2782f461686d1e0004bd00a664064547414d4d411aa0bb0d1e5536c5af
+  87640662444245544182bd32e6e8681e00408c759e6406001e002931ab9e6406001e0012d6e09e6406001e00fb7a169f
+  64060001
+  """
+
+test "the first release's state folder can still be read" {
+  folder = StateFolder { top: "state" }
+  _lock = folder.occupy()
+  io.save("state/overview", codec.from_hex(first_overview) else panic("that's hex"))
+  day = codec.from_hex(first_day.replace("\n", "")) else panic("that's hex")
+  io.save("state/days/2027-01-09", day)
+
+  expect folder.existing_overview().cutoff() == Cutoff { notice: 25m }
+  schedule = folder.schedule(day_of("2027-01-09").date) else panic("it was just saved")
+  declared = schedule.reports["BETA"].declared
+  expect declared.size == 4 and declared.all((_, figure) => figure == :exact(0))
 }

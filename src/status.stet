@@ -4,7 +4,7 @@ import zone
 import ./amounts { Mw, Partner, Slot }
 import ./calendar { quarter_hour }
 import ./cutoffs { Cutoff }
-import ./schedules { Schedule }
+import ./schedules { Figure, Schedule }
 import ./standings { Group, Standing, standing_of }
 
 // Neighboring quarter hours with one partner that all stand alike.
@@ -72,9 +72,16 @@ fn describe_standing(standing: Standing) -> Text {
     :rejected(reason) => ["rejected ({reason})"]
   }
 
-  if standing.declared is some(theirs) { details.push("the partner has {short(theirs)}") }
+  if standing.declared is some(theirs) { details.push("the partner has {describe_figure(theirs)}") }
   title = standing.group().title
   if details.is_empty() { title } else { "{title}: {details.join(", ")}" }
+}
+
+fn describe_figure(figure: Figure) -> Text {
+  match figure {
+    :exact(mw) => short(mw)
+    :other(written) => written
+  }
 }
 
 // Returns a line such as "1-4 accepted, 5 unanswered".
