@@ -213,8 +213,13 @@ fn Keeper.warn_of_ignored(self, why: Str) {
 fn Keeper.record_message(self, envelope: Envelope) {
   message = read_message(envelope.text)
   day = @folder.schedule(message.day)?.day else fail message.unknown_version()
-  _ = @folder.change_schedule(day, (edit schedule) => message.apply_to(edit schedule))
+  var left_out = 0
+  _ = @folder.change_schedule(day, (edit schedule) => left_out = message.apply_to(edit schedule))
   log(message.summary())
+  if left_out > 0 {
+    entries = left_out.with_noun("entry", "entries")
+    @warn_of_ignored("message {envelope.id} had {entries} with no interval of {day.date}")
+  }
 }
 
 // ## Reminders

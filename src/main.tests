@@ -320,6 +320,20 @@ test "a partner's amount that isn't whole kilowatts is still a mismatch, and so 
   })
 }
 
+test "a report with a bad entry adds its other mismatches, and clears none" {
+  bad = each(`{"interval":97,"mw":0}`, `{"interval":"x","mw":0}`, `{"mw":0}`, `null`)
+  with_machine(() => {
+    Peers.accepts_at_once = true
+    _ = start_keeper()
+    announce(1, mismatch_at(39))
+    declared = `[` + bad + `,{"interval":41,"mw":4}]`
+    announce(1, `"type":"mismatch","partner":"ALPHA","declared":` + declared)
+    expect shown().starts_with("WARNING: message 3 had 1 entry with no interval of 2027-03-01")
+    expect shown().contains("09:30 UTC 09:45 UTC 5 5 5 to fix: the partner has 0")
+    expect shown().contains("10:00 UTC 10:15 UTC 5 5 5 to fix: the partner has 4")
+  })
+}
+
 test "an interval names the same quarter hour everywhere on a day when the clocks change" {
   (day, interval, utc, local) = each(
     ("2027-03-28", 1, "2027-03-27T23:00", "00:00 CET 00:15 CET"),

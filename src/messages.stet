@@ -4,6 +4,7 @@ import time
 import ./amounts { Mw, Partner, Slot }
 import ./calendar { Day }
 import ./schedules { Figure, Report, Schedule }
+import ./standings { unmet_figure }
 
 pub data Message { day: time.Date, version: Int, news: News }
 
@@ -12,9 +13,11 @@ pub type News = accepted | rejected(Refusal) | partly_rejected(Rejections) | mis
 pub data Refusal { reason: Text = "no reason given" }
 pub data Rejections { rejections: List<Rejection> }
 pub data Rejection { partner: Partner, interval: Int, reason: Text = "no reason given" }
-pub data Mismatch { partner: Partner, declared: List<Declared> }
-pub data Declared { interval: Int, mw: json.RawJson? }
 
+// Each entry is read as a Declared by itself, so that a bad one doesn't hide the others.
+pub data Mismatch { partner: Partner, declared: List<json.RawJson> }
+
+data Declared is Json { interval: Int, mw: json.RawJson? }
 data Heading is Json { day: time.Date, version: Int }
 
 News is Json { tag = :member("type") }
@@ -31,20 +34,38 @@ pub fn read_message(text: Str) -> Message {
   }
 }
 
-pub fn Message.apply_to(self, edit schedule: Schedule) {
+// Returns how many of a mismatch's entries had to be left out.
+pub fn Message.apply_to(self, edit schedule: Schedule) -> Int {
+  // A message about one version gives no other a verdict.
+  claim every other: Int {
+    other == @version or identical(schedule.verdicts.get(other), (old schedule).verdicts.get(other))
+  }
+
   day = schedule.day
+  var left_out = 0
   is_known = match @news {
     :accepted => schedule.record_verdict(@version, :accepted)
     :rejected(refusal) => schedule.record_verdict(@version, :rejected(refusal.reason))
     :partly_rejected(listed) =>
       schedule.record_verdict(@version, :partly_rejected(reasons_by_slot(day, listed.rejections)))
     :mismatch(mismatch) => {
-      declared = declared_by_start(day, mismatch.declared)
+      usable = mismatch.usable_entries(day)
+      var declared = declared_by_start(day, usable)
+      left_out = mismatch.declared.size - usable.size
+      if left_out > 0 {
+        if usable.is_empty() {
+          fail Unusable { reason: "it names no interval of {day.date}" }
+        }
+
+        keep_known_disputes(edit declared, schedule, mismatch.partner)
+      }
+
       schedule.record_report(mismatch.partner, Report { version: @version, declared })
     }
   }
 
   if not is_known { fail @unknown_version() }
+  left_out
 }
 
 pub fn Message.unknown_version(self) -> Unusable {
@@ -82,6 +103,21 @@ fn reasons_by_slot(day: Day, rejections: [Rejection]) -> Map<Slot, Text> {
   }
 
   reasons
+}
+
+fn Mismatch.usable_entries(self, day: Day) -> List<Declared> {
+  @declared
+    .filter_map(entry => json.try_decode<Declared>(entry.text()))
+    .filter(item => day.start_of_interval(item.interval) is not none)
+}
+
+// An entry that was left out may have been about any quarter hour, so its report clears none.
+fn keep_known_disputes(edit declared: Map<Moment, Figure>, schedule: Schedule, partner: Partner) {
+  for start in schedule.day.quarters() {
+    if not declared.has(start) and unmet_figure(schedule, Slot { partner, start }) is some(theirs) {
+      declared[start] = theirs
+    }
+  }
 }
 
 fn declared_by_start(day: Day, items: [Declared]) -> Map<Moment, Figure> {

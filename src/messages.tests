@@ -1,8 +1,8 @@
-import ./samples { report_of, schedule_with, slot_at }
+import ./samples { deliver, report_of, schedule_with, slot_at }
 
 fn after(fields: Str) -> Schedule {
   var schedule = schedule_with([("10:00", 5)])
-  read_message(`{"id":7,"day":"2027-03-01",` + fields + "\}").apply_to(edit schedule)
+  _ = read_message(`{"id":7,"day":"2027-03-01",` + fields + "\}").apply_to(edit schedule)
   schedule
 }
 
@@ -28,4 +28,19 @@ test "a message that makes no sense is unusable" {
       `"version":1,"type":"mismatch","partner":"B","declared":[{"interval":0,"mw":1}]`,
     )
   ) fails Unusable { .. }
+}
+
+test "a report with a bad entry updates a mismatch, and doesn't revive one that had ended" {
+  var schedule = schedule_with([("10:00", 5), ("10:15", 5)])
+  expect schedule.record_report("ALPHA", report_of(1, [("10:00", 4), ("10:15", 4)]))
+  deliver(edit schedule, "08:30", [("10:00", 4), ("10:15", 5)])
+  deliver(edit schedule, "08:40", [("10:00", 9), ("10:15", 5)])
+  expect schedule.record_verdict(2, :accepted)
+
+  message = read_message(
+    `{"day":"2027-03-01","version":3,"type":"mismatch","partner":"ALPHA",`
+      + `"declared":[{},{"interval":42,"mw":3}]}`
+  )
+  expect message.apply_to(edit schedule) == 1
+  expect schedule.reports["ALPHA"] == report_of(3, [("10:15", 3)])
 }

@@ -84,6 +84,11 @@ pub fn standing_of(schedule: Schedule, slot: Slot, cutoff: Cutoff, now: Moment) 
   Standing { state, is_open: has_time, traded, sent, accepted, declared }
 }
 
+// What the partner declared, unless the operator has since accepted the same from us.
+pub fn unmet_figure(schedule: Schedule, slot: Slot) -> Figure? {
+  progress_of(schedule, slot).disputed
+}
+
 // What a run of versions has done to a slot.
 data Progress {
   sent: Mw = 0,
