@@ -5,6 +5,7 @@ import server/scenarios {
   set_disk_fault, move_clock, run_command, start_command, wait, write_file,
 }
 import ./fake_operator { FakeOperator, message_json }
+import ./model { Model, ModelReport, Quarter }
 import ./samples { at, trade_file }
 
 with scenarios, Peers = FakeOperator {}
@@ -188,9 +189,8 @@ fn rejection_at(interval: Int) -> Text {
     + "{interval}\}]"
 }
 
-// ALPHA declared nothing for this interval.
-fn mismatch_at(interval: Int) -> Text {
-  `"type":"mismatch","partner":"ALPHA","declared":[{"mw":0,"interval":` + "{interval}\}]"
+fn mismatch_at(interval: Int, mw: Int = 0) -> Text {
+  `"type":"mismatch","partner":"ALPHA","declared":[{"interval":` + "{interval},\"mw\":{mw}\}]"
 }
 
 test "a delayed acceptance counts only for its own version, even after the day has ended" {
@@ -527,6 +527,96 @@ test "a busy half hour with a flaky operator and power cuts" {
     wait(3m)
     expect shown().ends_with("23:45 UTC 30 30 30 agreed") and shown().contains(" 0 pending")
   })
+}
+
+// ## Against a model
+
+type Small = Int where 0 <= it <= 2
+
+// An `age` counts back from the newest version.
+type Step =
+  | trade(Quarter, mw: Small)
+  | accept(age: Small)
+  | reject(age: Small, Quarter)
+  | dispute(age: Small, Quarter, mw: Small)
+  | idle
+  | restart(cutoff: Small)
+
+type Steps = List<Step> where it.size <= 14
+
+fn write_model_trades(desk: Model) {
+  lines = Quarter.all.map(quarter => {
+    purchase(quarter.interval, quarter.from, quarter.to, desk.traded[Int(quarter)])
+  })
+
+  write_trades(lines.map(line => line[..]))
+}
+
+fn follow_model(steps: [Step]) {
+  options = "--zone UTC --gather 0s --chase 24h"
+  with_machine(() => {
+    var desk = Model {}, moment = at("09:00")
+    write_model_trades(desk)
+    var keeper = start_keeper(options)
+    for step in steps {
+      // Each step begins on a minute, and so is over well before the 30 s ahead of a cutoff.
+      moment += if step is :idle { 20m } else { 1m }
+      skip_to(moment)
+      desk.close(Peers.cutoff, moment)
+      newest = desk.versions.size
+      match step {
+        :trade(quarter, mw) => {
+          desk.trade(quarter, mw)
+          write_model_trades(desk)
+          wait(4s)
+        }
+        :accept(age) => {
+          version = max(newest - age, 1)
+          desk.versions[version - 1].rejected = []
+          announce(version, acceptance)
+        }
+        :reject(age, quarter) => {
+          version = max(newest - age, 1)
+          desk.versions[version - 1].rejected = [quarter]
+          announce(version, rejection_at(quarter.interval))
+        }
+        :dispute(age, quarter, mw) => {
+          version = max(newest - age, 1)
+          desk.hear(ModelReport { version, quarter, mw })
+          announce(version, mismatch_at(quarter.interval, mw))
+        }
+        :idle => {}
+        :restart(cutoff) => {
+          keeper.signal(:kill)
+          Peers.cutoff = 30m * cutoff
+          desk.close(Peers.cutoff, moment)
+          keeper = start_keeper("{options} --cutoff {Peers.cutoff}")
+        }
+      }
+
+      expect_as_in(desk)
+    }
+  })
+}
+
+fn expect_as_in(desk: Model) {
+  rows = run_command("status --state state").stdout
+  for quarter in Quarter.all {
+    expect Peers.received.map(version => version.series["ALPHA"][quarter.interval - 1])
+      == desk.versions.map(version => F64(version.mw[Int(quarter)]))
+    expect rows.lines().filter(line => line.contains(quarter.from)) is [row]
+      and row.ends_with("agreed") == desk.is_agreed(quarter)
+      and not row.contains(if desk.closed.has(quarter) { "to fix" } else { "too late" })
+  }
+}
+
+test "the operator's copy and the status follow a plain model" (steps: Steps) {
+  set_time_limit(120s)
+  follow_model(steps)
+}
+
+test "an amount that's changed and changed back isn't agreed until the last is accepted" {
+  follow_model([:accept(0), :trade(:late, 2), :trade(:late, 1), :accept(2), :accept(1), :accept(0)])
 }
 
 // ## Starting and stopping

@@ -1,0 +1,61 @@
+// A plain model of three quarter hours with ALPHA, written from the rules in NOTES.md and with none
+// of the keeper's code. It supposes that each change is sent at once.
+import ./samples { at }
+
+// They aren't neighbors, so each has a row of its own in the status.
+pub table Quarter | from: Str | to: Str | interval: Int {
+  early           | "09:30"   | "09:45" | 39
+  middle          | "10:00"   | "10:15" | 41
+  late            | "11:00"   | "11:15" | 45
+}
+
+// A version has an amount for each Quarter, and `rejected` is none until it's answered.
+pub data ModelVersion { mw: [Int; 3], rejected: List<Quarter>? = none }
+
+pub data ModelReport { version: Int, quarter: Quarter, mw: Int }
+
+pub data Model {
+  traded: [Int; 3] = [1; 3],
+  versions: List<ModelVersion> = [ModelVersion { mw: [1; 3] }],
+  closed: List<Quarter> = [],
+  report: ModelReport? = none,
+}
+
+pub fn Model.close(edit self, cutoff: Duration, now: Moment) {
+  for quarter in Quarter.all {
+    if now >= at(quarter.from) - cutoff { @closed.push_unique(quarter) }
+  }
+}
+
+pub fn Model.trade(edit self, quarter: Quarter, mw: Int) {
+  @traded[Int(quarter)] = mw
+  var next = @versions[@versions.size - 1].mw
+  if @closed.has(quarter) or next[Int(quarter)] == mw { return }
+  next[Int(quarter)] = mw
+  @versions.push(ModelVersion { mw: next })
+}
+
+pub fn Model.hear(edit self, report: ModelReport) {
+  if report.version >= (@report?.version else 0) { @report = report }
+}
+
+pub fn Model.is_agreed(self, quarter: Quarter) -> Bool {
+  traded = @traded[Int(quarter)]
+  var outcomes: List<Int> = [0]  // every amount that the operator could hold in the end
+  var is_disputed = @report is some(report) and report.quarter == quarter and report.mw != traded
+  for index, version in @versions {
+    mw = version.mw[Int(quarter)]
+    outcomes.push(mw)
+    rejected = version.rejected else continue
+    if rejected.has(quarter) {
+      outcomes.pop()
+    } else {
+      outcomes = [mw]
+      if @report is some(report) and index + 1 >= report.version and mw == report.mw {
+        is_disputed = false
+      }
+    }
+  }
+
+  not is_disputed and outcomes.all(mw => mw == traded)
+}
