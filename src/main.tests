@@ -2,7 +2,7 @@
 import sim
 import server/scenarios {
   CommandResult, HostProcess, Peers, becomes_true, main_host, peer_address, set_peer,
-  set_disk_fault, move_clock, run_command, start_command, wait, write_file,
+  set_disk_fault, move_clock, read_file_bytes, run_command, start_command, wait, write_file,
 }
 import ./fake_operator { FakeOperator, message_json }
 import ./model { Model, ModelReport, Quarter }
@@ -75,6 +75,31 @@ test "a bad trade file raises one alert and cancels nothing, even on a new day" 
     write_trades([week])
     wait(3s)
     expect not shown().contains("WARNING")
+  })
+}
+
+test "a day follows the trade file until the market's midnight, and no longer" {
+  (clock, traded, is_today) = each(("22:59", 7, true), ("23:00", 5, false))
+  with_machine(() => {
+    _ = start_keeper("")
+    skip_to(at(clock))
+    write_trades([purchase(1, "09:30", "10:30", 7)])
+    wait(3s)
+    expect shown("--day 2027-03-01").contains("10:30 CET 11:30 CET {traded} 5 0")
+    expect shown().contains("2027-03-01") == is_today
+  })
+}
+
+test "a restart reads the trades before it sends what it had gathered" {
+  with_machine(() => {
+    first = start_keeper()
+    write_trades([purchase(1, "09:30", "10:30", 7)])
+    wait(3s)
+    first.signal(:kill)
+    write_trades([purchase(1, "09:30", "10:30", 9)])
+    skip_to(at("09:12"))
+    _ = start_keeper()
+    expect received() == "1: [5, 5, 5, 5], 2: [9, 9, 9, 9]"
   })
 }
 
@@ -170,6 +195,45 @@ test "a keeper that has lost its records doesn't start a day's numbers again" {
     keeper = start_command("run --trades trades.csv --state other --zone UTC")
     wait(5s)
     expect Peers.received.size == 1 and keeper.stderr().contains("the operator has a version 1")
+  })
+}
+
+const day_file = "state/days/2027-03-01"
+
+fn saved_day() -> List<u8> {
+  read_file_bytes(day_file) else panic("a keeper has saved it")
+}
+
+// Kills a keeper whose version 2 is outgoing, and hasn't arrived.
+fn crash_while_sending() {
+  keeper = start_keeper("--zone UTC --gather 0s")
+  skip_to(at("09:06"))
+  Peers.failing_puts = :before_work
+  write_trades([purchase(1, "09:30", "10:30", 7)])
+  wait(3s)
+  keeper.signal(:kill)
+  Peers.failing_puts = none
+}
+
+test "a version that was left in doubt is settled on the next day too" {
+  with_machine(() => {
+    crash_while_sending()
+    move_clock(24h)
+    _ = start_keeper()
+    expect shown("--day 2027-03-01").contains("4 too late versions: 1 unanswered, 2 never arrived")
+  })
+}
+
+test "a day that's restored from an old backup isn't sent" {
+  with_machine(() => {
+    crash_while_sending()
+    backup = saved_day()
+    skip_to(at("09:20"))
+    start_keeper().signal(:kill)
+    write_file(day_file, backup)
+    _ = start_keeper()
+    expect received() == "1: [5, 5, 5, 5], 3: [5, 7, 7, 7]"
+    expect shown().contains("the operator has a version 3") and shown().contains("2 never arrived")
   })
 }
 
@@ -271,6 +335,20 @@ test "messages count in the order of their ids, and one that's repeated doesn't 
     Peers.messages = [message_json(2, "2027-03-01", 1, acceptance), rejection, rejection]
     wait(16s)
     expect shown().contains("4 agreed")
+  })
+}
+
+test "a message is read again until it's recorded, and then not even after a restart" {
+  with_machine(() => {
+    first = start_keeper()
+    good = saved_day()
+    write_file(day_file, "nonsense")
+    announce(1, mismatch_at(41))
+    write_file(day_file, good)
+    wait(6s)
+    expect shown().contains("to fix: the partner has 0")
+    first.signal(:kill)
+    expect not start_keeper().stderr().contains("mismatch")
   })
 }
 
@@ -435,6 +513,7 @@ test "--days-ahead counts from the day whose quarter hours are closing" {
     write_trades([purchase_all_year])
     _ = start_keeper("--zone UTC {options}")
     expect Peers.received.map(version => version.day.last_bytes(2)).sorted().join(" ") == days
+    expect shown().starts_with("2027-03-01 has 96")  // Today is shown even if it's all too late.
   })
 }
 
@@ -647,14 +726,7 @@ test "a restart with a shorter cutoff doesn't reopen a quarter hour" {
 
 test "a restart with a longer cutoff doesn't retry a version that's now too late" {
   with_machine(() => {
-    first = start_keeper("--zone UTC --gather 0s")
-    skip_to(at("09:06"))
-    Peers.failing_puts = :before_work
-    write_trades([purchase(1, "09:30", "10:30", 7)])
-    wait(3s)
-    first.signal(:kill)
-
-    Peers.failing_puts = none
+    crash_while_sending()
     Peers.cutoff = 25m
     _ = start_keeper("--zone UTC --gather 0s --cutoff 25m")
     wait(2m)

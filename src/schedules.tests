@@ -56,6 +56,14 @@ test "a verdict counts only for a version that was sent" {
   expect schedule.record_verdict(2, :accepted) and schedule.history.outgoing is none
 }
 
+test "a mismatch that overtakes the reply to our call is kept" {
+  var schedule = schedule_with([("20:00", 5)])
+  schedule.trade("09:00", [("20:00", 6)])
+  schedule.issue_if_due(samples.timing, at("09:30"))
+  report = samples.report_of(2, [("20:00", 0)])
+  expect schedule.record_report("ALPHA", report) and schedule.reports["ALPHA"] == report
+}
+
 test "a rejected amount is offered again, until its cutoff" {
   var schedule = schedule_with([("10:00", 5)])
   reasons: Map<Slot, Text> = Map.of_pairs([(samples.slot_at("10:00"), "no")])

@@ -40,6 +40,11 @@ test "a damaged day is never taken for a new one" {
   expect folder.change_schedule(day_of("2027-03-01"), (edit _) => {}) fails error.Error { .. }
 }
 
+test "nor is a day that can't be read" {
+  io.make_folders("state/days/2027-03-01")
+  expect StateFolder { top: "state" }.schedule(day_of("2027-03-01").date) fails io.Error { .. }
+}
+
 test "a folder has one keeper at a time" {
   folder = StateFolder { top: "state" }
   lock = folder.occupy()

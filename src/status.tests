@@ -41,3 +41,11 @@ test "the repeated hour is told apart by its zone's name" {
   expect shown.contains("has 100 quarter hours") and shown.contains("versions: none")
   expect shown.contains("02:00 CEST  02:00 CET")
 }
+
+test "two partners never share a row" {
+  var schedule = Schedule { day: day_of("2027-03-01") }
+  for slot in [slot_at("10:00"), slot_at("10:15", "alpha")] { schedule.traded[slot] = 1 }
+  shown = describe_day(schedule, zone_named("UTC"), usual_cutoff, at("09:00"))
+  expect shown.contains("ALPHA    10:00 UTC  10:15 UTC")
+  expect shown.contains("alpha    10:15 UTC  10:30 UTC")
+}

@@ -42,6 +42,11 @@ test complaint_of {
   "1", "A", "buy", "10:20:00Z", "1"        => `trade "1" has to start and end on a quarter hour`
 }
 
+test "a trade that starts inside a quarter hour is refused" {
+  expect complaint(trade_file(["1,A,buy,2027-03-01T10:05:00Z,2027-03-01T11:00:00Z,1"]))
+    == `trade "1" has to start and end on a quarter hour`
+}
+
 test "a bad cell is reported by its line and column" {
   for (column, message) in [
     ("partner", complaint_of("1", "", "buy", "11:00:00Z", "1")),
