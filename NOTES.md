@@ -8,7 +8,7 @@
 - **May a shorter `--cutoff` reopen a quarter hour?** No: whatever the old one had closed by the restart stays closed. So a `--cutoff` that's too long by mistake, such as 15h for 15m, can't be taken back for the hours that it closed.
 
 ## Rules that must always hold
-1. A quarter hour past its cutoff is never altered in a later version.
+1. A quarter hour past its cutoff is never altered in a later version, even after a restart with another `--cutoff`.
 2. Each day has exactly the right number of quarter hours, including days when the clocks change.
 3. Acceptance of an old version never marks a newer one accepted.
 4. For each quarter hour that's still open, a new version says exactly what our trades net to.
@@ -18,7 +18,7 @@
 ## Other rules
 - A quarter hour counts as closed from 30 seconds before its cutoff, which is the time allowed for a call to arrive.
 - A day's first version goes at once. A day with nothing to declare gets none.
-- An unconfirmed version is retried each second, and expires after two minutes or at the first cutoff that it races. The keeper then asks whether it arrived. If it didn't, its number is skipped and a replacement goes at once.
+- An unconfirmed version is retried each second, and expires after two minutes or at the first cutoff that it races. The keeper then asks whether it arrived. If it didn't, its number is skipped and a replacement goes at once. If a restart's longer `--cutoff` would close one of its changes before it expires, it isn't retried, and the replacement waits for it to expire.
 - If the operator has a newer version than the state folder knows of, that day isn't sent until the right folder is back.
 - A rejected amount is offered again in a new version after each `--chase`, until its cutoff.
 - A partner is reminded at once, after each `--chase`, and `--lead` before each disputed cutoff. A crash may repeat a reminder.

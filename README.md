@@ -60,18 +60,28 @@ Calls go to OPERATOR_URL, with OPERATOR_TOKEN as a bearer token if it's set. Int
 The keeper relies on the machine's clock, and on a call arriving within 30 seconds or never. An operator that refuses a version from its `valid_until` on is safe from later calls too.
 
 ## What's proved
-- A new version leaves each quarter hour past its cutoff as the last delivered version had it, and has the traded amount for each that has over 30 seconds left. Delivered versions are never rewritten.
-- A version expires by the cutoff of anything that it alters. It's sent only after it has been saved, and only if it had over 30 seconds left at the last look at the clock.
-- A day's version numbers only go up.
-- The document leaves out no partner that has an amount, and has exactly one amount for each quarter hour between the day's start and end. Finding that start and end, on days when the clocks change too, is only tested.
-- Each quarter hour nets to what was bought less what was sold.
-- Recording a verdict changes no other version's, and a version counts as accepted only on its own verdict.
-- A quarter hour is agreed only if the last amount that the operator accepted is the traded one, and never while the partner's report has an amount that we neither trade nor have sent. That it does become agreed is only tested.
-- Unless a version is still outgoing, a new one is due once a change is within `--lead` of its cutoff and can still be sent. Nothing with over 30 seconds left is called too late.
+Each proof is about one step, from the state as it was loaded and the time as it was read.
 
-## What's only tested
-Reading the trade file and the messages, the JSON, the status text, reminders, when a mismatch ends, deciding whether an unconfirmed version arrived, and how the tasks fit together. The whole program runs against a fake operator that checks each version, through lost and late calls, kills, power cuts, full disks and clock jumps.
-
-test/run.sh runs the built program with 100,000 trades. By hand, a million trades with 200 partners over 32 days were sent within 5 seconds, in 400 MB.
+| Proved | Where it stops |
+|-|-|
+| A version that's sent differs from the last delivered one only in quarter hours that had over 30 seconds left by `--cutoff`, at the last look at the clock. It expires by their cutoffs, and isn't given up before it has expired | Deciding whether an unconfirmed version was delivered is only tested |
+| Changing the cutoff reopens no quarter hour, and closes none that the old and new ones both leave open. The keeper runs by the cutoff that it saved | Reading the old cutoff back is only tested |
+| A running keeper's time never runs backward, and is never behind the machine's | A restart trusts the machine's clock, so setting that back and then restarting does reopen quarter hours |
+| Each quarter hour nets to what was bought less what was sold. A new version has the day's netted amount for each that's still open | Getting those amounts from the file into each day is only tested |
+| Unless a version is outgoing, a new one is due once an open change is within `--lead` of its cutoff | That the tasks get round to it in time is only tested |
+| A day's version numbers only go up. No version is rewritten, whether outgoing or delivered, and none is sent before it's saved | That a save outlasts a crash is only tested |
+| The document leaves out no partner that has an amount, and has exactly one amount for each quarter hour between the day's start and end | Finding that start and end, on days when the clocks change too, is only tested |
+| Interval N in a rejection, a mismatch or a reminder is the day's Nth quarter hour, however long the day is. A reminder has that quarter hour's amounts and cutoff | When a reminder goes, and that it lists every open mismatch, are only tested |
+| A message about one version changes no other's verdict, and a version counts as accepted only on its own | Reading the message is only tested |
+| A quarter hour is agreed only if the last amount that was accepted is the traded one, and no verdict that's still missing could change that. So an accepted 5, an unanswered 7 and an unanswered 5 leave it pending | A second verdict on a version can still undo "agreed" |
+| It isn't agreed while the partner's report has an amount other than the traded one, 0 included, unless the operator has accepted that amount in the reported version or a later one | Which report is kept, when several come, is only tested |
+| It does become agreed once the traded amount is both the last sent and the last accepted, with no such doubt or dispute. Nothing open is called too late, and nothing past its cutoff is called to fix | The status text is only tested |
 
 That no version is issued while another is outgoing is checked at run time.
+
+## What's only tested
+Besides the second column above: the trade file's format, the JSON, what's done with a message that can't be read, how long changes are gathered, and offering a rejected amount again.
+
+The whole program runs against a fake operator that checks each version: with each option, on days of 92 and 100 quarter hours, and through lost and late calls, kills, power cuts, full disks and clock jumps. It's also compared with a plain model, on generated trades, answers and restarts with other cutoffs.
+
+test/run.sh runs the built program with 100,000 trades. By hand, a million trades with 200 partners over 32 days were sent within 5 seconds, in 400 MB.
