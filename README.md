@@ -65,13 +65,13 @@ Each proof is about one step, from the state as it was loaded and the time as it
 | Proved | Where it stops |
 |-|-|
 | A version that's sent differs from the last delivered one only in quarter hours that had over 30 seconds left by `--cutoff`, at the last look at the clock. It expires by their cutoffs, and isn't given up before it has expired | Deciding whether an unconfirmed version was delivered is only tested |
-| Changing the cutoff reopens no quarter hour, and closes none that the old and new ones both leave open. The keeper runs by the cutoff that it saved | Reading the old cutoff back is only tested |
+| Changing the cutoff reopens no quarter hour, and closes none that the old and new ones both leave open. The keeper runs by the cutoff that it saved | That a restart builds on the saved cutoff is only tested |
 | A running keeper's time never runs backward, and is never behind the machine's | A restart trusts the machine's clock, so setting that back and then restarting does reopen quarter hours |
 | Each quarter hour nets to what was bought less what was sold. A new version has the day's netted amount for each that's still open | Getting those amounts from the file into each day is only tested |
 | Unless a version is outgoing, a new one is due once an open change is within `--lead` of its cutoff | That the tasks get round to it in time is only tested |
-| A day's version numbers only go up. No version is rewritten, whether outgoing or delivered, and none is sent before it's saved | That a save outlasts a crash is only tested |
+| A day's version numbers only go up. No version is rewritten, whether outgoing or delivered, and none is sent before it's saved | That each step loads what the last one saved, even after a crash, is only tested |
 | The document leaves out no partner that has an amount, and has exactly one amount for each quarter hour between the day's start and end | Finding that start and end, on days when the clocks change too, is only tested |
-| Interval N in a rejection, a mismatch or a reminder is the day's Nth quarter hour, however long the day is. A reminder has that quarter hour's amounts and cutoff | When a reminder goes, and that it lists every open mismatch, are only tested |
+| Interval N in a rejection, a mismatch or a reminder is the day's Nth quarter hour, however long the day is. A reminder has that quarter hour's amounts and cutoff | Reading a message's entries, when a reminder goes, and that it lists every open mismatch, are only tested |
 | A message about one version changes no other's verdict, and a version counts as accepted only on its own | Reading the message is only tested |
 | A quarter hour is agreed only if the last amount that was accepted is the traded one, and no verdict that's still missing could change that. So an accepted 5, an unanswered 7 and an unanswered 5 leave it pending | A second verdict on a version can still undo "agreed" |
 | It isn't agreed while the partner's report has an amount other than the traded one, 0 included, unless the operator has accepted that amount in the reported version or a later one | Which report is kept, when several come, is only tested |

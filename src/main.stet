@@ -19,6 +19,7 @@ import ./schedules { Timing }
 import ./state { Overview, StateFolder, Turns }
 import ./status { describe_day }
 import ./steady_clock { SteadyClock, Time }
+import ./versions { History }
 
 // Keeps a grid operator's copy of a power schedule current as trades change.
 type Command =
@@ -56,6 +57,10 @@ StatusOptions is cli.Cli { state as "--state FOLDER", day as "--day DATE" }
 
 // Every version leaves through the one function that has the claims about sending.
 claim never uses Operator.submit except [Keeper.send_version]
+
+// A version is given up only where it's proved to have expired.
+claim never uses History.withdraw except [Keeper.settle_expired]
+claim never uses Keeper.settle_expired except [Keeper.send_versions]
 
 fn zone_named(name: Str) -> zone.Zone {
   tzdata.load(name) else fail error.other("{name} isn't a time zone, such as Europe/Berlin")
