@@ -287,6 +287,20 @@ test "a rejected amount is offered again, and may then be accepted" {
   })
 }
 
+test "a rejected version isn't offered again once all that it changed has closed" {
+  with_machine(() => {
+    _ = start_keeper("--zone UTC --gather 0s")
+    announce(1, acceptance)
+    skip_to(at("09:10"))
+    write_trades([purchase(1, "09:30", "10:30", 5), purchase(2, "09:30", "09:45", 2)])
+    wait(3s)
+    announce(2, `"type":"rejected","reason":"limit"`)
+    skip_to(at("09:21"))
+    wait(3s)
+    expect received() == "1: [5, 5, 5, 5], 2: [7, 5, 5, 5]"
+  })
+}
+
 test "an unusable message is reported, and doesn't hold up the next" {
   with_machine(() => {
     keeper = start_keeper()
