@@ -3,6 +3,7 @@ import bytes { Bytes }
 import ./amounts { Amounts, Mw, Partner, Slot, amount_in }
 import ./calendar { Day }
 import ./cutoffs { Cutoff }
+import ./standings { holds_traded }
 import ./versions { History }
 
 pub data Timing {
@@ -65,6 +66,13 @@ pub fn Schedule.is_version_due(self, timing: Timing, now: Moment) -> Bool {
     }
   }
 
+  // No version goes for the sake of closed quarter hours alone.
+  claim if result {
+    any slot: Slot {
+      timing.cutoff.leaves_time(slot.start, now) and @has_use_for_version(slot)
+    }
+  }
+
   if @history.outgoing is not none { return false }
   if @is_offer_due(timing, now) { return true }
   waiting = @history.unsent(@traded, timing.cutoff, now)
@@ -74,6 +82,15 @@ pub fn Schedule.is_version_due(self, timing: Timing, now: Moment) -> Bool {
   if @history.delivered.last()?.number != @history.last_number { return true }
   now >= @gathering_since + timing.gather
     or waiting.any((slot, _) => slot.start - timing.cutoff.notice <= now + timing.lead)
+}
+
+pub spec fn Schedule.has_use_for_version(self, slot: Slot) -> Bool {
+  is_singled_out = @history.delivered.last() is some(newest)
+    and @verdicts.get(newest.number) is some(:partly_rejected(reasons))
+    and reasons.has(slot)
+  is_singled_out
+    or amount_in(@traded, slot) != @history.newest_amount(slot)
+    or not holds_traded(self, slot)
 }
 
 // What was rejected is offered again while it's open, as the cause may have been put right.

@@ -219,6 +219,12 @@ pub spec fn awaits_other_amount(schedule: Schedule, slot: Slot) -> Bool {
     or could_change(history.delivered, schedule.verdicts, slot)
 }
 
+// The operator has accepted the traded amount, and no answer that's still to come can change that.
+pub spec fn holds_traded(schedule: Schedule, slot: Slot) -> Bool {
+  accepted = accepted_amount(schedule.history.delivered, schedule.verdicts, slot)
+  accepted == amount_in(schedule.traded, slot) and not awaits_other_amount(schedule, slot)
+}
+
 // The traded amount is the last that was sent and the last that was accepted, and is undisputed.
 pub spec fn is_in_order(schedule: Schedule, slot: Slot) -> Bool {
   traded = amount_in(schedule.traded, slot)
