@@ -20,7 +20,7 @@
 - A day's first version goes at once. A day with nothing to declare gets none.
 - An unconfirmed version is retried each second, and expires after two minutes or at the first cutoff that it races. The keeper then asks whether it arrived. If it didn't, its number is skipped and a replacement goes at once. If a restart's longer `--cutoff` would close one of its changes before it expires, it isn't retried, and the replacement waits for it to expire.
 - If the operator has a newer version than the state folder knows of, that day isn't sent until the right folder is back.
-- A rejected amount is offered again in a new version after each `--chase`, until its cutoff.
+- A rejected amount is offered again in a new version after each `--chase`, until its cutoff. When a whole version is rejected, that goes only for the amounts that the operator hadn't accepted before.
 - A partner is reminded at once, after each `--chase`, and `--lead` before each disputed cutoff. A crash may repeat a reminder.
 - A mismatch ends when a newer report leaves it out, or when the operator accepts the partner's amount from us. It isn't shown or chased while our trades net to that amount.
 - A partner's amount that isn't whole kilowatts, such as 3.3333 or null, differs from any of ours. It's shown and passed on as the operator wrote it, and only a newer report ends it.

@@ -68,7 +68,7 @@ Each proof is about one step, from the state as it was loaded and the time as it
 | Changing the cutoff reopens no quarter hour, and closes none that the old and new ones both leave open. The keeper runs by the cutoff that it saved | That a restart builds on the saved cutoff is only tested |
 | A running keeper's time never runs backward, and is never behind the machine's | A restart trusts the machine's clock, so setting that back and then restarting does reopen quarter hours |
 | Each quarter hour nets to what was bought less what was sold. A new version has the day's netted amount for each that's still open | Getting those amounts from the file into each day is only tested |
-| Unless a version is outgoing, a new one is due once an open change is within `--lead` of its cutoff | That the tasks get round to it in time is only tested |
+| Unless a version is outgoing, a new one is due once an open change is within `--lead` of its cutoff. None is due for the sake of closed quarter hours alone | That the tasks get round to it in time is only tested |
 | A day's version numbers only go up. No version is rewritten, whether outgoing or delivered, and none is sent before it's saved | That each step loads what the last one saved, even after a crash, is only tested |
 | The document leaves out no partner that has an amount, and has exactly one amount for each quarter hour between the day's start and end | Finding that start and end, on days when the clocks change too, is only tested |
 | Interval N in a rejection, a mismatch or a reminder is the day's Nth quarter hour, however long the day is. A reminder has that quarter hour's amounts and cutoff | Reading a message's entries, when a reminder goes, and that it lists every open mismatch, are only tested |

@@ -3,7 +3,7 @@ import bytes { Bytes }
 import ./amounts { Amounts, Mw, Partner, Slot, amount_in }
 import ./calendar { Day }
 import ./cutoffs { Cutoff }
-import ./standings { holds_traded }
+import ./standings { holds_traded, is_traded_held }
 import ./versions { History }
 
 pub data Timing {
@@ -98,13 +98,13 @@ fn Schedule.is_offer_due(self, timing: Timing, now: Moment) -> Bool {
   newest = @history.delivered.last() else return false
   if now < newest.issued_at + timing.chase { return false }
   verdict = @verdicts.get(newest.number) else return false
-  rejected = match verdict {
-    :partly_rejected(reasons) => reasons.keys()
-    :rejected(_) => @history.newest_amounts().keys()
-    :accepted => return false
+  match verdict {
+    :accepted => false
+    :partly_rejected(reasons) => reasons.any((slot, _) => timing.cutoff.is_open(slot.start, now))
+    :rejected(_) => @history.newest_amounts().any((slot, _) => {
+      timing.cutoff.is_open(slot.start, now) and not is_traded_held(self, slot)
+    })
   }
-
-  rejected.any(slot => timing.cutoff.is_open(slot.start, now))
 }
 
 pub fn Schedule.issue_if_due(edit self, timing: Timing, now: Moment) {

@@ -84,6 +84,13 @@ pub fn standing_of(schedule: Schedule, slot: Slot, cutoff: Cutoff, now: Moment) 
   Standing { state, is_open: has_time, traded, sent, accepted, declared }
 }
 
+pub fn is_traded_held(schedule: Schedule, slot: Slot) -> Bool {
+  claim result == holds_traded(schedule, slot)
+
+  progress = progress_of(schedule, slot)
+  progress.accepted == amount_in(schedule.traded, slot) and not progress.is_in_doubt
+}
+
 // What the partner declared, unless the operator has since accepted the same from us.
 pub fn unmet_figure(schedule: Schedule, slot: Slot) -> Figure? {
   progress_of(schedule, slot).disputed
