@@ -14,6 +14,7 @@ pub shared type FakeOperator {
   pub reminders: List<Text> = [],
   pub cutoff: Duration = 15m,
   pub feed_delay: Duration = 0s,
+  pub writes_latin1: Bool = false,
   pub checks_expiry: Bool = false,
   pub accepts_at_once: Bool = false,
   pub failing_puts: FailurePoint? = none,
@@ -38,8 +39,10 @@ pub FakeOperator is Peers {
       }
       ["GET", "messages"] => {
         after = request.query["after"].to_int() else panic("`after` isn't a number")
+        body: Text = json.object().raw_list("messages", @messages[after..]).finish()
         FakeResponse {
-          body: json.object().raw_list("messages", @messages[after..]).finish(),
+          body,
+          binary_body: if @writes_latin1 { body.char_list().map(c => u8(Int(c))) } else { none },
           delay_ms: @feed_delay.ms(),
         }
       }

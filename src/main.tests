@@ -301,6 +301,17 @@ test "a rejected version isn't offered again once all that it changed has closed
   })
 }
 
+test "a rejection counts however its reason is written, and so does the next message" {
+  (reason, described) = each((`null`, "no reason given"), (`57`, "57"), (`"über"`, "\u{fffd}ber"))
+  with_machine(() => {
+    Peers.writes_latin1 = true
+    _ = start_keeper()
+    announce(1, `"type":"rejected","reason":` + reason)
+    announce(1, mismatch_at(42))
+    expect shown().ends_with("to fix: rejected ({described}), the partner has 0")
+  })
+}
+
 test "an unusable message is reported, and doesn't hold up the next" {
   with_machine(() => {
     keeper = start_keeper()
