@@ -41,6 +41,16 @@ pub fn Message.apply_to(self, edit schedule: Schedule) -> Int {
     other == @version or identical(schedule.verdicts.get(other), (old schedule).verdicts.get(other))
   }
 
+  // An acceptance or a rejection of a delivered version is always recorded, and as what it is.
+  claim if (old schedule).history.was_delivered(@version) {
+    match @news {
+      :accepted => succeeds and schedule.verdicts.get(@version) is some(:accepted)
+      :rejected(_) => succeeds and schedule.verdicts.get(@version) is some(:rejected(_))
+      :partly_rejected(_) => fails or schedule.verdicts.get(@version) is some(:partly_rejected(_))
+      :mismatch(_) => identical(schedule.verdicts, (old schedule).verdicts)
+    }
+  }
+
   day = schedule.day
   var left_out = 0
   is_known = match @news {

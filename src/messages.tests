@@ -17,6 +17,15 @@ test "each kind of message is recorded" {
   ).reports["B"] == report_of(1, [("10:00", -2.5)])
 }
 
+test "any JSON will do for a reason" (reason: json.Tree) {
+  field = `"reason":` + json.encode_deep(reason)
+  expect after(`"version":1,"type":"rejected",` + field).verdicts[1] is :rejected(_)
+
+  listed = `[{"partner":"ALPHA","interval":41,` + field + `}]`
+  verdict = after(`"version":1,"type":"partly_rejected","rejections":` + listed).verdicts[1]
+  expect verdict is :partly_rejected(reasons) and reasons.keys() == [slot_at("10:00")]
+}
+
 test "a message that makes no sense is unusable" {
   expect after(
     each(
