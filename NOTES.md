@@ -25,6 +25,8 @@
 - A mismatch ends when a newer report leaves it out, or when the operator accepts the partner's amount from us. It isn't shown or chased while our trades net to that amount.
 - A partner's amount that isn't whole kilowatts, such as 3.3333 or null, differs from any of ours. It's shown and passed on as the operator wrote it, and only a newer report ends it.
 - If an entry of a mismatch report names no interval of the day, it's left out with a warning. The others count, but that report ends no mismatch.
+- A rejection's `reason` may be any JSON. Bytes of a message that aren't UTF-8 are read as U+FFFD.
+- A partial rejection is skipped whole if an entry names no interval of the day, or its partner isn't UTF-8, since nobody can tell what the accepted rest is.
 - A second verdict on a version replaces the first.
 - A quarter hour that was sent in time stays pending past its cutoff, until the answer comes.
 - A message that can't be read, has no usable `id`, or is about a version that wasn't delivered, is logged and skipped. The status warns of the last one for 24 hours.

@@ -10,9 +10,12 @@ pub data Message { day: time.Date, version: Int, news: News }
 
 pub type News = accepted | rejected(Refusal) | partly_rejected(Rejections) | mismatch(Mismatch)
 
-pub data Refusal { reason: Text = "no reason given" }
+pub data Refusal { reason: json.RawJson? }
 pub data Rejections { rejections: List<Rejection> }
-pub data Rejection { partner: Partner, interval: Int, reason: Text = "no reason given" }
+
+// A garbled code would match no partner, and leave the rejected amount among the accepted rest.
+pub data Rejection { partner: Partner, interval: Int, reason: json.RawJson? }
+  where not partner.contains("\u{fffd}"), "has a partner that isn't UTF-8"
 
 // Each entry is read as a Declared by itself, so that a bad one doesn't hide the others.
 pub data Mismatch { partner: Partner, declared: List<json.RawJson> }
@@ -55,7 +58,7 @@ pub fn Message.apply_to(self, edit schedule: Schedule) -> Int {
   var left_out = 0
   is_known = match @news {
     :accepted => schedule.record_verdict(@version, :accepted)
-    :rejected(refusal) => schedule.record_verdict(@version, :rejected(refusal.reason))
+    :rejected(refusal) => schedule.record_verdict(@version, :rejected(reason_text(refusal.reason)))
     :partly_rejected(listed) =>
       schedule.record_verdict(@version, :partly_rejected(reasons_by_slot(day, listed.rejections)))
     :mismatch(mismatch) => {
@@ -85,7 +88,7 @@ pub fn Message.unknown_version(self) -> Unusable {
 pub fn Message.summary(self) -> Text {
   outcome: Text = match @news {
     :accepted => "was accepted"
-    :rejected(refusal) => "was rejected ({refusal.reason})"
+    :rejected(refusal) => "was rejected ({reason_text(refusal.reason)})"
     :partly_rejected(listed) =>
       "had {listed.rejections.size.with_noun("amount", "amounts")} rejected"
     :mismatch(mismatch) =>
@@ -109,10 +112,17 @@ fn reasons_by_slot(day: Day, rejections: [Rejection]) -> Map<Slot, Text> {
 
   var reasons = Map<Slot, Text>()
   for item in rejections {
-    reasons[Slot { partner: item.partner, start: start_of(day, item.interval) }] = item.reason
+    slot = Slot { partner: item.partner, start: start_of(day, item.interval) }
+    reasons[slot] = reason_text(item.reason)
   }
 
   reasons
+}
+
+// A reason is only shown to people, so whatever the operator wrote will do.
+fn reason_text(reason: json.RawJson?) -> Text {
+  written = reason?.text() else "null"
+  if written == "null" { "no reason given" } else { json.try_decode<Text>(written) else written }
 }
 
 fn Mismatch.usable_entries(self, day: Day) -> List<Declared> {

@@ -34,6 +34,7 @@ test "a message that makes no sense is unusable" {
       `"version":1,"type":"admired"`,
       `"version":1,"type":"partly_rejected"`,
       `"version":1,"type":"partly_rejected","rejections":[{"partner":"ALPHA","interval":97}]`,
+      `"version":1,"type":"partly_rejected","rejections":[{"partner":"\ufffdL","interval":41}]`,
       `"version":1,"type":"mismatch","partner":"B","declared":[{"interval":0,"mw":1}]`,
     )
   ) fails Unusable { .. }

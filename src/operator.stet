@@ -45,9 +45,11 @@ data Numbered is Json { id: MessageId }
 
 // Returns the messages that follow the one with this id.
 pub fn Operator.messages_after(self, id: Int) -> Inbox {
-  feed = @api.request("/messages?after={id}", web.Request {
-    max_body: system.no_limit,
-  }).parse_json<Feed>()
+  var response = @api.request("/messages?after={id}", web.Request { max_body: system.no_limit })
+
+  // Otherwise one byte that isn't UTF-8 would hold up every message from then on.
+  response.body = response.body.utf8_lossy().into_bytes()
+  feed = response.parse_json<Feed>()
 
   var inbox = Inbox {}
   for raw in feed.messages {
