@@ -224,6 +224,15 @@ test "a version that was left in doubt is settled on the next day too" {
   })
 }
 
+test "a version that was left in doubt is settled after a long weekend" {
+  with_machine(() => {
+    crash_while_sending()
+    move_clock(72h)
+    _ = start_keeper()
+    expect shown("--day 2027-03-01").contains("4 too late versions: 1 unanswered, 2 never arrived")
+  })
+}
+
 test "a day that's restored from an old backup isn't sent" {
   with_machine(() => {
     crash_while_sending()
