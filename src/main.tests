@@ -233,6 +233,23 @@ test "a version that was left in doubt is settled after a long weekend" {
   })
 }
 
+type OutageHours = Int where 2 <= it <= 10_000
+
+test "no outage leaves a version in doubt" (keeper_down: OutageHours, operator_down: OutageHours) {
+  with_machine(() => {
+    crash_while_sending()
+    move_clock(1h * keeper_down)
+    set_peer("operator", :drop)
+    _ = start_keeper()
+    move_clock(1h * operator_down)
+    wait(6s)
+    set_peer("operator", :ok)
+    wait(6s)
+    status = shown("--day 2027-03-01")
+    expect status.contains("2 never arrived") and not status.contains("WARNING")
+  })
+}
+
 test "a day that's restored from an old backup isn't sent" {
   with_machine(() => {
     crash_while_sending()
