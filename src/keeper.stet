@@ -43,6 +43,10 @@ pub fn Keeper.run(self) {
     () => duties.repeat(@folder, "reading trades", tick, () => @follow_trades(edit booking)),
     () => duties.repeat(@folder, "sending versions", tick, () => @send_versions()),
     () => {
+      var settled = Set<time.Date>()
+      duties.repeat(@folder, "settling past days", slow_tick, () => @settle_past_days(edit settled))
+    },
+    () => {
       var unnumbered = Set<Text>()
       duties.repeat(@folder, "reading messages", slow_tick, () => @follow_messages(edit unnumbered))
     },
@@ -98,33 +102,46 @@ fn Keeper.book_day(self, trades: [Trade], day: Day) {
 // ## Versions
 
 fn Keeper.send_versions(self) {
-  // An outage may have left one of yesterday's versions in doubt.
-  yesterday = @market.to_local(now() - 24h).date
-  try_each(@folder.dates_from(yesterday), date => {
-    // A version that may still be on its way is never given up.
-    claim before Keeper.settle_expired(_, _, number) {
-      last StateFolder.schedule returned some(kept)
-        and kept.history.outgoing is some(doubtful)
-        and doubtful.number == number
-        and last now returned moment
-        and moment >= doubtful.valid_until
+  try_each(@folder.dates_from(@today()), date => @tend_day(date))
+}
+
+// An outage may have left a version in doubt on a day that has ended. Such a day gets no new
+// version, so once it's in `settled` it needn't be read again.
+fn Keeper.settle_past_days(self, edit settled: Set<time.Date>) {
+  today = @today()
+  for date in reverse @folder.dates() {
+    if date < today and not settled.has(date) {
+      @tend_day(date)
+      settled.add(date)
+    }
+  }
+}
+
+// Retries or settles the day's outgoing version, or sends a new one if it's due.
+fn Keeper.tend_day(self, date: time.Date) {
+  // A version that may still be on its way is never given up.
+  claim before Keeper.settle_expired(_, _, number) {
+    last StateFolder.schedule returned some(kept)
+      and kept.history.outgoing is some(doubtful)
+      and doubtful.number == number
+      and last now returned moment
+      and moment >= doubtful.valid_until
+  }
+
+  var schedule = @folder.schedule(date) else return
+  if schedule.history.outgoing is some(version) {
+    if version.can_arrive_in_time(@timing.cutoff, now()) { return @send_version(schedule.day) }
+    if now() < version.valid_until {
+      fail error.other("version {version.number} may or may not have arrived")
     }
 
-    var schedule = @folder.schedule(date) else return
-    if schedule.history.outgoing is some(version) {
-      if version.can_arrive_in_time(@timing.cutoff, now()) { return @send_version(schedule.day) }
-      if now() < version.valid_until {
-        fail error.other("version {version.number} may or may not have arrived")
-      }
+    schedule = @settle_expired(schedule.day, version.number)
+  }
 
-      schedule = @settle_expired(schedule.day, version.number)
-    }
-
-    if schedule.is_version_due(@timing, now()) {
-      @check_records(schedule)
-      @send_version(schedule.day)
-    }
-  })
+  if schedule.is_version_due(@timing, now()) {
+    @check_records(schedule)
+    @send_version(schedule.day)
+  }
 }
 
 // Sends the outgoing version, after issuing one if it's due.

@@ -60,7 +60,7 @@ claim never uses Operator.submit except [Keeper.send_version]
 
 // A version is given up only where it's proved to have expired.
 claim never uses History.withdraw except [Keeper.settle_expired]
-claim never uses Keeper.settle_expired except [Keeper.send_versions]
+claim never uses Keeper.settle_expired except [Keeper.tend_day]
 
 fn zone_named(name: Str) -> zone.Zone {
   tzdata.load(name) else fail error.other("{name} isn't a time zone, such as Europe/Berlin")

@@ -67,8 +67,12 @@ pub fn StateFolder.change_overview(self, change: fn(edit Overview)) {
 }
 
 // Lists the dates that have a schedule, in order.
+pub fn StateFolder.dates(self) -> List<time.Date> {
+  io.list_names(@days()).filter_map(name => time.Date.parse(name))
+}
+
 pub fn StateFolder.dates_from(self, first: time.Date) -> List<time.Date> {
-  io.list_names(@days()).filter_map(name => time.Date.parse(name)).filter(date => date >= first)
+  @dates().filter(date => date >= first)
 }
 
 pub fn StateFolder.schedule(self, date: time.Date) -> Schedule? { load<Schedule>(@day_file(date)) }
