@@ -18,6 +18,7 @@ pub shared type FakeOperator {
   pub checks_expiry: Bool = false,
   pub accepts_at_once: Bool = false,
   pub failing_puts: FailurePoint? = none,
+  pub stale_newest: Int? = none,  // its answer while a version is stuck in its own queue
 }
 
 pub FakeOperator is Peers {
@@ -35,7 +36,7 @@ pub FakeOperator is Peers {
       }
       ["GET", "schedules", day] => {
         newest = @received.last_where(version => version.day == day)?.number else 0
-        FakeResponse { body: json.object().put("version", newest).finish() }
+        FakeResponse { body: json.object().put("version", @stale_newest else newest).finish() }
       }
       ["GET", "messages"] => {
         after = request.query["after"].to_int() else panic("`after` isn't a number")

@@ -174,6 +174,30 @@ test "when an outage spans a cutoff, the next version repeats what really arrive
   })
 }
 
+test "a version that turns up after it was given up is built on" {
+  is_announced = each(false, true)
+  with_machine(() => {
+    _ = start_keeper("--zone UTC --gather 0s")
+    skip_to(at("09:14"))
+    Peers.failing_puts = :after_work
+    Peers.stale_newest = 1
+    write_trades([purchase(1, "09:30", "10:30", 5), purchase(2, "09:30", "09:45", 2)])
+    wait(65s)
+    expect shown().contains("2 never arrived")
+
+    Peers.failing_puts = none
+    Peers.stale_newest = none
+    if is_announced {
+      announce(2, acceptance)
+      expect shown().contains("4 agreed") and shown().contains("2 accepted")
+    }
+
+    write_trades([purchase(1, "09:30", "10:30", 9)])
+    wait(4s)
+    expect received() == "1: [5, 5, 5, 5], 2: [7, 5, 5, 5], 3: [7, 9, 9, 9]"
+  })
+}
+
 test "nothing is sent that can't be saved" {
   with_machine(() => {
     keeper = start_keeper()
