@@ -43,3 +43,17 @@ test "after a version that never arrived, the next has a new number and builds o
   expect history.outgoing?.number == 3 and history.delivered.size == 1
   expect history.newest_amounts() == amounts_at([("10:00", 5), ("10:15", 8)])
 }
+
+test "word of the newest version is believed, even if it was given up" (sent: List<(Mw, Bool)>) {
+  var history = after_first_version()
+  for (mw, is_given_up) in sent {
+    traded = amounts_at([("10:00", mw), ("10:15", 5)])
+    history.issue(traded, usual_cutoff, at("09:00"))
+    number = history.last_number
+    if is_given_up { history.withdraw(number) } else { history.confirm(number) }
+
+    var told = copy history
+    told.confirm(number)
+    expect told.was_delivered(number) and told.newest_amounts() == traded
+  }
+}
