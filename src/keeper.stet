@@ -200,6 +200,11 @@ fn Keeper.check_records(self, schedule: Schedule) {
   if newest > schedule.history.last_number {
     fail error.other("the operator has a version {newest}, which isn't in this state folder")
   }
+
+  if newest == schedule.history.withdrawn?.number {
+    log("{schedule.day.date}: version {newest} arrived after all")
+    _ = @folder.change_schedule(schedule.day, (edit latest) => latest.history.confirm(newest))
+  }
 }
 
 // ## Messages

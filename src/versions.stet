@@ -17,12 +17,19 @@ pub type History {
   pub readonly last_number: Int = 0,
   pub readonly delivered: List<Version> = [],
   pub readonly outgoing: Version? = none,
+  // The newest version, if it was given up. It may yet turn up at the operator.
+  pub readonly withdrawn: Version? = none,
 }
   // Numbers only go up, so none is used twice.
   claim every i in 1..@delivered.size { @delivered[i - 1].number < @delivered[i].number }
   claim every version in @delivered { version.number <= @last_number }
   claim if @outgoing is some(next) {
     next.number == @last_number and every version in @delivered { version.number < next.number }
+  }
+  claim if @withdrawn is some(lost) {
+    @outgoing is none
+      and lost.number == @last_number
+      and every version in @delivered { version.number < lost.number }
   }
   claim every method { @last_number >= old @last_number }
 
@@ -39,14 +46,19 @@ pub type History {
     }
   }
   claim every method {
+    @withdrawn is none or identical(@withdrawn, (old self).unconfirmed())
+  }
+  claim every method {
     @delivered.size == (old @delivered).size
       or (@delivered.size == (old @delivered).size + 1
-        and identical(@delivered.last(), old @outgoing))
+        and identical(@delivered.last(), (old self).unconfirmed()))
   }
 
 pub History is Bytes
 
 pub fn History.new() -> History { History {} }
+
+pub spec fn History.unconfirmed(self) -> Version? { @outgoing else @withdrawn }
 
 // Its own expiry isn't enough to go by, since a run with a shorter cutoff may have issued it.
 pub fn Version.can_arrive_in_time(self, cutoff: Cutoff, now: Moment) -> Bool {
@@ -117,26 +129,37 @@ pub fn History.issue(edit self, traded: Amounts, cutoff: Cutoff, now: Moment) {
   for slot, _ in changes { valid_until = min(valid_until, slot.start - cutoff.notice) }
 
   @last_number += 1
+  @withdrawn = none  // The new one doesn't build on it.
   @outgoing = Version { number: @last_number, issued_at: now, valid_until, changes }
 }
 
-// Records that the operator has this version, if it's the outgoing one.
+// Records that the operator has this version, if it's the outgoing or the withdrawn one.
 pub fn History.confirm(edit self, number: Int) {
-  claim every slot: Slot { @newest_amount(slot) == (old self).newest_amount(slot) }
-  claim if (old @outgoing)?.number == number {
+  claim if (old @withdrawn)?.number != number {
+    every slot: Slot { @newest_amount(slot) == (old self).newest_amount(slot) }
+  }
+
+  claim if (old self).unconfirmed()?.number == number {
     @was_delivered(number)
   } else {
     identical(self, old self)
   }
 
-  if @outgoing?.number == number and @outgoing.take() is some(version) { @delivered.push(version) }
+  if number != @last_number { return }
+  if @outgoing.take() is some(version) { @delivered.push(version) }
+  if @withdrawn.take() is some(version) { @delivered.push(version) }
 }
 
 // Gives up on this version, if it's the outgoing one. Its number isn't used again.
 pub fn History.withdraw(edit self, number: Int) {
   claim identical(@delivered, old @delivered)
+  claim if (old @outgoing)?.number == number {
+    identical(@withdrawn, old @outgoing)
+  } else {
+    identical(self, old self)
+  }
 
-  if @outgoing?.number == number { @outgoing = none }
+  if @outgoing?.number == number { @withdrawn = @outgoing.take() }
 }
 
 pub fn History.was_delivered(self, number: Int) -> Bool {
