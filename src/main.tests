@@ -213,6 +213,20 @@ test "nothing is sent that can't be saved" {
   })
 }
 
+test "the status warns while a full disk keeps it out of date" {
+  with_machine(() => {
+    _ = start_keeper()
+    announce(1, acceptance)
+    write_trades([purchase(1, "09:30", "10:30", 7)])
+    set_disk_fault(:full)
+    wait(35s)
+    expect shown().starts_with("WARNING: the keeper has saved nothing since 2027-03-01 09:00 UTC")
+    set_disk_fault(:ok)
+    wait(6s)
+    expect shown().starts_with("2027-03-01 has 96 quarter hours: 0 agreed, 4 pending")
+  })
+}
+
 test "a keeper that has lost its records doesn't start a day's numbers again" {
   with_machine(() => {
     start_keeper().signal(:kill)
