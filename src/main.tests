@@ -227,6 +227,19 @@ test "the status warns while a full disk keeps it out of date" {
   })
 }
 
+test "whatever stops a change from being sent, the status warns within 35 s" {
+  fault = each(scenarios.DiskFault.ok, :full, :error, :slow(5m))
+  with_machine(() => {
+    keeper = start_keeper("--zone UTC --gather 0s")
+    write_trades([purchase(1, "09:30", "10:30", 7)])
+    set_disk_fault(fault, optional: true)
+    if each(false, true) { keeper.signal(:stop) }
+    if each(false, true) { Peers.failing_puts = :before_work }
+    wait(35s)
+    expect shown().starts_with("WARNING") == (Peers.received.size == 1)
+  })
+}
+
 test "a keeper that has lost its records doesn't start a day's numbers again" {
   with_machine(() => {
     start_keeper().signal(:kill)
