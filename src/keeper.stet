@@ -51,11 +51,17 @@ pub fn Keeper.run(self) {
       duties.repeat(@folder, "reading messages", slow_tick, () => @follow_messages(edit unnumbered))
     },
     () => duties.repeat(@folder, "chasing partners", slow_tick, () => @chase_partners()),
-    () => duties.repeat(@folder, "keeping time", slow_tick, () => check_machine_clock()),
+    () => duties.repeat(@folder, "keeping time", slow_tick, () => @keep_time()),
   )
 }
 
 fn Keeper.today(self) -> time.Date { @market.to_local(now()).date }
+
+// A keeper that's frozen or can't write can't raise an alert, but its heartbeat gets old.
+fn Keeper.keep_time(self) {
+  @folder.change_overview((edit overview) => overview.heartbeat = now())
+  check_machine_clock()
+}
 
 // ## Trades
 

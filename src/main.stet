@@ -21,6 +21,9 @@ import ./status { describe_day }
 import ./steady_clock { SteadyClock, Time }
 import ./versions { History }
 
+// The status warns of a keeper whose heartbeat is older than this.
+const longest_silence = 30s
+
 // Keeps a grid operator's copy of a power schedule current as trades change.
 type Command =
   | run(RunOptions)        // watch the trades and submit schedules, until stopped
@@ -119,7 +122,13 @@ fn record_market(folder: StateFolder, zone_name: Str, notice: Notice, now: Momen
   }
 
   cutoff = overview.cutoff().changed_to(notice, now)
-  folder.save_overview(Overview { ..overview, notice, closed_through: cutoff.closed_through })
+  folder.save_overview(Overview {
+    ..overview,
+    notice,
+    closed_through: cutoff.closed_through,
+    heartbeat: now,
+  })
+
   cutoff
 }
 
@@ -130,7 +139,13 @@ fn show_status(options: StatusOptions) {
   now = Clock.now()
 
   var warnings = ""
-  if not folder.is_occupied() { warnings.add("WARNING: the keeper isn't running\n") }
+  if not folder.is_occupied() {
+    warnings.add("WARNING: the keeper isn't running\n")
+  } else if overview.heartbeat is some(heartbeat) and now > heartbeat + longest_silence {
+    since = market.format("%Y-%m-%d %H:%M %Z", heartbeat)
+    warnings.add("WARNING: the keeper has saved nothing since {since}. See its log\n")
+  }
+
   for duty, problem in overview.alerts {
     warnings.add("WARNING: {duty}: {printf.replace_control_chars(problem)}\n")
   }

@@ -84,7 +84,7 @@ test "a day follows the trade file until the market's midnight, and no longer" {
     _ = start_keeper("")
     skip_to(at(clock))
     write_trades([purchase(1, "09:30", "10:30", 7)])
-    wait(3s)
+    wait(6s)
     expect shown("--day 2027-03-01").contains("10:30 CET 11:30 CET {traded} 5 0")
     expect shown().contains("2027-03-01") == is_today
   })
@@ -424,8 +424,9 @@ test "a message with no usable id is reported once, and doesn't hold up the next
     expect shown().contains("4 agreed") and keeper.stderr().count("was ignored") == 1
 
     move_clock(23h + 59m)
-    expect shown().contains("WARNING")
+    expect shown().contains("WARNING: a message with no usable id")
     move_clock(1m)
+    wait(6s)
     expect not shown().contains("WARNING")
   })
 }

@@ -16,6 +16,7 @@ pub data Overview {
   zone_name: Text,
   notice: Duration,  // This and the next are the last run's Cutoff.
   closed_through: Moment? = none,
+  heartbeat: Moment? = none,  // the keeper's time, which it saves every few seconds
   last_message: Int = 0,  // the id of the last of the operator's messages that was dealt with
   last_ignored: (Moment, Text)? = none,  // when a message was last unusable, and why
   alerts: Map<Text, Text> = Map(),  // what's failing now, and why
