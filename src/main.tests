@@ -827,6 +827,21 @@ test "a restart with a shorter cutoff doesn't reopen a quarter hour" {
   })
 }
 
+test "nor does a restart after the clock was set back" {
+  with_machine(() => {
+    first = start_keeper()
+    skip_to(at("09:20"))
+    wait(6s)
+    first.signal(:kill)
+    move_clock(-each(20m, 24h * 365))
+    write_trades([purchase(1, "09:30", "10:30", 7)])
+    _ = start_keeper("--zone UTC --gather 0s")
+    expect received() == "1: [5, 5, 5, 5], 2: [5, 7, 7, 7]"
+    expect shown().starts_with("WARNING: keeping time: the machine's clock was set back")
+    expect shown().contains("09:30 UTC 09:45 UTC 7 5 0 too late")
+  })
+}
+
 test "a restart with a longer cutoff doesn't retry a version that's now too late" {
   with_machine(() => {
     crash_while_sending()
