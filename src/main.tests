@@ -723,6 +723,7 @@ type Step =
   | dispute(age: Small, Quarter, mw: Small)
   | idle
   | restart(cutoff: Small)
+  | trade_while_down(Quarter, mw: Small, hours_set_back: Small)
 
 type Steps = List<Step> where it.size <= 14
 
@@ -766,6 +767,14 @@ fn follow_model(steps: [Step]) {
           version = max(newest - age, 1)
           desk.hear(ModelReport { version, quarter, mw })
           announce(version, mismatch_at(quarter.interval, mw))
+        }
+        :trade_while_down(quarter, mw, hours_set_back) => {
+          wait(6s)  // The keeper has to live through the time that was skipped to.
+          keeper.signal(:kill)
+          move_clock(-1h * hours_set_back)
+          desk.trade(quarter, mw)
+          write_model_trades(desk)
+          keeper = start_keeper("{options} --cutoff {Peers.cutoff}")
         }
         :idle => {}
         :restart(cutoff) => {
