@@ -8,7 +8,7 @@
 - **May a shorter `--cutoff` reopen a quarter hour?** No: whatever the old one had closed by the restart stays closed. So a `--cutoff` that's too long by mistake, such as 15h for 15m, can't be taken back for the hours that it closed.
 
 ## Rules that must always hold
-1. A quarter hour past its cutoff is never altered in a later version, even after a restart with another `--cutoff`.
+1. A quarter hour past its cutoff is never altered in a later version, even after a restart with another `--cutoff` or a clock that was set back.
 2. Each day has exactly the right number of quarter hours, including days when the clocks change.
 3. Acceptance of an old version never marks a newer one accepted.
 4. For each quarter hour that's still open, a new version says exactly what our trades net to.
@@ -34,5 +34,5 @@
 - A trade file that's missing or has one bad line is refused whole, and the last good trades stay in force. After a restart, that holds only for the days that were already netted.
 - A trade has at most 10,000,000 MW. Partners' codes are compared exactly, including their case.
 - Once a day has ended, the trade file no longer changes it, but late messages do. Old days are never deleted.
-- A running keeper ignores a clock that's set back, and warns of it. A restart trusts the clock again. If `--cutoff` was shortened while the clock was ahead, up to 24 hours stay closed.
+- The keeper ignores a clock that's set back, and warns of it. A restart and `status` carry on from the last time that it saved, until a run has `--trust-clock`. If `--cutoff` was shortened while the clock was ahead, up to 24 hours stay closed.
 - A state folder keeps its zone for good, but `--cutoff` may change between runs. Zone rules are built in, so a change in the law needs a new build.

@@ -21,7 +21,7 @@ It prints something like this. The totals count each partner's quarter hours.
     BETA     09:00 CET  10:00 CET     -10   -10       -10  to fix: the partner has 0
     GAMMA    18:00 CET  18:15 CET     900   900         0  to fix: rejected (over 500 MW)
 
-`status` shows today and later days, or the one given with `--day`. It begins with a warning if the keeper has stopped, or something is failing. `run` logs to standard error, and can be stopped or killed at any time. Both exit with 2 for a wrong command line, and with 1 if they can't do their work.
+`status` shows today and later days, or the one given with `--day`. It begins with a warning if the keeper has stopped or has saved nothing for 30 seconds, or if something is failing. `run` logs to standard error, and can be stopped or killed at any time. Both exit with 2 for a wrong command line, and with 1 if they can't do their work.
 
 | Option of `run` | Default | |
 |-|-|-|
@@ -31,6 +31,7 @@ It prints something like this. The totals count each partner's quarter hours.
 | `--gather` | 15m | The longest that a change waits for others |
 | `--chase` | 10m | How often to follow up a mismatch or a rejection |
 | `--days-ahead` | 1 | How many days to schedule after the current one |
+| `--trust-clock` | off | Go by the machine's clock even if it's behind the last run's. Use it once, after correcting a clock that was ahead |
 
 ## The trade file
 It's a CSV of all current trades, including today's finished ones. To cancel a trade, remove its line.
@@ -66,7 +67,7 @@ Each proof is about one step, from the state as it was loaded and the time as it
 |-|-|
 | A version that's sent differs from the last delivered one only in quarter hours that had over 30 seconds left by `--cutoff`, at the last look at the clock. It expires by their cutoffs, and isn't given up before it has expired | Deciding whether an unconfirmed version was delivered is only tested |
 | Changing the cutoff reopens no quarter hour, and closes none that the old and new ones both leave open. The keeper runs by the cutoff that it saved | That a restart builds on the saved cutoff is only tested |
-| A running keeper's time never runs backward, and is never behind the machine's | A restart trusts the machine's clock, so setting that back and then restarting does reopen quarter hours |
+| A running keeper's time never runs backward, and is never behind the machine's. Without `--trust-clock`, a restart sets it no earlier than the last run's saved time | That the time is saved every 5 seconds is only tested. With a clock that's behind, the keeper can't know what closed while it was down |
 | Each quarter hour nets to what was bought less what was sold. A new version has the day's netted amount for each that's still open | Getting those amounts from the file into each day is only tested |
 | Unless a version is outgoing, a new one is due once an open change is within `--lead` of its cutoff. None is due for the sake of closed quarter hours alone | That the tasks get round to it in time is only tested |
 | A day's version numbers only go up. No version is rewritten, whether outgoing or delivered, and none is sent before it's saved | That each step loads what the last one saved, even after a crash, is only tested |

@@ -38,6 +38,7 @@ data RunOptions {
   gather: Span = 15m,            // the longest that a change waits for others
   chase: Pause = 10m,            // how often to follow up a mismatch or a rejection
   days_ahead: DaysAhead = 1,     // how many days to schedule after the current one
+  trust_clock: Bool,             // go by the machine's clock, even if the last run's was ahead
 }
 
 data StatusOptions {
@@ -80,7 +81,14 @@ fn run(options: RunOptions) {
   }
 
   claim before Keeper.run(started) {
-    last record_market returned recorded and started.timing.cutoff == recorded
+    last record_start returned recorded and started.timing.cutoff == recorded
+  }
+
+  // Its time carries on from the last run's.
+  claim before SteadyClock.new(start) {
+    if not options.trust_clock and last StateFolder.overview returned some(found) {
+      start >= (found.heartbeat else start)
+    }
   }
 
   folder = StateFolder { top: options.state.path() }
@@ -88,7 +96,15 @@ fn run(options: RunOptions) {
   market = zone_named(options.zone)
 
   _lock = folder.occupy()
-  cutoff = record_market(folder, options.zone, options.cutoff, Clock.now())
+  overview = folder.overview() else Overview { zone_name: options.zone, notice: options.cutoff }
+
+  // Another zone would move every quarter hour of the days that have been sent.
+  if overview.zone_name != options.zone {
+    fail error.other("{folder.top.display()} is for the zone {overview.zone_name}")
+  }
+
+  now = if options.trust_clock { Clock.now() } else { overview.time_at(Clock.now()) }
+  cutoff = record_start(folder, overview, options.cutoff, now)
   keeper = Keeper {
     folder,
     trade_file: options.trades.path(),
@@ -99,26 +115,19 @@ fn run(options: RunOptions) {
   }
 
   with Turns = semaphore.Semaphore.new(1),
-      Time = SteadyClock(),
+      Time = SteadyClock(now),
       Http = client.new_pool(quiet: true) {
     _ = sockets.until_signal([:int, :term, :hup], 5s, () => keeper.run())
   }
 }
 
-// Saves this run's zone and cutoff, and returns the cutoff.
-fn record_market(folder: StateFolder, zone_name: Str, notice: Notice, now: Moment) -> Cutoff {
+// Saves this run's cutoff and first heartbeat, and returns the cutoff.
+fn record_start(folder: StateFolder, overview: Overview, notice: Notice, now: Moment) -> Cutoff {
   // `status` and the next run will find the cutoff that this run goes by.
   claim if succeeds {
     last StateFolder.save_overview(_, saved) returned _
       and saved.notice == result.notice
       and saved.closed_through == result.closed_through
-  }
-
-  overview = folder.overview() else Overview { zone_name, notice }
-
-  // Another zone would move every quarter hour of the days that have been sent.
-  if overview.zone_name != zone_name {
-    fail error.other("{folder.top.display()} is for the zone {overview.zone_name}")
   }
 
   cutoff = overview.cutoff().changed_to(notice, now)
@@ -136,7 +145,7 @@ fn show_status(options: StatusOptions) {
   folder = StateFolder { top: options.state.path() }
   overview = folder.existing_overview()
   market = zone_named(overview.zone_name)
-  now = Clock.now()
+  now = overview.time_at(Clock.now())
 
   var warnings = ""
   if not folder.is_occupied() {

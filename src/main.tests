@@ -851,6 +851,20 @@ test "nor does a restart after the clock was set back" {
   })
 }
 
+test "--trust-clock recovers for good from a clock that was ahead" {
+  with_machine(() => {
+    first = start_keeper()
+    move_clock(24h * 365)
+    wait(6s)
+    first.signal(:kill)
+    skip_to(at("09:01"))
+    start_keeper("--zone UTC --trust-clock").signal(:kill)
+    write_trades([purchase(1, "09:30", "10:30", 7)])
+    _ = start_keeper("--zone UTC --gather 0s")
+    expect received() == "1: [5, 5, 5, 5], 2: [7, 7, 7, 7]" and not shown().contains("WARNING")
+  })
+}
+
 test "a restart with a longer cutoff doesn't retry a version that's now too late" {
   with_machine(() => {
     crash_while_sending()

@@ -32,6 +32,9 @@ pub fn Overview.cutoff(self) -> Cutoff {
   Cutoff { notice, closed_through: @closed_through }
 }
 
+// The machine's time, unless a keeper has already lived through that.
+pub fn Overview.time_at(self, wall: Moment) -> Moment { max(wall, @heartbeat else wall) }
+
 pub data StateFolder { top: Path }
 
 // Creates the folder if it's new, and keeps other keepers out until the result is dropped.

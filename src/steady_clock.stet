@@ -6,8 +6,7 @@ pub shared port Time = SteadyClock { read }
 
 pub type SteadyClock { started: MonotonicTime, started_at: Moment }
 
-pub fn SteadyClock.new() -> SteadyClock {
-  started_at = Clock.now()
+pub fn SteadyClock.new(started_at: Moment) -> SteadyClock {
   SteadyClock { started: Clock.monotonic(), started_at }
 }
 
@@ -37,12 +36,14 @@ pub fn now() -> Moment { Time.read(Clock.now(), Clock.monotonic()) }
 // The keeper can't tell whether the machine's clock was wrong before or is wrong now, so it asks.
 pub fn check_machine_clock() {
   if now() > Clock.now() + 5s {
-    fail error.other("the machine's clock was set back. If it's right now, restart the keeper")
+    fail error.other(
+      "the machine's clock was set back. If it's right now, restart with --trust-clock"
+    )
   }
 }
 
 test "it follows a jump forward, and ticks on through a jump back" {
-  var steady = SteadyClock()
+  var steady = SteadyClock(Clock.now())
   SteadyClock { started, started_at } = copy steady
   expect steady.read(started_at + 1h, started + 1s) == started_at + 1h
   expect steady.read(started_at, started + 3s) == started_at + 1h + 2s
