@@ -865,6 +865,20 @@ test "--trust-clock recovers for good from a clock that was ahead" {
   })
 }
 
+test "a partner is still chased after a clock that was ahead is corrected" {
+  with_machine(() => {
+    first = start_keeper()
+    skip_to(at("09:58"))
+    announce(1, mismatch_at(42))
+    first.signal(:kill)
+    skip_to(at("09:01"))
+    _ = start_keeper("--zone UTC --trust-clock")
+    skip_to(at("09:30"))
+    wait(6s)
+    expect Peers.reminders.size == 3
+  })
+}
+
 test "a restart with a longer cutoff doesn't retry a version that's now too late" {
   with_machine(() => {
     crash_while_sending()
