@@ -43,3 +43,18 @@ test "a partner isn't chased once our trades say that it was right" {
   schedule.set_traded(amounts_at([("10:00", 4), ("12:00", 1)]), usual_cutoff, at("09:00"))
   expect due_at(schedule, "09:00").is_empty()
 }
+
+test "no saved time puts off a reminder, an offer or a change for longer" (saved: Moment) {
+  now = at("09:00")
+  var schedule = disputed_schedule()
+  schedule.reminded_at["ALPHA"] = saved
+  expect [now, now + 10m].any(moment => due_reminders(schedule, samples.timing, moment).size == 1)
+
+  schedule.set_traded(amounts_at([("10:00", 5), ("20:00", 5)]), usual_cutoff, saved)
+  expect [now, now + 30m].any(moment => schedule.is_version_due(samples.timing, moment))
+
+  var rejected = schedule_with([("10:00", 5)])
+  rejected.history.issue(rejected.traded, usual_cutoff, saved)
+  expect rejected.record_verdict(2, :rejected("no"))
+  expect [now, now + 10m].any(moment => rejected.is_version_due(samples.timing, moment))
+}
