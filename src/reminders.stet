@@ -4,6 +4,7 @@ import ./amounts { Mw, Partner, Slot, amount_in }
 import ./cutoffs { Cutoff }
 import ./schedules { Figure, Schedule, Timing }
 import ./standings { declared_for, standing_of }
+import ./steady_clock { has_waited }
 
 // `interval` counts the day's quarter hours from 1, and `fix_by` is its cutoff.
 pub data Dispute { interval: Int, ours: Mw, theirs: json.RawJson, fix_by: Moment }
@@ -70,5 +71,5 @@ fn as_json(figure: Figure) -> json.RawJson {
 // A partner hears at once, then at regular times, and also gets a last call before the cutoff.
 fn Dispute.is_due(self, reminded_at: Moment?, timing: Timing, now: Moment) -> Bool {
   last = reminded_at else return true
-  now >= last + timing.chase or last < @fix_by - timing.lead <= now
+  has_waited(timing.chase, last, now) or last < @fix_by - timing.lead <= now
 }

@@ -4,6 +4,7 @@ import ./amounts { Amounts, Mw, Partner, Slot, amount_in }
 import ./calendar { Day }
 import ./cutoffs { Cutoff }
 import ./standings { holds_traded, is_traded_held }
+import ./steady_clock { has_waited }
 import ./versions { History }
 
 pub data Timing {
@@ -80,7 +81,7 @@ pub fn Schedule.is_version_due(self, timing: Timing, now: Moment) -> Bool {
 
   // A day's first version doesn't wait, and nor does the replacement for one that never arrived.
   if @history.delivered.last()?.number != @history.last_number { return true }
-  now >= @gathering_since + timing.gather
+  has_waited(timing.gather, @gathering_since, now)
     or waiting.any((slot, _) => slot.start - timing.cutoff.notice <= now + timing.lead)
 }
 
@@ -96,7 +97,7 @@ pub spec fn Schedule.has_use_for_version(self, slot: Slot) -> Bool {
 // What was rejected is offered again while it's open, as the cause may have been put right.
 fn Schedule.is_offer_due(self, timing: Timing, now: Moment) -> Bool {
   newest = @history.delivered.last() else return false
-  if now < newest.issued_at + timing.chase { return false }
+  if not has_waited(timing.chase, newest.issued_at, now) { return false }
   verdict = @verdicts.get(newest.number) else return false
   match verdict {
     :accepted => false

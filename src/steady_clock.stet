@@ -33,6 +33,11 @@ pub fn never_runs_backward(
 
 pub fn now() -> Moment { Time.read(Clock.now(), Clock.monotonic()) }
 
+// A `since` that's in the future came from a clock that was ahead, and isn't waited for.
+pub fn has_waited(span: Duration, since: Moment, moment: Moment) -> Bool {
+  moment < since or moment >= since + span
+}
+
 // The keeper can't tell whether the machine's clock was wrong before or is wrong now, so it asks.
 pub fn check_machine_clock() {
   if now() > Clock.now() + 5s {
