@@ -103,6 +103,37 @@ test "a restart reads the trades before it sends what it had gathered" {
   })
 }
 
+test "a restart in the middle of a rewrite cancels nothing" {
+  with_machine(() => {
+    lines = List.filled_by(12, id => purchase(id, "09:30", "10:30", 1))
+    write_trades(lines.map(line => line[..]))
+    start_keeper().signal(:kill)
+    write_trades([])
+    _ = start_command("{run_arguments} --zone UTC --gather 0s")
+    for count in 1..=lines.size {
+      write_trades(lines[..count].map(line => line[..]))
+      wait(300ms)
+    }
+
+    wait(3s)
+    expect received() == "1: [12, 12, 12, 12]"
+  })
+}
+
+test "a cancellation counts though new trades keep coming" {
+  with_machine(() => {
+    _ = start_keeper("--zone UTC --gather 0s")
+    var lines = List<Text>()
+    for id in 2..32 {
+      lines.push(purchase(id, "20:00", "21:00", 1))
+      write_trades(lines.map(line => line[..]))
+      wait(500ms)
+    }
+
+    expect received().starts_with("1: [5, 5, 5, 5], 2: [0, 0, 0, 0]")
+  })
+}
+
 // ## Versions
 
 // What each version that arrived says of ALPHA's four quarter hours from 09:30 UTC.
