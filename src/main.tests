@@ -105,16 +105,11 @@ test "a restart reads the trades before it sends what it had gathered" {
 
 test "a restart in the middle of a rewrite cancels nothing" {
   with_machine(() => {
-    lines = List.filled_by(12, id => purchase(id, "09:30", "10:30", 1))
-    write_trades(lines.map(line => line[..]))
+    grow_trades(12, 12, 300)
     start_keeper().signal(:kill)
     write_trades([])
     _ = start_command("{run_arguments} --zone UTC --gather 0s")
-    for count in 1..=lines.size {
-      write_trades(lines[..count].map(line => line[..]))
-      wait(300ms)
-    }
-
+    grow_trades(1, 12, 300)
     wait(3s)
     expect received() == "1: [12, 12, 12, 12]"
   })
@@ -131,6 +126,42 @@ test "a cancellation counts though new trades keep coming" {
     }
 
     expect received().starts_with("1: [5, 5, 5, 5], 2: [0, 0, 0, 0]")
+  })
+}
+
+type PauseMs = Int where 200 <= it <= 900
+
+// Has the file grow by a line of 1 MW after each pause, from `first` lines to `last`.
+fn grow_trades(first: Int, last: Int, pause: PauseMs) {
+  for count in first..=last {
+    lines = List.filled_by(count, index => purchase(100 + index, "09:30", "10:30", 1))
+    write_trades(lines.map(line => line[..]))
+    wait(1ms * pause)
+  }
+}
+
+test "a busy file is followed, and a half-written one isn't" (pause: PauseMs, is_starting: Bool) {
+  arguments = "{run_arguments} --zone UTC --gather 0s"
+  count = 14_000 / pause
+  with_machine(() => {
+    keeper = start_command(arguments)
+    if not is_starting { wait(3s) }
+    grow_trades(1, count, pause)
+    expect Peers.received.last() is some(last) and last.series["ALPHA"][38] > F64(count / 2)
+    wait(3s)
+    before = received()
+    expect before.ends_with("{count}]")
+
+    // The same trades are now written again, just as slowly.
+    grow_trades(0, count / 2, pause)
+    if is_starting {
+      keeper.signal(:kill)
+      _ = start_command(arguments)
+    }
+
+    grow_trades(count / 2 + 1, count, pause)
+    wait(3s)
+    expect received() == before
   })
 }
 
