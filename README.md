@@ -39,7 +39,7 @@ It's a CSV of all current trades, including today's finished ones. To cancel a t
     id,partner,side,start,end,mw
     T1,ALPHA,buy,2027-01-09T09:00:00+01:00,2027-01-09T13:00:00+01:00,25
 
-Ids are unique, `side` is `buy` or `sell`, times have an offset and fall on quarter hours, and `mw` has at most three decimals. The file ends with a line break. Append to it or replace it by a rename: a rewrite that stalls between lines for over a second looks like canceled trades.
+Ids are unique, `side` is `buy` or `sell`, times have an offset and fall on quarter hours, and `mw` has at most three decimals. The file ends with a line break. Append to it or replace it by a rename: a rewrite that stalls between lines for over a second, or takes over ten in all, can look like canceled trades.
 
 ## The operator
 Calls go to OPERATOR_URL, with OPERATOR_TOKEN as a bearer token if it's set. Intervals count from 1. Amounts, even a partner's, are in MW and positive where we receive.

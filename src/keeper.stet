@@ -40,7 +40,10 @@ pub fn Keeper.run(self) {
   @follow_trades(edit booking) catch _ {}
 
   _ = tasks.all(
-    () => duties.repeat(@folder, "reading trades", tick, () => @follow_trades(edit booking)),
+    () => {
+      if tasks.sleep(tick) is not :woke { return }
+      duties.repeat(@folder, "reading trades", tick, () => @follow_trades(edit booking))
+    },
     () => duties.repeat(@folder, "sending versions", tick, () => @send_versions()),
     () => {
       var settled = Set<time.Date>()

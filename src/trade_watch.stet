@@ -2,6 +2,9 @@
 import io
 import ./trades { BadTrades, Trade, parse }
 
+// After this many, a file that keeps changing is taken to be busy, and not half written.
+const looks_until_busy = 10
+
 const max_restless_looks = 30
 
 pub type TradeWatch {
@@ -11,12 +14,14 @@ pub type TradeWatch {
   seen_text: Text? = none,       // at the previous look
   steady_stat: io.Stat? = none,  // while the file has this, it needn't be read again
   restless_looks: Int = 0,
+  lacked_ids: Set<Text>? = none,  // those of `trades` that a busy file lacked at the previous look
 }
 
 pub fn TradeWatch.new(path: Path) -> TradeWatch { TradeWatch { path } }
 
 // Returns true if `trades` was replaced. A file that's being rewritten seems to have lost trades,
-// so it has to be the same at two looks in a row, unless it has only been added to.
+// so it has to be the same at two looks in a row, unless it has only been added to. A busy one need
+// only lack the same trades. Leave a pause between looks.
 pub fn TradeWatch.look(edit self) -> Bool {
   stat = io.stat(@path)
   if stat is not none and stat == @steady_stat { return false }
@@ -27,11 +32,14 @@ pub fn TradeWatch.look(edit self) -> Bool {
   @steady_stat = none
   if not is_steady and not (@good_text is some(good) and text.starts_with(good)) {
     @restless_looks += 1
-    if @restless_looks > max_restless_looks { fail BadTrades { reason: "it never stops changing" } }
-    return false
+    if @restless_looks < looks_until_busy or not @lacks_same_trades_again(text) {
+      if @restless_looks <= max_restless_looks { return false }
+      fail BadTrades { reason: "it never stops changing" }
+    }
   }
 
   @restless_looks = 0
+  @lacked_ids = none
   is_new = @good_text != text
   if is_new {
     @trades = parse(text)
@@ -41,3 +49,12 @@ pub fn TradeWatch.look(edit self) -> Bool {
   if is_steady { @steady_stat = stat }
   is_new
 }
+
+fn TradeWatch.lacks_same_trades_again(edit self, text: Str) -> Bool {
+  lacked_before = @lacked_ids.take()
+  listed = parse(text) catch _ { return false }
+  @lacked_ids = ids_of(@trades else []).difference(ids_of(listed))
+  @lacked_ids == lacked_before
+}
+
+fn ids_of(trades: [Trade]) -> Set<Text> { Set.of(trades.map(trade => trade.id)) }

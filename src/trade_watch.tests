@@ -47,11 +47,22 @@ test "the last good trades outlast a bad or missing file" {
 
 test "a file that never settles is reported" {
   var watch = watching_two_trades()
-  for id in 0..30 {
-    write_trades([id])
+  for count in 0..30 {
+    write_trades([1 + count % 2])
     expect not watch.look()
   }
 
   write_trades([30])
   expect watch.look() fails BadTrades { .. }
+}
+
+test "a long rewrite cancels nothing while trades keep coming back" {
+  ids = List.filled_by(25, index => index + 1)
+  var watch = watching_two_trades()
+  write_trades(ids)
+  expect watch.look()
+  for count in 0..=ids.size {
+    write_trades(ids[..count])
+    expect not watch.look()
+  }
 }
