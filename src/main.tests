@@ -714,6 +714,29 @@ test "a hanging message feed doesn't make a change miss its cutoff" {
   })
 }
 
+test "nor does a trade file on a share that hangs" {
+  with_machine(() => {
+    write_file("share/trades.csv", trade_file([purchase(1, "09:30", "10:30", 5)]))
+    _ = start_command("run --trades share/trades.csv --state state --zone UTC")
+    wait(3s)
+    write_file("share/trades.csv", trade_file([purchase(1, "09:30", "10:30", 7)]))
+    wait(3s)
+
+    // The fake mount stalls only a read, so the file has to change.
+    write_file("share/trades.csv", trade_file([purchase(1, "09:30", "10:30", 9)]))
+    set_disk_fault(:stalled("share"))
+    wait(3s)
+    skip_to(at("09:10"))
+    wait(3s)
+    expect received() == "1: [5, 5, 5, 5], 2: [7, 7, 7, 7]"
+    wait(5m)
+    expect shown().starts_with("WARNING: reading trades: its disk doesn't answer")
+    set_disk_fault(:ok)
+    wait(3s)
+    expect not shown().contains("WARNING")
+  })
+}
+
 // A trade changes 40 s before its first cutoff and again just after that, while things go wrong.
 fn race_a_cutoff(except: [sim.FaultKind]) {
   with_machine(() => {
