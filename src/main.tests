@@ -729,7 +729,7 @@ test "nor does a trade file on a share that hangs" {
     skip_to(at("09:10"))
     wait(3s)
     expect received() == "1: [5, 5, 5, 5], 2: [7, 7, 7, 7]"
-    wait(5m)
+    wait(22s)
     expect shown().starts_with("WARNING: reading trades: its disk doesn't answer")
     set_disk_fault(:ok)
     wait(3s)

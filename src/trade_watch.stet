@@ -1,11 +1,14 @@
 // Follows the trade file. It polls, which also works on a network share and across renames.
+import cores
 import io
+import tasks
 import ./trades { BadTrades, Trade, parse }
 
 // After this many, a file that keeps changing is taken to be busy, and not half written.
 const looks_until_busy = 10
 
 const max_restless_looks = 30
+const disk_timeout = 25s
 
 pub type TradeWatch {
   path: Path,
@@ -23,10 +26,11 @@ pub fn TradeWatch.new(path: Path) -> TradeWatch { TradeWatch { path } }
 // so it has to be the same at two looks in a row, unless it has only been added to. A busy one need
 // only lack the same trades. Leave a pause between looks.
 pub fn TradeWatch.look(edit self) -> Bool {
-  stat = io.stat(@path)
+  path = @path
+  stat = ask_disk(() => io.stat(path))
   if stat is not none and stat == @steady_stat { return false }
 
-  text = io.read_text(@path)
+  text = ask_disk(() => io.read_text(path))
   is_steady = @seen_text == text
   @seen_text = text
   @steady_stat = none
@@ -58,3 +62,10 @@ fn TradeWatch.lacks_same_trades_again(edit self, text: Str) -> Bool {
 }
 
 fn ids_of(trades: [Trade]) -> Set<Text> { Set.of(trades.map(trade => trade.id)) }
+
+// A share that hangs would otherwise block every task, for good.
+fn ask_disk<R: Owned>(call: concurrent fn() -> R fails io.Error) -> R {
+  tasks.limit_waits(disk_timeout, () => cores.without_blocking(call)) catch cores.Interrupted(_) {
+    fail BadTrades { reason: "its disk doesn't answer" }
+  }
+}
