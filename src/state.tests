@@ -45,6 +45,16 @@ test "nor is a day that can't be read" {
   expect StateFolder { top: "state" }.schedule(day_of("2027-03-01").date) fails io.Error { .. }
 }
 
+test "a day whose partner's amount is no longer JSON counts as damaged" {
+  folder = StateFolder { top: "state" }
+  _lock = folder.occupy()
+  var sample = schedule_with([("10:00", 5)]), report = report_of(1, [])
+  report.declared[slot_at("10:00").start] = :other("3.3333")
+  expect sample.record_report("ALPHA", report)
+  io.save("state/days/2027-03-01", bytes.encode(sample).replace("3.3333", "3.33x3"))
+  expect folder.schedule(sample.day.date) fails error.Error { .. }
+}
+
 test "a folder has one keeper at a time" {
   folder = StateFolder { top: "state" }
   lock = folder.occupy()
