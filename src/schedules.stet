@@ -1,5 +1,6 @@
 // All that's known about one delivery day, and when its next version is due.
 import bytes { Bytes }
+import json
 import ./amounts { Amounts, Mw, Partner, Slot, amount_in }
 import ./calendar { Day }
 import ./cutoffs { Cutoff }
@@ -24,6 +25,10 @@ pub type Figure = exact(Mw) | other(Text)
 // All the quarter hours in which one partner declared something other than one of our versions.
 // The amounts have our sign, so they'd equal ours if they matched.
 pub data Report { version: Int, declared: Map<Moment, Figure> }
+
+pub fn Report.is_damaged(self) -> Bool {
+  @declared.any((_, figure) => figure is :other(text) and json.RawJson.read_json(text) is none)
+}
 
 pub Report is Bytes {
   version = 2

@@ -79,7 +79,12 @@ pub fn StateFolder.dates_from(self, first: time.Date) -> List<time.Date> {
   @dates().filter(date => date >= first)
 }
 
-pub fn StateFolder.schedule(self, date: time.Date) -> Schedule? { load<Schedule>(@day_file(date)) }
+pub fn StateFolder.schedule(self, date: time.Date) -> Schedule? {
+  file = @day_file(date)
+  schedule = try load<Schedule>(file)
+  if schedule.reports.any((_, report) => report.is_damaged()) { fail damaged(file) }
+  schedule
+}
 
 // Returns the changed schedule, once it's safely on disk.
 pub fn StateFolder.change_schedule<E>(
@@ -103,5 +108,7 @@ fn StateFolder.day_file(self, date: time.Date) -> Path { "{@days()}/{date.text()
 
 fn load<T: Bytes<bytes.Anywhere> + Owned>(file: Path) -> T? {
   saved = io.read(file) catch io.Error { reason: :missing, .. } { return none }
-  some(bytes.try_decode<T>(saved) else fail error.other("{file.display()} is damaged"))
+  some(bytes.try_decode<T>(saved) else fail damaged(file))
 }
+
+fn damaged(file: Path) -> error.Error { error.other("{file.display()} is damaged") }
