@@ -163,6 +163,14 @@ fn Keeper.send_version(self, day: Day) {
       and every series in sent.series { documents.says_newest(series, day, kept.history) }
   }
 
+  // It goes to its own day, and leaves out no partner.
+  claim before Operator.submit(_, sent) {
+    sent.day == day.date and last StateFolder.change_schedule returned kept and every slot: Slot {
+      kept.history.newest_amount(slot) == 0
+        or sent.series.any(series => series.partner == slot.partner)
+    }
+  }
+
   // It's sent only while it has more than 30 s left.
   claim before Operator.submit(_, sent) {
     last now returned moment and moment + 30s < sent.valid_until

@@ -63,6 +63,18 @@ pub fn standing_of(schedule: Schedule, slot: Slot, cutoff: Cutoff, now: Moment) 
   claim if cutoff.leaves_time(slot.start, now) { result.group() is not :too_late }
   claim if cutoff.has_passed(slot.start, now) { result.group() is not :to_fix }
 
+  // A change that missed its cutoff isn't left pending.
+  claim if cutoff.has_passed(slot.start, now)
+      and schedule.history.newest_amount(slot) != amount_in(schedule.traded, slot)
+      and not holds_traded(schedule, slot) {
+    result.group() is :too_late
+  }
+
+  // The amounts that are shown are those that the claims above are about.
+  claim result.traded == amount_in(schedule.traded, slot)
+    and result.sent == schedule.history.newest_amount(slot)
+    and result.accepted == accepted_amount(schedule.history.delivered, schedule.verdicts, slot)
+
   Progress { sent, accepted, rejection, is_in_doubt, disputed } = progress_of(schedule, slot)
   traded = amount_in(schedule.traded, slot)
   declared = if disputed == :exact(traded) { none } else { disputed }
