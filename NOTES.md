@@ -2,10 +2,12 @@
 
 ## Open questions
 - **How does the operator take schedules?** SPEC.md names no protocol, so README.md defines a small one over HTTP. A real operator needs an adapter that keeps its promises.
-- **What should a later version say of a rejected amount, once its cutoff has passed?** It repeats what was last delivered, because going back to the accepted amount would alter a closed quarter hour.
+- **What should a later version say of a rejected amount, once its cutoff has passed?** It repeats what was last delivered, because going back to the accepted amount would alter a closed quarter hour. But if the operator then accepts that version, its own copy changes after the cutoff, and an agreed quarter hour can turn too late. An operator that compares with what it accepted would need the accepted amount instead.
 - **How is a partner chased?** By reminders that the operator passes on. The keeper never adopts a partner's figure: only the trade file changes an amount.
 - **Which market is it?** The defaults are Europe/Berlin and a cutoff 15 minutes before each quarter hour begins. Both are options.
-- **May a shorter `--cutoff` reopen a quarter hour?** No: whatever the old one had closed by the restart stays closed. So a `--cutoff` that's too long by mistake, such as 15h for 15m, can't be taken back for the hours that it closed.
+- **May a shorter `--cutoff` reopen a quarter hour?** No: whatever the old one had closed by the restart stays closed. So a `--cutoff` that's too long by mistake, such as 15h for 15m, can't be taken back for the hours that it closed. The alternative is an option that reopens them.
+- **Does rejecting an amount take back an earlier acceptance of the same amount?** No: it stays agreed, and is offered again if the rejection names it. The alternative is to show it as to fix.
+- **What does a partial rejection mean if an entry fits nothing that we sent?** With an unknown partner, such as `alpha` for `ALPHA`, the rest counts as accepted, ALPHA included. With an unknown interval, the version stays unanswered. The alternative is to act on the good entries, and leave the rest pending.
 
 ## Rules that must always hold
 1. A quarter hour past its cutoff is never altered in a later version, even after a restart with another `--cutoff` or a clock that was set back.
@@ -29,7 +31,7 @@
 - A rejection's `reason` may be any JSON. Bytes of a message that aren't UTF-8 are read as U+FFFD.
 - A partial rejection is skipped whole if an entry names no interval of the day, or its partner isn't UTF-8, since nobody can tell what the accepted rest is.
 - A second verdict on a version replaces the first.
-- A quarter hour that was sent in time stays pending past its cutoff, until the answer comes.
+- A quarter hour that was sent in time stays pending past its cutoff, until the answer comes. But an amount that was rejected is shown as rejected until it's accepted, even while it's being offered again.
 - A message that can't be read, has no usable `id`, or is about a version that wasn't delivered, is logged and skipped. The status warns of the last one for 24 hours.
 - A trade file that's missing or has one bad line is refused whole, and the last good trades stay in force. After a restart, that holds only for the days that were already netted.
 - An appended trade counts at once, and any other change once the file has been still for a second. If it has kept changing for 10 seconds, it's enough that it lacks the same trades a second later. A keeper that has just started knows of no trades, so it then takes the file as it is.

@@ -58,14 +58,14 @@ Calls go to OPERATOR_URL, with OPERATOR_TOKEN as a bearer token if it's set. Int
 | `partly_rejected` | `rejections: [{partner, interval, reason}]`. The rest is accepted |
 | `mismatch` | `partner` and `declared: [{interval, mw}]`, which lists all of that partner's differences. An empty list clears them |
 
-The keeper relies on the machine's clock, and on a call arriving within 30 seconds or never. An operator that refuses a version from its `valid_until` on is safe from later calls too.
+The keeper relies on the machine's clock, and on a call arriving within 30 seconds or never. An operator that refuses a version from its `valid_until` on is safe from later calls too. The state files have no checksum, so the keeper also relies on its disk not altering them.
 
 ## What's proved
 Each proof is about one step, from the state as it was loaded and the time as it was read.
 
 | Proved | Where it stops |
 |-|-|
-| A version that's sent differs from the last delivered one only in quarter hours that had over 30 seconds left by `--cutoff`, at the last look at the clock. It expires by their cutoffs, and isn't given up before it has expired | Deciding whether an unconfirmed version was delivered is only tested |
+| A version that's sent differs from the last delivered one only in quarter hours that had over 30 seconds left by `--cutoff`, at the last look at the clock. It expires by their cutoffs, and isn't given up before it has expired | Deciding whether an unconfirmed version was delivered is only tested. If one that was given up turns up after the next was issued, the next isn't built on it |
 | Changing the cutoff reopens no quarter hour, and closes none that the old and new ones both leave open. The keeper runs by the cutoff that it saved | That a restart builds on the saved cutoff is only tested |
 | A running keeper's time never runs backward, and is never behind the machine's. Without `--trust-clock`, a restart sets it no earlier than the last run's saved time | That the time is saved every 5 seconds is only tested. With a clock that's behind, the keeper can't know what closed while it was down |
 | Each quarter hour nets to what was bought less what was sold. A new version has the day's netted amount for each that's still open | Getting those amounts from the file into each day is only tested |
@@ -74,15 +74,15 @@ Each proof is about one step, from the state as it was loaded and the time as it
 | The document leaves out no partner that has an amount, and has exactly one amount for each quarter hour between the day's start and end | Finding that start and end, on days when the clocks change too, is only tested |
 | Interval N in a rejection, a mismatch or a reminder is the day's Nth quarter hour, however long the day is. A reminder has that quarter hour's amounts and cutoff | Reading a message's entries, when a reminder goes, and that it lists every open mismatch, are only tested |
 | An acceptance or a whole rejection of a delivered version is always recorded as such. A message about one version changes no other's verdict, and a version counts as accepted only on its own | Reading the message is only tested |
-| A quarter hour is agreed only if the last amount that was accepted is the traded one, and no verdict that's still missing could change that. So an accepted 5, an unanswered 7 and an unanswered 5 leave it pending | A second verdict on a version can still undo "agreed" |
+| A quarter hour is agreed only if the last amount that was accepted is the traded one, and no verdict that's still missing could change that. So an accepted 5, an unanswered 7 and an unanswered 5 leave it pending | "Agreed" can still be undone by a second verdict on a version, by one that was given up and turns up, or by a later one that repeats a rejected amount |
 | It isn't agreed while the partner's report has an amount other than the traded one, 0 included, unless the operator has accepted that amount in the reported version or a later one | Which report is kept, when several come, is only tested |
-| It does become agreed once the traded amount is both the last sent and the last accepted, with no such doubt or dispute. Nothing open is called too late, and nothing past its cutoff is called to fix | The status text is only tested |
+| It does become agreed once the traded amount is both the last sent and the last accepted, with no such doubt or dispute. Nothing open is called too late, and nothing past its cutoff is called to fix. A change that missed its cutoff is called too late, unless the operator holds that amount anyway | The status text is only tested |
 
 That no version is issued while another is outgoing is checked at run time.
 
 ## What's only tested
-Besides the second column above: the trade file's format, the JSON, what's done with a message that can't be read, how long changes are gathered, and offering a rejected amount again.
+Besides the second column above: the trade file's format, when a changing file counts, the warnings, the JSON, what's done with a message that can't be read, how long changes are gathered, and offering a rejected amount again.
 
-The whole program runs against a fake operator that checks each version: with each option, on days of 92 and 100 quarter hours, and through lost and late calls, kills, power cuts, full disks and clock jumps. It's also compared with a plain model, on generated trades, answers and restarts with other cutoffs.
+The whole program runs against a fake operator that checks each version: with each option, on days of 92 and 100 quarter hours, and through lost and late calls, kills, power cuts, full disks, a hung share and clock jumps. It's also compared with a plain model, on generated trades, answers and restarts with other cutoffs or a clock that's set back.
 
 test/run.sh runs the built program with 100,000 trades. By hand, a million trades with 200 partners over 32 days were sent within 5 seconds, in 400 MB.

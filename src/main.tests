@@ -440,6 +440,26 @@ test "a rejected version isn't offered again once all that it changed has closed
   })
 }
 
+// NOTES.md asks the owner about this.
+test "a later version repeats a closed amount that was rejected, and may get it accepted" {
+  with_machine(() => {
+    _ = start_keeper("--zone UTC --gather 0s --chase 24h")
+    announce(1, acceptance)
+    write_trades([purchase(1, "09:30", "10:30", 5), purchase(2, "09:30", "09:45", 2)])
+    wait(3s)
+    announce(2, rejection_at(39))
+    skip_to(at("09:16"))
+    write_trades([purchase(1, "09:30", "10:30", 5)])
+    wait(3s)
+    expect shown().contains("09:30 UTC 09:45 UTC 5 7 5 agreed")
+
+    write_trades([purchase(1, "09:30", "11:00", 5)])
+    wait(4s)
+    announce(3, acceptance)
+    expect shown().contains("09:30 UTC 09:45 UTC 5 7 7 too late")
+  })
+}
+
 test "a rejection counts however its reason is written, and so does the next message" {
   (reason, described) = each((`null`, "no reason given"), (`57`, "57"), (`"über"`, "\u{fffd}ber"))
   with_machine(() => {
