@@ -896,11 +896,12 @@ fn follow_model(steps: [Step]) {
 }
 
 fn expect_as_in(desk: Model) {
-  rows = run_command("status --state state").stdout
+  status = run_command("status --state state").stdout
+  rows = status.lines().filter(line => line.starts_with("ALPHA"))
   for quarter in Quarter.all {
     expect Peers.received.map(version => version.series["ALPHA"][quarter.interval - 1])
       == desk.versions.map(version => F64(version.mw[Int(quarter)]))
-    expect rows.lines().filter(line => line.contains(quarter.from)) is [row]
+    expect rows.filter(line => line.contains(quarter.from)) is [row]
       and row.ends_with("agreed") == desk.is_agreed(quarter)
       and not row.contains(if desk.closed.has(quarter) { "to fix" } else { "too late" })
   }
