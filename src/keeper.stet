@@ -41,7 +41,7 @@ pub fn Keeper.run(self) {
 
   _ = tasks.all(
     () => {
-      if tasks.sleep(tick) is not :woke { return }
+      if tasks.sleep(tick) is not :woke { return }  // Without a pause, any file would seem steady.
       duties.repeat(@folder, "reading trades", tick, () => @follow_trades(edit booking))
     },
     () => duties.repeat(@folder, "sending versions", tick, () => @send_versions()),

@@ -26,10 +26,6 @@ pub type Figure = exact(Mw) | other(Text)
 // The amounts have our sign, so they'd equal ours if they matched.
 pub data Report { version: Int, declared: Map<Moment, Figure> }
 
-pub fn Report.is_damaged(self) -> Bool {
-  @declared.any((_, figure) => figure is :other(text) and json.RawJson.read_json(text) is none)
-}
-
 pub Report is Bytes {
   version = 2
   fn upgrade(take old: ReportV1) -> Report {
@@ -42,6 +38,10 @@ pub Report is Bytes {
 data ReportV1 { version: Int, declared: Map<Moment, Mw> }
 
 pub ReportV1 is Bytes
+
+pub fn Report.is_damaged(self) -> Bool {
+  @declared.any((_, figure) => figure is :other(text) and json.RawJson.read_json(text) is none)
+}
 
 pub data Schedule {
   day: Day,
@@ -90,6 +90,7 @@ pub fn Schedule.is_version_due(self, timing: Timing, now: Moment) -> Bool {
     or waiting.any((slot, _) => slot.start - timing.cutoff.notice <= now + timing.lead)
 }
 
+// The slot was rejected by name, or its traded amount is still to be sent or accepted.
 pub spec fn Schedule.has_use_for_version(self, slot: Slot) -> Bool {
   is_singled_out = @history.delivered.last() is some(newest)
     and @verdicts.get(newest.number) is some(:partly_rejected(reasons))

@@ -7,6 +7,8 @@ pub shared port Time = SteadyClock { read }
 pub type SteadyClock { started: MonotonicTime, started_at: Moment }
 
 pub fn SteadyClock.new(started_at: Moment) -> SteadyClock {
+  claim result.started_at == started_at
+
   SteadyClock { started: Clock.monotonic(), started_at }
 }
 
