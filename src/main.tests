@@ -387,9 +387,11 @@ fn announce(version: Int, fields: Str, day: Str = "2027-03-01") {
 
 const acceptance = `"type":"accepted"`
 
-fn rejection_at(interval: Int) -> Text {
-  `"type":"partly_rejected","rejections":[{"partner":"ALPHA","reason":"no","interval":`
-    + "{interval}\}]"
+const whole_rejection = `"type":"rejected","reason":"no"`
+
+fn rejection_at(interval: Int, reason: Str = "no") -> Text {
+  `"type":"partly_rejected","rejections":[{"partner":"ALPHA",`
+    + "\"reason\":\"{reason}\",\"interval\":{interval}\}]"
 }
 
 fn mismatch_at(interval: Int, mw: Int = 0) -> Text {
@@ -440,8 +442,7 @@ test "a rejected version isn't offered again once all that it changed has closed
   })
 }
 
-// NOTES.md asks the owner about this.
-test "a later version repeats a closed amount that was rejected, and may get it accepted" {
+test "a closed quarter hour that's agreed stays so when a later version is accepted" {
   with_machine(() => {
     _ = start_keeper("--zone UTC --gather 0s --chase 24h")
     announce(1, acceptance)
@@ -456,7 +457,69 @@ test "a later version repeats a closed amount that was rejected, and may get it 
     write_trades([purchase(1, "09:30", "11:00", 5)])
     wait(4s)
     announce(3, acceptance)
-    expect shown().contains("09:30 UTC 09:45 UTC 5 7 7 too late")
+    expect shown().contains("09:30 UTC 09:45 UTC 5 5 5 agreed")
+  })
+}
+
+const without_waits = "--zone UTC --gather 0s --chase 24h"
+
+// Has ALPHA at `mw` from 09:30 until `to`, and BETA at noon if `beta` isn't 0.
+fn trade(mw: Int, to: Str, beta: Int = 0) {
+  alpha = purchase(1, "09:30", to, mw)
+  noon = "2,BETA,buy,2027-03-01T12:00:00Z,2027-03-01T12:15:00Z,{beta}"
+  if beta == 0 { write_trades([alpha]) } else { write_trades([alpha, noon]) }
+  wait(4s)
+}
+
+test "a mistyped amount that closed doesn't get every later version rejected" {
+  with_machine(() => {
+    _ = start_keeper(without_waits)
+    announce(1, acceptance)
+    trade(900, "10:30")
+    announce(2, whole_rejection)
+    skip_to(at("09:16"))
+    trade(9, "10:30", beta: 1)
+    expect received() == "1: [5, 5, 5, 5], 2: [900, 900, 900, 900], 3: [5, 9, 9, 9]"
+
+    announce(3, acceptance)
+    expect shown().contains("4 agreed, 0 pending, 0 to fix, 1 too late")
+    expect shown().contains("ALPHA 09:30 UTC 09:45 UTC 9 5 5 too late: not sent")
+  })
+}
+
+test "a closed amount that was never accepted goes back to 0, and keeps its reason" {
+  with_machine(() => {
+    trade(900, "09:45")
+    _ = start_keeper("--zone UTC --gather 0s --chase 20m")
+    announce(1, rejection_at(39, "over 500 MW"))
+    skip_to(at("09:25"))
+    wait(4s)
+    expect received() == "1: [900, 0, 0, 0]"
+
+    trade(900, "09:45", beta: 1)
+    expect received() == "1: [900, 0, 0, 0], 2: [0, 0, 0, 0]"
+    expect Peers.received[1].body.contains(`"valid_until":"2027-03-01T09:27:0`)
+    row = "ALPHA 09:30 UTC 09:45 UTC 900 0 0 too late: rejected (over 500 MW)"
+    expect shown().contains(row)
+    announce(2, each(acceptance, whole_rejection))
+    expect shown().contains(row)
+  })
+}
+
+test "a closed amount is repeated until the newest verdict on it is a rejection" {
+  (third, fourth) = each(("", 5), (whole_rejection, 5), (acceptance, 7))
+  with_machine(() => {
+    trade(5, "09:45")
+    _ = start_keeper(without_waits)
+    announce(1, acceptance)
+    trade(7, "09:45")
+    skip_to(at("09:16"))
+    trade(7, "09:45", beta: 1)
+    announce(2, whole_rejection)
+    if third != "" { announce(3, third) }
+    trade(7, "09:45", beta: 2)
+    expect Peers.received.map(version => version.series["ALPHA"][38])
+      == [5.0, 7.0, 7.0, F64(fourth)]
   })
 }
 
