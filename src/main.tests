@@ -888,6 +888,7 @@ type Step =
   | trade(Quarter, mw: Small)
   | accept(age: Small)
   | reject(age: Small, Quarter)
+  | reject_whole(age: Small)
   | dispute(age: Small, Quarter, mw: Small)
   | idle
   | restart(cutoff: Small)
@@ -904,11 +905,10 @@ fn write_model_trades(desk: Model) {
 }
 
 fn follow_model(steps: [Step]) {
-  options = "--zone UTC --gather 0s --chase 24h"
   with_machine(() => {
     var desk = Model {}, moment = at("09:00")
     write_model_trades(desk)
-    var keeper = start_keeper(options)
+    var keeper = start_keeper(without_waits)
     for step in steps {
       // Each step begins on a minute, and so is over well before the 30 s ahead of a cutoff.
       moment += if step is :idle { 20m } else { 1m }
@@ -931,6 +931,11 @@ fn follow_model(steps: [Step]) {
           desk.versions[version - 1].rejected = [quarter]
           announce(version, rejection_at(quarter.interval))
         }
+        :reject_whole(age) => {
+          version = max(newest - age, 1)
+          desk.versions[version - 1].rejected = copy Quarter.all
+          announce(version, whole_rejection)
+        }
         :dispute(age, quarter, mw) => {
           version = max(newest - age, 1)
           desk.hear(ModelReport { version, quarter, mw })
@@ -942,14 +947,14 @@ fn follow_model(steps: [Step]) {
           move_clock(-1h * hours_set_back)
           desk.trade(quarter, mw)
           write_model_trades(desk)
-          keeper = start_keeper("{options} --cutoff {Peers.cutoff}")
+          keeper = start_keeper("{without_waits} --cutoff {Peers.cutoff}")
         }
         :idle => {}
         :restart(cutoff) => {
           keeper.signal(:kill)
           Peers.cutoff = 30m * cutoff
           desk.close(Peers.cutoff, moment)
-          keeper = start_keeper("{options} --cutoff {Peers.cutoff}")
+          keeper = start_keeper("{without_waits} --cutoff {Peers.cutoff}")
         }
       }
 
@@ -966,12 +971,27 @@ fn expect_as_in(desk: Model) {
       == desk.versions.map(version => F64(version.mw[Int(quarter)]))
     expect rows.filter(line => line.contains(quarter.from)) is [row]
       and row.ends_with("agreed") == desk.is_agreed(quarter)
+      and row.contains("rejected (no)") == desk.shows_rejection(quarter)
       and not row.contains(if desk.closed.has(quarter) { "to fix" } else { "too late" })
   }
 }
 
 test "the operator's copy and the status follow a plain model" (steps: Steps) {
   set_time_limit(120s)
+  follow_model(steps)
+}
+
+type Verdicts = List<(Small, Bool)> where it.size <= 4
+
+// Steps that are drawn freely seldom close a rejected amount, and then bring several versions.
+test "they follow it whichever verdicts come once a change has closed" (verdicts: Verdicts) {
+  set_time_limit(120s)
+  var steps: List<Step> = [:trade(:early, 2), :idle]
+  for index, (age, is_accepted) in verdicts {
+    steps.push(if is_accepted { :accept(age) } else { :reject_whole(age) })
+    steps.push(:trade(:late, index % 2))
+  }
+
   follow_model(steps)
 }
 

@@ -10,7 +10,11 @@ pub table Quarter | from: Str | to: Str | interval: Int {
 }
 
 // A version has an amount for each Quarter, and `rejected` is none until it's answered.
-pub data ModelVersion { mw: [Int; 3], rejected: List<Quarter>? = none }
+pub data ModelVersion {
+  mw: [Int; 3],
+  rejected: List<Quarter>? = none,
+  put_back: List<Quarter> = [],
+}
 
 pub data ModelReport { version: Int, quarter: Quarter, mw: Int }
 
@@ -29,10 +33,53 @@ pub fn Model.close(edit self, cutoff: Duration, now: Moment) {
 
 pub fn Model.trade(edit self, quarter: Quarter, mw: Int) {
   @traded[Int(quarter)] = mw
-  var next = @versions[@versions.size - 1].mw
-  if @closed.has(quarter) or next[Int(quarter)] == mw { return }
-  next[Int(quarter)] = mw
-  @versions.push(ModelVersion { mw: next })
+  @send_changes()
+}
+
+fn Model.send_changes(edit self) {
+  if Quarter.all.all(quarter => @closed.has(quarter) or @sent(quarter) == @traded[Int(quarter)]) {
+    return
+  }
+
+  var next = ModelVersion { mw: @traded }
+  for quarter in @closed {
+    mw = if @stands_rejected(quarter) { @accepted(quarter) } else { @sent(quarter) }
+    next.mw[Int(quarter)] = mw
+    if mw != @sent(quarter) { next.put_back.push(quarter) }
+  }
+
+  @versions.push(next)
+}
+
+fn Model.sent(self, quarter: Quarter) -> Int { @versions[@versions.size - 1].mw[Int(quarter)] }
+
+fn Model.accepted(self, quarter: Quarter) -> Int {
+  accepting = @versions.last_where(version => version.rejects(quarter) == false) else return 0
+  accepting.mw[Int(quarter)]
+}
+
+fn ModelVersion.rejects(self, quarter: Quarter) -> Bool? {
+  @rejected.map(named => named.has(quarter))
+}
+
+fn Model.stands_rejected(self, quarter: Quarter) -> Bool {
+  other = @versions.find_last_where(version => version.mw[Int(quarter)] != @sent(quarter))
+  since_change = @versions[(other else -1) + 1..]
+  since_change.filter_map(version => version.rejects(quarter)).last() == true
+}
+
+// The last verdict on the traded amount rejects it, and only the keeper has changed it since.
+pub fn Model.shows_rejection(self, quarter: Quarter) -> Bool {
+  traded = @traded[Int(quarter)]
+  if @accepted(quarter) == traded { return false }
+  for index, version in reverse @versions {
+    mw = version.mw[Int(quarter)]
+    was = if index == 0 { 0 } else { @versions[index - 1].mw[Int(quarter)] }
+    if mw == traded and version.rejects(quarter) is some(is_rejected) { return is_rejected }
+    if mw != traded and mw != was and not version.put_back.has(quarter) { return false }
+  }
+
+  false
 }
 
 pub fn Model.hear(edit self, report: ModelReport) {

@@ -4,9 +4,9 @@ import json
 import ./amounts { Amounts, Mw, Partner, Slot, amount_in }
 import ./calendar { Day }
 import ./cutoffs { Cutoff }
-import ./standings { holds_traded, is_traded_held }
+import ./standings { accepted_amount, holds_traded, is_traded_held, stands_rejected }
 import ./steady_clock { has_waited }
-import ./versions { History }
+import ./versions { History, amount_after }
 
 pub data Timing {
   cutoff: Cutoff,
@@ -120,6 +120,30 @@ pub fn Schedule.issue_if_due(edit self, timing: Timing, now: Moment) {
     @history.outgoing is not none and every slot: Slot {
       if timing.cutoff.leaves_time(slot.start, now) {
         @history.newest_amount(slot) == amount_in(@traded, slot)
+      }
+    }
+  }
+
+  // A closed slot repeats its last delivered amount, unless that stands rejected.
+  claim if (old self).is_version_due(timing, now) {
+    every slot: Slot {
+      if not timing.cutoff.leaves_time(slot.start, now) {
+        @history.newest_amount(slot)
+          == if stands_rejected(@history.delivered, @verdicts, slot) {
+            accepted_amount(@history.delivered, @verdicts, slot)
+          } else {
+            amount_after(@history.delivered, slot)
+          }
+      }
+    }
+  }
+
+  // Once every verdict is in, accepting the new version can't alter a closed slot at the operator.
+  claim if (old self).is_version_due(timing, now)
+      and every version in @history.delivered { @verdicts.has(version.number) } {
+    every slot: Slot {
+      if timing.cutoff.has_passed(slot.start, now) {
+        @history.newest_amount(slot) == accepted_amount(@history.delivered, @verdicts, slot)
       }
     }
   }

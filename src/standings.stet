@@ -200,6 +200,13 @@ pub spec fn accepted_amount(delivered: [Version], verdicts: Map<Int, Verdict>, s
   accepted_amount(delivered[..delivered.size - 1], verdicts, slot)
 }
 
+// Whether the slot's last amount is rejected by the newest verdict since it last changed.
+pub spec fn stands_rejected(delivered: [Version], verdicts: Map<Int, Verdict>, slot: Slot) -> Bool {
+  last = delivered.last() else return false
+  if verdicts.has(last.number) { return not accepts(verdicts, last, slot) }
+  not last.changes.has(slot) and stands_rejected(delivered[..delivered.size - 1], verdicts, slot)
+}
+
 // What the partner declared, unless the operator accepted the same from us in the version that the
 // report is about, or a later one. What an earlier version had doesn't count.
 pub spec fn unmet_amount(schedule: Schedule, delivered: [Version], slot: Slot) -> Figure? {
