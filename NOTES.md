@@ -2,7 +2,6 @@
 
 ## Open questions
 - **How does the operator take schedules?** SPEC.md names no protocol, so README.md defines a small one over HTTP. A real operator needs an adapter that keeps its promises.
-- **What should a later version say of a rejected amount, once its cutoff has passed?** It repeats what was last delivered, because going back to the accepted amount would alter a closed quarter hour. But if the operator then accepts that version, its own copy changes after the cutoff, and an agreed quarter hour can turn too late. An operator that compares with what it accepted would need the accepted amount instead.
 - **How is a partner chased?** By reminders that the operator passes on. The keeper never adopts a partner's figure: only the trade file changes an amount.
 - **Which market is it?** The defaults are Europe/Berlin and a cutoff 15 minutes before each quarter hour begins. Both are options.
 - **May a shorter `--cutoff` reopen a quarter hour?** No: whatever the old one had closed by the restart stays closed. So a `--cutoff` that's too long by mistake, such as 15h for 15m, can't be taken back for the hours that it closed. The alternative is an option that reopens them.
@@ -10,7 +9,10 @@
 - **What does a partial rejection mean if an entry fits nothing that we sent?** With an unknown partner, such as `alpha` for `ALPHA`, the rest counts as accepted, ALPHA included. With an unknown interval, the version stays unanswered. The alternative is to act on the good entries, and leave the rest pending.
 
 ## Rules that must always hold
-1. A quarter hour past its cutoff is never altered in a later version, even after a restart with another `--cutoff` or a clock that was set back.
+1. The rule on closed quarter hours protects the operator's copy, which a rejected amount never entered. A quarter hour past its cutoff stays closed, even after a restart with another `--cutoff` or a clock that was set back.
+   - For each partner's closed quarter hour, a new version repeats the last delivered amount, unless that stands rejected. Then it gives the last accepted amount, or 0 if there's none.
+   - An amount stands rejected if, among the versions from the one that last changed it, the newest that has a verdict rejects it, whole or by name. With no verdict yet, it's repeated.
+   - So a closed quarter hour only ever gets the amount last delivered or the amount last accepted. Once every delivered version has its verdict, it gets the accepted one.
 2. Each day has exactly the right number of quarter hours, including days when the clocks change.
 3. Acceptance of an old version never marks a newer one accepted.
 4. For each quarter hour that's still open, a new version says exactly what our trades net to.
@@ -24,6 +26,7 @@
 - If the operator turns out to have a version that was given up, it counts as delivered after all, unless the next has been issued by then.
 - If the operator has a newer version than the state folder knows of, that day isn't sent until the right folder is back.
 - A rejected amount is offered again in a new version after each `--chase`, until its cutoff. When a whole version is rejected, that goes only for the amounts that the operator hadn't accepted before.
+- No version waits for a verdict, and none goes just to put a closed amount back. Putting one back doesn't shorten `valid_until`.
 - A partner is reminded at once, after each `--chase`, and `--lead` before each disputed cutoff. A crash may repeat a reminder.
 - A mismatch ends when a newer report leaves it out, or when the operator accepts the partner's amount from us. It isn't shown or chased while our trades net to that amount.
 - A partner's amount that isn't whole kilowatts, such as 3.3333 or null, differs from any of ours. It's shown and passed on as the operator wrote it, and only a newer report ends it.
@@ -31,7 +34,7 @@
 - A rejection's `reason` may be any JSON. Bytes of a message that aren't UTF-8 are read as U+FFFD.
 - A partial rejection is skipped whole if an entry names no interval of the day, or its partner isn't UTF-8, since nobody can tell what the accepted rest is.
 - A second verdict on a version replaces the first.
-- A quarter hour that was sent in time stays pending past its cutoff, until the answer comes. But an amount that was rejected is shown as rejected until it's accepted, even while it's being offered again.
+- A quarter hour that was sent in time stays pending past its cutoff, until the answer comes. But an amount that was rejected is shown as rejected until it's accepted, even while it's being offered again. It keeps its reason after it's put back, for as long as it's the traded amount.
 - A message that can't be read, has no usable `id`, or is about a version that wasn't delivered, is logged and skipped. The status warns of the last one for 24 hours.
 - A trade file that's missing or has one bad line is refused whole, and the last good trades stay in force. After a restart, that holds only for the days that were already netted.
 - An appended trade counts at once, and any other change once the file has been still for a second. If it has kept changing for 10 seconds, it's enough that it lacks the same trades a second later. A keeper that has just started knows of no trades, so it then takes the file as it is.

@@ -58,6 +58,12 @@ Calls go to OPERATOR_URL, with OPERATOR_TOKEN as a bearer token if it's set. Int
 | `partly_rejected` | `rejections: [{partner, interval, reason}]`. The rest is accepted |
 | `mismatch` | `partner` and `declared: [{interval, mw}]`, which lists all of that partner's differences. An empty list clears them |
 
+A later version repeats a closed quarter hour's last amount. If that stands rejected, it gives the last accepted one instead, or 0. So an operator has to allow that one change after a cutoff.
+
+No version waits for a verdict, and a retry says just what the first try did. So a late verdict can still change the operator's copy after a cutoff:
+- An amount that's unanswered at its cutoff enters the copy if it's accepted later. If its own version is rejected, it can still enter through a later one that had already repeated it.
+- A version that puts an amount back may be issued just before an earlier one is accepted with another amount. If it's accepted too, the copy takes that other amount and then goes back.
+
 The keeper relies on the machine's clock, and on a call arriving within 30 seconds or never. An operator that refuses a version from its `valid_until` on is safe from later calls too. The state files have no checksum, so the keeper also relies on its disk not altering them.
 
 ## What's proved
@@ -65,7 +71,8 @@ Each proof is about one step, from the state as it was loaded and the time as it
 
 | Proved | Where it stops |
 |-|-|
-| A version that's sent differs from the last delivered one only in quarter hours that had over 30 seconds left by `--cutoff`, at the last look at the clock. It expires by their cutoffs, and isn't given up before it has expired | Deciding whether an unconfirmed version was delivered is only tested. If one that was given up turns up after the next was issued, the next isn't built on it |
+| A new version gives each closed quarter hour its last delivered amount, or its last accepted one if that stands rejected. Once every delivered version has its verdict, it gives the accepted one | It goes by the verdicts that had been recorded when it was issued. That the status keeps the reason is only tested |
+| Apart from what it puts back, a version that's sent differs from the last delivered one only in quarter hours that had over 30 seconds left by `--cutoff`, at the last look at the clock. It expires by their cutoffs, never by a closed one's, and isn't given up before it has expired | Deciding whether an unconfirmed version was delivered is only tested. If one that was given up turns up after the next was issued, the next isn't built on it |
 | Changing the cutoff reopens no quarter hour, and closes none that the old and new ones both leave open. The keeper runs by the cutoff that it saved | That a restart builds on the saved cutoff is only tested |
 | A running keeper's time never runs backward, and is never behind the machine's. Without `--trust-clock`, a restart sets it no earlier than the last run's saved time | That the time is saved every 5 seconds is only tested. With a clock that's behind, the keeper can't know what closed while it was down |
 | Each quarter hour nets to what was bought less what was sold. A new version has the day's netted amount for each that's still open | Getting those amounts from the file into each day is only tested |
@@ -74,7 +81,7 @@ Each proof is about one step, from the state as it was loaded and the time as it
 | The document leaves out no partner that has an amount, and has exactly one amount for each quarter hour between the day's start and end | Finding that start and end, on days when the clocks change too, is only tested |
 | Interval N in a rejection, a mismatch or a reminder is the day's Nth quarter hour, however long the day is. A reminder has that quarter hour's amounts and cutoff | Reading a message's entries, when a reminder goes, and that it lists every open mismatch, are only tested |
 | An acceptance or a whole rejection of a delivered version is always recorded as such. A message about one version changes no other's verdict, and a version counts as accepted only on its own | Reading the message is only tested |
-| A quarter hour is agreed only if the last amount that was accepted is the traded one, and no verdict that's still missing could change that. So an accepted 5, an unanswered 7 and an unanswered 5 leave it pending | "Agreed" can still be undone by a second verdict on a version, by one that was given up and turns up, or by a later one that repeats a rejected amount |
+| A quarter hour is agreed only if the last amount that was accepted is the traded one, and no verdict that's still missing could change that. So an accepted 5, an unanswered 7 and an unanswered 5 leave it pending | "Agreed" can still be undone by a second verdict on a version, or by one that was given up and turns up |
 | It isn't agreed while the partner's report has an amount other than the traded one, 0 included, unless the operator has accepted that amount in the reported version or a later one | Which report is kept, when several come, is only tested |
 | It does become agreed once the traded amount is both the last sent and the last accepted, with no such doubt or dispute. Nothing open is called too late, and nothing past its cutoff is called to fix. A change that missed its cutoff is called too late, unless the operator holds that amount anyway | The status text is only tested |
 

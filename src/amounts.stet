@@ -19,6 +19,10 @@ pub fn apply(edit totals: Amounts, changes: Amounts) {
     amount_in(totals, slot) == (changes.get(slot) else amount_in(old totals, slot))
   }
 
+  claim every slot: Slot {
+    totals.has(slot) == (changes.has(slot) or (old totals).has(slot))
+  }
+
   for slot, mw in changes { totals[slot] = mw }
 }
 

@@ -1,6 +1,6 @@
 // A grid operator for the scenes. It checks the spec's rules on each version that arrives, and
 // reads the JSON without any of the keeper's code.
-import json
+import json { Json }
 import time
 import server/scenarios { FakeResponse, PeerRequest, Peers }
 
@@ -75,9 +75,10 @@ fn FakeOperator.receive(edit self, request: PeerRequest) -> FakeResponse {
     for index, mw in values {
       if mw == if was.get(partner) is some(before) { before[index] } else { 0.0 } { continue }
 
-      // A quarter hour past its cutoff is never altered, and the version expires by then.
+      // A quarter hour past its cutoff is only ever put back, and any other change expires by then.
       closes_at = start + 15m * index - @cutoff
-      expect request.at < closes_at and valid_until <= closes_at
+      expect (request.at < closes_at and valid_until <= closes_at)
+        or @held_after_rejection(earlier, partner, index) == mw
     }
   }
 
@@ -89,6 +90,28 @@ fn FakeOperator.receive(edit self, request: PeerRequest) -> FakeResponse {
 
   @received.push(version)
   FakeResponse { status: 202 }
+}
+
+data Entry { partner: Text, interval: Int }
+data Answer { day: Text, version: Int, kind: Text, rejections: List<Entry> = [] }
+
+Answer is Json { kind as "type" }
+
+// Returns the amount that it accepted last, if its newest verdict rejects that quarter hour.
+fn FakeOperator.held_after_rejection(self, earlier: [Received], partner: Str, index: Int) -> F64? {
+  answers = @messages.filter_map(text => json.try_decode<Answer>(text))
+  var held = 0.0, is_rejected = false
+  for version in earlier {
+    verdict = answers.last_where(answer => {
+      answer.day == version.day and answer.version == version.number and answer.kind != "mismatch"
+    }) else continue
+
+    is_rejected =
+      verdict.kind == "rejected" or verdict.rejections.has(Entry { partner, interval: index + 1 })
+    if not is_rejected and version.series.get(partner) is some(values) { held = values[index] }
+  }
+
+  if is_rejected { held } else { none }
 }
 
 fn read_version(request: PeerRequest) -> Received {

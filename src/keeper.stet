@@ -176,12 +176,15 @@ fn Keeper.send_version(self, day: Day) {
     last now returned moment and moment + 30s < sent.valid_until
   }
 
-  // Whatever it alters is still open by this run's cutoff, and it expires before that closes.
+  // Whatever it alters, other than by putting an amount back, is still open by this run's cutoff,
+  // and it expires before that closes.
   claim before Operator.submit(_, sent) {
     last StateFolder.change_schedule returned kept
+      and kept.history.outgoing is some(issued)
       and last now returned moment
       and every slot: Slot {
-        if kept.history.newest_amount(slot) != amount_after(kept.history.delivered, slot) {
+        if kept.history.newest_amount(slot) != amount_after(kept.history.delivered, slot)
+            and not issued.put_back.has(slot) {
           @timing.cutoff.leaves_time(slot.start, moment)
             and sent.valid_until <= slot.start - @timing.cutoff.notice
         }

@@ -15,7 +15,7 @@ import zone
 import ./cutoffs { Cutoff, Notice }
 import ./keeper { Keeper }
 import ./operator { Operator }
-import ./schedules { Timing }
+import ./schedules { Schedule, Timing }
 import ./state { Overview, StateFolder, Turns }
 import ./status { describe_day }
 import ./steady_clock { SteadyClock, Time }
@@ -61,6 +61,9 @@ StatusOptions is cli.Cli { state as "--state FOLDER", day as "--day DATE" }
 
 // Every version leaves through the one function that has the claims about sending.
 claim never uses Operator.submit except [Keeper.send_version]
+
+// And it's made by the one that has the claims about closed quarter hours.
+claim never uses History.issue except [Schedule.issue_if_due]
 
 // A version is given up only where it's proved to have expired.
 claim never uses History.withdraw except [Keeper.settle_expired]

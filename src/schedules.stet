@@ -4,7 +4,7 @@ import json
 import ./amounts { Amounts, Mw, Partner, Slot, amount_in }
 import ./calendar { Day }
 import ./cutoffs { Cutoff }
-import ./standings { accepted_amount, holds_traded, is_traded_held, stands_rejected }
+import ./standings { accepted_amount, held_instead, holds_traded, is_traded_held, stands_rejected }
 import ./steady_clock { has_waited }
 import ./versions { History, amount_after }
 
@@ -17,6 +17,14 @@ pub data Timing {
 
 // The operator's answer to one version. Each Text is its reason for a rejection.
 pub type Verdict = accepted | partly_rejected(Map<Slot, Text>) | rejected(Text)
+
+pub fn Verdict.reason_against(self, slot: Slot) -> Text? {
+  match self {
+    :accepted => none
+    :partly_rejected(reasons) => reasons.get(slot)
+    :rejected(reason) => reason
+  }
+}
 
 // What a partner declared. One that isn't an Mw, such as 3.3333, is kept as the operator's JSON.
 // Rounding it could make it equal ours, and hide the mismatch.
@@ -148,7 +156,9 @@ pub fn Schedule.issue_if_due(edit self, timing: Timing, now: Moment) {
     }
   }
 
-  if @is_version_due(timing, now) { @history.issue(@traded, timing.cutoff, now) }
+  if @is_version_due(timing, now) {
+    @history.issue(@traded, timing.cutoff, now, held_instead(self))
+  }
 }
 
 // Returns false if we sent no such version. A verdict may overtake the reply to our own call, and

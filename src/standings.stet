@@ -1,6 +1,6 @@
 // Works out where one slot stands, from the versions and the answers to them. Nothing here is
 // stored, so the order in which the answers came makes no difference.
-import ./amounts { Mw, Slot, amount_in }
+import ./amounts { Amounts, Mw, Slot, amount_in }
 import ./cutoffs { Cutoff }
 import ./schedules { Figure, Schedule, Verdict }
 import ./versions { Version, amount_after }
@@ -75,16 +75,16 @@ pub fn standing_of(schedule: Schedule, slot: Slot, cutoff: Cutoff, now: Moment) 
     and result.sent == schedule.history.newest_amount(slot)
     and result.accepted == accepted_amount(schedule.history.delivered, schedule.verdicts, slot)
 
-  Progress { sent, accepted, rejection, is_in_doubt, disputed } = progress_of(schedule, slot)
-  traded = amount_in(schedule.traded, slot)
+  Progress { traded, sent, accepted, rejection, is_in_doubt, disputed } =
+    progress_of(schedule, slot)
   declared = if disputed == :exact(traded) { none } else { disputed }
   has_time = cutoff.is_open(slot.start, now)
   is_settled = accepted == traded and not is_in_doubt
 
-  state: State = if sent != traded and (has_time or not is_settled) {
-    :unsent
-  } else if accepted != traded and rejection is some(reason) {
+  state: State = if accepted != traded and rejection is some(reason) {
     :rejected(reason)
+  } else if sent != traded and (has_time or not is_settled) {
+    :unsent
   } else if declared is not none {
     :mismatch
   } else if is_settled {
@@ -100,7 +100,7 @@ pub fn is_traded_held(schedule: Schedule, slot: Slot) -> Bool {
   claim result == holds_traded(schedule, slot)
 
   progress = progress_of(schedule, slot)
-  progress.accepted == amount_in(schedule.traded, slot) and not progress.is_in_doubt
+  progress.accepted == progress.traded and not progress.is_in_doubt
 }
 
 // What the partner declared, unless the operator has since accepted the same from us.
@@ -108,11 +108,50 @@ pub fn unmet_figure(schedule: Schedule, slot: Slot) -> Figure? {
   progress_of(schedule, slot).disputed
 }
 
+// Returns the accepted amount of each slot where another was sent, and stands rejected.
+pub fn held_instead(schedule: Schedule) -> Amounts {
+  claim every slot: Slot { result.has(slot) == holds_other(schedule, slot) }
+  claim every slot, mw in result {
+    mw == accepted_amount(schedule.history.delivered, schedule.verdicts, slot)
+  }
+
+  totals = schedule.history.newest_amounts()
+  var held = Amounts()
+  for slot, sent in totals {
+    invariant every other: Slot {
+      held.has(other)
+        == (holds_other(schedule, other) and totals.has(other) and not _rest.has(other))
+    }
+
+    if not is_rejected(schedule, slot) { continue }
+    accepted = progress_of(schedule, slot).accepted
+    if accepted != sent { held[slot] = accepted }
+  }
+
+  held
+}
+
+// It looks from the newest version back, since one of the last few usually decides.
+fn is_rejected(schedule: Schedule, slot: Slot) -> Bool {
+  claim result == stands_rejected(schedule.history.delivered, schedule.verdicts, slot)
+
+  for version in reverse schedule.history.delivered {
+    if schedule.verdicts.get(version.number) is some(verdict) {
+      return verdict.reason_against(slot) is not none
+    }
+
+    if version.changes.has(slot) { return false }
+  }
+
+  false
+}
+
 // What a run of versions has done to a slot.
 data Progress {
+  traded: Mw,
   sent: Mw = 0,
   accepted: Mw = 0,
-  rejection: Text? = none,    // why `sent` was turned down
+  rejection: Text? = none,    // why `traded` was turned down, even if it was then put back
   is_in_doubt: Bool = false,  // an answer that's still to come could change `accepted`
   // what the partner declared, until the operator accepts the same from us
   disputed: Figure? = none,
@@ -122,13 +161,18 @@ fn progress_of(schedule: Schedule, slot: Slot) -> Progress {
   claim result.accepted == accepted_amount(schedule.history.delivered, schedule.verdicts, slot)
   claim result.disputed == unmet_amount(schedule, schedule.history.delivered, slot)
   claim result.sent == schedule.history.newest_amount(slot)
+  claim result.traded == amount_in(schedule.traded, slot)
   claim if result.accepted == amount_in(schedule.traded, slot) {
     result.is_in_doubt == awaits_other_amount(schedule, slot)
   }
 
   delivered = schedule.history.delivered
   reported_version = schedule.reports.get(slot.partner)?.version
-  var progress = Progress { disputed: declared_for(schedule, slot) }
+  var progress = Progress {
+    traded: amount_in(schedule.traded, slot),
+    disputed: declared_for(schedule, slot),
+  }
+
   for index, version in delivered {
     invariant progress.sent == amount_after(delivered[..index], slot)
     invariant progress.accepted == accepted_amount(delivered[..index], schedule.verdicts, slot)
@@ -137,8 +181,11 @@ fn progress_of(schedule: Schedule, slot: Slot) -> Progress {
 
     progress.follow_version(version, slot)
     if schedule.verdicts.get(version.number) is some(verdict) {
-      progress.follow_verdict(verdict, slot)
-      if reported_version is some(number) and version.number >= number { progress.settle_dispute() }
+      reason = verdict.reason_against(slot)
+      progress.follow_verdict(reason)
+      if reason is none and reported_version is some(number) and version.number >= number {
+        progress.settle_dispute()
+      }
     } else {
       progress.await_verdict()
     }
@@ -159,24 +206,19 @@ pub fn declared_for(schedule: Schedule, slot: Slot) -> Figure? {
 
 fn Progress.follow_version(edit self, version: Version, slot: Slot) {
   @sent = version.changes.get(slot) else return
-  @rejection = none
+  if @sent != @traded and not version.put_back.has(slot) { @rejection = none }
 }
 
-fn Progress.follow_verdict(edit self, verdict: Verdict, slot: Slot) {
-  @rejection = match verdict {
-    :accepted => none
-    :partly_rejected(reasons) => reasons.get(slot)
-    :rejected(reason) => reason
-  }
-
-  if @rejection is none {
+fn Progress.follow_verdict(edit self, reason: Text?) {
+  if @sent == @traded { @rejection = reason }
+  if reason is none {
     @accepted = @sent
     @is_in_doubt = false
   }
 }
 
 fn Progress.settle_dispute(edit self) {
-  if @rejection is none and @disputed == :exact(@sent) { @disputed = none }
+  if @disputed == :exact(@sent) { @disputed = none }
 }
 
 fn Progress.await_verdict(edit self) {
@@ -195,6 +237,8 @@ pub spec fn accepts(verdicts: Map<Int, Verdict>, version: Version, slot: Slot) -
 
 // The slot's amount in the newest version whose own verdict accepts it.
 pub spec fn accepted_amount(delivered: [Version], verdicts: Map<Int, Verdict>, slot: Slot) -> Mw {
+  claim result == 0 or any version in delivered { version.changes.has(slot) }
+
   last = delivered.last() else return 0
   if accepts(verdicts, last, slot) { return amount_after(delivered, slot) }
   accepted_amount(delivered[..delivered.size - 1], verdicts, slot)
@@ -205,6 +249,12 @@ pub spec fn stands_rejected(delivered: [Version], verdicts: Map<Int, Verdict>, s
   last = delivered.last() else return false
   if verdicts.has(last.number) { return not accepts(verdicts, last, slot) }
   not last.changes.has(slot) and stands_rejected(delivered[..delivered.size - 1], verdicts, slot)
+}
+
+pub spec fn holds_other(schedule: Schedule, slot: Slot) -> Bool {
+  history = schedule.history
+  stands_rejected(history.delivered, schedule.verdicts, slot)
+    and accepted_amount(history.delivered, schedule.verdicts, slot) != history.newest_amount(slot)
 }
 
 // What the partner declared, unless the operator accepted the same from us in the version that the

@@ -1,5 +1,5 @@
 // The numbered versions of one day's schedule. Only this module can make or change them, and it
-// never lets one alter a quarter hour whose cutoff has passed.
+// never lets one alter a quarter hour whose cutoff has passed, except to undo a rejected amount.
 //
 // Each version builds on the last that reached the operator. So only one is outgoing at a time, and
 // the next can't be issued until we know whether that one arrived.
@@ -10,8 +10,14 @@ import ./cutoffs { Cutoff, travel_time }
 // A version that can't be delivered holds up the next for no longer than this.
 const lifetime = 2m
 
-// `changes` has the slots that differ from the previous delivered version.
-pub data Version { number: Int, issued_at: Moment, valid_until: Moment, changes: Amounts }
+pub data Version {
+  number: Int,
+  issued_at: Moment,
+  valid_until: Moment,
+  changes: Amounts,  // the slots that differ from the previous delivered version
+  // Those of them that were closed, and go back to the accepted amount. They race no cutoff.
+  put_back: Set<Slot> = Set(),
+}
 
 pub type History {
   pub readonly last_number: Int = 0,
@@ -63,12 +69,15 @@ pub spec fn History.unconfirmed(self) -> Version? { @outgoing else @withdrawn }
 // Its own expiry isn't enough to go by, since a run with a shorter cutoff may have issued it.
 pub fn Version.can_arrive_in_time(self, cutoff: Cutoff, now: Moment) -> Bool {
   now + travel_time < @valid_until and @changes.all((slot, _) => {
-    cutoff.is_open(slot.start, now) and @valid_until <= slot.start - cutoff.notice
+    @put_back.has(slot)
+      or (cutoff.is_open(slot.start, now) and @valid_until <= slot.start - cutoff.notice)
   })
 }
 
 // What the last of these versions says of a slot.
 pub spec fn amount_after(versions: [Version], slot: Slot) -> Mw {
+  claim result == 0 or any version in versions { version.changes.has(slot) }
+
   last = versions.last() else return 0
   last.changes.get(slot) else amount_after(versions[..versions.size - 1], slot)
 }
@@ -81,6 +90,9 @@ pub spec fn History.newest_amount(self, slot: Slot) -> Mw {
 // Returns all of the newest version, which may still be outgoing.
 pub fn History.newest_amounts(self) -> Amounts {
   claim every slot: Slot { amount_in(result, slot) == @newest_amount(slot) }
+  claim every version in @delivered {
+    every slot, _ in version.changes { result.has(slot) }
+  }
 
   var totals = Amounts()
   for version in @delivered { apply(edit totals, version.changes) }
@@ -103,34 +115,60 @@ pub fn History.unsent(self, traded: Amounts, cutoff: Cutoff, now: Moment) -> Amo
   changes
 }
 
-pub fn History.issue(edit self, traded: Amounts, cutoff: Cutoff, now: Moment) {
+// `held` has what the operator holds in place of each amount that stands rejected.
+pub fn History.issue(
+  edit self,
+  traded: Amounts,
+  cutoff: Cutoff,
+  now: Moment,
+  held: Amounts = Map(),
+) {
   require @outgoing is none
   claim @outgoing is some(version) and version.number == old @last_number + 1
   claim identical(@delivered, old @delivered)
 
-  // A quarter hour past its cutoff is left as it was, and one that's open gets what we traded.
+  // A closed quarter hour is put back or left as it was, and one that's open gets what we traded.
   claim every slot: Slot {
-    if cutoff.has_passed(slot.start, now) { @newest_amount(slot) == (old self).newest_amount(slot) }
+    if not cutoff.leaves_time(slot.start, now) {
+      @newest_amount(slot) == (held.get(slot) else (old self).newest_amount(slot))
+    }
+  }
+
+  claim @outgoing is some(version) and every slot: Slot {
+    version.put_back.has(slot) == (held.has(slot) and not cutoff.leaves_time(slot.start, now))
   }
 
   claim every slot: Slot {
     if cutoff.leaves_time(slot.start, now) { @newest_amount(slot) == amount_in(traded, slot) }
   }
 
-  // However long it's held up, it expires by the cutoff of anything that it alters.
+  // However long it's held up, it expires by the cutoff of anything else that it alters.
   claim @outgoing is some(version) and every slot: Slot {
-    if @newest_amount(slot) != (old self).newest_amount(slot) {
+    if @newest_amount(slot) != (old self).newest_amount(slot) and not version.put_back.has(slot) {
       version.valid_until <= slot.start - cutoff.notice
     }
   }
 
-  changes = @unsent(traded, cutoff, now)
-  var valid_until = now + lifetime
+  // Only the cutoff of an open quarter hour shortens its life, so putting one back doesn't.
+  claim @outgoing is some(version)
+    and (version.valid_until == now + 2m or any slot: Slot {
+      cutoff.leaves_time(slot.start, now) and version.valid_until == slot.start - cutoff.notice
+    })
+
+  var changes = @unsent(traded, cutoff, now), valid_until = now + lifetime
   for slot, _ in changes { valid_until = min(valid_until, slot.start - cutoff.notice) }
+
+  var put_back = Set<Slot>()
+  for slot, mw in held {
+    if not cutoff.is_open(slot.start, now) {
+      changes[slot] = mw
+      put_back.add(slot)
+    }
+  }
 
   @last_number += 1
   @withdrawn = none  // The new one doesn't build on it.
-  @outgoing = Version { number: @last_number, issued_at: now, valid_until, changes }
+  @outgoing = Version { number: @last_number, issued_at: now, valid_until, changes, put_back }
 }
 
 // Records that the operator has this version, if it's the outgoing or the withdrawn one.
