@@ -523,6 +523,20 @@ test "a closed amount is repeated until the newest verdict on it is a rejection"
   })
 }
 
+test "an offer of a rejected amount isn't retried past its cutoff" {
+  with_machine(() => {
+    trade(900, "09:45")
+    _ = start_keeper("--zone UTC --gather 0s --chase 14m")
+    announce(1, whole_rejection)
+    Peers.failing_puts = :before_work
+    skip_to(at("09:14"))
+    wait(75s)
+    Peers.failing_puts = none
+    wait(5s)
+    expect received() == "1: [900, 0, 0, 0]" and shown().contains("2 never arrived")
+  })
+}
+
 test "a rejection counts however its reason is written, and so does the next message" {
   (reason, described) = each((`null`, "no reason given"), (`57`, "57"), (`"über"`, "\u{fffd}ber"))
   with_machine(() => {
