@@ -156,6 +156,17 @@ pub fn Schedule.issue_if_due(edit self, timing: Timing, now: Moment) {
     }
   }
 
+  // Nor can a retry, however late it is and whatever cutoff a restart brings.
+  claim if (old self).is_version_due(timing, now)
+      and every version in @history.delivered { @verdicts.has(version.number) } {
+    @history.outgoing is some(issued) and every slot: Slot, cutoff: Cutoff, later: Moment {
+      if @history.newest_amount(slot) != accepted_amount(@history.delivered, @verdicts, slot)
+          and issued.can_arrive_in_time(cutoff, later) {
+        cutoff.leaves_time(slot.start, later) and issued.valid_until <= slot.start - cutoff.notice
+      }
+    }
+  }
+
   if @is_version_due(timing, now) {
     @history.issue(@traded, timing.cutoff, now, held_instead(self))
   }
