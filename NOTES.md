@@ -22,7 +22,7 @@
 ## Other rules
 - A quarter hour counts as closed from 30 seconds before its cutoff, which is the time allowed for a call to arrive.
 - A day's first version goes at once. A day with nothing to declare gets none.
-- An unconfirmed version is retried each second, and expires after two minutes or at the first cutoff that it races. The keeper then asks whether it arrived. If it didn't, its number is skipped and a replacement goes at once. If a restart's longer `--cutoff` would close one of its changes before it expires, it isn't retried, and the replacement waits for it to expire.
+- An unconfirmed version is retried each second, and expires after two minutes or at the first cutoff that it races, with a change or with a rejected amount that it offers again. The keeper then asks whether it arrived. If it didn't, its number is skipped and a replacement goes at once. If a restart's longer `--cutoff` would close one of those before it expires, it isn't retried, and the replacement waits for it to expire.
 - If the operator turns out to have a version that was given up, it counts as delivered after all, unless the next has been issued by then.
 - If the operator has a newer version than the state folder knows of, that day isn't sent until the right folder is back.
 - A rejected amount is offered again in a new version after each `--chase`, until its cutoff. When a whole version is rejected, that goes only for the amounts that the operator hadn't accepted before.

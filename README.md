@@ -71,7 +71,7 @@ Each proof is about one step, from the state as it was loaded and the time as it
 
 | Proved | Where it stops |
 |-|-|
-| A new version gives each closed quarter hour its last delivered amount, or its last accepted one if that stands rejected. Once every delivered version has its verdict, it gives the accepted one | It goes by the verdicts that had been recorded when it was issued. That the status keeps the reason is only tested |
+| A new version gives each closed quarter hour its last delivered amount, or its last accepted one if that stands rejected. Once every delivered version has its verdict, it gives the accepted one, and isn't sent or valid past the cutoff of any quarter hour where it has another | It goes by the verdicts that had been recorded when it was issued. That the status keeps the reason is only tested |
 | Apart from what it puts back, a version that's sent differs from the last delivered one only in quarter hours that had over 30 seconds left by `--cutoff`, at the last look at the clock. It expires by their cutoffs, never by a closed one's, and isn't given up before it has expired | Deciding whether an unconfirmed version was delivered is only tested. If one that was given up turns up after the next was issued, the next isn't built on it |
 | Changing the cutoff reopens no quarter hour, and closes none that the old and new ones both leave open. The keeper runs by the cutoff that it saved | That a restart builds on the saved cutoff is only tested |
 | A running keeper's time never runs backward, and is never behind the machine's. Without `--trust-clock`, a restart sets it no earlier than the last run's saved time | That the time is saved every 5 seconds is only tested. With a clock that's behind, the keeper can't know what closed while it was down |

@@ -176,6 +176,14 @@ fn Keeper.send_version(self, day: Day) {
     last now returned moment and moment + 30s < sent.valid_until
   }
 
+  // And only while it can beat each cutoff that it races.
+  claim before Operator.submit(_, _) {
+    last StateFolder.change_schedule returned kept
+      and kept.history.outgoing is some(issued)
+      and last now returned moment
+      and issued.can_arrive_in_time(@timing.cutoff, moment)
+  }
+
   // Whatever it alters, other than by putting an amount back, is still open by this run's cutoff,
   // and it expires before that closes.
   claim before Operator.submit(_, sent) {

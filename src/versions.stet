@@ -17,6 +17,8 @@ pub data Version {
   changes: Amounts,  // the slots that differ from the previous delivered version
   // Those of them that were closed, and go back to the accepted amount. They race no cutoff.
   put_back: Set<Slot> = Set(),
+  // The first open quarter hour with a rejected amount. Offering that again does race its cutoff.
+  first_rejected: Moment? = none,
 }
 
 pub type History {
@@ -68,10 +70,13 @@ pub spec fn History.unconfirmed(self) -> Version? { @outgoing else @withdrawn }
 
 // Its own expiry isn't enough to go by, since a run with a shorter cutoff may have issued it.
 pub fn Version.can_arrive_in_time(self, cutoff: Cutoff, now: Moment) -> Bool {
-  now + travel_time < @valid_until and @changes.all((slot, _) => {
-    @put_back.has(slot)
-      or (cutoff.is_open(slot.start, now) and @valid_until <= slot.start - cutoff.notice)
-  })
+  if @first_rejected is some(start) and not @beats_cutoff(start, cutoff, now) { return false }
+  now + travel_time < @valid_until
+    and @changes.all((slot, _) => @put_back.has(slot) or @beats_cutoff(slot.start, cutoff, now))
+}
+
+fn Version.beats_cutoff(self, start: Moment, cutoff: Cutoff, now: Moment) -> Bool {
+  cutoff.is_open(start, now) and @valid_until <= start - cutoff.notice
 }
 
 // What the last of these versions says of a slot.
@@ -149,6 +154,15 @@ pub fn History.issue(
     }
   }
 
+  // The same goes for a rejected amount that it offers again.
+  claim @outgoing is some(version) and every slot, _ in held {
+    if cutoff.leaves_time(slot.start, now) {
+      version.first_rejected is some(first)
+        and first <= slot.start
+        and version.valid_until <= slot.start - cutoff.notice
+    }
+  }
+
   // Only the cutoff of an open quarter hour shortens its life, so putting one back doesn't.
   claim @outgoing is some(version)
     and (version.valid_until == now + 2m or any slot: Slot {
@@ -158,9 +172,12 @@ pub fn History.issue(
   var changes = @unsent(traded, cutoff, now), valid_until = now + lifetime
   for slot, _ in changes { valid_until = min(valid_until, slot.start - cutoff.notice) }
 
-  var put_back = Set<Slot>()
+  var put_back = Set<Slot>(), first_rejected: Moment? = none
   for slot, mw in held {
-    if not cutoff.is_open(slot.start, now) {
+    if cutoff.is_open(slot.start, now) {
+      first_rejected = min(slot.start, first_rejected else slot.start)
+      valid_until = min(valid_until, slot.start - cutoff.notice)
+    } else {
       changes[slot] = mw
       put_back.add(slot)
     }
@@ -168,7 +185,14 @@ pub fn History.issue(
 
   @last_number += 1
   @withdrawn = none  // The new one doesn't build on it.
-  @outgoing = Version { number: @last_number, issued_at: now, valid_until, changes, put_back }
+  @outgoing = Version {
+    number: @last_number,
+    issued_at: now,
+    valid_until,
+    changes,
+    put_back,
+    first_rejected,
+  }
 }
 
 // Records that the operator has this version, if it's the outgoing or the withdrawn one.

@@ -32,6 +32,17 @@ test "a version expires at the first cutoff that it races" {
   expect not version.can_arrive_in_time(usual_cutoff, at("09:44:30"))
 }
 
+test "a rejected amount races its cutoff while it's open, and not once it's put back" {
+  (clock, mw, valid_until) = each(("09:44", Mw.units(5000), "09:45"), ("09:44:30", 3, "09:46:30"))
+  var history = after_first_version()
+  history.issue(history.newest_amounts(), usual_cutoff, at(clock), amounts_at([("10:00", 3)]))
+  version = history.outgoing else panic("it was just issued")
+  expect history.newest_amounts() == amounts_at([("10:00", mw), ("10:15", 5)])
+  expect version.valid_until == at(valid_until)
+  expect version.can_arrive_in_time(usual_cutoff, at(valid_until) - 31s)
+  expect version.can_arrive_in_time(Cutoff { notice: 20m }, at(clock)) == (mw == 3)
+}
+
 test "after a version that never arrived, the next has a new number and builds on what did" {
   var history = after_first_version()
   traded = amounts_at([("10:00", 8), ("10:15", 8)])
