@@ -1068,6 +1068,88 @@ test "--trust-clock recovers for good from a clock that was ahead" {
   })
 }
 
+test "--trust-cutoff recovers for good from a cutoff that was mistyped" {
+  with_machine(() => {
+    write_trades([purchase(1, "10:15", "13:00", 5)])
+    skip_to(at("10:00"))
+    start_keeper("--zone UTC --cutoff 15h").signal(:kill)
+    skip_to(at("10:01"))
+    start_keeper("--zone UTC --cutoff 15m").signal(:kill)
+    expect shown().contains("0 to fix, 11 too late") and Peers.received.is_empty()
+
+    skip_to(at("10:02"))
+    start_keeper("--zone UTC --cutoff 15m --trust-cutoff").signal(:kill)
+    expect Peers.received is [first]
+      and first.series["ALPHA"][41..52] == [0.0] + List.filled(10, 5.0)
+    expect shown().contains("10 pending, 0 to fix, 1 too late")
+    expect shown().contains("10:15 UTC 10:30 UTC 5 0 0 too late: not sent")
+
+    skip_to(at("10:03"))
+    _ = start_keeper("--zone UTC --gather 0s")
+    write_trades([purchase(1, "10:15", "13:00", 5), purchase(2, "12:00", "12:15", 1)])
+    wait(3s)
+    expect Peers.received is [_, second] and second.series["ALPHA"][48] == 6.0
+  })
+}
+
+test "what --trust-cutoff reopens is offered again and chased" {
+  with_machine(() => {
+    first = start_keeper()
+    announce(1, rejection_at(41))
+    first.signal(:kill)
+    mistaken = start_keeper("--zone UTC --cutoff 15h")
+    announce(1, mismatch_at(42))
+    mistaken.signal(:kill)
+    expect shown().contains("0 to fix, 2 too late") and Peers.reminders.is_empty()
+
+    skip_to(at("09:11"))
+    _ = start_keeper("--zone UTC --trust-cutoff")
+    expect received() == "1: [5, 5, 5, 5], 2: [5, 5, 5, 5]" and Peers.reminders.size == 1
+    expect shown().contains("2 to fix, 0 too late")
+  })
+}
+
+test "--trust-cutoff and --trust-clock each undo just their own mistake" {
+  (flags, sent) = each(
+    ("", "1: [5, 5, 5, 5]"),
+    ("--trust-clock", "1: [5, 5, 5, 5]"),
+    ("--trust-cutoff", "1: [5, 5, 5, 5], 2: [5, 7, 7, 7]"),
+    ("--trust-cutoff --trust-clock", "1: [5, 5, 5, 5], 2: [7, 7, 7, 7]"),
+  )
+
+  with_machine(() => {
+    start_keeper().signal(:kill)
+    skip_to(at("09:20"))
+    start_keeper("--zone UTC --cutoff 15h").signal(:kill)
+    skip_to(at("09:01"))
+    write_trades([purchase(1, "09:30", "10:30", 7)])
+    _ = start_keeper("--zone UTC --gather 0s {flags}")
+    expect received() == sent
+  })
+}
+
+test "--trust-cutoff does nothing to a new state folder" {
+  with_machine(() => {
+    _ = start_keeper("--zone UTC --cutoff 40m --trust-cutoff")
+    expect received() == "1: [0, 5, 5, 5]" and not shown().contains("WARNING")
+  })
+}
+
+test "--trust-cutoff is only for a run, and one with no operator leaves no state" {
+  flags = each("--cutoff 15m --trust-cutoff", "--trust-cutoff --trust-clock")
+  scenarios.run(main, autostart: false, () => {
+    write_trades([])
+    expect run_command("{run_arguments} {flags}")
+      == CommandResult { exit_code: 1, stderr: "keeper: OPERATOR_URL isn't set\n" }
+    expect run_command("status --state state")
+      == CommandResult { exit_code: 1, stderr: "keeper: no keeper has used state\n" }
+
+    refused = run_command("status --state state --trust-cutoff")
+    expect refused.exit_code == 2 and refused.stdout == ""
+    expect refused.stderr.contains("--trust-cutoff")
+  })
+}
+
 test "a partner is still chased after a clock that was ahead is corrected" {
   with_machine(() => {
     first = start_keeper()
