@@ -906,6 +906,7 @@ type Step =
   | dispute(age: Small, Quarter, mw: Small)
   | idle
   | restart(cutoff: Small)
+  | trust_cutoff(cutoff: Small)
   | trade_while_down(Quarter, mw: Small, hours_set_back: Small)
 
 type Steps = List<Step> where it.size <= 14
@@ -969,6 +970,12 @@ fn follow_model(steps: [Step]) {
           Peers.cutoff = 30m * cutoff
           desk.close(Peers.cutoff, moment)
           keeper = start_keeper("{without_waits} --cutoff {Peers.cutoff}")
+        }
+        :trust_cutoff(cutoff) => {
+          keeper.signal(:kill)
+          Peers.cutoff = 30m * cutoff
+          desk.trust_cutoff(Peers.cutoff, moment)
+          keeper = start_keeper("{without_waits} --cutoff {Peers.cutoff} --trust-cutoff")
         }
       }
 

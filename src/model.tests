@@ -31,6 +31,12 @@ pub fn Model.close(edit self, cutoff: Duration, now: Moment) {
   }
 }
 
+pub fn Model.trust_cutoff(edit self, cutoff: Duration, now: Moment) {
+  @closed.clear()
+  @close(cutoff, now)
+  @send_changes()
+}
+
 pub fn Model.trade(edit self, quarter: Quarter, mw: Int) {
   @traded[Int(quarter)] = mw
   @send_changes()
