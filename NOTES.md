@@ -4,12 +4,11 @@
 - **How does the operator take schedules?** SPEC.md names no protocol, so README.md defines a small one over HTTP. A real operator needs an adapter that keeps its promises.
 - **How is a partner chased?** By reminders that the operator passes on. The keeper never adopts a partner's figure: only the trade file changes an amount.
 - **Which market is it?** The defaults are Europe/Berlin and a cutoff 15 minutes before each quarter hour begins. Both are options.
-- **May a shorter `--cutoff` reopen a quarter hour?** No: whatever the old one had closed by the restart stays closed. So a `--cutoff` that's too long by mistake, such as 15h for 15m, can't be taken back for the hours that it closed. The alternative is an option that reopens them.
 - **Does rejecting an amount take back an earlier acceptance of the same amount?** No: it stays agreed, and is offered again if the rejection names it. The alternative is to show it as to fix.
 - **What does a partial rejection mean if an entry fits nothing that we sent?** With an unknown partner, such as `alpha` for `ALPHA`, the rest counts as accepted, ALPHA included. With an unknown interval, the version stays unanswered. The alternative is to act on the good entries, and leave the rest pending.
 
 ## Rules that must always hold
-1. The rule on closed quarter hours protects the operator's copy, which a rejected amount never entered. A quarter hour past its cutoff stays closed, even after a restart with another `--cutoff` or a clock that was set back.
+1. The rule on closed quarter hours protects the operator's copy, which a rejected amount never entered. A quarter hour past its cutoff stays closed, even after a restart with another `--cutoff` or a clock that was set back. The exception is a run with `--trust-cutoff`, which forgets what longer cutoffs closed. Whatever its own has closed stays closed.
    - For each partner's closed quarter hour, a new version repeats the last delivered amount, unless that stands rejected. Then it gives the last accepted amount, or 0 if there's none.
    - An amount stands rejected if, among the versions from the one that last changed it, the newest that has a verdict rejects it, whole or by name. With no verdict yet, it's repeated.
    - So a closed quarter hour only ever gets the amount last delivered or the amount last accepted. Once every delivered version has its verdict, it gets the accepted one.
@@ -41,5 +40,5 @@
 - A read of the trade file is given up after 25 seconds, with a warning, and tried again. The other duties carry on meanwhile, except during a keeper's first two looks.
 - A trade has at most 10,000,000 MW. Partners' codes are compared exactly, including their case.
 - Once a day has ended, the trade file no longer changes it, but late messages do. Old days are never deleted.
-- The keeper ignores a clock that's set back, and warns of it. A restart and `status` carry on from the last time that it saved, until a run has `--trust-clock`. If `--cutoff` was shortened while the clock was ahead, up to 24 hours stay closed.
+- The keeper ignores a clock that's set back, and warns of it. A restart and `status` carry on from the last time that it saved, until a run has `--trust-clock`. If `--cutoff` was shortened while the clock was ahead, up to 24 hours stay closed, until a run has `--trust-cutoff`. The two flags can be given together, and neither implies the other.
 - A state folder keeps its zone for good, but `--cutoff` may change between runs. Zone rules are built in, so a change in the law needs a new build.

@@ -39,6 +39,7 @@ data RunOptions {
   chase: Pause = 10m,            // how often to follow up a mismatch or a rejection
   days_ahead: DaysAhead = 1,     // how many days to schedule after the current one
   trust_clock: Bool,             // go by the machine's clock, even if the last run's was ahead
+  trust_cutoff: Bool,            // go by this --cutoff alone, and reopen what longer ones closed
 }
 
 data StatusOptions {
@@ -87,6 +88,30 @@ fn run(options: RunOptions) {
     last record_start returned recorded and started.timing.cutoff == recorded
   }
 
+  // With --trust-cutoff, just what its own cutoff has closed is closed.
+  claim before Keeper.run(started) {
+    if options.trust_cutoff {
+      every start: Moment, moment: Moment {
+        started.timing.cutoff.has_passed(start, moment) == (moment >= start - options.cutoff)
+      }
+    }
+  }
+
+  // Without it, what the saved cutoff had closed by this start stays closed.
+  claim before SteadyClock.new(began) {
+    if not options.trust_cutoff
+        and last StateFolder.overview returned some(found)
+        and last record_start returned recorded {
+      every start: Moment, later: Moment {
+        if not found.cutoff().leaves_time(start, began)
+            and later >= began
+            and start <= began + 30s + 24h {
+          not recorded.leaves_time(start, later)
+        }
+      }
+    }
+  }
+
   // Its time carries on from the last run's.
   claim before SteadyClock.new(start) {
     if not options.trust_clock and last StateFolder.overview returned some(found) {
@@ -107,7 +132,7 @@ fn run(options: RunOptions) {
   }
 
   now = if options.trust_clock { Clock.now() } else { overview.time_at(Clock.now()) }
-  cutoff = record_start(folder, overview, options.cutoff, now)
+  cutoff = record_start(folder, overview, options, now)
   keeper = Keeper {
     folder,
     trade_file: options.trades.path(),
@@ -125,7 +150,12 @@ fn run(options: RunOptions) {
 }
 
 // Saves this run's cutoff and first heartbeat, and returns the cutoff.
-fn record_start(folder: StateFolder, overview: Overview, notice: Notice, now: Moment) -> Cutoff {
+fn record_start(
+  folder: StateFolder,
+  overview: Overview,
+  options: RunOptions,
+  now: Moment,
+) -> Cutoff {
   // `status` and the next run will find the cutoff that this run goes by.
   claim if succeeds {
     last StateFolder.save_overview(_, saved) returned _
@@ -133,7 +163,13 @@ fn record_start(folder: StateFolder, overview: Overview, notice: Notice, now: Mo
       and saved.closed_through == result.closed_through
   }
 
-  cutoff = overview.cutoff().changed_to(notice, now)
+  notice = options.cutoff
+  cutoff = if options.trust_cutoff {
+    Cutoff { notice }
+  } else {
+    overview.cutoff().changed_to(notice, now)
+  }
+
   folder.save_overview(Overview {
     ..overview,
     notice,
