@@ -389,9 +389,9 @@ const acceptance = `"type":"accepted"`
 
 const whole_rejection = `"type":"rejected","reason":"no"`
 
-fn rejection_at(interval: Int, reason: Str = "no") -> Text {
-  `"type":"partly_rejected","rejections":[{"partner":"ALPHA",`
-    + "\"reason\":\"{reason}\",\"interval\":{interval}\}]"
+fn rejection_at(interval: Int, reason: Str = "no", partner: Str = "ALPHA") -> Text {
+  entry = "\"partner\":\"{partner}\",\"reason\":\"{reason}\",\"interval\":{interval}"
+  `"type":"partly_rejected","rejections":[{` + entry + "\}]"
 }
 
 fn mismatch_at(interval: Int, mw: Int = 0) -> Text {
@@ -558,6 +558,19 @@ test "an unusable message is reported, and doesn't hold up the next" {
     expect shown().contains("0 agreed") and keeper.stderr().count("was ignored") == 3
     announce(1, acceptance)
     expect shown().contains("4 agreed")
+  })
+}
+
+test "a rejection that names an unknown partner is reported, and makes nothing agreed" {
+  with_machine(() => {
+    trade(5, "10:30", beta: 1)
+    _ = start_keeper()
+    announce(1, rejection_at(41, partner: "alpha"))
+    expect shown().contains("0 agreed, 5 pending") and shown().contains("1 unanswered")
+    expect shown()
+      .starts_with(`WARNING: message 1 was ignored: version 1 of 2027-03-01 has no partner "alpha"`)
+    announce(1, rejection_at(41))
+    expect shown().contains("4 agreed, 0 pending, 1 to fix")
   })
 }
 
