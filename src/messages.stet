@@ -54,6 +54,15 @@ pub fn Message.apply_to(self, edit schedule: Schedule) -> Int {
     }
   }
 
+  // A partial rejection counts just if each entry fits its version. Otherwise it changes nothing.
+  claim if @news is :partly_rejected(listed) {
+    if every item in listed.rejections { item.fits(old schedule, @version) } {
+      if (old schedule).history.was_delivered(@version) { succeeds }
+    } else {
+      fails and identical(schedule, old schedule)
+    }
+  }
+
   day = schedule.day
   var left_out = 0
   is_known = match @news {
@@ -79,6 +88,10 @@ pub fn Message.apply_to(self, edit schedule: Schedule) -> Int {
 
   if not is_known { fail @unknown_version() }
   left_out
+}
+
+pub spec fn Rejection.fits(self, schedule: Schedule, version: Int) -> Bool {
+  schedule.history.lists(version, @partner) and 1 <= @interval <= schedule.day.quarter_count()
 }
 
 pub fn Message.unknown_version(self) -> Unusable {

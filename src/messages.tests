@@ -1,4 +1,6 @@
-import ./samples { deliver, report_of, schedule_with, slot_at }
+import ./amounts { Amounts }
+import ./documents { outgoing_document }
+import ./samples { at, day_of, deliver, report_of, schedule_with, slot_at, usual_cutoff }
 
 fn after(fields: Str) -> Schedule {
   var schedule = schedule_with([("10:00", 5)])
@@ -38,6 +40,49 @@ test "a message that makes no sense is unusable" {
       `"version":1,"type":"mismatch","partner":"B","declared":[{"interval":0,"mw":1}]`,
     )
   ) fails Unusable { .. }
+}
+
+type Code = alpha | beta | gamma
+type Delivery = confirmed | given_up | in_doubt
+type Sendings = List<(Code, Delivery)> where it.size <= 4
+type Codes = List<Code> where it.size <= 3
+
+test "a partial rejection counts just if its version's document had each partner" (
+  sendings: Sendings,
+  named: Codes,
+) {
+  var schedule = Schedule { day: day_of("2027-03-01") }, listed = List<List<Partner>>()
+  for (code, delivery) in sendings {
+    schedule.history.withdraw(schedule.history.last_number)
+    traded: Amounts = Map.of_pairs([(slot_at("10:00", code.name), Mw.units(1))])
+    schedule.history.issue(traded, usual_cutoff, at("08:00"))
+    document = outgoing_document(schedule.day, schedule.history) else panic("it was just issued")
+    listed.push(document.series.map(series => series.partner))
+    match delivery {
+      :confirmed => schedule.history.confirm(document.version)
+      :given_up => schedule.history.withdraw(document.version)
+      :in_doubt => {}
+    }
+  }
+
+  rejections = named.map(code => Rejection { partner: code.name, interval: 1, reason: none })
+  for index, partners in listed {
+    version = index + 1
+    if version < listed.size and not schedule.history.was_delivered(version) { continue }
+    message = Message {
+      day: schedule.day.date,
+      version,
+      news: :partly_rejected(Rejections { rejections }),
+    }
+
+    var told = copy schedule
+    if rejections.all(item => partners.has(item.partner)) {
+      expect message.apply_to(edit told) == 0 and told.verdicts.has(version)
+    } else {
+      expect message.apply_to(edit told) fails Unusable { .. }
+      expect told == schedule
+    }
+  }
 }
 
 test "a report with a bad entry updates a mismatch, and doesn't revive one that had ended" {

@@ -4,7 +4,7 @@
 // Each version builds on the last that reached the operator. So only one is outgoing at a time, and
 // the next can't be issued until we know whether that one arrived.
 import bytes { Bytes }
-import ./amounts { Amounts, Mw, Slot, amount_in, apply, differences }
+import ./amounts { Amounts, Mw, Partner, Slot, amount_in, apply, differences }
 import ./cutoffs { Cutoff, travel_time }
 
 // A version that can't be delivered holds up the next for no longer than this.
@@ -222,6 +222,16 @@ pub fn History.withdraw(edit self, number: Int) {
   }
 
   if @outgoing?.number == number { @withdrawn = @outgoing.take() }
+}
+
+// Whether the version with this number has a series for the partner, even one of zeros.
+pub spec fn History.lists(self, number: Int, partner: Partner) -> Bool {
+  (any version in @delivered { version.number <= number and version.mentions(partner) })
+    or (@unconfirmed() is some(next) and next.number <= number and next.mentions(partner))
+}
+
+pub spec fn Version.mentions(self, partner: Partner) -> Bool {
+  any slot, _ in @changes { slot.partner == partner }
 }
 
 pub fn History.was_delivered(self, number: Int) -> Bool {
