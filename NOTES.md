@@ -5,7 +5,6 @@
 - **How is a partner chased?** By reminders that the operator passes on. The keeper never adopts a partner's figure: only the trade file changes an amount.
 - **Which market is it?** The defaults are Europe/Berlin and a cutoff 15 minutes before each quarter hour begins. Both are options.
 - **Does rejecting an amount take back an earlier acceptance of the same amount?** No: it stays agreed, and is offered again if the rejection names it. The alternative is to show it as to fix.
-- **What does a partial rejection mean if an entry fits nothing that we sent?** With an unknown partner, such as `alpha` for `ALPHA`, the rest counts as accepted, ALPHA included. With an unknown interval, the version stays unanswered. The alternative is to act on the good entries, and leave the rest pending.
 
 ## Rules that must always hold
 1. The rule on closed quarter hours protects the operator's copy, which a rejected amount never entered. A quarter hour past its cutoff stays closed, even after a restart with another `--cutoff` or a clock that was set back. The exception is a run with `--trust-cutoff`, which forgets what longer cutoffs closed. Whatever its own has closed stays closed.
@@ -17,6 +16,7 @@
 4. For each quarter hour that's still open, a new version says exactly what our trades net to.
 5. A version number never stands for two different schedules, even after a crash.
 6. Nothing is shown as agreed unless the operator accepted the amount that we traded, and no partner is known to dispute it.
+7. A partial rejection with an entry that fits nothing in its version makes nothing agreed.
 
 ## Other rules
 - A quarter hour counts as closed from 30 seconds before its cutoff, which is the time allowed for a call to arrive.
@@ -31,7 +31,7 @@
 - A partner's amount that isn't whole kilowatts, such as 3.3333 or null, differs from any of ours. It's shown and passed on as the operator wrote it, and only a newer report ends it.
 - If an entry of a mismatch report names no interval of the day, it's left out with a warning. The others count, but that report ends no mismatch.
 - A rejection's `reason` may be any JSON. Bytes of a message that aren't UTF-8 are read as U+FFFD.
-- A partial rejection is skipped whole if an entry names no interval of the day, or its partner isn't UTF-8, since nobody can tell what the accepted rest is.
+- A partial rejection is skipped whole if an entry names no interval of the day, or a partner that its version didn't list, since nobody can tell what the accepted rest is. The warning names the first such partner. One that's listed with only zeros counts as listed, and a mismatch report may name any partner.
 - A second verdict on a version replaces the first.
 - A quarter hour that was sent in time stays pending past its cutoff, until the answer comes. But an amount that was rejected is shown as rejected until it's accepted, even while it's being offered again. It keeps its reason after it's put back, for as long as it's the traded amount.
 - A message that can't be read, has no usable `id`, or is about a version that wasn't delivered, is logged and skipped. The status warns of the last one for 24 hours.

@@ -56,7 +56,7 @@ Calls go to OPERATOR_URL, with OPERATOR_TOKEN as a bearer token if it's set. Int
 |-|-|
 | `accepted` | |
 | `rejected` | `reason` |
-| `partly_rejected` | `rejections: [{partner, interval, reason}]`. The rest is accepted |
+| `partly_rejected` | `rejections: [{partner, interval, reason}]`. The rest is accepted. If an entry names a partner or an interval that the version lacks, the whole message is skipped with a warning |
 | `mismatch` | `partner` and `declared: [{interval, mw}]`, which lists all of that partner's differences. An empty list clears them |
 
 A later version repeats a closed quarter hour's last amount. If that stands rejected, it gives the last accepted one instead, or 0. So an operator has to allow that one change after a cutoff.
@@ -82,6 +82,7 @@ Each proof is about one step, from the state as it was loaded and the time as it
 | The document leaves out no partner that has an amount, and has exactly one amount for each quarter hour between the day's start and end | Finding that start and end, on days when the clocks change too, is only tested |
 | Interval N in a rejection, a mismatch or a reminder is the day's Nth quarter hour, however long the day is. A reminder has that quarter hour's amounts and cutoff | Reading a message's entries, when a reminder goes, and that it lists every open mismatch, are only tested |
 | An acceptance or a whole rejection of a delivered version is always recorded as such. A message about one version changes no other's verdict, and a version counts as accepted only on its own | Reading the message is only tested |
+| A partial rejection of a delivered version is recorded if each entry names one of the day's intervals, and a partner that this version or an earlier delivered one had an amount for. Otherwise it changes nothing | That those are just the partners in the version's document, and the warning, are only tested |
 | A quarter hour is agreed only if the last amount that was accepted is the traded one, and no verdict that's still missing could change that. So an accepted 5, an unanswered 7 and an unanswered 5 leave it pending | "Agreed" can still be undone by a second verdict on a version, or by one that was given up and turns up |
 | It isn't agreed while the partner's report has an amount other than the traded one, 0 included, unless the operator has accepted that amount in the reported version or a later one | Which report is kept, when several come, is only tested |
 | It does become agreed once the traded amount is both the last sent and the last accepted, with no such doubt or dispute. Nothing open is called too late, and nothing past its cutoff is called to fix. A change that missed its cutoff is called too late, unless the operator holds that amount anyway | The status text is only tested |

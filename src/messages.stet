@@ -5,6 +5,7 @@ import ./amounts { Mw, Partner, Slot }
 import ./calendar { Day }
 import ./schedules { Figure, Report, Schedule }
 import ./standings { unmet_figure }
+import ./versions { History }
 
 pub data Message { day: time.Date, version: Int, news: News }
 
@@ -12,10 +13,7 @@ pub type News = accepted | rejected(Refusal) | partly_rejected(Rejections) | mis
 
 pub data Refusal { reason: json.RawJson? }
 pub data Rejections { rejections: List<Rejection> }
-
-// A garbled code would match no partner, and leave the rejected amount among the accepted rest.
 pub data Rejection { partner: Partner, interval: Int, reason: json.RawJson? }
-  where not partner.contains("\u{fffd}"), "has a partner that isn't UTF-8"
 
 // Each entry is read as a Declared by itself, so that a bad one doesn't hide the others.
 pub data Mismatch { partner: Partner, declared: List<json.RawJson> }
@@ -68,8 +66,10 @@ pub fn Message.apply_to(self, edit schedule: Schedule) -> Int {
   is_known = match @news {
     :accepted => schedule.record_verdict(@version, :accepted)
     :rejected(refusal) => schedule.record_verdict(@version, :rejected(reason_text(refusal.reason)))
-    :partly_rejected(listed) =>
+    :partly_rejected(listed) => {
+      @check_partners(schedule.history, listed.rejections)
       schedule.record_verdict(@version, :partly_rejected(reasons_by_slot(day, listed.rejections)))
+    }
     :mismatch(mismatch) => {
       usable = mismatch.usable_entries(day)
       var declared = declared_by_start(day, usable)
@@ -88,6 +88,14 @@ pub fn Message.apply_to(self, edit schedule: Schedule) -> Int {
 
   if not is_known { fail @unknown_version() }
   left_out
+}
+
+// An entry that fits no partner would leave whatever was really rejected among the accepted rest.
+fn Message.check_partners(self, history: History, rejections: [Rejection]) {
+  partners = history.partners_of(@version) else fail @unknown_version()
+  if rejections.first_where(item => not partners.has(item.partner)) is some(unknown) {
+    fail Unusable { reason: "version {@version} of {@day} has no partner \"{unknown.partner}\"" }
+  }
 }
 
 pub spec fn Rejection.fits(self, schedule: Schedule, version: Int) -> Bool {

@@ -234,6 +234,35 @@ pub spec fn Version.mentions(self, partner: Partner) -> Bool {
   any slot, _ in @changes { slot.partner == partner }
 }
 
+// Returns the partners that a version lists, unless the operator can't have that version.
+pub fn History.partners_of(self, number: Int) -> Set<Partner>? {
+  claim (result is not none) == (@was_delivered(number) or @unconfirmed()?.number == number)
+  claim if result is some(partners) {
+    every partner: Partner { partners.has(partner) == @lists(number, partner) }
+  }
+
+  var partners = Set<Partner>()
+  if (@outgoing else @withdrawn) is some(next) and next.number == number {
+    next.add_partners_to(edit partners)
+  } else if not @was_delivered(number) {
+    return none
+  }
+
+  for version in @delivered {
+    if version.number <= number { version.add_partners_to(edit partners) }
+  }
+
+  partners
+}
+
+pub fn Version.add_partners_to(self, edit partners: Set<Partner>) {
+  claim every partner: Partner {
+    partners.has(partner) == ((old partners).has(partner) or @mentions(partner))
+  }
+
+  for slot, _ in @changes { partners.add(slot.partner) }
+}
+
 pub fn History.was_delivered(self, number: Int) -> Bool {
   @delivered.any(version => version.number == number)
 }
