@@ -1,6 +1,7 @@
 import codec
 import system { Disks, FakeDisk }
 import tasks
+import ./amounts { Mw }
 import ./samples { day_of, report_of, schedule_with, slot_at }
 
 with Fs, Disk, Disks, FileInfo, FileControl = FakeDisk.new(), Turns = semaphore.Semaphore.new(1)
@@ -89,4 +90,24 @@ test "the first release's state folder can still be read" {
   schedule = folder.schedule(day_of("2027-01-09").date) else panic("it was just saved")
   declared = schedule.reports["BETA"].declared
   expect declared.size == 4 and declared.all((_, figure) => figure == :exact(0))
+}
+
+// An earlier release saved this. Version 1's rejection names ALPHA, and version 2's names alpha.
+const day_with_unknown_partner = """
+  872b0a2551a89f41aeb2c5aecbfbd26401c192d36282f461686d1e0088b322a0640645414c504841426e6f02c192d362
+  82f461686d1e0088b322a0640645616c706861426e6f606282f461686d1e0088b322a0640645414c5048411a88bf0d1e
+  51ddd22e896406832b08241ff461195b511e0080c6deab64061e0020efc0976406847f10e64d966153e402e0e0a20476
+  6b278263ecbffa011ee792ad358964066282f461686d1e0088b322a0640645414c5048411aa0bb0d1ee784862e896406
+  021e35fcf9358964066282f461686d1e0088b322a0640645414c5048411a88bf0d1e35eed22e89640660
+  """
+
+test "a saved rejection of an unknown partner is no verdict, and the rest of its day is kept" {
+  folder = StateFolder { top: "state" }
+  _lock = folder.occupy()
+  day = codec.from_hex(day_with_unknown_partner.replace("\n", "")) else panic("that's hex")
+  io.save("state/days/2027-01-09", day)
+
+  schedule = folder.schedule(day_of("2027-01-09").date) else panic("it was just saved")
+  expect schedule.verdicts.keys() == [1]
+  expect schedule.history.delivered.size == 2 and schedule.traded.values() == [Mw.units(901_000)]
 }
