@@ -31,7 +31,7 @@
 - A partner's amount that isn't whole kilowatts, such as 3.3333 or null, differs from any of ours. It's shown and passed on as the operator wrote it, and only a newer report ends it.
 - If an entry of a mismatch report names no interval of the day, it's left out with a warning. The others count, but that report ends no mismatch.
 - A rejection's `reason` may be any JSON. Bytes of a message that aren't UTF-8 are read as U+FFFD.
-- A partial rejection is skipped whole if an entry names no interval of the day, or a partner that its version didn't list, since nobody can tell what the accepted rest is. The warning names the first such partner. One that's listed with only zeros counts as listed, and a mismatch report may name any partner.
+- A partial rejection is skipped whole if an entry names no interval of the day, or a partner that its version didn't list, since nobody can tell what the accepted rest is. The warning names the first such partner. One that's listed with only zeros counts as listed, and a mismatch report may name any partner. If an earlier release recorded such a rejection, its version now counts as unanswered.
 - A second verdict on a version replaces the first.
 - A quarter hour that was sent in time stays pending past its cutoff, until the answer comes. But an amount that was rejected is shown as rejected until it's accepted, even while it's being offered again. It keeps its reason after it's put back, for as long as it's the traded amount.
 - A message that can't be read, has no usable `id`, or is about a version that wasn't delivered, is logged and skipped. The status warns of the last one for 24 hours.

@@ -62,7 +62,47 @@ pub data Schedule {
   reminded_at: Map<Partner, Moment> = Map(),
 }
 
-pub Schedule is Bytes { is_saved = true }
+pub Schedule is Bytes {
+  is_saved = true
+  version = 2
+  fn upgrade(take old: ScheduleV1) -> Schedule {
+    Schedule {
+      day: old.day,
+      history: old.history,
+      traded: old.traded,
+      gathering_since: old.gathering_since,
+      verdicts: old.fitting_verdicts(),
+      reports: old.reports,
+      reminded_at: old.reminded_at,
+    }
+  }
+}
+
+// Its verdicts may include partial rejections that name a partner whom their version didn't list.
+data ScheduleV1 {
+  day: Day,
+  history: History = History(),
+  traded: Amounts = Map(),
+  gathering_since: Moment = Moment.epoch(),
+  verdicts: Map<Int, Verdict> = Map(),
+  reports: Map<Partner, Report> = Map(),
+  reminded_at: Map<Partner, Moment> = Map(),
+}
+
+pub ScheduleV1 is Bytes
+
+fn ScheduleV1.fitting_verdicts(self) -> Map<Int, Verdict> {
+  var verdicts = copy @verdicts, listed = Set<Partner>()
+  for version in @history.delivered {
+    version.add_partners_to(edit listed)
+    if @verdicts.get(version.number) is some(:partly_rejected(reasons))
+        and reasons.any((slot, _) => not listed.has(slot.partner)) {
+      verdicts.swap_remove(version.number)
+    }
+  }
+
+  verdicts
+}
 
 pub fn Schedule.set_traded(edit self, traded: Amounts, cutoff: Cutoff, now: Moment) {
   if @history.unsent(@traded, cutoff, now).is_empty() { @gathering_since = now }
