@@ -1,10 +1,7 @@
 # Notes
 
 ## Open questions
-- **How does the operator take schedules?** SPEC.md names no protocol, so README.md defines a small one over HTTP. A real operator needs an adapter that keeps its promises.
-- **How is a partner chased?** By reminders that the operator passes on. The keeper never adopts a partner's figure: only the trade file changes an amount.
-- **Which market is it?** The defaults are Europe/Berlin and a cutoff 15 minutes before each quarter hour begins. Both are options.
-- **Does rejecting an amount take back an earlier acceptance of the same amount?** No: it stays agreed, and is offered again if the rejection names it. The alternative is to show it as to fix.
+None.
 
 ## Rules that must always hold
 1. The rule on closed quarter hours protects the operator's copy, which a rejected amount never entered. A quarter hour past its cutoff stays closed, even after a restart with another `--cutoff` or a clock that was set back. The exception is a run with `--trust-cutoff`, which forgets what longer cutoffs closed. Whatever its own has closed stays closed.
@@ -19,6 +16,13 @@
 7. A partial rejection with an entry that fits nothing in its version makes nothing agreed.
 
 ## Other rules
+The owner has settled these four:
+- The operator takes schedules by the small HTTP protocol in README.md. A real operator needs an adapter that keeps its promises.
+- A partner is chased by reminders that the operator passes on. The keeper never adopts a partner's figure: only the trade file changes an amount.
+- The defaults are Europe/Berlin and a cutoff 15 minutes before each quarter hour begins. Both are options.
+- Rejecting an amount doesn't take back an earlier acceptance of the same amount. It stays agreed, and is offered again if the rejection names it.
+
+The rest:
 - A quarter hour counts as closed from 30 seconds before its cutoff, which is the time allowed for a call to arrive.
 - A day's first version goes at once. A day with nothing to declare gets none.
 - An unconfirmed version is retried each second, and expires after two minutes or at the first cutoff that it races, with a change or with a rejected amount that it offers again. The keeper then asks whether it arrived. If it didn't, its number is skipped and a replacement goes at once. If a restart's longer `--cutoff` would close one of those before it expires, it isn't retried, and the replacement waits for it to expire.
