@@ -74,7 +74,7 @@ Each proof is about one step, from the state as it was loaded and the time as it
 |-|-|
 | A new version gives each closed quarter hour its last delivered amount, or its last accepted one if that stands rejected. Once every delivered version has its verdict, it gives the accepted one, and isn't sent or valid past the cutoff of any quarter hour where it has another | It goes by the verdicts that had been recorded when it was issued. That the status keeps the reason is only tested |
 | Apart from what it puts back, a version that's sent differs from the last delivered one only in quarter hours that had over 30 seconds left by `--cutoff`, at the last look at the clock. It expires by their cutoffs, never by a closed one's, and isn't given up before it has expired | Deciding whether an unconfirmed version was delivered is only tested. If one that was given up turns up after the next was issued, the next isn't built on it |
-| Without `--trust-cutoff`, a restart with another cutoff reopens no quarter hour of the next 24 hours, and closes none that the old and new ones both leave open. With it, just what the given cutoff has closed is closed. The keeper runs by the cutoff that it saved | That `status` goes by the saved cutoff is only tested |
+| Without `--trust-cutoff`, a restart with another cutoff reopens no quarter hour of the next 24 hours, and closes none that the old and new ones both leave open. With it, just what the given cutoff has closed is closed. The keeper runs by the cutoff that it saved | That a restart closes nothing more than this change does, and that `status` goes by the saved cutoff, are only tested |
 | A running keeper's time never runs backward, and is never behind the machine's. Without `--trust-clock`, a restart sets it no earlier than the last run's saved time | That the time is saved every 5 seconds is only tested. With a clock that's behind, the keeper can't know what closed while it was down |
 | Each quarter hour nets to what was bought less what was sold. A new version has the day's netted amount for each that's still open | Getting those amounts from the file into each day is only tested |
 | Unless a version is outgoing, a new one is due once an open change is within `--lead` of its cutoff. None is due for the sake of closed quarter hours alone | That the tasks get round to it in time is only tested |
