@@ -1,7 +1,8 @@
 # Notes
 
 ## Open questions
-None.
+- How long may the alarm receiver take to answer? For now it has 10 seconds, as the operator has. Tries never overlap, and the next begins 5 seconds after one has failed, so a receiver that hangs is tried every 15 seconds.
+- What's the `fix by` of a quarter hour that an earlier run's longer `--cutoff` closed? For now it's by the last run's `--cutoff`, and so may lie ahead. For its level, that cutoff counts as past.
 
 ## Rules that must always hold
 1. The rule on closed quarter hours protects the operator's copy, which a rejected amount never entered. A quarter hour past its cutoff stays closed, even after a restart with another `--cutoff` or a clock that was set back. The exception is a run with `--trust-cutoff`, which forgets what longer cutoffs closed. Whatever its own has closed stays closed.
@@ -14,6 +15,9 @@ None.
 5. A version number never stands for two different schedules, even after a crash.
 6. Nothing is shown as agreed unless the operator accepted the amount that we traded, and no partner is known to dispute it.
 7. A partial rejection with an entry that fits nothing in its version makes nothing agreed.
+8. Whatever stays at risk or missed is announced once the receiver answers, even across crashes, and an id never stands for two different alarms.
+9. No alarm calls a quarter hour agreed unless it was when that alarm was made.
+10. `risks` never exits with 0 while something that it covers is at risk, or the keeper isn't working.
 
 ## Other rules
 The owner has settled these four:
@@ -46,3 +50,7 @@ The rest:
 - Once a day has ended, the trade file no longer changes it, but late messages do. Old days are never deleted.
 - The keeper ignores a clock that's set back, and warns of it. A restart and `status` carry on from the last time that it saved, until a run has `--trust-clock`. If `--cutoff` was shortened while the clock was ahead, up to 24 hours stay closed, until a run has `--trust-cutoff`. The two flags can be given together, and neither implies the other.
 - A state folder keeps its zone for good, but `--cutoff` may change between runs. Zone rules are built in, so a change in the law needs a new build.
+- In `risks --json`, a warning's text has no "WARNING: " before it. A day with no schedule has no risks, and a blank `--partner` is a wrong command line.
+- An alarm is saved before each try, so none goes while the disk is full. A crash or a failed save just after a 2xx repeats that alarm.
+- If a day can't be read, the status warns of "sending alarms", and alarms go on without that day. What was announced for it stands, as it does for a day whose file was removed.
+- A run without ALARM_URL doesn't warn of "sending alarms". An alarm that was being retried waits for the next run that has one.
