@@ -5,6 +5,7 @@ import zone
 import ./amounts { Amounts, Mw, Partner, Slot }
 import ./calendar { Day }
 import ./cutoffs { Cutoff }
+import ./levels { Outlook }
 import ./schedules { Figure, Report, Schedule, Timing }
 
 pub fn zone_named(name: Str) -> zone.Zone { tzdata.load(name) else panic("that's a zone") }
@@ -51,4 +52,8 @@ pub fn schedule_with(pairs: [(Str, Mw)]) -> Schedule {
 
 pub fn report_of(version: Int, pairs: [(Str, Mw)]) -> Report {
   Report { version, declared: Map.of(pairs, ((clock, mw)) => (at(clock), Figure.exact(mw))) }
+}
+
+pub fn outlook_at(clock: Str) -> Outlook {
+  Outlook { cutoff: usual_cutoff, warn: 1h, warn_pending: 3m, now: at(clock) }
 }

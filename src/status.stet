@@ -54,7 +54,7 @@ fn stretches_of(schedule: Schedule, cutoff: Cutoff, now: Moment) -> List<Stretch
   stretches
 }
 
-fn mentioned_slots(schedule: Schedule) -> List<Slot> {
+pub fn mentioned_slots(schedule: Schedule) -> List<Slot> {
   var slots = Set.of(schedule.traded.keys())
   slots.extend(schedule.history.newest_amounts().keys())
   for partner, report in schedule.reports {
