@@ -6,13 +6,13 @@ import cli
 import client
 import error
 import io
-import printf
 import semaphore
 import sockets
 import time
 import tzdata
 import zone
 import ./cutoffs { Cutoff, Notice }
+import ./health { health_of }
 import ./keeper { Keeper }
 import ./operator { Operator }
 import ./schedules { Schedule, Timing }
@@ -20,9 +20,6 @@ import ./state { Overview, StateFolder, Turns }
 import ./status { describe_day }
 import ./steady_clock { SteadyClock, Time }
 import ./versions { History }
-
-// The status warns of a keeper whose heartbeat is older than this.
-const longest_silence = 30s
 
 // Keeps a grid operator's copy of a power schedule current as trades change.
 type Command =
@@ -180,37 +177,19 @@ fn record_start(
   cutoff
 }
 
+fn dates_shown(folder: StateFolder, chosen: time.Date?, today: time.Date) -> List<time.Date> {
+  if chosen is some(date) { [date] } else { folder.dates_from(today) }
+}
+
 fn show_status(options: StatusOptions) {
   folder = StateFolder { top: options.state.path() }
   overview = folder.existing_overview()
   market = zone_named(overview.zone_name)
   now = overview.time_at(Clock.now())
 
-  var warnings = ""
-  if not folder.is_occupied() {
-    warnings.add("WARNING: the keeper isn't running\n")
-  } else if overview.heartbeat is some(heartbeat) and now > heartbeat + longest_silence {
-    since = market.format("%Y-%m-%d %H:%M %Z", heartbeat)
-    warnings.add("WARNING: the keeper has saved nothing since {since}. See its log\n")
-  }
+  io.write_stdout(health_of(folder, overview, market, now).describe())
 
-  for duty, problem in overview.alerts {
-    warnings.add("WARNING: {duty}: {printf.replace_control_chars(problem)}\n")
-  }
-
-  if overview.last_ignored is some((ignored_at, why)) and now < ignored_at + 24h {
-    warnings.add("WARNING: {printf.replace_control_chars(why)}\n")
-  }
-
-  io.write_stdout(warnings)
-
-  dates: List<time.Date> = if options.day is some(date) {
-    [date]
-  } else {
-    folder.dates_from(market.to_local(now).date)
-  }
-
-  days = dates.map(date => {
+  days = dates_shown(folder, options.day, market.to_local(now).date).map(date => {
     schedule = folder.schedule(date) else return "{date} has no schedule\n"
     describe_day(schedule, market, overview.cutoff(), now)
   })
