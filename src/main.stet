@@ -1,5 +1,6 @@
 // keeper run --trades FILE --state FOLDER [OPTIONS]
 // keeper status --state FOLDER [--day DATE]
+// keeper risks --state FOLDER [--day DATE] [--partner CODE] [--within SPAN]
 //
 // OPERATOR_URL says where the grid operator is, and OPERATOR_TOKEN is its token, if it needs one.
 import cli
@@ -11,10 +12,13 @@ import sockets
 import time
 import tzdata
 import zone
+import ./amounts { Partner }
 import ./cutoffs { Cutoff, Notice }
 import ./health { health_of }
 import ./keeper { Keeper }
+import ./levels { Finding, Outlook, Threshold, default_warn, default_warn_pending }
 import ./operator { Operator }
+import ./risks { describe_risks }
 import ./schedules { Schedule, Timing }
 import ./state { Overview, StateFolder, Turns }
 import ./status { describe_day }
@@ -25,23 +29,33 @@ import ./versions { History }
 type Command =
   | run(RunOptions)        // watch the trades and submit schedules, until stopped
   | status(StatusOptions)  // show what's agreed, pending, to fix or too late
+  | risks(RisksOptions)    // list what's at risk or missed
 
 data RunOptions {
-  trades: cli.File,              // the CSV file of all current trades
-  state: cli.File,               // the folder for the keeper's records
+  trades: cli.File,  // the CSV file of all current trades
+  state: cli.File,  // the folder for the keeper's records
   zone: Text = "Europe/Berlin",  // the market's time zone
-  cutoff: Notice = 15m,          // how long before its start a quarter hour closes
-  lead: Lead = 5m,               // how long before a cutoff to stop gathering changes
-  gather: Span = 15m,            // the longest that a change waits for others
-  chase: Pause = 10m,            // how often to follow up a mismatch or a rejection
-  days_ahead: DaysAhead = 1,     // how many days to schedule after the current one
-  trust_clock: Bool,             // go by the machine's clock, even if the last run's was ahead
-  trust_cutoff: Bool,            // go by this --cutoff alone, and reopen what longer ones closed
+  cutoff: Notice = 15m,  // how long before its start a quarter hour closes
+  lead: Lead = 5m,  // how long before a cutoff to stop gathering changes
+  gather: Span = 15m,  // the longest that a change waits for others
+  chase: Pause = 10m,  // how often to follow up a mismatch or a rejection
+  warn: Threshold = default_warn,  // how long before its cutoff what's to fix is at risk
+  warn_pending: Threshold = default_warn_pending,  // the same for what's pending
+  days_ahead: DaysAhead = 1,  // how many days to schedule after the current one
+  trust_clock: Bool,  // go by the machine's clock, even if the last run's was ahead
+  trust_cutoff: Bool,  // go by this --cutoff alone, and reopen what longer ones closed
 }
 
 data StatusOptions {
   state: cli.File,  // the folder that the keeper was given
   day: time.Date?,  // the day to show, in place of today and those after it
+}
+
+data RisksOptions {
+  state: cli.File,     // the folder that the keeper was given
+  day: time.Date?,     // the day to cover, in place of today and those after it
+  partner: Partner?,   // the only partner to list
+  within: Threshold?,  // replaces the last run's --warn, for this look
 }
 
 type Span = Duration where 0s <= it <= 24h
@@ -56,6 +70,13 @@ RunOptions is cli.Cli {
 }
 
 StatusOptions is cli.Cli { state as "--state FOLDER", day as "--day DATE" }
+
+RisksOptions is cli.Cli {
+  state as "--state FOLDER",
+  day as "--day DATE",
+  partner as "--partner CODE",
+  within as "--within SPAN"
+}
 
 // Every version leaves through the one function that has the claims about sending.
 claim never uses Operator.submit except [Keeper.send_version]
@@ -146,18 +167,20 @@ fn run(options: RunOptions) {
   }
 }
 
-// Saves this run's cutoff and first heartbeat, and returns the cutoff.
+// Saves this run's cutoff, thresholds and first heartbeat, and returns the cutoff.
 fn record_start(
   folder: StateFolder,
   overview: Overview,
   options: RunOptions,
   now: Moment,
 ) -> Cutoff {
-  // `status` and the next run will find the cutoff that this run goes by.
+  // `status`, `risks` and the next run will find what this run goes by.
   claim if succeeds {
     last StateFolder.save_overview(_, saved) returned _
       and saved.notice == result.notice
       and saved.closed_through == result.closed_through
+      and saved.warn == options.warn
+      and saved.warn_pending == options.warn_pending
   }
 
   notice = options.cutoff
@@ -172,6 +195,8 @@ fn record_start(
     notice,
     closed_through: cutoff.closed_through,
     heartbeat: now,
+    warn: options.warn,
+    warn_pending: options.warn_pending,
   })
 
   cutoff
@@ -199,12 +224,34 @@ fn show_status(options: StatusOptions) {
   )
 }
 
+// Returns the exit code.
+fn show_risks(options: RisksOptions) -> u8 {
+  folder = StateFolder { top: options.state.path() }
+  overview = folder.existing_overview()
+  market = zone_named(overview.zone_name)
+  now = overview.time_at(Clock.now())
+  keeper_health = health_of(folder, overview, market, now)
+  outlook = Outlook { ..overview.outlook(now), warn: options.within else overview.warn }
+
+  var found = List<Finding>()
+  for date in dates_shown(folder, options.day, market.to_local(now).date) {
+    if folder.schedule(date) is some(schedule) { found.append(outlook.risks_in(schedule)) }
+  }
+
+  if options.partner is some(partner) { found.retain(risk => risk.slot.partner == partner) }
+
+  io.write_stdout(keeper_health.describe() + describe_risks(found, market))
+  if not keeper_health.is_working { return 4 }
+  if found.any(risk => risk.level is :at_risk) { 3 } else { 0 }
+}
+
 fn main() -> u8 {
   command = cli.read<Command>("keeper") catch e { return cli.report(e) }
   {
     match command {
       :run(options) => run(options)
       :status(options) => show_status(options)
+      :risks(options) => return show_risks(options)
     }
   } catch e {
     return io.report(1, "keeper: {e}")

@@ -1215,3 +1215,101 @@ test "mistakes on the command line" {
       == CommandResult { exit_code: 1, stderr: "keeper: no keeper has used state\n" }
   })
 }
+
+// ## Risks
+
+// Returns the exit code, and the output with single spaces.
+fn listed(options: Str = "") -> (Int, Text) {
+  finished = run_command("risks --state state {options}")
+  (finished.exit_code, finished.stdout.words().list().join(" "))
+}
+
+const all_clear = "at risk: 0 (0 MWh); missed: 0 (0 MWh)"
+
+test "risks goes by the last run's --warn and --warn-pending" {
+  (options, count) = each(("", 0), ("--warn 74m", 0), ("--warn 76m", 1), ("--warn-pending 31m", 2))
+  with_machine(() => {
+    write_trades([purchase(1, "09:30", "10:45", 5)])
+    start_keeper("--zone UTC --warn 48h --warn-pending 48h").signal(:kill)
+    _ = start_keeper("--zone UTC {options}")
+    announce(1, mismatch_at(43))
+    (code, text) = listed()
+    expect code == (if count == 0 { 0 } else { 3 }) and text.starts_with("at risk: {count} (")
+    expect listed("--within 76m").1.contains("to fix: the partner has 0")
+    expect not listed("--within 74m").1.contains("to fix")
+  })
+}
+
+test "risks covers today and later days, or the one that's given, and changes nothing" {
+  with_machine(() => {
+    write_trades([
+      purchase(1, "09:30", "09:45", 4),
+      "2,BETA,buy,{at("09:30") + 48h},{at("09:45") + 48h},8",
+    ])
+    keeper = start_keeper("--zone UTC --days-ahead 2 --warn-pending 48h")
+    move_clock(24h)
+    wait(6s)
+    expect listed().1.starts_with("at risk: 1 (2 MWh)")
+    expect listed("--day 2027-03-01").1.starts_with("at risk: 1 (1 MWh)")
+    expect listed("--day 2027-03-02") == (0, all_clear)
+
+    keeper.signal(:kill)
+    before = (saved_day(), read_file_bytes("state/overview"))
+    expect listed("--within 1m").0 == 4
+    expect (saved_day(), read_file_bytes("state/overview")) == before
+  })
+}
+
+test "risks exits with 4 if the keeper isn't working, whichever partner is asked for" {
+  (trouble, warning) = each(
+    ("killed", "the keeper isn't running"),
+    ("frozen", "the keeper has saved nothing"),
+    ("cut off", "reading messages"),
+  )
+
+  with_machine(() => {
+    keeper = start_keeper()
+    if trouble == "killed" { keeper.signal(:kill) }
+    if trouble == "frozen" { keeper.signal(:stop) }
+    if trouble == "cut off" { set_peer("operator", :down) }
+    wait(31s)
+    (code, text) = listed("--partner OTHER")
+    expect code == 4 and text.starts_with("WARNING: {warning}") and text.ends_with(all_clear)
+  })
+}
+
+test "missed quarter hours and skipped messages leave the exit code at 0" {
+  with_machine(() => {
+    write_trades([purchase(1, "09:00", "10:30", 5)])
+    _ = start_keeper()
+    announce(1, `"type":"admired"`)
+    (code, text) = listed()
+    expect code == 0 and text.starts_with("WARNING: message 1 was ignored")
+    expect text.contains("at risk: 0 (0 MWh); missed: 2 (2.5 MWh)")
+  })
+}
+
+test "risks fails as the status does if a day can't be read" {
+  with_machine(() => {
+    _ = start_keeper()
+    write_file("state/days/2027-03-20", "nonsense")
+    expect listed().0 == 1 and run_command("status --state state").exit_code == 1
+  })
+}
+
+test "thresholds range from 1m to 48h" {
+  (arguments, code, complaint) = each(
+    ("{run_arguments} --warn 48h --warn-pending 1m", 1, "OPERATOR_URL"),
+    ("{run_arguments} --warn-pending 59s", 2, "--warn-pending"),
+    ("{run_arguments} --warn 49h", 2, "--warn"),
+    ("risks --state state --within 49h", 2, "--within"),
+  )
+
+  scenarios.run(main, autostart: false, () => {
+    write_trades([])
+    refused = run_command(arguments)
+    expect refused.exit_code == code and refused.stdout == "" and refused.stderr.contains(complaint)
+    expect run_command("risks --state state --day 2027-01-09 --partner BETA --within 48h")
+      == CommandResult { exit_code: 1, stderr: "keeper: no keeper has used state\n" }
+  })
+}

@@ -7,6 +7,7 @@ import semaphore
 import time
 import ./calendar { Day }
 import ./cutoffs { Cutoff, Notice }
+import ./levels { Outlook, Threshold, default_warn, default_warn_pending }
 import ./schedules { Schedule }
 
 // Changes take turns, since other tasks run while one is being saved.
@@ -20,6 +21,8 @@ pub data Overview {
   last_message: Int = 0,  // the id of the last of the operator's messages that was dealt with
   last_ignored: (Moment, Text)? = none,  // when a message was last unusable, and why
   alerts: Map<Text, Text> = Map(),  // what's failing now, and why
+  warn: Threshold = default_warn,  // This and the next are the last run's options.
+  warn_pending: Threshold = default_warn_pending,
 }
 
 pub Overview is Bytes {
@@ -30,6 +33,10 @@ pub Overview is Bytes {
 pub fn Overview.cutoff(self) -> Cutoff {
   notice = Notice.of(@notice) else fail error.other("the saved cutoff is damaged")
   Cutoff { notice, closed_through: @closed_through }
+}
+
+pub fn Overview.outlook(self, now: Moment) -> Outlook {
+  Outlook { cutoff: @cutoff(), warn: @warn, warn_pending: @warn_pending, now }
 }
 
 // The machine's time, unless a keeper has already lived through that.

@@ -87,6 +87,7 @@ test "the first release's state folder can still be read" {
   io.save("state/days/2027-01-09", day)
 
   expect folder.existing_overview().cutoff() == Cutoff { notice: 25m }
+  expect folder.existing_overview() is Overview { warn: 1h, warn_pending: 3m, .. }
   schedule = folder.schedule(day_of("2027-01-09").date) else panic("it was just saved")
   declared = schedule.reports["BETA"].declared
   expect declared.size == 4 and declared.all((_, figure) => figure == :exact(0))

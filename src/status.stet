@@ -64,7 +64,7 @@ pub fn mentioned_slots(schedule: Schedule) -> List<Slot> {
   slots.keys().sorted_by(slot => (slot.partner[..], slot.start))
 }
 
-fn describe_standing(standing: Standing) -> Text {
+pub fn describe_standing(standing: Standing) -> Text {
   var details: List<Text> = match standing.state {
     :agreed | :mismatch => []
     :unsent => ["not sent"]
