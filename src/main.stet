@@ -1,6 +1,6 @@
 // keeper run --trades FILE --state FOLDER [OPTIONS]
 // keeper status --state FOLDER [--day DATE]
-// keeper risks --state FOLDER [--day DATE] [--partner CODE] [--within SPAN]
+// keeper risks --state FOLDER [--day DATE] [--partner CODE] [--within SPAN] [--json]
 //
 // OPERATOR_URL says where the grid operator is, and OPERATOR_TOKEN is its token, if it needs one.
 import cli
@@ -18,7 +18,7 @@ import ./health { health_of }
 import ./keeper { Keeper }
 import ./levels { Finding, Outlook, Threshold, default_warn, default_warn_pending }
 import ./operator { Operator }
-import ./risks { describe_risks }
+import ./risks { describe_risks, risks_as_json }
 import ./schedules { Schedule, Timing }
 import ./state { Overview, StateFolder, Turns }
 import ./status { describe_day }
@@ -56,6 +56,7 @@ data RisksOptions {
   day: time.Date?,     // the day to cover, in place of today and those after it
   partner: Partner?,   // the only partner to list
   within: Threshold?,  // replaces the last run's --warn, for this look
+  json: Bool,          // print JSON, with an item for each quarter hour
 }
 
 type Span = Duration where 0s <= it <= 24h
@@ -240,7 +241,14 @@ fn show_risks(options: RisksOptions) -> u8 {
 
   if options.partner is some(partner) { found.retain(risk => risk.slot.partner == partner) }
 
-  io.write_stdout(keeper_health.describe() + describe_risks(found, market))
+  io.write_stdout(
+    if options.json {
+      risks_as_json(keeper_health.warnings, found)
+    } else {
+      keeper_health.describe() + describe_risks(found, market)
+    }
+  )
+
   if not keeper_health.is_working { return 4 }
   if found.any(risk => risk.level is :at_risk) { 3 } else { 0 }
 }

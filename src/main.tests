@@ -711,6 +711,8 @@ test "an interval names the same quarter hour everywhere on a day when the clock
     expect Peers.reminders is [reminder]
       and reminder.contains("\"interval\":{interval},\"ours\":5.000,")
       and reminder.contains("\"fix_by\":\"{start - 15m}\"")
+    expect listed("--within 2h --json").1
+      .contains("\"day\":\"{day}\",\"partner\":\"ALPHA\",\"interval\":{interval},")
   })
 }
 
@@ -1289,6 +1291,26 @@ test "missed quarter hours and skipped messages leave the exit code at 0" {
   })
 }
 
+test "risks --json has the warnings, and an item for each quarter hour" {
+  with_machine(() => {
+    keeper = start_keeper()
+    expect run_command("risks --state state --json").stdout == `{"warnings":[],"items":[]}` + "\n"
+
+    write_trades([purchase(1, "09:15", "10:30", 5)])
+    announce(1, mismatch_at(41, 4))
+    keeper.signal(:kill)
+    expect listed("--json")
+      == (
+        4,
+        `{"warnings":["the keeper isn't running"],"items":[`
+          + `{"day":"2027-03-01","partner":"ALPHA","interval":41,"level":"at risk",`
+          + `"fix_by":"2027-03-01T09:45:00.000Z","mwh":1.25,"status":"to fix: the partner has 4"},`
+          + `{"day":"2027-03-01","partner":"ALPHA","interval":38,"level":"missed",`
+          + `"fix_by":"2027-03-01T09:00:00.000Z","mwh":1.25,"status":"too late: not sent"}]}`,
+      )
+  })
+}
+
 test "risks fails as the status does if a day can't be read" {
   with_machine(() => {
     _ = start_keeper()
@@ -1309,7 +1331,7 @@ test "thresholds range from 1m to 48h" {
     write_trades([])
     refused = run_command(arguments)
     expect refused.exit_code == code and refused.stdout == "" and refused.stderr.contains(complaint)
-    expect run_command("risks --state state --day 2027-01-09 --partner BETA --within 48h")
+    expect run_command("risks --state state --day 2027-01-09 --partner BETA --within 48h --json")
       == CommandResult { exit_code: 1, stderr: "keeper: no keeper has used state\n" }
   })
 }
