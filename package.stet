@@ -4,4 +4,4 @@ stet 55 sha384:26ddffcae810c9e652173bd82c143449b901fbec22662ef3d37be99e9c436ea6b
 limits src/main.stet
   may read $--trades
   may edit $--state
-  may connect to $OPERATOR_URL with OPERATOR_TOKEN
+  may connect to $OPERATOR_URL with OPERATOR_TOKEN, $ALARM_URL with ALARM_TOKEN

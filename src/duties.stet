@@ -6,8 +6,14 @@ import ./state { StateFolder }
 
 pub fn log(message: Str) { Log.line(system.unquoted_line(message)) }
 
-// Returns when the task is canceled.
-pub fn repeat<E: Shown>(folder: StateFolder, duty: Str, pause: Duration, work: fn() fails E) {
+// Returns when the task is canceled. A `retry_pause` replaces `pause` after a failure.
+pub fn repeat<E: Shown>(
+  folder: StateFolder,
+  duty: Str,
+  pause: Duration,
+  retry_pause: Duration? = none,
+  work: fn() fails E,
+) {
   var logged: Text? = none, is_published = false
   loop {
     problem = problem_of(work)
@@ -23,7 +29,8 @@ pub fn repeat<E: Shown>(folder: StateFolder, duty: Str, pause: Duration, work: f
       is_published = problem_of(() => publish(folder, duty, logged)) is none
     }
 
-    if tasks.sleep(pause) is not :woke { return }
+    next_pause = if problem is none { pause } else { retry_pause else pause }
+    if tasks.sleep(next_pause) is not :woke { return }
   }
 }
 

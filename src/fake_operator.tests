@@ -3,6 +3,7 @@
 import json { Json }
 import time
 import server/scenarios { FakeResponse, PeerRequest, Peers }
+import ./fake_receiver { FakeReceiver }
 
 pub data Received { day: Text, number: Int, body: Text, series: Map<Text, List<F64>> }
 
@@ -19,10 +20,12 @@ pub shared type FakeOperator {
   pub accepts_at_once: Bool = false,
   pub failing_puts: FailurePoint? = none,
   pub stale_newest: Int? = none,  // its answer while a version is stuck in its own queue
+  pub receiver: FakeReceiver = FakeReceiver {},  // One value has to stand for all the services.
 }
 
 pub FakeOperator is Peers {
   fn respond(edit self, request: PeerRequest) -> FakeResponse {
+    if request.peer == "receiver" { return @receiver.respond(request) }
     if request.header("authorization") != "Bearer placeholder" {
       return FakeResponse { status: 401 }
     }

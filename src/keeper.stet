@@ -3,11 +3,13 @@ import error
 import tasks
 import time
 import zone
+import ./announcer { Announcer }
 import ./calendar { Day }
 import ./documents { outgoing_document }
 import ./duties { log, try_each }
 import ./messages { Unusable, read_message }
 import ./operator { Envelope, Operator }
+import ./receiver { Receiver }
 import ./reminders { due_reminders }
 import ./schedules { Schedule, Timing }
 import ./state { StateFolder }
@@ -24,6 +26,7 @@ pub data Keeper {
   folder: StateFolder,
   trade_file: Path,
   operator: Operator,
+  receiver: Receiver?,
   market: zone.Zone,
   timing: Timing,
   days_ahead: Size,
@@ -31,6 +34,11 @@ pub data Keeper {
 
 // Returns when the task is canceled.
 pub fn Keeper.run(self) {
+  alarms = Announcer { folder: @folder, receiver: @receiver, market: @market }
+  _ = tasks.all(() => @keep_schedules(), () => alarms.run())
+}
+
+fn Keeper.keep_schedules(self) {
   var booking = Booking { watch: TradeWatch(@trade_file) }
 
   // The trades may have changed while no keeper ran, so they get their two looks before anything is

@@ -3,6 +3,7 @@
 // keeper risks --state FOLDER [--day DATE] [--partner CODE] [--within SPAN] [--json]
 //
 // OPERATOR_URL says where the grid operator is, and OPERATOR_TOKEN is its token, if it needs one.
+// ALARM_URL and ALARM_TOKEN say the same of a receiver of alarms, if there is one.
 import cli
 import client
 import error
@@ -18,6 +19,7 @@ import ./health { health_of }
 import ./keeper { Keeper }
 import ./levels { Finding, Outlook, Threshold, default_warn, default_warn_pending }
 import ./operator { Operator }
+import ./receiver { Receiver }
 import ./risks { describe_risks, risks_as_json }
 import ./schedules { Schedule, Timing }
 import ./state { Overview, StateFolder, Turns }
@@ -140,6 +142,7 @@ fn run(options: RunOptions) {
 
   folder = StateFolder { top: options.state.path() }
   grid_operator = Operator.from_settings()
+  alarm_receiver = Receiver.from_settings()
   market = zone_named(options.zone)
 
   _lock = folder.occupy()
@@ -156,6 +159,7 @@ fn run(options: RunOptions) {
     folder,
     trade_file: options.trades.path(),
     operator: grid_operator,
+    receiver: alarm_receiver,
     market,
     timing: Timing { cutoff, lead: options.lead, gather: options.gather, chase: options.chase },
     days_ahead: options.days_ahead,

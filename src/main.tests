@@ -27,9 +27,9 @@ fn start_keeper(options: Str = "--zone UTC") -> HostProcess {
   keeper
 }
 
-fn with_machine(scene: fn()) {
-  variables: [Str] = ["OPERATOR_URL={peer_address("operator")}", "OPERATOR_TOKEN=placeholder"]
-  scenarios.run(main, autostart: false, settings: variables, () => {
+fn with_machine(others: [Text] = [], scene: fn()) {
+  variables = ["OPERATOR_URL={peer_address("operator")}", "OPERATOR_TOKEN=placeholder"] + others
+  scenarios.run(main, autostart: false, settings: variables.map(line => line[..]), () => {
     write_trades([purchase(1, "09:30", "10:30", 5)])
     scene()
   })
@@ -1333,5 +1333,50 @@ test "thresholds range from 1m to 48h" {
     expect refused.exit_code == code and refused.stdout == "" and refused.stderr.contains(complaint)
     expect run_command("risks --state state --day 2027-01-09 --partner BETA --within 48h --json")
       == CommandResult { exit_code: 1, stderr: "keeper: no keeper has used state\n" }
+  })
+}
+
+// ## Alarms. The fake receiver checks each one that arrives.
+
+fn alarm_url() -> Text { "ALARM_URL={peer_address("receiver")}/desk?team=power" }
+
+fn with_receiver(scene: fn()) { with_machine([alarm_url(), "ALARM_TOKEN=alarm-key"], scene) }
+
+fn heard() -> List<Text> { Peers.receiver.summaries() }
+
+// Returns the count of alarms just before this time, and again 10 s after it.
+fn alarms_around(moment: Moment) -> (Int, Int) {
+  skip_to(moment - 12s)
+  wait(11s)
+  before = heard().size
+  wait(11s)
+  (before, heard().size)
+}
+
+test "an alarm goes when only time has passed, with its own token or none" {
+  has_token = each(true, false)
+  with_machine(
+    if has_token { [alarm_url(), "ALARM_TOKEN=alarm-key"] } else { [alarm_url()] },
+    () => {
+      if not has_token { Peers.receiver.token = none }
+      _ = start_keeper()
+      expect alarms_around(at("09:12")) == (0, 1) and heard() == ["1: ALPHA 39 at risk"]
+    },
+  )
+}
+
+test "only a 2xx ends the retries, which come every 5 seconds" {
+  with_receiver(() => {
+    Peers.receiver.status = each(303, 404, 409, 429, 500)
+    _ = start_keeper()
+    skip_to(at("09:12"))
+    wait(20s)
+    expect Peers.receiver.tries is [first, .., last]
+      and Peers.receiver.tries.size == 4
+      and 15s <= last.0 - first.0 < 16s
+    expect shown().starts_with("WARNING: sending alarms: alarm 1 isn't confirmed")
+    Peers.receiver.status = each(200, 299)
+    wait(20s)
+    expect Peers.receiver.tries.size == 5 and not shown().contains("WARNING")
   })
 }

@@ -1,10 +1,11 @@
-// The state folder, which has a file for each day and one about the keeper itself. The tasks share
-// nothing else, so a restart carries on from just what they saw.
+// The state folder, which has a file for each day, one about the keeper itself, and the records of
+// alarms. The tasks share nothing else, so a restart carries on from just what they saw.
 import bytes { Bytes }
 import error
 import io
 import semaphore
 import time
+import ./alarms { Announced, Outbox }
 import ./calendar { Day }
 import ./cutoffs { Cutoff, Notice }
 import ./levels { Outlook, Threshold, default_warn, default_warn_pending }
@@ -47,6 +48,7 @@ pub data StateFolder { top: Path }
 // Creates the folder if it's new, and keeps other keepers out until the result is dropped.
 pub fn StateFolder.occupy(self) -> io.Lock {
   io.make_folders(@days())
+  io.make_folders(@alarms())
 
   // The wait outlasts the moment for which `is_occupied` holds the lock.
   io.lock("{@top}/", 2s) catch io.Error { reason: :busy, .. } {
@@ -109,9 +111,27 @@ pub fn StateFolder.change_schedule<E>(
   })
 }
 
+// Only one task uses the records of alarms, so it needn't take turns.
+pub fn StateFolder.outbox(self) -> Outbox { load<Outbox>(@outbox_file()) else Outbox() }
+
+pub fn StateFolder.save_outbox(self, outbox: Outbox) {
+  io.save(@outbox_file(), bytes.encode(outbox))
+}
+
+pub fn StateFolder.announced(self, date: time.Date) -> Announced {
+  load<Announced>(@announced_file(date)) else Announced {}
+}
+
+pub fn StateFolder.save_announced(self, date: time.Date, announced: Announced) {
+  io.save(@announced_file(date), bytes.encode(announced))
+}
+
 fn StateFolder.overview_file(self) -> Path { "{@top}/overview" }
 fn StateFolder.days(self) -> Path { "{@top}/days" }
 fn StateFolder.day_file(self, date: time.Date) -> Path { "{@days()}/{date.text()}" }
+fn StateFolder.alarms(self) -> Path { "{@top}/alarms" }
+fn StateFolder.outbox_file(self) -> Path { "{@alarms()}/outbox" }
+fn StateFolder.announced_file(self, date: time.Date) -> Path { "{@alarms()}/{date.text()}" }
 
 fn load<T: Bytes<bytes.Anywhere> + Owned>(file: Path) -> T? {
   saved = io.read(file) catch io.Error { reason: :missing, .. } { return none }

@@ -1,0 +1,88 @@
+// The duty of sending alarms. It only reads what the other duties have saved, so they never wait
+// for the receiver.
+import tasks
+import time
+import zone
+import ./alarms { Outbox, news_in }
+import ./calendar { Day }
+import ./duties { SomeFailed, log }
+import ./levels { Finding, Outlook }
+import ./receiver { Receiver }
+import ./state { StateFolder }
+import ./steady_clock { now }
+
+const duty = "sending alarms"
+const pause = 2s
+const retry_pause = 5s
+
+// With no receiver it still runs, which clears an earlier run's alert.
+pub data Announcer { folder: StateFolder, receiver: Receiver?, market: zone.Zone }
+
+// Returns when the task is canceled.
+pub fn Announcer.run(self) {
+  // This leaves time for the first two looks at the trades, but doesn't wait for a share that
+  // hangs.
+  if tasks.sleep(pause) is not :woke { return }
+  duties.repeat(@folder, duty, pause, retry_pause, () => @send_alarms())
+}
+
+// Sends alarms until there's nothing more to tell.
+fn Announcer.send_alarms(self) {
+  destination = @receiver else return
+  var outbox = @folder.outbox()
+  loop {
+    @deliver(edit outbox, destination)
+
+    overview = @folder.existing_overview()
+    failing = overview.alerts.keys().filter(name => name != duty).sorted()
+    Survey { news, problems } = @survey(overview.outlook(now()))
+    outbox.issue_if_due(failing, news)
+    if outbox.outgoing is none {
+      if problems.is_empty() { return }
+      fail SomeFailed { problems }
+    }
+  }
+}
+
+// Sends the outgoing alarm, if there is one.
+fn Announcer.deliver(self, edit outbox: Outbox, destination: Receiver) {
+  alarm = outbox.outgoing else return
+
+  // A retry saves it too, since what was read may come from a save that never synced.
+  @folder.save_outbox(outbox)
+  destination.post(alarm)
+  log("sent alarm {alarm.id}")
+
+  // It stays outgoing until all of it is recorded, so a crash in between only repeats it.
+  for date, levels in alarm.levels {
+    var announced = @folder.announced(date)
+    announced.record(levels)
+    @folder.save_announced(date, announced)
+  }
+
+  outbox.confirm()
+  @folder.save_outbox(outbox)
+}
+
+// A day that can't be read adds a problem, and doesn't silence the others.
+data Survey { news: List<Finding> = [], problems: List<Text> = [] }
+
+fn Announcer.survey(self, outlook: Outlook) -> Survey {
+  today = @market.to_local(outlook.now).date
+  yesterday = today.plus_days(-1) else panic("the clock is at the start of the calendar")
+  var survey = Survey {}
+  for date in @folder.dates_from(yesterday) {
+    survey.news.append(@news_of(date, outlook)) catch e { survey.problems.push("{date}: {e}") }
+  }
+
+  survey
+}
+
+fn Announcer.news_of(self, date: time.Date, outlook: Outlook) -> List<Finding> {
+  announced = @folder.announced(date)
+
+  // Reading a month of large days every few seconds would slow the other duties.
+  if announced.levels.is_empty() and not outlook.is_near(Day(date, @market).start) { return [] }
+  schedule = @folder.schedule(date) else return []
+  news_in(schedule, announced, outlook)
+}
