@@ -18,6 +18,7 @@ pub shared type FakeOperator {
   pub writes_latin1: Bool = false,
   pub checks_expiry: Bool = false,
   pub accepts_at_once: Bool = false,
+  pub most_mw: F64? = none,  // If it answers at once, it rejects each larger amount by name.
   pub failing_puts: FailurePoint? = none,
   pub stale_newest: Int? = none,  // its answer while a version is stuck in its own queue
   pub receiver: FakeReceiver = FakeReceiver {},  // One value has to stand for all the services.
@@ -87,12 +88,32 @@ fn FakeOperator.receive(edit self, request: PeerRequest) -> FakeResponse {
 
   if @accepts_at_once {
     @messages.push(
-      message_json(@messages.size + 1, version.day, version.number, `"type":"accepted"`)
+      message_json(@messages.size + 1, version.day, version.number, @verdict_on(version))
     )
   }
 
   @received.push(version)
   FakeResponse { status: 202 }
+}
+
+fn FakeOperator.verdict_on(self, version: Received) -> Text {
+  var entries = List<Text>()
+  for partner, values in version.series {
+    for index, mw in values {
+      if @most_mw is some(most) and mw > most {
+        entries.push(
+          json.object()
+            .put("partner", partner)
+            .put("interval", index + 1)
+            .put("reason", "over {most} MW")
+            .finish()
+        )
+      }
+    }
+  }
+
+  if entries.is_empty() { return `"type":"accepted"` }
+  `"type":"partly_rejected","rejections":[` + entries.join(",") + "]"
 }
 
 data Entry { partner: Text, interval: Int }

@@ -2,7 +2,8 @@
 import sim
 import server/scenarios {
   CommandResult, HostProcess, Peers, becomes_true, main_host, peer_address, set_peer,
-  set_disk_fault, move_clock, read_file_bytes, run_command, start_command, wait, write_file,
+  set_disk_fault, move_clock, read_file_bytes, remove_file, run_command, start_command, wait,
+  write_file,
 }
 import ./fake_operator { FakeOperator, message_json }
 import ./model { Model, ModelReport, Quarter }
@@ -1378,5 +1379,145 @@ test "only a 2xx ends the retries, which come every 5 seconds" {
     Peers.receiver.status = each(200, 299)
     wait(20s)
     expect Peers.receiver.tries.size == 5 and not shown().contains("WARNING")
+  })
+}
+
+// ## The cases of risks and alarms, which have the default options
+
+const case_day = "2027-01-09"
+
+fn in_berlin(clock: Str) -> Moment { at(clock) - 24h * 51 - 1h }
+
+// A trade on that day, from 10:00 in Berlin.
+fn deal(partner: Str, side: Str, mw: Int, to: Str = "10:15") -> Text {
+  "{partner},{partner},{side},{in_berlin("10:00")},{in_berlin(to)},{mw}"
+}
+
+fn start_case(clock: Str, lines: [Str]) -> HostProcess {
+  skip_to(in_berlin(clock))
+  write_trades(lines)
+  start_keeper("")
+}
+
+// Skips to this time, and lets every duty have its turn.
+fn reach(clock: Str) {
+  skip_to(in_berlin(clock))
+  wait(15s)
+}
+
+test "a rejection is announced as it comes to be at risk, is missed or is corrected" {
+  with_receiver(() => {
+    Peers.accepts_at_once = true
+    Peers.most_mw = 500.0
+    _ = start_case("08:00", [deal("GAMMA", "buy", 900, "10:30")])
+    reach("08:40")
+    expect run_command("risks --state state") == CommandResult { stdout: "{all_clear}\n" }
+    expect listed("--within 2h")
+      == (
+        3,
+        "at risk: 2 (450 MWh); missed: 0 (0 MWh) level fix by partner day from to MWh status "
+          + "at risk 09:45 CET GAMMA 2027-01-09 10:00 CET 10:30 CET 450 to fix: rejected (over 500 MW)",
+      )
+
+    expect alarms_around(in_berlin("08:45")) == (0, 1)
+    expect Peers.receiver.tries[0].1
+      == `{"id":1,"failing":[],"items":[{"day":"2027-01-09","partner":"GAMMA","interval":41,`
+        + `"level":"at risk","fix_by":"2027-01-09T08:45:00.000Z","mwh":225,`
+        + `"status":"to fix: rejected (over 500 MW)"}]}`
+    expect alarms_around(in_berlin("09:00")) == (1, 2)
+    expect alarms_around(in_berlin("09:44:30")) == (2, 3)
+
+    reach("09:50")
+    stdout = """
+      at risk: 1 (225 MWh); missed: 1 (225 MWh)
+      level    fix by     partner  day         from       to         MWh  status
+      at risk  10:00 CET  GAMMA    2027-01-09  10:15 CET  10:30 CET  225  to fix: rejected (over 500 MW)
+      missed   09:45 CET  GAMMA    2027-01-09  10:00 CET  10:15 CET  225  too late: rejected (over 500 MW)
+
+      """
+    expect run_command("risks --state state") == CommandResult { exit_code: 3, stdout }
+
+    reach("09:51")
+    write_trades([deal("GAMMA", "buy", 90, "10:30")])
+    wait(15s)
+    expect heard().size == 3
+    reach("09:55")
+    expect heard()
+      == ["1: GAMMA 41 at risk", "2: GAMMA 42 at risk", "3: GAMMA 41 missed", "4: GAMMA 42 agreed"]
+    expect listed() is (0, text) and text.starts_with("at risk: 0 (0 MWh); missed: 1 (22.5 MWh)")
+  })
+}
+
+fn last_item() -> (Text, F64, Text) {
+  some([item]) = Peers.receiver.alarms.last()?.items else panic("the last alarm has one item")
+  (item.level, item.mwh, item.status)
+}
+
+test "an unanswered version is at risk until it's accepted" {
+  with_receiver(() => {
+    _ = start_case("09:00", [deal("ALPHA", "buy", 5)])
+    expect alarms_around(in_berlin("09:42")) == (0, 1)
+    expect last_item() == ("at risk", 1.25, "pending: no answer yet")
+    reach("09:50")
+    expect heard().size == 1 and listed().0 == 3
+    reach("09:52")
+    announce(1, acceptance, case_day)
+    expect heard().size == 2 and last_item() == ("agreed", 0.0, "agreed")
+  })
+}
+
+fn report_from(partner: Str, entries: Str) {
+  announce(1, "\"type\":\"mismatch\",\"partner\":\"{partner}\",\"declared\":[{entries}]", case_day)
+}
+
+test "mismatches are at risk by their gaps, even with no trade" {
+  with_receiver(() => {
+    Peers.accepts_at_once = true
+    _ = start_case("09:00", [deal("BETA", "sell", 10), deal("DELTA", "buy", 4)])
+    for (partner, mw) in [("ZETA", "0.001"), ("BETA", "-7.5"), ("DELTA", "null")] {
+      report_from(partner, "\{\"interval\":41,\"mw\":{mw}\}")
+    }
+
+    stdout = """
+      at risk: 3 (1.62525 MWh); missed: 0 (0 MWh)
+      level    fix by     partner  day         from       to             MWh  status
+      at risk  09:45 CET  BETA     2027-01-09  10:00 CET  10:15 CET    0.625  to fix: the partner has -7.5
+      at risk  09:45 CET  DELTA    2027-01-09  10:00 CET  10:15 CET        1  to fix: the partner has null
+      at risk  09:45 CET  ZETA     2027-01-09  10:00 CET  10:15 CET  0.00025  to fix: the partner has 0.001
+
+      """
+    expect run_command("risks --state state") == CommandResult { exit_code: 3, stdout }
+    expect listed("--partner BETA") is (3, text) and text.starts_with("at risk: 1 (0.625 MWh)")
+    expect listed("--partner beta") == (0, all_clear)
+
+    report_from("ZETA", "")
+    expect heard()
+      == ["1: ZETA 41 at risk", "2: BETA 41 at risk", "3: DELTA 41 at risk", "4: ZETA 41 agreed"]
+  })
+}
+
+test "an alarm outlasts a failing receiver and a crash, and a failing duty is announced" {
+  with_receiver(() => {
+    first = start_case("09:00", [deal("ALPHA", "buy", 5)])
+    Peers.receiver.status = 500
+    reach("09:42")
+    reach("09:44")
+    first.signal(:kill)
+    _ = start_keeper("")
+    reach("09:50")
+    expect listed() is (4, text) and text.starts_with("WARNING: sending alarms")
+    reach("09:52")
+    announce(1, acceptance, case_day)
+
+    Peers.receiver.status = 200
+    reach("09:55")
+    expect heard() == ["1: ALPHA 41 at risk", "2: ALPHA 41 agreed"]
+
+    remove_file("trades.csv")
+    wait(10s)
+    expect heard()[2..] == ["3: reading trades"] and listed().0 == 4
+    write_trades([deal("ALPHA", "buy", 5)])
+    wait(10s)
+    expect heard()[3..] == ["4: "] and listed() == (0, all_clear)
   })
 }
