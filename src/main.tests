@@ -1382,6 +1382,182 @@ test "only a 2xx ends the retries, which come every 5 seconds" {
   })
 }
 
+test "a slow or dead receiver holds up no other duty, and hears everything later" {
+  trouble = each(scenarios.PeerResponse.stall, :down, :drop, :slow(20s))
+  with_receiver(() => {
+    set_peer("receiver", trouble)
+    _ = start_keeper()
+    skip_to(at("09:12"))
+    wait(3s)
+    write_trades([purchase(1, "09:30", "10:30", 7)])
+    wait(3s)
+    expect received() == "1: [5, 5, 5, 5], 2: [7, 7, 7, 7]"
+    announce(2, acceptance)
+    expect shown().starts_with("WARNING: sending alarms") and shown().contains("4 agreed")
+
+    set_peer("receiver", :ok)
+    wait(16s)
+    expect heard() == ["1: ALPHA 39 at risk", "2: ALPHA 39 agreed"] and listed() == (0, all_clear)
+  })
+}
+
+test "a restart announces what changed while no alarms went, and nothing twice" {
+  with_receiver(() => {
+    skip_to(at("09:12"))
+    for _ in 0..2 { start_keeper().signal(:kill) }
+    expect Peers.receiver.tries.size == 1
+    skip_to(at("09:27"))
+    _ = start_keeper()
+    expect heard() == ["1: ALPHA 39 at risk", "2: ALPHA 40 at risk"]
+    expect Peers.receiver.tries.size == 2
+  })
+}
+
+test "a run with no receiver stops warning of alarms, and the next with one carries on" {
+  with_receiver(() => {
+    Peers.receiver.status = 500
+    skip_to(at("09:12"))
+    start_keeper().signal(:kill)
+    expect shown().contains("sending alarms")
+
+    second = start_command("ALARM_URL= {run_arguments} --zone UTC")
+    announce(1, acceptance)
+    expect listed() == (0, all_clear)
+    second.signal(:kill)
+
+    Peers.receiver.status = 200
+    _ = start_keeper()
+    expect heard() == ["1: ALPHA 39 at risk", "2: ALPHA 39 agreed"]
+  })
+}
+
+test "alarms cover yesterday, and no earlier day" {
+  (hours, later) = each((24, 1), (48, 0))
+  with_receiver(() => {
+    write_trades([purchase(1, "09:30", "09:45", 5)])
+    _ = start_keeper()
+    expect alarms_around(at("09:12")) == (0, 1)
+    move_clock(1h * hours)
+    announce(1, acceptance)
+    expect heard().size == 1 + later
+  })
+}
+
+test "a later day is announced once it's near, and cleared though it's no longer near" {
+  with_receiver(() => {
+    write_trades(["1,ALPHA,buy,2027-03-03T09:00:00Z,2027-03-03T09:15:00Z,5"])
+    start_keeper("--zone UTC --days-ahead 2 --warn-pending 48h").signal(:kill)
+    _ = start_keeper()
+    expect heard() == ["1: ALPHA 37 at risk"]
+    announce(1, acceptance, "2027-03-03")
+    expect heard()[1..] == ["2: ALPHA 37 agreed"]
+  })
+}
+
+test "a clock that was ahead doesn't make the keeper forget what it announced" {
+  with_receiver(() => {
+    skip_to(at("09:12"))
+    first = start_keeper()
+    move_clock(24h * 365)
+    wait(6s)
+    skip_to(at("09:13"))
+    wait(10s)
+    first.signal(:kill)
+    _ = start_keeper("--zone UTC --trust-clock")
+    expect heard() == ["1: ALPHA 39 at risk", "2: keeping time", "3: "]
+  })
+}
+
+test "a day that can't be read isn't called agreed, and doesn't silence the others" {
+  with_receiver(() => {
+    write_trades([
+      purchase(1, "09:30", "09:45", 5),
+      "2,BETA,buy,{at("00:00") + 24h},{at("00:15") + 24h},8",
+    ])
+    _ = start_keeper()
+    expect alarms_around(at("09:12")) == (0, 1)
+    write_file(day_file, "nonsense")
+    wait(10s)
+    skip_to(at("23:42"))
+    wait(10s)
+    expect heard().last() is some(last)
+      and last.ends_with("chasing partners, sending versions, BETA 1 at risk")
+    expect Peers.receiver.levels[("2027-03-01", "ALPHA", 39)] == "at risk"
+    expect run_command("status --state state").stdout.contains("sending alarms: 2027-03-01")
+  })
+}
+
+test "a damaged outbox doesn't start the ids again" {
+  with_receiver(() => {
+    skip_to(at("09:12"))
+    _ = start_keeper()
+    write_file("state/alarms/outbox", "nonsense")
+    expect alarms_around(at("09:27")) == (1, 1) and listed().0 == 4
+  })
+}
+
+test "alarms go though the trade file's share hangs from the start" {
+  with_receiver(() => {
+    start_keeper().signal(:kill)
+    skip_to(at("09:12"))
+    write_file("share/trades.csv", trade_file([]))
+    set_disk_fault(:stalled("share"))
+    _ = start_command("run --trades share/trades.csv --state state --zone UTC")
+    wait(10s)
+    expect heard() == ["1: ALPHA 39 at risk"]
+  })
+}
+
+test "more than 1,000 items go in several alarms at once" {
+  with_receiver(() => {
+    lines = List.filled_by(60, index => "{index},P{index},buy,{at("00:00")},{at("09:00")},1")
+    write_trades(lines.map(line => line[..]))
+    _ = start_keeper()
+    expect Peers.receiver.alarms.map(alarm => alarm.items.size) == [1000, 1000, 160]
+  })
+}
+
+test "whatever fails, what stays at risk or missed is announced, and what's agreed is cleared" {
+  with_receiver(() => {
+    main_host().start_service("{run_arguments} --zone UTC")
+    wait(3s)
+    expect alarms_around(at("09:12")) == (0, 1)
+    Peers.messages.push(message_json(1, "2027-03-01", 1, rejection_at(40)))
+    simulate(except: [:clock_jump], () => wait(8s))
+
+    wait(1m)
+    levels = [39, 40].map(interval => Peers.receiver.levels.get(("2027-03-01", "ALPHA", interval)))
+    expect levels == [some("agreed"), some("at risk")] and listed().0 == 3
+  })
+}
+
+test "a flaky receiver hears of every missed quarter hour, through power cuts" {
+  with_receiver(() => {
+    set_peer("receiver", :flaky(50))
+    main_host().start_service("{run_arguments} --zone UTC")
+    for round in 1..=20 {
+      write_trades([
+        purchase(1, "00:00", "{(round / 4).zero_pad(2)}:{(round % 4 * 15).zero_pad(2)}", 1),
+      ])
+      wait(1s * round)
+      main_host().power_loss()
+      main_host().start()
+    }
+
+    set_peer("receiver", :ok)
+    wait(1m)
+    expect Peers.receiver.levels.count((_, level) => level == "missed") == 20
+  })
+}
+
+test "a wrong ALARM_URL stops a run before it begins" {
+  with_machine(["ALARM_URL=desk"], () => {
+    refused = run_command(run_arguments)
+    expect refused.exit_code == 1 and refused.stderr.contains("ALARM_URL")
+    expect listed().0 == 1
+  })
+}
+
 // ## The cases of risks and alarms, which have the default options
 
 const case_day = "2027-01-09"
