@@ -936,7 +936,7 @@ fn write_model_trades(desk: Model) {
 }
 
 fn follow_model(steps: [Step]) {
-  with_machine(() => {
+  with_receiver(() => {
     var desk = Model {}, moment = at("09:00")
     write_model_trades(desk)
     var keeper = start_keeper(without_waits)
@@ -996,6 +996,8 @@ fn follow_model(steps: [Step]) {
       }
 
       expect_as_in(desk)
+      wait(3s)
+      expect_levels(edit desk, moment)
     }
   })
 }
@@ -1011,6 +1013,28 @@ fn expect_as_in(desk: Model) {
       and row.contains("rejected (no)") == desk.shows_rejection(quarter)
       and not row.contains(if desk.closed.has(quarter) { "to fix" } else { "too late" })
   }
+}
+
+fn expect_levels(edit desk: Model, moment: Moment) {
+  status = run_command("status --state state").stdout
+  (code, listing) = listed("--json")
+  var is_any_at_risk = false
+  for quarter in Quarter.all {
+    row = status.lines().first_where(line => line.starts_with("ALPHA    {quarter.from}"))
+      else panic("each has a row")
+    level = desk.announce(quarter, row, Peers.cutoff, moment)
+    for title in ["at risk", "missed", "agreed"] {
+      expect listing.contains("\"interval\":{quarter.interval},\"level\":\"{title}\"")
+        == (level == title and title != "agreed")
+    }
+
+    if level == "at risk" { is_any_at_risk = true }
+    told = Peers.receiver.levels.get(("2027-03-01", "ALPHA", quarter.interval)) else "agreed"
+    expect told == desk.announced[Int(quarter)]
+  }
+
+  expect code
+    == if status.contains("WARNING: keeping time") { 4 } else if is_any_at_risk { 3 } else { 0 }
 }
 
 test "the operator's copy and the status follow a plain model" (steps: Steps) {

@@ -23,6 +23,7 @@ pub data Model {
   versions: List<ModelVersion> = [ModelVersion { mw: [1; 3] }],
   closed: List<Quarter> = [],
   report: ModelReport? = none,
+  announced: List<Text> = ["agreed", "agreed", "agreed"],
 }
 
 pub fn Model.close(edit self, cutoff: Duration, now: Moment) {
@@ -111,4 +112,27 @@ pub fn Model.is_agreed(self, quarter: Quarter) -> Bool {
   }
 
   not is_disputed and outcomes.all(mw => mw == traded)
+}
+
+// The level that a row of the status has with the default thresholds. It's announced if it has one.
+pub fn Model.announce(
+  edit self,
+  quarter: Quarter,
+  row: Str,
+  cutoff: Duration,
+  now: Moment,
+) -> Text? {
+  time_left = if @closed.has(quarter) { 0s } else { at(quarter.from) - cutoff - now }
+  level: Text = if @is_agreed(quarter) {
+    "agreed"
+  } else if row.contains("too late") {
+    "missed"
+  } else if time_left <= (if row.contains("to fix") { 1h } else { 3m }) {
+    "at risk"
+  } else {
+    return none
+  }
+
+  @announced[Int(quarter)] = level
+  level
 }
