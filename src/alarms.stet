@@ -7,7 +7,6 @@ import ./amounts { Slot }
 import ./levels { Finding, Level, Outlook }
 import ./risks { Item, item_of }
 import ./schedules { Schedule }
-import ./status { mentioned_slots }
 
 const max_items = 1000
 
@@ -32,7 +31,7 @@ pub fn Announced.record(edit self, levels: Map<Slot, Level>) {
 // Returns the slots whose level differs from the one that was announced.
 pub fn news_in(schedule: Schedule, announced: Announced, outlook: Outlook) -> List<Finding> {
   var slots = Set.of(announced.levels.keys())
-  slots.extend(mentioned_slots(schedule).filter(slot => outlook.is_near(slot.start)))
+  slots.extend(outlook.candidates(schedule))
 
   var news = List<Finding>()
   for slot in slots {

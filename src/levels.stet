@@ -3,7 +3,7 @@ import ./amounts { Slot }
 import ./calendar { Day }
 import ./cutoffs { Cutoff }
 import ./schedules { Schedule }
-import ./standings { Standing, standing_of }
+import ./standings { Standing, is_unlisted, standing_of, unlisted_is_agreed }
 import ./status { mentioned_slots }
 
 // Lists go in this order.
@@ -57,16 +57,35 @@ pub fn Outlook.is_near(self, start: Moment) -> Bool {
 
 // Returns all that's at risk or missed, by partner and then by time.
 pub fn Outlook.risks_in(self, schedule: Schedule) -> List<Finding> {
-  var risks = List<Finding>()
-  for slot in mentioned_slots(schedule) {
-    if @is_near(slot.start)
-        and @assess(schedule, slot) is some(finding)
-        and finding.level is not :agreed {
-      risks.push(finding)
+  claim every risk in result {
+    risk.level is not :agreed and @level_of(schedule, risk.slot) == risk.level
+  }
+
+  // None is left out.
+  claim every slot: Slot {
+    if @level_of(schedule, slot) is some(:at_risk | :missed) {
+      any risk in result { risk.slot == slot }
     }
   }
 
-  risks
+  @candidates(schedule)
+    .filter_map(slot => @assess(schedule, slot))
+    .filter(finding => finding.level is not :agreed)
+}
+
+// Returns the slots that could be at risk or missed.
+pub fn Outlook.candidates(self, schedule: Schedule) -> List<Slot> {
+  claim every slot: Slot {
+    if @level_of(schedule, slot) is some(:at_risk | :missed) { result.has(slot) }
+  }
+
+  prove every slot: Slot {
+    if is_unlisted(schedule, slot) { @level_of(schedule, slot) == :agreed }
+  } by {
+    unlisted_is_agreed(schedule, slot, @cutoff, @now)
+  }
+
+  mentioned_slots(schedule).filter(slot => @is_near(slot.start))
 }
 
 pub fn Finding.rank(self) -> (Int, Moment, Str) { (Int(@level), @fix_by, @slot.partner) }

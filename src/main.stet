@@ -13,7 +13,7 @@ import sockets
 import time
 import tzdata
 import zone
-import ./amounts { Partner }
+import ./amounts { Partner, Slot }
 import ./cutoffs { Cutoff, Notice }
 import ./health { health_of }
 import ./keeper { Keeper }
@@ -231,6 +231,29 @@ fn show_status(options: StatusOptions) {
 
 // Returns the exit code.
 fn show_risks(options: RisksOptions) -> u8 {
+  // It exits with 4 just if the keeper isn't running, has been silent or has a failing duty.
+  claim if succeeds {
+    last StateFolder.is_occupied returned is_running
+      and last StateFolder.existing_overview returned saved
+      and last Clock.now returned wall
+      and (result != 4)
+        == (is_running and wall <= (saved.heartbeat else wall) + 30s and saved.alerts.is_empty())
+  }
+
+  // It never exits with 0 while anything is at risk in a day that it read.
+  claim if succeeds and result == 0 {
+    last risks_on(_, _, seen, partner) returned found
+      and partner == options.partner
+      and every risk in found { risk.level is not :at_risk }
+      and last StateFolder.existing_overview returned saved
+      and last Clock.now returned wall
+      and seen.now >= wall
+      and seen.cutoff.notice == saved.notice
+      and seen.cutoff.closed_through == saved.closed_through
+      and seen.warn == (options.within else saved.warn)
+      and seen.warn_pending == saved.warn_pending
+  }
+
   folder = StateFolder { top: options.state.path() }
   overview = folder.existing_overview()
   market = zone_named(overview.zone_name)
@@ -238,12 +261,8 @@ fn show_risks(options: RisksOptions) -> u8 {
   keeper_health = health_of(folder, overview, market, now)
   outlook = Outlook { ..overview.outlook(now), warn: options.within else overview.warn }
 
-  var found = List<Finding>()
-  for date in dates_shown(folder, options.day, market.to_local(now).date) {
-    if folder.schedule(date) is some(schedule) { found.append(outlook.risks_in(schedule)) }
-  }
-
-  if options.partner is some(partner) { found.retain(risk => risk.slot.partner == partner) }
+  dates = dates_shown(folder, options.day, market.to_local(now).date)
+  found = risks_on(folder, dates, outlook, options.partner)
 
   io.write_stdout(
     if options.json {
@@ -255,6 +274,40 @@ fn show_risks(options: RisksOptions) -> u8 {
 
   if not keeper_health.is_working { return 4 }
   if found.any(risk => risk.level is :at_risk) { 3 } else { 0 }
+}
+
+fn risks_on(
+  folder: StateFolder,
+  dates: [time.Date],
+  outlook: Outlook,
+  partner: Partner?,
+) -> List<Finding> {
+  claim if succeeds {
+    every date in dates { StateFolder.schedule(_, date) returned _ }
+  }
+
+  claim if succeeds {
+    every StateFolder.schedule(_, _) returned kept {
+      if kept is some(schedule) {
+        every slot: Slot {
+          if outlook.level_of(schedule, slot) == :at_risk
+              and (partner is none or partner == slot.partner) {
+            any risk in result { risk.slot == slot and risk.level is :at_risk }
+          }
+        }
+      }
+    }
+  }
+
+  var found = List<Finding>()
+  for date in dates {
+    schedule = folder.schedule(date) else continue
+    found.append(
+      outlook.risks_in(schedule).filter(risk => partner is none or partner == risk.slot.partner)
+    )
+  }
+
+  found
 }
 
 fn main() -> u8 {

@@ -309,7 +309,34 @@ pub spec fn is_in_order(schedule: Schedule, slot: Slot) -> Bool {
     and not is_disputed(schedule, slot)
 }
 
+// No trade, version or report gives the slot an amount.
+pub spec fn is_unlisted(schedule: Schedule, slot: Slot) -> Bool {
+  amount_in(schedule.traded, slot) == 0
+    and schedule.history.newest_amount(slot) == 0
+    and declared_for(schedule, slot) is none
+    and every version in schedule.history.delivered { not version.changes.has(slot) }
+}
+
 // ## What the back office relies on
+
+// The status hides nothing by leaving such a slot out.
+pub proof fn unlisted_is_agreed(schedule: Schedule, slot: Slot, cutoff: Cutoff, now: Moment) {
+  claim if is_unlisted(schedule, slot) {
+    standing_of(schedule, slot, cutoff, now).group() is :agreed
+  }
+
+  unsent_cannot_change(schedule.history.delivered, schedule.verdicts, slot)
+}
+
+proof fn unsent_cannot_change(delivered: [Version], verdicts: Map<Int, Verdict>, slot: Slot) {
+  claim if every version in delivered { not version.changes.has(slot) } {
+    not could_change(delivered, verdicts, slot)
+  }
+
+  if not delivered.is_empty() {
+    unsent_cannot_change(delivered[..delivered.size - 1], verdicts, slot)
+  }
+}
 
 // Whichever of the missing verdicts come, and whatever they say, the operator is left with the
 // traded amount in a slot that's shown as agreed.

@@ -4,8 +4,8 @@ import zone
 import ./amounts { Mw, Partner, Slot }
 import ./calendar { quarter_hour }
 import ./cutoffs { Cutoff }
-import ./schedules { Figure, Schedule }
-import ./standings { Group, Standing, standing_of }
+import ./schedules { Figure, Report, Schedule }
+import ./standings { Group, Standing, declared_for, is_unlisted, standing_of }
 
 // Neighboring quarter hours with one partner that all stand alike.
 data Stretch { partner: Partner, start: Moment, end: Moment, standing: Standing }
@@ -55,13 +55,40 @@ fn stretches_of(schedule: Schedule, cutoff: Cutoff, now: Moment) -> List<Stretch
 }
 
 pub fn mentioned_slots(schedule: Schedule) -> List<Slot> {
+  claim every slot: Slot { result.has(slot) or is_unlisted(schedule, slot) }
+
   var slots = Set.of(schedule.traded.keys())
   slots.extend(schedule.history.newest_amounts().keys())
   for partner, report in schedule.reports {
-    for start, _ in report.declared { slots.add(Slot { partner, start }) }
+    invariant every slot: Slot {
+      slots.has(slot)
+        or is_unlisted(schedule, slot)
+        or (_rest.has(slot.partner) and declared_for(schedule, slot) is not none)
+    }
+
+    add_declared(edit slots, partner, report)
   }
 
   slots.keys().sorted_by(slot => (slot.partner[..], slot.start))
+}
+
+fn add_declared(edit slots: Set<Slot>, partner: Partner, report: Report) {
+  claim every slot: Slot {
+    slots.has(slot)
+      == ((old slots).has(slot) or (slot.partner == partner and report.declared.has(slot.start)))
+  }
+
+  for start, _ in report.declared {
+    invariant every slot: Slot {
+      slots.has(slot)
+        == ((old slots).has(slot)
+          or (slot.partner == partner
+            and report.declared.has(slot.start)
+            and not _rest.has(slot.start)))
+    }
+
+    slots.add(Slot { partner, start })
+  }
 }
 
 pub fn describe_standing(standing: Standing) -> Text {
