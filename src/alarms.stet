@@ -7,6 +7,7 @@ import ./amounts { Slot }
 import ./levels { Finding, Level, Outlook }
 import ./risks { Item, item_of }
 import ./schedules { Schedule }
+import ./standings { holds_traded, is_disputed }
 
 const max_items = 1000
 
@@ -30,17 +31,35 @@ pub fn Announced.record(edit self, levels: Map<Slot, Level>) {
 
 // Returns the slots whose level differs from the one that was announced.
 pub fn news_in(schedule: Schedule, announced: Announced, outlook: Outlook) -> List<Finding> {
-  var slots = Set.of(announced.levels.keys())
-  slots.extend(outlook.candidates(schedule))
+  claim every finding in result {
+    outlook.level_of(schedule, finding.slot) == finding.level
+      and finding.level != announced.level(finding.slot)
+      and finding.day == schedule.day
+  }
 
-  var news = List<Finding>()
-  for slot in slots {
-    if outlook.assess(schedule, slot) is some(finding) and finding.level != announced.level(slot) {
-      news.push(finding)
+  claim every slot: Slot {
+    if outlook.level_of(schedule, slot) is some(level) and level != announced.level(slot) {
+      any finding in result { finding.slot == slot }
     }
   }
 
-  news
+  // The desk is never stood down while the operator lacks our amount, or a partner disputes it.
+  claim every finding in result {
+    if finding.level is :agreed {
+      holds_traded(schedule, finding.slot) and not is_disputed(schedule, finding.slot)
+    }
+  }
+
+  var slots = Set.of(announced.levels.keys())
+  slots.extend(outlook.candidates(schedule))
+  prove every slot: Slot {
+    if outlook.level_of(schedule, slot) is some(level) and level != announced.level(slot) {
+      slots.has(slot)
+    }
+  }
+
+  outlook.assess_each(schedule, slots.keys())
+    .filter(finding => finding.level != announced.level(finding.slot))
 }
 
 // The body is kept as text, so that even a later release retries it unchanged.

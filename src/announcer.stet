@@ -46,6 +46,18 @@ fn Announcer.send_alarms(self) {
 
 // Sends the outgoing alarm, if there is one.
 fn Announcer.deliver(self, edit outbox: Outbox, destination: Receiver) {
+  // Only an alarm that's on disk is sent, so a restart can't give its id to another.
+  claim before Receiver.post(_, sent) {
+    last StateFolder.save_outbox(_, saved) returned _ and identical(saved.outgoing, some(sent))
+  }
+
+  // Nothing counts as announced before the receiver has it.
+  claim before StateFolder.save_announced(_, _, _) { Receiver.post returned _ }
+  claim before StateFolder.save_outbox(_, saved) {
+    saved.last_id == (old outbox).last_id
+      and (identical(saved.outgoing, (old outbox).outgoing) or Receiver.post returned _)
+  }
+
   alarm = outbox.outgoing else return
 
   // A retry saves it too, since what was read may come from a save that never synced.

@@ -52,6 +52,10 @@ fn Outlook.closes_within(self, span: Threshold, start: Moment) -> Bool {
 
 // Whether a quarter hour is close enough to its cutoff to be at risk or missed.
 pub fn Outlook.is_near(self, start: Moment) -> Bool {
+  claim every schedule: Schedule, slot: Slot {
+    if not result and slot.start >= start { @level_of(schedule, slot) is none | some(:agreed) }
+  }
+
   @closes_within(max(@warn, @warn_pending), start)
 }
 
@@ -68,9 +72,19 @@ pub fn Outlook.risks_in(self, schedule: Schedule) -> List<Finding> {
     }
   }
 
-  @candidates(schedule)
-    .filter_map(slot => @assess(schedule, slot))
-    .filter(finding => finding.level is not :agreed)
+  @assess_each(schedule, @candidates(schedule)).filter(finding => finding.level is not :agreed)
+}
+
+pub fn Outlook.assess_each(self, schedule: Schedule, slots: [Slot]) -> List<Finding> {
+  claim every finding in result {
+    @level_of(schedule, finding.slot) == finding.level and finding.day == schedule.day
+  }
+
+  claim every slot in slots {
+    @level_of(schedule, slot) is none or any finding in result { finding.slot == slot }
+  }
+
+  slots.filter_map(slot => @assess(schedule, slot))
 }
 
 // Returns the slots that could be at risk or missed.

@@ -14,6 +14,7 @@ import time
 import tzdata
 import zone
 import ./amounts { Partner, Slot }
+import ./announcer { Announcer }
 import ./cutoffs { Cutoff, Notice }
 import ./health { health_of }
 import ./keeper { Keeper }
@@ -90,6 +91,11 @@ claim never uses History.issue except [Schedule.issue_if_due]
 // A version is given up only where it's proved to have expired.
 claim never uses History.withdraw except [Keeper.settle_expired]
 claim never uses Keeper.settle_expired except [Keeper.tend_day]
+
+// Every alarm is saved, sent and recorded by the one function that has the claims about that.
+claim never uses Receiver.post except [Announcer.deliver]
+claim never uses StateFolder.save_outbox except [Announcer.deliver]
+claim never uses StateFolder.save_announced except [Announcer.deliver]
 
 fn zone_named(name: Str) -> zone.Zone {
   tzdata.load(name) else fail error.other("{name} isn't a time zone, such as Europe/Berlin")
