@@ -2,6 +2,7 @@
 
 It answers each version after two seconds, and rejects amounts over 500 MW. The partner BETA
 forgets to declare anything until it's reminded. It stops by itself, by default after ten minutes.
+It also takes alarms at /alarms, and prints a line for each of their failing duties and items.
 """
 import json
 import sys
@@ -38,6 +39,13 @@ def judge(document):
         publish(day, "mismatch", partner="BETA", declared=declared)
 
 
+def show(alarm):
+    for duty in alarm["failing"]:
+        print(f"alarm {alarm['id']}: {duty} is failing", flush=True)
+    for item in alarm["items"]:
+        print(f"alarm {alarm['id']}: {item['partner']} {item['interval']} is {item['level']}", flush=True)
+
+
 class Handler(BaseHTTPRequestHandler):
     def do_GET(self):
         if self.path.startswith("/messages?after="):
@@ -53,8 +61,11 @@ class Handler(BaseHTTPRequestHandler):
         self.reply({})
 
     def do_POST(self):
-        reminded.add(self.day())
-        publish(self.day(), "mismatch", partner=self.body()["partner"], declared=[])
+        if self.path == "/alarms":
+            show(self.body())
+        else:
+            reminded.add(self.day())
+            publish(self.day(), "mismatch", partner=self.body()["partner"], declared=[])
         self.reply({})
 
     def day(self):
