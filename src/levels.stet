@@ -3,7 +3,7 @@ import ./amounts { Slot }
 import ./calendar { Day }
 import ./cutoffs { Cutoff }
 import ./schedules { Schedule }
-import ./standings { Standing, is_unlisted, standing_of, unlisted_is_agreed }
+import ./standings { Standing, is_unlisted, standing_of }
 import ./status { mentioned_slots }
 
 // Lists go in this order.
@@ -95,8 +95,6 @@ pub fn Outlook.candidates(self, schedule: Schedule) -> List<Slot> {
 
   prove every slot: Slot {
     if is_unlisted(schedule, slot) { @level_of(schedule, slot) == :agreed }
-  } by {
-    unlisted_is_agreed(schedule, slot, @cutoff, @now)
   }
 
   mentioned_slots(schedule).filter(slot => @is_near(slot.start))

@@ -324,18 +324,6 @@ pub proof fn unlisted_is_agreed(schedule: Schedule, slot: Slot, cutoff: Cutoff, 
   claim if is_unlisted(schedule, slot) {
     standing_of(schedule, slot, cutoff, now).group() is :agreed
   }
-
-  unsent_cannot_change(schedule.history.delivered, schedule.verdicts, slot)
-}
-
-proof fn unsent_cannot_change(delivered: [Version], verdicts: Map<Int, Verdict>, slot: Slot) {
-  claim if every version in delivered { not version.changes.has(slot) } {
-    not could_change(delivered, verdicts, slot)
-  }
-
-  if not delivered.is_empty() {
-    unsent_cannot_change(delivered[..delivered.size - 1], verdicts, slot)
-  }
 }
 
 // Whichever of the missing verdicts come, and whatever they say, the operator is left with the
