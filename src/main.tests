@@ -1511,6 +1511,17 @@ test "a day that can't be read isn't called agreed, and doesn't silence the othe
   })
 }
 
+test "no alarm is sent that can't be saved" {
+  with_receiver(() => {
+    _ = start_keeper()
+    set_disk_fault(:full)
+    expect alarms_around(at("09:12")) == (0, 0) and listed().0 == 4
+    set_disk_fault(:ok)
+    wait(10s)
+    expect heard() == ["1: ALPHA 39 at risk"]
+  })
+}
+
 test "a damaged outbox doesn't start the ids again" {
   with_receiver(() => {
     skip_to(at("09:12"))
