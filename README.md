@@ -1,6 +1,6 @@
 # Quarter Hour Schedule Keeper
 
-Keeps a grid operator's copy of a trader's power schedule current. `keeper run` watches a trade file, submits numbered versions ahead of a rolling cutoff, follows the operator's answers and chases partners who declared something different, all at once. `keeper status` shows the back office where each quarter hour stands.
+Keeps a grid operator's copy of a trader's power schedule current. `keeper run` watches a trade file, submits numbered versions ahead of a rolling cutoff, follows the operator's answers and chases partners who declared something different, all at once. `keeper status` shows the back office where each quarter hour stands, `keeper risks` lists just what's at risk or missed, and alarms tell them without their looking.
 
 ## Try it
 `stet build` writes the program to tmp/main. This runs it for 20 seconds against a stand-in operator:
@@ -21,7 +21,7 @@ It prints something like this. The totals count each partner's quarter hours.
     BETA     09:00 CET  10:00 CET     -10   -10       -10  to fix: the partner has 0
     GAMMA    18:00 CET  18:15 CET     900   900         0  to fix: rejected (over 500 MW)
 
-`status` shows today and later days, or the one given with `--day`. It begins with a warning if the keeper has stopped or has saved nothing for 30 seconds, or if something is failing. `run` logs to standard error, and can be stopped or killed at any time. Both exit with 2 for a wrong command line, and with 1 if they can't do their work.
+`status` shows today and later days, or the one given with `--day`. It begins with a warning if the keeper has stopped or has saved nothing for 30 seconds, or if something is failing. `run` logs to standard error, and can be stopped or killed at any time. All three commands exit with 2 for a wrong command line, and with 1 if they can't do their work.
 
 | Option of `run` | Default | |
 |-|-|-|
@@ -30,9 +30,49 @@ It prints something like this. The totals count each partner's quarter hours.
 | `--lead` | 5m | How long before a cutoff to stop gathering changes |
 | `--gather` | 15m | The longest that a change waits for others |
 | `--chase` | 10m | How often to follow up a mismatch or a rejection |
+| `--warn` | 1h | How long before its cutoff what's to fix is at risk, from 1m to 48h |
+| `--warn-pending` | 3m | The same for what's pending |
 | `--days-ahead` | 1 | How many days to schedule after the current one |
 | `--trust-clock` | off | Go by the machine's clock even if it's behind the last run's. Use it once, after correcting a clock that was ahead |
 | `--trust-cutoff` | off | Go by this run's `--cutoff` alone, and reopen what longer ones closed. Use it once, after a mistake such as 15h for 15m. `status` and later runs then see those quarter hours as open too |
+
+## Risks
+A partner's quarter hour may have a level, from what `status` shows. Lists go by level, then by cutoff, then by partner.
+
+| Level | |
+|-|-|
+| at risk | It's to fix, and its cutoff is at most `--warn` away. Or it's pending, and its cutoff is at most `--warn-pending` away, or past |
+| missed | It's too late |
+| agreed | It's agreed, or isn't listed |
+
+Its energy, in exact MWh, is a quarter of the larger gap: traded against accepted, or traded against the partner's amount. A partner's amount that isn't whole kilowatts counts as 0.
+
+`keeper risks --state FOLDER` covers the same days as `status`, changes nothing, and goes by the last run's options. After the warnings of `status`, it prints
+
+    at risk: 1 (225 MWh); missed: 1 (225 MWh)
+    level    fix by     partner  day         from       to         MWh  status
+    at risk  10:00 CET  GAMMA    2027-01-09  10:15 CET  10:30 CET  225  to fix: rejected (over 500 MW)
+    missed   09:45 CET  GAMMA    2027-01-09  10:00 CET  10:15 CET  225  too late: rejected (over 500 MW)
+
+Neighbors that `status` joins share a row if their level is the same, with the first's cutoff and their summed energy.
+
+| Option of `risks` | |
+|-|-|
+| `--day DATE` | Covers just that day |
+| `--partner CODE` | Narrows everything but the warnings |
+| `--within SPAN` | Replaces `--warn` for this look |
+| `--json` | Prints `{warnings, items}`, with an item `{day, partner, interval, level, fix_by, mwh, status}` for each quarter hour |
+
+It exits with 4 if the keeper isn't running, has saved nothing for 30 seconds, or has a failing duty. Otherwise it exits with 3 if anything listed is at risk, and else with 0.
+
+## Alarms
+If ALARM_URL is set, `run` posts `{id, failing, items}` there as JSON. ALARM_TOKEN is its bearer token if it's set, and then the URL has to be https or on the same machine. The stand-in operator takes alarms at /alarms.
+- `items` has each quarter hour, from yesterday on, whose level differs from the last one announced for it, which is at first agreed. One with no level is left out, so a warning stands until it's really agreed.
+- `failing` has the sorted names of the duties that `status` warns of, such as "reading trades", other than sending alarms.
+- An alarm goes within 10 seconds of a change to either. It has at most 1,000 items, and the rest follow at once.
+- Ids rise from 1. An alarm that gets no 2xx within 10 seconds is retried unchanged 5 seconds later, even after a restart, and the next waits for it. Meanwhile `status` warns of "sending alarms". A receiver should drop an id that it has already had.
+
+A keeper that has stopped or can't save sends no alarm, so have something run `risks` too. The ids and what was announced are kept in the state folder's alarms/.
 
 ## The trade file
 It's a CSV of all current trades, including today's finished ones. To cancel a trade, remove its line.
@@ -86,12 +126,16 @@ Each proof is about one step, from the state as it was loaded and the time as it
 | A quarter hour is agreed only if the last amount that was accepted is the traded one, and no verdict that's still missing could change that. So an accepted 5, an unanswered 7 and an unanswered 5 leave it pending | "Agreed" can still be undone by a second verdict on a version, or by one that was given up and turns up |
 | It isn't agreed while the partner's report has an amount other than the traded one, 0 included, unless the operator has accepted that amount in the reported version or a later one | Which report is kept, when several come, is only tested |
 | It does become agreed once the traded amount is both the last sent and the last accepted, with no such doubt or dispute. Nothing open is called too late, and nothing past its cutoff is called to fix. A change that missed its cutoff is called too late, unless the operator holds that amount anyway | The status text is only tested |
+| A quarter hour's level follows the table above, and its energy is the larger gap. One that `status` leaves out is agreed | Writing the energy as MWh, and the totals, are only tested |
+| `risks` exits with 4 just if the keeper isn't running, has saved nothing for 30 seconds or has a failing duty. It never exits with 0 while anything is at risk for the chosen partners in a day that it read, by the saved options or `--within` | Choosing the days, that it exits with 3 only for something at risk, and the table and the JSON, are only tested |
+| A day's news is just the quarter hours whose level differs from the announced one. None of it is agreed unless the operator holds the traded amount, no missing verdict could change that, and no partner disputes it. Any news, or a change to the failing duties, makes an alarm | Choosing the days, writing the news into alarms of at most 1,000 items, recording what they announced, and that they go in time, are only tested |
+| An alarm gets the next id, is never rewritten, and isn't sent before it's saved. It isn't recorded as announced, or saved as done, before the receiver has answered with a 2xx | That each step loads what the last one saved, even after a crash, and that the body has that id, are only tested |
 
-That no version is issued while another is outgoing is checked at run time.
+That no version is issued while another is outgoing is checked at run time, and the same goes for alarms.
 
 ## What's only tested
 Besides the second column above: the trade file's format, when a changing file counts, the warnings, the JSON, what's done with a message that can't be read, how long changes are gathered, and offering a rejected amount again.
 
-The whole program runs against a fake operator that checks each version: with each option, on days of 92 and 100 quarter hours, and through lost and late calls, kills, power cuts, full disks, a hung share and clock jumps. It's also compared with a plain model, on generated trades, answers and restarts with other cutoffs, `--trust-cutoff` or a clock that's set back.
+The whole program runs against a fake operator that checks each version, and a fake receiver that checks each alarm: with each option, on days of 92 and 100 quarter hours, and through lost and late calls, kills, power cuts, full disks, a hung share and clock jumps. Its versions, status and levels are also compared with a plain model, on generated trades, answers and restarts with other cutoffs, `--trust-cutoff` or a clock that's set back.
 
-test/run.sh runs the built program with 100,000 trades. By hand, a million trades with 200 partners over 32 days were sent within 5 seconds, in 400 MB.
+test/run.sh runs the built program with 100,000 trades, and alarms for 12,800 quarter hours. By hand, a million trades with 200 partners over 32 days were sent within 5 seconds, in 400 MB. With 200 partners, 44,600 items went out as 45 alarms in 3 seconds. Each alarm is made afresh, so with 60 full rejected versions of a day they went at about two a second.
