@@ -996,7 +996,7 @@ fn follow_model(steps: [Step]) {
       }
 
       expect_as_in(desk)
-      wait(3s)
+      wait(6s)  // Until its next heartbeat, a jump of the clock makes the keeper seem silent.
       expect_levels(edit desk, moment)
     }
   })
