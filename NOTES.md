@@ -45,7 +45,7 @@ The rest:
 - A message that can't be read, has no usable `id`, or is about a version that wasn't delivered, is logged and skipped. The status warns of the last one for 24 hours.
 - A trade file that's missing or has one bad line is refused whole, and the last good trades stay in force. After a restart, that holds only for the days that were already netted.
 - An appended trade counts at once, and any other change once the file has been still for a second. If it has kept changing for 10 seconds, it's enough that it lacks the same trades a second later. A keeper that has just started knows of no trades, so it then takes the file as it is.
-- A read of the trade file is given up after 25 seconds, with a warning, and tried again. The other duties carry on meanwhile, except during a keeper's first two looks.
+- A read of the trade file is given up after 25 seconds, with a warning, and tried again. The other duties carry on meanwhile, but during a keeper's first two looks only alarms do.
 - A trade has at most 10,000,000 MW. Partners' codes are compared exactly, including their case.
 - Once a day has ended, the trade file no longer changes it, but late messages do. Old days are never deleted.
 - The keeper ignores a clock that's set back, and warns of it. A restart and `status` carry on from the last time that it saved, until a run has `--trust-clock`. If `--cutoff` was shortened while the clock was ahead, up to 24 hours stay closed, until a run has `--trust-cutoff`. The two flags can be given together, and neither implies the other.
