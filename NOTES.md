@@ -1,8 +1,8 @@
 # Notes
 
 ## Open questions
-- How long may the alarm receiver take to answer? For now it has 10 seconds, as the operator has. Tries never overlap, and the next begins 5 seconds after one has failed, so a receiver that hangs is tried every 15 seconds.
-- What's the `fix by` of a quarter hour that an earlier run's longer `--cutoff` closed? For now it's by the last run's `--cutoff`, and so may lie ahead. For its level, that cutoff counts as past.
+- Should accepting a version also list its *later* repeats as accepted? The ticket for `--resend` says that one `accepted` does for them all, but SPEC.md and rule 3 forbid that. For now the rule stands, so an acceptance reaches only backward: with repeats 2 and 3, accepting 2 gives `1-2 accepted, 3 unanswered`. The quarter hours are agreed either way, and the repeats stop.
+- What goes when a repeat is due, but the same amounts would break rule 1 or 4? That's when a change is being gathered, or a closed amount has come to stand rejected. For now a version goes on time and keeps those rules, which ends the gathering early. It doesn't count as a repeat, so accepting it lists no other version as accepted.
 
 ## Rules that must always hold
 1. The rule on closed quarter hours protects the operator's copy, which a rejected amount never entered. A quarter hour past its cutoff stays closed, even after a restart with another `--cutoff` or a clock that was set back. The exception is a run with `--trust-cutoff`, which forgets what longer cutoffs closed. Whatever its own has closed stays closed.
@@ -18,13 +18,17 @@
 8. Whatever stays at risk or missed is announced once the receiver answers, even across crashes, and an id never stands for two different alarms.
 9. No alarm calls a quarter hour agreed unless it was when that alarm was made.
 10. `risks` never exits with 0 while something that it covers is at risk, or the keeper isn't working.
+11. With `--resend`, an unanswered version keeps being repeated for as long as an open quarter hour waits for its answer. One waits if it's "pending: no answer yet", or has a sent amount other than its accepted one.
+12. No repeat is made sooner than `--resend` after the version that it repeats, or for the sake of closed quarter hours alone.
 
 ## Other rules
-The owner has settled these four:
+The owner has settled these six:
 - The operator takes schedules by the small HTTP protocol in README.md. A real operator needs an adapter that keeps its promises.
 - A partner is chased by reminders that the operator passes on. The keeper never adopts a partner's figure: only the trade file changes an amount.
 - The defaults are Europe/Berlin and a cutoff 15 minutes before each quarter hour begins. Both are options.
 - Rejecting an amount doesn't take back an earlier acceptance of the same amount. It stays agreed, and is offered again if the rejection names it.
+- The alarm receiver has 10 seconds to answer, and the next try comes 5 seconds after a failure. So one that hangs is tried every 15 seconds.
+- `fix by` goes by the last run's `--cutoff`, even for a quarter hour that an earlier run's longer one closed, and so may lie ahead. For its level, that cutoff counts as past.
 
 The rest:
 - A quarter hour counts as closed from 30 seconds before its cutoff, which is the time allowed for a call to arrive.
@@ -34,6 +38,10 @@ The rest:
 - If the operator has a newer version than the state folder knows of, that day isn't sent until the right folder is back.
 - A rejected amount is offered again in a new version after each `--chase`, until its cutoff. When a whole version is rejected, that goes only for the amounts that the operator hadn't accepted before.
 - No version waits for a verdict, and none goes just to put a closed amount back. Putting one back doesn't shorten `valid_until`.
+- A repeat is due `--resend` after the newest delivered version was issued, if no verdict on that has been read. The wait carries on across restarts, and one repeat makes up for any time that the keeper was down.
+- A repeat changes nothing, so it races a cutoff only with a rejected amount. One that never arrived is replaced at once if a repeat is still due, and is never listed as accepted.
+- A version with no verdict is listed as accepted while a repeat of it stands accepted, or a repeat of that repeat, and so on. A rejection, whole or partial, counts only for the version that it names. An offer after `--chase` isn't a repeat, and nor is any version from before `--resend` existed.
+- While the newest version's time of issue lies ahead, as after `--trust-clock`, `--resend` counts from the start of the run.
 - A partner is reminded at once, after each `--chase`, and `--lead` before each disputed cutoff. A crash may repeat a reminder.
 - A mismatch ends when a newer report leaves it out, or when the operator accepts the partner's amount from us. It isn't shown or chased while our trades net to that amount.
 - A partner's amount that isn't whole kilowatts, such as 3.3333 or null, differs from any of ours. It's shown and passed on as the operator wrote it, and only a newer report ends it.
