@@ -4,15 +4,18 @@ import json
 import ./amounts { Amounts, Mw, Partner, Slot, amount_in }
 import ./calendar { Day }
 import ./cutoffs { Cutoff }
-import ./standings { accepted_amount, held_instead, holds_traded, is_traded_held, stands_rejected }
+import ./standings {
+  accepted_amount, held_instead, holds_traded, is_answer_awaited, is_traded_held, stands_rejected,
+}
 import ./steady_clock { has_waited }
 import ./versions { History, amount_after }
 
 pub data Timing {
   cutoff: Cutoff,
-  lead: Duration,    // before a cutoff, when gathering stops
-  gather: Duration,  // the longest that a change waits for others
-  chase: Duration,   // between reminders, and between offers of a rejected amount
+  lead: Duration,            // before a cutoff, when gathering stops
+  gather: Duration,          // the longest that a change waits for others
+  chase: Duration,           // between reminders, and between offers of a rejected amount
+  resend: Duration? = none,  // before a version that has no verdict is repeated
 }
 
 // The operator's answer to one version. Each Text is its reason for a rejection.
@@ -128,7 +131,7 @@ pub fn Schedule.is_version_due(self, timing: Timing, now: Moment) -> Bool {
   }
 
   if @history.outgoing is not none { return false }
-  if @is_offer_due(timing, now) { return true }
+  if @is_offer_due(timing, now) or @is_answer_overdue(timing, now) { return true }
   waiting = @history.unsent(@traded, timing.cutoff, now)
   if waiting.is_empty() { return false }
 
@@ -160,6 +163,15 @@ fn Schedule.is_offer_due(self, timing: Timing, now: Moment) -> Bool {
       timing.cutoff.is_open(slot.start, now) and not is_traded_held(self, slot)
     })
   }
+}
+
+// Whether it's time to repeat the newest delivered version.
+fn Schedule.is_answer_overdue(self, timing: Timing, now: Moment) -> Bool {
+  resend = timing.resend else return false
+  newest = @history.delivered.last() else return false
+  not @verdicts.has(newest.number)
+    and now >= newest.issued_at + resend
+    and is_answer_awaited(self, timing.cutoff, now)
 }
 
 pub fn Schedule.issue_if_due(edit self, timing: Timing, now: Moment) {
@@ -208,7 +220,7 @@ pub fn Schedule.issue_if_due(edit self, timing: Timing, now: Moment) {
   }
 
   if @is_version_due(timing, now) {
-    @history.issue(@traded, timing.cutoff, now, held_instead(self))
+    @history.issue(@traded, timing.cutoff, now, held_instead(self), @is_answer_overdue(timing, now))
   }
 }
 

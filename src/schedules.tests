@@ -1,5 +1,6 @@
 import ./amounts { Mw }
-import ./samples { amounts_at, at, day_of, schedule_with, usual_cutoff }
+import ./samples { amounts_at, at, day_of, deliver, schedule_with, usual_cutoff }
+import ./versions { Version }
 
 fn Schedule.trade(edit self, clock: Str, pairs: [(Str, Mw)]) {
   @set_traded(amounts_at(pairs), usual_cutoff, at(clock))
@@ -70,4 +71,78 @@ test "a rejected amount is offered again, until its cutoff" {
   expect schedule.record_verdict(1, each(Verdict.rejected("no"), :partly_rejected(reasons)))
   expect not schedule.is_due_at("08:09:59") and schedule.is_due_at("08:10")
   expect not schedule.is_due_at("09:45")
+}
+
+// ## Repeats
+
+const resending = Timing { ..samples.timing, resend: 2m }
+
+// Delivers the version that's due, if there is one.
+fn Schedule.send(edit self, clock: Str) -> Version? {
+  @issue_if_due(resending, at(clock))
+  version = copy @history.outgoing
+  @history.confirm(@history.last_number)
+  version
+}
+
+test "an unanswered version is repeated after each wait, if that's asked for" {
+  var schedule = schedule_with([("10:00", 5)])
+  expect not schedule.is_due_at("09:00")
+  expect schedule.send("08:01:59") is none and schedule.send("08:02")?.is_repeat == true
+  expect schedule.send("08:03:59") is none and schedule.send("08:04")?.is_repeat == true
+  expect schedule.history.newest_amounts() == amounts_at([("10:00", 5)])
+}
+
+test "any verdict on the newest version ends its repeats, and an offer isn't one" {
+  var schedule = schedule_with([("10:00", 5)])
+  verdict = each(Verdict.accepted, :rejected("no"), :partly_rejected(Map()))
+  expect schedule.record_verdict(1, verdict) and schedule.send("08:09") is none
+  expect schedule.send("08:10")?.is_repeat == if verdict is :rejected(_) { false } else { none }
+}
+
+test "nothing is repeated for closed or agreed quarter hours" {
+  var schedule = schedule_with([("12:00", 1)])
+  expect schedule.record_verdict(1, :accepted)
+  deliver(edit schedule, "08:30", [("10:00", 5), ("12:00", 1)])
+  expect schedule.send("09:44:30") is none and schedule.send("09:44:29") is not none
+}
+
+test "a late acceptance of the first version ends the repeats" {
+  var schedule = schedule_with([("10:00", 5)])
+  expect schedule.send("08:02") is not none and schedule.record_verdict(1, :accepted)
+  expect schedule.send("08:04") is none
+}
+
+test "a change back to the accepted amount is repeated, and so is a cancellation" {
+  var schedule = schedule_with([("10:00", 5)])
+  expect schedule.record_verdict(1, :accepted)
+  deliver(edit schedule, "08:30", [])
+  if each(false, true) { deliver(edit schedule, "08:30", [("10:00", 5)]) }
+  expect schedule.send("08:32")?.is_repeat == true
+}
+
+test "an amount that's to fix is repeated until it's accepted" {
+  var schedule = schedule_with([("10:00", 5)])
+  expect schedule.send("08:02") is not none
+  expect schedule.record_report("ALPHA", samples.report_of(1, [("10:00", 4)]))
+  if each(false, true) { expect schedule.record_verdict(1, :rejected("no")) }
+  expect schedule.send("08:04")?.is_repeat == true
+  expect schedule.record_verdict(2, :accepted) and schedule.send("08:06") is none
+}
+
+test "a change that's being gathered goes in place of a repeat" {
+  var schedule = schedule_with([("10:00", 5)])
+  schedule.trade("08:01", [("10:00", 7)])
+  expect schedule.send("08:01:59") is none and schedule.send("08:02")?.is_repeat == false
+  expect schedule.history.newest_amounts() == amounts_at([("10:00", 7)])
+}
+
+test "so does a version that puts a closed amount back" {
+  var schedule = schedule_with([("10:00", 5), ("12:00", 1)])
+  expect schedule.send("08:02") is not none and schedule.record_verdict(1, :rejected("no"))
+  expect schedule.send("09:44") is some(repeat)
+    and repeat.is_repeat
+    and repeat.valid_until == at("09:45")
+  expect schedule.send("09:46")?.is_repeat == false
+  expect schedule.history.newest_amounts() == amounts_at([("10:00", 0), ("12:00", 1)])
 }

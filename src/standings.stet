@@ -103,6 +103,15 @@ pub fn is_traded_held(schedule: Schedule, slot: Slot) -> Bool {
   progress.accepted == progress.traded and not progress.is_in_doubt
 }
 
+// Whether any open slot waits for the operator's answer.
+pub fn is_answer_awaited(schedule: Schedule, cutoff: Cutoff, now: Moment) -> Bool {
+  schedule.history.newest_amounts().any((slot, _) => {
+    cutoff.is_open(slot.start, now) and standing_of(schedule, slot, cutoff, now).awaits_answer()
+  })
+}
+
+fn Standing.awaits_answer(self) -> Bool { @state is :unanswered or @sent != @accepted }
+
 // What the partner declared, unless the operator has since accepted the same from us.
 pub fn unmet_figure(schedule: Schedule, slot: Slot) -> Figure? {
   progress_of(schedule, slot).disputed

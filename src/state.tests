@@ -112,3 +112,25 @@ test "a saved rejection of an unknown partner is no verdict, and the rest of its
   expect schedule.verdicts.keys() == [1]
   expect schedule.history.delivered.size == 2 and schedule.traded.values() == [Mw.units(901_000)]
 }
+
+// The last release without `--resend` saved this. Version 2 offers version 1's amounts again.
+const day_with_offer = """
+  8800002b0a2551a89f41aeb2c5aecbfbd2026201c192d36282f461686d1e0004bd00a664064547414d4d414b6f766572
+  20353030204d57606282f461686d1e0004bd00a664064547414d4d411aa0bb0d1e223fc6bf8c6406832b08241ff46119
+  5b511e00dc3208ab64061e007c5bea966406847f10e64d966153e402e0e0a206766b27820c830fb463ecbffa011e9666
+  edc68c640660e06282f461686d1e0004bd00a664064547414d4d411aa0bb0d1e9658c6bf8c6406021e1fd639c78c6406
+  601e0004bd00a66406601e1fc812c08c640660
+  """
+
+test "no version of an earlier release is a repeat, though it changed nothing" {
+  folder = StateFolder { top: "state" }
+  _lock = folder.occupy()
+  day = codec.from_hex(day_with_offer.replace("\n", "")) else panic("that's hex")
+  io.save("state/days/2027-01-09", day)
+
+  schedule = folder.schedule(day_of("2027-01-09").date) else panic("it was just saved")
+  expect schedule.history.delivered is [first, offer]
+    and offer.changes.is_empty()
+    and not first.is_repeat
+    and not offer.is_repeat
+}

@@ -19,6 +19,8 @@ pub data Version {
   put_back: Set<Slot> = Set(),
   // The first open quarter hour with a rejected amount. Offering that again does race its cutoff.
   first_rejected: Moment? = none,
+  // It says just what the previous delivered version did, and went because that had no answer.
+  is_repeat: Bool = false,
 }
 
 pub type History {
@@ -120,13 +122,15 @@ pub fn History.unsent(self, traded: Amounts, cutoff: Cutoff, now: Moment) -> Amo
   changes
 }
 
-// `held` has what the operator holds in place of each amount that stands rejected.
+// `held` has what the operator holds in place of each amount that stands rejected. Even if an
+// answer is overdue, the version is a repeat only if it has nothing to change.
 pub fn History.issue(
   edit self,
   traded: Amounts,
   cutoff: Cutoff,
   now: Moment,
   held: Amounts = Map(),
+  is_answer_overdue: Bool = false,
 ) {
   require @outgoing is none
   claim @outgoing is some(version) and version.number == old @last_number + 1
@@ -189,6 +193,7 @@ pub fn History.issue(
     number: @last_number,
     issued_at: now,
     valid_until,
+    is_repeat: is_answer_overdue and changes.is_empty(),
     changes,
     put_back,
     first_rejected,
