@@ -5,7 +5,7 @@ import time
 import server/scenarios { FakeResponse, PeerRequest, Peers }
 import ./fake_receiver { FakeReceiver }
 
-pub data Received { day: Text, number: Int, body: Text, series: Map<Text, List<F64>> }
+pub data Received { day: Text, number: Int, at: Moment, body: Text, series: Map<Text, List<F64>> }
 
 pub type FailurePoint = before_work | after_work
 
@@ -150,6 +150,7 @@ fn read_version(request: PeerRequest) -> Received {
   Received {
     day: request.text_at("day"),
     number: request.int_at("version"),
+    at: request.at,
     body: request.body,
     series,
   }

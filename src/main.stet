@@ -42,6 +42,7 @@ data RunOptions {
   lead: Lead = 5m,  // how long before a cutoff to stop gathering changes
   gather: Span = 15m,  // the longest that a change waits for others
   chase: Pause = 10m,  // how often to follow up a mismatch or a rejection
+  resend: Patience?,  // how long a version may go unanswered before it's sent again
   warn: Threshold = default_warn,  // how long before its cutoff what's to fix is at risk
   warn_pending: Threshold = default_warn_pending,  // the same for what's pending
   days_ahead: DaysAhead = 1,  // how many days to schedule after the current one
@@ -64,13 +65,17 @@ data RisksOptions {
 
 type Span = Duration where 0s <= it <= 24h
 type Pause = Duration where 1s <= it <= 24h
+type Patience = Duration where 10s <= it <= 24h
 type Lead = Duration where 1m <= it <= 24h  // Nothing is sent in the last 30 s before a cutoff.
 type DaysAhead = Int where 1 <= it <= 31
 
 Command is cli.Cli
 
 RunOptions is cli.Cli {
-  trades as "--trades FILE", state as "--state FOLDER", zone as "--zone NAME"
+  trades as "--trades FILE",
+  state as "--state FOLDER",
+  zone as "--zone NAME",
+  resend as "--resend SPAN"
 }
 
 StatusOptions is cli.Cli { state as "--state FOLDER", day as "--day DATE" }
@@ -108,6 +113,7 @@ fn run(options: RunOptions) {
       and started.timing.lead == options.lead
       and started.timing.gather == options.gather
       and started.timing.chase == options.chase
+      and started.timing.resend == options.resend
       and started.days_ahead == options.days_ahead
   }
 
@@ -167,7 +173,13 @@ fn run(options: RunOptions) {
     operator: grid_operator,
     receiver: alarm_receiver,
     market,
-    timing: Timing { cutoff, lead: options.lead, gather: options.gather, chase: options.chase },
+    timing: Timing {
+      cutoff,
+      lead: options.lead,
+      gather: options.gather,
+      chase: options.chase,
+      resend: options.resend,
+    },
     days_ahead: options.days_ahead,
   }
 

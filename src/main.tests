@@ -1604,10 +1604,10 @@ fn deal(partner: Str, side: Str, mw: Int, to: Str = "10:15") -> Text {
   "{partner},{partner},{side},{in_berlin("10:00")},{in_berlin(to)},{mw}"
 }
 
-fn start_case(clock: Str, lines: [Str]) -> HostProcess {
+fn start_case(clock: Str, lines: [Str], options: Str = "") -> HostProcess {
   skip_to(in_berlin(clock))
   write_trades(lines)
-  start_keeper("")
+  start_keeper(options)
 }
 
 // Skips to this time, and lets every duty have its turn.
@@ -1730,5 +1730,114 @@ test "an alarm outlasts a failing receiver and a crash, and a failing duty is an
     write_trades([deal("ALPHA", "buy", 5)])
     wait(10s)
     expect heard()[3..] == ["4: "] and listed() == (0, all_clear)
+  })
+}
+
+// ## Repeats
+
+test "--resend ranges from 10s to 24h, and is only for a run" {
+  (arguments, code, complaint) = each(
+    ("{run_arguments} --resend 10s", 1, "OPERATOR_URL"),
+    ("{run_arguments} --resend 24h --gather 0s", 1, "OPERATOR_URL"),
+    ("{run_arguments} --resend 9s", 2, "--resend"),
+    ("{run_arguments} --resend 1441m", 2, "--resend"),
+    ("status --state state --resend 2m", 2, "--resend"),
+  )
+
+  scenarios.run(main, autostart: false, () => {
+    write_trades([])
+    refused = run_command(arguments)
+    expect refused.exit_code == code and refused.stdout == "" and refused.stderr.contains(complaint)
+  })
+}
+
+const resending = "--resend 2m"
+
+fn start_unanswered(clock: Str, options: Str = resending) -> HostProcess {
+  start_case(clock, [deal("ALPHA", "buy", 5)], options)
+}
+
+// Lives through the time until then, so that a version that's early is seen.
+fn wait_until(clock: Str) { wait(in_berlin(clock) - Clock.now()) }
+
+// The versions that arrived, each within 5 s after its time and with its amount for 10:00.
+fn expect_arrivals(expected: [(Str, F64)]) {
+  expect Peers.received.size == expected.size
+  for index, (clock, mw) in expected {
+    version = Peers.received[index]
+    expect version.number == index + 1 and version.series["ALPHA"][40] == mw
+    expect in_berlin(clock) <= version.at <= in_berlin(clock) + 5s
+  }
+}
+
+test "an unanswered version is repeated until one is accepted" {
+  with_machine(() => {
+    _ = start_unanswered("09:00")
+    wait_until("09:05")
+    expect shown().contains("versions: 1-3 unanswered")
+    announce(3, acceptance, case_day)
+    reach("09:10")
+    expect shown().ends_with("5 5 5 agreed")
+    expect_arrivals([("09:00", 5.0), ("09:02", 5.0), ("09:04", 5.0)])
+    expect Peers.received.all(version => version.series == Peers.received[0].series)
+  })
+}
+
+test "without --resend it isn't, even if an earlier run had that" {
+  with_machine(() => {
+    if each(false, true) { start_unanswered("09:00").signal(:kill) }
+    _ = start_unanswered("09:00:03", "")
+    reach("09:40")
+    expect Peers.received.size == 1
+  })
+}
+
+test "the repeats end at the cutoff" {
+  with_machine(() => {
+    _ = start_unanswered("09:41")
+    wait_until("09:50")
+    expect_arrivals([("09:41", 5.0), ("09:43", 5.0)])
+    expect shown().ends_with("5 5 0 pending: no answer yet")
+  })
+}
+
+test "the wait carries on across a restart, and one repeat makes up for an outage" {
+  (restart, second, third) = each(("09:01:30", "09:02", "09:04"), ("09:09", "09:09", "09:11"))
+  with_machine(() => {
+    first = start_unanswered("09:00")
+    wait_until("09:01")
+    first.signal(:kill)
+    wait_until(restart)
+    _ = start_keeper(resending)
+    wait_until("{third}:10")
+    expect_arrivals([("09:00", 5.0), (second, 5.0), (third, 5.0)])
+  })
+}
+
+// Version 2 changes the amount, and version 3 repeats it.
+fn repeat_a_change() {
+  _ = start_unanswered("09:00", "{resending} --gather 0s")
+  wait_until("09:01")
+  write_trades([deal("ALPHA", "buy", 7)])
+  wait_until("09:03:05")
+  expect_arrivals([("09:00", 5.0), ("09:01", 7.0), ("09:03", 7.0)])
+}
+
+test "a rejected repeat is offered again by --chase, and its original stays unanswered" {
+  with_machine(() => {
+    repeat_a_change()
+    announce(3, whole_rejection, case_day)
+    expect shown().contains("versions: 1-2 unanswered, 3 rejected")
+    wait_until("09:13:10")
+    expect_arrivals([("09:00", 5.0), ("09:01", 7.0), ("09:03", 7.0), ("09:13", 7.0)])
+  })
+}
+
+test "a repeat that's due ends the gathering of a change" {
+  with_machine(() => {
+    _ = start_unanswered("09:00")
+    write_trades([deal("ALPHA", "buy", 7)])
+    wait_until("09:04:10")
+    expect_arrivals([("09:00", 5.0), ("09:02", 7.0), ("09:04", 7.0)])
   })
 }
