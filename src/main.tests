@@ -1777,7 +1777,7 @@ test "an unanswered version is repeated until one is accepted" {
     expect shown().contains("versions: 1-3 unanswered")
     announce(3, acceptance, case_day)
     reach("09:10")
-    expect shown().ends_with("5 5 5 agreed")
+    expect shown().contains("versions: 1-3 accepted") and shown().ends_with("5 5 5 agreed")
     expect_arrivals([("09:00", 5.0), ("09:02", 5.0), ("09:04", 5.0)])
     expect Peers.received.all(version => version.series == Peers.received[0].series)
   })
@@ -1823,6 +1823,24 @@ fn repeat_a_change() {
   expect_arrivals([("09:00", 5.0), ("09:01", 7.0), ("09:03", 7.0)])
 }
 
+test "an accepted repeat does for its original, and not for the version before that" {
+  with_machine(() => {
+    repeat_a_change()
+    announce(3, acceptance, case_day)
+    expect shown().contains("versions: 1 unanswered, 2-3 accepted")
+  })
+}
+
+test "a late acceptance of the original ends the repeats, and marks none of them accepted" {
+  with_machine(() => {
+    repeat_a_change()
+    announce(2, acceptance, case_day)
+    reach("09:10")
+    expect shown().contains("versions: 1 unanswered, 2 accepted, 3 unanswered partner")
+    expect shown().ends_with("7 7 7 agreed")
+  })
+}
+
 test "a rejected repeat is offered again by --chase, and its original stays unanswered" {
   with_machine(() => {
     repeat_a_change()
@@ -1839,5 +1857,22 @@ test "a repeat that's due ends the gathering of a change" {
     write_trades([deal("ALPHA", "buy", 7)])
     wait_until("09:04:10")
     expect_arrivals([("09:00", 5.0), ("09:02", 7.0), ("09:04", 7.0)])
+  })
+}
+
+test "a repeat is retried and expires, and one that never arrived isn't called accepted" {
+  (back, last, listed_versions) =
+    each(("09:03", 2, "1-2 accepted"), ("09:04:20", 3, "1 accepted, 2 never arrived, 3 accepted"))
+
+  with_machine(() => {
+    _ = start_unanswered("09:00")
+    Peers.failing_puts = :before_work
+    wait_until("09:02:10")
+    expect shown().contains("versions: 1 unanswered, 2 being sent")
+    wait_until(back)
+    Peers.failing_puts = none
+    wait(2s)
+    announce(last, acceptance, case_day)
+    expect shown().contains("versions: {listed_versions} partner")
   })
 }

@@ -114,10 +114,11 @@ fn describe_figure(figure: Figure) -> Text {
 // Returns a line such as "1-4 accepted, 5 unanswered".
 fn describe_versions(schedule: Schedule) -> Text {
   newest = schedule.history.last_number
+  fates = delivered_fates(schedule)
   var runs = List<Text>(), first = 1
   for number in 1..=newest {
-    fate = fate_of(schedule, number)
-    if number < newest and fate_of(schedule, number + 1) == fate { continue }
+    fate = fate_of(schedule, fates, number)
+    if number < newest and fate_of(schedule, fates, number + 1) == fate { continue }
     runs.push(
       if first == number { "{number} {fate.title}" } else { "{first}-{number} {fate.title}" }
     )
@@ -136,20 +137,27 @@ table Fate        | title: Str {
   rejected        | "rejected"
 }
 
-fn fate_of(schedule: Schedule, number: Int) -> Fate {
-  // A version is shown as accepted only on its own verdict.
-  claim (result is :accepted) == (schedule.verdicts.get(number) is some(:accepted))
+fn fate_of(schedule: Schedule, delivered: Map<Int, Fate>, number: Int) -> Fate {
+  if delivered.get(number) is some(fate) { return fate }
+  if schedule.history.outgoing?.number == number { :outgoing } else { :withdrawn }
+}
 
-  if schedule.verdicts.get(number) is some(verdict) {
-    return match verdict {
-      :accepted => :accepted
-      :partly_rejected(_) => :partly_rejected
-      :rejected(_) => :rejected
+// An acceptance also does for the versions that it repeats, but never for a newer one.
+fn delivered_fates(schedule: Schedule) -> Map<Int, Fate> {
+  var fates = Map<Int, Fate>(), has_accepted_repeat = false
+  for version in reverse schedule.history.delivered {
+    fate: Fate = match schedule.verdicts.get(version.number) {
+      some(:accepted) => :accepted
+      some(:partly_rejected(_)) => :partly_rejected
+      some(:rejected(_)) => :rejected
+      none => if has_accepted_repeat { :accepted } else { :unanswered }
     }
+
+    fates[version.number] = fate
+    has_accepted_repeat = version.is_repeat and (has_accepted_repeat or fate is :accepted)
   }
 
-  if schedule.history.was_delivered(number) { return :unanswered }
-  if schedule.history.outgoing?.number == number { :outgoing } else { :withdrawn }
+  fates
 }
 
 fn short(mw: Mw) -> Text { mw.text().without_trailing_zeros() }

@@ -1,3 +1,4 @@
+import ./schedules { Verdict }
 import ./samples {
   amounts_at, at, day_of, deliver, report_of, schedule_with, slot_at, zone_named, usual_cutoff,
 }
@@ -48,4 +49,43 @@ test "two partners never share a row" {
   shown = describe_day(schedule, zone_named("UTC"), usual_cutoff, at("09:00"))
   expect shown.contains("ALPHA    10:00 UTC  10:15 UTC")
   expect shown.contains("alpha    10:15 UTC  10:30 UTC")
+}
+
+// Versions 2 to 4 are repeats of version 1.
+fn repeated_schedule() -> Schedule {
+  var schedule = schedule_with([("10:00", 5)])
+  for number in 2..=4 {
+    schedule.history.issue(schedule.traded, usual_cutoff, at("08:30"), is_answer_overdue: true)
+    schedule.history.confirm(number)
+  }
+
+  schedule
+}
+
+test "an acceptance does for the versions that it repeats, and for no newer one" {
+  (number, listed) =
+    each((1, "1 accepted, 2-4 unanswered"), (3, "1-3 accepted, 4 unanswered"), (4, "1-4 accepted"))
+
+  var schedule = repeated_schedule()
+  expect schedule.record_verdict(number, :accepted) and describe_versions(schedule) == listed
+}
+
+test "a rejection counts only for the version that it names" {
+  (verdict, title) =
+    each((Verdict.rejected("no"), "rejected"), (:partly_rejected(Map()), "partly rejected"))
+
+  var schedule = repeated_schedule()
+  expect schedule.record_verdict(2, verdict) and schedule.record_verdict(4, :accepted)
+  expect describe_versions(schedule) == "1 accepted, 2 {title}, 3-4 accepted"
+
+  // A second verdict takes back all that the first did.
+  expect schedule.record_verdict(4, verdict)
+  expect describe_versions(schedule) == "1 unanswered, 2 {title}, 3 unanswered, 4 {title}"
+}
+
+test "the same amounts don't make a version a repeat" {
+  var schedule = repeated_schedule()
+  deliver(edit schedule, "08:40", [("10:00", 5)])
+  expect schedule.record_verdict(5, :accepted)
+  expect describe_versions(schedule) == "1-4 unanswered, 5 accepted"
 }
