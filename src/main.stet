@@ -22,7 +22,7 @@ import ./levels { Finding, Outlook, Threshold, default_warn, default_warn_pendin
 import ./operator { Operator }
 import ./receiver { Receiver }
 import ./risks { describe_risks, risks_as_json }
-import ./schedules { Schedule, Timing }
+import ./schedules { Resend, Schedule, Timing }
 import ./state { Overview, StateFolder, Turns }
 import ./status { describe_day }
 import ./steady_clock { SteadyClock, Time }
@@ -113,7 +113,7 @@ fn run(options: RunOptions) {
       and started.timing.lead == options.lead
       and started.timing.gather == options.gather
       and started.timing.chase == options.chase
-      and started.timing.resend == options.resend
+      and started.timing.resend?.span == options.resend
       and started.days_ahead == options.days_ahead
   }
 
@@ -178,7 +178,7 @@ fn run(options: RunOptions) {
       lead: options.lead,
       gather: options.gather,
       chase: options.chase,
-      resend: options.resend,
+      resend: options.resend.map(span => Resend { span, run_began: now }),
     },
     days_ahead: options.days_ahead,
   }

@@ -1876,3 +1876,24 @@ test "a repeat is retried and expires, and one that never arrived isn't called a
     expect shown().contains("versions: {listed_versions} partner")
   })
 }
+
+test "a clock that was ahead neither hurries a repeat nor holds it back" {
+  (ahead, flag) = each(("09:30", "--trust-clock"), ("09:00:03", ""))
+  with_machine(() => {
+    // The version is issued between two heartbeats, so even the saved time is before it.
+    first = start_case("09:00", [], resending)
+    skip_to(in_berlin(ahead))
+    write_trades([deal("ALPHA", "buy", 5)])
+    expect becomes_true(3s, () => Peers.received.size == 1)
+    first.signal(:kill)
+
+    skip_to(in_berlin("08:00"))
+    _ = start_keeper("{resending} {flag}")
+    wait_until("08:01:59")
+    expect Peers.received.size == 1
+    wait(6s)
+    expect Peers.received.size == 2
+    wait(2m)
+    expect Peers.received.size == 3
+  })
+}

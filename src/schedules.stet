@@ -12,10 +12,18 @@ import ./versions { History, amount_after }
 
 pub data Timing {
   cutoff: Cutoff,
-  lead: Duration,            // before a cutoff, when gathering stops
-  gather: Duration,          // the longest that a change waits for others
-  chase: Duration,           // between reminders, and between offers of a rejected amount
-  resend: Duration? = none,  // before a version that has no verdict is repeated
+  lead: Duration,          // before a cutoff, when gathering stops
+  gather: Duration,        // the longest that a change waits for others
+  chase: Duration,         // between reminders, and between offers of a rejected amount
+  resend: Resend? = none,  // before a version that has no verdict is repeated
+}
+
+pub data Resend { span: Duration, run_began: Moment }
+
+// A time of issue that lies ahead came from an earlier run, whose clock was ahead of this one's.
+// Such a version may be only seconds old, but it's at least as old as this run.
+fn Resend.has_waited(self, issued_at: Moment, now: Moment) -> Bool {
+  now >= (if issued_at > now { @run_began } else { issued_at }) + @span
 }
 
 // The operator's answer to one version. Each Text is its reason for a rejection.
@@ -170,7 +178,7 @@ fn Schedule.is_answer_overdue(self, timing: Timing, now: Moment) -> Bool {
   resend = timing.resend else return false
   newest = @history.delivered.last() else return false
   not @verdicts.has(newest.number)
-    and now >= newest.issued_at + resend
+    and resend.has_waited(newest.issued_at, now)
     and is_answer_awaited(self, timing.cutoff, now)
 }
 

@@ -75,7 +75,10 @@ test "a rejected amount is offered again, until its cutoff" {
 
 // ## Repeats
 
-const resending = Timing { ..samples.timing, resend: 2m }
+const resending = Timing {
+  ..samples.timing,
+  resend: Resend { span: 2m, run_began: Moment.epoch() },
+}
 
 // Delivers the version that's due, if there is one.
 fn Schedule.send(edit self, clock: Str) -> Version? {
