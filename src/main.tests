@@ -935,16 +935,19 @@ fn write_model_trades(desk: Model) {
   write_trades(lines.map(line => line[..]))
 }
 
-fn follow_model(steps: [Step]) {
+fn follow_model(steps: [Step], resend: Duration? = none) {
+  options = without_waits + (resend.map(span => " --resend {span}") else "")
   with_receiver(() => {
     var desk = Model {}, moment = at("09:00")
     write_model_trades(desk)
-    var keeper = start_keeper(without_waits)
+    var keeper = start_keeper(options)
     for step in steps {
       // Each step begins on a minute, and so is over well before the 30 s ahead of a cutoff.
       moment += if step is :idle { 20m } else { 1m }
       skip_to(moment)
       desk.close(Peers.cutoff, moment)
+      if resend is not none { wait(2s) }  // A repeat that has come due goes before the step.
+      desk.repeat_if_due(resend)
       newest = desk.versions.size
       match step {
         :trade(quarter, mw) => {
@@ -978,23 +981,24 @@ fn follow_model(steps: [Step]) {
           move_clock(-1h * hours_set_back)
           desk.trade(quarter, mw)
           write_model_trades(desk)
-          keeper = start_keeper("{without_waits} --cutoff {Peers.cutoff}")
+          keeper = start_keeper("{options} --cutoff {Peers.cutoff}")
         }
         :idle => {}
         :restart(cutoff) => {
           keeper.signal(:kill)
           Peers.cutoff = 30m * cutoff
           desk.close(Peers.cutoff, moment)
-          keeper = start_keeper("{without_waits} --cutoff {Peers.cutoff}")
+          keeper = start_keeper("{options} --cutoff {Peers.cutoff}")
         }
         :trust_cutoff(cutoff) => {
           keeper.signal(:kill)
           Peers.cutoff = 30m * cutoff
           desk.trust_cutoff(Peers.cutoff, moment)
-          keeper = start_keeper("{without_waits} --cutoff {Peers.cutoff} --trust-cutoff")
+          keeper = start_keeper("{options} --cutoff {Peers.cutoff} --trust-cutoff")
         }
       }
 
+      desk.repeat_if_due(resend)
       expect_as_in(desk)
       wait(6s)  // Until its next heartbeat, a jump of the clock makes the keeper seem silent.
       expect_levels(edit desk, moment)
@@ -1002,8 +1006,22 @@ fn follow_model(steps: [Step]) {
   })
 }
 
+// Returns what the status lists for each version, so "1-2 accepted" gives two items.
+fn listed_fates(status: Str) -> List<Text> {
+  line = status.lines().filter_map(text => text.strip_prefix("versions: "))[0]
+  var fates = List<Text>()
+  for part in line.split(',') {
+    (numbers, some(fate)) = part.trim().cut(' ') else panic("a fate follows the numbers")
+    last = (numbers.cut('-').1 else numbers).to_int() else panic("that's a number")
+    fates.grow_to(last, fate)
+  }
+
+  fates
+}
+
 fn expect_as_in(desk: Model) {
   status = run_command("status --state state").stdout
+  expect listed_fates(status) == desk.fates()
   rows = status.lines().filter(line => line.starts_with("ALPHA"))
   for quarter in Quarter.all {
     expect Peers.received.map(version => version.series["ALPHA"][quarter.interval - 1])
@@ -1040,6 +1058,18 @@ fn expect_levels(edit desk: Model, moment: Moment) {
 test "the operator's copy and the status follow a plain model" (steps: Steps) {
   set_time_limit(120s)
   follow_model(steps)
+}
+
+// A repeat then comes due between two steps, and never during one.
+const model_resend = 90s
+
+test "they follow it with --resend too" (steps: Steps) {
+  set_time_limit(120s)
+  follow_model(steps, model_resend)
+}
+
+test "a verdict that's taken back starts the repeats again" {
+  follow_model([:idle, :accept(1), :idle, :reject_whole(1), :idle, :accept(0)], model_resend)
 }
 
 type Verdicts = List<(Small, Bool)> where it.size <= 4

@@ -14,6 +14,8 @@ pub data ModelVersion {
   mw: [Int; 3],
   rejected: List<Quarter>? = none,
   put_back: List<Quarter> = [],
+  issued_at: Moment = at("09:00"),
+  original: Int? = none,  // for a repeat, the index of the version that began its series
 }
 
 pub data ModelReport { version: Int, quarter: Quarter, mw: Int }
@@ -24,9 +26,11 @@ pub data Model {
   closed: List<Quarter> = [],
   report: ModelReport? = none,
   announced: List<Text> = ["agreed", "agreed", "agreed"],
+  now: Moment = at("09:00"),
 }
 
 pub fn Model.close(edit self, cutoff: Duration, now: Moment) {
+  @now = now
   for quarter in Quarter.all {
     if now >= at(quarter.from) - cutoff { @closed.push_unique(quarter) }
   }
@@ -48,14 +52,52 @@ fn Model.send_changes(edit self) {
     return
   }
 
-  var next = ModelVersion { mw: @traded }
+  @versions.push(@next_version())
+}
+
+pub fn Model.repeat_if_due(edit self, resend: Duration?) {
+  span = resend else return
+  index = @versions.size - 1
+  newest = @versions[index]
+  if newest.rejected is not none or @now < newest.issued_at + span { return }
+  if not Quarter.all.any(quarter => @waits(quarter)) { return }
+
+  var next = @next_version()
+  if next.mw == newest.mw { next.original = newest.original else index }
+  @versions.push(next)
+}
+
+fn Model.waits(self, quarter: Quarter) -> Bool {
+  is_pending = not @is_agreed(quarter) and not @is_disputed(quarter)
+  not @closed.has(quarter) and (is_pending or @sent(quarter) != @accepted(quarter))
+}
+
+// What the status lists for each version.
+pub fn Model.fates(self) -> List<Text> {
+  List.filled_by(@versions.size, index => {
+    version = @versions[index]
+    is_covered = @versions[index + 1..].any(later => {
+      later.original == (version.original else index) and later.rejected is some([])
+    })
+
+    match version.rejected?.size {
+      none => if is_covered { "accepted" } else { "unanswered" }
+      some(0) => "accepted"
+      some(1) => "partly rejected"
+      some(_) => "rejected"
+    }
+  })
+}
+
+fn Model.next_version(self) -> ModelVersion {
+  var next = ModelVersion { mw: @traded, issued_at: @now }
   for quarter in @closed {
     mw = if @stands_rejected(quarter) { @accepted(quarter) } else { @sent(quarter) }
     next.mw[Int(quarter)] = mw
     if mw != @sent(quarter) { next.put_back.push(quarter) }
   }
 
-  @versions.push(next)
+  next
 }
 
 fn Model.sent(self, quarter: Quarter) -> Int { @versions[@versions.size - 1].mw[Int(quarter)] }
@@ -94,24 +136,24 @@ pub fn Model.hear(edit self, report: ModelReport) {
 }
 
 pub fn Model.is_agreed(self, quarter: Quarter) -> Bool {
-  traded = @traded[Int(quarter)]
   var outcomes: List<Int> = [0]  // every amount that the operator could hold in the end
-  var is_disputed = @report is some(report) and report.quarter == quarter and report.mw != traded
-  for index, version in @versions {
+  for version in @versions {
     mw = version.mw[Int(quarter)]
     outcomes.push(mw)
     rejected = version.rejected else continue
-    if rejected.has(quarter) {
-      outcomes.pop()
-    } else {
-      outcomes = [mw]
-      if @report is some(report) and index + 1 >= report.version and mw == report.mw {
-        is_disputed = false
-      }
-    }
+    if rejected.has(quarter) { outcomes.pop() } else { outcomes = [mw] }
   }
 
-  not is_disputed and outcomes.all(mw => mw == traded)
+  not @is_disputed(quarter) and outcomes.all(mw => mw == @traded[Int(quarter)])
+}
+
+fn Model.is_disputed(self, quarter: Quarter) -> Bool {
+  report = @report else return false
+  is_met = @versions[report.version - 1..].any(version => {
+    version.rejects(quarter) == false and version.mw[Int(quarter)] == report.mw
+  })
+
+  report.quarter == quarter and report.mw != @traded[Int(quarter)] and not is_met
 }
 
 // The level that a row of the status has with the default thresholds. It's announced if it has one.
