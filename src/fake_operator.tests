@@ -5,7 +5,14 @@ import time
 import server/scenarios { FakeResponse, PeerRequest, Peers }
 import ./fake_receiver { FakeReceiver }
 
-pub data Received { day: Text, number: Int, at: Moment, body: Text, series: Map<Text, List<F64>> }
+pub data Received {
+  day: Text,
+  number: Int,
+  at: Moment,
+  valid_until: Moment,
+  body: Text,
+  series: Map<Text, List<F64>>,
+}
 
 pub type FailurePoint = before_work | after_work
 
@@ -68,7 +75,7 @@ fn FakeOperator.receive(edit self, request: PeerRequest) -> FakeResponse {
     return FakeResponse {}
   }
 
-  valid_until = time.parse(request.text_at("valid_until")) else panic("that isn't a time")
+  valid_until = version.valid_until
   if @checks_expiry and request.at >= valid_until { return FakeResponse { status: 410 } }
 
   expect earlier.all(other => other.number < version.number)
@@ -151,6 +158,7 @@ fn read_version(request: PeerRequest) -> Received {
     day: request.text_at("day"),
     number: request.int_at("version"),
     at: request.at,
+    valid_until: time.parse(request.text_at("valid_until")) else panic("that isn't a time"),
     body: request.body,
     series,
   }

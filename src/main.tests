@@ -1927,3 +1927,50 @@ test "a clock that was ahead neither hurries a repeat nor holds it back" {
     expect Peers.received.size == 3
   })
 }
+
+// Two days go unanswered with `--resend 10s`, while things go wrong.
+fn repeat_through(trouble: fn()) {
+  with_machine(() => {
+    write_trades(["1,ALPHA,buy,{at("23:45")},{at("23:45") + 30m},5"])
+    main_host().start_service("{run_arguments} --zone UTC --resend 10s")
+    wait(9s)
+    trouble()
+    wait(35s)  // By now no call is still on its way.
+    move_clock(2m)
+    wait(15s)
+
+    for day in ["2027-03-01", "2027-03-02"] {
+      // None races a cutoff, so they expire as far apart as they were issued.
+      arrived = Peers.received.filter(version => version.day == day)
+      for index in 1..arrived.size {
+        expect arrived[index].valid_until >= arrived[index - 1].valid_until + 10s
+        expect arrived[index].series == arrived[0].series
+      }
+
+      newest = arrived.last() else panic("each day has a version")
+      expect Clock.now() <= newest.at + 15s
+      announce(newest.number, acceptance, day)
+      status = run_command("status --state state --day {day}").stdout
+      expect status.contains("1 agreed, 0 pending")
+      expect arrived.all(version => listed_fates(status)[version.number - 1] == "accepted")
+    }
+  })
+}
+
+test "whatever fails, the repeats carry on and none is early" {
+  set_time_limit(120s)
+  repeat_through(() => simulate(except: [:clock_jump], () => wait(6s)))
+}
+
+test "that holds with a flaky operator and power cuts too" {
+  repeat_through(() => {
+    set_peer("operator", :flaky(50))
+    for round in 1..=20 {
+      wait(1s * round)
+      main_host().power_loss()
+      main_host().start()
+    }
+
+    set_peer("operator", :ok)
+  })
+}
