@@ -105,9 +105,27 @@ pub fn is_traded_held(schedule: Schedule, slot: Slot) -> Bool {
 
 // Whether any open slot waits for the operator's answer.
 pub fn is_answer_awaited(schedule: Schedule, cutoff: Cutoff, now: Moment) -> Bool {
-  schedule.history.newest_amounts().any((slot, _) => {
+  unconfirmed_slots(schedule).any(slot => {
     cutoff.is_open(slot.start, now) and standing_of(schedule, slot, cutoff, now).awaits_answer()
   })
+}
+
+// Returns the slots that the newest whole or partial acceptance left out, or that have changed
+// since. After thousands of repeats, following every slot through them each second is too slow.
+fn unconfirmed_slots(schedule: Schedule) -> Set<Slot> {
+  var slots = Set<Slot>()
+  for version in reverse schedule.history.delivered {
+    match schedule.verdicts.get(version.number) {
+      some(:accepted) => return slots
+      some(:partly_rejected(reasons)) => {
+        slots.extend(reasons.keys())
+        return slots
+      }
+      some(:rejected(_)) | none => slots.extend(version.changes.keys())
+    }
+  }
+
+  slots
 }
 
 fn Standing.awaits_answer(self) -> Bool { @state is :unanswered or @sent != @accepted }
