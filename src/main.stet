@@ -22,7 +22,7 @@ import ./levels { Finding, Outlook, Threshold, default_warn, default_warn_pendin
 import ./operator { Operator }
 import ./receiver { Receiver }
 import ./risks { describe_risks, risks_as_json }
-import ./schedules { Resend, Schedule, Timing }
+import ./schedules { Patience, Resend, Schedule, Timing }
 import ./state { Overview, StateFolder, Turns }
 import ./status { describe_day }
 import ./steady_clock { SteadyClock, Time }
@@ -65,7 +65,6 @@ data RisksOptions {
 
 type Span = Duration where 0s <= it <= 24h
 type Pause = Duration where 1s <= it <= 24h
-type Patience = Duration where 10s <= it <= 24h
 type Lead = Duration where 1m <= it <= 24h  // Nothing is sent in the last 30 s before a cutoff.
 type DaysAhead = Int where 1 <= it <= 31
 
@@ -143,6 +142,12 @@ fn run(options: RunOptions) {
         }
       }
     }
+  }
+
+  // A wait that counts from the start of the run goes by the keeper's own time.
+  claim before Keeper.run(started) {
+    last SteadyClock.new(began) returned _
+      and (started.timing.resend?.run_began else began) == began
   }
 
   // Its time carries on from the last run's.

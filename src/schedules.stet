@@ -6,6 +6,7 @@ import ./calendar { Day }
 import ./cutoffs { Cutoff }
 import ./standings {
   accepted_amount, held_instead, holds_traded, is_answer_awaited, is_traded_held, stands_rejected,
+  waits_for_answer,
 }
 import ./steady_clock { has_waited }
 import ./versions { History, amount_after }
@@ -18,7 +19,9 @@ pub data Timing {
   resend: Resend? = none,  // before a version that has no verdict is repeated
 }
 
-pub data Resend { span: Duration, run_began: Moment }
+pub type Patience = Duration where 10s <= it <= 24h
+
+pub data Resend { span: Patience, run_began: Moment }
 
 // A time of issue that lies ahead came from an earlier run, whose clock was ahead of this one's.
 // Such a version may be only seconds old, but it's at least as old as this run.
@@ -138,6 +141,26 @@ pub fn Schedule.is_version_due(self, timing: Timing, now: Moment) -> Bool {
     }
   }
 
+  // An unanswered version is sent again for as long as an open quarter hour waits for it.
+  claim every slot: Slot {
+    if @history.outgoing is none
+        and @is_unanswered_too_long(timing, now)
+        and waits_for_answer(self, slot, timing.cutoff, now) {
+      result
+    }
+  }
+
+  // Until then, nothing follows an unanswered version but a change to an open quarter hour.
+  claim if result
+      and @history.delivered.last() is some(newest)
+      and not @verdicts.has(newest.number) {
+    any slot: Slot {
+      (@is_unanswered_too_long(timing, now) and waits_for_answer(self, slot, timing.cutoff, now))
+        or (timing.cutoff.leaves_time(slot.start, now)
+          and amount_in(@traded, slot) != @history.newest_amount(slot))
+    }
+  }
+
   if @history.outgoing is not none { return false }
   if @is_offer_due(timing, now) or @is_answer_overdue(timing, now) { return true }
   waiting = @history.unsent(@traded, timing.cutoff, now)
@@ -157,6 +180,16 @@ pub spec fn Schedule.has_use_for_version(self, slot: Slot) -> Bool {
   is_singled_out
     or amount_in(@traded, slot) != @history.newest_amount(slot)
     or not holds_traded(self, slot)
+}
+
+// The newest delivered version has no verdict, and `--resend` has passed since it was issued. If
+// that time lies ahead, it has passed since this run began.
+pub spec fn Schedule.is_unanswered_too_long(self, timing: Timing, now: Moment) -> Bool {
+  timing.resend is some(resend)
+    and @history.delivered.last() is some(newest)
+    and not @verdicts.has(newest.number)
+    and (now >= newest.issued_at + resend.span
+      or (now < newest.issued_at and now >= resend.run_began + resend.span))
 }
 
 // What was rejected is offered again while it's open, as the cause may have been put right.
@@ -225,6 +258,19 @@ pub fn Schedule.issue_if_due(edit self, timing: Timing, now: Moment) {
         cutoff.leaves_time(slot.start, later) and issued.valid_until <= slot.start - cutoff.notice
       }
     }
+  }
+
+  // A repeat says just what its original did, so accepting it can't pass off other amounts. It's
+  // never early, and never for closed quarter hours alone.
+  claim if (old @history).outgoing is none
+      and @history.outgoing is some(issued)
+      and issued.is_repeat {
+    issued.issued_at == now
+      and (old self).is_unanswered_too_long(timing, now)
+      and (any slot: Slot { waits_for_answer(old self, slot, timing.cutoff, now) })
+      and every slot: Slot {
+        @history.newest_amount(slot) == amount_after(@history.delivered, slot)
+      }
   }
 
   if @is_version_due(timing, now) {

@@ -105,6 +105,10 @@ pub fn is_traded_held(schedule: Schedule, slot: Slot) -> Bool {
 
 // Whether any open slot waits for the operator's answer.
 pub fn is_answer_awaited(schedule: Schedule, cutoff: Cutoff, now: Moment) -> Bool {
+  claim if schedule.history.outgoing is none {
+    result == any slot: Slot { waits_for_answer(schedule, slot, cutoff, now) }
+  }
+
   unconfirmed_slots(schedule).any(slot => {
     cutoff.is_open(slot.start, now) and standing_of(schedule, slot, cutoff, now).awaits_answer()
   })
@@ -113,9 +117,21 @@ pub fn is_answer_awaited(schedule: Schedule, cutoff: Cutoff, now: Moment) -> Boo
 // Returns the slots that the newest whole or partial acceptance left out, or that have changed
 // since. After thousands of repeats, following every slot through them each second is too slow.
 fn unconfirmed_slots(schedule: Schedule) -> Set<Slot> {
+  claim every slot: Slot {
+    result.has(slot) or is_confirmed(schedule.history.delivered, schedule.verdicts, slot)
+  }
+
+  delivered = schedule.history.delivered
   var slots = Set<Slot>()
-  for version in reverse schedule.history.delivered {
-    match schedule.verdicts.get(version.number) {
+  for index, version in reverse delivered {
+    invariant every slot: Slot {
+      if not slots.has(slot) and is_confirmed(delivered[..index], schedule.verdicts, slot) {
+        is_confirmed(delivered, schedule.verdicts, slot)
+      }
+    }
+
+    verdict: read Verdict? = schedule.verdicts.get(version.number)
+    match verdict {
       some(:accepted) => return slots
       some(:partly_rejected(reasons)) => {
         slots.extend(reasons.keys())
@@ -334,6 +350,20 @@ pub spec fn is_in_order(schedule: Schedule, slot: Slot) -> Bool {
   schedule.history.newest_amount(slot) == traded
     and accepted_amount(schedule.history.delivered, schedule.verdicts, slot) == traded
     and not is_disputed(schedule, slot)
+}
+
+// The slot's last amount is the accepted one, and no answer that's still to come can change that.
+spec fn is_confirmed(delivered: [Version], verdicts: Map<Int, Verdict>, slot: Slot) -> Bool {
+  amount_after(delivered, slot) == accepted_amount(delivered, verdicts, slot)
+    and not could_change(delivered, verdicts, slot)
+}
+
+// The slot is open, and is "pending: no answer yet" or was sent another amount than was accepted.
+pub spec fn waits_for_answer(schedule: Schedule, slot: Slot, cutoff: Cutoff, now: Moment) -> Bool {
+  accepted = accepted_amount(schedule.history.delivered, schedule.verdicts, slot)
+  cutoff.leaves_time(slot.start, now)
+    and (standing_of(schedule, slot, cutoff, now).state is :unanswered
+      or schedule.history.newest_amount(slot) != accepted)
 }
 
 // No trade, version or report gives the slot an amount.

@@ -173,6 +173,11 @@ pub fn History.issue(
       cutoff.leaves_time(slot.start, now) and version.valid_until == slot.start - cutoff.notice
     })
 
+  // It's a repeat just if an answer is overdue and it changes nothing.
+  claim @outgoing is some(version)
+    and version.issued_at == now
+    and version.is_repeat == (is_answer_overdue and version.changes.is_empty())
+
   var changes = @unsent(traded, cutoff, now), valid_until = now + lifetime
   for slot, _ in changes { valid_until = min(valid_until, slot.start - cutoff.notice) }
 
