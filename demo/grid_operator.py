@@ -1,8 +1,9 @@
-"""A stand-in for the grid operator: python3 grid_operator.py PORT [SECONDS]
+"""A stand-in for the grid operator: python3 grid_operator.py PORT [SECONDS [UNANSWERED]]
 
 It answers each version after two seconds, and rejects amounts over 500 MW. The partner BETA
 forgets to declare anything until it's reminded. It stops by itself, by default after ten minutes.
 It also takes alarms at /alarms, and prints a line for each of their failing duties and items.
+It never answers a day's first UNANSWERED versions, which by default are none.
 """
 import json
 import sys
@@ -12,6 +13,7 @@ from http.server import BaseHTTPRequestHandler, HTTPServer
 newest = {}  # version number, by day
 reminded = set()  # days
 feed = []  # (when it's published, message)
+unanswered = int(sys.argv[3]) if len(sys.argv) > 3 else 0
 
 
 def publish(day, kind, **fields):
@@ -22,6 +24,9 @@ def publish(day, kind, **fields):
 def judge(document):
     day = document["day"]
     newest[day] = document["version"]
+    if newest[day] <= unanswered:
+        return
+
     rejections, declared = [], []
     for series in document["series"]:
         partner = series["partner"]
