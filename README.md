@@ -30,11 +30,19 @@ It prints something like this. The totals count each partner's quarter hours.
 | `--lead` | 5m | How long before a cutoff to stop gathering changes |
 | `--gather` | 15m | The longest that a change waits for others |
 | `--chase` | 10m | How often to follow up a mismatch or a rejection |
+| `--resend` | off | How long a version may go unanswered before it's sent again, from 10s to 24h |
 | `--warn` | 1h | How long before its cutoff what's to fix is at risk, from 1m to 48h |
 | `--warn-pending` | 3m | The same for what's pending |
 | `--days-ahead` | 1 | How many days to schedule after the current one |
 | `--trust-clock` | off | Go by the machine's clock even if it's behind the last run's. Use it once, after correcting a clock that was ahead |
 | `--trust-cutoff` | off | Go by this run's `--cutoff` alone, and reopen what longer ones closed. Use it once, after a mistake such as 15h for 15m. `status` and later runs then see those quarter hours as open too |
+
+## Repeats
+With `--resend`, a day's newest delivered version that has no verdict that long after it was issued is sent again within 5 seconds, under the next number. That goes on, across restarts too, while an open quarter hour waits for the answer: it's "pending: no answer yet", or has a sent amount other than its accepted one.
+
+Accepting a repeat does for the versions that it repeats, so `status` lists those that have no verdict as accepted too. Accepting an earlier one makes the quarter hours agreed, but its later repeats stay unanswered. A rejection counts only for the version that it names.
+
+If a change is being gathered when a repeat is due, or a closed amount has to be put back, the version that goes has that too. It then isn't a repeat.
 
 ## Risks
 A partner's quarter hour may have a level, from what `status` shows. Lists go by level, then by cutoff, then by partner.
@@ -118,10 +126,11 @@ Each proof is about one step, from the state as it was loaded and the time as it
 | A running keeper's time never runs backward, and is never behind the machine's. Without `--trust-clock`, a restart sets it no earlier than the last run's saved time | That the time is saved every 5 seconds is only tested. With a clock that's behind, the keeper can't know what closed while it was down |
 | Each quarter hour nets to what was bought less what was sold. A new version has the day's netted amount for each that's still open | Getting those amounts from the file into each day is only tested |
 | Unless a version is outgoing, a new one is due once an open change is within `--lead` of its cutoff. None is due for the sake of closed quarter hours alone | That the tasks get round to it in time is only tested |
+| Unless a version is outgoing, a new one is due once the newest has had no verdict for `--resend`, while an open quarter hour waits. Sooner than that, or without `--resend`, only a change to an open quarter hour follows an unanswered version. A repeat has just its original's amounts, and is made only while an open quarter hour waits | While a version's time of issue lies ahead, as after `--trust-clock`, the wait counts from the start of the run. That a repeat goes within 5 seconds, and is recorded as one, are only tested |
 | A day's version numbers only go up. No version is rewritten, whether outgoing or delivered, and none is sent before it's saved | That each step loads what the last one saved, even after a crash, is only tested |
 | The document leaves out no partner that has an amount, and has exactly one amount for each quarter hour between the day's start and end | Finding that start and end, on days when the clocks change too, is only tested |
 | Interval N in a rejection, a mismatch or a reminder is the day's Nth quarter hour, however long the day is. A reminder has that quarter hour's amounts and cutoff | Reading a message's entries, when a reminder goes, and that it lists every open mismatch, are only tested |
-| An acceptance or a whole rejection of a delivered version is always recorded as such. A message about one version changes no other's verdict, and a version counts as accepted only on its own | Reading the message is only tested |
+| An acceptance or a whole rejection of a delivered version is always recorded as such. A message about one version changes no other's verdict, and a version counts as accepted only on its own, or if it has none, on that of a later repeat of it | Reading the message, and writing the line of versions, are only tested |
 | A partial rejection of a delivered version is recorded if each entry names one of the day's intervals, and a partner that this version or an earlier delivered one had an amount for. Otherwise it changes nothing | That those are just the partners in the version's document, and the warning, are only tested |
 | A quarter hour is agreed only if the last amount that was accepted is the traded one, and no verdict that's still missing could change that. So an accepted 5, an unanswered 7 and an unanswered 5 leave it pending | "Agreed" can still be undone by a second verdict on a version, or by one that was given up and turns up |
 | It isn't agreed while the partner's report has an amount other than the traded one, 0 included, unless the operator has accepted that amount in the reported version or a later one | Which report is kept, when several come, is only tested |
@@ -136,6 +145,8 @@ That no version is issued while another is outgoing is checked at run time, and 
 ## What's only tested
 Besides the second column above: the trade file's format, when a changing file counts, the warnings, the JSON, what's done with a message that can't be read, how long changes are gathered, and offering a rejected amount again.
 
-The whole program runs against a fake operator that checks each version, and a fake receiver that checks each alarm: with each option, on days of 92 and 100 quarter hours, and through lost and late calls, kills, power cuts, full disks, a hung share and clock jumps. Its versions, status and levels are also compared with a plain model, on generated trades, answers and restarts with other cutoffs, `--trust-cutoff` or a clock that's set back.
+The whole program runs against a fake operator that checks each version, and a fake receiver that checks each alarm: with each option, on days of 92 and 100 quarter hours, and through lost and late calls, kills, power cuts, full disks, a hung share and clock jumps. Its versions, status and levels are also compared with a plain model, with and without `--resend`, on generated trades, answers and restarts with other cutoffs, `--trust-cutoff` or a clock that's set back.
 
-test/run.sh runs the built program with 100,000 trades, and alarms for 12,800 quarter hours. By hand, a million trades with 200 partners over 32 days were sent within 5 seconds, in 400 MB. With 200 partners, 44,600 items went out as 45 alarms in 3 seconds. Each alarm is made afresh, so with 60 full rejected versions of a day they went at about two a second.
+test/run.sh runs the built program with 100,000 trades, and alarms for 12,800 quarter hours. test/resend.sh has it repeat a version of that size. By hand, a million trades with 200 partners over 32 days were sent within 5 seconds, in 400 MB. With 200 partners, 44,600 items went out as 45 alarms in 3 seconds. Each alarm is made afresh, so with 60 full rejected versions of a day they went at about two a second.
+
+Repeats are kept like other versions, so a long silence slows whatever looks at that day. With 200 partners and 8,640 repeats, which is 24 hours of `--resend 10s`, a repeat went at most 2 seconds late, and `status` and `risks` took a second. Each alarm took up to a second too, with `--warn 48h`. Those times grow with the count of repeats.
