@@ -116,34 +116,55 @@ No version waits for a verdict, and a retry says just what the first try did. So
 The keeper relies on the machine's clock, and on a call arriving within 30 seconds or never. An operator that refuses a version from its `valid_until` on is safe from later calls too. The state files have no checksum, so the keeper also relies on its disk not altering them.
 
 ## What's proved
-Each proof is about one step, from the state as it was loaded and the time as it was read.
+Each proof is about one step, from the state as it was loaded and the time as it was read. So these are only tested, for every rule below:
+- That each step loads what the last one saved, even after a crash, and that it runs in time.
+- That a day's saved trades match the trade file. "Traded" below means those saved amounts.
+- That the keeper issues a version only when one is due. The rules on what a new version says are proved for one that's due.
+- Reading the operator's messages, and saving a mismatch report or the entries of a partial rejection. The rules go by what was saved.
+- The text and the JSON that are printed or sent.
 
-| Proved | Where it stops |
+REVIEWS.md has cases in which the saved trades were stale, and versions, messages or warnings were late.
+
+| Versions | Where it stops |
 |-|-|
-| A new version gives each closed quarter hour its last delivered amount, or its last accepted one if that stands rejected. Once every delivered version has its verdict, it gives the accepted one, and isn't sent or valid past the cutoff of any quarter hour where it has another | It goes by the verdicts that had been recorded when it was issued. That the status keeps the reason is only tested |
-| Apart from what it puts back, a version that's sent differs from the last delivered one only in quarter hours that had over 30 seconds left by `--cutoff`, at the last look at the clock. It expires by their cutoffs, never by a closed one's, and isn't given up before it has expired | Deciding whether an unconfirmed version was delivered is only tested. If one that was given up turns up after the next was issued, the next isn't built on it |
-| Without `--trust-cutoff`, a restart with another cutoff reopens no quarter hour of the next 24 hours, and closes none that the old and new ones both leave open. With it, just what the given cutoff has closed is closed. The keeper runs by the cutoff that it saved | That a restart closes nothing more than this change does, and that `status` goes by the saved cutoff, are only tested |
-| A running keeper's time never runs backward, and is never behind the machine's. Without `--trust-clock`, a restart sets it no earlier than the last run's saved time | That the time is saved every 5 seconds is only tested. With a clock that's behind, the keeper can't know what closed while it was down |
-| Each quarter hour nets to what was bought less what was sold. A new version has the day's netted amount for each that's still open | Getting those amounts from the file into each day is only tested |
-| Unless a version is outgoing, a new one is due once an open change is within `--lead` of its cutoff. None is due for the sake of closed quarter hours alone | That the tasks get round to it in time is only tested |
-| Unless a version is outgoing, a new one is due once the newest has had no verdict for `--resend`, while an open quarter hour waits. Sooner than that, or without `--resend`, only a change to an open quarter hour follows an unanswered version. A repeat has just its original's amounts, and is made only while an open quarter hour waits | While a version's time of issue lies ahead, as after `--trust-clock`, the wait counts from the start of the run. That a repeat goes within 5 seconds, and is recorded as one, are only tested |
-| A day's version numbers only go up. No version is rewritten, whether outgoing or delivered, and none is sent before it's saved | That each step loads what the last one saved, even after a crash, is only tested |
-| The document leaves out no partner that has an amount, and has exactly one amount for each quarter hour between the day's start and end | Finding that start and end, on days when the clocks change too, is only tested |
-| Interval N in a rejection, a mismatch or a reminder is the day's Nth quarter hour, however long the day is. A reminder has that quarter hour's amounts and cutoff | Reading a message's entries, when a reminder goes, and that it lists every open mismatch, are only tested |
-| An acceptance or a whole rejection of a delivered version is always recorded as such. A message about one version changes no other's verdict, and a version counts as accepted only on its own, or if it has none, on that of a later repeat of it | Reading the message, and writing the line of versions, are only tested |
-| A partial rejection of a delivered version is recorded if each entry names one of the day's intervals, and a partner that this version or an earlier delivered one had an amount for. Otherwise it changes nothing | That those are just the partners in the version's document, and the warning, are only tested |
-| A quarter hour is agreed only if the last amount that was accepted is the traded one, and no verdict that's still missing could change that. So an accepted 5, an unanswered 7 and an unanswered 5 leave it pending | "Agreed" can still be undone by a second verdict on a version, or by one that was given up and turns up |
-| It isn't agreed while the partner's report has an amount other than the traded one, 0 included, unless the operator has accepted that amount in the reported version or a later one | Which report is kept, when several come, is only tested |
-| It does become agreed once the traded amount is both the last sent and the last accepted, with no such doubt or dispute. Nothing open is called too late, and nothing past its cutoff is called to fix. A change that missed its cutoff is called too late, unless the operator holds that amount anyway | The status text is only tested |
-| A quarter hour's level follows the table above, and its energy is the larger gap. One that `status` leaves out is agreed | Writing the energy as MWh, and the totals, are only tested |
-| `risks` exits with 4 just if the keeper isn't running, has saved nothing for 30 seconds or has a failing duty. It never exits with 0 while anything is at risk for the chosen partners in a day that it read, by the saved options or `--within` | Choosing the days, that it exits with 3 only for something at risk, and the table and the JSON, are only tested |
-| A day's news is just the quarter hours whose level differs from the announced one. None of it is agreed unless the operator holds the traded amount, no missing verdict could change that, and no partner disputes it. Any news, or a change to the failing duties, makes an alarm | Choosing the days, writing the news into alarms of at most 1,000 items, recording what they announced, and that they go in time, are only tested |
-| An alarm gets the next id, is never rewritten, and isn't sent before it's saved. It isn't recorded as announced, or saved as done, before the receiver has answered with a 2xx | That each step loads what the last one saved, even after a crash, and that the body has that id, are only tested |
+| A quarter hour nets to what was bought less what was sold, and a new version has that amount for each open one | |
+| A new version gives a closed quarter hour its last delivered amount. If that stands rejected, it gives the last accepted one | It goes by the verdicts that had been read by then |
+| Once every delivered version has its own verdict, a new one gives each closed quarter hour its accepted amount. It isn't sent or valid past the cutoff of any other amount that it has | One version that's never answered ends this guarantee for its day, even if `status` lists it as accepted through a repeat |
+| Apart from amounts that it puts back, a version changes only quarter hours that have over 30 seconds left when it's sent, and it expires by their cutoffs. A closed one never shortens its life, and it isn't given up before it has expired | Deciding whether it arrived is only tested. If it was given up, and turns up after the next was issued, the next isn't built on it |
+| A version is due once an open change is within `--lead` of its cutoff. None is due for closed quarter hours alone | None is due while another is being sent |
+| A version is due once the newest has had no verdict for `--resend`, while an open quarter hour waits. Sooner, or without `--resend`, only a change to an open quarter hour makes one due after an unanswered version | Again, none is due while another is being sent. If the newest is dated ahead, as after `--trust-clock`, the wait counts from the start of the run |
+| A repeat has just its original's amounts. It's never early, and is made only while an open quarter hour waits | That the keeper marks it as a repeat is only tested |
+| A day's version numbers only go up. No version is rewritten, and none is sent before it's saved | |
+| A version leaves out no partner that has an amount, and has exactly one amount for each quarter hour between the day's start and end | Finding that start and end, on days when the clocks change too, is only tested |
 
-That no version is issued while another is outgoing is checked at run time, and the same goes for alarms.
+| Restarts and the clock | Where it stops |
+|-|-|
+| Changing `--cutoff` at a restart reopens no quarter hour of the next 24 hours. With `--trust-cutoff`, only the new cutoff counts. The keeper runs by the cutoff that it saved | That a restart closes nothing that both cutoffs leave open is proved of the rule, but only tested of the whole keeper. That `status` goes by the saved cutoff is only tested |
+| A running keeper's time never runs backward, and is never behind the machine's. Without `--trust-clock`, a restart sets it no earlier than the last run's saved time | That the time is saved every 5 seconds is only tested. With a clock that's behind, the keeper can't know what closed while it was down |
+
+| The operator's answers | Where it stops |
+|-|-|
+| An acceptance or a whole rejection of a delivered version is always recorded as such, and changes no other version's verdict | |
+| A version counts as accepted only by its own verdict, or if it has none, by that of a later repeat | |
+| A partial rejection of a delivered version counts if each entry names an interval of the day, and a partner that this version or an earlier delivered one had. Otherwise it changes nothing | That those are just the partners that the operator was sent is only tested |
+| Interval N in a rejection, a mismatch or a reminder is the day's Nth quarter hour, however long the day is. A reminder has that quarter hour's amounts and cutoff | When a reminder goes, and that it lists every open mismatch, are only tested |
+
+| What the back office sees | Where it stops |
+|-|-|
+| A quarter hour is agreed only if the last accepted amount is the traded one, and no missing verdict could change that. So an accepted 5, an unanswered 7 and an unanswered 5 leave it pending | "Agreed" can still be undone by a second verdict on a version, or by a version that was given up and turns up |
+| It isn't agreed while the partner's report differs from the traded amount, unless the operator has accepted the partner's amount in the reported version or a later one | A report about an older version than the saved report's is dropped, even if it came later |
+| It does become agreed once the traded amount is the last sent and the last accepted, with no such doubt or dispute. One that `status` leaves out is agreed | |
+| Nothing open is called too late, and nothing past its cutoff is called to fix. A change that missed its cutoff is called too late, unless the operator holds that amount anyway | That a rejection or a mismatch is called to fix or too late, and not just pending, is only tested. So is keeping a rejection's reason |
+| A quarter hour's level follows from its status by the table under Risks, and its energy is the larger gap | The totals, and writing the energy as MWh, are only tested |
+| If `risks` can read the state, it exits with 4 just when the keeper isn't running, has saved nothing for 30 seconds, or has reported a failing duty | That a failing duty gets reported is only tested |
+| `risks` never exits with 0 while anything is at risk for the chosen partners, in a day that it read | Choosing the days, and that it exits with 3 only for something at risk, are only tested |
+| A day's news is just the quarter hours whose level differs from the announced one. Any news, or a change to the reported failing duties, makes an alarm. News says agreed only if the operator holds the traded amount, no missing verdict could change that, and no partner disputes it | Choosing the days, putting the news into alarms of at most 1,000 items, and recording what was announced, are only tested |
+| An alarm gets the next id, is never rewritten, and isn't sent before it's saved. It doesn't count as announced or done until the receiver has answered with a 2xx | A new state folder starts again from id 1 |
+
+That no version is issued while another is being sent is checked at run time, and the same goes for alarms.
 
 ## What's only tested
-Besides the second column above: the trade file's format, when a changing file counts, the warnings, the JSON, what's done with a message that can't be read, how long changes are gathered, and offering a rejected amount again.
+Besides what's named above: the trade file's format, when a changing file counts, the warnings, what's done with a message that can't be read, how long changes are gathered, and offering a rejected amount again.
 
 The whole program runs against a fake operator that checks each version, and a fake receiver that checks each alarm: with each option, on days of 92 and 100 quarter hours, and through lost and late calls, kills, power cuts, full disks, a hung share and clock jumps. Its versions, status and levels are also compared with a plain model, with and without `--resend`, on generated trades, answers and restarts with other cutoffs, `--trust-cutoff` or a clock that's set back.
 
