@@ -41,3 +41,38 @@ I saw each of these. They look deliberate or lie outside what's promised, but co
 - **A rewrite in place that keeps the file's size and time is missed,** as by `cp -p` from a file with the same time. The old amount stays agreed.
 - **A new state folder starts its alarm ids at 1 again.** A receiver that drops ids that it has had, as README.md asks, would drop those alarms.
 - **The built-in zone rules differ from Python's** for Havana and Casablanca in 2027. They may just be newer. I couldn't check which is the law.
+
+## 2027-01-08, again, at 9341696
+The code is the same as above, so those four bugs are still open. I looked where that review didn't, and found three more. T and the operator are as above. To try other dates and clock jumps, I shifted the time that the built program reads.
+
+These held up: days of 92, 94, 98 and 100 quarter hours in a running keeper, each netted as midnight passed; a cutoff inside the repeated hour; a start with two years of past days; repeats on time with 31 large days; state files that can't be written; a log that's closed or on a full disk; `nohup`; a linked state folder with stray files in it; replies that trickle in, have no length, or are a 401 or a 429; and control characters in reasons and partners' codes. I didn't try power cuts or TLS.
+
+### Bugs, worst first
+**1. While a refused trade file keeps changing, its warning is taken back, and `risks` exits with 0.**
+- Input: run with `--gather 0s` until T is agreed at 5. Replace the file by a rename, with T at 7 and another trade whose `mw` is 1.2345. The status rightly warns of that line. Leave it in, and append a good trade every 3 seconds.
+- Right: the warning and exit 4 stay until a file is taken. The file is refused throughout, and rule 10 forbids 0 while the keeper isn't working.
+- Seen: the warning went away after each append, and about a third of the calls to `risks` exited with 0. The receiver got 14 alarms in 30 seconds, and every other one had `"failing": []`.
+- With an append every 0.7 seconds, an alarm cleared the failure and `risks` exited with 0 for 30 seconds on end. `status` had no warning, and `traded 5, sent 5, accepted 5, agreed`. The 7 and the new trades were never sent.
+
+**2. A round of reminders holds up a change until it has missed its cutoff, with no warning.**
+- Input: `--days-ahead 31 --gather 0s`, and 200 partners with one trade each for all 31 days. Each day is accepted, and has a mismatch of one interval for each partner. Once all have been reminded, stop, and wait out `--chase`, which I set to 1m. Run again, with a `--cutoff` that puts the cutoff of tomorrow's 10:00 at 50 seconds after the start. At 5 seconds, append a trade for that quarter hour. The operator answers every call at once.
+- Right: it goes at once, as it's within `--lead` and is open for 15 more seconds. README.md says that versions are sent and partners chased "all at once", and gives 200 partners over 32 days as a size that works. With `--chase 24h`, so that no reminder was due, it went in 1.1 seconds.
+- Seen, in both of two runs: it never went, and ended as "too late: not sent". The 6,200 reminders went on until 38 seconds, and no duty was reported as failing.
+- With the default cutoff, two changes during such a round took 20 and 14 seconds. With one day of 60 full versions and 200 reminders, one took 16. With 40 partners over 31 days there was no delay to speak of. Unlike bug 3 above, no message is being read.
+
+**3. After `--trust-clock`, a version from while the clock was ahead can block its day for hours.**
+- Input: `--gather 0s`, with T and a trade for 16:00 both agreed at 09:00 on their day. The clock jumps to 14:00, and the later trade changes. The operator refuses that version with a 422, as its `valid_until` is hours ahead, and would take any other. Correct the clock to 09:10, change T to 7, and restart with `--trust-clock`, as the warning asks.
+- Right: the refused version is given up, and a replacement goes with both changes, well before T's cutoff at 09:45. NOTES.md says that an unconfirmed version "expires after two minutes", and README.md gives `--trust-clock` as the way to recover.
+- Seen: 150 seconds after the restart it was still retried each second, and T was "pending: not sent". With the clock moved on to 09:45, T was "too late: not sent", and version 2 was still being sent. The status did warn that "the peer refused it".
+
+### For the owner to decide
+I saw each of these. They look deliberate or lie outside what's promised, but could hurt.
+- **A second partial rejection makes the first one's amounts agreed.** A and B each have 900. The operator rejects A's in one message and B's in the next, both about version 1. A is then shown as accepted and agreed, with no warning. NOTES.md says that a second verdict replaces the first, but README.md's protocol doesn't say that one message has to list them all.
+- **Trades that come while the keeper is down over midnight are never shown as missed.** It stops at 23:00 with 5 agreed for 23:45. That becomes 55, and a new partner has 9. After a restart at 00:05, `status --day` has only the 5, as agreed, `risks --day` has nothing missed, and no alarm goes.
+- **An operator that has lost our versions isn't noticed.** With T agreed, I restarted against an operator with no versions and an empty feed, as after a move from a test system to the real one. T stayed agreed, nothing was sent, and `risks` exited with 0. A later change went as version 2, but its acceptance had id 1 and was never read. There was no warning.
+- **An amount that's rejected within `--chase` of its cutoff is never offered again.** With the defaults, version 1 went 9 minutes before T's cutoff and was rejected with "try later". T ended as too late. Reminders have a last call at `--lead`, and offers don't.
+- **A file that loses a trade every second is never taken,** even if each is whole and comes by a rename. Nothing was sent in 50 seconds, and for the first 30 the old amount was agreed, with no warning.
+- **A long reason is copied into every row and item.** A version for 40 partners was rejected whole, with a reason of 206 KB that listed an error for each amount. `status` printed 9 MB, and an alarm of 160 items had 43 MB. A receiver that refused that size would hold up all later alarms.
+- **A log that nobody reads stops the keeper.** With standard error on a full pipe, no change and no alarm went. `status` warned after 30 seconds.
+- **A mismatch doesn't come back when the trade does.** The partner has 3 against our 5. We change to 3 and then back to 5, and both are accepted. T is agreed, unless the operator reports it again.
+- **A version that turns up after its replacement was issued is undone past its cutoff.** README.md names this gap. The operator accepted version 2 with T at 7, and then version 3 with T back at 5. The status said that 2 "never arrived", and warned only of an ignored message.
