@@ -1974,3 +1974,34 @@ test "that holds with a flaky operator and power cuts too" {
     set_peer("operator", :ok)
   })
 }
+
+// ## False all-clears, and days that hold each other up
+
+fn row_of(partner: Str) -> Text {
+  status = run_command("status --state state --day {case_day}").stdout
+  row = status.lines().first_where(line => line.starts_with("{partner} ")) else return "no row"
+  row.words().list()[5..].join(" ")
+}
+
+test "partial rejections of a version add up, until another verdict replaces them" {
+  with_receiver(() => {
+    book = ["A", "B", "C"].map(partner => deal(partner, "buy", 900))
+    first = start_case("09:00", book.map(line => line[..]), "--gather 0s")
+    announce(1, rejection_at(41, "limit", "A"), case_day)
+    first.signal(:kill)
+    _ = start_keeper("--gather 0s")
+    announce(1, rejection_at(41, "credit", "B"), case_day)
+    expect row_of("A") == "900 900 0 to fix: rejected (limit)"
+    announce(1, rejection_at(41, "unknown area", "A"), case_day)
+    expect row_of("A") == "900 900 0 to fix: rejected (unknown area)"
+    expect row_of("B") == "900 900 0 to fix: rejected (credit)"
+    expect row_of("C") == "900 900 900 agreed"
+    expect heard() == ["1: A 41 at risk", "2: B 41 at risk"]
+
+    announce(1, acceptance, case_day)
+    expect ["A", "B", "C"].all(partner => row_of(partner) == "900 900 900 agreed")
+    announce(1, rejection_at(41, "limit", "C"), case_day)
+    expect ["A", "B"].all(partner => row_of(partner) == "900 900 900 agreed")
+    expect row_of("C") == "900 900 0 to fix: rejected (limit)"
+  })
+}
