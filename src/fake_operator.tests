@@ -133,12 +133,16 @@ fn FakeOperator.held_after_rejection(self, earlier: [Received], partner: Str, in
   answers = @messages.filter_map(text => json.try_decode<Answer>(text))
   var held = 0.0, is_rejected = false
   for version in earlier {
-    verdict = answers.last_where(answer => {
+    verdicts = answers.filter(answer => {
       answer.day == version.day and answer.version == version.number and answer.kind != "mismatch"
-    }) else continue
+    })
 
-    is_rejected =
-      verdict.kind == "rejected" or verdict.rejections.has(Entry { partner, interval: index + 1 })
+    newest = verdicts.last() else continue
+    last_whole = verdicts.find_last_where(verdict => verdict.kind != "partly_rejected") else -1
+    is_rejected = newest.kind == "rejected" or verdicts[last_whole + 1..].any(verdict => {
+      verdict.rejections.has(Entry { partner, interval: index + 1 })
+    })
+
     if not is_rejected and version.series.get(partner) is some(values) { held = values[index] }
   }
 

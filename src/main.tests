@@ -957,17 +957,17 @@ fn follow_model(steps: [Step], resend: Duration? = none) {
         }
         :accept(age) => {
           version = max(newest - age, 1)
-          desk.versions[version - 1].rejected = []
+          desk.versions[version - 1].judge_whole(is_accepted: true)
           announce(version, acceptance)
         }
         :reject(age, quarter) => {
           version = max(newest - age, 1)
-          desk.versions[version - 1].rejected = [quarter]
+          desk.versions[version - 1].reject(quarter)
           announce(version, rejection_at(quarter.interval))
         }
         :reject_whole(age) => {
           version = max(newest - age, 1)
-          desk.versions[version - 1].rejected = copy Quarter.all
+          desk.versions[version - 1].judge_whole(is_accepted: false)
           announce(version, whole_rejection)
         }
         :dispute(age, quarter, mw) => {
@@ -1084,6 +1084,19 @@ test "they follow it whichever verdicts come once a change has closed" (verdicts
   }
 
   follow_model(steps)
+}
+
+// None stands for a verdict on the whole version, which the Bool says is an acceptance or not.
+type Answers = List<(Quarter?, Bool)> where it.size <= 5
+
+test "they follow it however many verdicts one version gets" (answers: Answers) {
+  set_time_limit(120s)
+  steps: List<Step> = answers.map(((named, is_accepted)) => {
+    if named is some(quarter) { return Step.reject(0, quarter) }
+    if is_accepted { Step.accept(0) } else { Step.reject_whole(0) }
+  })
+
+  follow_model(steps + [:idle, :trade(:late, 2)])
 }
 
 test "an amount that's changed and changed back isn't agreed until the last is accepted" {

@@ -61,6 +61,17 @@ pub fn Message.apply_to(self, edit schedule: Schedule) -> Int {
     }
   }
 
+  // It never makes an amount accepted that an earlier one rejected. What it names is rejected too,
+  // and nothing else is.
+  claim if succeeds and @news is :partly_rejected(listed) {
+    schedule.verdicts.get(@version) is some(:partly_rejected(reasons)) and every slot: Slot {
+      reasons.has(slot)
+        == ((old schedule).rejects_by_name(@version, slot) or any item in listed.rejections {
+          item.partner == slot.partner and schedule.day.is_interval(item.interval, slot.start)
+        })
+    }
+  }
+
   day = schedule.day
   var left_out = 0
   is_known = match @news {

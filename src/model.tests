@@ -13,6 +13,7 @@ pub table Quarter | from: Str | to: Str | interval: Int {
 pub data ModelVersion {
   mw: [Int; 3],
   rejected: List<Quarter>? = none,
+  named: List<Quarter> = [],  // by the partial rejections since its last other verdict
   put_back: List<Quarter> = [],
   issued_at: Moment = at("09:00"),
   original: Int? = none,  // for a repeat, the index of the version that began its series
@@ -45,6 +46,16 @@ pub fn Model.trust_cutoff(edit self, cutoff: Duration, now: Moment) {
 pub fn Model.trade(edit self, quarter: Quarter, mw: Int) {
   @traded[Int(quarter)] = mw
   @send_changes()
+}
+
+pub fn ModelVersion.judge_whole(edit self, is_accepted: Bool) {
+  @named.clear()
+  @rejected = Quarter.all.filter(_ => not is_accepted)
+}
+
+pub fn ModelVersion.reject(edit self, quarter: Quarter) {
+  @named.push(quarter)
+  @rejected = @named
 }
 
 fn Model.send_changes(edit self) {
@@ -83,8 +94,7 @@ pub fn Model.fates(self) -> List<Text> {
     match version.rejected?.size {
       none => if is_covered { "accepted" } else { "unanswered" }
       some(0) => "accepted"
-      some(1) => "partly rejected"
-      some(_) => "rejected"
+      some(_) => if version.named.is_empty() { "rejected" } else { "partly rejected" }
     }
   })
 }

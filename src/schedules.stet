@@ -182,6 +182,10 @@ pub spec fn Schedule.has_use_for_version(self, slot: Slot) -> Bool {
     or not holds_traded(self, slot)
 }
 
+pub spec fn Schedule.rejects_by_name(self, number: Int, slot: Slot) -> Bool {
+  @verdicts.get(number) is some(:partly_rejected(reasons)) and reasons.has(slot)
+}
+
 // The newest delivered version has no verdict, and `--resend` has passed since it was issued. If
 // that time lies ahead, it has passed since this run began.
 pub spec fn Schedule.is_unanswered_too_long(self, timing: Timing, now: Moment) -> Bool {
