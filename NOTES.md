@@ -1,8 +1,7 @@
 # Notes
 
 ## Open questions
-- Should accepting a version also list its *later* repeats as accepted? The ticket for `--resend` says that one `accepted` does for them all, but SPEC.md and rule 3 forbid that. For now the rule stands, so an acceptance reaches only backward: with repeats 2 and 3, accepting 2 gives `1-2 accepted, 3 unanswered`. The quarter hours are agreed either way, and the repeats stop.
-- What goes when a repeat is due, but the same amounts would break rule 1 or 4? That's when a change is being gathered, or a closed amount has come to stand rejected. For now a version goes on time and keeps those rules, which ends the gathering early. It doesn't count as a repeat, so accepting it lists no other version as accepted.
+- Should a partial rejection outlast a whole one? Say that the operator rejects A's amount, then the whole version, and then C's amount alone. The ticket says that any other second verdict replaces what came before, so for now the whole rejection wipes out the first message, and the third leaves A accepted. Rule 13 could be read as forbidding that.
 
 ## Rules that must always hold
 1. The rule on closed quarter hours protects the operator's copy, which a rejected amount never entered. A quarter hour past its cutoff stays closed, even after a restart with another `--cutoff` or a clock that was set back. The exception is a run with `--trust-cutoff`, which forgets what longer cutoffs closed. Whatever its own has closed stays closed.
@@ -20,15 +19,18 @@
 10. `risks` never exits with 0 while something that it covers is at risk, or the keeper isn't working.
 11. With `--resend`, an unanswered version keeps being repeated for as long as an open quarter hour waits for its answer. One waits if it's "pending: no answer yet", or has a sent amount other than its accepted one.
 12. No repeat is made sooner than `--resend` after the version that it repeats, or for the sake of closed quarter hours alone.
+13. An amount that a partial rejection names is never made accepted by another partial rejection of that version, unless a verdict on the whole version has replaced the first.
 
 ## Other rules
-The owner has settled these six:
+The owner has settled these eight:
 - The operator takes schedules by the small HTTP protocol in README.md. A real operator needs an adapter that keeps its promises.
 - A partner is chased by reminders that the operator passes on. The keeper never adopts a partner's figure: only the trade file changes an amount.
 - The defaults are Europe/Berlin and a cutoff 15 minutes before each quarter hour begins. Both are options.
 - Rejecting an amount doesn't take back an earlier acceptance of the same amount. It stays agreed, and is offered again if the rejection names it.
 - The alarm receiver has 10 seconds to answer, and the next try comes 5 seconds after a failure. So one that hangs is tried every 15 seconds.
 - `fix by` goes by the last run's `--cutoff`, even for a quarter hour that an earlier run's longer one closed, and so may lie ahead. For its level, that cutoff counts as past.
+- An acceptance reaches only backward: with repeats 2 and 3, accepting 2 gives `1-2 accepted, 3 unanswered`.
+- A repeat that's due goes on time even if a change is being gathered, or a closed amount has to be put back. It then has that too, and is an ordinary version.
 
 The rest:
 - A quarter hour counts as closed from 30 seconds before its cutoff, which is the time allowed for a call to arrive.
@@ -48,7 +50,6 @@ The rest:
 - If an entry of a mismatch report names no interval of the day, it's left out with a warning. The others count, but that report ends no mismatch.
 - A rejection's `reason` may be any JSON. Bytes of a message that aren't UTF-8 are read as U+FFFD.
 - A partial rejection is skipped whole if an entry names no interval of the day, or a partner that its version didn't list, since nobody can tell what the accepted rest is. The warning names the first such partner. One that's listed with only zeros counts as listed, and a mismatch report may name any partner. If an earlier release recorded such a rejection, its version now counts as unanswered.
-- A second verdict on a version replaces the first.
 - A quarter hour that was sent in time stays pending past its cutoff, until the answer comes. But an amount that was rejected is shown as rejected until it's accepted, even while it's being offered again. It keeps its reason after it's put back, for as long as it's the traded amount.
 - A message that can't be read, has no usable `id`, or is about a version that wasn't delivered, is logged and skipped. The status warns of the last one for 24 hours.
 - A trade file that's missing or has one bad line is refused whole, and the last good trades stay in force. After a restart, that holds only for the days that were already netted.

@@ -107,6 +107,8 @@ Calls go to OPERATOR_URL, with OPERATOR_TOKEN as a bearer token if it's set. Int
 | `partly_rejected` | `rejections: [{partner, interval, reason}]`. The rest is accepted. If an entry names a partner or an interval that the version lacks, the whole message is skipped with a warning |
 | `mismatch` | `partner` and `declared: [{interval, mw}]`, which lists all of that partner's differences. An empty list clears them |
 
+A partial rejection that follows another of the same version adds to it, and an amount that's named twice has the later reason. Any other second verdict on a version replaces what came before.
+
 A later version repeats a closed quarter hour's last amount. If that stands rejected, it gives the last accepted one instead, or 0. So an operator has to allow that one change after a cutoff.
 
 No version waits for a verdict, and a retry says just what the first try did. So a late verdict can still change the operator's copy after a cutoff:
@@ -147,6 +149,7 @@ REVIEWS.md has cases in which the saved trades were stale, and versions, message
 | An acceptance or a whole rejection of a delivered version is always recorded as such, and changes no other version's verdict | |
 | A version counts as accepted only by its own verdict, or if it has none, by that of a later repeat | |
 | A partial rejection of a delivered version counts if each entry names an interval of the day, and a partner that this version or an earlier delivered one had. Otherwise it changes nothing | That those are just the partners that the operator was sent is only tested |
+| After a partial rejection, the version's rejected amounts are just those that it names, and those of the partial rejections that it follows. One that's named twice has the later reason | An acceptance or a whole rejection in between ends the earlier ones |
 | Interval N in a rejection, a mismatch or a reminder is the day's Nth quarter hour, however long the day is. A reminder has that quarter hour's amounts and cutoff | When a reminder goes, and that it lists every open mismatch, are only tested |
 
 | What the back office sees | Where it stops |

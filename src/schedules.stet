@@ -40,6 +40,23 @@ pub fn Verdict.reason_against(self, slot: Slot) -> Text? {
   }
 }
 
+// A partial rejection adds to another of the same version. Any other verdict replaces the earlier.
+pub fn Verdict.after(self, earlier: Verdict?) -> Verdict {
+  // An amount that's named twice has the later reason.
+  claim if self is :partly_rejected(added) and earlier is some(:partly_rejected(known)) {
+    result is :partly_rejected(reasons)
+      and every slot: Slot { reasons.get(slot) == (added.get(slot) else known.get(slot)) }
+  } else {
+    identical(result, self)
+  }
+
+  :partly_rejected(added) = self else return self
+  some(:partly_rejected(known)) = earlier else return self
+  var reasons = copy known
+  for slot, reason in added { reasons[slot] = reason }
+  :partly_rejected(reasons)
+}
+
 // What a partner declared. One that isn't an Mw, such as 3.3333, is kept as the operator's JSON.
 // Rounding it could make it equal ours, and hide the mismatch.
 pub type Figure = exact(Mw) | other(Text)
@@ -292,14 +309,14 @@ pub fn Schedule.record_verdict(edit self, number: Int, verdict: Verdict) -> Bool
 
   claim if number > old @history.last_number { not result }
   claim if result {
-    identical(@verdicts[number], verdict)
+    identical(@verdicts[number], verdict.after((old @verdicts).get(number)))
   } else {
     identical(@verdicts, old @verdicts)
   }
 
   @history.confirm(number)
   if not @history.was_delivered(number) { return false }
-  @verdicts[number] = verdict
+  @verdicts[number] = verdict.after(@verdicts.get(number))
   true
 }
 
