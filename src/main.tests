@@ -1990,6 +1990,15 @@ test "that holds with a flaky operator and power cuts too" {
 
 // ## False all-clears, and days that hold each other up
 
+// Waits this long, and expects a warning and exit code 4 throughout.
+fn expect_warning(warning: Str, span: Duration) {
+  until = Clock.now() + span
+  while Clock.now() < until {
+    expect listed() is (4, text) and text.contains(warning)
+    wait(350ms)
+  }
+}
+
 fn row_of(partner: Str) -> Text {
   status = run_command("status --state state --day {case_day}").stdout
   row = status.lines().first_where(line => line.starts_with("{partner} ")) else return "no row"
@@ -2016,5 +2025,65 @@ test "partial rejections of a version add up, until another verdict replaces the
     announce(1, rejection_at(41, "limit", "C"), case_day)
     expect ["A", "B"].all(partner => row_of(partner) == "900 900 900 agreed")
     expect row_of("C") == "900 900 0 to fix: rejected (limit)"
+  })
+}
+
+// Returns a keeper whose version 1, with ALPHA at 5, has been accepted.
+fn start_agreed(options: Str = "--gather 0s") -> HostProcess {
+  Peers.accepts_at_once = true
+  keeper = start_case("09:00", [deal("ALPHA", "buy", 5)], options)
+  wait(6s)
+  expect row_of("ALPHA") == "5 5 5 agreed" and listed() == (0, all_clear)
+  keeper
+}
+
+test "a refused trade file's warning outlasts appends and a restart" {
+  pause = each(700ms, 3s)
+  with_receiver(() => {
+    first = start_agreed()
+    bad = deal("BAD", "buy", 1) + ".2345"
+    var lines: List<Text> = [deal("ALPHA", "buy", 7), bad]
+    write_trades(lines.map(line => line[..]))
+    wait(3s)
+
+    count = 80s / pause
+    for id in 0..count {
+      if id == 60s / pause {
+        first.signal(:kill)
+        _ = start_command("{run_arguments} --gather 0s")
+      }
+
+      lines.push("{id},BETA,buy,{in_berlin("10:00")},{in_berlin("10:15")},1")
+      write_trades(lines.map(line => line[..]))
+      expect_warning("WARNING: reading trades", pause)
+    }
+
+    expect heard() == ["1: reading trades"] and Peers.received.size == 1
+    lines.retain(line => line != bad)
+    write_trades(lines.map(line => line[..]))
+    wait(5s)
+    expect listed() == (0, all_clear) and heard() == ["1: reading trades", "2: "]
+    expect Peers.received is [_, second]
+      and second.series["ALPHA"][40] == 7.0
+      and second.series["BETA"][40] == F64(count)
+  })
+}
+
+// Starts a keeper whose trade file is on a share that hangs.
+fn start_on_hung_share() {
+  write_file("share/trades.csv", trade_file([deal("ALPHA", "buy", 5)]))
+  set_disk_fault(:stalled("share"))
+  _ = start_command("run --trades share/trades.csv --state state --gather 0s")
+}
+
+test "a share that hangs from the start is warned of from the first read that fails" {
+  with_machine(() => {
+    start_agreed().signal(:kill)
+    start_on_hung_share()
+    wait(26s)
+    expect_warning("WARNING: reading trades: its disk doesn't answer", 1m)
+    set_disk_fault(:ok)
+    wait(3s)
+    expect listed() == (0, all_clear)
   })
 }
