@@ -2087,3 +2087,60 @@ test "a share that hangs from the start is warned of from the first read that fa
     expect listed() == (0, all_clear)
   })
 }
+
+type Mishap = bad_line | unfinished | not_utf8 | missing | hung | restart
+type Mishaps = List<(Mishap, PauseMs)> where it.size <= 8
+
+// Leaves the share without a file that can be taken. Each `serial` gives other contents.
+fn spoil_share(mishap: Mishap, serial: Int) {
+  good = trade_file([deal("ALPHA", "buy", 7), deal("BETA", "buy", serial)])
+  set_disk_fault(:ok)
+  match mishap {
+    :bad_line | :restart => write_file("share/trades.csv", good + "nonsense\n")
+    :unfinished => write_file("share/trades.csv", good.trim_end())
+    :not_utf8 => write_file("share/trades.csv", concat([good, [u8(255)]]))
+    :missing => if read_file_bytes("share/trades.csv") is not none {
+      remove_file("share/trades.csv")
+    }
+    :hung => {
+      write_file("share/trades.csv", good + "nonsense\n")
+      set_disk_fault(:stalled("share"), optional: true)
+    }
+  }
+}
+
+test "whatever follows a failure to read the trades, only a good file ends it" (
+  first: Mishap,
+  is_at_start: Bool,
+  later: Mishaps,
+) {
+  arguments = "run --trades share/trades.csv --state state --gather 0s"
+  with_receiver(() => {
+    skip_to(in_berlin("09:00"))
+    write_file("share/trades.csv", trade_file([deal("ALPHA", "buy", 5)]))
+    if is_at_start { spoil_share(first, 0) }
+    var keeper = start_command(arguments)
+    if not is_at_start {
+      wait(3s)
+      spoil_share(first, 0)
+    }
+
+    wait(if first is :hung { 27s } else { 3s })
+    for index, (mishap, pause) in later {
+      spoil_share(mishap, index + 1)
+      if mishap is :restart {
+        keeper.signal(:kill)
+        keeper = start_command(arguments)
+      }
+
+      expect_warning("WARNING: reading trades", 3ms * pause)
+    }
+
+    expect_warning("WARNING: reading trades", 5s)
+    set_disk_fault(:ok)
+    write_file("share/trades.csv", trade_file([deal("ALPHA", "buy", 9)]))
+    wait(6s)
+    expect row_of("ALPHA").starts_with("9 9 ") and listed() == (0, all_clear)
+    expect heard() == ["1: reading trades", "2: "]
+  })
+}
