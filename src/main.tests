@@ -2144,3 +2144,39 @@ test "whatever follows a failure to read the trades, only a good file ends it" (
     expect heard() == ["1: reading trades", "2: "]
   })
 }
+
+fn saved_overview() -> List<u8> {
+  read_file_bytes("state/overview") else panic("a keeper has saved it")
+}
+
+test "an overview that's put back neither ends a duty's warning, nor revives one that's over" {
+  duty = each("reading trades", "sending versions", "reading messages", "chasing partners")
+  with_receiver(() => {
+    _ = start_agreed()
+    while_working = saved_overview()
+    match duty {
+      "reading trades" => remove_file("trades.csv")
+      "sending versions" => {
+        Peers.failing_puts = :before_work
+        write_trades([deal("ALPHA", "buy", 7)])
+      }
+      "reading messages" => Peers.feed_delay = 25s
+      else => report_from("UNKNOWN", `{"interval":90,"mw":1}`)
+    }
+
+    wait(20s)
+    while_failing = saved_overview()
+    write_file("state/overview", while_working)
+    wait(1500ms)
+    expect_warning("WARNING: {duty}", 15s)
+
+    write_trades([deal("ALPHA", "buy", 7)])
+    Peers.failing_puts = none
+    Peers.feed_delay = 0s
+    report_from("UNKNOWN", "")
+    wait(15s)
+    write_file("state/overview", while_failing)
+    wait(5s)
+    expect listed() == (0, all_clear) and heard() == ["1: {duty}", "2: "]
+  })
+}
