@@ -20,6 +20,7 @@
 11. With `--resend`, an unanswered version keeps being repeated for as long as an open quarter hour waits for its answer. One waits if it's "pending: no answer yet", or has a sent amount other than its accepted one.
 12. No repeat is made sooner than `--resend` after the version that it repeats, or for the sake of closed quarter hours alone.
 13. An amount that a partial rejection names is never made accepted by another partial rejection of that version, unless a verdict on the whole version has replaced the first.
+14. A failure stays reported until it's really over, even across a restart or when the state folder is replaced.
 
 ## Other rules
 The owner has settled these eight:

@@ -4,6 +4,7 @@ import tasks
 import time
 import zone
 import ./alarms { Outbox, news_in }
+import ./alerts { Alerts }
 import ./calendar { Day }
 import ./duties { SomeFailed, log }
 import ./levels { Finding, Outlook }
@@ -34,7 +35,7 @@ fn Announcer.send_alarms(self) {
     @deliver(edit outbox, destination)
 
     overview = @folder.existing_overview()
-    failing = overview.alerts.keys().filter(name => name != duty).sorted()
+    failing = Alerts.all().keys().filter(name => name != duty).sorted()
     Survey { news, problems } = @survey(overview.outlook(now()))
     outbox.issue_if_due(failing, news)
     if outbox.outgoing is none {

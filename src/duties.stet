@@ -2,6 +2,7 @@
 // again, since the next cutoff is coming whatever went wrong.
 import system
 import tasks
+import ./alerts { Alerts }
 import ./state { StateFolder }
 
 pub fn log(message: Str) { Log.line(system.unquoted_line(message)) }
@@ -14,34 +15,27 @@ pub fn repeat<E: Shown>(
   retry_pause: Duration? = none,
   work: fn() fails E,
 ) {
-  var logged: Text? = none, is_published = false
   loop {
-    problem = problem_of(work)
-    if tasks.is_canceled() { return }
-    if problem != logged {
-      log("{duty}: {problem else "working again"}")
-      logged = problem
-      is_published = false
-    }
-
-    // If the disk won't take the alert, it's in the log, and the next round tries again.
-    if not is_published {
-      is_published = problem_of(() => publish(folder, duty, logged)) is none
-    }
-
-    next_pause = if problem is none { pause } else { retry_pause else pause }
+    next_pause = if attempt(folder, duty, work) { pause } else { retry_pause else pause }
     if tasks.sleep(next_pause) is not :woke { return }
   }
 }
 
-fn publish(folder: StateFolder, duty: Str, problem: Text?) {
-  folder.change_overview((edit overview) => {
-    if problem is some(reason) {
-      overview.alerts[duty] = reason
-    } else {
-      overview.alerts.swap_remove(duty)
-    }
-  })
+// Returns true if the work succeeded.
+fn attempt<E: Shown>(folder: StateFolder, duty: Str, work: fn() fails E) -> Bool {
+  problem = problem_of(work)
+  if tasks.is_canceled() { return false }
+  if Alerts.report(duty, problem) { log("{duty}: {problem else "working again"}") }
+
+  // If the disk won't take the alert, it's in the log, and any duty's next round tries again.
+  publish_alerts(folder) catch _ {}
+  problem is none
+}
+
+fn publish_alerts(folder: StateFolder) {
+  if folder.existing_overview().alerts != Alerts.all() {
+    folder.change_overview((edit overview) => overview.alerts = Alerts.all())
+  }
 }
 
 pub data SomeFailed { problems: List<Text> }

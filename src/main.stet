@@ -13,6 +13,7 @@ import sockets
 import time
 import tzdata
 import zone
+import ./alerts { AlertBoard, Alerts }
 import ./amounts { Partner, Slot }
 import ./announcer { Announcer }
 import ./cutoffs { Cutoff, Notice }
@@ -190,6 +191,7 @@ fn run(options: RunOptions) {
 
   with Turns = semaphore.Semaphore.new(1),
       Time = SteadyClock(now),
+      Alerts = AlertBoard(overview.alerts),
       Http = client.new_pool(quiet: true) {
     _ = sockets.until_signal([:int, :term, :hup], 5s, () => keeper.run())
   }

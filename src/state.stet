@@ -1,5 +1,5 @@
 // The state folder, which has a file for each day, one about the keeper itself, and the records of
-// alarms. The tasks share nothing else, so a restart carries on from just what they saw.
+// alarms. A restart carries on from just what's in it.
 import bytes { Bytes }
 import error
 import io
