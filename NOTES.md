@@ -54,6 +54,7 @@ The rest:
 - A quarter hour that was sent in time stays pending past its cutoff, until the answer comes. But an amount that was rejected is shown as rejected until it's accepted, even while it's being offered again. It keeps its reason after it's put back, for as long as it's the traded amount.
 - A message that can't be read, has no usable `id`, or is about a version that wasn't delivered, is logged and skipped. The status warns of the last one for 24 hours.
 - A trade file that's missing or has one bad line is refused whole, and the last good trades stay in force. After a restart, that holds only for the days that were already netted.
+- Once reading the trade file has failed, "reading trades" stays failing until a file is taken. While a changing file hasn't settled, the warning gives the last reason.
 - An appended trade counts at once, and any other change once the file has been still for a second. If it has kept changing for 10 seconds, it's enough that it lacks the same trades a second later. A keeper that has just started knows of no trades, so it then takes the file as it is.
 - A read of the trade file is given up after 25 seconds, with a warning, and tried again. The other duties carry on meanwhile, but during a keeper's first two looks only alarms do.
 - A trade has at most 10,000,000 MW. Partners' codes are compared exactly, including their case.

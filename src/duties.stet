@@ -21,8 +21,8 @@ pub fn repeat<E: Shown>(
   }
 }
 
-// Returns true if the work succeeded.
-fn attempt<E: Shown>(folder: StateFolder, duty: Str, work: fn() fails E) -> Bool {
+// Tries the work once, and returns true if it succeeded.
+pub fn attempt<E: Shown>(folder: StateFolder, duty: Str, work: fn() fails E) -> Bool {
   problem = problem_of(work)
   if tasks.is_canceled() { return false }
   if Alerts.report(duty, problem) { log("{duty}: {problem else "working again"}") }

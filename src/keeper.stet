@@ -3,6 +3,7 @@ import error
 import tasks
 import time
 import zone
+import ./alerts { Alerts }
 import ./announcer { Announcer }
 import ./calendar { Day }
 import ./documents { outgoing_document }
@@ -39,18 +40,19 @@ pub fn Keeper.run(self) {
 }
 
 fn Keeper.keep_schedules(self) {
-  var booking = Booking { watch: TradeWatch(@trade_file) }
+  reading = "reading trades"
+  var booking = Booking { watch: TradeWatch(@trade_file, Alerts.all().get(reading)) }
 
   // The trades may have changed while no keeper ran, so they get their two looks before anything is
-  // sent. A failure here is reported when the duty meets it again.
-  @follow_trades(edit booking) catch _ {}
+  // sent.
+  _ = duties.attempt(@folder, reading, () => @follow_trades(edit booking))
   if tasks.sleep(tick) is not :woke { return }
-  @follow_trades(edit booking) catch _ {}
+  _ = duties.attempt(@folder, reading, () => @follow_trades(edit booking))
 
   _ = tasks.all(
     () => {
       if tasks.sleep(tick) is not :woke { return }  // Without a pause, any file would seem steady.
-      duties.repeat(@folder, "reading trades", tick, () => @follow_trades(edit booking))
+      duties.repeat(@folder, reading, tick, () => @follow_trades(edit booking))
     },
     () => duties.repeat(@folder, "sending versions", tick, () => @send_versions()),
     () => {

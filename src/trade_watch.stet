@@ -18,17 +18,35 @@ pub type TradeWatch {
   steady_stat: io.Stat? = none,  // while the file has this, it needn't be read again
   restless_looks: Int = 0,
   lacked_ids: Set<Text>? = none,  // those of `trades` that a busy file lacked at the previous look
+  failure: Text?,                 // the last one, unless a file has been taken since
 }
 
-pub fn TradeWatch.new(path: Path) -> TradeWatch { TradeWatch { path } }
+// `failure` is the one that an earlier run was left with.
+pub fn TradeWatch.new(path: Path, failure: Text? = none) -> TradeWatch {
+  TradeWatch { path, failure }
+}
 
-// Returns true if `trades` was replaced. A file that's being rewritten seems to have lost trades,
-// so it has to be the same at two looks in a row, unless it has only been added to. A busy one need
-// only lack the same trades. Leave a pause between looks.
+// Returns true if `trades` was replaced. Once it has failed, it keeps failing until a file is
+// taken. Leave a pause between looks.
 pub fn TradeWatch.look(edit self) -> Bool {
+  sight = @read_file() catch e {
+    @failure = "{e}"
+    fail e
+  }
+
+  if sight is not :unsettled { @failure = none }
+  if @failure is some(reason) { fail BadTrades { reason } }
+  sight is :new_trades
+}
+
+type Sight = new_trades | same_trades | unsettled
+
+// A file that's being rewritten seems to have lost trades, so it has to be the same at two looks in
+// a row, unless it has only been added to. A busy one need only lack the same trades.
+fn TradeWatch.read_file(edit self) -> Sight {
   path = @path
   stat = ask_disk(() => io.stat(path))
-  if stat is not none and stat == @steady_stat { return false }
+  if stat is not none and stat == @steady_stat { return :same_trades }
 
   text = ask_disk(() => io.read_text(path))
   is_steady = @seen_text == text
@@ -37,7 +55,7 @@ pub fn TradeWatch.look(edit self) -> Bool {
   if not is_steady and not (@good_text is some(good) and text.starts_with(good)) {
     @restless_looks += 1
     if @restless_looks < looks_until_busy or not @lacks_same_trades_again(text) {
-      if @restless_looks <= max_restless_looks { return false }
+      if @restless_looks <= max_restless_looks { return :unsettled }
       fail BadTrades { reason: "it never stops changing" }
     }
   }
@@ -51,7 +69,7 @@ pub fn TradeWatch.look(edit self) -> Bool {
   }
 
   if is_steady { @steady_stat = stat }
-  is_new
+  if is_new { :new_trades } else { :same_trades }
 }
 
 fn TradeWatch.lacks_same_trades_again(edit self, text: Str) -> Bool {
