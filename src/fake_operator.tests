@@ -27,6 +27,7 @@ pub shared type FakeOperator {
   pub accepts_at_once: Bool = false,
   pub most_mw: F64? = none,  // If it answers at once, it rejects each larger amount by name.
   pub failing_puts: FailurePoint? = none,
+  pub hung_calls: List<(Text, Text)> = [],  // by method and day. They're never worked on
   pub stale_newest: Int? = none,  // its answer while a version is stuck in its own queue
   pub receiver: FakeReceiver = FakeReceiver {},  // One value has to stand for all the services.
 }
@@ -36,6 +37,10 @@ pub FakeOperator is Peers {
     if request.peer == "receiver" { return @receiver.respond(request) }
     if request.header("authorization") != "Bearer placeholder" {
       return FakeResponse { status: 401 }
+    }
+
+    if request.route is [method, _, day, ..] and @hung_calls.has((method, day)) {
+      return FakeResponse { status: 0, delay_ms: 25_000 }
     }
 
     match request.route {

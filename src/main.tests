@@ -2180,3 +2180,46 @@ test "an overview that's put back neither ends a duty's warning, nor revives one
     expect listed() == (0, all_clear) and heard() == ["1: {duty}", "2: "]
   })
 }
+
+const next_day = "2027-01-10"
+
+// A purchase from ALPHA at 10:00, this many days after the case's day.
+fn later_deal(days: Int, mw: Int) -> Text {
+  start = in_berlin("10:00") + 24h * days
+  "day{days},ALPHA,buy,{start},{start + 15m},{mw}"
+}
+
+test "a PUT that hangs for the next day doesn't make a change miss its cutoff" {
+  with_machine(() => {
+    Peers.hung_calls = [("PUT", next_day)]
+    _ = start_case("09:44:08", [deal("ALPHA", "buy", 5), later_deal(1, 5)], "--gather 0s")
+    wait_until("09:44:21")
+    write_trades([deal("ALPHA", "buy", 7), later_deal(1, 5)])
+    wait(20s)
+    expect_arrivals([("09:44:08", 5.0), ("09:44:21", 7.0)])
+  })
+}
+
+test "nor does it hold up a repeat, and its own day is warned of until it's answered" {
+  options = "--gather 0s --resend 12s"
+  warning = "WARNING: sending versions: {next_day}: "
+  with_machine(() => {
+    Peers.hung_calls = [("PUT", next_day)]
+    first = start_case("09:00", [deal("ALPHA", "buy", 5), later_deal(1, 5)], options)
+    wait(8500ms)
+    expect_warning(warning, 150s)  // That's long enough for a version to expire and be replaced.
+    expect Peers.received.size >= 10
+    for index in 1..Peers.received.size {
+      // Each expires two minutes after it was issued.
+      expect Peers.received[index].valid_until >= Peers.received[index - 1].valid_until + 12s
+      expect Peers.received[index].at <= Peers.received[index - 1].at + 17s
+    }
+
+    first.signal(:kill)
+    _ = start_command("{run_arguments} {options}")
+    expect_warning(warning, 15s)
+    Peers.hung_calls = []
+    wait(12s)
+    expect listed() == (0, all_clear) and Peers.received.any(version => version.day == next_day)
+  })
+}
