@@ -2223,3 +2223,42 @@ test "nor does it hold up a repeat, and its own day is warned of until it's answ
     expect listed() == (0, all_clear) and Peers.received.any(version => version.day == next_day)
   })
 }
+
+type Method = get | put | post
+type Hangs = List<(Method, Small)> where it.size <= 3
+type Changes = List<(Small, PauseMs)> where it.size <= 5
+
+fn date_after(days: Int) -> Text { "2027-01-{(9 + days).zero_pad(2)}" }
+
+test "whichever calls hang for other days, a day's versions and reminders go at once" (
+  hangs: Hangs,
+  changes: Changes,
+) {
+  with_machine(() => {
+    var traded = [1; 3]
+    book = List.filled_by(3, days => later_deal(days, 1))
+    _ = start_case("09:00", book.map(line => line[..]), "--gather 0s --days-ahead 2")
+    for (method, days) in hangs {
+      Peers.hung_calls.push((method.name.upper_ascii(), date_after(days)))
+      Peers.messages.push(
+        message_json(Peers.messages.size + 1, date_after(days), 1, mismatch_at(42, 1))
+      )
+      traded[days] += 1
+    }
+
+    for index, (days, pause) in changes {
+      wait(10ms * pause)
+      traded[days] += 1
+      lines = List.filled_by(3, later => later_deal(later, traded[later]))
+      write_trades(lines.map(line => line[..]))
+      day = date_after(days)
+      if Peers.hung_calls.any(((_, hung)) => hung == day) { continue }
+
+      wait(3500ms)
+      newest = Peers.received.last_where(version => version.day == day)
+      expect newest?.series["ALPHA"][40] == F64(traded[days])
+      announce(1, mismatch_at(42, 100 + index), day)
+      expect Peers.reminders.any(reminder => reminder.contains("\"theirs\":{100 + index}."))
+    }
+  })
+}
