@@ -21,6 +21,7 @@
 12. No repeat is made sooner than `--resend` after the version that it repeats, or for the sake of closed quarter hours alone.
 13. An amount that a partial rejection names is never made accepted by another partial rejection of that version, unless a verdict on the whole version has replaced the first.
 14. A failure stays reported until it's really over, even across a restart or when the state folder is replaced.
+15. A call that hangs for one day delays no other day's versions.
 
 ## Other rules
 The owner has settled these eight:
@@ -45,6 +46,7 @@ The rest:
 - A repeat changes nothing, so it races a cutoff only with a rejected amount. One that never arrived is replaced at once if a repeat is still due, and is never listed as accepted.
 - A version with no verdict is listed as accepted while a repeat of it stands accepted, or a repeat of that repeat, and so on. A rejection, whole or partial, counts only for the version that it names. An offer after `--chase` isn't a repeat, and nor is any version from before `--resend` existed.
 - While the newest version's time of issue lies ahead, as after `--trust-clock`, `--resend` counts from the start of the run.
+- Each day is sent and chased by itself. Its warning stays until that day has been tried with success, or has ended.
 - A partner is reminded at once, after each `--chase`, and `--lead` before each disputed cutoff. A crash may repeat a reminder.
 - A mismatch ends when a newer report leaves it out, or when the operator accepts the partner's amount from us. It isn't shown or chased while our trades net to that amount.
 - A partner's amount that isn't whole kilowatts, such as 3.3333 or null, differs from any of ours. It's shown and passed on as the operator wrote it, and only a newer report ends it.

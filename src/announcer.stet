@@ -4,7 +4,7 @@ import tasks
 import time
 import zone
 import ./alarms { Outbox, news_in }
-import ./alerts { Alerts }
+import ./alerts { Alerts, by_duty }
 import ./calendar { Day }
 import ./duties { SomeFailed, log }
 import ./levels { Finding, Outlook }
@@ -35,7 +35,7 @@ fn Announcer.send_alarms(self) {
     @deliver(edit outbox, destination)
 
     overview = @folder.existing_overview()
-    failing = Alerts.all().keys().filter(name => name != duty).sorted()
+    failing = by_duty(Alerts.all()).keys().filter(name => name != duty).sorted()
     Survey { news, problems } = @survey(overview.outlook(now()))
     outbox.issue_if_due(failing, news)
     if outbox.outgoing is none {

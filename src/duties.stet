@@ -2,7 +2,7 @@
 // again, since the next cutoff is coming whatever went wrong.
 import system
 import tasks
-import ./alerts { Alerts }
+import ./alerts { Alerts, Job }
 import ./state { StateFolder }
 
 pub fn log(message: Str) { Log.line(system.unquoted_line(message)) }
@@ -16,16 +16,18 @@ pub fn repeat<E: Shown>(
   work: fn() fails E,
 ) {
   loop {
-    next_pause = if attempt(folder, duty, work) { pause } else { retry_pause else pause }
+    next_pause = if attempt(folder, Job { duty }, work) { pause } else { retry_pause else pause }
     if tasks.sleep(next_pause) is not :woke { return }
   }
 }
 
 // Tries the work once, and returns true if it succeeded.
-pub fn attempt<E: Shown>(folder: StateFolder, duty: Str, work: fn() fails E) -> Bool {
+pub fn attempt<E: Shown>(folder: StateFolder, job: Job, work: fn() fails E) -> Bool {
   problem = problem_of(work)
   if tasks.is_canceled() { return false }
-  if Alerts.report(duty, problem) { log("{duty}: {problem else "working again"}") }
+  if Alerts.report(job, problem) {
+    log("{job.duty}: {job.describe(problem else "working again")}")
+  }
 
   // If the disk won't take the alert, it's in the log, and any duty's next round tries again.
   publish_alerts(folder) catch _ {}

@@ -1,6 +1,7 @@
 // Whether the keeper is working, as seen from its state folder.
 import printf
 import zone
+import ./alerts { by_duty }
 import ./state { Overview, StateFolder }
 
 // The status warns of a keeper whose heartbeat is older than this.
@@ -30,7 +31,7 @@ pub fn health_of(
     warnings.push("the keeper has saved nothing since {since}. See its log")
   }
 
-  for duty, problem in overview.alerts {
+  for duty, problem in by_duty(overview.alerts) {
     warnings.push("{duty}: {printf.replace_control_chars(problem)}")
   }
 

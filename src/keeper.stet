@@ -3,9 +3,10 @@ import error
 import tasks
 import time
 import zone
-import ./alerts { Alerts }
+import ./alerts { Alerts, Job }
 import ./announcer { Announcer }
 import ./calendar { Day }
+import ./daily { DailyDuty }
 import ./documents { outgoing_document }
 import ./duties { log, try_each }
 import ./messages { Unusable, read_message }
@@ -17,7 +18,7 @@ import ./state { StateFolder }
 import ./steady_clock { check_machine_clock, now }
 import ./trade_watch { TradeWatch }
 import ./trades { Trade, net }
-import ./versions { amount_after }
+import ./versions { Version, amount_after }
 import ./amounts { Slot }
 
 const tick = 1s
@@ -40,7 +41,7 @@ pub fn Keeper.run(self) {
 }
 
 fn Keeper.keep_schedules(self) {
-  reading = "reading trades"
+  reading = Job { duty: "reading trades" }
   var booking = Booking { watch: TradeWatch(@trade_file, Alerts.all().get(reading)) }
 
   // The trades may have changed while no keeper ran, so they get their two looks before anything is
@@ -52,9 +53,9 @@ fn Keeper.keep_schedules(self) {
   _ = tasks.all(
     () => {
       if tasks.sleep(tick) is not :woke { return }  // Without a pause, any file would seem steady.
-      duties.repeat(@folder, reading, tick, () => @follow_trades(edit booking))
+      duties.repeat(@folder, reading.duty, tick, () => @follow_trades(edit booking))
     },
-    () => duties.repeat(@folder, "sending versions", tick, () => @send_versions()),
+    () => @send_versions(),
     () => {
       var settled = Set<time.Date>()
       duties.repeat(@folder, "settling past days", slow_tick, () => @settle_past_days(edit settled))
@@ -63,7 +64,7 @@ fn Keeper.keep_schedules(self) {
       var unnumbered = Set<Text>()
       duties.repeat(@folder, "reading messages", slow_tick, () => @follow_messages(edit unnumbered))
     },
-    () => duties.repeat(@folder, "chasing partners", slow_tick, () => @chase_partners()),
+    () => @chase_partners(),
     () => duties.repeat(@folder, "keeping time", slow_tick, () => @keep_time()),
   )
 }
@@ -121,7 +122,8 @@ fn Keeper.book_day(self, trades: [Trade], day: Day) {
 // ## Versions
 
 fn Keeper.send_versions(self) {
-  try_each(@folder.dates_from(@today()), date => @tend_day(date))
+  daily = DailyDuty { folder: @folder, market: @market, duty: "sending versions", pause: tick }
+  daily.run(() => @folder.dates_from(@today()), date => @tend_day(date))
 }
 
 // An outage may have left a version in doubt on a day that has ended. Such a day gets no new
@@ -150,10 +152,7 @@ fn Keeper.tend_day(self, date: time.Date) {
   var schedule = @folder.schedule(date) else return
   if schedule.history.outgoing is some(version) {
     if version.can_arrive_in_time(@timing.cutoff, now()) { return @send_version(schedule.day) }
-    if now() < version.valid_until {
-      fail error.other("version {version.number} may or may not have arrived")
-    }
-
+    if now() < version.valid_until { fail in_doubt(version) }
     schedule = @settle_expired(schedule.day, version.number)
   }
 
@@ -214,11 +213,15 @@ fn Keeper.send_version(self, day: Day) {
   document = outgoing_document(day, saved.history) else panic("a version is outgoing")
 
   // The save may have been slow.
-  if not version.can_arrive_in_time(@timing.cutoff, now()) { return }
+  if not version.can_arrive_in_time(@timing.cutoff, now()) { fail in_doubt(version) }
 
   @operator.submit(document)
   log("{day.date}: sent version {version.number}")
   _ = @folder.change_schedule(day, (edit schedule) => schedule.history.confirm(version.number))
+}
+
+fn in_doubt(version: Version) -> error.Error {
+  error.other("version {version.number} may or may not have arrived")
 }
 
 // Once a version has expired, no try at sending it is still on its way. So what the operator says
@@ -284,19 +287,22 @@ fn Keeper.record_message(self, envelope: Envelope) {
 
 // ## Reminders
 
-// A reminder is recorded after it's sent, since one too many is better than none.
 fn Keeper.chase_partners(self) {
-  try_each(@folder.dates_from(@today()), date => {
-    schedule = @folder.schedule(date) else return
-    due_at = now()
-    try_each(due_reminders(schedule, @timing, due_at), reminder => {
-      @operator.remind(date, reminder)
-      log("{date}: sent the {reminder}")
-      chased = schedule.reports[reminder.partner]
-      _ = @folder.change_schedule(
-        schedule.day,
-        (edit latest) => latest.record_reminder(reminder.partner, chased, due_at),
-      )
-    })
+  daily = DailyDuty { folder: @folder, market: @market, duty: "chasing partners", pause: slow_tick }
+  daily.run(() => @folder.dates_from(@today()), date => @chase_day(date))
+}
+
+// A reminder is recorded after it's sent, since one too many is better than none.
+fn Keeper.chase_day(self, date: time.Date) {
+  schedule = @folder.schedule(date) else return
+  due_at = now()
+  try_each(due_reminders(schedule, @timing, due_at), reminder => {
+    @operator.remind(date, reminder)
+    log("{date}: sent the {reminder}")
+    chased = schedule.reports[reminder.partner]
+    _ = @folder.change_schedule(
+      schedule.day,
+      (edit latest) => latest.record_reminder(reminder.partner, chased, due_at),
+    )
   })
 }

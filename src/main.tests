@@ -2262,3 +2262,21 @@ test "whichever calls hang for other days, a day's versions and reminders go at 
     }
   })
 }
+
+test "a duty has one warning for all its failing days, which loses each as it ends" {
+  with_receiver(() => {
+    Peers.hung_calls = [("PUT", next_day), ("PUT", case_day)]
+    first = start_case("09:00", [later_deal(0, 5), later_deal(1, 5)])
+    wait(15s)
+    expect shown().count("WARNING") == 1 and heard() == ["1: sending versions"]
+    expect shown().starts_with("WARNING: sending versions: {case_day}: ")
+    expect shown().contains("; {next_day}: ")
+
+    is_down_at_midnight = each(false, true)
+    if is_down_at_midnight { first.signal(:kill) }
+    move_clock(15h)
+    if is_down_at_midnight { _ = start_keeper("") }
+    wait(15s)
+    expect shown().starts_with("WARNING: sending versions: {next_day}: ")
+  })
+}
