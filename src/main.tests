@@ -2280,3 +2280,55 @@ test "a duty has one warning for all its failing days, which loses each as it en
     expect shown().starts_with("WARNING: sending versions: {next_day}: ")
   })
 }
+
+const case_file = "state/days/{case_day}"
+
+type Backup = Map<Text, List<u8>>
+
+// Returns the files of the state folder.
+fn back_up() -> Backup {
+  var files = main_host().edit_disk(disk => copy disk.files)
+  files.retain((path, _) => path.starts_with("state/"))
+  files
+}
+
+fn copy_back(backup: Backup) {
+  for path, contents in backup { write_file(path, contents) }
+}
+
+// Leaves just the backup's files in the state folder.
+fn restore(backup: Backup) {
+  for path, _ in back_up() { remove_file(path) }
+  copy_back(backup)
+}
+
+fn lacks_version(number: Int, day: Str = case_day) -> Text {
+  "{day}: the operator has a version {number}, which isn't in this state folder"
+}
+
+test "a change goes once the right state folder is put back" {
+  with_machine(() => {
+    start_agreed().signal(:kill)
+    right = back_up()
+    restore(Map())
+    write_trades([deal("ALPHA", "buy", 7)])
+    _ = start_keeper("--gather 0s")
+    expect_warning(lacks_version(1), 10s)
+
+    copy_back(right)
+    wait(10s)
+    expect Peers.received is [_, second] and second.series["ALPHA"][40] == 7.0
+    expect row_of("ALPHA") == "7 7 7 agreed" and listed() == (0, all_clear)
+  })
+}
+
+test "a day whose file is removed gets its trades again, and isn't sent" {
+  with_machine(() => {
+    _ = start_agreed()
+    remove_file(case_file)
+    if each(false, true) { remove_file("state/days") }
+    wait(10s)
+    expect row_of("ALPHA") == "5 0 0 pending: not sent" and Peers.received.size == 1
+    expect_warning(lacks_version(1), 5s)
+  })
+}
