@@ -2332,3 +2332,54 @@ test "a day whose file is removed gets its trades again, and isn't sent" {
     expect_warning(lacks_version(1), 5s)
   })
 }
+
+// What the right folder has to do next, by the trades that it knows of.
+type Leftover = nothing | repeat | change
+
+type Hindrance = unhindered | hung_operator | hung_share
+
+test "however and whenever a day's state is swapped, only the trade file's amounts count" (
+  days: Small,
+  leftover: Leftover,
+  hindrance: Hindrance,
+  is_removed: Bool,
+  pause: PauseMs,
+) {
+  day = date_after(days)
+  arguments = "run --trades share/trades.csv --state state --resend 10s --warn-pending 48h"
+  with_receiver(() => {
+    skip_to(in_berlin("09:00"))
+    Peers.accepts_at_once = leftover is not :repeat
+    write_file("share/trades.csv", trade_file([later_deal(days, 5)]))
+    first = start_command("ALARM_URL= {arguments} --days-ahead 2")
+    wait(7s)
+    if leftover is :change {
+      write_file("share/trades.csv", trade_file([later_deal(days, 6)]))
+    }
+
+    wait(2500ms)
+    first.signal(:kill)
+    right = back_up()
+
+    // The last of the days is scheduled only because the run before this one looked further ahead.
+    restore(Map())
+    Peers.accepts_at_once = false
+    write_file("share/trades.csv", trade_file([later_deal(days, 7)]))
+    second = start_command("{arguments} --days-ahead 2")
+    wait(3s)
+    second.signal(:kill)
+    if hindrance is :hung_operator { Peers.hung_calls = [("GET", day), ("PUT", day)] }
+    _ = start_command("{arguments} --gather 0s")
+    wait(2s)
+    if hindrance is :hung_share { set_disk_fault(:stalled("share"), optional: true) }
+    wait(13ms * pause)
+
+    file = "state/days/{day}"
+    if is_removed { remove_file(file) } else { write_file(file, right[file]) }
+    wait(9s)
+    expect shown("--day {day}").contains("10:00 CET 10:15 CET 7 ")
+    expect Peers.received[1..].all(version => version.series["ALPHA"][40] == 7.0)
+    expect (Peers.received.size > 1) == (not is_removed and hindrance is not :hung_operator)
+    expect not heard().any(alarm => alarm.contains("agreed"))
+  })
+}
