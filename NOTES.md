@@ -60,6 +60,7 @@ The rest:
 - An appended trade counts at once, and any other change once the file has been still for a second. If it has kept changing for 10 seconds, it's enough that it lacks the same trades a second later. A keeper that has just started knows of no trades, so it then takes the file as it is.
 - A read of the trade file is given up after 25 seconds, with a warning, and tried again. The other duties carry on meanwhile, but during a keeper's first two looks only alarms do.
 - A trade has at most 10,000,000 MW. Partners' codes are compared exactly, including their case.
+- If a scheduled day's file is replaced or removed under a running keeper, it has the trade file's amounts again within 10 seconds, and versions, reminders and alarms go by those at once. A damaged one is never overwritten, and a state folder that's gone altogether isn't made again.
 - Once a day has ended, the trade file no longer changes it, but late messages do. Old days are never deleted.
 - The keeper ignores a clock that's set back, and warns of it. A restart and `status` carry on from the last time that it saved, until a run has `--trust-clock`. If `--cutoff` was shortened while the clock was ahead, up to 24 hours stay closed, until a run has `--trust-cutoff`. The two flags can be given together, and neither implies the other.
 - A state folder keeps its zone for good, but `--cutoff` may change between runs. Zone rules are built in, so a change in the law needs a new build.

@@ -1,10 +1,11 @@
-// The duty of sending alarms. It only reads what the other duties have saved, so they never wait
+// The duty of sending alarms. It only reads what the other duties have found, so they never wait
 // for the receiver.
 import tasks
 import time
 import zone
 import ./alarms { Outbox, news_in }
 import ./alerts { Alerts, by_duty }
+import ./book { apply_trades }
 import ./calendar { Day }
 import ./duties { SomeFailed, log }
 import ./levels { Finding, Outlook }
@@ -96,6 +97,7 @@ fn Announcer.news_of(self, date: time.Date, outlook: Outlook) -> List<Finding> {
 
   // Reading a month of large days every few seconds would slow the other duties.
   if announced.levels.is_empty() and not outlook.is_near(Day(date, @market).start) { return [] }
-  schedule = @folder.schedule(date) else return []
+  var schedule = @folder.schedule(date) else return []
+  apply_trades(edit schedule, outlook.cutoff, outlook.now)  // Its file may just have been replaced.
   news_in(schedule, announced, outlook)
 }

@@ -5,6 +5,7 @@ import time
 import zone
 import ./alerts { Alerts, Job }
 import ./announcer { Announcer }
+import ./book { Book, apply_trades }
 import ./calendar { Day }
 import ./daily { DailyDuty }
 import ./documents { outgoing_document }
@@ -17,7 +18,7 @@ import ./schedules { Schedule, Timing }
 import ./state { StateFolder }
 import ./steady_clock { check_machine_clock, now }
 import ./trade_watch { TradeWatch }
-import ./trades { Trade, net }
+import ./trades { net }
 import ./versions { Version, amount_after }
 import ./amounts { Slot }
 
@@ -79,7 +80,7 @@ fn Keeper.keep_time(self) {
 
 // ## Trades
 
-// `booked_dates` are those whose schedules are known to have the watch's trades.
+// `booked_dates` are those for which the watch's trades have been netted and saved.
 data Booking { watch: TradeWatch, booked_dates: List<time.Date> = [] }
 
 fn Keeper.follow_trades(self, edit booking: Booking) {
@@ -96,7 +97,12 @@ fn Keeper.book(self, edit booking: Booking) {
   trades = booking.watch.trades else return
   dates = @dates_in_view()
   if dates == booking.booked_dates { return }
-  try_each(dates, date => @book_day(trades, Day(date, @market)))
+  Book.keep_only(dates)
+  try_each(dates, date => {
+    Book.set(date, Frozen.of(net(trades, Day(date, @market))))
+    _ = @booked_schedule(date)
+  })
+
   booking.booked_dates = dates
 }
 
@@ -105,17 +111,28 @@ fn Keeper.dates_in_view(self) -> List<time.Date> {
   last = closing.plus_days(@days_ahead) else panic("the clock is at the end of the year 9999")
   var dates = @today().through(last)
 
-  // An earlier run may have looked further ahead.
-  for date in @folder.dates_from(@today()) { dates.push_unique(date) }
+  // An earlier run may have looked further ahead. Such a day stays in view if its file is removed.
+  for date in @folder.dates() + Book.dates() {
+    if date >= @today() { dates.push_unique(date) }
+  }
+
   dates
 }
 
-fn Keeper.book_day(self, trades: [Trade], day: Day) {
-  traded = net(trades, day)
-  if traded == (@folder.schedule(day.date)?.traded else Map()) { return }
-  _ = @folder.change_schedule(
-    day,
-    (edit schedule) => schedule.set_traded(traded, @timing.cutoff, now()),
+// Returns the day's saved schedule, after saving the book's amounts in it if it has others.
+fn Keeper.booked_schedule(self, date: time.Date) -> Schedule? {
+  claim if succeeds {
+    (last StateFolder.schedule returned kept and identical(result, kept))
+      or (last StateFolder.change_schedule returned changed and identical(result, some(changed)))
+  }
+
+  saved = @folder.schedule(date)
+  traded = Book.traded_on(date) else return saved
+  if traded.value == (saved?.traded else Map()) { return saved }
+  if saved is none { @folder.remake_days() }
+  @folder.change_schedule(
+    Day(date, @market),
+    (edit schedule) => apply_trades(edit schedule, @timing.cutoff, now()),
   )
 }
 
@@ -123,7 +140,19 @@ fn Keeper.book_day(self, trades: [Trade], day: Day) {
 
 fn Keeper.send_versions(self) {
   daily = DailyDuty { folder: @folder, market: @market, duty: "sending versions", pause: tick }
-  daily.run(() => @folder.dates_from(@today()), date => @tend_day(date))
+  daily.run(
+    () => @folder.dates_from(@today()),
+    date => {
+      tasks.cancel_when(() => @tend_day(date), () => @keep_booked(date))
+    },
+  )
+}
+
+// The day's file may be replaced while a call hangs. Its next round reports any failure here.
+fn Keeper.keep_booked(self, date: time.Date) {
+  while tasks.sleep(slow_tick) is :woke {
+    _ = @booked_schedule(date) catch _ {}
+  }
 }
 
 // An outage may have left a version in doubt on a day that has ended. Such a day gets no new
@@ -142,28 +171,32 @@ fn Keeper.settle_past_days(self, edit settled: Set<time.Date>) {
 fn Keeper.tend_day(self, date: time.Date) {
   // A version that may still be on its way is never given up.
   claim before Keeper.settle_expired(_, _, number) {
-    last StateFolder.schedule returned some(kept)
+    last Keeper.booked_schedule returned some(kept)
       and kept.history.outgoing is some(doubtful)
       and doubtful.number == number
       and last now returned moment
       and moment >= doubtful.valid_until
   }
 
-  var schedule = @folder.schedule(date) else return
+  var schedule = @booked_schedule(date) else return
   if schedule.history.outgoing is some(version) {
-    if version.can_arrive_in_time(@timing.cutoff, now()) { return @send_version(schedule.day) }
+    if version.can_arrive_in_time(@timing.cutoff, now()) {
+      return @send_version(schedule.day, version.number)
+    }
+
     if now() < version.valid_until { fail in_doubt(version) }
     schedule = @settle_expired(schedule.day, version.number)
   }
 
   if schedule.is_version_due(@timing, now()) {
     @check_records(schedule)
-    @send_version(schedule.day)
+    @send_version(schedule.day, schedule.history.last_number)
   }
 }
 
-// Sends the outgoing version, after issuing one if it's due.
-fn Keeper.send_version(self, day: Day) {
+// Sends the outgoing version, after issuing one if it's due. `seen_number` is the day's last
+// number as this round found it.
+fn Keeper.send_version(self, day: Day, seen_number: Int) {
   // Only a version that's on disk is sent, so a restart can't give its number to another.
   claim before Operator.submit(_, sent) {
     last StateFolder.change_schedule returned kept
@@ -208,7 +241,13 @@ fn Keeper.send_version(self, day: Day) {
       }
   }
 
-  saved = @folder.change_schedule(day, (edit schedule) => schedule.issue_if_due(@timing, now()))
+  saved = @folder.change_schedule(day, (edit schedule) => {
+    // An older file would give a number that the operator already has.
+    if schedule.history.last_number < seen_number { fail error.other("its file was replaced") }
+    apply_trades(edit schedule, @timing.cutoff, now())
+    schedule.issue_if_due(@timing, now())
+  })
+
   version = saved.history.outgoing else return
   document = outgoing_document(day, saved.history) else panic("a version is outgoing")
 
@@ -294,7 +333,7 @@ fn Keeper.chase_partners(self) {
 
 // A reminder is recorded after it's sent, since one too many is better than none.
 fn Keeper.chase_day(self, date: time.Date) {
-  schedule = @folder.schedule(date) else return
+  schedule = @booked_schedule(date) else return
   due_at = now()
   try_each(due_reminders(schedule, @timing, due_at), reminder => {
     @operator.remind(date, reminder)

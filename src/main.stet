@@ -16,6 +16,7 @@ import zone
 import ./alerts { AlertBoard, Alerts }
 import ./amounts { Partner, Slot }
 import ./announcer { Announcer }
+import ./book { Book, NettedDays }
 import ./cutoffs { Cutoff, Notice }
 import ./health { health_of }
 import ./keeper { Keeper }
@@ -192,6 +193,7 @@ fn run(options: RunOptions) {
   with Turns = semaphore.Semaphore.new(1),
       Time = SteadyClock(now),
       Alerts = AlertBoard(overview.alerts),
+      Book = NettedDays(),
       Http = client.new_pool(quiet: true) {
     _ = sockets.until_signal([:int, :term, :hup], 5s, () => keeper.run())
   }

@@ -2333,6 +2333,18 @@ test "a day whose file is removed gets its trades again, and isn't sent" {
   })
 }
 
+test "a day that's removed while the operator is being asked about it isn't numbered again" {
+  with_machine(() => {
+    _ = start_agreed()
+    set_peer("operator", :slow(4s))
+    write_trades([deal("ALPHA", "buy", 7)])
+    wait(4s)
+    remove_file(case_file)
+    wait(15s)
+    expect Peers.received.size == 1 and listed().1.contains(lacks_version(1))
+  })
+}
+
 // What the right folder has to do next, by the trades that it knows of.
 type Leftover = nothing | repeat | change
 

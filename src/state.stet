@@ -88,6 +88,12 @@ pub fn StateFolder.occupy(self) -> io.Lock {
   }
 }
 
+// Without an overview, the whole folder is gone, and a new one would be in the way of putting it
+// back.
+pub fn StateFolder.remake_days(self) {
+  if io.exists(@overview_file()) { io.make_folders(@days()) }
+}
+
 pub fn StateFolder.is_occupied(self) -> Bool {
   _lock = io.lock("{@top}/", 0s, shared: true) catch io.Error { reason: :busy, .. } { return true }
   false
