@@ -2395,3 +2395,67 @@ test "however and whenever a day's state is swapped, only the trade file's amoun
     expect not heard().any(alarm => alarm.contains("agreed"))
   })
 }
+
+// Leaves a backup with ALPHA at 5 in place, and a trade of 5, though the operator has accepted 7.
+// Returns the right folder.
+fn restore_old_backup() -> Backup {
+  keeper = start_agreed()
+  backup = back_up()
+  write_trades([deal("ALPHA", "buy", 7)])
+  wait(10s)
+  keeper.signal(:kill)
+  right = back_up()
+  restore(backup)
+  write_trades([deal("ALPHA", "buy", 5)])
+  right
+}
+
+test "a backup is warned of until the right folder is back, or the day has ended" {
+  with_machine(() => {
+    right = restore_old_backup()
+    _ = start_keeper("--gather 0s")
+    wait(6s)
+    expect_warning(lacks_version(2), 1m)
+    set_peer("operator", :down)
+    expect_warning(lacks_version(2), 10s)
+    set_peer("operator", :ok)
+    expect Peers.received.size == 2
+
+    is_put_back = each(true, false)
+    if is_put_back { copy_back(right) } else { move_clock(15h) }
+    wait(10s)
+    expect listed().0 == 0 and not shown().contains("isn't in this state folder")
+    expect Peers.received[2..].map(version => version.series["ALPHA"][40])
+      == if is_put_back { [5.0] } else { List<F64>() }
+  })
+}
+
+test "that doesn't wait for a share that hangs" {
+  with_machine(() => {
+    _ = restore_old_backup()
+    start_on_hung_share()
+    wait(9s)
+    expect_warning(lacks_version(2), 1m)
+  })
+}
+
+test "so is a backup from before a day had any trade, and the other days are still sent" {
+  with_machine(() => {
+    first = start_agreed()
+    backup = back_up()
+    write_trades([deal("ALPHA", "buy", 5), later_deal(1, 5)])
+    wait(10s)
+    first.signal(:kill)
+    restore(backup)
+    write_trades([deal("ALPHA", "buy", 5)])
+
+    _ = start_keeper("--gather 0s")
+    wait(6s)
+    expect_warning(lacks_version(1, next_day), 5s)
+    write_trades([deal("ALPHA", "buy", 7)])
+    expect_warning(lacks_version(1, next_day), 3s)
+    expect Peers.received is [_, _, third]
+      and third.day == case_day
+      and third.series["ALPHA"][40] == 7.0
+  })
+}
