@@ -2459,3 +2459,53 @@ test "so is a backup from before a day had any trade, and the other days are sti
       and third.series["ALPHA"][40] == 7.0
   })
 }
+
+type Edits = List<(Small, Small)> where it.size <= 4
+
+test "whichever backup is restored, just the days that the operator is ahead on are warned of" (
+  before: Edits,
+  after: Edits,
+  is_running: Bool,
+) {
+  options = "--gather 0s --days-ahead 2"
+  with_machine(() => {
+    Peers.accepts_at_once = true
+    var traded = [0; 3]
+    keeper = start_case("09:00", [], options)
+    change_amounts(edit traded, before)
+    backup = back_up()
+    known = Peers.received.size
+    change_amounts(edit traded, after)
+    sent = Peers.received.size
+
+    if is_running {
+      restore(backup)
+    } else {
+      keeper.signal(:kill)
+      restore(backup)
+      _ = start_command("{run_arguments} {options}")
+    }
+
+    wait(9s)
+    (code, text) = listed()
+    expect code == (if sent > known { 4 } else { 0 }) and Peers.received.size == sent
+    for days in 0..3 {
+      day = date_after(days)
+      if Peers.received[known..].last_where(version => version.day == day) is some(newest) {
+        expect text.contains(lacks_version(newest.number, day))
+      } else {
+        expect not text.contains("{day}: the operator has")
+      }
+    }
+  })
+}
+
+// Gives one day after another a new amount, and waits for that to be sent.
+fn change_amounts(edit traded: [Int; 3], edits: Edits) {
+  for (days, mw) in edits {
+    traded[days] = mw
+    lines = List.filled_by(3, later => later_deal(later, traded[later]))
+    write_trades(lines.map(line => line[..]))
+    wait(4s)
+  }
+}
