@@ -39,7 +39,8 @@ The rest:
 - A day's first version goes at once. A day with nothing to declare gets none.
 - An unconfirmed version is retried each second, and expires after two minutes or at the first cutoff that it races, with a change or with a rejected amount that it offers again. The keeper then asks whether it arrived. If it didn't, its number is skipped and a replacement goes at once. If a restart's longer `--cutoff` would close one of those before it expires, it isn't retried, and the replacement waits for it to expire.
 - If the operator turns out to have a version that was given up, it counts as delivered after all, unless the next has been issued by then.
-- If the operator has a newer version than the state folder knows of, that day isn't sent until the right folder is back.
+- If the operator has a newer version than the state folder knows of, that day is warned of and isn't sent, until the right folder is back or the day has ended.
+- The keeper asks for each scheduled day's newest version at a start, when the day comes into view, before each new version, and when the day's file lacks a version that this run has sent. Until the operator has answered, "sending versions" fails for that day, even if it has no trades, and nothing is sent or retried for it.
 - A rejected amount is offered again in a new version after each `--chase`, until its cutoff. When a whole version is rejected, that goes only for the amounts that the operator hadn't accepted before.
 - No version waits for a verdict, and none goes just to put a closed amount back. Putting one back doesn't shorten `valid_until`.
 - A repeat is due `--resend` after the newest delivered version was issued, if no verdict on that has been read. The wait carries on across restarts, and one repeat makes up for any time that the keeper was down.
@@ -58,7 +59,7 @@ The rest:
 - A trade file that's missing or has one bad line is refused whole, and the last good trades stay in force. After a restart, that holds only for the days that were already netted.
 - Once reading the trade file has failed, "reading trades" stays failing until a file is taken. While a changing file hasn't settled, the warning gives the last reason.
 - An appended trade counts at once, and any other change once the file has been still for a second. If it has kept changing for 10 seconds, it's enough that it lacks the same trades a second later. A keeper that has just started knows of no trades, so it then takes the file as it is.
-- A read of the trade file is given up after 25 seconds, with a warning, and tried again. The other duties carry on meanwhile, but during a keeper's first two looks only alarms do.
+- A read of the trade file is given up after 25 seconds, with a warning, and tried again. The other duties carry on meanwhile, but during a keeper's first two looks only alarms and asking for the newest versions do.
 - A trade has at most 10,000,000 MW. Partners' codes are compared exactly, including their case.
 - If a scheduled day's file is replaced or removed under a running keeper, it has the trade file's amounts again within 10 seconds, and versions, reminders and alarms go by those at once. A damaged one is never overwritten, and a state folder that's gone altogether isn't made again.
 - Once a day has ended, the trade file no longer changes it, but late messages do. Old days are never deleted.

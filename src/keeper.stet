@@ -12,6 +12,7 @@ import ./documents { outgoing_document }
 import ./duties { log, try_each }
 import ./messages { Unusable, read_message }
 import ./operator { Envelope, Operator }
+import ./receipts { Receipts }
 import ./receiver { Receiver }
 import ./reminders { due_reminders }
 import ./schedules { Schedule, Timing }
@@ -47,9 +48,14 @@ fn Keeper.keep_schedules(self) {
 
   // The trades may have changed while no keeper ran, so they get their two looks before anything is
   // sent.
-  _ = duties.attempt(@folder, reading, () => @follow_trades(edit booking))
-  if tasks.sleep(tick) is not :woke { return }
-  _ = duties.attempt(@folder, reading, () => @follow_trades(edit booking))
+  tasks.cancel_when(
+    () => {
+      _ = duties.attempt(@folder, reading, () => @follow_trades(edit booking))
+      if tasks.sleep(tick) is not :woke { return }
+      _ = duties.attempt(@folder, reading, () => @follow_trades(edit booking))
+    },
+    () => @check_days(),
+  )
 
   _ = tasks.all(
     () => {
@@ -138,13 +144,25 @@ fn Keeper.booked_schedule(self, date: time.Date) -> Schedule? {
 
 // ## Versions
 
-fn Keeper.send_versions(self) {
-  daily = DailyDuty { folder: @folder, market: @market, duty: "sending versions", pause: tick }
-  daily.run(
-    () => @folder.dates_from(@today()),
+fn Keeper.sending(self) -> DailyDuty {
+  DailyDuty { folder: @folder, market: @market, duty: "sending versions", pause: tick }
+}
+
+// Warns of a backup even while the first looks at the trades hang. It runs until it's canceled.
+fn Keeper.check_days(self) {
+  @sending().run(
+    () => @dates_in_view(),
     date => {
-      tasks.cancel_when(() => @tend_day(date), () => @keep_booked(date))
+      @check_records(@folder.schedule(date) else Schedule { day: Day(date, @market) })
+      _ = tasks.sleep(forever)  // Nothing has been sent, so this mustn't end the day's alert.
     },
+  )
+}
+
+fn Keeper.send_versions(self) {
+  @sending().run(
+    () => @dates_in_view(),
+    date => tasks.cancel_when(() => @tend_day(date), () => @keep_booked(date)),
   )
 }
 
@@ -178,20 +196,21 @@ fn Keeper.tend_day(self, date: time.Date) {
       and moment >= doubtful.valid_until
   }
 
-  var schedule = @booked_schedule(date) else return
-  if schedule.history.outgoing is some(version) {
-    if version.can_arrive_in_time(@timing.cutoff, now()) {
-      return @send_version(schedule.day, version.number)
-    }
-
-    if now() < version.valid_until { fail in_doubt(version) }
+  var schedule = @booked_schedule(date) else Schedule { day: Day(date, @market) }
+  if schedule.history.outgoing is some(version) and now() >= version.valid_until {
     schedule = @settle_expired(schedule.day, version.number)
   }
 
-  if schedule.is_version_due(@timing, now()) {
-    @check_records(schedule)
-    @send_version(schedule.day, schedule.history.last_number)
+  is_due = schedule.is_version_due(@timing, now())
+  if date >= @today() { @check_records(schedule, is_due) }
+
+  if schedule.history.outgoing is some(version) {
+    if not version.can_arrive_in_time(@timing.cutoff, now()) { fail in_doubt(version) }
+  } else if not is_due {
+    return
   }
+
+  @send_version(schedule.day, schedule.history.last_number)
 }
 
 // Sends the outgoing version, after issuing one if it's due. `seen_number` is the day's last
@@ -254,6 +273,7 @@ fn Keeper.send_version(self, day: Day, seen_number: Int) {
   // The save may have been slow.
   if not version.can_arrive_in_time(@timing.cutoff, now()) { fail in_doubt(version) }
 
+  Receipts.record_try(day.date, version.number)
   @operator.submit(document)
   log("{day.date}: sent version {version.number}")
   _ = @folder.change_schedule(day, (edit schedule) => schedule.history.confirm(version.number))
@@ -274,16 +294,21 @@ fn Keeper.settle_expired(self, day: Day, number: Int) -> Schedule {
   })
 }
 
-// With a new state folder, or one from a backup, we couldn't repeat the closed quarter hours.
-fn Keeper.check_records(self, schedule: Schedule) {
-  newest = @operator.newest_version(schedule.day.date)
-  if newest > schedule.history.last_number {
-    fail error.other("the operator has a version {newest}, which isn't in this state folder")
+// With a new state folder, or one from a backup, we couldn't repeat the closed quarter hours, or
+// tell what's agreed.
+fn Keeper.check_records(self, schedule: Schedule, is_due: Bool = false) {
+  Schedule { day, history, .. } = schedule
+  if Receipts.needs_asking(day.date, history.last_number, is_due) {
+    newest = @operator.newest_version(day.date)
+    Receipts.record_answer(day.date, newest)
+    if newest == history.withdrawn?.number {
+      log("{day.date}: version {newest} arrived after all")
+      _ = @folder.change_schedule(day, (edit latest) => latest.history.confirm(newest))
+    }
   }
 
-  if newest == schedule.history.withdrawn?.number {
-    log("{schedule.day.date}: version {newest} arrived after all")
-    _ = @folder.change_schedule(schedule.day, (edit latest) => latest.history.confirm(newest))
+  if Receipts.newest(day.date) is some(newest) and newest > history.last_number {
+    fail error.other("the operator has a version {newest}, which isn't in this state folder")
   }
 }
 

@@ -22,6 +22,7 @@ import ./health { health_of }
 import ./keeper { Keeper }
 import ./levels { Finding, Outlook, Threshold, default_warn, default_warn_pending }
 import ./operator { Operator }
+import ./receipts { ReceiptLog, Receipts }
 import ./receiver { Receiver }
 import ./risks { describe_risks, risks_as_json }
 import ./schedules { Patience, Resend, Schedule, Timing }
@@ -194,6 +195,7 @@ fn run(options: RunOptions) {
       Time = SteadyClock(now),
       Alerts = AlertBoard(overview.alerts),
       Book = NettedDays(),
+      Receipts = ReceiptLog(),
       Http = client.new_pool(quiet: true) {
     _ = sockets.until_signal([:int, :term, :hup], 5s, () => keeper.run())
   }
