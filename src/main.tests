@@ -2306,6 +2306,21 @@ fn lacks_version(number: Int, day: Str = case_day) -> Text {
   "{day}: the operator has a version {number}, which isn't in this state folder"
 }
 
+test "a state folder that's half copied gives no all-clear" {
+  (file, arguments, complaint) = each(
+    (case_file, "risks --state state", "used"),
+    (case_file, "status --state state --day {case_day}", "used"),
+    ("state/overview", "risks --state state --json", "damaged"),
+    ("state/overview", "status --state state", "damaged"),
+  )
+
+  with_machine(() => {
+    write_file(file, "half copied")
+    refused = run_command(arguments)
+    expect refused.exit_code == 1 and refused.stdout == "" and refused.stderr.contains(complaint)
+  })
+}
+
 test "a change goes once the right state folder is put back" {
   with_machine(() => {
     start_agreed().signal(:kill)
