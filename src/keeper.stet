@@ -300,11 +300,12 @@ fn Keeper.check_records(self, schedule: Schedule, is_due: Bool = false) {
   Schedule { day, history, .. } = schedule
   if Receipts.needs_asking(day.date, history.last_number, is_due) {
     newest = @operator.newest_version(day.date)
-    Receipts.record_answer(day.date, newest)
     if newest == history.withdrawn?.number {
       log("{day.date}: version {newest} arrived after all")
       _ = @folder.change_schedule(day, (edit latest) => latest.history.confirm(newest))
     }
+
+    Receipts.record_answer(day.date, newest)
   }
 
   if Receipts.newest(day.date) is some(newest) and newest > history.last_number {

@@ -261,6 +261,29 @@ test "a version that turns up after it was given up is built on" {
   })
 }
 
+test "a start notices that it turned up, once the disk lets it save that" {
+  with_machine(() => {
+    first = start_keeper("--zone UTC --gather 0s")
+    skip_to(at("09:14"))
+    Peers.failing_puts = :after_work
+    Peers.stale_newest = 1
+    write_trades([purchase(1, "09:30", "10:30", 5), purchase(2, "09:30", "09:45", 2)])
+    wait(65s)
+    first.signal(:kill)
+    expect shown().contains("2 never arrived")
+
+    Peers.stale_newest = none
+    set_peer("operator", :slow(2s))
+    _ = start_command("{run_arguments} --zone UTC")
+    wait(500ms)
+    set_disk_fault(:full)
+    wait(5s)
+    set_disk_fault(:ok)
+    wait(5s)
+    expect shown().contains("versions: 1-2 unanswered")
+  })
+}
+
 test "nothing is sent that can't be saved" {
   with_machine(() => {
     keeper = start_keeper()
