@@ -47,7 +47,7 @@ The rest:
 - A repeat changes nothing, so it races a cutoff only with a rejected amount. One that never arrived is replaced at once if a repeat is still due, and is never listed as accepted.
 - A version with no verdict is listed as accepted while a repeat of it stands accepted, or a repeat of that repeat, and so on. A rejection, whole or partial, counts only for the version that it names. An offer after `--chase` isn't a repeat, and nor is any version from before `--resend` existed.
 - While the newest version's time of issue lies ahead, as after `--trust-clock`, `--resend` counts from the start of the run.
-- Each day is sent and chased by itself. Its warning stays until that day has been tried with success, or has ended.
+- A warning of sending or chasing a day stays until that day has been tried with success, or has ended. A panic in that work becomes such a warning, and doesn't stop the keeper.
 - A partner is reminded at once, after each `--chase`, and `--lead` before each disputed cutoff. A crash may repeat a reminder.
 - A mismatch ends when a newer report leaves it out, or when the operator accepts the partner's amount from us. It isn't shown or chased while our trades net to that amount.
 - A partner's amount that isn't whole kilowatts, such as 3.3333 or null, differs from any of ours. It's shown and passed on as the operator wrote it, and only a newer report ends it.
@@ -57,11 +57,11 @@ The rest:
 - A quarter hour that was sent in time stays pending past its cutoff, until the answer comes. But an amount that was rejected is shown as rejected until it's accepted, even while it's being offered again. It keeps its reason after it's put back, for as long as it's the traded amount.
 - A message that can't be read, has no usable `id`, or is about a version that wasn't delivered, is logged and skipped. The status warns of the last one for 24 hours.
 - A trade file that's missing or has one bad line is refused whole, and the last good trades stay in force. After a restart, that holds only for the days that were already netted.
-- Once reading the trade file has failed, "reading trades" stays failing until a file is taken. While a changing file hasn't settled, the warning gives the last reason.
+- While a trade file that's changing after a failure hasn't settled, the warning gives the last reason.
 - An appended trade counts at once, and any other change once the file has been still for a second. If it has kept changing for 10 seconds, it's enough that it lacks the same trades a second later. A keeper that has just started knows of no trades, so it then takes the file as it is.
 - A read of the trade file is given up after 25 seconds, with a warning, and tried again. The other duties carry on meanwhile, but during a keeper's first two looks only alarms and asking for the newest versions do.
 - A trade has at most 10,000,000 MW. Partners' codes are compared exactly, including their case.
-- If a scheduled day's file is replaced or removed under a running keeper, it has the trade file's amounts again within 10 seconds, and versions, reminders and alarms go by those at once. A damaged one is never overwritten, and a state folder that's gone altogether isn't made again.
+- If a scheduled day's file is replaced or removed under a running keeper, versions, reminders and alarms go by the trade file's amounts at once. A damaged one is never overwritten, and a state folder that's gone altogether isn't made again.
 - Once a day has ended, the trade file no longer changes it, but late messages do. Old days are never deleted.
 - The keeper ignores a clock that's set back, and warns of it. A restart and `status` carry on from the last time that it saved, until a run has `--trust-clock`. If `--cutoff` was shortened while the clock was ahead, up to 24 hours stay closed, until a run has `--trust-cutoff`. The two flags can be given together, and neither implies the other.
 - A state folder keeps its zone for good, but `--cutoff` may change between runs. Zone rules are built in, so a change in the law needs a new build.

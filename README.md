@@ -44,6 +44,11 @@ Accepting a repeat does for the versions that it repeats, so `status` lists thos
 
 If a change is being gathered when a repeat is due, or a closed amount has to be put back, the version that goes has that too. It then isn't a repeat.
 
+## The state folder
+Within 10 seconds of a start, the keeper asks the operator for the newest version of each day that it schedules. If the folder lacks that, as a new one or a backup may, `status` warns that "the operator has a version 2, which isn't in this state folder", and `risks` exits with 4. That day isn't sent, and what `status` shows of it can't be trusted, until the right folder is back or the day has ended. Other days are still sent.
+
+The right folder's contents can be copied back while the keeper runs. A day whose file is replaced or removed has the trade file's amounts again within 10 seconds. To swap the folder itself, as by a rename, stop the keeper first, since its lock stays with the old one.
+
 ## Risks
 A partner's quarter hour may have a level, from what `status` shows. Lists go by level, then by cutoff, then by partner.
 
@@ -90,8 +95,10 @@ It's a CSV of all current trades, including today's finished ones. To cancel a t
 
 Ids are unique, `side` is `buy` or `sell`, times have an offset and fall on quarter hours, and `mw` has at most three decimals. The file ends with a line break. Append to it or replace it by a rename: a rewrite that stalls between lines for over a second, or takes over ten in all, can look like canceled trades.
 
+Once reading it has failed, `status` warns of "reading trades" until a file has been taken, even across restarts.
+
 ## The operator
-Calls go to OPERATOR_URL, with OPERATOR_TOKEN as a bearer token if it's set. Intervals count from 1. Amounts, even a partner's, are in MW and positive where we receive.
+Calls go to OPERATOR_URL, with OPERATOR_TOKEN as a bearer token if it's set. Intervals count from 1. Amounts, even a partner's, are in MW and positive where we receive. Each day is sent and chased by itself, so a call that hangs for one holds up no other.
 
 | Call | |
 |-|-|
@@ -120,7 +127,8 @@ The keeper relies on the machine's clock, and on a call arriving within 30 secon
 ## What's proved
 Each proof is about one step, from the state as it was loaded and the time as it was read. So these are only tested, for every rule below:
 - That each step loads what the last one saved, even after a crash, and that it runs in time.
-- That a day's saved trades match the trade file. "Traded" below means those saved amounts.
+- That a day's saved trades match the trade file, even after its file is replaced. "Traded" below means the amounts in the day that the step went by.
+- That the state folder has all the operator's versions, or is warned of.
 - That the keeper issues a version only when one is due. The rules on what a new version says are proved for one that's due.
 - Reading the operator's messages, and saving a mismatch report or the entries of a partial rejection. The rules go by what was saved.
 - The text and the JSON that are printed or sent.
@@ -159,7 +167,7 @@ REVIEWS.md has cases in which the saved trades were stale, and versions, message
 | It does become agreed once the traded amount is the last sent and the last accepted, with no such doubt or dispute. One that `status` leaves out is agreed | |
 | Nothing open is called too late, and nothing past its cutoff is called to fix. A change that missed its cutoff is called too late, unless the operator holds that amount anyway | That a rejection or a mismatch is called to fix or too late, and not just pending, is only tested. So is keeping a rejection's reason |
 | A quarter hour's level follows from its status by the table under Risks, and its energy is the larger gap | The totals, and writing the energy as MWh, are only tested |
-| If `risks` can read the state, it exits with 4 just when the keeper isn't running, has saved nothing for 30 seconds, or has reported a failing duty | That a failing duty gets reported is only tested |
+| If `risks` can read the state, it exits with 4 just when the keeper isn't running, has saved nothing for 30 seconds, or has reported a failing duty | That a failing duty gets reported, and stays so until it's over, is only tested |
 | `risks` never exits with 0 while anything is at risk for the chosen partners, in a day that it read | Choosing the days, and that it exits with 3 only for something at risk, are only tested |
 | A day's news is just the quarter hours whose level differs from the announced one. Any news, or a change to the reported failing duties, makes an alarm. News says agreed only if the operator holds the traded amount, no missing verdict could change that, and no partner disputes it | Choosing the days, putting the news into alarms of at most 1,000 items, and recording what was announced, are only tested |
 | An alarm gets the next id, is never rewritten, and isn't sent before it's saved. It doesn't count as announced or done until the receiver has answered with a 2xx | A new state folder starts again from id 1 |
@@ -169,8 +177,8 @@ That no version is issued while another is being sent is checked at run time, an
 ## What's only tested
 Besides what's named above: the trade file's format, when a changing file counts, the warnings, what's done with a message that can't be read, how long changes are gathered, and offering a rejected amount again.
 
-The whole program runs against a fake operator that checks each version, and a fake receiver that checks each alarm: with each option, on days of 92 and 100 quarter hours, and through lost and late calls, kills, power cuts, full disks, a hung share and clock jumps. Its versions, status and levels are also compared with a plain model, with and without `--resend`, on generated trades, answers and restarts with other cutoffs, `--trust-cutoff` or a clock that's set back.
+The whole program runs against a fake operator that checks each version, and a fake receiver that checks each alarm: with each option, on days of 92 and 100 quarter hours, and through lost and late calls, kills, power cuts, full disks, a hung share, calls that hang for some days, state folders that are swapped, and clock jumps. Its versions, status and levels are also compared with a plain model, with and without `--resend`, on generated trades, answers and restarts with other cutoffs, `--trust-cutoff` or a clock that's set back.
 
-test/run.sh runs the built program with 100,000 trades, and alarms for 12,800 quarter hours. test/resend.sh has it repeat a version of that size. By hand, a million trades with 200 partners over 32 days were sent within 5 seconds, in 400 MB. With 200 partners, 44,600 items went out as 45 alarms in 3 seconds. Each alarm is made afresh, so with 60 full rejected versions of a day they went at about two a second.
+test/run.sh runs the built program with 100,000 trades, and alarms for 12,800 quarter hours. test/resend.sh has it repeat a version of that size. By hand, a million trades with 200 partners over 32 days were sent within 10 seconds, in 550 MB, with each trade lasting a whole day. With 200 partners, 44,600 items went out as 45 alarms in 3 seconds. Each alarm is made afresh, so with 60 full rejected versions of a day they went at about two a second.
 
 Repeats are kept like other versions, so a long silence slows whatever looks at that day. With 200 partners and 8,640 repeats, which is 24 hours of `--resend 10s`, a repeat went at most 2 seconds late, and `status` and `risks` took a second. Each alarm took up to a second too, with `--warn 48h`. Those times grow with the count of repeats.

@@ -1,4 +1,5 @@
 # Reviews
+Fixed since these were written: the first review's bugs 1, 2 and 4 and its case of a backup, and the second's bug 1 and its case of a second partial rejection.
 
 ## 2027-01-08, at 45ea9a3
 I ran the built program against a scripted operator and alarm receiver, and found four bugs. Below, T is a trade with partner A for tomorrow from 10:00 to 10:15, and the operator accepts each version unless it says otherwise.

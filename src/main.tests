@@ -2011,7 +2011,7 @@ test "that holds with a flaky operator and power cuts too" {
   })
 }
 
-// ## False all-clears, and days that hold each other up
+// ## Warnings that have to last, calls that hang, and state folders that are swapped
 
 // Waits this long, and expects a warning and exit code 4 throughout.
 fn expect_warning(warning: Str, span: Duration) {
