@@ -969,8 +969,15 @@ fn follow_model(steps: [Step], resend: Duration? = none) {
       moment += if step is :idle { 20m } else { 1m }
       skip_to(moment)
       desk.close(Peers.cutoff, moment)
-      if resend is not none { wait(2s) }  // A repeat that has come due goes before the step.
-      desk.repeat_if_due(resend)
+      if resend is not none {
+        wait(3s)  // A repeat or an alarm that has come due goes before the step.
+        desk.repeat_if_due(resend)
+        status = run_command("status --state state").stdout
+        for quarter in Quarter.all {
+          _ = desk.announce(quarter, row_in(status, quarter), Peers.cutoff, moment)
+        }
+      }
+
       newest = desk.versions.size
       match step {
         :trade(quarter, mw) => {
@@ -1056,14 +1063,17 @@ fn expect_as_in(desk: Model) {
   }
 }
 
+fn row_in(status: Str, quarter: Quarter) -> Text {
+  status.lines().first_where(line => line.starts_with("ALPHA    {quarter.from}"))
+    else panic("each has a row")
+}
+
 fn expect_levels(edit desk: Model, moment: Moment) {
   status = run_command("status --state state").stdout
   (code, listing) = listed("--json")
   var is_any_at_risk = false
   for quarter in Quarter.all {
-    row = status.lines().first_where(line => line.starts_with("ALPHA    {quarter.from}"))
-      else panic("each has a row")
-    level = desk.announce(quarter, row, Peers.cutoff, moment)
+    level = desk.announce(quarter, row_in(status, quarter), Peers.cutoff, moment)
     for title in ["at risk", "missed", "agreed"] {
       expect listing.contains("\"interval\":{quarter.interval},\"level\":\"{title}\"")
         == (level == title and title != "agreed")
@@ -1093,6 +1103,21 @@ test "they follow it with --resend too" (steps: Steps) {
 
 test "a verdict that's taken back starts the repeats again" {
   follow_model([:idle, :accept(1), :idle, :reject_whole(1), :idle, :accept(0)], model_resend)
+}
+
+test "a warning that was announced just before a restart with a shorter cutoff stands" {
+  steps: List<Step> = [
+    :trade(:middle, 0),
+    :restart(0),
+    :idle,
+    :trade_while_down(:middle, 0, 0),
+    :dispute(0, :early, 0),
+    :trade(:middle, 0),
+    :trust_cutoff(1),
+    :restart(0),
+  ]
+
+  follow_model(steps, model_resend)
 }
 
 type Verdicts = List<(Small, Bool)> where it.size <= 4
