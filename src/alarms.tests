@@ -1,4 +1,4 @@
-import ./samples { amounts_at, at, day_of, outlook_at, report_of, schedule_with, slot_at }
+import ./samples { amounts_at, at, day_of, outlook_at, report_of, schedule_with, slot_at, today }
 
 // Makes an alarm if one is due, and has it delivered. Returns its items.
 fn announce(edit announced: Announced, schedule: Schedule, clock: Str) -> List<Item> {
@@ -39,7 +39,7 @@ test "what's no longer listed is announced as agreed, even if it's no longer nea
 }
 
 test "an alarm has the most urgent 1,000 items, and the next has the rest" {
-  var schedule = Schedule { day: day_of("2027-03-01") }, announced = Announced {}
+  var schedule = Schedule { day: day_of(today) }, announced = Announced {}
   for number in 0..600 {
     for clock in ["09:00", "09:30"] { schedule.traded[slot_at(clock, "P{number}")] = 1 }
   }

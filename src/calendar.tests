@@ -1,4 +1,4 @@
-import ./samples { at, day_of, zone_named }
+import ./samples { at, day_of, today, zone_named }
 
 fn count_on(date: Str, zone_name: Str) -> Int { day_of(date, zone_name).quarters().size }
 
@@ -29,13 +29,13 @@ test "every quarter hour of a year is in exactly one day, which is its local dat
 }
 
 test "intervals count from 1" {
-  day = day_of("2027-03-01")
+  day = day_of(today)
   expect day.start_of_interval(1) == at("00:00") and day.start_of_interval(96) == at("23:45")
   expect day.start_of_interval(each(Int.min_value(), 0, 97)) is none
 }
 
 test "a day has no interval after its last" {
   (date, count) = each(("2027-03-28", 92), ("2027-10-31", 100))
-  day = day_of(date, "Europe/Berlin")
+  day = day_of(date)
   expect day.start_of_interval(count) == day.end - 15m and day.start_of_interval(count + 1) is none
 }

@@ -1,12 +1,12 @@
-import ./samples { amounts_at, at, day_of, usual_cutoff }
+import ./samples { amounts_at, at, day_of, today, usual_cutoff }
 
 test "a document has the whole day, even for a partner whose trades are gone" {
   var history = History()
-  day = day_of("2027-03-01")
+  day = day_of(today)
   history.issue(amounts_at([("23:45", -1.5)]), usual_cutoff, at("09:00"))
   expect json.encode(outgoing_document(day, history) else panic("it was just issued"))
-    == `{"day":"2027-03-01","version":1,"start":"2027-03-01T00:00:00.000Z",`
-      + `"valid_until":"2027-03-01T09:02:00.000Z","series":[{"partner":"ALPHA","mw":[`
+    == `{"day":"2027-01-09","version":1,"start":"2027-01-08T23:00:00.000Z",`
+      + `"valid_until":"2027-01-09T08:02:00.000Z","series":[{"partner":"ALPHA","mw":[`
       + "0.000,".repeat(95)
       + `-1.500]}]}`
 

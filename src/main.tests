@@ -1,4 +1,5 @@
-// These tests run the real main on a simulated machine. Each begins on 2027-03-01 at 09:00 UTC.
+// These tests run the real main on a simulated machine. Each begins on 2027-01-09 at 09:00 in
+// Berlin.
 import sim
 import server/scenarios {
   CommandResult, HostProcess, Peers, becomes_true, main_host, peer_address, set_peer,
@@ -7,22 +8,37 @@ import server/scenarios {
 }
 import ./fake_operator { FakeOperator, message_json }
 import ./model { Model, ModelReport, Quarter }
-import ./samples { at, trade_file }
+import ./samples { at, day_of, today, tomorrow, trade_file }
 
 with scenarios, Peers = FakeOperator {}
 
-// A purchase from ALPHA, between two times on the first day.
-fn purchase(id: Int, from: Str, to: Str, mw: Int) -> Text {
-  "{id},ALPHA,buy,2027-03-01T{from}:00Z,2027-03-01T{to}:00Z,{mw}"
+// A line of the trade file, between two times of one day.
+fn purchase(
+  id: Int,
+  from: Str,
+  to: Str,
+  mw: Int,
+  partner: Str = "ALPHA",
+  days_later: Int = 0,
+) -> Text {
+  "{id},{partner},buy,{at(from) + 24h * days_later},{at(to) + 24h * days_later},{mw}"
+}
+
+// A purchase from 10:00 to 10:15 on each day from today on, with these amounts.
+fn daily_purchases(amounts: [Int]) -> List<Text> {
+  List.filled_by(
+    amounts.size,
+    days => purchase(days + 1, "10:00", "10:15", amounts[days], days_later: days),
+  )
 }
 
 const purchase_all_year = "1,ALPHA,buy,2027-01-01T00:00:00Z,2028-01-01T00:00:00Z,5"
 
-fn write_trades(lines: [Str]) { write_file("trades.csv", trade_file(lines)) }
+fn write_trades(lines: [Text]) { write_file("trades.csv", trade_file(lines)) }
 
 const run_arguments = "run --trades trades.csv --state state"
 
-fn start_keeper(options: Str = "--zone UTC") -> HostProcess {
+fn start_keeper(options: Str = "") -> HostProcess {
   keeper = start_command("{run_arguments} {options}")
   wait(3s)
   keeper
@@ -31,6 +47,7 @@ fn start_keeper(options: Str = "--zone UTC") -> HostProcess {
 fn with_machine(others: [Text] = [], scene: fn()) {
   variables = ["OPERATOR_URL={peer_address("operator")}", "OPERATOR_TOKEN=placeholder"] + others
   scenarios.run(main, autostart: false, settings: variables.map(line => line[..]), () => {
+    skip_to(at("09:00"))
     write_trades([purchase(1, "09:30", "10:30", 5)])
     scene()
   })
@@ -54,23 +71,23 @@ test "the status follows the trade file" {
     write_trades([purchase(1, "09:00", "10:30", 5)])
     wait(3s)
     expect shown().contains("0 agreed, 4 pending, 0 to fix, 2 too late")
-    expect shown("--day 2027-03-02") == "2027-03-02 has no schedule"
+    expect shown("--day {tomorrow}") == "{tomorrow} has no schedule"
   })
 }
 
 test "a bad trade file raises one alert and cancels nothing, even on a new day" {
   with_machine(() => {
-    week = "1,ALPHA,buy,2027-03-02T00:00:00Z,2027-03-09T00:00:00Z,5"
+    week = "1,ALPHA,buy,{day_of(tomorrow).start},{day_of("2027-01-16").end},5"
     write_trades([week])
     keeper = start_keeper()
     write_trades([week, week])
     wait(5s)
     expect shown().starts_with(`WARNING: reading trades: trade "1" is listed twice`)
-    expect not shown().contains("2027-03-03")
+    expect not shown().contains("2027-01-11")
 
     move_clock(24h)
     wait(3s)
-    expect shown().count("96 pending") == 2 and shown().contains("2027-03-03")
+    expect shown().count("96 pending") == 2 and shown().contains("2027-01-11")
     expect keeper.stderr().count("listed twice") == 1
 
     write_trades([week])
@@ -80,14 +97,14 @@ test "a bad trade file raises one alert and cancels nothing, even on a new day" 
 }
 
 test "a day follows the trade file until the market's midnight, and no longer" {
-  (clock, traded, is_today) = each(("22:59", 7, true), ("23:00", 5, false))
+  (time_left, traded, is_today) = each((1m, 7, true), (0s, 5, false))
   with_machine(() => {
-    _ = start_keeper("")
-    skip_to(at(clock))
+    _ = start_keeper()
+    skip_to(day_of(today).end - time_left)
     write_trades([purchase(1, "09:30", "10:30", 7)])
     wait(6s)
-    expect shown("--day 2027-03-01").contains("10:30 CET 11:30 CET {traded} 5 0")
-    expect shown().contains("2027-03-01") == is_today
+    expect shown("--day {today}").contains("09:30 CET 10:30 CET {traded} 5 0")
+    expect shown().contains(today) == is_today
   })
 }
 
@@ -109,7 +126,7 @@ test "a restart in the middle of a rewrite cancels nothing" {
     grow_trades(12, 12, 300)
     start_keeper().signal(:kill)
     write_trades([])
-    _ = start_command("{run_arguments} --zone UTC --gather 0s")
+    _ = start_command("{run_arguments} --gather 0s")
     grow_trades(1, 12, 300)
     wait(3s)
     expect received() == "1: [12, 12, 12, 12]"
@@ -118,11 +135,11 @@ test "a restart in the middle of a rewrite cancels nothing" {
 
 test "a cancellation counts though new trades keep coming" {
   with_machine(() => {
-    _ = start_keeper("--zone UTC --gather 0s")
+    _ = start_keeper("--gather 0s")
     var lines = List<Text>()
     for id in 2..32 {
       lines.push(purchase(id, "20:00", "21:00", 1))
-      write_trades(lines.map(line => line[..]))
+      write_trades(lines)
       wait(500ms)
     }
 
@@ -136,13 +153,13 @@ type PauseMs = Int where 200 <= it <= 900
 fn grow_trades(first: Int, last: Int, pause: PauseMs) {
   for count in first..=last {
     lines = List.filled_by(count, index => purchase(100 + index, "09:30", "10:30", 1))
-    write_trades(lines.map(line => line[..]))
+    write_trades(lines)
     wait(1ms * pause)
   }
 }
 
 test "a busy file is followed, and a half-written one isn't" (pause: PauseMs, is_starting: Bool) {
-  arguments = "{run_arguments} --zone UTC --gather 0s"
+  arguments = "{run_arguments} --gather 0s"
   count = 14_000 / pause
   with_machine(() => {
     keeper = start_command(arguments)
@@ -168,7 +185,7 @@ test "a busy file is followed, and a half-written one isn't" (pause: PauseMs, is
 
 // ## Versions
 
-// What each version that arrived says of ALPHA's four quarter hours from 09:30 UTC.
+// What each version that arrived says of ALPHA's four quarter hours from 09:30.
 fn received() -> Text {
   Peers.received.map(version => "{version.number}: {version.series["ALPHA"][38..42]}").join(", ")
 }
@@ -189,7 +206,7 @@ test "changes are gathered into one version, which goes before the cutoff" {
 
 test "setting the clock back doesn't reopen a quarter hour" {
   with_machine(() => {
-    _ = start_keeper("--zone UTC --gather 0s")
+    _ = start_keeper("--gather 0s")
     move_clock(20m)
     wait(2s)
     move_clock(-20m)
@@ -202,11 +219,11 @@ test "setting the clock back doesn't reopen a quarter hour" {
 }
 
 test "a day when the clocks change is sent with its own number of quarter hours" {
-  (days, count) = each((27, 92), (244, 100))
+  (date, count) = each(("2027-03-28", 92), ("2027-10-31", 100))
   with_machine(() => {
     write_trades([purchase_all_year])
-    move_clock(24h * days)
-    _ = start_keeper("")
+    skip_to(day_of(date).start + 10h)
+    _ = start_keeper()
     by_day = Peers.received.sorted_by(version => version.day[..])
     expect by_day.map(version => version.series["ALPHA"].size) == [count, 96]
   })
@@ -215,7 +232,7 @@ test "a day when the clocks change is sent with its own number of quarter hours"
 test "when an outage spans a cutoff, the next version repeats what really arrived" {
   did_arrive = each(false, true)
   with_machine(() => {
-    _ = start_keeper("--zone UTC --gather 0s")
+    _ = start_keeper("--gather 0s")
     move_clock(14m)
     Peers.failing_puts = if did_arrive { :after_work } else { :before_work }
     write_trades([purchase(1, "09:30", "10:30", 7)])
@@ -240,7 +257,7 @@ test "when an outage spans a cutoff, the next version repeats what really arrive
 test "a version that turns up after it was given up is built on" {
   is_announced = each(false, true)
   with_machine(() => {
-    _ = start_keeper("--zone UTC --gather 0s")
+    _ = start_keeper("--gather 0s")
     skip_to(at("09:14"))
     Peers.failing_puts = :after_work
     Peers.stale_newest = 1
@@ -263,7 +280,7 @@ test "a version that turns up after it was given up is built on" {
 
 test "a start notices that it turned up, once the disk lets it save that" {
   with_machine(() => {
-    first = start_keeper("--zone UTC --gather 0s")
+    first = start_keeper("--gather 0s")
     skip_to(at("09:14"))
     Peers.failing_puts = :after_work
     Peers.stale_newest = 1
@@ -274,7 +291,7 @@ test "a start notices that it turned up, once the disk lets it save that" {
 
     Peers.stale_newest = none
     set_peer("operator", :slow(2s))
-    _ = start_command("{run_arguments} --zone UTC")
+    _ = start_command(run_arguments)
     wait(500ms)
     set_disk_fault(:full)
     wait(5s)
@@ -306,17 +323,17 @@ test "the status warns while a full disk keeps it out of date" {
     write_trades([purchase(1, "09:30", "10:30", 7)])
     set_disk_fault(:full)
     wait(35s)
-    expect shown().starts_with("WARNING: the keeper has saved nothing since 2027-03-01 09:00 UTC")
+    expect shown().starts_with("WARNING: the keeper has saved nothing since {today} 09:00 CET")
     set_disk_fault(:ok)
     wait(6s)
-    expect shown().starts_with("2027-03-01 has 96 quarter hours: 0 agreed, 4 pending")
+    expect shown().starts_with("{today} has 96 quarter hours: 0 agreed, 4 pending")
   })
 }
 
 test "whatever stops a change from being sent, the status warns within 35 s" {
   fault = each(scenarios.DiskFault.ok, :full, :error, :slow(5m))
   with_machine(() => {
-    keeper = start_keeper("--zone UTC --gather 0s")
+    keeper = start_keeper("--gather 0s")
     write_trades([purchase(1, "09:30", "10:30", 7)])
     set_disk_fault(fault, optional: true)
     if each(false, true) { keeper.signal(:stop) }
@@ -329,13 +346,13 @@ test "whatever stops a change from being sent, the status warns within 35 s" {
 test "a keeper that has lost its records doesn't start a day's numbers again" {
   with_machine(() => {
     start_keeper().signal(:kill)
-    keeper = start_command("run --trades trades.csv --state other --zone UTC")
+    keeper = start_command("run --trades trades.csv --state other")
     wait(5s)
     expect Peers.received.size == 1 and keeper.stderr().contains("the operator has a version 1")
   })
 }
 
-const day_file = "state/days/2027-03-01"
+const day_file = "state/days/{today}"
 
 fn saved_day() -> List<u8> {
   read_file_bytes(day_file) else panic("a keeper has saved it")
@@ -343,7 +360,7 @@ fn saved_day() -> List<u8> {
 
 // Kills a keeper whose version 2 is outgoing, and hasn't arrived.
 fn crash_while_sending() {
-  keeper = start_keeper("--zone UTC --gather 0s")
+  keeper = start_keeper("--gather 0s")
   skip_to(at("09:06"))
   Peers.failing_puts = :before_work
   write_trades([purchase(1, "09:30", "10:30", 7)])
@@ -357,7 +374,7 @@ test "a version that was left in doubt is settled on the next day too" {
     crash_while_sending()
     move_clock(24h)
     _ = start_keeper()
-    expect shown("--day 2027-03-01").contains("4 too late versions: 1 unanswered, 2 never arrived")
+    expect shown("--day {today}").contains("4 too late versions: 1 unanswered, 2 never arrived")
   })
 }
 
@@ -366,7 +383,7 @@ test "a version that was left in doubt is settled after a long weekend" {
     crash_while_sending()
     move_clock(72h)
     _ = start_keeper()
-    expect shown("--day 2027-03-01").contains("4 too late versions: 1 unanswered, 2 never arrived")
+    expect shown("--day {today}").contains("4 too late versions: 1 unanswered, 2 never arrived")
   })
 }
 
@@ -382,7 +399,7 @@ test "no outage leaves a version in doubt" (keeper_down: OutageHours, operator_d
     wait(6s)
     set_peer("operator", :ok)
     wait(6s)
-    status = shown("--day 2027-03-01")
+    status = shown("--day {today}")
     expect status.contains("2 never arrived") and not status.contains("WARNING")
   })
 }
@@ -403,7 +420,7 @@ test "a day that's restored from an old backup isn't sent" {
 // ## Messages
 
 // Has the operator say something of a version, and gives the keeper time to hear it.
-fn announce(version: Int, fields: Str, day: Str = "2027-03-01") {
+fn announce(version: Int, fields: Str, day: Str = today) {
   message = message_json(Peers.messages.size + 1, day, version, fields)
   Peers.messages.push(message)
   wait(11s)
@@ -424,7 +441,7 @@ fn mismatch_at(interval: Int, mw: Int = 0) -> Text {
 
 test "a delayed acceptance counts only for its own version, even after the day has ended" {
   with_machine(() => {
-    _ = start_keeper("--zone UTC --gather 0s")
+    _ = start_keeper("--gather 0s")
     write_trades([purchase(1, "09:30", "10:30", 5), purchase(2, "10:15", "10:30", 1)])
     wait(3s)
     announce(1, acceptance)
@@ -432,7 +449,7 @@ test "a delayed acceptance counts only for its own version, even after the day h
 
     move_clock(72h)
     announce(2, acceptance)
-    expect shown("--day 2027-03-01").contains("4 agreed, 0 pending")
+    expect shown("--day {today}").contains("4 agreed, 0 pending")
     expect shown() == "nothing is scheduled from today on"
   })
 }
@@ -444,7 +461,7 @@ test "a rejected amount is offered again, and may then be accepted" {
       1,
       `"type":"partly_rejected","rejections":[{"partner":"ALPHA","interval":41,"reason":"limit"}]`,
     )
-    expect shown().contains("ALPHA 10:00 UTC 10:15 UTC 5 5 0 to fix: rejected (limit)")
+    expect shown().contains("ALPHA 10:00 CET 10:15 CET 5 5 0 to fix: rejected (limit)")
     Peers.accepts_at_once = true
     move_clock(10m)
     wait(10s)
@@ -454,7 +471,7 @@ test "a rejected amount is offered again, and may then be accepted" {
 
 test "a rejected version isn't offered again once all that it changed has closed" {
   with_machine(() => {
-    _ = start_keeper("--zone UTC --gather 0s")
+    _ = start_keeper("--gather 0s")
     announce(1, acceptance)
     skip_to(at("09:10"))
     write_trades([purchase(1, "09:30", "10:30", 5), purchase(2, "09:30", "09:45", 2)])
@@ -468,7 +485,7 @@ test "a rejected version isn't offered again once all that it changed has closed
 
 test "a closed quarter hour that's agreed stays so when a later version is accepted" {
   with_machine(() => {
-    _ = start_keeper("--zone UTC --gather 0s --chase 24h")
+    _ = start_keeper("--gather 0s --chase 24h")
     announce(1, acceptance)
     write_trades([purchase(1, "09:30", "10:30", 5), purchase(2, "09:30", "09:45", 2)])
     wait(3s)
@@ -476,21 +493,21 @@ test "a closed quarter hour that's agreed stays so when a later version is accep
     skip_to(at("09:16"))
     write_trades([purchase(1, "09:30", "10:30", 5)])
     wait(3s)
-    expect shown().contains("09:30 UTC 09:45 UTC 5 7 5 agreed")
+    expect shown().contains("09:30 CET 09:45 CET 5 7 5 agreed")
 
     write_trades([purchase(1, "09:30", "11:00", 5)])
     wait(4s)
     announce(3, acceptance)
-    expect shown().contains("09:30 UTC 09:45 UTC 5 5 5 agreed")
+    expect shown().contains("09:30 CET 09:45 CET 5 5 5 agreed")
   })
 }
 
-const without_waits = "--zone UTC --gather 0s --chase 24h"
+const without_waits = "--gather 0s --chase 24h"
 
 // Has ALPHA at `mw` from 09:30 until `to`, and BETA at noon if `beta` isn't 0.
 fn trade(mw: Int, to: Str, beta: Int = 0) {
   alpha = purchase(1, "09:30", to, mw)
-  noon = "2,BETA,buy,2027-03-01T12:00:00Z,2027-03-01T12:15:00Z,{beta}"
+  noon = purchase(2, "12:00", "12:15", beta, "BETA")
   if beta == 0 { write_trades([alpha]) } else { write_trades([alpha, noon]) }
   wait(4s)
 }
@@ -507,14 +524,14 @@ test "a mistyped amount that closed doesn't get every later version rejected" {
 
     announce(3, acceptance)
     expect shown().contains("4 agreed, 0 pending, 0 to fix, 1 too late")
-    expect shown().contains("ALPHA 09:30 UTC 09:45 UTC 9 5 5 too late: not sent")
+    expect shown().contains("ALPHA 09:30 CET 09:45 CET 9 5 5 too late: not sent")
   })
 }
 
 test "a closed amount that was never accepted goes back to 0, and keeps its reason" {
   with_machine(() => {
     trade(900, "09:45")
-    _ = start_keeper("--zone UTC --gather 0s --chase 20m")
+    _ = start_keeper("--gather 0s --chase 20m")
     announce(1, rejection_at(39, "over 500 MW"))
     skip_to(at("09:25"))
     wait(4s)
@@ -522,8 +539,8 @@ test "a closed amount that was never accepted goes back to 0, and keeps its reas
 
     trade(900, "09:45", beta: 1)
     expect received() == "1: [900, 0, 0, 0], 2: [0, 0, 0, 0]"
-    expect Peers.received[1].body.contains(`"valid_until":"2027-03-01T09:27:0`)
-    row = "ALPHA 09:30 UTC 09:45 UTC 900 0 0 too late: rejected (over 500 MW)"
+    expect Peers.received[1].body.contains(`"valid_until":"2027-01-09T08:27:0`)
+    row = "ALPHA 09:30 CET 09:45 CET 900 0 0 too late: rejected (over 500 MW)"
     expect shown().contains(row)
     announce(2, each(acceptance, whole_rejection))
     expect shown().contains(row)
@@ -550,7 +567,7 @@ test "a closed amount is repeated until the newest verdict on it is a rejection"
 test "an offer of a rejected amount isn't retried past its cutoff" {
   with_machine(() => {
     trade(900, "09:45")
-    _ = start_keeper("--zone UTC --gather 0s --chase 14m")
+    _ = start_keeper("--gather 0s --chase 14m")
     announce(1, whole_rejection)
     Peers.failing_puts = :before_work
     skip_to(at("09:14"))
@@ -592,7 +609,7 @@ test "a rejection that names an unknown partner is reported, and makes nothing a
     announce(1, rejection_at(41, partner: "alpha"))
     expect shown().contains("0 agreed, 5 pending") and shown().contains("1 unanswered")
     expect shown()
-      .starts_with(`WARNING: message 1 was ignored: version 1 of 2027-03-01 has no partner "alpha"`)
+      .starts_with(`WARNING: message 1 was ignored: version 1 of 2027-01-09 has no partner "alpha"`)
     announce(1, rejection_at(41))
     expect shown().contains("4 agreed, 0 pending, 1 to fix")
   })
@@ -600,7 +617,7 @@ test "a rejection that names an unknown partner is reported, and makes nothing a
 
 test "a message with no usable id is reported once, and doesn't hold up the next" {
   bad = each(
-    `{"day":"2027-03-01","version":1,"type":"accepted"}`,
+    `{"day":"2027-01-09","version":1,"type":"accepted"}`,
     `{"id":null}`,
     `{"id":"one"}`,
     `{"id":0}`,
@@ -630,8 +647,8 @@ test "a message with no usable id is reported once, and doesn't hold up the next
 test "messages count in the order of their ids, and one that's repeated doesn't count again" {
   with_machine(() => {
     _ = start_keeper()
-    rejection = message_json(1, "2027-03-01", 1, `"type":"rejected"`)
-    Peers.messages = [message_json(2, "2027-03-01", 1, acceptance), rejection, rejection]
+    rejection = message_json(1, today, 1, `"type":"rejected"`)
+    Peers.messages = [message_json(2, today, 1, acceptance), rejection, rejection]
     wait(16s)
     expect shown().contains("4 agreed")
   })
@@ -659,9 +676,9 @@ test "a partner is chased until its mismatch is cleared, though another can't be
     _ = start_keeper()
     announce(1, `"type":"mismatch","partner":"UNKNOWN","declared":[{"interval":50,"mw":1}]`)
     announce(1, `"type":"mismatch","partner":"ALPHA","declared":[{"interval":41,"mw":4}]`)
-    expect shown().contains("ALPHA 10:00 UTC 10:15 UTC 5 5 5 to fix: the partner has 4")
-    expect shown().starts_with("WARNING: chasing partners: 2027-03-01: reminder to UNKNOWN")
-    dispute = `{"interval":41,"ours":5.000,"theirs":4.000,"fix_by":"2027-03-01T09:45:00.000Z"}`
+    expect shown().contains("ALPHA 10:00 CET 10:15 CET 5 5 5 to fix: the partner has 4")
+    expect shown().starts_with("WARNING: chasing partners: {today}: reminder to UNKNOWN")
+    dispute = `{"interval":41,"ours":5.000,"theirs":4.000,"fix_by":"2027-01-09T08:45:00.000Z"}`
     expect Peers.reminders == [`{"partner":"ALPHA","disputes":[` + dispute + `]}`]
 
     move_clock(10m)
@@ -690,8 +707,8 @@ test "a partner's amount that isn't whole kilowatts is still a mismatch, and so 
     _ = start_keeper()
     declared = `[{"interval":40` + field + `},{"interval":41,"mw":0}]`
     announce(1, `"type":"mismatch","partner":"ALPHA","declared":` + declared)
-    expect shown().contains("09:45 UTC 10:00 UTC 5 5 5 to fix: the partner has {theirs} ALPHA")
-    expect shown().contains("10:00 UTC 10:15 UTC 5 5 5 to fix: the partner has 0")
+    expect shown().contains("09:45 CET 10:00 CET 5 5 5 to fix: the partner has {theirs} ALPHA")
+    expect shown().contains("10:00 CET 10:15 CET 5 5 5 to fix: the partner has 0")
     expect Peers.reminders is [reminder] and reminder.contains("\"theirs\":{theirs},")
     expect not shown().contains("WARNING")
   })
@@ -705,9 +722,9 @@ test "a report with a bad entry adds its other mismatches, and clears none" {
     announce(1, mismatch_at(39))
     declared = `[` + bad + `,{"interval":41,"mw":4}]`
     announce(1, `"type":"mismatch","partner":"ALPHA","declared":` + declared)
-    expect shown().starts_with("WARNING: message 3 had 1 entry with no interval of 2027-03-01")
-    expect shown().contains("09:30 UTC 09:45 UTC 5 5 5 to fix: the partner has 0")
-    expect shown().contains("10:00 UTC 10:15 UTC 5 5 5 to fix: the partner has 4")
+    expect shown().starts_with("WARNING: message 3 had 1 entry with no interval of {today}")
+    expect shown().contains("09:30 CET 09:45 CET 5 5 5 to fix: the partner has 0")
+    expect shown().contains("10:00 CET 10:15 CET 5 5 5 to fix: the partner has 4")
   })
 }
 
@@ -726,7 +743,7 @@ test "an interval names the same quarter hour everywhere on a day when the clock
   with_machine(() => {
     write_trades(["1,ALPHA,buy,{start},{start + 15m},5"])
     skip_to(start - 2h)
-    _ = start_keeper("")
+    _ = start_keeper()
     expect Peers.received is [version] and version.series["ALPHA"].find(5.0) == interval - 1
 
     announce(1, rejection_at(interval), day)
@@ -742,6 +759,17 @@ test "an interval names the same quarter hour everywhere on a day when the clock
 
 // ## Options. Each gets a value that no other has, so that two can't be swapped unnoticed.
 
+test "--zone decides when a day begins, and how its times are shown" {
+  with_machine(() => {
+    _ = start_keeper("--zone UTC")
+    expect Peers.received is [first] and first.series["ALPHA"].find(5.0) == 34
+    expect shown().contains("ALPHA 08:30 UTC 09:30 UTC 5 5 0 pending")
+    skip_to(at("09:12"))
+    wait(6s)
+    expect listed().1.contains("at risk 08:15 UTC ALPHA {today} 08:30 UTC 08:45 UTC")
+  })
+}
+
 test "--cutoff decides what's sent, what's too late and when a mismatch must be fixed by" {
   (cutoff, first, late_count, fix_by) = each(
     (0s, "1: [5, 5, 5, 5]", 0, "10:15"),
@@ -751,10 +779,10 @@ test "--cutoff decides what's sent, what's too late and when a mismatch must be 
 
   with_machine(() => {
     Peers.cutoff = cutoff
-    _ = start_keeper("--zone UTC --cutoff {cutoff}")
+    _ = start_keeper("--cutoff {cutoff}")
     expect received() == first and shown().contains("0 to fix, {late_count} too late")
     announce(1, mismatch_at(42))
-    expect Peers.reminders is [reminder] and reminder.contains("2027-03-01T{fix_by}:00.000Z")
+    expect Peers.reminders is [reminder] and reminder.contains("{at(fix_by)}")
   })
 }
 
@@ -763,7 +791,7 @@ test "a change is sent until 30 s before --cutoff, and no later" {
   (time_left, second) = each((36s, "2: [7, 7, 7, 7]"), (30s, "2: [5, 7, 7, 7]"))
   with_machine(() => {
     Peers.cutoff = cutoff
-    _ = start_keeper("--zone UTC --gather 0s --cutoff {cutoff}")
+    _ = start_keeper("--gather 0s --cutoff {cutoff}")
     skip_to(at("09:30") - cutoff - time_left)
     write_trades([purchase(1, "09:30", "10:30", 7)])
     wait(5s)
@@ -780,7 +808,7 @@ test "a change waits for --gather, or until --lead before its cutoff" {
   )
 
   with_machine(() => {
-    _ = start_keeper("--zone UTC {options}")
+    _ = start_keeper(options)
     write_trades([purchase(1, "09:30", "10:15", 5)])
     wait(3s)
     expect count_around(due, () => Peers.received.size) == (1, 2)
@@ -790,7 +818,7 @@ test "a change waits for --gather, or until --lead before its cutoff" {
 test "--chase spaces the offers of a rejected amount" {
   (options, due) = each(("", "09:10"), ("--chase 4m", "09:04"))
   with_machine(() => {
-    _ = start_keeper("--zone UTC {options}")
+    _ = start_keeper(options)
     announce(1, `"type":"rejected","reason":"busy"`)
     expect shown().contains("4 to fix, 0 too late versions: 1 rejected")
     expect count_around(due, () => Peers.received.size) == (1, 2)
@@ -800,7 +828,7 @@ test "--chase spaces the offers of a rejected amount" {
 test "--chase spaces reminders, and --lead times the last call" {
   (options, due) = each(("", "09:10"), ("--chase 4m", "09:04"), ("--chase 2h --lead 22m", "09:38"))
   with_machine(() => {
-    _ = start_keeper("--zone UTC {options}")
+    _ = start_keeper(options)
     announce(1, mismatch_at(42))
     expect count_around(due, () => Peers.reminders.size) == (1, 2)
   })
@@ -808,22 +836,22 @@ test "--chase spaces reminders, and --lead times the last call" {
 
 test "--days-ahead counts from the day whose quarter hours are closing" {
   (options, days) =
-    each(("", "01 02"), ("--days-ahead 3", "01 02 03 04"), ("--cutoff 20h", "02 03"))
+    each(("", "09 10"), ("--days-ahead 3", "09 10 11 12"), ("--cutoff 20h", "10 11"))
 
   with_machine(() => {
     write_trades([purchase_all_year])
-    _ = start_keeper("--zone UTC {options}")
+    _ = start_keeper(options)
     expect Peers.received.map(version => version.day.last_bytes(2)).sorted().join(" ") == days
-    expect shown().starts_with("2027-03-01 has 96")  // Today is shown even if it's all too late.
+    expect shown().starts_with("{today} has 96")  // Today is shown even if it's all too late.
   })
 }
 
 test "a day that was sent still follows its trades after --days-ahead is lowered" {
   with_machine(() => {
-    write_trades(["1,ALPHA,buy,2027-03-04T09:30:00Z,2027-03-04T10:30:00Z,5"])
-    start_keeper("--zone UTC --days-ahead 3").signal(:kill)
+    write_trades([purchase(1, "09:30", "10:30", 5, days_later: 3)])
+    start_keeper("--days-ahead 3").signal(:kill)
     write_trades([])
-    _ = start_keeper("--zone UTC --gather 0s")
+    _ = start_keeper("--gather 0s")
     expect received() == "1: [5, 5, 5, 5], 2: [0, 0, 0, 0]"
   })
 }
@@ -853,7 +881,7 @@ test "a hanging message feed doesn't make a change miss its cutoff" {
 test "nor does a trade file on a share that hangs" {
   with_machine(() => {
     write_file("share/trades.csv", trade_file([purchase(1, "09:30", "10:30", 5)]))
-    _ = start_command("run --trades share/trades.csv --state state --zone UTC")
+    _ = start_command("run --trades share/trades.csv --state state")
     wait(3s)
     write_file("share/trades.csv", trade_file([purchase(1, "09:30", "10:30", 7)]))
     wait(3s)
@@ -877,7 +905,7 @@ test "nor does a trade file on a share that hangs" {
 fn race_a_cutoff(except: [sim.FaultKind]) {
   with_machine(() => {
     Peers.accepts_at_once = true
-    main_host().start_service("{run_arguments} --zone UTC --gather 0s")
+    main_host().start_service("{run_arguments} --gather 0s")
     wait(3s)
     move_clock(14m + 17s)
     write_trades([purchase(1, "09:30", "23:45", 7)])
@@ -890,7 +918,7 @@ fn race_a_cutoff(except: [sim.FaultKind]) {
       () => Peers.received.last() is some(last) and last.series["ALPHA"][94] == 9.0,
     )
     wait(20s)
-    expect shown().ends_with("23:45 UTC 9 9 9 agreed") and shown().contains(" 0 pending")
+    expect shown().ends_with("23:45 CET 9 9 9 agreed") and shown().contains(" 0 pending")
     clock_warnings = if except.has(:clock_jump) {
       0
     } else {
@@ -916,7 +944,7 @@ test "a busy half hour with a flaky operator and power cuts" {
   with_machine(() => {
     Peers.accepts_at_once = true
     set_peer("operator", :flaky(50))
-    main_host().start_service("{run_arguments} --zone UTC --gather 0s")
+    main_host().start_service("{run_arguments} --gather 0s")
     for mw in 1..=30 {
       write_trades([purchase(1, "09:30", "23:45", mw)])
       wait(62s)
@@ -928,7 +956,7 @@ test "a busy half hour with a flaky operator and power cuts" {
 
     set_peer("operator", :ok)
     wait(3m)
-    expect shown().ends_with("23:45 UTC 30 30 30 agreed") and shown().contains(" 0 pending")
+    expect shown().ends_with("23:45 CET 30 30 30 agreed") and shown().contains(" 0 pending")
   })
 }
 
@@ -955,7 +983,7 @@ fn write_model_trades(desk: Model) {
     purchase(quarter.interval, quarter.from, quarter.to, desk.traded[Int(quarter)])
   })
 
-  write_trades(lines.map(line => line[..]))
+  write_trades(lines)
 }
 
 fn follow_model(steps: [Step], resend: Duration? = none) {
@@ -1080,7 +1108,7 @@ fn expect_levels(edit desk: Model, moment: Moment) {
     }
 
     if level == "at risk" { is_any_at_risk = true }
-    told = Peers.receiver.levels.get(("2027-03-01", "ALPHA", quarter.interval)) else "agreed"
+    told = Peers.receiver.levels.get((today, "ALPHA", quarter.interval)) else "agreed"
     expect told == desk.announced[Int(quarter)]
   }
 
@@ -1155,17 +1183,17 @@ test "an amount that's changed and changed back isn't agreed until the last is a
 
 test "a restart with a shorter cutoff doesn't reopen a quarter hour" {
   with_machine(() => {
-    first = start_keeper("--zone UTC --gather 0s --cutoff 25m")
+    first = start_keeper("--gather 0s --cutoff 25m")
     skip_to(at("09:06"))
     write_trades([purchase(1, "09:30", "10:30", 7)])
     wait(3s)
-    too_late = "09:30 UTC 09:45 UTC 7 5 0 too late"
+    too_late = "09:30 CET 09:45 CET 7 5 0 too late"
     expect shown().contains(too_late)
     first.signal(:kill)
 
     // The second restart no longer sees the longer cutoff.
-    start_keeper("--zone UTC --gather 0s --cutoff 5m").signal(:kill)
-    _ = start_keeper("--zone UTC --gather 0s --cutoff 5m")
+    start_keeper("--gather 0s --cutoff 5m").signal(:kill)
+    _ = start_keeper("--gather 0s --cutoff 5m")
     expect shown().contains(too_late) and received() == "1: [5, 5, 5, 5], 2: [5, 7, 7, 7]"
 
     // The next quarter hour was still open, so it gets the extra time.
@@ -1185,10 +1213,10 @@ test "nor does a restart after the clock was set back" {
     first.signal(:kill)
     move_clock(-each(20m, 24h * 365))
     write_trades([purchase(1, "09:30", "10:30", 7)])
-    _ = start_keeper("--zone UTC --gather 0s")
+    _ = start_keeper("--gather 0s")
     expect received() == "1: [5, 5, 5, 5], 2: [5, 7, 7, 7]"
     expect shown().starts_with("WARNING: keeping time: the machine's clock was set back")
-    expect shown().contains("09:30 UTC 09:45 UTC 7 5 0 too late")
+    expect shown().contains("09:30 CET 09:45 CET 7 5 0 too late")
   })
 }
 
@@ -1199,9 +1227,9 @@ test "--trust-clock recovers for good from a clock that was ahead" {
     wait(6s)
     first.signal(:kill)
     skip_to(at("09:01"))
-    start_keeper("--zone UTC --trust-clock").signal(:kill)
+    start_keeper("--trust-clock").signal(:kill)
     write_trades([purchase(1, "09:30", "10:30", 7)])
-    _ = start_keeper("--zone UTC --gather 0s")
+    _ = start_keeper("--gather 0s")
     expect received() == "1: [5, 5, 5, 5], 2: [7, 7, 7, 7]" and not shown().contains("WARNING")
   })
 }
@@ -1210,20 +1238,20 @@ test "--trust-cutoff recovers for good from a cutoff that was mistyped" {
   with_machine(() => {
     write_trades([purchase(1, "10:15", "13:00", 5)])
     skip_to(at("10:00"))
-    start_keeper("--zone UTC --cutoff 15h").signal(:kill)
+    start_keeper("--cutoff 15h").signal(:kill)
     skip_to(at("10:01"))
-    start_keeper("--zone UTC --cutoff 15m").signal(:kill)
+    start_keeper("--cutoff 15m").signal(:kill)
     expect shown().contains("0 to fix, 11 too late") and Peers.received.is_empty()
 
     skip_to(at("10:02"))
-    start_keeper("--zone UTC --cutoff 15m --trust-cutoff").signal(:kill)
+    start_keeper("--cutoff 15m --trust-cutoff").signal(:kill)
     expect Peers.received is [first]
       and first.series["ALPHA"][41..52] == [0.0] + List.filled(10, 5.0)
     expect shown().contains("10 pending, 0 to fix, 1 too late")
-    expect shown().contains("10:15 UTC 10:30 UTC 5 0 0 too late: not sent")
+    expect shown().contains("10:15 CET 10:30 CET 5 0 0 too late: not sent")
 
     skip_to(at("10:03"))
-    _ = start_keeper("--zone UTC --gather 0s")
+    _ = start_keeper("--gather 0s")
     write_trades([purchase(1, "10:15", "13:00", 5), purchase(2, "12:00", "12:15", 1)])
     wait(3s)
     expect Peers.received is [_, second] and second.series["ALPHA"][48] == 6.0
@@ -1235,13 +1263,13 @@ test "what --trust-cutoff reopens is offered again and chased" {
     first = start_keeper()
     announce(1, rejection_at(41))
     first.signal(:kill)
-    mistaken = start_keeper("--zone UTC --cutoff 15h")
+    mistaken = start_keeper("--cutoff 15h")
     announce(1, mismatch_at(42))
     mistaken.signal(:kill)
     expect shown().contains("0 to fix, 2 too late") and Peers.reminders.is_empty()
 
     skip_to(at("09:11"))
-    _ = start_keeper("--zone UTC --trust-cutoff")
+    _ = start_keeper("--trust-cutoff")
     expect received() == "1: [5, 5, 5, 5], 2: [5, 5, 5, 5]" and Peers.reminders.size == 1
     expect shown().contains("2 to fix, 0 too late")
   })
@@ -1258,17 +1286,17 @@ test "--trust-cutoff and --trust-clock each undo just their own mistake" {
   with_machine(() => {
     start_keeper().signal(:kill)
     skip_to(at("09:20"))
-    start_keeper("--zone UTC --cutoff 15h").signal(:kill)
+    start_keeper("--cutoff 15h").signal(:kill)
     skip_to(at("09:01"))
     write_trades([purchase(1, "09:30", "10:30", 7)])
-    _ = start_keeper("--zone UTC --gather 0s {flags}")
+    _ = start_keeper("--gather 0s {flags}")
     expect received() == sent
   })
 }
 
 test "--trust-cutoff does nothing to a new state folder" {
   with_machine(() => {
-    _ = start_keeper("--zone UTC --cutoff 40m --trust-cutoff")
+    _ = start_keeper("--cutoff 40m --trust-cutoff")
     expect received() == "1: [0, 5, 5, 5]" and not shown().contains("WARNING")
   })
 }
@@ -1295,7 +1323,7 @@ test "a partner is still chased after a clock that was ahead is corrected" {
     announce(1, mismatch_at(42))
     first.signal(:kill)
     skip_to(at("09:01"))
-    _ = start_keeper("--zone UTC --trust-clock")
+    _ = start_keeper("--trust-clock")
     skip_to(at("09:30"))
     wait(6s)
     expect Peers.reminders.size == 3
@@ -1306,7 +1334,7 @@ test "a restart with a longer cutoff doesn't retry a version that's now too late
   with_machine(() => {
     crash_while_sending()
     Peers.cutoff = 25m
-    _ = start_keeper("--zone UTC --gather 0s --cutoff 25m")
+    _ = start_keeper("--gather 0s --cutoff 25m")
     wait(2m)
     expect received() == "1: [5, 5, 5, 5], 3: [5, 7, 7, 7]"
   })
@@ -1314,7 +1342,7 @@ test "a restart with a longer cutoff doesn't retry a version that's now too late
 
 test "a second keeper is refused, and the status says when the first has stopped" {
   with_machine(() => {
-    keeper = start_keeper()
+    keeper = start_keeper("--zone UTC")
     expect run_command(run_arguments)
       == CommandResult { exit_code: 1, stderr: "keeper: another keeper is using state\n" }
     keeper.signal(:term)
@@ -1348,8 +1376,8 @@ test "risks goes by the last run's --warn and --warn-pending" {
   (options, count) = each(("", 0), ("--warn 74m", 0), ("--warn 76m", 1), ("--warn-pending 31m", 2))
   with_machine(() => {
     write_trades([purchase(1, "09:30", "10:45", 5)])
-    start_keeper("--zone UTC --warn 48h --warn-pending 48h").signal(:kill)
-    _ = start_keeper("--zone UTC {options}")
+    start_keeper("--warn 48h --warn-pending 48h").signal(:kill)
+    _ = start_keeper(options)
     announce(1, mismatch_at(43))
     (code, text) = listed()
     expect code == (if count == 0 { 0 } else { 3 }) and text.starts_with("at risk: {count} (")
@@ -1362,14 +1390,14 @@ test "risks covers today and later days, or the one that's given, and changes no
   with_machine(() => {
     write_trades([
       purchase(1, "09:30", "09:45", 4),
-      "2,BETA,buy,{at("09:30") + 48h},{at("09:45") + 48h},8",
+      purchase(2, "09:30", "09:45", 8, "BETA", days_later: 2),
     ])
-    keeper = start_keeper("--zone UTC --days-ahead 2 --warn-pending 48h")
+    keeper = start_keeper("--days-ahead 2 --warn-pending 48h")
     move_clock(24h)
     wait(6s)
     expect listed().1.starts_with("at risk: 1 (2 MWh)")
-    expect listed("--day 2027-03-01").1.starts_with("at risk: 1 (1 MWh)")
-    expect listed("--day 2027-03-02") == (0, all_clear)
+    expect listed("--day {today}").1.starts_with("at risk: 1 (1 MWh)")
+    expect listed("--day {tomorrow}") == (0, all_clear)
 
     keeper.signal(:kill)
     before = (saved_day(), read_file_bytes("state/overview"))
@@ -1419,10 +1447,10 @@ test "risks --json has the warnings, and an item for each quarter hour" {
       == (
         4,
         `{"warnings":["the keeper isn't running"],"items":[`
-          + `{"day":"2027-03-01","partner":"ALPHA","interval":41,"level":"at risk",`
-          + `"fix_by":"2027-03-01T09:45:00.000Z","mwh":1.25,"status":"to fix: the partner has 4"},`
-          + `{"day":"2027-03-01","partner":"ALPHA","interval":38,"level":"missed",`
-          + `"fix_by":"2027-03-01T09:00:00.000Z","mwh":1.25,"status":"too late: not sent"}]}`,
+          + `{"day":"2027-01-09","partner":"ALPHA","interval":41,"level":"at risk",`
+          + `"fix_by":"2027-01-09T08:45:00.000Z","mwh":1.25,"status":"to fix: the partner has 4"},`
+          + `{"day":"2027-01-09","partner":"ALPHA","interval":38,"level":"missed",`
+          + `"fix_by":"2027-01-09T08:00:00.000Z","mwh":1.25,"status":"too late: not sent"}]}`,
       )
   })
 }
@@ -1430,7 +1458,7 @@ test "risks --json has the warnings, and an item for each quarter hour" {
 test "risks fails as the status does if a day can't be read" {
   with_machine(() => {
     _ = start_keeper()
-    write_file("state/days/2027-03-20", "nonsense")
+    write_file("state/days/2027-01-28", "nonsense")
     expect listed().0 == 1 and run_command("status --state state").exit_code == 1
   })
 }
@@ -1535,7 +1563,7 @@ test "a run with no receiver stops warning of alarms, and the next with one carr
     start_keeper().signal(:kill)
     expect shown().contains("sending alarms")
 
-    second = start_command("ALARM_URL= {run_arguments} --zone UTC")
+    second = start_command("ALARM_URL= {run_arguments}")
     announce(1, acceptance)
     expect listed() == (0, all_clear)
     second.signal(:kill)
@@ -1560,11 +1588,11 @@ test "alarms cover yesterday, and no earlier day" {
 
 test "a later day is announced once it's near, and cleared though it's no longer near" {
   with_receiver(() => {
-    write_trades(["1,ALPHA,buy,2027-03-03T09:00:00Z,2027-03-03T09:15:00Z,5"])
-    start_keeper("--zone UTC --days-ahead 2 --warn-pending 48h").signal(:kill)
+    write_trades([purchase(1, "09:00", "09:15", 5, days_later: 2)])
+    start_keeper("--days-ahead 2 --warn-pending 48h").signal(:kill)
     _ = start_keeper()
     expect heard() == ["1: ALPHA 37 at risk"]
-    announce(1, acceptance, "2027-03-03")
+    announce(1, acceptance, "2027-01-11")
     expect heard()[1..] == ["2: ALPHA 37 agreed"]
   })
 }
@@ -1578,7 +1606,7 @@ test "a clock that was ahead doesn't make the keeper forget what it announced" {
     skip_to(at("09:13"))
     wait(10s)
     first.signal(:kill)
-    _ = start_keeper("--zone UTC --trust-clock")
+    _ = start_keeper("--trust-clock")
     expect heard() == ["1: ALPHA 39 at risk", "2: keeping time", "3: "]
   })
 }
@@ -1587,7 +1615,7 @@ test "a day that can't be read isn't called agreed, and doesn't silence the othe
   with_receiver(() => {
     write_trades([
       purchase(1, "09:30", "09:45", 5),
-      "2,BETA,buy,{at("00:00") + 24h},{at("00:15") + 24h},8",
+      purchase(2, "00:00", "00:15", 8, "BETA", days_later: 1),
     ])
     _ = start_keeper()
     expect alarms_around(at("09:12")) == (0, 1)
@@ -1597,8 +1625,8 @@ test "a day that can't be read isn't called agreed, and doesn't silence the othe
     wait(10s)
     expect heard().last() is some(last)
       and last.ends_with("chasing partners, sending versions, BETA 1 at risk")
-    expect Peers.receiver.levels[("2027-03-01", "ALPHA", 39)] == "at risk"
-    expect run_command("status --state state").stdout.contains("sending alarms: 2027-03-01")
+    expect Peers.receiver.levels[(today, "ALPHA", 39)] == "at risk"
+    expect run_command("status --state state").stdout.contains("sending alarms: {today}")
   })
 }
 
@@ -1628,7 +1656,7 @@ test "alarms go though the trade file's share hangs from the start" {
     skip_to(at("09:12"))
     write_file("share/trades.csv", trade_file([]))
     set_disk_fault(:stalled("share"))
-    _ = start_command("run --trades share/trades.csv --state state --zone UTC")
+    _ = start_command("run --trades share/trades.csv --state state")
     wait(10s)
     expect heard() == ["1: ALPHA 39 at risk"]
   })
@@ -1636,8 +1664,8 @@ test "alarms go though the trade file's share hangs from the start" {
 
 test "more than 1,000 items go in several alarms at once" {
   with_receiver(() => {
-    lines = List.filled_by(60, index => "{index},P{index},buy,{at("00:00")},{at("09:00")},1")
-    write_trades(lines.map(line => line[..]))
+    lines = List.filled_by(60, index => purchase(index, "00:00", "09:00", 1, "P{index}"))
+    write_trades(lines)
     _ = start_keeper()
     expect Peers.receiver.alarms.map(alarm => alarm.items.size) == [1000, 1000, 160]
   })
@@ -1645,14 +1673,14 @@ test "more than 1,000 items go in several alarms at once" {
 
 test "whatever fails, what stays at risk or missed is announced, and what's agreed is cleared" {
   with_receiver(() => {
-    main_host().start_service("{run_arguments} --zone UTC")
+    main_host().start_service(run_arguments)
     wait(3s)
     expect alarms_around(at("09:12")) == (0, 1)
-    Peers.messages.push(message_json(1, "2027-03-01", 1, rejection_at(40)))
+    Peers.messages.push(message_json(1, today, 1, rejection_at(40)))
     simulate(except: [:clock_jump], () => wait(8s))
 
     wait(1m)
-    levels = [39, 40].map(interval => Peers.receiver.levels.get(("2027-03-01", "ALPHA", interval)))
+    levels = [39, 40].map(interval => Peers.receiver.levels.get((today, "ALPHA", interval)))
     expect levels == [some("agreed"), some("at risk")] and listed().0 == 3
   })
 }
@@ -1660,7 +1688,7 @@ test "whatever fails, what stays at risk or missed is announced, and what's agre
 test "a flaky receiver hears of every missed quarter hour, through power cuts" {
   with_receiver(() => {
     set_peer("receiver", :flaky(50))
-    main_host().start_service("{run_arguments} --zone UTC")
+    main_host().start_service(run_arguments)
     for round in 1..=20 {
       write_trades([
         purchase(1, "00:00", "{(round / 4).zero_pad(2)}:{(round % 4 * 15).zero_pad(2)}", 1),
@@ -1686,24 +1714,15 @@ test "a wrong ALARM_URL stops a run before it begins" {
 
 // ## The cases of risks and alarms, which have the default options
 
-const case_day = "2027-01-09"
-
-fn in_berlin(clock: Str) -> Moment { at(clock) - 24h * 51 - 1h }
-
-// A trade on that day, from 10:00 in Berlin.
-fn deal(partner: Str, side: Str, mw: Int, to: Str = "10:15") -> Text {
-  "{partner},{partner},{side},{in_berlin("10:00")},{in_berlin(to)},{mw}"
-}
-
-fn start_case(clock: Str, lines: [Str], options: Str = "") -> HostProcess {
-  skip_to(in_berlin(clock))
+fn start_at(clock: Str, lines: [Text], options: Str = "") -> HostProcess {
+  skip_to(at(clock))
   write_trades(lines)
   start_keeper(options)
 }
 
 // Skips to this time, and lets every duty have its turn.
 fn reach(clock: Str) {
-  skip_to(in_berlin(clock))
+  skip_to(at(clock))
   wait(15s)
 }
 
@@ -1711,7 +1730,7 @@ test "a rejection is announced as it comes to be at risk, is missed or is correc
   with_receiver(() => {
     Peers.accepts_at_once = true
     Peers.most_mw = 500.0
-    _ = start_case("08:00", [deal("GAMMA", "buy", 900, "10:30")])
+    _ = start_at("08:00", [purchase(1, "10:00", "10:30", 900, "GAMMA")])
     reach("08:40")
     expect run_command("risks --state state") == CommandResult { stdout: "{all_clear}\n" }
     expect listed("--within 2h")
@@ -1721,13 +1740,13 @@ test "a rejection is announced as it comes to be at risk, is missed or is correc
           + "at risk 09:45 CET GAMMA 2027-01-09 10:00 CET 10:30 CET 450 to fix: rejected (over 500 MW)",
       )
 
-    expect alarms_around(in_berlin("08:45")) == (0, 1)
+    expect alarms_around(at("08:45")) == (0, 1)
     expect Peers.receiver.tries[0].1
       == `{"id":1,"failing":[],"items":[{"day":"2027-01-09","partner":"GAMMA","interval":41,`
         + `"level":"at risk","fix_by":"2027-01-09T08:45:00.000Z","mwh":225,`
         + `"status":"to fix: rejected (over 500 MW)"}]}`
-    expect alarms_around(in_berlin("09:00")) == (1, 2)
-    expect alarms_around(in_berlin("09:44:30")) == (2, 3)
+    expect alarms_around(at("09:00")) == (1, 2)
+    expect alarms_around(at("09:44:30")) == (2, 3)
 
     reach("09:50")
     stdout = """
@@ -1740,7 +1759,7 @@ test "a rejection is announced as it comes to be at risk, is missed or is correc
     expect run_command("risks --state state") == CommandResult { exit_code: 3, stdout }
 
     reach("09:51")
-    write_trades([deal("GAMMA", "buy", 90, "10:30")])
+    write_trades([purchase(1, "10:00", "10:30", 90, "GAMMA")])
     wait(15s)
     expect heard().size == 3
     reach("09:55")
@@ -1757,25 +1776,26 @@ fn last_item() -> (Text, F64, Text) {
 
 test "an unanswered version is at risk until it's accepted" {
   with_receiver(() => {
-    _ = start_case("09:00", [deal("ALPHA", "buy", 5)])
-    expect alarms_around(in_berlin("09:42")) == (0, 1)
+    _ = start_at("09:00", [purchase(1, "10:00", "10:15", 5)])
+    expect alarms_around(at("09:42")) == (0, 1)
     expect last_item() == ("at risk", 1.25, "pending: no answer yet")
     reach("09:50")
     expect heard().size == 1 and listed().0 == 3
     reach("09:52")
-    announce(1, acceptance, case_day)
+    announce(1, acceptance)
     expect heard().size == 2 and last_item() == ("agreed", 0.0, "agreed")
   })
 }
 
 fn report_from(partner: Str, entries: Str) {
-  announce(1, "\"type\":\"mismatch\",\"partner\":\"{partner}\",\"declared\":[{entries}]", case_day)
+  announce(1, "\"type\":\"mismatch\",\"partner\":\"{partner}\",\"declared\":[{entries}]")
 }
 
 test "mismatches are at risk by their gaps, even with no trade" {
   with_receiver(() => {
     Peers.accepts_at_once = true
-    _ = start_case("09:00", [deal("BETA", "sell", 10), deal("DELTA", "buy", 4)])
+    sale = "1,BETA,sell,{at("10:00")},{at("10:15")},10"
+    _ = start_at("09:00", [sale, purchase(2, "10:00", "10:15", 4, "DELTA")])
     for (partner, mw) in [("ZETA", "0.001"), ("BETA", "-7.5"), ("DELTA", "null")] {
       report_from(partner, "\{\"interval\":41,\"mw\":{mw}\}")
     }
@@ -1800,16 +1820,16 @@ test "mismatches are at risk by their gaps, even with no trade" {
 
 test "an alarm outlasts a failing receiver and a crash, and a failing duty is announced" {
   with_receiver(() => {
-    first = start_case("09:00", [deal("ALPHA", "buy", 5)])
+    first = start_at("09:00", [purchase(1, "10:00", "10:15", 5)])
     Peers.receiver.status = 500
     reach("09:42")
     reach("09:44")
     first.signal(:kill)
-    _ = start_keeper("")
+    _ = start_keeper()
     reach("09:50")
     expect listed() is (4, text) and text.starts_with("WARNING: sending alarms")
     reach("09:52")
-    announce(1, acceptance, case_day)
+    announce(1, acceptance)
 
     Peers.receiver.status = 200
     reach("09:55")
@@ -1818,7 +1838,7 @@ test "an alarm outlasts a failing receiver and a crash, and a failing duty is an
     remove_file("trades.csv")
     wait(10s)
     expect heard()[2..] == ["3: reading trades"] and listed().0 == 4
-    write_trades([deal("ALPHA", "buy", 5)])
+    write_trades([purchase(1, "10:00", "10:15", 5)])
     wait(10s)
     expect heard()[3..] == ["4: "] and listed() == (0, all_clear)
   })
@@ -1845,11 +1865,11 @@ test "--resend ranges from 10s to 24h, and is only for a run" {
 const resending = "--resend 2m"
 
 fn start_unanswered(clock: Str, options: Str = resending) -> HostProcess {
-  start_case(clock, [deal("ALPHA", "buy", 5)], options)
+  start_at(clock, [purchase(1, "10:00", "10:15", 5)], options)
 }
 
 // Lives through the time until then, so that a version that's early is seen.
-fn wait_until(clock: Str) { wait(in_berlin(clock) - Clock.now()) }
+fn wait_until(clock: Str) { wait(at(clock) - Clock.now()) }
 
 // The versions that arrived, each within 5 s after its time and with its amount for 10:00.
 fn expect_arrivals(expected: [(Str, F64)]) {
@@ -1857,7 +1877,7 @@ fn expect_arrivals(expected: [(Str, F64)]) {
   for index, (clock, mw) in expected {
     version = Peers.received[index]
     expect version.number == index + 1 and version.series["ALPHA"][40] == mw
-    expect in_berlin(clock) <= version.at <= in_berlin(clock) + 5s
+    expect at(clock) <= version.at <= at(clock) + 5s
   }
 }
 
@@ -1866,7 +1886,7 @@ test "an unanswered version is repeated until one is accepted" {
     _ = start_unanswered("09:00")
     wait_until("09:05")
     expect shown().contains("versions: 1-3 unanswered")
-    announce(3, acceptance, case_day)
+    announce(3, acceptance)
     reach("09:10")
     expect shown().contains("versions: 1-3 accepted") and shown().ends_with("5 5 5 agreed")
     expect_arrivals([("09:00", 5.0), ("09:02", 5.0), ("09:04", 5.0)])
@@ -1909,7 +1929,7 @@ test "the wait carries on across a restart, and one repeat makes up for an outag
 fn repeat_a_change() {
   _ = start_unanswered("09:00", "{resending} --gather 0s")
   wait_until("09:01")
-  write_trades([deal("ALPHA", "buy", 7)])
+  write_trades([purchase(1, "10:00", "10:15", 7)])
   wait_until("09:03:05")
   expect_arrivals([("09:00", 5.0), ("09:01", 7.0), ("09:03", 7.0)])
 }
@@ -1917,7 +1937,7 @@ fn repeat_a_change() {
 test "an accepted repeat does for its original, and not for the version before that" {
   with_machine(() => {
     repeat_a_change()
-    announce(3, acceptance, case_day)
+    announce(3, acceptance)
     expect shown().contains("versions: 1 unanswered, 2-3 accepted")
   })
 }
@@ -1925,7 +1945,7 @@ test "an accepted repeat does for its original, and not for the version before t
 test "a late acceptance of the original ends the repeats, and marks none of them accepted" {
   with_machine(() => {
     repeat_a_change()
-    announce(2, acceptance, case_day)
+    announce(2, acceptance)
     reach("09:10")
     expect shown().contains("versions: 1 unanswered, 2 accepted, 3 unanswered partner")
     expect shown().ends_with("7 7 7 agreed")
@@ -1935,7 +1955,7 @@ test "a late acceptance of the original ends the repeats, and marks none of them
 test "a rejected repeat is offered again by --chase, and its original stays unanswered" {
   with_machine(() => {
     repeat_a_change()
-    announce(3, whole_rejection, case_day)
+    announce(3, whole_rejection)
     expect shown().contains("versions: 1-2 unanswered, 3 rejected")
     wait_until("09:13:10")
     expect_arrivals([("09:00", 5.0), ("09:01", 7.0), ("09:03", 7.0), ("09:13", 7.0)])
@@ -1945,7 +1965,7 @@ test "a rejected repeat is offered again by --chase, and its original stays unan
 test "a repeat that's due ends the gathering of a change" {
   with_machine(() => {
     _ = start_unanswered("09:00")
-    write_trades([deal("ALPHA", "buy", 7)])
+    write_trades([purchase(1, "10:00", "10:15", 7)])
     wait_until("09:04:10")
     expect_arrivals([("09:00", 5.0), ("09:02", 7.0), ("09:04", 7.0)])
   })
@@ -1963,7 +1983,7 @@ test "a repeat is retried and expires, and one that never arrived isn't called a
     wait_until(back)
     Peers.failing_puts = none
     wait(2s)
-    announce(last, acceptance, case_day)
+    announce(last, acceptance)
     expect shown().contains("versions: {listed_versions} partner")
   })
 }
@@ -1972,13 +1992,13 @@ test "a clock that was ahead neither hurries a repeat nor holds it back" {
   (ahead, flag) = each(("09:30", "--trust-clock"), ("09:00:03", ""))
   with_machine(() => {
     // The version is issued between two heartbeats, so even the saved time is before it.
-    first = start_case("09:00", [], resending)
-    skip_to(in_berlin(ahead))
-    write_trades([deal("ALPHA", "buy", 5)])
+    first = start_at("09:00", [], resending)
+    skip_to(at(ahead))
+    write_trades([purchase(1, "10:00", "10:15", 5)])
     expect becomes_true(3s, () => Peers.received.size == 1)
     first.signal(:kill)
 
-    skip_to(in_berlin("08:00"))
+    skip_to(at("08:00"))
     _ = start_keeper("{resending} {flag}")
     wait_until("08:01:59")
     expect Peers.received.size == 1
@@ -1993,14 +2013,14 @@ test "a clock that was ahead neither hurries a repeat nor holds it back" {
 fn repeat_through(trouble: fn()) {
   with_machine(() => {
     write_trades(["1,ALPHA,buy,{at("23:45")},{at("23:45") + 30m},5"])
-    main_host().start_service("{run_arguments} --zone UTC --resend 10s")
+    main_host().start_service("{run_arguments} --resend 10s")
     wait(9s)
     trouble()
     wait(35s)  // By now no call is still on its way.
     move_clock(2m)
     wait(15s)
 
-    for day in ["2027-03-01", "2027-03-02"] {
+    for day in [today, tomorrow] {
       // None races a cutoff, so they expire as far apart as they were issued.
       arrived = Peers.received.filter(version => version.day == day)
       for index in 1..arrived.size {
@@ -2048,29 +2068,30 @@ fn expect_warning(warning: Str, span: Duration) {
 }
 
 fn row_of(partner: Str) -> Text {
-  status = run_command("status --state state --day {case_day}").stdout
+  status = run_command("status --state state --day {today}").stdout
   row = status.lines().first_where(line => line.starts_with("{partner} ")) else return "no row"
   row.words().list()[5..].join(" ")
 }
 
 test "partial rejections of a version add up, until another verdict replaces them" {
   with_receiver(() => {
-    book = ["A", "B", "C"].map(partner => deal(partner, "buy", 900))
-    first = start_case("09:00", book.map(line => line[..]), "--gather 0s")
-    announce(1, rejection_at(41, "limit", "A"), case_day)
+    book =
+      List.filled_by(3, index => purchase(index, "10:00", "10:15", 900, ["A", "B", "C"][index]))
+    first = start_at("09:00", book, "--gather 0s")
+    announce(1, rejection_at(41, "limit", "A"))
     first.signal(:kill)
     _ = start_keeper("--gather 0s")
-    announce(1, rejection_at(41, "credit", "B"), case_day)
+    announce(1, rejection_at(41, "credit", "B"))
     expect row_of("A") == "900 900 0 to fix: rejected (limit)"
-    announce(1, rejection_at(41, "unknown area", "A"), case_day)
+    announce(1, rejection_at(41, "unknown area", "A"))
     expect row_of("A") == "900 900 0 to fix: rejected (unknown area)"
     expect row_of("B") == "900 900 0 to fix: rejected (credit)"
     expect row_of("C") == "900 900 900 agreed"
     expect heard() == ["1: A 41 at risk", "2: B 41 at risk"]
 
-    announce(1, acceptance, case_day)
+    announce(1, acceptance)
     expect ["A", "B", "C"].all(partner => row_of(partner) == "900 900 900 agreed")
-    announce(1, rejection_at(41, "limit", "C"), case_day)
+    announce(1, rejection_at(41, "limit", "C"))
     expect ["A", "B"].all(partner => row_of(partner) == "900 900 900 agreed")
     expect row_of("C") == "900 900 0 to fix: rejected (limit)"
   })
@@ -2079,7 +2100,7 @@ test "partial rejections of a version add up, until another verdict replaces the
 // Returns a keeper whose version 1, with ALPHA at 5, has been accepted.
 fn start_agreed(options: Str = "--gather 0s") -> HostProcess {
   Peers.accepts_at_once = true
-  keeper = start_case("09:00", [deal("ALPHA", "buy", 5)], options)
+  keeper = start_at("09:00", [purchase(1, "10:00", "10:15", 5)], options)
   wait(6s)
   expect row_of("ALPHA") == "5 5 5 agreed" and listed() == (0, all_clear)
   keeper
@@ -2089,9 +2110,9 @@ test "a refused trade file's warning outlasts appends and a restart" {
   pause = each(700ms, 3s)
   with_receiver(() => {
     first = start_agreed()
-    bad = deal("BAD", "buy", 1) + ".2345"
-    var lines: List<Text> = [deal("ALPHA", "buy", 7), bad]
-    write_trades(lines.map(line => line[..]))
+    bad = purchase(2, "10:00", "10:15", 1, "BAD") + ".2345"
+    var lines: List<Text> = [purchase(1, "10:00", "10:15", 7), bad]
+    write_trades(lines)
     wait(3s)
 
     count = 80s / pause
@@ -2101,14 +2122,14 @@ test "a refused trade file's warning outlasts appends and a restart" {
         _ = start_command("{run_arguments} --gather 0s")
       }
 
-      lines.push("{id},BETA,buy,{in_berlin("10:00")},{in_berlin("10:15")},1")
-      write_trades(lines.map(line => line[..]))
+      lines.push(purchase(100 + id, "10:00", "10:15", 1, "BETA"))
+      write_trades(lines)
       expect_warning("WARNING: reading trades", pause)
     }
 
     expect heard() == ["1: reading trades"] and Peers.received.size == 1
     lines.retain(line => line != bad)
-    write_trades(lines.map(line => line[..]))
+    write_trades(lines)
     wait(5s)
     expect listed() == (0, all_clear) and heard() == ["1: reading trades", "2: "]
     expect Peers.received is [_, second]
@@ -2119,7 +2140,7 @@ test "a refused trade file's warning outlasts appends and a restart" {
 
 // Starts a keeper whose trade file is on a share that hangs.
 fn start_on_hung_share() {
-  write_file("share/trades.csv", trade_file([deal("ALPHA", "buy", 5)]))
+  write_file("share/trades.csv", trade_file([purchase(1, "10:00", "10:15", 5)]))
   set_disk_fault(:stalled("share"))
   _ = start_command("run --trades share/trades.csv --state state --gather 0s")
 }
@@ -2141,7 +2162,8 @@ type Mishaps = List<(Mishap, PauseMs)> where it.size <= 8
 
 // Leaves the share without a file that can be taken. Each `serial` gives other contents.
 fn spoil_share(mishap: Mishap, serial: Int) {
-  good = trade_file([deal("ALPHA", "buy", 7), deal("BETA", "buy", serial)])
+  good =
+    trade_file([purchase(1, "10:00", "10:15", 7), purchase(2, "10:00", "10:15", serial, "BETA")])
   set_disk_fault(:ok)
   match mishap {
     :bad_line | :restart => write_file("share/trades.csv", good + "nonsense\n")
@@ -2164,8 +2186,7 @@ test "whatever follows a failure to read the trades, only a good file ends it" (
 ) {
   arguments = "run --trades share/trades.csv --state state --gather 0s"
   with_receiver(() => {
-    skip_to(in_berlin("09:00"))
-    write_file("share/trades.csv", trade_file([deal("ALPHA", "buy", 5)]))
+    write_file("share/trades.csv", trade_file([purchase(1, "10:00", "10:15", 5)]))
     if is_at_start { spoil_share(first, 0) }
     var keeper = start_command(arguments)
     if not is_at_start {
@@ -2186,7 +2207,7 @@ test "whatever follows a failure to read the trades, only a good file ends it" (
 
     expect_warning("WARNING: reading trades", 5s)
     set_disk_fault(:ok)
-    write_file("share/trades.csv", trade_file([deal("ALPHA", "buy", 9)]))
+    write_file("share/trades.csv", trade_file([purchase(1, "10:00", "10:15", 9)]))
     wait(6s)
     expect row_of("ALPHA").starts_with("9 9 ") and listed() == (0, all_clear)
     expect heard() == ["1: reading trades", "2: "]
@@ -2206,7 +2227,7 @@ test "an overview that's put back neither ends a duty's warning, nor revives one
       "reading trades" => remove_file("trades.csv")
       "sending versions" => {
         Peers.failing_puts = :before_work
-        write_trades([deal("ALPHA", "buy", 7)])
+        write_trades([purchase(1, "10:00", "10:15", 7)])
       }
       "reading messages" => Peers.feed_delay = 25s
       else => report_from("UNKNOWN", `{"interval":90,"mw":1}`)
@@ -2218,7 +2239,7 @@ test "an overview that's put back neither ends a duty's warning, nor revives one
     wait(1500ms)
     expect_warning("WARNING: {duty}", 15s)
 
-    write_trades([deal("ALPHA", "buy", 7)])
+    write_trades([purchase(1, "10:00", "10:15", 7)])
     Peers.failing_puts = none
     Peers.feed_delay = 0s
     report_from("UNKNOWN", "")
@@ -2229,20 +2250,12 @@ test "an overview that's put back neither ends a duty's warning, nor revives one
   })
 }
 
-const next_day = "2027-01-10"
-
-// A purchase from ALPHA at 10:00, this many days after the case's day.
-fn later_deal(days: Int, mw: Int) -> Text {
-  start = in_berlin("10:00") + 24h * days
-  "day{days},ALPHA,buy,{start},{start + 15m},{mw}"
-}
-
 test "a PUT that hangs for the next day doesn't make a change miss its cutoff" {
   with_machine(() => {
-    Peers.hung_calls = [("PUT", next_day)]
-    _ = start_case("09:44:08", [deal("ALPHA", "buy", 5), later_deal(1, 5)], "--gather 0s")
+    Peers.hung_calls = [("PUT", tomorrow)]
+    _ = start_at("09:44:08", daily_purchases([5, 5]), "--gather 0s")
     wait_until("09:44:21")
-    write_trades([deal("ALPHA", "buy", 7), later_deal(1, 5)])
+    write_trades(daily_purchases([7, 5]))
     wait(20s)
     expect_arrivals([("09:44:08", 5.0), ("09:44:21", 7.0)])
   })
@@ -2250,10 +2263,10 @@ test "a PUT that hangs for the next day doesn't make a change miss its cutoff" {
 
 test "nor does it hold up a repeat, and its own day is warned of until it's answered" {
   options = "--gather 0s --resend 12s"
-  warning = "WARNING: sending versions: {next_day}: "
+  warning = "WARNING: sending versions: {tomorrow}: "
   with_machine(() => {
-    Peers.hung_calls = [("PUT", next_day)]
-    first = start_case("09:00", [deal("ALPHA", "buy", 5), later_deal(1, 5)], options)
+    Peers.hung_calls = [("PUT", tomorrow)]
+    first = start_at("09:00", daily_purchases([5, 5]), options)
     wait(8500ms)
     expect_warning(warning, 150s)  // That's long enough for a version to expire and be replaced.
     expect Peers.received.size >= 10
@@ -2268,7 +2281,7 @@ test "nor does it hold up a repeat, and its own day is warned of until it's answ
     expect_warning(warning, 15s)
     Peers.hung_calls = []
     wait(12s)
-    expect listed() == (0, all_clear) and Peers.received.any(version => version.day == next_day)
+    expect listed() == (0, all_clear) and Peers.received.any(version => version.day == tomorrow)
   })
 }
 
@@ -2284,8 +2297,7 @@ test "whichever calls hang for other days, a day's versions and reminders go at 
 ) {
   with_machine(() => {
     var traded = [1; 3]
-    book = List.filled_by(3, days => later_deal(days, 1))
-    _ = start_case("09:00", book.map(line => line[..]), "--gather 0s --days-ahead 2")
+    _ = start_at("09:00", daily_purchases(traded), "--gather 0s --days-ahead 2")
     for (method, days) in hangs {
       Peers.hung_calls.push((method.name.upper_ascii(), date_after(days)))
       Peers.messages.push(
@@ -2297,8 +2309,7 @@ test "whichever calls hang for other days, a day's versions and reminders go at 
     for index, (days, pause) in changes {
       wait(10ms * pause)
       traded[days] += 1
-      lines = List.filled_by(3, later => later_deal(later, traded[later]))
-      write_trades(lines.map(line => line[..]))
+      write_trades(daily_purchases(traded))
       day = date_after(days)
       if Peers.hung_calls.any(((_, hung)) => hung == day) { continue }
 
@@ -2313,23 +2324,21 @@ test "whichever calls hang for other days, a day's versions and reminders go at 
 
 test "a duty has one warning for all its failing days, which loses each as it ends" {
   with_receiver(() => {
-    Peers.hung_calls = [("PUT", next_day), ("PUT", case_day)]
-    first = start_case("09:00", [later_deal(0, 5), later_deal(1, 5)])
+    Peers.hung_calls = [("PUT", tomorrow), ("PUT", today)]
+    first = start_at("09:00", daily_purchases([5, 5]))
     wait(15s)
     expect shown().count("WARNING") == 1 and heard() == ["1: sending versions"]
-    expect shown().starts_with("WARNING: sending versions: {case_day}: ")
-    expect shown().contains("; {next_day}: ")
+    expect shown().starts_with("WARNING: sending versions: {today}: ")
+    expect shown().contains("; {tomorrow}: ")
 
     is_down_at_midnight = each(false, true)
     if is_down_at_midnight { first.signal(:kill) }
     move_clock(15h)
-    if is_down_at_midnight { _ = start_keeper("") }
+    if is_down_at_midnight { _ = start_keeper() }
     wait(15s)
-    expect shown().starts_with("WARNING: sending versions: {next_day}: ")
+    expect shown().starts_with("WARNING: sending versions: {tomorrow}: ")
   })
 }
-
-const case_file = "state/days/{case_day}"
 
 type Backup = Map<Text, List<u8>>
 
@@ -2350,14 +2359,14 @@ fn restore(backup: Backup) {
   copy_back(backup)
 }
 
-fn lacks_version(number: Int, day: Str = case_day) -> Text {
+fn lacks_version(number: Int, day: Str = today) -> Text {
   "{day}: the operator has a version {number}, which isn't in this state folder"
 }
 
 test "a state folder that's half copied gives no all-clear" {
   (file, arguments, complaint) = each(
-    (case_file, "risks --state state", "used"),
-    (case_file, "status --state state --day {case_day}", "used"),
+    (day_file, "risks --state state", "used"),
+    (day_file, "status --state state --day {today}", "used"),
     ("state/overview", "risks --state state --json", "damaged"),
     ("state/overview", "status --state state", "damaged"),
   )
@@ -2374,7 +2383,7 @@ test "a change goes once the right state folder is put back" {
     start_agreed().signal(:kill)
     right = back_up()
     restore(Map())
-    write_trades([deal("ALPHA", "buy", 7)])
+    write_trades([purchase(1, "10:00", "10:15", 7)])
     _ = start_keeper("--gather 0s")
     expect_warning(lacks_version(1), 10s)
 
@@ -2388,7 +2397,7 @@ test "a change goes once the right state folder is put back" {
 test "a day whose file is removed gets its trades again, and isn't sent" {
   with_machine(() => {
     _ = start_agreed()
-    remove_file(case_file)
+    remove_file(day_file)
     if each(false, true) { remove_file("state/days") }
     wait(10s)
     expect row_of("ALPHA") == "5 0 0 pending: not sent" and Peers.received.size == 1
@@ -2400,9 +2409,9 @@ test "a day that's removed while the operator is being asked about it isn't numb
   with_machine(() => {
     _ = start_agreed()
     set_peer("operator", :slow(4s))
-    write_trades([deal("ALPHA", "buy", 7)])
+    write_trades([purchase(1, "10:00", "10:15", 7)])
     wait(4s)
-    remove_file(case_file)
+    remove_file(day_file)
     wait(15s)
     expect Peers.received.size == 1 and listed().1.contains(lacks_version(1))
   })
@@ -2423,13 +2432,14 @@ test "however and whenever a day's state is swapped, only the trade file's amoun
   day = date_after(days)
   arguments = "run --trades share/trades.csv --state state --resend 10s --warn-pending 48h"
   with_receiver(() => {
-    skip_to(in_berlin("09:00"))
     Peers.accepts_at_once = leftover is not :repeat
-    write_file("share/trades.csv", trade_file([later_deal(days, 5)]))
+    write_file("share/trades.csv", trade_file([purchase(1, "10:00", "10:15", 5, days_later: days)]))
     first = start_command("ALARM_URL= {arguments} --days-ahead 2")
     wait(7s)
     if leftover is :change {
-      write_file("share/trades.csv", trade_file([later_deal(days, 6)]))
+      write_file("share/trades.csv", trade_file([
+        purchase(1, "10:00", "10:15", 6, days_later: days),
+      ]))
     }
 
     wait(2500ms)
@@ -2439,7 +2449,7 @@ test "however and whenever a day's state is swapped, only the trade file's amoun
     // The last of the days is scheduled only because the run before this one looked further ahead.
     restore(Map())
     Peers.accepts_at_once = false
-    write_file("share/trades.csv", trade_file([later_deal(days, 7)]))
+    write_file("share/trades.csv", trade_file([purchase(1, "10:00", "10:15", 7, days_later: days)]))
     second = start_command("{arguments} --days-ahead 2")
     wait(3s)
     second.signal(:kill)
@@ -2464,12 +2474,12 @@ test "however and whenever a day's state is swapped, only the trade file's amoun
 fn restore_old_backup() -> Backup {
   keeper = start_agreed()
   backup = back_up()
-  write_trades([deal("ALPHA", "buy", 7)])
+  write_trades([purchase(1, "10:00", "10:15", 7)])
   wait(10s)
   keeper.signal(:kill)
   right = back_up()
   restore(backup)
-  write_trades([deal("ALPHA", "buy", 5)])
+  write_trades([purchase(1, "10:00", "10:15", 5)])
   right
 }
 
@@ -2506,19 +2516,19 @@ test "so is a backup from before a day had any trade, and the other days are sti
   with_machine(() => {
     first = start_agreed()
     backup = back_up()
-    write_trades([deal("ALPHA", "buy", 5), later_deal(1, 5)])
+    write_trades(daily_purchases([5, 5]))
     wait(10s)
     first.signal(:kill)
     restore(backup)
-    write_trades([deal("ALPHA", "buy", 5)])
+    write_trades([purchase(1, "10:00", "10:15", 5)])
 
     _ = start_keeper("--gather 0s")
     wait(6s)
-    expect_warning(lacks_version(1, next_day), 5s)
-    write_trades([deal("ALPHA", "buy", 7)])
-    expect_warning(lacks_version(1, next_day), 3s)
+    expect_warning(lacks_version(1, tomorrow), 5s)
+    write_trades([purchase(1, "10:00", "10:15", 7)])
+    expect_warning(lacks_version(1, tomorrow), 3s)
     expect Peers.received is [_, _, third]
-      and third.day == case_day
+      and third.day == today
       and third.series["ALPHA"][40] == 7.0
   })
 }
@@ -2534,7 +2544,7 @@ test "whichever backup is restored, just the days that the operator is ahead on 
   with_machine(() => {
     Peers.accepts_at_once = true
     var traded = [0; 3]
-    keeper = start_case("09:00", [], options)
+    keeper = start_at("09:00", [], options)
     change_amounts(edit traded, before)
     backup = back_up()
     known = Peers.received.size
@@ -2567,8 +2577,7 @@ test "whichever backup is restored, just the days that the operator is ahead on 
 fn change_amounts(edit traded: [Int; 3], edits: Edits) {
   for (days, mw) in edits {
     traded[days] = mw
-    lines = List.filled_by(3, later => later_deal(later, traded[later]))
-    write_trades(lines.map(line => line[..]))
+    write_trades(daily_purchases(traded))
     wait(4s)
   }
 }

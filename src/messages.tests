@@ -1,10 +1,10 @@
 import ./amounts { Amounts }
 import ./documents { outgoing_document }
-import ./samples { at, day_of, deliver, report_of, schedule_with, slot_at, usual_cutoff }
+import ./samples { at, day_of, deliver, report_of, schedule_with, slot_at, today, usual_cutoff }
 
 fn after(fields: Str) -> Schedule {
   var schedule = schedule_with([("10:00", 5)])
-  _ = read_message(`{"id":7,"day":"2027-03-01",` + fields + "\}").apply_to(edit schedule)
+  _ = read_message(`{"id":7,"day":"2027-01-09",` + fields + "\}").apply_to(edit schedule)
   schedule
 }
 
@@ -51,7 +51,7 @@ test "a partial rejection counts just if its version's document had each partner
   sendings: Sendings,
   named: Codes,
 ) {
-  var schedule = Schedule { day: day_of("2027-03-01") }, listed = List<List<Partner>>()
+  var schedule = Schedule { day: day_of(today) }, listed = List<List<Partner>>()
   for (code, delivery) in sendings {
     schedule.history.withdraw(schedule.history.last_number)
     traded: Amounts = Map.of_pairs([(slot_at("10:00", code.name), Mw.units(1))])
@@ -93,7 +93,7 @@ test "a report with a bad entry updates a mismatch, and doesn't revive one that 
   expect schedule.record_verdict(2, :accepted)
 
   message = read_message(
-    `{"day":"2027-03-01","version":3,"type":"mismatch","partner":"ALPHA",`
+    `{"day":"2027-01-09","version":3,"type":"mismatch","partner":"ALPHA",`
       + `"declared":[{},{"interval":42,"mw":3}]}`
   )
   expect message.apply_to(edit schedule) == 1

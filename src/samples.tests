@@ -10,21 +10,25 @@ import ./schedules { Figure, Report, Schedule, Timing }
 
 pub fn zone_named(name: Str) -> zone.Zone { tzdata.load(name) else panic("that's a zone") }
 
-pub fn day_of(date: Str, zone_name: Str = "UTC") -> Day {
+// The tests share one calendar: this day in Berlin, which is the default zone.
+pub const today = "2027-01-09"
+pub const tomorrow = "2027-01-10"
+
+pub fn day_of(date: Str, zone_name: Str = "Europe/Berlin") -> Day {
   Day(time.Date.parse(date) else panic("that's a date"), zone_named(zone_name))
 }
 
-// A time such as 09:15 or 09:14:30, in UTC on 2027-03-01.
+// A time such as 09:15 or 09:14:30, in Berlin today.
 pub fn at(clock: Str) -> Moment {
   seconds = if clock.size == 5 { ":00" } else { "" }
-  time.parse("2027-03-01T{clock}{seconds}Z") else panic("that's a time")
+  time.parse("{today}T{clock}{seconds}+01:00") else panic("that's a time")
 }
 
 pub fn slot_at(clock: Str, partner: Partner = "ALPHA") -> Slot {
   Slot { partner, start: at(clock) }
 }
 
-pub fn trade_file(lines: [Str]) -> Text {
+pub fn trade_file(lines: [Text]) -> Text {
   "id,partner,side,start,end,mw\n" + lines.map(line => "{line}\n").join("")
 }
 
@@ -45,7 +49,7 @@ pub fn deliver(edit schedule: Schedule, clock: Str, pairs: [(Str, Mw)]) {
 
 // A schedule whose first version was delivered at 08:00.
 pub fn schedule_with(pairs: [(Str, Mw)]) -> Schedule {
-  var schedule = Schedule { day: day_of("2027-03-01") }
+  var schedule = Schedule { day: day_of(today) }
   deliver(edit schedule, "08:00", pairs)
   schedule
 }

@@ -1,5 +1,5 @@
 import ./amounts { Mw }
-import ./samples { amounts_at, at, day_of, deliver, schedule_with, usual_cutoff }
+import ./samples { amounts_at, at, day_of, deliver, schedule_with, today, usual_cutoff }
 import ./versions { Version }
 
 fn Schedule.trade(edit self, clock: Str, pairs: [(Str, Mw)]) {
@@ -9,7 +9,7 @@ fn Schedule.trade(edit self, clock: Str, pairs: [(Str, Mw)]) {
 fn Schedule.is_due_at(self, clock: Str) -> Bool { @is_version_due(samples.timing, at(clock)) }
 
 test "a day's first version goes as soon as there's something to send" {
-  var schedule = Schedule { day: day_of("2027-03-01") }
+  var schedule = Schedule { day: day_of(today) }
   expect not schedule.is_due_at("08:00")
   schedule.trade("08:00", [("20:00", 5)])
   expect schedule.is_due_at("08:00")

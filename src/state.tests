@@ -2,7 +2,7 @@ import codec
 import system { Disks, FakeDisk }
 import tasks
 import ./amounts { Mw }
-import ./samples { day_of, report_of, schedule_with, slot_at }
+import ./samples { day_of, report_of, schedule_with, slot_at, today, tomorrow }
 
 with Fs, Disk, Disks, FileInfo, FileControl = FakeDisk.new(), Turns = semaphore.Semaphore.new(1)
 
@@ -16,13 +16,13 @@ test "a schedule reads back as it was saved" {
   _ = folder.change_schedule(sample.day, (edit schedule) => schedule = copy sample)
   expect folder.schedule(sample.day.date) == sample
   expect folder.dates_from(sample.day.date) == [sample.day.date]
-  expect folder.dates_from(day_of("2027-03-02").date).is_empty()
+  expect folder.dates_from(day_of(tomorrow).date).is_empty()
 }
 
 test "tasks that change a day at the same time lose nothing" {
   folder = StateFolder { top: "state" }
   _lock = folder.occupy()
-  day = day_of("2027-03-01")
+  day = day_of(today)
   slots = [slot_at("10:00"), slot_at("10:15"), slot_at("10:30")]
   _ = simulate(
     only: [],
@@ -37,13 +37,13 @@ test "tasks that change a day at the same time lose nothing" {
 test "a damaged day is never taken for a new one" {
   folder = StateFolder { top: "state" }
   _lock = folder.occupy()
-  io.save("state/days/2027-03-01", each("", "nonsense"))
-  expect folder.change_schedule(day_of("2027-03-01"), (edit _) => {}) fails error.Error { .. }
+  io.save("state/days/2027-01-09", each("", "nonsense"))
+  expect folder.change_schedule(day_of(today), (edit _) => {}) fails error.Error { .. }
 }
 
 test "nor is a day that can't be read" {
-  io.make_folders("state/days/2027-03-01")
-  expect StateFolder { top: "state" }.schedule(day_of("2027-03-01").date) fails io.Error { .. }
+  io.make_folders("state/days/2027-01-09")
+  expect StateFolder { top: "state" }.schedule(day_of(today).date) fails io.Error { .. }
 }
 
 test "a day whose partner's amount is no longer JSON counts as damaged" {
@@ -52,7 +52,7 @@ test "a day whose partner's amount is no longer JSON counts as damaged" {
   var sample = schedule_with([("10:00", 5)]), report = report_of(1, [])
   report.declared[slot_at("10:00").start] = :other("3.3333")
   expect sample.record_report("ALPHA", report)
-  io.save("state/days/2027-03-01", bytes.encode(sample).replace("3.3333", "3.33x3"))
+  io.save("state/days/2027-01-09", bytes.encode(sample).replace("3.3333", "3.33x3"))
   expect folder.schedule(sample.day.date) fails error.Error { .. }
 }
 
@@ -88,7 +88,7 @@ test "the first release's state folder can still be read" {
 
   expect folder.existing_overview().cutoff() == Cutoff { notice: 25m }
   expect folder.existing_overview() is Overview { warn: 1h, warn_pending: 3m, .. }
-  schedule = folder.schedule(day_of("2027-01-09").date) else panic("it was just saved")
+  schedule = folder.schedule(day_of(today).date) else panic("it was just saved")
   declared = schedule.reports["BETA"].declared
   expect declared.size == 4 and declared.all((_, figure) => figure == :exact(0))
 }
@@ -108,7 +108,7 @@ test "a saved rejection of an unknown partner is no verdict, and the rest of its
   day = codec.from_hex(day_with_unknown_partner.replace("\n", "")) else panic("that's hex")
   io.save("state/days/2027-01-09", day)
 
-  schedule = folder.schedule(day_of("2027-01-09").date) else panic("it was just saved")
+  schedule = folder.schedule(day_of(today).date) else panic("it was just saved")
   expect schedule.verdicts.keys() == [1]
   expect schedule.history.delivered.size == 2 and schedule.traded.values() == [Mw.units(901_000)]
 }
@@ -128,7 +128,7 @@ test "no version of an earlier release is a repeat, though it changed nothing" {
   day = codec.from_hex(day_with_offer.replace("\n", "")) else panic("that's hex")
   io.save("state/days/2027-01-09", day)
 
-  schedule = folder.schedule(day_of("2027-01-09").date) else panic("it was just saved")
+  schedule = folder.schedule(day_of(today).date) else panic("it was just saved")
   expect schedule.history.delivered is [first, offer]
     and offer.changes.is_empty()
     and not first.is_repeat

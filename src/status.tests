@@ -1,6 +1,7 @@
 import ./schedules { Verdict }
 import ./samples {
-  amounts_at, at, day_of, deliver, report_of, schedule_with, slot_at, zone_named, usual_cutoff,
+  amounts_at, at, day_of, deliver, report_of, schedule_with, slot_at, today, usual_cutoff,
+  zone_named,
 }
 
 test "a day shows what's agreed, pending, to fix and too late" {
@@ -21,22 +22,22 @@ test "a day shows what's agreed, pending, to fix and too late" {
   deliver(edit schedule, "08:35", pairs)
   schedule.set_traded(amounts_at(pairs[1..]), usual_cutoff, at("09:00"))
 
-  expect describe_day(schedule, zone_named("UTC"), usual_cutoff, at("09:00")) == """
-    2027-03-01 has 96 quarter hours: 3 agreed, 1 pending, 2 to fix, 1 too late
+  expect describe_day(schedule, zone_named("Europe/Berlin"), usual_cutoff, at("09:00")) == """
+    2027-01-09 has 96 quarter hours: 3 agreed, 1 pending, 2 to fix, 1 too late
     versions: 1 partly rejected, 2-3 unanswered
     partner  from       to         traded  sent  accepted  status
-    ALPHA    09:00 UTC  09:15 UTC       0     5         5  too late: not sent
-    ALPHA    10:00 UTC  10:30 UTC       5     5         5  agreed
-    ALPHA    11:00 UTC  11:15 UTC       5     5         5  agreed
-    ALPHA    12:00 UTC  12:15 UTC     -20   -20         0  to fix: rejected (no\u{fffd}room)
-    ALPHA    13:00 UTC  13:15 UTC       1     1         0  pending: no answer yet
-    BETA     10:00 UTC  10:15 UTC       0     0         0  to fix: the partner has 0.25
+    ALPHA    09:00 CET  09:15 CET       0     5         5  too late: not sent
+    ALPHA    10:00 CET  10:30 CET       5     5         5  agreed
+    ALPHA    11:00 CET  11:15 CET       5     5         5  agreed
+    ALPHA    12:00 CET  12:15 CET     -20   -20         0  to fix: rejected (no\u{fffd}room)
+    ALPHA    13:00 CET  13:15 CET       1     1         0  pending: no answer yet
+    BETA     10:00 CET  10:15 CET       0     0         0  to fix: the partner has 0.25
 
     """
 }
 
 test "the repeated hour is told apart by its zone's name" {
-  var schedule = Schedule { day: day_of("2027-10-31", "Europe/Berlin") }
+  var schedule = Schedule { day: day_of("2027-10-31") }
   for start in schedule.day.quarters()[8..12] { schedule.traded[Slot { partner: "A", start }] = 1 }
   shown = describe_day(schedule, zone_named("Europe/Berlin"), usual_cutoff, at("09:00"))
   expect shown.contains("has 100 quarter hours") and shown.contains("versions: none")
@@ -44,11 +45,11 @@ test "the repeated hour is told apart by its zone's name" {
 }
 
 test "two partners never share a row" {
-  var schedule = Schedule { day: day_of("2027-03-01") }
+  var schedule = Schedule { day: day_of(today) }
   for slot in [slot_at("10:00"), slot_at("10:15", "alpha")] { schedule.traded[slot] = 1 }
-  shown = describe_day(schedule, zone_named("UTC"), usual_cutoff, at("09:00"))
-  expect shown.contains("ALPHA    10:00 UTC  10:15 UTC")
-  expect shown.contains("alpha    10:15 UTC  10:30 UTC")
+  shown = describe_day(schedule, zone_named("Europe/Berlin"), usual_cutoff, at("09:00"))
+  expect shown.contains("ALPHA    10:00 CET  10:15 CET")
+  expect shown.contains("alpha    10:15 CET  10:30 CET")
 }
 
 // Versions 2 to 4 are repeats of version 1.

@@ -4,7 +4,7 @@ import ./samples { trade_file }
 with Fs, Disk, Disks, FileInfo, FileControl = FakeDisk.new()
 
 fn write_trades(ids: [Int]) {
-  lines: List<Text> = ids.map(id => "{id},A,buy,2027-03-01T10:00:00Z,2027-03-01T11:00:00Z,5\n")
+  lines: List<Text> = ids.map(id => "{id},A,buy,2027-01-09T10:00:00Z,2027-01-09T11:00:00Z,5\n")
   io.save("trades.csv", trade_file([]) + lines.join(""))
 }
 
