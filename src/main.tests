@@ -55,11 +55,30 @@ fn with_machine(others: [Text] = [], scene: fn()) {
 
 fn skip_to(moment: Moment) { move_clock(moment - Clock.now()) }
 
-// Returns the status with single spaces, so that a test needn't count them.
-fn shown(options: Str = "") -> Text {
+fn raw_status(options: Str = "") -> Text {
   finished = run_command("status --state state {options}")
   expect finished.exit_code == 0
-  finished.stdout.words().list().join(" ")
+  finished.stdout
+}
+
+// Returns the status with single spaces, so that a test needn't count them.
+fn shown(options: Str = "") -> Text { raw_status(options).words().list().join(" ") }
+
+// Returns the amounts and the status of the partner's first row from this time, as "5 5 5 agreed".
+fn row_in(status: Str, partner: Str, from: Str = "10:00") -> Text {
+  rows = status.lines().map(line => line.words().list())
+  row = rows.first_where(words => words.first_items(2) == [partner, from])
+    else panic("it has a row")
+  row[5..].join(" ")
+}
+
+// Returns the count just before this time, and again once `span` has passed since.
+fn count_around(clock: Str, span: Duration, count: fn() -> Int) -> (Int, Int) {
+  skip_to(at(clock) - 12s)
+  wait(11s)
+  before = count()
+  wait(1s + span)
+  (before, count())
 }
 
 // ## Trades
@@ -255,7 +274,7 @@ test "when an outage spans a cutoff, the next version repeats what really arrive
 }
 
 test "a version that turns up after it was given up is built on" {
-  is_announced = each(false, true)
+  is_accepted = each(false, true)
   with_machine(() => {
     _ = start_keeper("--gather 0s")
     skip_to(at("09:14"))
@@ -267,8 +286,8 @@ test "a version that turns up after it was given up is built on" {
 
     Peers.failing_puts = none
     Peers.stale_newest = none
-    if is_announced {
-      announce(2, acceptance)
+    if is_accepted {
+      operator_says(2, acceptance)
       expect shown().contains("4 agreed") and shown().contains("2 accepted")
     }
 
@@ -319,7 +338,7 @@ test "nothing is sent that can't be saved" {
 test "the status warns while a full disk keeps it out of date" {
   with_machine(() => {
     _ = start_keeper()
-    announce(1, acceptance)
+    operator_says(1, acceptance)
     write_trades([purchase(1, "09:30", "10:30", 7)])
     set_disk_fault(:full)
     wait(35s)
@@ -419,8 +438,8 @@ test "a day that's restored from an old backup isn't sent" {
 
 // ## Messages
 
-// Has the operator say something of a version, and gives the keeper time to hear it.
-fn announce(version: Int, fields: Str, day: Str = today) {
+// Publishes a message about a version, and gives the keeper time to read it.
+fn operator_says(version: Int, fields: Str, day: Str = today) {
   message = message_json(Peers.messages.size + 1, day, version, fields)
   Peers.messages.push(message)
   wait(11s)
@@ -444,11 +463,11 @@ test "a delayed acceptance counts only for its own version, even after the day h
     _ = start_keeper("--gather 0s")
     write_trades([purchase(1, "09:30", "10:30", 5), purchase(2, "10:15", "10:30", 1)])
     wait(3s)
-    announce(1, acceptance)
+    operator_says(1, acceptance)
     expect shown().contains("3 agreed, 1 pending") and shown().contains("1 accepted, 2 unanswered")
 
     move_clock(72h)
-    announce(2, acceptance)
+    operator_says(2, acceptance)
     expect shown("--day {today}").contains("4 agreed, 0 pending")
     expect shown() == "nothing is scheduled from today on"
   })
@@ -457,7 +476,7 @@ test "a delayed acceptance counts only for its own version, even after the day h
 test "a rejected amount is offered again, and may then be accepted" {
   with_machine(() => {
     _ = start_keeper()
-    announce(
+    operator_says(
       1,
       `"type":"partly_rejected","rejections":[{"partner":"ALPHA","interval":41,"reason":"limit"}]`,
     )
@@ -472,11 +491,11 @@ test "a rejected amount is offered again, and may then be accepted" {
 test "a rejected version isn't offered again once all that it changed has closed" {
   with_machine(() => {
     _ = start_keeper("--gather 0s")
-    announce(1, acceptance)
+    operator_says(1, acceptance)
     skip_to(at("09:10"))
     write_trades([purchase(1, "09:30", "10:30", 5), purchase(2, "09:30", "09:45", 2)])
     wait(3s)
-    announce(2, `"type":"rejected","reason":"limit"`)
+    operator_says(2, `"type":"rejected","reason":"limit"`)
     skip_to(at("09:21"))
     wait(3s)
     expect received() == "1: [5, 5, 5, 5], 2: [7, 5, 5, 5]"
@@ -486,10 +505,10 @@ test "a rejected version isn't offered again once all that it changed has closed
 test "a closed quarter hour that's agreed stays so when a later version is accepted" {
   with_machine(() => {
     _ = start_keeper("--gather 0s --chase 24h")
-    announce(1, acceptance)
+    operator_says(1, acceptance)
     write_trades([purchase(1, "09:30", "10:30", 5), purchase(2, "09:30", "09:45", 2)])
     wait(3s)
-    announce(2, rejection_at(39))
+    operator_says(2, rejection_at(39))
     skip_to(at("09:16"))
     write_trades([purchase(1, "09:30", "10:30", 5)])
     wait(3s)
@@ -497,7 +516,7 @@ test "a closed quarter hour that's agreed stays so when a later version is accep
 
     write_trades([purchase(1, "09:30", "11:00", 5)])
     wait(4s)
-    announce(3, acceptance)
+    operator_says(3, acceptance)
     expect shown().contains("09:30 CET 09:45 CET 5 5 5 agreed")
   })
 }
@@ -505,7 +524,7 @@ test "a closed quarter hour that's agreed stays so when a later version is accep
 const without_waits = "--gather 0s --chase 24h"
 
 // Has ALPHA at `mw` from 09:30 until `to`, and BETA at noon if `beta` isn't 0.
-fn trade(mw: Int, to: Str, beta: Int = 0) {
+fn change_trades(mw: Int, to: Str, beta: Int = 0) {
   alpha = purchase(1, "09:30", to, mw)
   noon = purchase(2, "12:00", "12:15", beta, "BETA")
   if beta == 0 { write_trades([alpha]) } else { write_trades([alpha, noon]) }
@@ -515,14 +534,14 @@ fn trade(mw: Int, to: Str, beta: Int = 0) {
 test "a mistyped amount that closed doesn't get every later version rejected" {
   with_machine(() => {
     _ = start_keeper(without_waits)
-    announce(1, acceptance)
-    trade(900, "10:30")
-    announce(2, whole_rejection)
+    operator_says(1, acceptance)
+    change_trades(900, "10:30")
+    operator_says(2, whole_rejection)
     skip_to(at("09:16"))
-    trade(9, "10:30", beta: 1)
+    change_trades(9, "10:30", beta: 1)
     expect received() == "1: [5, 5, 5, 5], 2: [900, 900, 900, 900], 3: [5, 9, 9, 9]"
 
-    announce(3, acceptance)
+    operator_says(3, acceptance)
     expect shown().contains("4 agreed, 0 pending, 0 to fix, 1 too late")
     expect shown().contains("ALPHA 09:30 CET 09:45 CET 9 5 5 too late: not sent")
   })
@@ -530,19 +549,19 @@ test "a mistyped amount that closed doesn't get every later version rejected" {
 
 test "a closed amount that was never accepted goes back to 0, and keeps its reason" {
   with_machine(() => {
-    trade(900, "09:45")
+    change_trades(900, "09:45")
     _ = start_keeper("--gather 0s --chase 20m")
-    announce(1, rejection_at(39, "over 500 MW"))
+    operator_says(1, rejection_at(39, "over 500 MW"))
     skip_to(at("09:25"))
     wait(4s)
     expect received() == "1: [900, 0, 0, 0]"
 
-    trade(900, "09:45", beta: 1)
+    change_trades(900, "09:45", beta: 1)
     expect received() == "1: [900, 0, 0, 0], 2: [0, 0, 0, 0]"
     expect Peers.received[1].body.contains(`"valid_until":"2027-01-09T08:27:0`)
     row = "ALPHA 09:30 CET 09:45 CET 900 0 0 too late: rejected (over 500 MW)"
     expect shown().contains(row)
-    announce(2, each(acceptance, whole_rejection))
+    operator_says(2, each(acceptance, whole_rejection))
     expect shown().contains(row)
   })
 }
@@ -550,15 +569,15 @@ test "a closed amount that was never accepted goes back to 0, and keeps its reas
 test "a closed amount is repeated until the newest verdict on it is a rejection" {
   (third, fourth) = each(("", 5), (whole_rejection, 5), (acceptance, 7))
   with_machine(() => {
-    trade(5, "09:45")
+    change_trades(5, "09:45")
     _ = start_keeper(without_waits)
-    announce(1, acceptance)
-    trade(7, "09:45")
+    operator_says(1, acceptance)
+    change_trades(7, "09:45")
     skip_to(at("09:16"))
-    trade(7, "09:45", beta: 1)
-    announce(2, whole_rejection)
-    if third != "" { announce(3, third) }
-    trade(7, "09:45", beta: 2)
+    change_trades(7, "09:45", beta: 1)
+    operator_says(2, whole_rejection)
+    if third != "" { operator_says(3, third) }
+    change_trades(7, "09:45", beta: 2)
     expect Peers.received.map(version => version.series["ALPHA"][38])
       == [5.0, 7.0, 7.0, F64(fourth)]
   })
@@ -566,9 +585,9 @@ test "a closed amount is repeated until the newest verdict on it is a rejection"
 
 test "an offer of a rejected amount isn't retried past its cutoff" {
   with_machine(() => {
-    trade(900, "09:45")
+    change_trades(900, "09:45")
     _ = start_keeper("--gather 0s --chase 14m")
-    announce(1, whole_rejection)
+    operator_says(1, whole_rejection)
     Peers.failing_puts = :before_work
     skip_to(at("09:14"))
     wait(75s)
@@ -583,8 +602,8 @@ test "a rejection counts however its reason is written, and so does the next mes
   with_machine(() => {
     Peers.writes_latin1 = true
     _ = start_keeper()
-    announce(1, `"type":"rejected","reason":` + reason)
-    announce(1, mismatch_at(42))
+    operator_says(1, `"type":"rejected","reason":` + reason)
+    operator_says(1, mismatch_at(42))
     expect shown().ends_with("to fix: rejected ({described}), the partner has 0")
   })
 }
@@ -592,25 +611,25 @@ test "a rejection counts however its reason is written, and so does the next mes
 test "an unusable message is reported, and doesn't hold up the next" {
   with_machine(() => {
     keeper = start_keeper()
-    announce(1, `"type":"admired"`)
-    announce(1, acceptance, "9999-12-31")
-    announce(2, acceptance)
+    operator_says(1, `"type":"admired"`)
+    operator_says(1, acceptance, "9999-12-31")
+    operator_says(2, acceptance)
     expect shown().starts_with("WARNING: message 3 was ignored: we delivered no version 2")
     expect shown().contains("0 agreed") and keeper.stderr().count("was ignored") == 3
-    announce(1, acceptance)
+    operator_says(1, acceptance)
     expect shown().contains("4 agreed")
   })
 }
 
 test "a rejection that names an unknown partner is reported, and makes nothing agreed" {
   with_machine(() => {
-    trade(5, "10:30", beta: 1)
+    change_trades(5, "10:30", beta: 1)
     _ = start_keeper()
-    announce(1, rejection_at(41, partner: "alpha"))
+    operator_says(1, rejection_at(41, partner: "alpha"))
     expect shown().contains("0 agreed, 5 pending") and shown().contains("1 unanswered")
     expect shown()
       .starts_with(`WARNING: message 1 was ignored: version 1 of 2027-01-09 has no partner "alpha"`)
-    announce(1, rejection_at(41))
+    operator_says(1, rejection_at(41))
     expect shown().contains("4 agreed, 0 pending, 1 to fix")
   })
 }
@@ -633,7 +652,7 @@ test "a message with no usable id is reported once, and doesn't hold up the next
     wait(16s)
     expect shown().starts_with("WARNING: a message with no usable id was ignored: {bad}")
     expect shown().contains("0 agreed")
-    announce(1, acceptance)
+    operator_says(1, acceptance)
     expect shown().contains("4 agreed") and keeper.stderr().count("was ignored") == 1
 
     move_clock(23h + 59m)
@@ -659,7 +678,7 @@ test "a message is read again until it's recorded, and then not even after a res
     first = start_keeper()
     good = saved_day()
     write_file(day_file, "nonsense")
-    announce(1, mismatch_at(41))
+    operator_says(1, mismatch_at(41))
     write_file(day_file, good)
     wait(6s)
     expect shown().contains("to fix: the partner has 0")
@@ -674,8 +693,8 @@ test "a partner is chased until its mismatch is cleared, though another can't be
   with_machine(() => {
     Peers.accepts_at_once = true
     _ = start_keeper()
-    announce(1, `"type":"mismatch","partner":"UNKNOWN","declared":[{"interval":50,"mw":1}]`)
-    announce(1, `"type":"mismatch","partner":"ALPHA","declared":[{"interval":41,"mw":4}]`)
+    operator_says(1, `"type":"mismatch","partner":"UNKNOWN","declared":[{"interval":50,"mw":1}]`)
+    operator_says(1, `"type":"mismatch","partner":"ALPHA","declared":[{"interval":41,"mw":4}]`)
     expect shown().contains("ALPHA 10:00 CET 10:15 CET 5 5 5 to fix: the partner has 4")
     expect shown().starts_with("WARNING: chasing partners: {today}: reminder to UNKNOWN")
     dispute = `{"interval":41,"ours":5.000,"theirs":4.000,"fix_by":"2027-01-09T08:45:00.000Z"}`
@@ -685,7 +704,7 @@ test "a partner is chased until its mismatch is cleared, though another can't be
     wait(10s)
     expect Peers.reminders.size == 2
 
-    announce(1, `"type":"mismatch","partner":"ALPHA","declared":[]`)
+    operator_says(1, `"type":"mismatch","partner":"ALPHA","declared":[]`)
     move_clock(10m)
     wait(10s)
     expect Peers.reminders.size == 2 and shown().contains("4 agreed")
@@ -706,7 +725,7 @@ test "a partner's amount that isn't whole kilowatts is still a mismatch, and so 
     Peers.accepts_at_once = true
     _ = start_keeper()
     declared = `[{"interval":40` + field + `},{"interval":41,"mw":0}]`
-    announce(1, `"type":"mismatch","partner":"ALPHA","declared":` + declared)
+    operator_says(1, `"type":"mismatch","partner":"ALPHA","declared":` + declared)
     expect shown().contains("09:45 CET 10:00 CET 5 5 5 to fix: the partner has {theirs} ALPHA")
     expect shown().contains("10:00 CET 10:15 CET 5 5 5 to fix: the partner has 0")
     expect Peers.reminders is [reminder] and reminder.contains("\"theirs\":{theirs},")
@@ -719,9 +738,9 @@ test "a report with a bad entry adds its other mismatches, and clears none" {
   with_machine(() => {
     Peers.accepts_at_once = true
     _ = start_keeper()
-    announce(1, mismatch_at(39))
+    operator_says(1, mismatch_at(39))
     declared = `[` + bad + `,{"interval":41,"mw":4}]`
-    announce(1, `"type":"mismatch","partner":"ALPHA","declared":` + declared)
+    operator_says(1, `"type":"mismatch","partner":"ALPHA","declared":` + declared)
     expect shown().starts_with("WARNING: message 3 had 1 entry with no interval of {today}")
     expect shown().contains("09:30 CET 09:45 CET 5 5 5 to fix: the partner has 0")
     expect shown().contains("10:00 CET 10:15 CET 5 5 5 to fix: the partner has 4")
@@ -746,8 +765,8 @@ test "an interval names the same quarter hour everywhere on a day when the clock
     _ = start_keeper()
     expect Peers.received is [version] and version.series["ALPHA"].find(5.0) == interval - 1
 
-    announce(1, rejection_at(interval), day)
-    announce(1, mismatch_at(interval), day)
+    operator_says(1, rejection_at(interval), day)
+    operator_says(1, mismatch_at(interval), day)
     expect shown().ends_with("status ALPHA {local} 5 5 0 to fix: rejected (no), the partner has 0")
     expect Peers.reminders is [reminder]
       and reminder.contains("\"interval\":{interval},\"ours\":5.000,")
@@ -781,7 +800,7 @@ test "--cutoff decides what's sent, what's too late and when a mismatch must be 
     Peers.cutoff = cutoff
     _ = start_keeper("--cutoff {cutoff}")
     expect received() == first and shown().contains("0 to fix, {late_count} too late")
-    announce(1, mismatch_at(42))
+    operator_says(1, mismatch_at(42))
     expect Peers.reminders is [reminder] and reminder.contains("{at(fix_by)}")
   })
 }
@@ -811,7 +830,7 @@ test "a change waits for --gather, or until --lead before its cutoff" {
     _ = start_keeper(options)
     write_trades([purchase(1, "09:30", "10:15", 5)])
     wait(3s)
-    expect count_around(due, () => Peers.received.size) == (1, 2)
+    expect count_around(due, 25s, () => Peers.received.size) == (1, 2)
   })
 }
 
@@ -819,9 +838,9 @@ test "--chase spaces the offers of a rejected amount" {
   (options, due) = each(("", "09:10"), ("--chase 4m", "09:04"))
   with_machine(() => {
     _ = start_keeper(options)
-    announce(1, `"type":"rejected","reason":"busy"`)
+    operator_says(1, `"type":"rejected","reason":"busy"`)
     expect shown().contains("4 to fix, 0 too late versions: 1 rejected")
-    expect count_around(due, () => Peers.received.size) == (1, 2)
+    expect count_around(due, 25s, () => Peers.received.size) == (1, 2)
   })
 }
 
@@ -829,8 +848,8 @@ test "--chase spaces reminders, and --lead times the last call" {
   (options, due) = each(("", "09:10"), ("--chase 4m", "09:04"), ("--chase 2h --lead 22m", "09:38"))
   with_machine(() => {
     _ = start_keeper(options)
-    announce(1, mismatch_at(42))
-    expect count_around(due, () => Peers.reminders.size) == (1, 2)
+    operator_says(1, mismatch_at(42))
+    expect count_around(due, 25s, () => Peers.reminders.size) == (1, 2)
   })
 }
 
@@ -854,15 +873,6 @@ test "a day that was sent still follows its trades after --days-ahead is lowered
     _ = start_keeper("--gather 0s")
     expect received() == "1: [5, 5, 5, 5], 2: [0, 0, 0, 0]"
   })
-}
-
-// Returns the count just before this time, and again 25 s after it.
-fn count_around(clock: Str, count: fn() -> Int) -> (Int, Int) {
-  skip_to(at(clock) - 8s)
-  wait(7s)
-  before = count()
-  wait(26s)
-  (before, count())
 }
 
 // ## Failures. The fake operator checks each version that arrives.
@@ -1000,9 +1010,9 @@ fn follow_model(steps: [Step], resend: Duration? = none) {
       if resend is not none {
         wait(3s)  // A repeat or an alarm that has come due goes before the step.
         desk.repeat_if_due(resend)
-        status = run_command("status --state state").stdout
+        status = raw_status()
         for quarter in Quarter.all {
-          _ = desk.announce(quarter, row_in(status, quarter), Peers.cutoff, moment)
+          _ = desk.announce(quarter, row_in(status, "ALPHA", quarter.from), Peers.cutoff, moment)
         }
       }
 
@@ -1016,22 +1026,22 @@ fn follow_model(steps: [Step], resend: Duration? = none) {
         :accept(age) => {
           version = max(newest - age, 1)
           desk.versions[version - 1].judge_whole(is_accepted: true)
-          announce(version, acceptance)
+          operator_says(version, acceptance)
         }
         :reject(age, quarter) => {
           version = max(newest - age, 1)
           desk.versions[version - 1].reject(quarter)
-          announce(version, rejection_at(quarter.interval))
+          operator_says(version, rejection_at(quarter.interval))
         }
         :reject_whole(age) => {
           version = max(newest - age, 1)
           desk.versions[version - 1].judge_whole(is_accepted: false)
-          announce(version, whole_rejection)
+          operator_says(version, whole_rejection)
         }
         :dispute(age, quarter, mw) => {
           version = max(newest - age, 1)
           desk.hear(ModelReport { version, quarter, mw })
-          announce(version, mismatch_at(quarter.interval, mw))
+          operator_says(version, mismatch_at(quarter.interval, mw))
         }
         :trade_while_down(quarter, mw, hours_set_back) => {
           wait(6s)  // The keeper has to live through the time that was skipped to.
@@ -1078,7 +1088,7 @@ fn listed_fates(status: Str) -> List<Text> {
 }
 
 fn expect_as_in(desk: Model) {
-  status = run_command("status --state state").stdout
+  status = raw_status()
   expect listed_fates(status) == desk.fates()
   rows = status.lines().filter(line => line.starts_with("ALPHA"))
   for quarter in Quarter.all {
@@ -1091,17 +1101,12 @@ fn expect_as_in(desk: Model) {
   }
 }
 
-fn row_in(status: Str, quarter: Quarter) -> Text {
-  status.lines().first_where(line => line.starts_with("ALPHA    {quarter.from}"))
-    else panic("each has a row")
-}
-
 fn expect_levels(edit desk: Model, moment: Moment) {
-  status = run_command("status --state state").stdout
+  status = raw_status()
   (code, listing) = listed("--json")
   var is_any_at_risk = false
   for quarter in Quarter.all {
-    level = desk.announce(quarter, row_in(status, quarter), Peers.cutoff, moment)
+    level = desk.announce(quarter, row_in(status, "ALPHA", quarter.from), Peers.cutoff, moment)
     for title in ["at risk", "missed", "agreed"] {
       expect listing.contains("\"interval\":{quarter.interval},\"level\":\"{title}\"")
         == (level == title and title != "agreed")
@@ -1261,10 +1266,10 @@ test "--trust-cutoff recovers for good from a cutoff that was mistyped" {
 test "what --trust-cutoff reopens is offered again and chased" {
   with_machine(() => {
     first = start_keeper()
-    announce(1, rejection_at(41))
+    operator_says(1, rejection_at(41))
     first.signal(:kill)
     mistaken = start_keeper("--cutoff 15h")
-    announce(1, mismatch_at(42))
+    operator_says(1, mismatch_at(42))
     mistaken.signal(:kill)
     expect shown().contains("0 to fix, 2 too late") and Peers.reminders.is_empty()
 
@@ -1320,7 +1325,7 @@ test "a partner is still chased after a clock that was ahead is corrected" {
   with_machine(() => {
     first = start_keeper()
     skip_to(at("09:58"))
-    announce(1, mismatch_at(42))
+    operator_says(1, mismatch_at(42))
     first.signal(:kill)
     skip_to(at("09:01"))
     _ = start_keeper("--trust-clock")
@@ -1378,7 +1383,7 @@ test "risks goes by the last run's --warn and --warn-pending" {
     write_trades([purchase(1, "09:30", "10:45", 5)])
     start_keeper("--warn 48h --warn-pending 48h").signal(:kill)
     _ = start_keeper(options)
-    announce(1, mismatch_at(43))
+    operator_says(1, mismatch_at(43))
     (code, text) = listed()
     expect code == (if count == 0 { 0 } else { 3 }) and text.starts_with("at risk: {count} (")
     expect listed("--within 76m").1.contains("to fix: the partner has 0")
@@ -1428,7 +1433,7 @@ test "missed quarter hours and skipped messages leave the exit code at 0" {
   with_machine(() => {
     write_trades([purchase(1, "09:00", "10:30", 5)])
     _ = start_keeper()
-    announce(1, `"type":"admired"`)
+    operator_says(1, `"type":"admired"`)
     (code, text) = listed()
     expect code == 0 and text.starts_with("WARNING: message 1 was ignored")
     expect text.contains("at risk: 0 (0 MWh); missed: 2 (2.5 MWh)")
@@ -1441,7 +1446,7 @@ test "risks --json has the warnings, and an item for each quarter hour" {
     expect run_command("risks --state state --json").stdout == `{"warnings":[],"items":[]}` + "\n"
 
     write_trades([purchase(1, "09:15", "10:30", 5)])
-    announce(1, mismatch_at(41, 4))
+    operator_says(1, mismatch_at(41, 4))
     keeper.signal(:kill)
     expect listed("--json")
       == (
@@ -1488,14 +1493,7 @@ fn with_receiver(scene: fn()) { with_machine([alarm_url(), "ALARM_TOKEN=alarm-ke
 
 fn heard() -> List<Text> { Peers.receiver.summaries() }
 
-// Returns the count of alarms just before this time, and again 10 s after it.
-fn alarms_around(moment: Moment) -> (Int, Int) {
-  skip_to(moment - 12s)
-  wait(11s)
-  before = heard().size
-  wait(11s)
-  (before, heard().size)
-}
+fn alarm_count() -> Int { Peers.receiver.alarms.size }
 
 test "an alarm goes when only time has passed, with its own token or none" {
   has_token = each(true, false)
@@ -1504,7 +1502,8 @@ test "an alarm goes when only time has passed, with its own token or none" {
     () => {
       if not has_token { Peers.receiver.token = none }
       _ = start_keeper()
-      expect alarms_around(at("09:12")) == (0, 1) and heard() == ["1: ALPHA 39 at risk"]
+      expect count_around("09:12", 10s, alarm_count) == (0, 1)
+        and heard() == ["1: ALPHA 39 at risk"]
     },
   )
 }
@@ -1535,7 +1534,7 @@ test "a slow or dead receiver holds up no other duty, and hears everything later
     write_trades([purchase(1, "09:30", "10:30", 7)])
     wait(3s)
     expect received() == "1: [5, 5, 5, 5], 2: [7, 7, 7, 7]"
-    announce(2, acceptance)
+    operator_says(2, acceptance)
     expect shown().starts_with("WARNING: sending alarms") and shown().contains("4 agreed")
 
     set_peer("receiver", :ok)
@@ -1564,7 +1563,7 @@ test "a run with no receiver stops warning of alarms, and the next with one carr
     expect shown().contains("sending alarms")
 
     second = start_command("ALARM_URL= {run_arguments}")
-    announce(1, acceptance)
+    operator_says(1, acceptance)
     expect listed() == (0, all_clear)
     second.signal(:kill)
 
@@ -1579,9 +1578,9 @@ test "alarms cover yesterday, and no earlier day" {
   with_receiver(() => {
     write_trades([purchase(1, "09:30", "09:45", 5)])
     _ = start_keeper()
-    expect alarms_around(at("09:12")) == (0, 1)
+    expect count_around("09:12", 10s, alarm_count) == (0, 1)
     move_clock(1h * hours)
-    announce(1, acceptance)
+    operator_says(1, acceptance)
     expect heard().size == 1 + later
   })
 }
@@ -1592,7 +1591,7 @@ test "a later day is announced once it's near, and cleared though it's no longer
     start_keeper("--days-ahead 2 --warn-pending 48h").signal(:kill)
     _ = start_keeper()
     expect heard() == ["1: ALPHA 37 at risk"]
-    announce(1, acceptance, "2027-01-11")
+    operator_says(1, acceptance, "2027-01-11")
     expect heard()[1..] == ["2: ALPHA 37 agreed"]
   })
 }
@@ -1618,7 +1617,7 @@ test "a day that can't be read isn't called agreed, and doesn't silence the othe
       purchase(2, "00:00", "00:15", 8, "BETA", days_later: 1),
     ])
     _ = start_keeper()
-    expect alarms_around(at("09:12")) == (0, 1)
+    expect count_around("09:12", 10s, alarm_count) == (0, 1)
     write_file(day_file, "nonsense")
     wait(10s)
     skip_to(at("23:42"))
@@ -1634,7 +1633,7 @@ test "no alarm is sent that can't be saved" {
   with_receiver(() => {
     _ = start_keeper()
     set_disk_fault(:full)
-    expect alarms_around(at("09:12")) == (0, 0) and listed().0 == 4
+    expect count_around("09:12", 10s, alarm_count) == (0, 0) and listed().0 == 4
     set_disk_fault(:ok)
     wait(10s)
     expect heard() == ["1: ALPHA 39 at risk"]
@@ -1646,7 +1645,7 @@ test "a damaged outbox doesn't start the ids again" {
     skip_to(at("09:12"))
     _ = start_keeper()
     write_file("state/alarms/outbox", "nonsense")
-    expect alarms_around(at("09:27")) == (1, 1) and listed().0 == 4
+    expect count_around("09:27", 10s, alarm_count) == (1, 1) and listed().0 == 4
   })
 }
 
@@ -1675,7 +1674,7 @@ test "whatever fails, what stays at risk or missed is announced, and what's agre
   with_receiver(() => {
     main_host().start_service(run_arguments)
     wait(3s)
-    expect alarms_around(at("09:12")) == (0, 1)
+    expect count_around("09:12", 10s, alarm_count) == (0, 1)
     Peers.messages.push(message_json(1, today, 1, rejection_at(40)))
     simulate(except: [:clock_jump], () => wait(8s))
 
@@ -1740,13 +1739,13 @@ test "a rejection is announced as it comes to be at risk, is missed or is correc
           + "at risk 09:45 CET GAMMA 2027-01-09 10:00 CET 10:30 CET 450 to fix: rejected (over 500 MW)",
       )
 
-    expect alarms_around(at("08:45")) == (0, 1)
+    expect count_around("08:45", 10s, alarm_count) == (0, 1)
     expect Peers.receiver.tries[0].1
       == `{"id":1,"failing":[],"items":[{"day":"2027-01-09","partner":"GAMMA","interval":41,`
         + `"level":"at risk","fix_by":"2027-01-09T08:45:00.000Z","mwh":225,`
         + `"status":"to fix: rejected (over 500 MW)"}]}`
-    expect alarms_around(at("09:00")) == (1, 2)
-    expect alarms_around(at("09:44:30")) == (2, 3)
+    expect count_around("09:00", 10s, alarm_count) == (1, 2)
+    expect count_around("09:44:30", 10s, alarm_count) == (2, 3)
 
     reach("09:50")
     stdout = """
@@ -1777,18 +1776,18 @@ fn last_item() -> (Text, F64, Text) {
 test "an unanswered version is at risk until it's accepted" {
   with_receiver(() => {
     _ = start_at("09:00", [purchase(1, "10:00", "10:15", 5)])
-    expect alarms_around(at("09:42")) == (0, 1)
+    expect count_around("09:42", 10s, alarm_count) == (0, 1)
     expect last_item() == ("at risk", 1.25, "pending: no answer yet")
     reach("09:50")
     expect heard().size == 1 and listed().0 == 3
     reach("09:52")
-    announce(1, acceptance)
+    operator_says(1, acceptance)
     expect heard().size == 2 and last_item() == ("agreed", 0.0, "agreed")
   })
 }
 
 fn report_from(partner: Str, entries: Str) {
-  announce(1, "\"type\":\"mismatch\",\"partner\":\"{partner}\",\"declared\":[{entries}]")
+  operator_says(1, "\"type\":\"mismatch\",\"partner\":\"{partner}\",\"declared\":[{entries}]")
 }
 
 test "mismatches are at risk by their gaps, even with no trade" {
@@ -1829,7 +1828,7 @@ test "an alarm outlasts a failing receiver and a crash, and a failing duty is an
     reach("09:50")
     expect listed() is (4, text) and text.starts_with("WARNING: sending alarms")
     reach("09:52")
-    announce(1, acceptance)
+    operator_says(1, acceptance)
 
     Peers.receiver.status = 200
     reach("09:55")
@@ -1886,7 +1885,7 @@ test "an unanswered version is repeated until one is accepted" {
     _ = start_unanswered("09:00")
     wait_until("09:05")
     expect shown().contains("versions: 1-3 unanswered")
-    announce(3, acceptance)
+    operator_says(3, acceptance)
     reach("09:10")
     expect shown().contains("versions: 1-3 accepted") and shown().ends_with("5 5 5 agreed")
     expect_arrivals([("09:00", 5.0), ("09:02", 5.0), ("09:04", 5.0)])
@@ -1937,7 +1936,7 @@ fn repeat_a_change() {
 test "an accepted repeat does for its original, and not for the version before that" {
   with_machine(() => {
     repeat_a_change()
-    announce(3, acceptance)
+    operator_says(3, acceptance)
     expect shown().contains("versions: 1 unanswered, 2-3 accepted")
   })
 }
@@ -1945,7 +1944,7 @@ test "an accepted repeat does for its original, and not for the version before t
 test "a late acceptance of the original ends the repeats, and marks none of them accepted" {
   with_machine(() => {
     repeat_a_change()
-    announce(2, acceptance)
+    operator_says(2, acceptance)
     reach("09:10")
     expect shown().contains("versions: 1 unanswered, 2 accepted, 3 unanswered partner")
     expect shown().ends_with("7 7 7 agreed")
@@ -1955,7 +1954,7 @@ test "a late acceptance of the original ends the repeats, and marks none of them
 test "a rejected repeat is offered again by --chase, and its original stays unanswered" {
   with_machine(() => {
     repeat_a_change()
-    announce(3, whole_rejection)
+    operator_says(3, whole_rejection)
     expect shown().contains("versions: 1-2 unanswered, 3 rejected")
     wait_until("09:13:10")
     expect_arrivals([("09:00", 5.0), ("09:01", 7.0), ("09:03", 7.0), ("09:13", 7.0)])
@@ -1983,7 +1982,7 @@ test "a repeat is retried and expires, and one that never arrived isn't called a
     wait_until(back)
     Peers.failing_puts = none
     wait(2s)
-    announce(last, acceptance)
+    operator_says(last, acceptance)
     expect shown().contains("versions: {listed_versions} partner")
   })
 }
@@ -2030,8 +2029,8 @@ fn repeat_through(trouble: fn()) {
 
       newest = arrived.last() else panic("each day has a version")
       expect Clock.now() <= newest.at + 15s
-      announce(newest.number, acceptance, day)
-      status = run_command("status --state state --day {day}").stdout
+      operator_says(newest.number, acceptance, day)
+      status = raw_status("--day {day}")
       expect status.contains("1 agreed, 0 pending")
       expect arrived.all(version => listed_fates(status)[version.number - 1] == "accepted")
     }
@@ -2067,33 +2066,27 @@ fn expect_warning(warning: Str, span: Duration) {
   }
 }
 
-fn row_of(partner: Str) -> Text {
-  status = run_command("status --state state --day {today}").stdout
-  row = status.lines().first_where(line => line.starts_with("{partner} ")) else return "no row"
-  row.words().list()[5..].join(" ")
-}
-
 test "partial rejections of a version add up, until another verdict replaces them" {
   with_receiver(() => {
     book =
       List.filled_by(3, index => purchase(index, "10:00", "10:15", 900, ["A", "B", "C"][index]))
     first = start_at("09:00", book, "--gather 0s")
-    announce(1, rejection_at(41, "limit", "A"))
+    operator_says(1, rejection_at(41, "limit", "A"))
     first.signal(:kill)
     _ = start_keeper("--gather 0s")
-    announce(1, rejection_at(41, "credit", "B"))
-    expect row_of("A") == "900 900 0 to fix: rejected (limit)"
-    announce(1, rejection_at(41, "unknown area", "A"))
-    expect row_of("A") == "900 900 0 to fix: rejected (unknown area)"
-    expect row_of("B") == "900 900 0 to fix: rejected (credit)"
-    expect row_of("C") == "900 900 900 agreed"
+    operator_says(1, rejection_at(41, "credit", "B"))
+    expect row_in(raw_status(), "A") == "900 900 0 to fix: rejected (limit)"
+    operator_says(1, rejection_at(41, "unknown area", "A"))
+    expect row_in(raw_status(), "A") == "900 900 0 to fix: rejected (unknown area)"
+    expect row_in(raw_status(), "B") == "900 900 0 to fix: rejected (credit)"
+    expect row_in(raw_status(), "C") == "900 900 900 agreed"
     expect heard() == ["1: A 41 at risk", "2: B 41 at risk"]
 
-    announce(1, acceptance)
-    expect ["A", "B", "C"].all(partner => row_of(partner) == "900 900 900 agreed")
-    announce(1, rejection_at(41, "limit", "C"))
-    expect ["A", "B"].all(partner => row_of(partner) == "900 900 900 agreed")
-    expect row_of("C") == "900 900 0 to fix: rejected (limit)"
+    operator_says(1, acceptance)
+    expect ["A", "B", "C"].all(partner => row_in(raw_status(), partner) == "900 900 900 agreed")
+    operator_says(1, rejection_at(41, "limit", "C"))
+    expect ["A", "B"].all(partner => row_in(raw_status(), partner) == "900 900 900 agreed")
+    expect row_in(raw_status(), "C") == "900 900 0 to fix: rejected (limit)"
   })
 }
 
@@ -2102,7 +2095,7 @@ fn start_agreed(options: Str = "--gather 0s") -> HostProcess {
   Peers.accepts_at_once = true
   keeper = start_at("09:00", [purchase(1, "10:00", "10:15", 5)], options)
   wait(6s)
-  expect row_of("ALPHA") == "5 5 5 agreed" and listed() == (0, all_clear)
+  expect row_in(raw_status(), "ALPHA") == "5 5 5 agreed" and listed() == (0, all_clear)
   keeper
 }
 
@@ -2209,7 +2202,7 @@ test "whatever follows a failure to read the trades, only a good file ends it" (
     set_disk_fault(:ok)
     write_file("share/trades.csv", trade_file([purchase(1, "10:00", "10:15", 9)]))
     wait(6s)
-    expect row_of("ALPHA").starts_with("9 9 ") and listed() == (0, all_clear)
+    expect row_in(raw_status(), "ALPHA").starts_with("9 9 ") and listed() == (0, all_clear)
     expect heard() == ["1: reading trades", "2: "]
   })
 }
@@ -2316,7 +2309,7 @@ test "whichever calls hang for other days, a day's versions and reminders go at 
       wait(3500ms)
       newest = Peers.received.last_where(version => version.day == day)
       expect newest?.series["ALPHA"][40] == F64(traded[days])
-      announce(1, mismatch_at(42, 100 + index), day)
+      operator_says(1, mismatch_at(42, 100 + index), day)
       expect Peers.reminders.any(reminder => reminder.contains("\"theirs\":{100 + index}."))
     }
   })
@@ -2390,7 +2383,7 @@ test "a change goes once the right state folder is put back" {
     copy_back(right)
     wait(10s)
     expect Peers.received is [_, second] and second.series["ALPHA"][40] == 7.0
-    expect row_of("ALPHA") == "7 7 7 agreed" and listed() == (0, all_clear)
+    expect row_in(raw_status(), "ALPHA") == "7 7 7 agreed" and listed() == (0, all_clear)
   })
 }
 
@@ -2400,7 +2393,7 @@ test "a day whose file is removed gets its trades again, and isn't sent" {
     remove_file(day_file)
     if each(false, true) { remove_file("state/days") }
     wait(10s)
-    expect row_of("ALPHA") == "5 0 0 pending: not sent" and Peers.received.size == 1
+    expect row_in(raw_status(), "ALPHA") == "5 0 0 pending: not sent" and Peers.received.size == 1
     expect_warning(lacks_version(1), 5s)
   })
 }
