@@ -11,7 +11,7 @@ test "the energy is a quarter of the larger gap" {
   expect energy_with(10, 8, :exact(-30)).mwh() == "10"
 }
 
-test "it's exact, and a partner's amount that isn't whole kilowatts counts as 0" {
+test "the energy is exact, and a partner's amount that isn't whole kilowatts counts as 0" {
   parts = [
     energy_with(-10, -10, :exact(-7.5)),
     energy_with(4, 4, :other(each("null", "3.3333"))),

@@ -94,7 +94,7 @@ test "the status follows the trade file" {
   })
 }
 
-test "a bad trade file raises one alert and cancels nothing, even on a new day" {
+test "a bad trade file is logged once and cancels nothing, even on a new day" {
   with_machine(() => {
     week = "1,ALPHA,buy,{day_of(tomorrow).start},{day_of("2027-01-16").end},5"
     write_trades([week])
@@ -297,7 +297,7 @@ test "a version that turns up after it was given up is built on" {
   })
 }
 
-test "a start notices that it turned up, once the disk lets it save that" {
+test "a start notices that a given-up version turned up, once the disk lets it save that" {
   with_machine(() => {
     first = start_keeper("--gather 0s")
     skip_to(at("09:14"))
@@ -888,7 +888,7 @@ test "a hanging message feed doesn't make a change miss its cutoff" {
   })
 }
 
-test "nor does a trade file on a share that hangs" {
+test "a trade file on a share that hangs doesn't make a change miss its cutoff" {
   with_machine(() => {
     write_file("share/trades.csv", trade_file([purchase(1, "09:30", "10:30", 5)]))
     _ = start_command("run --trades share/trades.csv --state state")
@@ -945,12 +945,12 @@ test "whatever fails, closed quarter hours stay as they were and open ones end u
   race_a_cutoff([:clock_jump])
 }
 
-test "that holds when the date jumps too, if the operator checks valid_until" {
+test "closed quarter hours outlast a jump of the date, if the operator checks valid_until" {
   Peers.checks_expiry = true
   race_a_cutoff([])
 }
 
-test "a busy half hour with a flaky operator and power cuts" {
+test "a busy half hour with a flaky operator and power cuts ends with the last trade agreed" {
   with_machine(() => {
     Peers.accepts_at_once = true
     set_peer("operator", :flaky(50))
@@ -1129,7 +1129,7 @@ test "the operator's copy and the status follow a plain model" (steps: Steps) {
 // A repeat then comes due between two steps, and never during one.
 const model_resend = 90s
 
-test "they follow it with --resend too" (steps: Steps) {
+test "the keeper follows the model with --resend" (steps: Steps) {
   set_time_limit(120s)
   follow_model(steps, model_resend)
 }
@@ -1156,7 +1156,9 @@ test "a warning that was announced just before a restart with a shorter cutoff s
 type Verdicts = List<(Small, Bool)> where it.size <= 4
 
 // Steps that are drawn freely seldom close a rejected amount, and then bring several versions.
-test "they follow it whichever verdicts come once a change has closed" (verdicts: Verdicts) {
+test "the keeper follows the model whichever verdicts come once a change has closed" (
+  verdicts: Verdicts,
+) {
   set_time_limit(120s)
   var steps: List<Step> = [:trade(:early, 2), :idle]
   for index, (age, is_accepted) in verdicts {
@@ -1170,7 +1172,7 @@ test "they follow it whichever verdicts come once a change has closed" (verdicts
 // None stands for a verdict on the whole version, which the Bool says is an acceptance or not.
 type Answers = List<(Quarter?, Bool)> where it.size <= 5
 
-test "they follow it however many verdicts one version gets" (answers: Answers) {
+test "the keeper follows the model however many verdicts one version gets" (answers: Answers) {
   set_time_limit(120s)
   steps: List<Step> = answers.map(((named, is_accepted)) => {
     if named is some(quarter) { return Step.reject(0, quarter) }
@@ -1210,7 +1212,7 @@ test "a restart with a shorter cutoff doesn't reopen a quarter hour" {
   })
 }
 
-test "nor does a restart after the clock was set back" {
+test "a restart after the clock was set back doesn't reopen a quarter hour" {
   with_machine(() => {
     first = start_keeper()
     skip_to(at("09:20"))
@@ -1358,7 +1360,7 @@ test "a second keeper is refused, and the status says when the first has stopped
   })
 }
 
-test "mistakes on the command line" {
+test "a short --lead, an unknown zone and an unused state folder are refused" {
   with_machine(() => {
     expect run_command("{run_arguments} --lead 10s").exit_code == 2
     expect run_command("{run_arguments} --zone Mars").stderr.contains(`"Mars" isn't a time zone`)
@@ -1508,7 +1510,7 @@ test "an alarm goes when only time has passed, with its own token or none" {
   )
 }
 
-test "only a 2xx ends the retries, which come every 5 seconds" {
+test "only a 2xx ends an alarm's retries, which come every 5 seconds" {
   with_receiver(() => {
     Peers.receiver.status = each(303, 404, 409, 429, 500)
     _ = start_keeper()
@@ -1640,7 +1642,7 @@ test "no alarm is sent that can't be saved" {
   })
 }
 
-test "a damaged outbox doesn't start the ids again" {
+test "a damaged outbox doesn't start the alarms' ids again" {
   with_receiver(() => {
     skip_to(at("09:12"))
     _ = start_keeper()
@@ -1893,7 +1895,7 @@ test "an unanswered version is repeated until one is accepted" {
   })
 }
 
-test "without --resend it isn't, even if an earlier run had that" {
+test "without --resend no version is repeated, even if an earlier run had that option" {
   with_machine(() => {
     if each(false, true) { start_unanswered("09:00").signal(:kill) }
     _ = start_unanswered("09:00:03", "")
@@ -1911,7 +1913,7 @@ test "the repeats end at the cutoff" {
   })
 }
 
-test "the wait carries on across a restart, and one repeat makes up for an outage" {
+test "the wait for a repeat carries on across a restart, and one makes up for an outage" {
   (restart, second, third) = each(("09:01:30", "09:02", "09:04"), ("09:09", "09:09", "09:11"))
   with_machine(() => {
     first = start_unanswered("09:00")
@@ -2042,7 +2044,7 @@ test "whatever fails, the repeats carry on and none is early" {
   repeat_through(() => simulate(except: [:clock_jump], () => wait(6s)))
 }
 
-test "that holds with a flaky operator and power cuts too" {
+test "with a flaky operator and power cuts, the repeats carry on and none is early" {
   repeat_through(() => {
     set_peer("operator", :flaky(50))
     for round in 1..=20 {
@@ -2254,7 +2256,7 @@ test "a PUT that hangs for the next day doesn't make a change miss its cutoff" {
   })
 }
 
-test "nor does it hold up a repeat, and its own day is warned of until it's answered" {
+test "a PUT that hangs for the next day delays no repeat, and is warned of until it's answered" {
   options = "--gather 0s --resend 12s"
   warning = "WARNING: sending versions: {tomorrow}: "
   with_machine(() => {
@@ -2496,7 +2498,7 @@ test "a backup is warned of until the right folder is back, or the day has ended
   })
 }
 
-test "that doesn't wait for a share that hangs" {
+test "a backup is warned of even while the trade file's share hangs" {
   with_machine(() => {
     _ = restore_old_backup()
     start_on_hung_share()
@@ -2505,7 +2507,7 @@ test "that doesn't wait for a share that hangs" {
   })
 }
 
-test "so is a backup from before a day had any trade, and the other days are still sent" {
+test "a backup from before a day had any trade is warned of, and the other days are still sent" {
   with_machine(() => {
     first = start_agreed()
     backup = back_up()

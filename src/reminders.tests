@@ -28,7 +28,7 @@ test "reminders are spaced out, apart from a last call" {
   }
 }
 
-test "news is chased at once, but a repeated report isn't" {
+test "a changed report is chased at once, but a repeated one isn't" {
   var schedule = disputed_schedule()
   schedule.reminded_at["ALPHA"] = at("09:00")
   expect schedule.record_report("ALPHA", report_of(1, [("10:00", 4), ("12:00", 1)]))

@@ -140,7 +140,7 @@ test "a change that's being gathered goes in place of a repeat" {
   expect schedule.history.newest_amounts() == amounts_at([("10:00", 7)])
 }
 
-test "so does a version that puts a closed amount back" {
+test "a version that puts a closed amount back goes in place of a repeat" {
   var schedule = schedule_with([("10:00", 5), ("12:00", 1)])
   expect schedule.send("08:02") is not none and schedule.record_verdict(1, :rejected("no"))
   expect schedule.send("09:44") is some(repeat)

@@ -41,7 +41,7 @@ test "a damaged day is never taken for a new one" {
   expect folder.change_schedule(day_of(today), (edit _) => {}) fails error.Error { .. }
 }
 
-test "nor is a day that can't be read" {
+test "a day that can't be read is never taken for a new one" {
   io.make_folders("state/days/2027-01-09")
   expect StateFolder { top: "state" }.schedule(day_of(today).date) fails io.Error { .. }
 }
