@@ -1,87 +1,22 @@
-// These tests run the real main on a simulated machine. Each begins on 2027-01-09 at 09:00 in
-// Berlin.
+// These tests run the real main on a simulated machine.
 import sim
 import server/scenarios {
-  CommandResult, HostProcess, Peers, becomes_true, main_host, peer_address, set_peer,
-  set_disk_fault, move_clock, read_file_bytes, remove_file, run_command, start_command, wait,
-  write_file,
+  CommandResult, HostProcess, Peers, becomes_true, main_host, move_clock, read_file_bytes,
+  remove_file, run_command, set_disk_fault, set_peer, start_command, wait, write_file,
 }
-import ./fake_operator { FakeOperator, message_json }
-import ./model { Model, ModelReport, Quarter }
 import ./samples { at, day_of, today, tomorrow, trade_file }
+import ./scenes/fake_operator { FakeOperator, message_json }
+import ./scenes/model { Model, ModelReport, Quarter }
+import ./scenes/stage {
+  PauseMs, Small, acceptance, alarm_count, alarm_url, all_clear, count_around, crash_while_sending,
+  daily_purchases, date_after, day_file, expect_arrivals, expect_warning, heard, listed,
+  listed_fates, mismatch_at, operator_says, purchase, purchase_all_year, raw_status, reach,
+  received, rejection_at, report_from, row_in, run_arguments, saved_day, shown, skip_to,
+  start_agreed, start_at, start_keeper, start_on_hung_share, wait_until, whole_rejection,
+  with_machine, with_receiver, without_waits, write_trades,
+}
 
 with scenarios, Peers = FakeOperator {}
-
-// A line of the trade file, between two times of one day.
-fn purchase(
-  id: Int,
-  from: Str,
-  to: Str,
-  mw: Int,
-  partner: Str = "ALPHA",
-  days_later: Int = 0,
-) -> Text {
-  "{id},{partner},buy,{at(from) + 24h * days_later},{at(to) + 24h * days_later},{mw}"
-}
-
-// A purchase from 10:00 to 10:15 on each day from today on, with these amounts.
-fn daily_purchases(amounts: [Int]) -> List<Text> {
-  List.filled_by(
-    amounts.size,
-    days => purchase(days + 1, "10:00", "10:15", amounts[days], days_later: days),
-  )
-}
-
-const purchase_all_year = "1,ALPHA,buy,2027-01-01T00:00:00Z,2028-01-01T00:00:00Z,5"
-
-fn write_trades(lines: [Text]) { write_file("trades.csv", trade_file(lines)) }
-
-const run_arguments = "run --trades trades.csv --state state"
-
-fn start_keeper(options: Str = "") -> HostProcess {
-  keeper = start_command("{run_arguments} {options}")
-  wait(3s)
-  keeper
-}
-
-fn with_machine(others: [Text] = [], scene: fn()) {
-  variables = ["OPERATOR_URL={peer_address("operator")}", "OPERATOR_TOKEN=placeholder"] + others
-  scenarios.run(main, autostart: false, settings: variables.map(line => line[..]), () => {
-    skip_to(at("09:00"))
-    write_trades([purchase(1, "09:30", "10:30", 5)])
-    scene()
-  })
-}
-
-fn skip_to(moment: Moment) { move_clock(moment - Clock.now()) }
-
-fn raw_status(options: Str = "") -> Text {
-  finished = run_command("status --state state {options}")
-  expect finished.exit_code == 0
-  finished.stdout
-}
-
-// Returns the status with single spaces, so that a test needn't count them.
-fn shown(options: Str = "") -> Text { raw_status(options).words().list().join(" ") }
-
-// Returns the amounts and the status of the partner's first row from this time, as "5 5 5 agreed".
-fn row_in(status: Str, partner: Str, from: Str = "10:00") -> Text {
-  rows = status.lines().map(line => line.words().list())
-  row = rows.first_where(words => words.first_items(2) == [partner, from])
-    else panic("it has a row")
-  row[5..].join(" ")
-}
-
-// Returns the count just before this time, and again once `span` has passed since.
-fn count_around(clock: Str, span: Duration, count: fn() -> Int) -> (Int, Int) {
-  skip_to(at(clock) - 12s)
-  wait(11s)
-  before = count()
-  wait(1s + span)
-  (before, count())
-}
-
-// ## Trades
 
 test "the status follows the trade file" {
   with_machine(() => {
@@ -166,8 +101,6 @@ test "a cancellation counts though new trades keep coming" {
   })
 }
 
-type PauseMs = Int where 200 <= it <= 900
-
 // Has the file grow by a line of 1 MW after each pause, from `first` lines to `last`.
 fn grow_trades(first: Int, last: Int, pause: PauseMs) {
   for count in first..=last {
@@ -200,13 +133,6 @@ test "a busy file is followed, and a half-written one isn't" (pause: PauseMs, is
     wait(3s)
     expect received() == before
   })
-}
-
-// ## Versions
-
-// What each version that arrived says of ALPHA's four quarter hours from 09:30.
-fn received() -> Text {
-  Peers.received.map(version => "{version.number}: {version.series["ALPHA"][38..42]}").join(", ")
 }
 
 test "changes are gathered into one version, which goes before the cutoff" {
@@ -371,23 +297,6 @@ test "a keeper that has lost its records doesn't start a day's numbers again" {
   })
 }
 
-const day_file = "state/days/{today}"
-
-fn saved_day() -> List<u8> {
-  read_file_bytes(day_file) else panic("a keeper has saved it")
-}
-
-// Kills a keeper whose version 2 is outgoing, and hasn't arrived.
-fn crash_while_sending() {
-  keeper = start_keeper("--gather 0s")
-  skip_to(at("09:06"))
-  Peers.failing_puts = :before_work
-  write_trades([purchase(1, "09:30", "10:30", 7)])
-  wait(3s)
-  keeper.signal(:kill)
-  Peers.failing_puts = none
-}
-
 test "a version that was left in doubt is settled on the next day too" {
   with_machine(() => {
     crash_while_sending()
@@ -434,28 +343,6 @@ test "a day that's restored from an old backup isn't sent" {
     expect received() == "1: [5, 5, 5, 5], 3: [5, 7, 7, 7]"
     expect shown().contains("the operator has a version 3") and shown().contains("2 never arrived")
   })
-}
-
-// ## Messages
-
-// Publishes a message about a version, and gives the keeper time to read it.
-fn operator_says(version: Int, fields: Str, day: Str = today) {
-  message = message_json(Peers.messages.size + 1, day, version, fields)
-  Peers.messages.push(message)
-  wait(11s)
-}
-
-const acceptance = `"type":"accepted"`
-
-const whole_rejection = `"type":"rejected","reason":"no"`
-
-fn rejection_at(interval: Int, reason: Str = "no", partner: Str = "ALPHA") -> Text {
-  entry = "\"partner\":\"{partner}\",\"reason\":\"{reason}\",\"interval\":{interval}"
-  `"type":"partly_rejected","rejections":[{` + entry + "\}]"
-}
-
-fn mismatch_at(interval: Int, mw: Int = 0) -> Text {
-  `"type":"mismatch","partner":"ALPHA","declared":[{"interval":` + "{interval},\"mw\":{mw}\}]"
 }
 
 test "a delayed acceptance counts only for its own version, even after the day has ended" {
@@ -520,8 +407,6 @@ test "a closed quarter hour that's agreed stays so when a later version is accep
     expect shown().contains("09:30 CET 09:45 CET 5 5 5 agreed")
   })
 }
-
-const without_waits = "--gather 0s --chase 24h"
 
 // Has ALPHA at `mw` from 09:30 until `to`, and BETA at noon if `beta` isn't 0.
 fn change_trades(mw: Int, to: Str, beta: Int = 0) {
@@ -687,8 +572,6 @@ test "a message is read again until it's recorded, and then not even after a res
   })
 }
 
-// ## Reminders
-
 test "a partner is chased until its mismatch is cleared, though another can't be reached" {
   with_machine(() => {
     Peers.accepts_at_once = true
@@ -775,8 +658,6 @@ test "an interval names the same quarter hour everywhere on a day when the clock
       .contains("\"day\":\"{day}\",\"partner\":\"ALPHA\",\"interval\":{interval},")
   })
 }
-
-// ## Options. Each gets a value that no other has, so that two can't be swapped unnoticed.
 
 test "--zone decides when a day begins, and how its times are shown" {
   with_machine(() => {
@@ -875,8 +756,6 @@ test "a day that was sent still follows its trades after --days-ahead is lowered
   })
 }
 
-// ## Failures. The fake operator checks each version that arrives.
-
 test "a hanging message feed doesn't make a change miss its cutoff" {
   with_machine(() => {
     Peers.feed_delay = 25s
@@ -969,10 +848,6 @@ test "a busy half hour with a flaky operator and power cuts ends with the last t
     expect shown().ends_with("23:45 CET 30 30 30 agreed") and shown().contains(" 0 pending")
   })
 }
-
-// ## Against a model
-
-type Small = Int where 0 <= it <= 2
 
 // An `age` counts back from the newest version.
 type Step =
@@ -1074,19 +949,6 @@ fn follow_model(steps: [Step], resend: Duration? = none) {
   })
 }
 
-// Returns what the status lists for each version, so "1-2 accepted" gives two items.
-fn listed_fates(status: Str) -> List<Text> {
-  line = status.lines().filter_map(text => text.strip_prefix("versions: "))[0]
-  var fates = List<Text>()
-  for part in line.split(',') {
-    (numbers, some(fate)) = part.trim().cut(' ') else panic("a fate follows the numbers")
-    last = (numbers.cut('-').1 else numbers).to_int() else panic("that's a number")
-    fates.grow_to(last, fate)
-  }
-
-  fates
-}
-
 fn expect_as_in(desk: Model) {
   status = raw_status()
   expect listed_fates(status) == desk.fates()
@@ -1185,8 +1047,6 @@ test "the keeper follows the model however many verdicts one version gets" (answ
 test "an amount that's changed and changed back isn't agreed until the last is accepted" {
   follow_model([:accept(0), :trade(:late, 2), :trade(:late, 1), :accept(2), :accept(1), :accept(0)])
 }
-
-// ## Starting and stopping
 
 test "a restart with a shorter cutoff doesn't reopen a quarter hour" {
   with_machine(() => {
@@ -1369,16 +1229,6 @@ test "a short --lead, an unknown zone and an unused state folder are refused" {
   })
 }
 
-// ## Risks
-
-// Returns the exit code, and the output with single spaces.
-fn listed(options: Str = "") -> (Int, Text) {
-  finished = run_command("risks --state state {options}")
-  (finished.exit_code, finished.stdout.words().list().join(" "))
-}
-
-const all_clear = "at risk: 0 (0 MWh); missed: 0 (0 MWh)"
-
 test "risks goes by the last run's --warn and --warn-pending" {
   (options, count) = each(("", 0), ("--warn 74m", 0), ("--warn 76m", 1), ("--warn-pending 31m", 2))
   with_machine(() => {
@@ -1486,16 +1336,6 @@ test "thresholds range from 1m to 48h" {
       == CommandResult { exit_code: 1, stderr: "keeper: no keeper has used state\n" }
   })
 }
-
-// ## Alarms. The fake receiver checks each one that arrives.
-
-fn alarm_url() -> Text { "ALARM_URL={peer_address("receiver")}/desk?team=power" }
-
-fn with_receiver(scene: fn()) { with_machine([alarm_url(), "ALARM_TOKEN=alarm-key"], scene) }
-
-fn heard() -> List<Text> { Peers.receiver.summaries() }
-
-fn alarm_count() -> Int { Peers.receiver.alarms.size }
 
 test "an alarm goes when only time has passed, with its own token or none" {
   has_token = each(true, false)
@@ -1713,20 +1553,6 @@ test "a wrong ALARM_URL stops a run before it begins" {
   })
 }
 
-// ## The cases of risks and alarms, which have the default options
-
-fn start_at(clock: Str, lines: [Text], options: Str = "") -> HostProcess {
-  skip_to(at(clock))
-  write_trades(lines)
-  start_keeper(options)
-}
-
-// Skips to this time, and lets every duty have its turn.
-fn reach(clock: Str) {
-  skip_to(at(clock))
-  wait(15s)
-}
-
 test "a rejection is announced as it comes to be at risk, is missed or is corrected" {
   with_receiver(() => {
     Peers.accepts_at_once = true
@@ -1788,10 +1614,6 @@ test "an unanswered version is at risk until it's accepted" {
   })
 }
 
-fn report_from(partner: Str, entries: Str) {
-  operator_says(1, "\"type\":\"mismatch\",\"partner\":\"{partner}\",\"declared\":[{entries}]")
-}
-
 test "mismatches are at risk by their gaps, even with no trade" {
   with_receiver(() => {
     Peers.accepts_at_once = true
@@ -1845,8 +1667,6 @@ test "an alarm outlasts a failing receiver and a crash, and a failing duty is an
   })
 }
 
-// ## Repeats
-
 test "--resend ranges from 10s to 24h, and is only for a run" {
   (arguments, code, complaint) = each(
     ("{run_arguments} --resend 10s", 1, "OPERATOR_URL"),
@@ -1867,19 +1687,6 @@ const resending = "--resend 2m"
 
 fn start_unanswered(clock: Str, options: Str = resending) -> HostProcess {
   start_at(clock, [purchase(1, "10:00", "10:15", 5)], options)
-}
-
-// Lives through the time until then, so that a version that's early is seen.
-fn wait_until(clock: Str) { wait(at(clock) - Clock.now()) }
-
-// The versions that arrived, each within 5 s after its time and with its amount for 10:00.
-fn expect_arrivals(expected: [(Str, F64)]) {
-  expect Peers.received.size == expected.size
-  for index, (clock, mw) in expected {
-    version = Peers.received[index]
-    expect version.number == index + 1 and version.series["ALPHA"][40] == mw
-    expect at(clock) <= version.at <= at(clock) + 5s
-  }
 }
 
 test "an unanswered version is repeated until one is accepted" {
@@ -2057,17 +1864,6 @@ test "with a flaky operator and power cuts, the repeats carry on and none is ear
   })
 }
 
-// ## Warnings that have to last, calls that hang, and state folders that are swapped
-
-// Waits this long, and expects a warning and exit code 4 throughout.
-fn expect_warning(warning: Str, span: Duration) {
-  until = Clock.now() + span
-  while Clock.now() < until {
-    expect listed() is (4, text) and text.contains(warning)
-    wait(350ms)
-  }
-}
-
 test "partial rejections of a version add up, until another verdict replaces them" {
   with_receiver(() => {
     book =
@@ -2090,15 +1886,6 @@ test "partial rejections of a version add up, until another verdict replaces the
     expect ["A", "B"].all(partner => row_in(raw_status(), partner) == "900 900 900 agreed")
     expect row_in(raw_status(), "C") == "900 900 0 to fix: rejected (limit)"
   })
-}
-
-// Returns a keeper whose version 1, with ALPHA at 5, has been accepted.
-fn start_agreed(options: Str = "--gather 0s") -> HostProcess {
-  Peers.accepts_at_once = true
-  keeper = start_at("09:00", [purchase(1, "10:00", "10:15", 5)], options)
-  wait(6s)
-  expect row_in(raw_status(), "ALPHA") == "5 5 5 agreed" and listed() == (0, all_clear)
-  keeper
 }
 
 test "a refused trade file's warning outlasts appends and a restart" {
@@ -2133,13 +1920,6 @@ test "a refused trade file's warning outlasts appends and a restart" {
   })
 }
 
-// Starts a keeper whose trade file is on a share that hangs.
-fn start_on_hung_share() {
-  write_file("share/trades.csv", trade_file([purchase(1, "10:00", "10:15", 5)]))
-  set_disk_fault(:stalled("share"))
-  _ = start_command("run --trades share/trades.csv --state state --gather 0s")
-}
-
 test "a share that hangs from the start is warned of from the first read that fails" {
   with_machine(() => {
     start_agreed().signal(:kill)
@@ -2153,6 +1933,7 @@ test "a share that hangs from the start is warned of from the first read that fa
 }
 
 type Mishap = bad_line | unfinished | not_utf8 | missing | hung | restart
+
 type Mishaps = List<(Mishap, PauseMs)> where it.size <= 8
 
 // Leaves the share without a file that can be taken. Each `serial` gives other contents.
@@ -2281,10 +2062,10 @@ test "a PUT that hangs for the next day delays no repeat, and is warned of until
 }
 
 type Method = get | put | post
-type Hangs = List<(Method, Small)> where it.size <= 3
-type Changes = List<(Small, PauseMs)> where it.size <= 5
 
-fn date_after(days: Int) -> Text { "2027-01-{(9 + days).zero_pad(2)}" }
+type Hangs = List<(Method, Small)> where it.size <= 3
+
+type Changes = List<(Small, PauseMs)> where it.size <= 5
 
 test "whichever calls hang for other days, a day's versions and reminders go at once" (
   hangs: Hangs,

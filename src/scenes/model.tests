@@ -1,6 +1,6 @@
 // A plain model of three quarter hours with ALPHA, written from the rules in NOTES.md and with none
 // of the keeper's code. It supposes that each change is sent at once.
-import ./samples { at }
+import ../samples { at }
 
 // They aren't neighbors, so each has a row of its own in the status.
 pub table Quarter | from: Str | to: Str | interval: Int {
