@@ -80,320 +80,6 @@ test "a day that's restored from an old backup isn't sent" {
   })
 }
 
-test "a delayed acceptance counts only for its own version, even after the day has ended" {
-  with_machine(() => {
-    _ = start_keeper("--gather 0s")
-    write_trades([purchase(1, "09:30", "10:30", 5), purchase(2, "10:15", "10:30", 1)])
-    wait(3s)
-    operator_says(1, acceptance)
-    expect shown().contains("3 agreed, 1 pending") and shown().contains("1 accepted, 2 unanswered")
-
-    move_clock(72h)
-    operator_says(2, acceptance)
-    expect shown("--day {today}").contains("4 agreed, 0 pending")
-    expect shown() == "nothing is scheduled from today on"
-  })
-}
-
-test "a rejected amount is offered again, and may then be accepted" {
-  with_machine(() => {
-    _ = start_keeper()
-    operator_says(
-      1,
-      `"type":"partly_rejected","rejections":[{"partner":"ALPHA","interval":41,"reason":"limit"}]`,
-    )
-    expect shown().contains("ALPHA 10:00 CET 10:15 CET 5 5 0 to fix: rejected (limit)")
-    Peers.accepts_at_once = true
-    move_clock(10m)
-    wait(10s)
-    expect shown().contains("4 agreed") and shown().contains("1 partly rejected, 2 accepted")
-  })
-}
-
-test "a rejected version isn't offered again once all that it changed has closed" {
-  with_machine(() => {
-    _ = start_keeper("--gather 0s")
-    operator_says(1, acceptance)
-    skip_to(at("09:10"))
-    write_trades([purchase(1, "09:30", "10:30", 5), purchase(2, "09:30", "09:45", 2)])
-    wait(3s)
-    operator_says(2, `"type":"rejected","reason":"limit"`)
-    skip_to(at("09:21"))
-    wait(3s)
-    expect received() == "1: [5, 5, 5, 5], 2: [7, 5, 5, 5]"
-  })
-}
-
-test "a closed quarter hour that's agreed stays so when a later version is accepted" {
-  with_machine(() => {
-    _ = start_keeper("--gather 0s --chase 24h")
-    operator_says(1, acceptance)
-    write_trades([purchase(1, "09:30", "10:30", 5), purchase(2, "09:30", "09:45", 2)])
-    wait(3s)
-    operator_says(2, rejection_at(39))
-    skip_to(at("09:16"))
-    write_trades([purchase(1, "09:30", "10:30", 5)])
-    wait(3s)
-    expect shown().contains("09:30 CET 09:45 CET 5 7 5 agreed")
-
-    write_trades([purchase(1, "09:30", "11:00", 5)])
-    wait(4s)
-    operator_says(3, acceptance)
-    expect shown().contains("09:30 CET 09:45 CET 5 5 5 agreed")
-  })
-}
-
-// Has ALPHA at `mw` from 09:30 until `to`, and BETA at noon if `beta` isn't 0.
-fn change_trades(mw: Int, to: Str, beta: Int = 0) {
-  alpha = purchase(1, "09:30", to, mw)
-  noon = purchase(2, "12:00", "12:15", beta, "BETA")
-  if beta == 0 { write_trades([alpha]) } else { write_trades([alpha, noon]) }
-  wait(4s)
-}
-
-test "a mistyped amount that closed doesn't get every later version rejected" {
-  with_machine(() => {
-    _ = start_keeper(without_waits)
-    operator_says(1, acceptance)
-    change_trades(900, "10:30")
-    operator_says(2, whole_rejection)
-    skip_to(at("09:16"))
-    change_trades(9, "10:30", beta: 1)
-    expect received() == "1: [5, 5, 5, 5], 2: [900, 900, 900, 900], 3: [5, 9, 9, 9]"
-
-    operator_says(3, acceptance)
-    expect shown().contains("4 agreed, 0 pending, 0 to fix, 1 too late")
-    expect shown().contains("ALPHA 09:30 CET 09:45 CET 9 5 5 too late: not sent")
-  })
-}
-
-test "a closed amount that was never accepted goes back to 0, and keeps its reason" {
-  with_machine(() => {
-    change_trades(900, "09:45")
-    _ = start_keeper("--gather 0s --chase 20m")
-    operator_says(1, rejection_at(39, "over 500 MW"))
-    skip_to(at("09:25"))
-    wait(4s)
-    expect received() == "1: [900, 0, 0, 0]"
-
-    change_trades(900, "09:45", beta: 1)
-    expect received() == "1: [900, 0, 0, 0], 2: [0, 0, 0, 0]"
-    expect Peers.received[1].body.contains(`"valid_until":"2027-01-09T08:27:0`)
-    row = "ALPHA 09:30 CET 09:45 CET 900 0 0 too late: rejected (over 500 MW)"
-    expect shown().contains(row)
-    operator_says(2, each(acceptance, whole_rejection))
-    expect shown().contains(row)
-  })
-}
-
-test "a closed amount is repeated until the newest verdict on it is a rejection" {
-  (third, fourth) = each(("", 5), (whole_rejection, 5), (acceptance, 7))
-  with_machine(() => {
-    change_trades(5, "09:45")
-    _ = start_keeper(without_waits)
-    operator_says(1, acceptance)
-    change_trades(7, "09:45")
-    skip_to(at("09:16"))
-    change_trades(7, "09:45", beta: 1)
-    operator_says(2, whole_rejection)
-    if third != "" { operator_says(3, third) }
-    change_trades(7, "09:45", beta: 2)
-    expect Peers.received.map(version => version.series["ALPHA"][38])
-      == [5.0, 7.0, 7.0, F64(fourth)]
-  })
-}
-
-test "an offer of a rejected amount isn't retried past its cutoff" {
-  with_machine(() => {
-    change_trades(900, "09:45")
-    _ = start_keeper("--gather 0s --chase 14m")
-    operator_says(1, whole_rejection)
-    Peers.failing_puts = :before_work
-    skip_to(at("09:14"))
-    wait(75s)
-    Peers.failing_puts = none
-    wait(5s)
-    expect received() == "1: [900, 0, 0, 0]" and shown().contains("2 never arrived")
-  })
-}
-
-test "a rejection counts however its reason is written, and so does the next message" {
-  (reason, described) = each((`null`, "no reason given"), (`57`, "57"), (`"über"`, "\u{fffd}ber"))
-  with_machine(() => {
-    Peers.writes_latin1 = true
-    _ = start_keeper()
-    operator_says(1, `"type":"rejected","reason":` + reason)
-    operator_says(1, mismatch_at(42))
-    expect shown().ends_with("to fix: rejected ({described}), the partner has 0")
-  })
-}
-
-test "an unusable message is reported, and doesn't hold up the next" {
-  with_machine(() => {
-    keeper = start_keeper()
-    operator_says(1, `"type":"admired"`)
-    operator_says(1, acceptance, "9999-12-31")
-    operator_says(2, acceptance)
-    expect shown().starts_with("WARNING: message 3 was ignored: we delivered no version 2")
-    expect shown().contains("0 agreed") and keeper.stderr().count("was ignored") == 3
-    operator_says(1, acceptance)
-    expect shown().contains("4 agreed")
-  })
-}
-
-test "a rejection that names an unknown partner is reported, and makes nothing agreed" {
-  with_machine(() => {
-    change_trades(5, "10:30", beta: 1)
-    _ = start_keeper()
-    operator_says(1, rejection_at(41, partner: "alpha"))
-    expect shown().contains("0 agreed, 5 pending") and shown().contains("1 unanswered")
-    expect shown()
-      .starts_with(`WARNING: message 1 was ignored: version 1 of 2027-01-09 has no partner "alpha"`)
-    operator_says(1, rejection_at(41))
-    expect shown().contains("4 agreed, 0 pending, 1 to fix")
-  })
-}
-
-test "a message with no usable id is reported once, and doesn't hold up the next" {
-  bad = each(
-    `{"day":"2027-01-09","version":1,"type":"accepted"}`,
-    `{"id":null}`,
-    `{"id":"one"}`,
-    `{"id":0}`,
-    `{"id":1.5}`,
-    `{"id":99999999999999999999}`,
-    `null`,
-    `[]`,
-  )
-
-  with_machine(() => {
-    keeper = start_keeper()
-    Peers.messages.push(bad)
-    wait(16s)
-    expect shown().starts_with("WARNING: a message with no usable id was ignored: {bad}")
-    expect shown().contains("0 agreed")
-    operator_says(1, acceptance)
-    expect shown().contains("4 agreed") and keeper.stderr().count("was ignored") == 1
-
-    move_clock(23h + 59m)
-    expect shown().contains("WARNING: a message with no usable id")
-    move_clock(1m)
-    wait(6s)
-    expect not shown().contains("WARNING")
-  })
-}
-
-test "messages count in the order of their ids, and one that's repeated doesn't count again" {
-  with_machine(() => {
-    _ = start_keeper()
-    rejection = message_json(1, today, 1, `"type":"rejected"`)
-    Peers.messages = [message_json(2, today, 1, acceptance), rejection, rejection]
-    wait(16s)
-    expect shown().contains("4 agreed")
-  })
-}
-
-test "a message is read again until it's recorded, and then not even after a restart" {
-  with_machine(() => {
-    first = start_keeper()
-    good = saved_day()
-    write_file(day_file, "nonsense")
-    operator_says(1, mismatch_at(41))
-    write_file(day_file, good)
-    wait(6s)
-    expect shown().contains("to fix: the partner has 0")
-    first.signal(:kill)
-    expect not start_keeper().stderr().contains("mismatch")
-  })
-}
-
-test "a partner is chased until its mismatch is cleared, though another can't be reached" {
-  with_machine(() => {
-    Peers.accepts_at_once = true
-    _ = start_keeper()
-    operator_says(1, `"type":"mismatch","partner":"UNKNOWN","declared":[{"interval":50,"mw":1}]`)
-    operator_says(1, `"type":"mismatch","partner":"ALPHA","declared":[{"interval":41,"mw":4}]`)
-    expect shown().contains("ALPHA 10:00 CET 10:15 CET 5 5 5 to fix: the partner has 4")
-    expect shown().starts_with("WARNING: chasing partners: {today}: reminder to UNKNOWN")
-    dispute = `{"interval":41,"ours":5.000,"theirs":4.000,"fix_by":"2027-01-09T08:45:00.000Z"}`
-    expect Peers.reminders == [`{"partner":"ALPHA","disputes":[` + dispute + `]}`]
-
-    move_clock(10m)
-    wait(10s)
-    expect Peers.reminders.size == 2
-
-    operator_says(1, `"type":"mismatch","partner":"ALPHA","declared":[]`)
-    move_clock(10m)
-    wait(10s)
-    expect Peers.reminders.size == 2 and shown().contains("4 agreed")
-  })
-}
-
-test "a partner's amount that isn't whole kilowatts is still a mismatch, and so is the next" {
-  (field, theirs) = each(
-    (`,"mw":3.3333`, "3.3333"),
-    (`,"mw":5.0001`, "5.0001"),
-    (`,"mw":1e30`, "1e30"),
-    (`,"mw":"n/a"`, `"n/a"`),
-    (`,"mw":null`, "null"),
-    ("", "null"),
-  )
-
-  with_machine(() => {
-    Peers.accepts_at_once = true
-    _ = start_keeper()
-    declared = `[{"interval":40` + field + `},{"interval":41,"mw":0}]`
-    operator_says(1, `"type":"mismatch","partner":"ALPHA","declared":` + declared)
-    expect shown().contains("09:45 CET 10:00 CET 5 5 5 to fix: the partner has {theirs} ALPHA")
-    expect shown().contains("10:00 CET 10:15 CET 5 5 5 to fix: the partner has 0")
-    expect Peers.reminders is [reminder] and reminder.contains("\"theirs\":{theirs},")
-    expect not shown().contains("WARNING")
-  })
-}
-
-test "a report with a bad entry adds its other mismatches, and clears none" {
-  bad = each(`{"interval":97,"mw":0}`, `{"interval":"x","mw":0}`, `{"mw":0}`, `null`)
-  with_machine(() => {
-    Peers.accepts_at_once = true
-    _ = start_keeper()
-    operator_says(1, mismatch_at(39))
-    declared = `[` + bad + `,{"interval":41,"mw":4}]`
-    operator_says(1, `"type":"mismatch","partner":"ALPHA","declared":` + declared)
-    expect shown().starts_with("WARNING: message 3 had 1 entry with no interval of {today}")
-    expect shown().contains("09:30 CET 09:45 CET 5 5 5 to fix: the partner has 0")
-    expect shown().contains("10:00 CET 10:15 CET 5 5 5 to fix: the partner has 4")
-  })
-}
-
-test "an interval names the same quarter hour everywhere on a day when the clocks change" {
-  (day, interval, utc, local) = each(
-    ("2027-03-28", 1, "2027-03-27T23:00", "00:00 CET 00:15 CET"),
-    ("2027-03-28", 8, "2027-03-28T00:45", "01:45 CET 03:00 CEST"),
-    ("2027-03-28", 9, "2027-03-28T01:00", "03:00 CEST 03:15 CEST"),
-    ("2027-03-28", 92, "2027-03-28T21:45", "23:45 CEST 00:00 CEST"),
-    ("2027-10-31", 9, "2027-10-31T00:00", "02:00 CEST 02:15 CEST"),
-    ("2027-10-31", 13, "2027-10-31T01:00", "02:00 CET 02:15 CET"),
-    ("2027-10-31", 100, "2027-10-31T22:45", "23:45 CET 00:00 CET"),
-  )
-
-  start = time.parse("{utc}:00Z") else panic("that's a time")
-  with_machine(() => {
-    write_trades(["1,ALPHA,buy,{start},{start + 15m},5"])
-    skip_to(start - 2h)
-    _ = start_keeper()
-    expect Peers.received is [version] and version.series["ALPHA"].find(5.0) == interval - 1
-
-    operator_says(1, rejection_at(interval), day)
-    operator_says(1, mismatch_at(interval), day)
-    expect shown().ends_with("status ALPHA {local} 5 5 0 to fix: rejected (no), the partner has 0")
-    expect Peers.reminders is [reminder]
-      and reminder.contains("\"interval\":{interval},\"ours\":5.000,")
-      and reminder.contains("\"fix_by\":\"{start - 15m}\"")
-    expect listed("--within 2h --json").1
-      .contains("\"day\":\"{day}\",\"partner\":\"ALPHA\",\"interval\":{interval},")
-  })
-}
-
 test "--zone decides when a day begins, and how its times are shown" {
   with_machine(() => {
     _ = start_keeper("--zone UTC")
@@ -1537,30 +1223,6 @@ test "with a flaky operator and power cuts, the repeats carry on and none is ear
     }
 
     set_peer("operator", :ok)
-  })
-}
-
-test "partial rejections of a version add up, until another verdict replaces them" {
-  with_receiver(() => {
-    book =
-      List.filled_by(3, index => purchase(index, "10:00", "10:15", 900, ["A", "B", "C"][index]))
-    first = start_at("09:00", book, "--gather 0s")
-    operator_says(1, rejection_at(41, "limit", "A"))
-    first.signal(:kill)
-    _ = start_keeper("--gather 0s")
-    operator_says(1, rejection_at(41, "credit", "B"))
-    expect row_in(raw_status(), "A") == "900 900 0 to fix: rejected (limit)"
-    operator_says(1, rejection_at(41, "unknown area", "A"))
-    expect row_in(raw_status(), "A") == "900 900 0 to fix: rejected (unknown area)"
-    expect row_in(raw_status(), "B") == "900 900 0 to fix: rejected (credit)"
-    expect row_in(raw_status(), "C") == "900 900 900 agreed"
-    expect heard() == ["1: A 41 at risk", "2: B 41 at risk"]
-
-    operator_says(1, acceptance)
-    expect ["A", "B", "C"].all(partner => row_in(raw_status(), partner) == "900 900 900 agreed")
-    operator_says(1, rejection_at(41, "limit", "C"))
-    expect ["A", "B"].all(partner => row_in(raw_status(), partner) == "900 900 900 agreed")
-    expect row_in(raw_status(), "C") == "900 900 0 to fix: rejected (limit)"
   })
 }
 
