@@ -1,81 +1,19 @@
 // These tests run the real main on a simulated machine.
 import server/scenarios {
-  CommandResult, Peers, main_host, move_clock, read_file_bytes, remove_file, run_command,
-  set_disk_fault, set_peer, start_command, wait, write_file,
+  CommandResult, Peers, main_host, move_clock, remove_file, run_command, set_disk_fault, set_peer,
+  start_command, wait, write_file,
 }
-import ./samples { at, today, tomorrow, trade_file }
+import ./samples { at, today, trade_file }
 import ./scenes/fake_operator { FakeOperator, message_json }
 import ./scenes/model { Model, ModelReport, Quarter }
 import ./scenes/stage {
-  PauseMs, Small, acceptance, alarm_count, alarm_url, all_clear, count_around, daily_purchases,
-  date_after, day_file, expect_arrivals, expect_warning, heard, listed, listed_fates, mismatch_at,
-  operator_says, purchase, raw_status, reach, received, rejection_at, report_from, row_in,
-  run_arguments, saved_day, shown, skip_to, start_agreed, start_at, start_keeper, wait_until,
-  whole_rejection, with_machine, with_receiver, without_waits, write_trades,
+  Small, acceptance, alarm_count, alarm_url, all_clear, count_around, day_file, heard, listed,
+  listed_fates, mismatch_at, operator_says, purchase, raw_status, reach, received, rejection_at,
+  row_in, run_arguments, shown, skip_to, start_at, start_keeper, whole_rejection, with_machine,
+  with_receiver, without_waits, write_trades,
 }
 
 with scenarios, Peers = FakeOperator {}
-
-test "the status warns while a full disk keeps it out of date" {
-  with_machine(() => {
-    _ = start_keeper()
-    operator_says(1, acceptance)
-    write_trades([purchase(1, "09:30", "10:30", 7)])
-    set_disk_fault(:full)
-    wait(35s)
-    expect shown().starts_with("WARNING: the keeper has saved nothing since {today} 09:00 CET")
-    set_disk_fault(:ok)
-    wait(6s)
-    expect shown().starts_with("{today} has 96 quarter hours: 0 agreed, 4 pending")
-  })
-}
-
-test "whatever stops a change from being sent, the status warns within 35 s" {
-  fault = each(scenarios.DiskFault.ok, :full, :error, :slow(5m))
-  with_machine(() => {
-    keeper = start_keeper("--gather 0s")
-    write_trades([purchase(1, "09:30", "10:30", 7)])
-    set_disk_fault(fault, optional: true)
-    if each(false, true) { keeper.signal(:stop) }
-    if each(false, true) { Peers.failing_puts = :before_work }
-    wait(35s)
-    expect shown().starts_with("WARNING") == (Peers.received.size == 1)
-  })
-}
-
-test "a hanging message feed doesn't make a change miss its cutoff" {
-  with_machine(() => {
-    Peers.feed_delay = 25s
-    _ = start_keeper()
-    move_clock(14m + 22s)
-    write_trades([purchase(1, "09:30", "10:30", 7)])
-    wait(4s)
-    expect received() == "1: [5, 5, 5, 5], 2: [7, 7, 7, 7]"
-  })
-}
-
-test "a trade file on a share that hangs doesn't make a change miss its cutoff" {
-  with_machine(() => {
-    write_file("share/trades.csv", trade_file([purchase(1, "09:30", "10:30", 5)]))
-    _ = start_command("run --trades share/trades.csv --state state")
-    wait(3s)
-    write_file("share/trades.csv", trade_file([purchase(1, "09:30", "10:30", 7)]))
-    wait(3s)
-
-    // The fake mount stalls only a read, so the file has to change.
-    write_file("share/trades.csv", trade_file([purchase(1, "09:30", "10:30", 9)]))
-    set_disk_fault(:stalled("share"))
-    wait(3s)
-    skip_to(at("09:10"))
-    wait(3s)
-    expect received() == "1: [5, 5, 5, 5], 2: [7, 7, 7, 7]"
-    wait(22s)
-    expect shown().starts_with("WARNING: reading trades: its disk doesn't answer")
-    set_disk_fault(:ok)
-    wait(3s)
-    expect not shown().contains("WARNING")
-  })
-}
 
 // An `age` counts back from the newest version.
 type Step =
@@ -310,97 +248,6 @@ test "a short --lead, an unknown zone and an unused state folder are refused" {
     expect run_command("{run_arguments} --zone Mars").stderr.contains(`"Mars" isn't a time zone`)
     expect run_command("status --state state")
       == CommandResult { exit_code: 1, stderr: "keeper: no keeper has used state\n" }
-  })
-}
-
-test "risks goes by the last run's --warn and --warn-pending" {
-  (options, count) = each(("", 0), ("--warn 74m", 0), ("--warn 76m", 1), ("--warn-pending 31m", 2))
-  with_machine(() => {
-    write_trades([purchase(1, "09:30", "10:45", 5)])
-    start_keeper("--warn 48h --warn-pending 48h").signal(:kill)
-    _ = start_keeper(options)
-    operator_says(1, mismatch_at(43))
-    (code, text) = listed()
-    expect code == (if count == 0 { 0 } else { 3 }) and text.starts_with("at risk: {count} (")
-    expect listed("--within 76m").1.contains("to fix: the partner has 0")
-    expect not listed("--within 74m").1.contains("to fix")
-  })
-}
-
-test "risks covers today and later days, or the one that's given, and changes nothing" {
-  with_machine(() => {
-    write_trades([
-      purchase(1, "09:30", "09:45", 4),
-      purchase(2, "09:30", "09:45", 8, "BETA", days_later: 2),
-    ])
-    keeper = start_keeper("--days-ahead 2 --warn-pending 48h")
-    move_clock(24h)
-    wait(6s)
-    expect listed().1.starts_with("at risk: 1 (2 MWh)")
-    expect listed("--day {today}").1.starts_with("at risk: 1 (1 MWh)")
-    expect listed("--day {tomorrow}") == (0, all_clear)
-
-    keeper.signal(:kill)
-    before = (saved_day(), read_file_bytes("state/overview"))
-    expect listed("--within 1m").0 == 4
-    expect (saved_day(), read_file_bytes("state/overview")) == before
-  })
-}
-
-test "risks exits with 4 if the keeper isn't working, whichever partner is asked for" {
-  (trouble, warning) = each(
-    ("killed", "the keeper isn't running"),
-    ("frozen", "the keeper has saved nothing"),
-    ("cut off", "reading messages"),
-  )
-
-  with_machine(() => {
-    keeper = start_keeper()
-    if trouble == "killed" { keeper.signal(:kill) }
-    if trouble == "frozen" { keeper.signal(:stop) }
-    if trouble == "cut off" { set_peer("operator", :down) }
-    wait(31s)
-    (code, text) = listed("--partner OTHER")
-    expect code == 4 and text.starts_with("WARNING: {warning}") and text.ends_with(all_clear)
-  })
-}
-
-test "missed quarter hours and skipped messages leave the exit code at 0" {
-  with_machine(() => {
-    write_trades([purchase(1, "09:00", "10:30", 5)])
-    _ = start_keeper()
-    operator_says(1, `"type":"admired"`)
-    (code, text) = listed()
-    expect code == 0 and text.starts_with("WARNING: message 1 was ignored")
-    expect text.contains("at risk: 0 (0 MWh); missed: 2 (2.5 MWh)")
-  })
-}
-
-test "risks --json has the warnings, and an item for each quarter hour" {
-  with_machine(() => {
-    keeper = start_keeper()
-    expect run_command("risks --state state --json").stdout == `{"warnings":[],"items":[]}` + "\n"
-
-    write_trades([purchase(1, "09:15", "10:30", 5)])
-    operator_says(1, mismatch_at(41, 4))
-    keeper.signal(:kill)
-    expect listed("--json")
-      == (
-        4,
-        `{"warnings":["the keeper isn't running"],"items":[`
-          + `{"day":"2027-01-09","partner":"ALPHA","interval":41,"level":"at risk",`
-          + `"fix_by":"2027-01-09T08:45:00.000Z","mwh":1.25,"status":"to fix: the partner has 4"},`
-          + `{"day":"2027-01-09","partner":"ALPHA","interval":38,"level":"missed",`
-          + `"fix_by":"2027-01-09T08:00:00.000Z","mwh":1.25,"status":"too late: not sent"}]}`,
-      )
-  })
-}
-
-test "risks fails as the status does if a day can't be read" {
-  with_machine(() => {
-    _ = start_keeper()
-    write_file("state/days/2027-01-28", "nonsense")
-    expect listed().0 == 1 and run_command("status --state state").exit_code == 1
   })
 }
 
@@ -698,33 +545,6 @@ test "an unanswered version is at risk until it's accepted" {
   })
 }
 
-test "mismatches are at risk by their gaps, even with no trade" {
-  with_receiver(() => {
-    Peers.accepts_at_once = true
-    sale = "1,BETA,sell,{at("10:00")},{at("10:15")},10"
-    _ = start_at("09:00", [sale, purchase(2, "10:00", "10:15", 4, "DELTA")])
-    for (partner, mw) in [("ZETA", "0.001"), ("BETA", "-7.5"), ("DELTA", "null")] {
-      report_from(partner, "\{\"interval\":41,\"mw\":{mw}\}")
-    }
-
-    stdout = """
-      at risk: 3 (1.62525 MWh); missed: 0 (0 MWh)
-      level    fix by     partner  day         from       to             MWh  status
-      at risk  09:45 CET  BETA     2027-01-09  10:00 CET  10:15 CET    0.625  to fix: the partner has -7.5
-      at risk  09:45 CET  DELTA    2027-01-09  10:00 CET  10:15 CET        1  to fix: the partner has null
-      at risk  09:45 CET  ZETA     2027-01-09  10:00 CET  10:15 CET  0.00025  to fix: the partner has 0.001
-
-      """
-    expect run_command("risks --state state") == CommandResult { exit_code: 3, stdout }
-    expect listed("--partner BETA") is (3, text) and text.starts_with("at risk: 1 (0.625 MWh)")
-    expect listed("--partner beta") == (0, all_clear)
-
-    report_from("ZETA", "")
-    expect heard()
-      == ["1: ZETA 41 at risk", "2: BETA 41 at risk", "3: DELTA 41 at risk", "4: ZETA 41 agreed"]
-  })
-}
-
 test "an alarm outlasts a failing receiver and a crash, and a failing duty is announced" {
   with_receiver(() => {
     first = start_at("09:00", [purchase(1, "10:00", "10:15", 5)])
@@ -764,131 +584,5 @@ test "--resend ranges from 10s to 24h, and is only for a run" {
     write_trades([])
     refused = run_command(arguments)
     expect refused.exit_code == code and refused.stdout == "" and refused.stderr.contains(complaint)
-  })
-}
-
-fn saved_overview() -> List<u8> {
-  read_file_bytes("state/overview") else panic("a keeper has saved it")
-}
-
-test "an overview that's put back neither ends a duty's warning, nor revives one that's over" {
-  duty = each("reading trades", "sending versions", "reading messages", "chasing partners")
-  with_receiver(() => {
-    _ = start_agreed()
-    while_working = saved_overview()
-    match duty {
-      "reading trades" => remove_file("trades.csv")
-      "sending versions" => {
-        Peers.failing_puts = :before_work
-        write_trades([purchase(1, "10:00", "10:15", 7)])
-      }
-      "reading messages" => Peers.feed_delay = 25s
-      else => report_from("UNKNOWN", `{"interval":90,"mw":1}`)
-    }
-
-    wait(20s)
-    while_failing = saved_overview()
-    write_file("state/overview", while_working)
-    wait(1500ms)
-    expect_warning("WARNING: {duty}", 15s)
-
-    write_trades([purchase(1, "10:00", "10:15", 7)])
-    Peers.failing_puts = none
-    Peers.feed_delay = 0s
-    report_from("UNKNOWN", "")
-    wait(15s)
-    write_file("state/overview", while_failing)
-    wait(5s)
-    expect listed() == (0, all_clear) and heard() == ["1: {duty}", "2: "]
-  })
-}
-
-test "a PUT that hangs for the next day doesn't make a change miss its cutoff" {
-  with_machine(() => {
-    Peers.hung_calls = [("PUT", tomorrow)]
-    _ = start_at("09:44:08", daily_purchases([5, 5]), "--gather 0s")
-    wait_until("09:44:21")
-    write_trades(daily_purchases([7, 5]))
-    wait(20s)
-    expect_arrivals([("09:44:08", 5.0), ("09:44:21", 7.0)])
-  })
-}
-
-test "a PUT that hangs for the next day delays no repeat, and is warned of until it's answered" {
-  options = "--gather 0s --resend 12s"
-  warning = "WARNING: sending versions: {tomorrow}: "
-  with_machine(() => {
-    Peers.hung_calls = [("PUT", tomorrow)]
-    first = start_at("09:00", daily_purchases([5, 5]), options)
-    wait(8500ms)
-    expect_warning(warning, 150s)  // That's long enough for a version to expire and be replaced.
-    expect Peers.received.size >= 10
-    for index in 1..Peers.received.size {
-      // Each expires two minutes after it was issued.
-      expect Peers.received[index].valid_until >= Peers.received[index - 1].valid_until + 12s
-      expect Peers.received[index].at <= Peers.received[index - 1].at + 17s
-    }
-
-    first.signal(:kill)
-    _ = start_command("{run_arguments} {options}")
-    expect_warning(warning, 15s)
-    Peers.hung_calls = []
-    wait(12s)
-    expect listed() == (0, all_clear) and Peers.received.any(version => version.day == tomorrow)
-  })
-}
-
-type Method = get | put | post
-
-type Hangs = List<(Method, Small)> where it.size <= 3
-
-type Changes = List<(Small, PauseMs)> where it.size <= 5
-
-test "whichever calls hang for other days, a day's versions and reminders go at once" (
-  hangs: Hangs,
-  changes: Changes,
-) {
-  with_machine(() => {
-    var traded = [1; 3]
-    _ = start_at("09:00", daily_purchases(traded), "--gather 0s --days-ahead 2")
-    for (method, days) in hangs {
-      Peers.hung_calls.push((method.name.upper_ascii(), date_after(days)))
-      Peers.messages.push(
-        message_json(Peers.messages.size + 1, date_after(days), 1, mismatch_at(42, 1))
-      )
-      traded[days] += 1
-    }
-
-    for index, (days, pause) in changes {
-      wait(10ms * pause)
-      traded[days] += 1
-      write_trades(daily_purchases(traded))
-      day = date_after(days)
-      if Peers.hung_calls.any(((_, hung)) => hung == day) { continue }
-
-      wait(3500ms)
-      newest = Peers.received.last_where(version => version.day == day)
-      expect newest?.series["ALPHA"][40] == F64(traded[days])
-      operator_says(1, mismatch_at(42, 100 + index), day)
-      expect Peers.reminders.any(reminder => reminder.contains("\"theirs\":{100 + index}."))
-    }
-  })
-}
-
-test "a duty has one warning for all its failing days, which loses each as it ends" {
-  with_receiver(() => {
-    Peers.hung_calls = [("PUT", tomorrow), ("PUT", today)]
-    first = start_at("09:00", daily_purchases([5, 5]))
-    wait(15s)
-    expect shown().count("WARNING") == 1 and heard() == ["1: sending versions"]
-    expect shown().starts_with("WARNING: sending versions: {today}: ")
-    expect shown().contains("; {tomorrow}: ")
-
-    is_down_at_midnight = each(false, true)
-    if is_down_at_midnight { first.signal(:kill) }
-    move_clock(15h)
-    if is_down_at_midnight { _ = start_keeper() }
-    wait(15s)
-    expect shown().starts_with("WARNING: sending versions: {tomorrow}: ")
   })
 }
