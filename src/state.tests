@@ -65,6 +65,22 @@ test "a folder has one keeper at a time" {
   expect not folder.is_occupied()
 }
 
+// ## What earlier releases saved
+
+// Puts a file in the state folder, from its bytes in hex.
+fn folder_with(file: Path, hex: Str) -> StateFolder {
+  io.make_folders("state/days")
+  io.save(file, codec.from_hex(hex.replace("\n", "")) else panic("that's hex"))
+  StateFolder { top: "state" }
+}
+
+fn read_overview(hex: Str) -> Overview { folder_with("state/overview", hex).existing_overview() }
+
+fn read_day(hex: Str) -> Schedule {
+  folder = folder_with("state/days/{today}", hex)
+  folder.schedule(day_of(today).date) else panic("it was just saved")
+}
+
 // These were saved by the first release, with `--cutoff 25m`.
 const first_overview = "85429a839cbab34fcbb5d61b002f68590260e04d4575726f70652f4265726c696e"
 const first_day = """
@@ -80,16 +96,10 @@ const first_day = """
   """
 
 test "the first release's state folder can still be read" {
-  folder = StateFolder { top: "state" }
-  _lock = folder.occupy()
-  io.save("state/overview", codec.from_hex(first_overview) else panic("that's hex"))
-  day = codec.from_hex(first_day.replace("\n", "")) else panic("that's hex")
-  io.save("state/days/2027-01-09", day)
-
-  expect folder.existing_overview().cutoff() == Cutoff { notice: 25m }
-  expect folder.existing_overview() is Overview { warn: 1h, warn_pending: 3m, .. }
-  schedule = folder.schedule(day_of(today).date) else panic("it was just saved")
-  declared = schedule.reports["BETA"].declared
+  overview = read_overview(first_overview)
+  expect overview.cutoff() == Cutoff { notice: 25m }
+  expect overview is Overview { warn: 1h, warn_pending: 3m, .. }
+  declared = read_day(first_day).reports["BETA"].declared
   expect declared.size == 4 and declared.all((_, figure) => figure == :exact(0))
 }
 
@@ -103,12 +113,7 @@ const day_with_unknown_partner = """
   """
 
 test "a saved rejection of an unknown partner is no verdict, and the rest of its day is kept" {
-  folder = StateFolder { top: "state" }
-  _lock = folder.occupy()
-  day = codec.from_hex(day_with_unknown_partner.replace("\n", "")) else panic("that's hex")
-  io.save("state/days/2027-01-09", day)
-
-  schedule = folder.schedule(day_of(today).date) else panic("it was just saved")
+  schedule = read_day(day_with_unknown_partner)
   expect schedule.verdicts.keys() == [1]
   expect schedule.history.delivered.size == 2 and schedule.traded.values() == [Mw.units(901_000)]
 }
@@ -123,12 +128,7 @@ const day_with_offer = """
   """
 
 test "no version of an earlier release is a repeat, though it changed nothing" {
-  folder = StateFolder { top: "state" }
-  _lock = folder.occupy()
-  day = codec.from_hex(day_with_offer.replace("\n", "")) else panic("that's hex")
-  io.save("state/days/2027-01-09", day)
-
-  schedule = folder.schedule(day_of(today).date) else panic("it was just saved")
+  schedule = read_day(day_with_offer)
   expect schedule.history.delivered is [first, offer]
     and offer.changes.is_empty()
     and not first.is_repeat
@@ -145,12 +145,7 @@ const overview_with_alerts = """
   """
 
 test "an earlier release's overview keeps its alerts and its options" {
-  folder = StateFolder { top: "state" }
-  _lock = folder.occupy()
-  saved = codec.from_hex(overview_with_alerts.replace("\n", "")) else panic("that's hex")
-  io.save("state/overview", saved)
-
-  overview = folder.existing_overview()
+  overview = read_overview(overview_with_alerts)
   expect overview is Overview { notice: 25m, warn: 2h, warn_pending: 7m, heartbeat: some(_), .. }
   expect overview.alerts.size == 2
   expect overview.alerts[Job { duty: "reading trades" }] == `"none.csv": no such file or folder`
