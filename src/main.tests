@@ -5,6 +5,13 @@ import ./scenes/stage { listed, run_arguments, shown, start_keeper, with_machine
 
 with scenarios, Peers = FakeOperator {}
 
+// Runs the command with no OPERATOR_URL, so a run whose options are in order exits with 1.
+fn expect_refusal(arguments: Str, code: Int, complaint: Str) {
+  write_trades([])
+  refused = run_command(arguments)
+  expect refused.exit_code == code and refused.stdout == "" and refused.stderr.contains(complaint)
+}
+
 test "a second keeper is refused, and the status says when the first has stopped" {
   with_machine(() => {
     keeper = start_keeper("--zone UTC")
@@ -35,10 +42,7 @@ test "--trust-cutoff is only for a run, and one with no operator leaves no state
       == CommandResult { exit_code: 1, stderr: "keeper: OPERATOR_URL isn't set\n" }
     expect run_command("status --state state")
       == CommandResult { exit_code: 1, stderr: "keeper: no keeper has used state\n" }
-
-    refused = run_command("status --state state --trust-cutoff")
-    expect refused.exit_code == 2 and refused.stdout == ""
-    expect refused.stderr.contains("--trust-cutoff")
+    expect_refusal("status --state state --trust-cutoff", 2, "--trust-cutoff")
   })
 }
 
@@ -51,9 +55,7 @@ test "thresholds range from 1m to 48h" {
   )
 
   scenarios.run(main, autostart: false, () => {
-    write_trades([])
-    refused = run_command(arguments)
-    expect refused.exit_code == code and refused.stdout == "" and refused.stderr.contains(complaint)
+    expect_refusal(arguments, code, complaint)
     expect run_command("risks --state state --day 2027-01-09 --partner BETA --within 48h --json")
       == CommandResult { exit_code: 1, stderr: "keeper: no keeper has used state\n" }
   })
@@ -68,11 +70,19 @@ test "--resend ranges from 10s to 24h, and is only for a run" {
     ("status --state state --resend 2m", 2, "--resend"),
   )
 
-  scenarios.run(main, autostart: false, () => {
-    write_trades([])
-    refused = run_command(arguments)
-    expect refused.exit_code == code and refused.stdout == "" and refused.stderr.contains(complaint)
-  })
+  scenarios.run(main, autostart: false, () => expect_refusal(arguments, code, complaint))
+}
+
+test "a run's options reach their limits, and a blank partner or an unreal day is refused" {
+  limits = "--cutoff 24h --lead 1m --gather 24h --chase 1s --days-ahead 31"
+  (arguments, code, complaint) = each(
+    ("{run_arguments} {limits}", 1, "OPERATOR_URL"),
+    ("{run_arguments} --days-ahead 32", 2, "--days-ahead"),
+    (`risks --state state --partner ""`, 2, "--partner"),
+    ("status --state state --day 2027-02-29", 2, "--day"),
+  )
+
+  scenarios.run(main, autostart: false, () => expect_refusal(arguments, code, complaint))
 }
 
 test "a wrong ALARM_URL stops a run before it begins" {

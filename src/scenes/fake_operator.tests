@@ -26,6 +26,7 @@ pub shared type FakeOperator {
   pub checks_expiry: Bool = false,
   pub accepts_at_once: Bool = false,
   pub most_mw: F64? = none,  // If it answers at once, it rejects each larger amount by name.
+  pub are_schedules_down: Bool = false,  // Each call under /schedules gets a 503.
   pub failing_puts: FailurePoint? = none,
   pub hung_calls: List<(Text, Text)> = [],  // by method and day. They're never worked on
   pub stale_newest: Int? = none,  // its answer while a version is stuck in its own queue
@@ -41,6 +42,10 @@ pub FakeOperator is Peers {
 
     if request.route is [method, _, day, ..] and @hung_calls.has((method, day)) {
       return FakeResponse { status: 0, delay_ms: 25_000 }
+    }
+
+    if @are_schedules_down and request.route is [_, "schedules", ..] {
+      return FakeResponse { status: 503 }
     }
 
     match request.route {

@@ -101,6 +101,27 @@ test "a restart reads the trades before it sends what it had gathered" {
   })
 }
 
+test "a restart on a bad trade file sends what it had gathered, and then the mended file" {
+  with_machine(() => {
+    first = start_agreed("--gather 2h")
+    write_trades([purchase(1, "10:00", "10:15", 7)])
+    wait(3s)
+    expect row_in(raw_status(), "ALPHA") == "7 5 5 pending: not sent"
+    first.signal(:kill)
+
+    write_trades([purchase(1, "10:00", "10:15", 9), "nonsense"])
+    _ = start_keeper("--gather 0s")
+    wait(7s)
+    expect received() == "1: [0, 0, 5, 0], 2: [0, 0, 7, 0]"
+    expect shown().starts_with("WARNING: reading trades") and listed().0 == 4
+
+    write_trades([purchase(1, "10:00", "10:15", 9)])
+    wait(10s)
+    expect received() == "1: [0, 0, 5, 0], 2: [0, 0, 7, 0], 3: [0, 0, 9, 0]"
+    expect listed() == (0, all_clear)
+  })
+}
+
 test "a restart in the middle of a rewrite cancels nothing" {
   with_machine(() => {
     grow_trades(12, 12, 300)

@@ -1,5 +1,5 @@
 // What acceptances and rejections do to the status, and to later versions.
-import server/scenarios { Peers, move_clock, wait }
+import server/scenarios { HostProcess, Peers, move_clock, wait }
 import ../samples { at, today }
 import ./fake_operator { FakeOperator }
 import ./stage {
@@ -16,6 +16,12 @@ fn change_trades(mw: Int, to: Str, beta: Int = 0) {
   noon = purchase(2, "12:00", "12:15", beta, "BETA")
   if beta == 0 { write_trades([alpha]) } else { write_trades([alpha, noon]) }
   wait(4s)
+}
+
+// A, B and C each have 900 from 10:00, which is interval 41.
+fn start_with_three_partners() -> HostProcess {
+  lines = List.filled_by(3, index => purchase(index, "10:00", "10:15", 900, ["A", "B", "C"][index]))
+  start_at("09:00", lines, "--gather 0s")
 }
 
 test "a delayed acceptance counts only for its own version, even after the day has ended" {
@@ -35,9 +41,7 @@ test "a delayed acceptance counts only for its own version, even after the day h
 
 test "partial rejections of a version add up, until another verdict replaces them" {
   with_receiver(() => {
-    book =
-      List.filled_by(3, index => purchase(index, "10:00", "10:15", 900, ["A", "B", "C"][index]))
-    first = start_at("09:00", book, "--gather 0s")
+    first = start_with_three_partners()
     operator_says(1, rejection_at(41, "limit", "A"))
     first.signal(:kill)
     _ = start_keeper("--gather 0s")
@@ -54,6 +58,32 @@ test "partial rejections of a version add up, until another verdict replaces the
     operator_says(1, rejection_at(41, "limit", "C"))
     expect ["A", "B"].all(partner => row_in(raw_status(), partner) == "900 900 900 agreed")
     expect row_in(raw_status(), "C") == "900 900 0 to fix: rejected (limit)"
+  })
+}
+
+test "a whole rejection ends the partial ones before it, and an empty or unfit one ends none" {
+  with_machine(() => {
+    _ = start_with_three_partners()
+    operator_says(1, rejection_at(41, "limit", "A"))
+    operator_says(1, `"type":"partly_rejected","rejections":[]`)
+    operator_says(
+      1,
+      `"type":"partly_rejected","rejections":[{"partner":"B","interval":41,"reason":"limit"},`
+        + `{"partner":"Z","interval":41,"reason":"limit"}]`,
+    )
+    expect row_in(raw_status(), "A") == "900 900 0 to fix: rejected (limit)"
+    expect ["B", "C"].all(partner => row_in(raw_status(), partner) == "900 900 900 agreed")
+    expect shown()
+      .starts_with(`WARNING: message 3 was ignored: version 1 of 2027-01-09 has no partner "Z"`)
+
+    operator_says(1, `"type":"rejected","reason":"all"`)
+    for partner in ["A", "B", "C"] {
+      expect row_in(raw_status(), partner) == "900 900 0 to fix: rejected (all)"
+    }
+
+    operator_says(1, rejection_at(41, "credit", "C"))
+    expect ["A", "B"].all(partner => row_in(raw_status(), partner) == "900 900 900 agreed")
+    expect row_in(raw_status(), "C") == "900 900 0 to fix: rejected (credit)"
   })
 }
 

@@ -6,7 +6,7 @@ import ../samples { today, tomorrow }
 import ./fake_operator { FakeOperator }
 import ./stage {
   acceptance, all_clear, daily_purchases, expect_warning, heard, listed, operator_says, purchase,
-  report_from, shown, start_agreed, start_at, start_keeper, with_machine, with_receiver,
+  raw_status, report_from, shown, start_agreed, start_at, start_keeper, with_machine, with_receiver,
   write_trades,
 }
 
@@ -58,6 +58,23 @@ test "a duty has one warning for all its failing days, which loses each as it en
     if is_down_at_midnight { _ = start_keeper() }
     wait(15s)
     expect shown().starts_with("WARNING: sending versions: {tomorrow}: ")
+  })
+}
+
+test "a start that can't ask for the newest versions warns of each day, even with no trades" {
+  with_receiver(() => {
+    Peers.are_schedules_down = true
+    _ = start_at("09:00", [], "--gather 0s")
+    wait(7s)
+    expect raw_status().lines() is [warning, "nothing is scheduled from today on"]
+      and warning.starts_with("WARNING: sending versions: {today}: ")
+      and warning.contains("; {tomorrow}: ")
+    expect listed().0 == 4
+
+    Peers.are_schedules_down = false
+    wait(10s)
+    expect listed() == (0, all_clear) and Peers.received.is_empty()
+    expect heard() == ["1: sending versions", "2: "]
   })
 }
 
