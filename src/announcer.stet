@@ -4,7 +4,7 @@ import tasks
 import time
 import zone
 import ./alarms { Outbox, news_in }
-import ./alerts { Alerts, by_duty }
+import ./failures { Failures, by_duty }
 import ./book { apply_trades }
 import ./calendar { Day }
 import ./duties { SomeFailed, log }
@@ -17,7 +17,7 @@ const duty = "sending alarms"
 const pause = 2s
 const retry_pause = 5s
 
-// With no receiver it still runs, which clears an earlier run's alert.
+// With no receiver it still runs, which clears an earlier run's failure.
 pub data Announcer { folder: StateFolder, receiver: Receiver?, market: zone.Zone }
 
 // Returns when the task is canceled.
@@ -36,12 +36,12 @@ fn Announcer.send_alarms(self) {
     @deliver(edit outbox, destination)
 
     overview = @folder.existing_overview()
-    failing = by_duty(Alerts.all()).keys().filter(name => name != duty).sorted()
-    Survey { news, problems } = @survey(overview.outlook(now()))
+    failing = by_duty(Failures.all()).keys().filter(name => name != duty).sorted()
+    Survey { news, unreadable_days } = @survey(overview.outlook(now()))
     outbox.issue_if_due(failing, news)
     if outbox.outgoing is none {
-      if problems.is_empty() { return }
-      fail SomeFailed { problems }
+      if unreadable_days.is_empty() { return }
+      fail SomeFailed { reasons: unreadable_days }
     }
   }
 }
@@ -78,15 +78,17 @@ fn Announcer.deliver(self, edit outbox: Outbox, destination: Receiver) {
   @folder.save_outbox(outbox)
 }
 
-// A day that can't be read adds a problem, and doesn't silence the others.
-data Survey { news: List<Finding> = [], problems: List<Text> = [] }
+// A day that can't be read is listed with its reason, and doesn't silence the others.
+data Survey { news: List<Finding> = [], unreadable_days: List<Text> = [] }
 
 fn Announcer.survey(self, outlook: Outlook) -> Survey {
   today = @market.to_local(outlook.now).date
   yesterday = today.plus_days(-1) else panic("the clock is at the start of the calendar")
   var survey = Survey {}
   for date in @folder.dates_from(yesterday) {
-    survey.news.append(@news_of(date, outlook)) catch e { survey.problems.push("{date}: {e}") }
+    survey.news.append(@news_of(date, outlook)) catch e {
+      survey.unreadable_days.push("{date}: {e}")
+    }
   }
 
   survey

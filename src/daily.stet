@@ -1,10 +1,10 @@
-// A duty that has a task and an alert for each day, so that a call that hangs for one day holds up
-// no other.
+// A duty that has a task for each day, which fails by itself, so that a call that hangs for one day
+// holds up no other.
 import queue
 import tasks
 import time
 import zone
-import ./alerts { Alerts, Job }
+import ./failures { Failures, Job }
 import ./duties
 import ./state { StateFolder }
 import ./steady_clock { now }
@@ -19,7 +19,7 @@ pub fn DailyDuty.run<E: Shown + Copy>(
   work: concurrent fn(time.Date) fails E,
 ) {
   var started = Set<time.Date>()
-  inherited = Alerts.all().filter_map((job, _) => if job.duty == @duty { job.day } else { none })
+  inherited = Failures.all().filter_map((job, _) => if job.duty == @duty { job.day } else { none })
   new_dates = queue.Queue<time.Date>.new(1)
   new_dates.feed_workers(
     max_tasks: tasks.unlimited,
@@ -35,10 +35,10 @@ pub fn DailyDuty.run<E: Shown + Copy>(
 fn DailyDuty.repeat<E: Shown + Copy>(self, date: time.Date, work: concurrent fn() fails E) {
   job = Job { duty: @duty, day: date }
   while date >= @market.to_local(now()).date {
-    // This makes a panic an alert. The pool would outlive it, and leave the day untended.
+    // This makes a panic a failure. The pool would outlive it, and leave the day untended.
     _ = duties.attempt(@folder, job, () => tasks.isolated(() => work()))
     if tasks.sleep(@pause) is not :woke { return }
   }
 
-  _ = Alerts.report(job, none)
+  _ = Failures.report(job, none)
 }

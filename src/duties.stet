@@ -1,8 +1,8 @@
-// Runs one of the keeper's jobs over and over. A failure becomes an alert, and the job is tried
-// again, since the next cutoff is coming whatever went wrong.
+// Runs one of the keeper's jobs over and over. A failure is reported, and the job is tried again,
+// since the next cutoff is coming whatever went wrong.
 import system
 import tasks
-import ./alerts { Alerts, Job }
+import ./failures { Failures, Job }
 import ./state { StateFolder }
 
 pub fn log(message: Str) { Log.line(system.unquoted_line(message)) }
@@ -23,40 +23,40 @@ pub fn repeat<E: Shown>(
 
 // Tries the work once, and returns true if it succeeded.
 pub fn attempt<E: Shown>(folder: StateFolder, job: Job, work: fn() fails E) -> Bool {
-  problem = problem_of(work)
+  failure = failure_of(work)
   if tasks.is_canceled() { return false }
-  if Alerts.report(job, problem) {
-    log("{job.duty}: {job.describe(problem else "working again")}")
+  if Failures.report(job, failure) {
+    log("{job.duty}: {job.describe(failure else "working again")}")
   }
 
-  // If the disk won't take the alert, it's in the log, and any duty's next round tries again.
-  publish_alerts(folder) catch _ {}
-  problem is none
+  // If the disk won't take the failure, it's in the log, and any duty's next round tries again.
+  publish_failures(folder) catch _ {}
+  failure is none
 }
 
-fn publish_alerts(folder: StateFolder) {
-  if folder.existing_overview().alerts != Alerts.all() {
-    folder.change_overview((edit overview) => overview.alerts = Alerts.all())
+fn publish_failures(folder: StateFolder) {
+  if folder.existing_overview().failures != Failures.all() {
+    folder.change_overview((edit overview) => overview.failures = Failures.all())
   }
 }
 
-pub data SomeFailed { problems: List<Text> }
+pub data SomeFailed { reasons: List<Text> }
 
 pub SomeFailed is Shown {
-  fn text(self) -> Text { @problems.join("; ") }
+  fn text(self) -> Text { @reasons.join("; ") }
 }
 
 // Works on the items side by side, so that one that fails doesn't stop the others.
 pub fn try_each<T: Shown, E: Shown>(items: [T], work: concurrent fn(T) fails E) {
   outcomes = tasks.map(items, max_tasks: 40, item => {
-    problem_of(() => work(item)).map(problem => "{item}: {problem}")
+    failure_of(() => work(item)).map(reason => "{item}: {reason}")
   })
 
-  problems = outcomes.filter_map(problem => problem)
-  if not problems.is_empty() { fail SomeFailed { problems } }
+  reasons = outcomes.filter_map(failure => failure)
+  if not reasons.is_empty() { fail SomeFailed { reasons } }
 }
 
-fn problem_of<E: Shown>(work: fn() fails E) -> Text? {
+fn failure_of<E: Shown>(work: fn() fails E) -> Text? {
   work() catch e { return "{e}" }
   none
 }

@@ -1,7 +1,7 @@
 // Whether the keeper is working, as seen from its state folder.
 import printf
 import zone
-import ./alerts { by_duty }
+import ./failures { by_duty }
 import ./state { Overview, StateFolder }
 
 // The status warns of a keeper whose heartbeat is older than this.
@@ -20,7 +20,7 @@ pub fn health_of(
       and result.is_working
         == (is_running
           and now <= (overview.heartbeat else now) + 30s
-          and overview.alerts.is_empty())
+          and overview.failures.is_empty())
   }
 
   var warnings = List<Text>()
@@ -31,8 +31,8 @@ pub fn health_of(
     warnings.push("the keeper has saved nothing since {since}. See its log")
   }
 
-  for duty, problem in by_duty(overview.alerts) {
-    warnings.push("{duty}: {printf.replace_control_chars(problem)}")
+  for duty, reason in by_duty(overview.failures) {
+    warnings.push("{duty}: {printf.replace_control_chars(reason)}")
   }
 
   // A skipped message is the operator's fault, and not the keeper's.

@@ -3,7 +3,7 @@ import error
 import tasks
 import time
 import zone
-import ./alerts { Alerts, Job }
+import ./failures { Failures, Job }
 import ./announcer { Announcer }
 import ./book { Book, apply_trades }
 import ./calendar { Day }
@@ -44,7 +44,7 @@ pub fn Keeper.run(self) {
 
 fn Keeper.keep_schedules(self) {
   reading = Job { duty: "reading trades" }
-  var booking = Booking { watch: TradeWatch(@trade_file, Alerts.all().get(reading)) }
+  var booking = Booking { watch: TradeWatch(@trade_file, Failures.all().get(reading)) }
 
   // The trades may have changed while no keeper ran, so they get their two looks before anything is
   // sent.
@@ -78,7 +78,7 @@ fn Keeper.keep_schedules(self) {
 
 fn Keeper.today(self) -> time.Date { @market.to_local(now()).date }
 
-// A keeper that's frozen or can't write can't raise an alert, but its heartbeat gets old.
+// A keeper that's frozen or can't write can't report a failure, but its heartbeat gets old.
 fn Keeper.keep_time(self) {
   @folder.change_overview((edit overview) => overview.heartbeat = now())
   check_machine_clock()
@@ -154,7 +154,7 @@ fn Keeper.check_days(self) {
     () => @dates_in_view(),
     date => {
       @check_records(@folder.schedule(date) else Schedule { day: Day(date, @market) })
-      _ = tasks.sleep(forever)  // Nothing has been sent, so this mustn't end the day's alert.
+      _ = tasks.sleep(forever)  // Nothing has been sent, so this mustn't end the day's failure.
     },
   )
 }

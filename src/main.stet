@@ -13,7 +13,7 @@ import sockets
 import time
 import tzdata
 import zone
-import ./alerts { AlertBoard, Alerts }
+import ./failures { FailureBoard, Failures }
 import ./amounts { Partner, Slot }
 import ./announcer { Announcer }
 import ./book { Book, NettedDays }
@@ -193,7 +193,7 @@ fn run(options: RunOptions) {
 
   with Turns = semaphore.Semaphore.new(1),
       Time = SteadyClock(now),
-      Alerts = AlertBoard(overview.alerts),
+      Failures = FailureBoard(overview.failures),
       Book = NettedDays(),
       Receipts = ReceiptLog(),
       Http = client.new_pool(quiet: true) {
@@ -266,7 +266,7 @@ fn show_risks(options: RisksOptions) -> u8 {
       and last StateFolder.existing_overview returned saved
       and last Clock.now returned wall
       and (result != 4)
-        == (is_running and wall <= (saved.heartbeat else wall) + 30s and saved.alerts.is_empty())
+        == (is_running and wall <= (saved.heartbeat else wall) + 30s and saved.failures.is_empty())
   }
 
   // It never exits with 0 while anything is at risk in a day that it read.

@@ -6,7 +6,7 @@ import io
 import semaphore
 import time
 import ./alarms { Announced, Outbox }
-import ./alerts { Job }
+import ./failures { Job }
 import ./calendar { Day }
 import ./cutoffs { Cutoff, Notice }
 import ./levels { Outlook, Threshold, default_warn, default_warn_pending }
@@ -22,7 +22,7 @@ pub data Overview {
   heartbeat: Moment? = none,  // the keeper's time, which it saves every few seconds
   last_message: Int = 0,  // the id of the last of the operator's messages that was dealt with
   last_ignored: (Moment, Text)? = none,  // when a message was last unusable, and why
-  alerts: Map<Job, Text> = Map(),  // what's failing now, and why
+  failures: Map<Job, Text> = Map(),  // what's failing now, and why
   warn: Threshold = default_warn,  // This and the next are the last run's options.
   warn_pending: Threshold = default_warn_pending,
 }
@@ -31,9 +31,10 @@ pub Overview is Bytes {
   is_saved = true
   notice as "cutoff"
   version = 2
+
   fn upgrade(take old: OverviewV1) -> Overview {
-    var alerts = Map<Job, Text>()
-    for duty, problem in old.alerts { alerts[Job { duty }] = problem }
+    var failures = Map<Job, Text>()
+    for duty, reason in old.alerts { failures[Job { duty }] = reason }
     Overview {
       zone_name: old.zone_name,
       notice: old.notice,
@@ -41,14 +42,16 @@ pub Overview is Bytes {
       heartbeat: old.heartbeat,
       last_message: old.last_message,
       last_ignored: old.last_ignored,
-      alerts,
+      failures,
       warn: old.warn,
       warn_pending: old.warn_pending,
     }
   }
+
+  failures as "alerts"
 }
 
-// It had one alert for all of a duty's days.
+// It had one failure for all of a duty's days.
 data OverviewV1 {
   zone_name: Text,
   notice: Duration,

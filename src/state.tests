@@ -135,8 +135,8 @@ test "no version of an earlier release is a repeat, though it changed nothing" {
     and not offer.is_repeat
 }
 
-// The last release that had one alert for all of a duty's days saved this.
-const overview_with_alerts = """
+// The last release that had one failure for all of a duty's days saved this.
+const overview_with_failures = """
   89057e429af69a839cbab34fcbb5d689e30bee1b00b108191b002f6859e000645072656164696e67206d657373616765
   7358416974207761736e27742073656e742c20626563617573652074686520636f6e6e656374696f6e206661696c6564
   3a20636f6e6e656374696f6e20726566757365644e72656164696e67207472616465735822226e6f6e652e637376223a
@@ -144,9 +144,9 @@ const overview_with_alerts = """
   4827ad01
   """
 
-test "an earlier release's overview keeps its alerts and its options" {
-  overview = read_overview(overview_with_alerts)
+test "an earlier release's overview keeps its failures and its options" {
+  overview = read_overview(overview_with_failures)
   expect overview is Overview { notice: 25m, warn: 2h, warn_pending: 7m, heartbeat: some(_), .. }
-  expect overview.alerts.size == 2
-  expect overview.alerts[Job { duty: "reading trades" }] == `"none.csv": no such file or folder`
+  expect overview.failures.size == 2
+  expect overview.failures[Job { duty: "reading trades" }] == `"none.csv": no such file or folder`
 }
