@@ -30,7 +30,7 @@ pub fn Announced.record(edit self, levels: Map<Slot, Level>) {
 }
 
 // Returns the slots whose level differs from the one that was announced.
-pub fn news_in(schedule: Schedule, announced: Announced, outlook: Outlook) -> List<Finding> {
+pub fn level_changes(schedule: Schedule, announced: Announced, outlook: Outlook) -> List<Finding> {
   claim every finding in result {
     outlook.level_of(schedule, finding.slot) == finding.level
       and finding.level != announced.level(finding.slot)
@@ -84,14 +84,14 @@ pub Outbox is Bytes { is_saved = true }
 
 pub fn Outbox.new() -> Outbox { Outbox {} }
 
-// What doesn't fit in this alarm is still news when the next is made.
-pub fn Outbox.issue_if_due(edit self, failing: [Text], news: [Finding]) {
+// A change of level that doesn't fit in this alarm is found again when the next is made.
+pub fn Outbox.issue_if_due(edit self, failing: [Text], changes: [Finding]) {
   require @outgoing is none
-  claim (@outgoing is not none) == (not news.is_empty() or failing != old @failing)
+  claim (@outgoing is not none) == (not changes.is_empty() or failing != old @failing)
 
-  if news.is_empty() and failing == @failing { return }
+  if changes.is_empty() and failing == @failing { return }
 
-  ranked = news.sorted_by(finding => finding.rank())
+  ranked = changes.sorted_by(finding => finding.rank())
   chosen = ranked.first_items(max_items)
   var levels = Map<time.Date, Map<Slot, Level>>()
   for finding in chosen {

@@ -3,7 +3,7 @@ import ./samples { amounts_at, at, day_of, outlook_at, report_of, schedule_with,
 // Makes an alarm if one is due, and has it delivered. Returns its items.
 fn announce(edit announced: Announced, schedule: Schedule, clock: Str) -> List<Item> {
   var outbox = Outbox()
-  outbox.issue_if_due([], news_in(schedule, announced, outlook_at(clock)))
+  outbox.issue_if_due([], level_changes(schedule, announced, outlook_at(clock)))
   alarm = outbox.outgoing else return []
   announced.record(alarm.levels[schedule.day.date])
   json.decode<Body>(alarm.body).items

@@ -3,7 +3,7 @@
 import tasks
 import time
 import zone
-import ./alarms { Outbox, news_in }
+import ./alarms { Outbox, level_changes }
 import ./failures { Failures, by_duty }
 import ./book { apply_trades }
 import ./calendar { Day }
@@ -37,8 +37,8 @@ fn Announcer.send_alarms(self) {
 
     overview = @folder.existing_overview()
     failing = by_duty(Failures.all()).keys().filter(name => name != duty).sorted()
-    Survey { news, unreadable_days } = @survey(overview.outlook(now()))
-    outbox.issue_if_due(failing, news)
+    Survey { changes, unreadable_days } = @survey(overview.outlook(now()))
+    outbox.issue_if_due(failing, changes)
     if outbox.outgoing is none {
       if unreadable_days.is_empty() { return }
       fail SomeFailed { reasons: unreadable_days }
@@ -79,14 +79,14 @@ fn Announcer.deliver(self, edit outbox: Outbox, destination: Receiver) {
 }
 
 // A day that can't be read is listed with its reason, and doesn't silence the others.
-data Survey { news: List<Finding> = [], unreadable_days: List<Text> = [] }
+data Survey { changes: List<Finding> = [], unreadable_days: List<Text> = [] }
 
 fn Announcer.survey(self, outlook: Outlook) -> Survey {
   today = @market.to_local(outlook.now).date
   yesterday = today.plus_days(-1) else panic("the clock is at the start of the calendar")
   var survey = Survey {}
   for date in @folder.dates_from(yesterday) {
-    survey.news.append(@news_of(date, outlook)) catch e {
+    survey.changes.append(@changes_on(date, outlook)) catch e {
       survey.unreadable_days.push("{date}: {e}")
     }
   }
@@ -94,12 +94,12 @@ fn Announcer.survey(self, outlook: Outlook) -> Survey {
   survey
 }
 
-fn Announcer.news_of(self, date: time.Date, outlook: Outlook) -> List<Finding> {
+fn Announcer.changes_on(self, date: time.Date, outlook: Outlook) -> List<Finding> {
   announced = @folder.announced(date)
 
   // Reading a month of large days every few seconds would slow the other duties.
   if announced.levels.is_empty() and not outlook.is_near(Day(date, @market).start) { return [] }
   var schedule = @folder.schedule(date) else return []
   apply_trades(edit schedule, outlook.cutoff, outlook.now)  // Its file may just have been replaced.
-  news_in(schedule, announced, outlook)
+  level_changes(schedule, announced, outlook)
 }

@@ -7,9 +7,9 @@ import ./schedules { Figure, Report, Schedule }
 import ./standings { unmet_figure }
 import ./versions { History }
 
-pub data Message { day: time.Date, version: Int, news: News }
+pub data Message { day: time.Date, version: Int, content: Content }
 
-pub type News = accepted | rejected(Refusal) | partly_rejected(Rejections) | mismatch(Mismatch)
+pub type Content = accepted | rejected(Refusal) | partly_rejected(Rejections) | mismatch(Mismatch)
 
 pub data Refusal { reason: json.RawJson? }
 pub data Rejections { rejections: List<Rejection> }
@@ -21,7 +21,7 @@ pub data Mismatch { partner: Partner, declared: List<json.RawJson> }
 data Declared is Json { interval: Int, mw: json.RawJson? }
 data Heading is Json { day: time.Date, version: Int }
 
-News is Json { tag = :member("type") }
+Content is Json { tag = :member("type") }
 
 // A message that would be no more use if it were read again.
 pub data Unusable { reason: Text }
@@ -29,7 +29,7 @@ pub data Unusable { reason: Text }
 pub fn read_message(text: Str) -> Message {
   {
     Heading { day, version } = json.decode<Heading>(text)
-    Message { day, version, news: json.decode<News>(text) }
+    Message { day, version, content: json.decode<Content>(text) }
   } catch e {
     fail Unusable { reason: "{e}" }
   }
@@ -44,7 +44,7 @@ pub fn Message.apply_to(self, edit schedule: Schedule) -> Int {
 
   // An acceptance or a rejection of a delivered version is always recorded, and as what it is.
   claim if (old schedule).history.was_delivered(@version) {
-    match @news {
+    match @content {
       :accepted => succeeds and schedule.verdicts.get(@version) is some(:accepted)
       :rejected(_) => succeeds and schedule.verdicts.get(@version) is some(:rejected(_))
       :partly_rejected(_) => fails or schedule.verdicts.get(@version) is some(:partly_rejected(_))
@@ -53,7 +53,7 @@ pub fn Message.apply_to(self, edit schedule: Schedule) -> Int {
   }
 
   // A partial rejection counts just if each entry fits its version. Otherwise it changes nothing.
-  claim if @news is :partly_rejected(listed) {
+  claim if @content is :partly_rejected(listed) {
     if every item in listed.rejections { item.fits(old schedule, @version) } {
       if (old schedule).history.was_delivered(@version) { succeeds }
     } else {
@@ -63,7 +63,7 @@ pub fn Message.apply_to(self, edit schedule: Schedule) -> Int {
 
   // It never makes an amount accepted that an earlier one rejected. What it names is rejected too,
   // and nothing else is.
-  claim if succeeds and @news is :partly_rejected(listed) {
+  claim if succeeds and @content is :partly_rejected(listed) {
     schedule.verdicts.get(@version) is some(:partly_rejected(reasons)) and every slot: Slot {
       reasons.has(slot)
         == ((old schedule).rejects_by_name(@version, slot) or any item in listed.rejections {
@@ -74,7 +74,7 @@ pub fn Message.apply_to(self, edit schedule: Schedule) -> Int {
 
   day = schedule.day
   var left_out = 0
-  is_known = match @news {
+  is_known = match @content {
     :accepted => schedule.record_verdict(@version, :accepted)
     :rejected(refusal) => schedule.record_verdict(@version, :rejected(reason_text(refusal.reason)))
     :partly_rejected(listed) => {
@@ -118,7 +118,7 @@ pub fn Message.unknown_version(self) -> Unusable {
 }
 
 pub fn Message.summary(self) -> Text {
-  outcome: Text = match @news {
+  outcome: Text = match @content {
     :accepted => "was accepted"
     :rejected(refusal) => "was rejected ({reason_text(refusal.reason)})"
     :partly_rejected(listed) =>

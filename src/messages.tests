@@ -72,7 +72,7 @@ test "a partial rejection counts just if its version's document had each partner
     message = Message {
       day: schedule.day.date,
       version,
-      news: :partly_rejected(Rejections { rejections }),
+      content: :partly_rejected(Rejections { rejections }),
     }
 
     var told = copy schedule

@@ -1,5 +1,6 @@
 // Works out where one slot stands, from the versions and the answers to them. Nothing here is
-// stored, so the order in which the answers came makes no difference.
+// stored, so it makes no difference which version was answered first. The order of one version's
+// own verdicts does matter, and was settled by `Verdict.after` as they were recorded.
 import ./amounts { Amounts, Mw, Slot, amount_in }
 import ./cutoffs { Cutoff }
 import ./schedules { Figure, Schedule, Verdict }
@@ -148,6 +149,8 @@ fn Standing.awaits_answer(self) -> Bool { @state is :unanswered or @sent != @acc
 
 // What the partner declared, unless the operator has since accepted the same from us.
 pub fn unmet_figure(schedule: Schedule, slot: Slot) -> Figure? {
+  claim result == unmet_figure_after(schedule, schedule.history.delivered, slot)
+
   progress_of(schedule, slot).disputed
 }
 
@@ -202,7 +205,7 @@ data Progress {
 
 fn progress_of(schedule: Schedule, slot: Slot) -> Progress {
   claim result.accepted == accepted_amount(schedule.history.delivered, schedule.verdicts, slot)
-  claim result.disputed == unmet_amount(schedule, schedule.history.delivered, slot)
+  claim result.disputed == unmet_figure_after(schedule, schedule.history.delivered, slot)
   claim result.sent == schedule.history.newest_amount(slot)
   claim result.traded == amount_in(schedule.traded, slot)
   claim if result.accepted == amount_in(schedule.traded, slot) {
@@ -219,7 +222,7 @@ fn progress_of(schedule: Schedule, slot: Slot) -> Progress {
   for index, version in delivered {
     invariant progress.sent == amount_after(delivered[..index], slot)
     invariant progress.accepted == accepted_amount(delivered[..index], schedule.verdicts, slot)
-    invariant progress.disputed == unmet_amount(schedule, delivered[..index], slot)
+    invariant progress.disputed == unmet_figure_after(schedule, delivered[..index], slot)
     invariant progress.is_in_doubt == could_change(delivered[..index], schedule.verdicts, slot)
 
     progress.follow_version(version, slot)
@@ -302,7 +305,7 @@ pub spec fn holds_other(schedule: Schedule, slot: Slot) -> Bool {
 
 // What the partner declared, unless the operator accepted the same from us in the version that the
 // report is about, or a later one. What an earlier version had doesn't count.
-pub spec fn unmet_amount(schedule: Schedule, delivered: [Version], slot: Slot) -> Figure? {
+pub spec fn unmet_figure_after(schedule: Schedule, delivered: [Version], slot: Slot) -> Figure? {
   claim result is none or result == declared_for(schedule, slot)
 
   report = try schedule.reports.get(slot.partner)
@@ -314,11 +317,11 @@ pub spec fn unmet_amount(schedule: Schedule, delivered: [Version], slot: Slot) -
     return none
   }
 
-  unmet_amount(schedule, delivered[..delivered.size - 1], slot)
+  unmet_figure_after(schedule, delivered[..delivered.size - 1], slot)
 }
 
 pub spec fn is_disputed(schedule: Schedule, slot: Slot) -> Bool {
-  unmet_amount(schedule, schedule.history.delivered, slot) is some(theirs)
+  unmet_figure_after(schedule, schedule.history.delivered, slot) is some(theirs)
     and theirs != :exact(amount_in(schedule.traded, slot))
 }
 

@@ -79,7 +79,7 @@ test "a rejection counts only for the version that it names" {
   expect schedule.record_verdict(2, verdict) and schedule.record_verdict(4, :accepted)
   expect describe_versions(schedule) == "1 accepted, 2 {title}, 3-4 accepted"
 
-  // A second verdict takes back all that the first did.
+  // A rejection that follows an acceptance takes it back, for the versions that it repeats too.
   expect schedule.record_verdict(4, verdict)
   expect describe_versions(schedule) == "1 unanswered, 2 {title}, 3 unanswered, 4 {title}"
 }

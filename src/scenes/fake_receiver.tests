@@ -1,4 +1,4 @@
-// A receiver of alarms for the scenes. It checks the ticket's rules on each alarm that arrives, and
+// A receiver of alarms for the scenes. It checks README.md's rules on each alarm that arrives, and
 // reads the JSON without any of the keeper's code.
 import json { Json }
 import server/scenarios { FakeResponse, PeerRequest }

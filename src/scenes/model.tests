@@ -1,5 +1,5 @@
-// A plain model of three quarter hours with ALPHA, written from the rules in NOTES.md and with none
-// of the keeper's code. It supposes that each change is sent at once.
+// A plain model of three quarter hours with ALPHA, written from the rules in README.md and
+// NOTES.md, with none of the keeper's code. It supposes that each change is sent at once.
 import ../samples { at }
 
 // They aren't neighbors, so each has a row of its own in the status.
