@@ -4,8 +4,8 @@ import bytes { Bytes }
 import json { Json }
 import time
 import ./amounts { Slot }
+import ./items { Item, item_of }
 import ./levels { Finding, Level, Outlook }
-import ./risks { Item, item_of }
 import ./schedules { Schedule }
 import ./standings { holds_traded, is_disputed }
 

@@ -3,8 +3,7 @@ import ./amounts { Slot }
 import ./calendar { Day }
 import ./cutoffs { Cutoff }
 import ./schedules { Schedule }
-import ./standings { Standing, is_unlisted, standing_of }
-import ./status { mentioned_slots }
+import ./standings { Standing, is_unlisted, mentioned_slots, standing_of }
 
 // Lists go in this order.
 pub table Level | title: Str {

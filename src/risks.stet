@@ -1,13 +1,12 @@
 // Describes what's at risk or missed, for the back office.
 import json { Json }
-import time
 import unicode
 import zone
-import ./amounts { Partner }
 import ./calendar { quarter_hour }
 import ./energy { energy_of, total }
+import ./items { Item, item_of }
 import ./levels { Finding, Level }
-import ./status { describe_standing }
+import ./wording { describe_standing }
 
 // Each day's `risks` are in the status's order, so that neighbors are next to each other.
 pub fn describe_risks(risks: [Finding], market: zone.Zone) -> Text {
@@ -59,38 +58,6 @@ fn shares_row(earlier: Finding, later: Finding) -> Bool {
 }
 
 fn total_mwh(risks: [Finding]) -> Text { total(risks.map(risk => energy_of(risk.standing))).mwh() }
-
-// A quarter hour as other programs get it.
-pub data Item {
-  day: time.Date,
-  partner: Partner,
-  interval: Int,
-  level: Text,
-  fix_by: Moment,
-  mwh: json.RawJson,
-  status: Text,
-}
-
-pub Item is Json
-
-pub fn item_of(finding: Finding) -> Item {
-  claim every interval: Int {
-    if finding.day.is_interval(interval, finding.slot.start) and interval >= 1 {
-      result.interval == interval
-    }
-  }
-
-  Finding { day, slot, level, fix_by, standing } = finding
-  Item {
-    day: day.date,
-    partner: slot.partner,
-    interval: (slot.start - day.start) / quarter_hour + 1,
-    level: level.title,
-    fix_by,
-    mwh: json.RawJson.read_json(energy_of(standing).mwh()) else panic("a number is JSON"),
-    status: describe_standing(standing),
-  }
-}
 
 data Listing is Json { warnings: List<Text>, items: List<Item> }
 

@@ -1,9 +1,9 @@
 // Works out where one slot stands, from the versions and the answers to them. Nothing here is
 // stored, so it makes no difference which version was answered first. The order of one version's
 // own verdicts does matter, and was settled by `Verdict.after` as they were recorded.
-import ./amounts { Amounts, Mw, Slot, amount_in }
+import ./amounts { Amounts, Mw, Partner, Slot, amount_in }
 import ./cutoffs { Cutoff }
-import ./schedules { Figure, Schedule, Verdict }
+import ./schedules { Figure, Report, Schedule, Verdict }
 import ./versions { Version, amount_after }
 
 pub table Group | title: Str {
@@ -190,6 +190,45 @@ fn is_rejected(schedule: Schedule, slot: Slot) -> Bool {
   }
 
   false
+}
+
+// Returns the slots that a trade, a version or a report gives an amount, by partner and then by
+// time. Any other is agreed.
+pub fn mentioned_slots(schedule: Schedule) -> List<Slot> {
+  claim every slot: Slot { result.has(slot) or is_unlisted(schedule, slot) }
+
+  var slots = Set.of(schedule.traded.keys())
+  slots.extend(schedule.history.newest_amounts().keys())
+  for partner, report in schedule.reports {
+    invariant every slot: Slot {
+      slots.has(slot)
+        or is_unlisted(schedule, slot)
+        or (_rest.has(slot.partner) and declared_for(schedule, slot) is not none)
+    }
+
+    add_declared(edit slots, partner, report)
+  }
+
+  slots.keys().sorted_by(slot => (slot.partner[..], slot.start))
+}
+
+fn add_declared(edit slots: Set<Slot>, partner: Partner, report: Report) {
+  claim every slot: Slot {
+    slots.has(slot)
+      == ((old slots).has(slot) or (slot.partner == partner and report.declared.has(slot.start)))
+  }
+
+  for start, _ in report.declared {
+    invariant every slot: Slot {
+      slots.has(slot)
+        == ((old slots).has(slot)
+          or (slot.partner == partner
+            and report.declared.has(slot.start)
+            and not _rest.has(slot.start)))
+    }
+
+    slots.add(Slot { partner, start })
+  }
 }
 
 // What a run of versions has done to a slot.

@@ -1,8 +1,9 @@
-import ./schedules { Verdict }
+import ./amounts { Mw, Slot }
 import ./samples {
   amounts_at, at, day_of, deliver, report_of, schedule_with, slot_at, today, usual_cutoff,
   zone_named,
 }
+import ./schedules { Verdict }
 
 test "a day shows what's agreed, pending, to fix and too late" {
   var pairs: List<(Str, Mw)> = [
