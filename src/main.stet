@@ -18,7 +18,7 @@ import ./amounts { Partner, Slot }
 import ./announcer { Announcer }
 import ./book { Book, NettedDays }
 import ./cutoffs { Cutoff, Notice }
-import ./health { health_of }
+import ./health { Health, health_of }
 import ./keeper { Keeper }
 import ./levels { Finding, Outlook, Threshold, default_warn, default_warn_pending }
 import ./operator { Operator }
@@ -236,21 +236,35 @@ fn record_start(
   cutoff
 }
 
-fn dates_shown(folder: StateFolder, chosen: time.Date?, today: time.Date) -> List<time.Date> {
-  if chosen is some(date) { [date] } else { folder.dates_from(today) }
+// A state folder as `status` and `risks` find it, whether or not a keeper is running.
+data View {
+  folder: StateFolder,
+  overview: Overview,
+  market: zone.Zone,
+  now: Moment,
+  health: Health,
 }
 
-fn show_status(options: StatusOptions) {
-  folder = StateFolder { top: options.state.path() }
+fn View.open(state: cli.File) -> View {
+  folder = StateFolder { top: state.path() }
   overview = folder.existing_overview()
   market = zone_named(overview.zone_name)
   now = overview.time_at(Clock.now())
+  View { folder, overview, market, now, health: health_of(folder, overview, market, now) }
+}
 
-  io.write_stdout(health_of(folder, overview, market, now).describe())
+// Returns the chosen date, or else those that have a schedule from today on.
+fn View.dates(self, chosen: time.Date?) -> List<time.Date> {
+  if chosen is some(date) { [date] } else { @folder.dates_from(@market.to_local(@now).date) }
+}
 
-  days = dates_shown(folder, options.day, market.to_local(now).date).map(date => {
-    schedule = folder.schedule(date) else return "{date} has no schedule\n"
-    describe_day(schedule, market, overview.cutoff(), now)
+fn show_status(options: StatusOptions) {
+  view = View.open(options.state)
+  io.write_stdout(view.health.describe())
+
+  days = view.dates(options.day).map(date => {
+    schedule = view.folder.schedule(date) else return "{date} has no schedule\n"
+    describe_day(schedule, view.market, view.overview.cutoff(), view.now)
   })
 
   io.write_stdout(
@@ -283,25 +297,23 @@ fn show_risks(options: RisksOptions) -> u8 {
       and seen.warn_pending == saved.warn_pending
   }
 
-  folder = StateFolder { top: options.state.path() }
-  overview = folder.existing_overview()
-  market = zone_named(overview.zone_name)
-  now = overview.time_at(Clock.now())
-  keeper_health = health_of(folder, overview, market, now)
-  outlook = Outlook { ..overview.outlook(now), warn: options.within else overview.warn }
+  view = View.open(options.state)
+  outlook = Outlook {
+    ..view.overview.outlook(view.now),
+    warn: options.within else view.overview.warn,
+  }
 
-  dates = dates_shown(folder, options.day, market.to_local(now).date)
-  found = risks_on(folder, dates, outlook, options.partner)
+  found = risks_on(view.folder, view.dates(options.day), outlook, options.partner)
 
   io.write_stdout(
     if options.json {
-      risks_as_json(keeper_health.warnings, found)
+      risks_as_json(view.health.warnings, found)
     } else {
-      keeper_health.describe() + describe_risks(found, market)
+      view.health.describe() + describe_risks(found, view.market)
     }
   )
 
-  if not keeper_health.is_working { return 4 }
+  if not view.health.is_working { return 4 }
   if found.any(risk => risk.level is :at_risk) { 3 } else { 0 }
 }
 
