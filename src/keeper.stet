@@ -3,25 +3,26 @@ import error
 import tasks
 import time
 import zone
-import ./failures { Failures, Job }
+import ./amounts { Slot }
 import ./announcer { Announcer }
 import ./book { Book, apply_trades }
 import ./calendar { Day }
 import ./daily { DailyDuty }
 import ./documents { outgoing_document }
 import ./duties { log, try_each }
+import ./failures { Failures, Job }
 import ./messages { Unusable, read_message }
 import ./operator { Envelope, Operator }
 import ./receipts { Receipts }
 import ./receiver { Receiver }
 import ./reminders { due_reminders }
-import ./schedules { Schedule, Timing }
+import ./schedules { Schedule }
 import ./state { StateFolder }
 import ./steady_clock { check_machine_clock, now }
+import ./timing { Timing }
 import ./trade_watch { TradeWatch }
 import ./trades { net }
 import ./versions { Version, amount_after }
-import ./amounts { Slot }
 
 const tick = 1s
 const slow_tick = 5s

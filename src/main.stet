@@ -13,11 +13,11 @@ import sockets
 import time
 import tzdata
 import zone
-import ./failures { FailureBoard, Failures }
 import ./amounts { Partner, Slot }
 import ./announcer { Announcer }
 import ./book { Book, NettedDays }
 import ./cutoffs { Cutoff, Notice }
+import ./failures { FailureBoard, Failures }
 import ./health { Health, health_of }
 import ./keeper { Keeper }
 import ./levels { Finding, Outlook, Threshold, default_warn, default_warn_pending }
@@ -25,10 +25,11 @@ import ./operator { Operator }
 import ./receipts { ReceiptLog, Receipts }
 import ./receiver { Receiver }
 import ./risks { describe_risks, risks_as_json }
-import ./schedules { Patience, Resend, Schedule, Timing }
+import ./schedules { Schedule }
 import ./state { Overview, StateFolder, Turns }
 import ./status { describe_day }
 import ./steady_clock { SteadyClock, Time }
+import ./timing { Patience, Resend, Timing }
 import ./versions { History }
 
 // Keeps a grid operator's copy of a power schedule current as trades change.

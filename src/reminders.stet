@@ -2,9 +2,10 @@
 import json { Json }
 import ./amounts { Mw, Partner, Slot, amount_in }
 import ./cutoffs { Cutoff }
-import ./schedules { Figure, Schedule, Timing }
+import ./schedules { Figure, Schedule }
 import ./standings { declared_for, standing_of }
 import ./steady_clock { has_waited }
+import ./timing { Timing }
 
 // `interval` counts the day's quarter hours from 1, and `fix_by` is its cutoff.
 pub data Dispute { interval: Int, ours: Mw, theirs: json.RawJson, fix_by: Moment }

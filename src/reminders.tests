@@ -1,7 +1,7 @@
 import ./samples { amounts_at, at, report_of, schedule_with, usual_cutoff }
 
 fn due_at(schedule: Schedule, clock: Str) -> List<Reminder> {
-  due_reminders(schedule, samples.timing, at(clock))
+  due_reminders(schedule, samples.usual_timing, at(clock))
 }
 
 fn disputed_schedule() -> Schedule {
@@ -23,7 +23,7 @@ test "reminders are spaced out, apart from a last call" {
   var schedule = disputed_schedule()
   for (last, next) in [("09:00", "09:10"), ("09:38", "09:40"), ("09:40", "09:50")] {
     schedule.reminded_at["ALPHA"] = at(last)
-    expect due_reminders(schedule, samples.timing, at(next) - 1s).is_empty()
+    expect due_reminders(schedule, samples.usual_timing, at(next) - 1s).is_empty()
     expect due_at(schedule, next).size == 1
   }
 }
@@ -48,13 +48,15 @@ test "no saved time puts off a reminder, an offer or a change for longer" (saved
   now = at("09:00")
   var schedule = disputed_schedule()
   schedule.reminded_at["ALPHA"] = saved
-  expect [now, now + 10m].any(moment => due_reminders(schedule, samples.timing, moment).size == 1)
+  expect [now, now + 10m].any(
+    moment => due_reminders(schedule, samples.usual_timing, moment).size == 1
+  )
 
   schedule.set_traded(amounts_at([("10:00", 5), ("20:00", 5)]), usual_cutoff, saved)
-  expect [now, now + 30m].any(moment => schedule.is_version_due(samples.timing, moment))
+  expect [now, now + 30m].any(moment => schedule.is_version_due(samples.usual_timing, moment))
 
   var rejected = schedule_with([("10:00", 5)])
   rejected.history.issue(rejected.traded, usual_cutoff, saved)
   expect rejected.record_verdict(2, :rejected("no"))
-  expect [now, now + 10m].any(moment => rejected.is_version_due(samples.timing, moment))
+  expect [now, now + 10m].any(moment => rejected.is_version_due(samples.usual_timing, moment))
 }

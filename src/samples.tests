@@ -6,7 +6,8 @@ import ./amounts { Amounts, Mw, Partner, Slot }
 import ./calendar { Day }
 import ./cutoffs { Cutoff }
 import ./levels { Outlook }
-import ./schedules { Figure, Report, Schedule, Timing }
+import ./schedules { Figure, Report, Schedule }
+import ./timing { Timing }
 
 pub fn zone_named(name: Str) -> zone.Zone { tzdata.load(name) else panic("that's a zone") }
 
@@ -38,12 +39,12 @@ pub fn amounts_at(pairs: [(Str, Mw)]) -> Amounts {
 }
 
 pub const usual_cutoff = Cutoff { notice: 15m }
-pub const timing = Timing { cutoff: usual_cutoff, lead: 5m, gather: 30m, chase: 10m }
+pub const usual_timing = Timing { cutoff: usual_cutoff, lead: 5m, gather: 30m, chase: 10m }
 
 // Sets the trades, and delivers a version that has them.
 pub fn deliver(edit schedule: Schedule, clock: Str, pairs: [(Str, Mw)]) {
-  schedule.set_traded(amounts_at(pairs), timing.cutoff, at(clock))
-  schedule.history.issue(schedule.traded, timing.cutoff, at(clock))
+  schedule.set_traded(amounts_at(pairs), usual_cutoff, at(clock))
+  schedule.history.issue(schedule.traded, usual_cutoff, at(clock))
   schedule.history.confirm(schedule.history.last_number)
 }
 

@@ -9,53 +9,9 @@ import ./standings {
   waits_for_answer,
 }
 import ./steady_clock { has_waited }
+import ./timing { Timing }
+import ./verdicts { Verdict }
 import ./versions { History, amount_after }
-
-pub data Timing {
-  cutoff: Cutoff,
-  lead: Duration,          // before a cutoff, when gathering stops
-  gather: Duration,        // the longest that a change waits for others
-  chase: Duration,         // between reminders, and between offers of a rejected amount
-  resend: Resend? = none,  // before a version that has no verdict is repeated
-}
-
-pub type Patience = Duration where 10s <= it <= 24h
-
-pub data Resend { span: Patience, run_began: Moment }
-
-// A time of issue that lies ahead came from an earlier run, whose clock was ahead of this one's.
-// Such a version may be only seconds old, but it's at least as old as this run.
-fn Resend.has_waited(self, issued_at: Moment, now: Moment) -> Bool {
-  now >= (if issued_at > now { @run_began } else { issued_at }) + @span
-}
-
-// The operator's answer to one version. Each Text is its reason for a rejection.
-pub type Verdict = accepted | partly_rejected(Map<Slot, Text>) | rejected(Text)
-
-pub fn Verdict.reason_against(self, slot: Slot) -> Text? {
-  match self {
-    :accepted => none
-    :partly_rejected(reasons) => reasons.get(slot)
-    :rejected(reason) => reason
-  }
-}
-
-// A partial rejection adds to another of the same version. Any other verdict replaces the earlier.
-pub fn Verdict.after(self, earlier: Verdict?) -> Verdict {
-  // An amount that's named twice has the later reason.
-  claim if self is :partly_rejected(added) and earlier is some(:partly_rejected(known)) {
-    result is :partly_rejected(reasons)
-      and every slot: Slot { reasons.get(slot) == (added.get(slot) else known.get(slot)) }
-  } else {
-    identical(result, self)
-  }
-
-  :partly_rejected(added) = self else return self
-  some(:partly_rejected(known)) = earlier else return self
-  var reasons = copy known
-  for slot, reason in added { reasons[slot] = reason }
-  :partly_rejected(reasons)
-}
 
 // What a partner declared. One that isn't an Mw, such as 3.3333, is kept as the operator's JSON.
 // Rounding it could make it equal ours, and hide the mismatch.

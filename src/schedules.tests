@@ -1,12 +1,13 @@
 import ./amounts { Mw }
 import ./samples { amounts_at, at, day_of, deliver, schedule_with, today, usual_cutoff }
+import ./timing { Resend }
 import ./versions { Version }
 
 fn Schedule.trade(edit self, clock: Str, pairs: [(Str, Mw)]) {
   @set_traded(amounts_at(pairs), usual_cutoff, at(clock))
 }
 
-fn Schedule.is_due_at(self, clock: Str) -> Bool { @is_version_due(samples.timing, at(clock)) }
+fn Schedule.is_due_at(self, clock: Str) -> Bool { @is_version_due(samples.usual_timing, at(clock)) }
 
 test "a day's first version goes as soon as there's something to send" {
   var schedule = Schedule { day: day_of(today) }
@@ -39,7 +40,7 @@ test "a change that's undone needs no version" {
 test "a version holds up the next while it's outgoing, and is replaced at once if it's lost" {
   var schedule = schedule_with([("20:00", 5)])
   schedule.trade("09:00", [("20:00", 6)])
-  schedule.issue_if_due(samples.timing, at("09:30"))
+  schedule.issue_if_due(samples.usual_timing, at("09:30"))
   schedule.trade("09:31", [("20:00", 7)])
   expect not schedule.is_due_at("12:00")
   schedule.history.withdraw(2)
@@ -50,7 +51,7 @@ test "a verdict counts only for a version that was sent" {
   var schedule = schedule_with([("20:00", 5)])
   expect not schedule.record_verdict(each(-1, 0, 2), :accepted)
   schedule.trade("09:00", [("20:00", 6)])
-  schedule.issue_if_due(samples.timing, at("09:30"))
+  schedule.issue_if_due(samples.usual_timing, at("09:30"))
 
   expect schedule.record_verdict(1, :accepted)
   expect schedule.verdicts.keys() == [1] and schedule.history.outgoing?.number == 2
@@ -60,7 +61,7 @@ test "a verdict counts only for a version that was sent" {
 test "a mismatch that overtakes the reply to our call is kept" {
   var schedule = schedule_with([("20:00", 5)])
   schedule.trade("09:00", [("20:00", 6)])
-  schedule.issue_if_due(samples.timing, at("09:30"))
+  schedule.issue_if_due(samples.usual_timing, at("09:30"))
   report = samples.report_of(2, [("20:00", 0)])
   expect schedule.record_report("ALPHA", report) and schedule.reports["ALPHA"] == report
 }
@@ -76,7 +77,7 @@ test "a rejected amount is offered again, until its cutoff" {
 // ## Repeats
 
 const resending = Timing {
-  ..samples.timing,
+  ..samples.usual_timing,
   resend: Resend { span: 2m, run_began: Moment.epoch() },
 }
 

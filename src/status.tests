@@ -3,7 +3,7 @@ import ./samples {
   amounts_at, at, day_of, deliver, report_of, schedule_with, slot_at, today, usual_cutoff,
   zone_named,
 }
-import ./schedules { Verdict }
+import ./verdicts { Verdict }
 
 test "a day shows what's agreed, pending, to fix and too late" {
   var pairs: List<(Str, Mw)> = [
