@@ -1,4 +1,4 @@
-import ./schedules { Figure }
+import ./reports { Figure }
 
 fn energy_with(traded: Mw, accepted: Mw, declared: Figure? = none) -> Energy {
   energy_of(Standing { state: :mismatch, is_open: true, traded, sent: traded, accepted, declared })

@@ -3,7 +3,8 @@ import json { Json }
 import time
 import ./amounts { Mw, Partner, Slot }
 import ./calendar { Day }
-import ./schedules { Figure, Report, Schedule }
+import ./reports { Figure, Report }
+import ./schedules { Schedule }
 import ./standings { unmet_figure }
 import ./versions { History }
 

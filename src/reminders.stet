@@ -2,7 +2,8 @@
 import json { Json }
 import ./amounts { Mw, Partner, Slot, amount_in }
 import ./cutoffs { Cutoff }
-import ./schedules { Figure, Schedule }
+import ./reports { Figure }
+import ./schedules { Schedule }
 import ./standings { declared_for, standing_of }
 import ./steady_clock { has_waited }
 import ./timing { Timing }

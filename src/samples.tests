@@ -6,7 +6,8 @@ import ./amounts { Amounts, Mw, Partner, Slot }
 import ./calendar { Day }
 import ./cutoffs { Cutoff }
 import ./levels { Outlook }
-import ./schedules { Figure, Report, Schedule }
+import ./reports { Figure, Report }
+import ./schedules { Schedule }
 import ./timing { Timing }
 
 pub fn zone_named(name: Str) -> zone.Zone { tzdata.load(name) else panic("that's a zone") }

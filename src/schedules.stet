@@ -1,9 +1,9 @@
 // All that's known about one delivery day, and when its next version is due.
 import bytes { Bytes }
-import json
-import ./amounts { Amounts, Mw, Partner, Slot, amount_in }
+import ./amounts { Amounts, Partner, Slot, amount_in }
 import ./calendar { Day }
 import ./cutoffs { Cutoff }
+import ./reports { Report }
 import ./standings {
   accepted_amount, held_instead, holds_traded, is_answer_awaited, is_traded_held, stands_rejected,
   waits_for_answer,
@@ -12,31 +12,6 @@ import ./steady_clock { has_waited }
 import ./timing { Timing }
 import ./verdicts { Verdict }
 import ./versions { History, amount_after }
-
-// What a partner declared. One that isn't an Mw, such as 3.3333, is kept as the operator's JSON.
-// Rounding it could make it equal ours, and hide the mismatch.
-pub type Figure = exact(Mw) | other(Text)
-
-// All the quarter hours in which one partner declared something other than one of our versions.
-// The amounts have our sign, so they'd equal ours if they matched.
-pub data Report { version: Int, declared: Map<Moment, Figure> }
-
-pub Report is Bytes {
-  version = 2
-  fn upgrade(take old: ReportV1) -> Report {
-    var declared = Map<Moment, Figure>()
-    for start, mw in old.declared { declared[start] = :exact(mw) }
-    Report { version: old.version, declared }
-  }
-}
-
-data ReportV1 { version: Int, declared: Map<Moment, Mw> }
-
-pub ReportV1 is Bytes
-
-pub fn Report.is_damaged(self) -> Bool {
-  @declared.any((_, figure) => figure is :other(text) and json.RawJson.read_json(text) is none)
-}
 
 pub data Schedule {
   day: Day,

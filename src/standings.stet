@@ -3,7 +3,8 @@
 // own verdicts does matter, and was settled by `Verdict.after` as they were recorded.
 import ./amounts { Amounts, Mw, Partner, Slot, amount_in }
 import ./cutoffs { Cutoff }
-import ./schedules { Figure, Report, Schedule }
+import ./reports { Figure, Report }
+import ./schedules { Schedule }
 import ./verdicts { Verdict }
 import ./versions { Version, amount_after }
 

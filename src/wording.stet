@@ -1,6 +1,6 @@
 // The words for a quarter hour's standing, which the status, the risks and the alarms share.
 import ./amounts { Mw }
-import ./schedules { Figure }
+import ./reports { Figure }
 import ./standings { Standing }
 
 pub fn describe_standing(standing: Standing) -> Text {
