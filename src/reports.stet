@@ -20,6 +20,7 @@ pub Report is Bytes {
   }
 }
 
+// An earlier release saved only amounts that are whole kilowatts.
 data ReportV1 { version: Int, declared: Map<Moment, Mw> }
 
 pub ReportV1 is Bytes

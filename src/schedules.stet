@@ -3,6 +3,7 @@ import bytes { Bytes }
 import ./amounts { Amounts, Partner, Slot, amount_in }
 import ./calendar { Day }
 import ./cutoffs { Cutoff }
+import ./old_formats { ScheduleV1 }
 import ./reports { Report }
 import ./standings {
   accepted_amount, held_instead, holds_traded, is_answer_awaited, is_traded_held, stands_rejected,
@@ -38,32 +39,6 @@ pub Schedule is Bytes {
       reminded_at: old.reminded_at,
     }
   }
-}
-
-// Its verdicts may include partial rejections that name a partner whom their version didn't list.
-data ScheduleV1 {
-  day: Day,
-  history: History = History(),
-  traded: Amounts = Map(),
-  gathering_since: Moment = Moment.epoch(),
-  verdicts: Map<Int, Verdict> = Map(),
-  reports: Map<Partner, Report> = Map(),
-  reminded_at: Map<Partner, Moment> = Map(),
-}
-
-pub ScheduleV1 is Bytes
-
-fn ScheduleV1.fitting_verdicts(self) -> Map<Int, Verdict> {
-  var verdicts = copy @verdicts, listed = Set<Partner>()
-  for version in @history.delivered {
-    version.add_partners_to(edit listed)
-    if @verdicts.get(version.number) is some(:partly_rejected(reasons))
-        and reasons.any((slot, _) => not listed.has(slot.partner)) {
-      verdicts.swap_remove(version.number)
-    }
-  }
-
-  verdicts
 }
 
 pub fn Schedule.set_traded(edit self, traded: Amounts, cutoff: Cutoff, now: Moment) {

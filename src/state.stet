@@ -6,10 +6,11 @@ import io
 import semaphore
 import time
 import ./alarms { Announced, Outbox }
-import ./failures { Job }
 import ./calendar { Day }
 import ./cutoffs { Cutoff, Notice }
+import ./failures { Job }
 import ./levels { Outlook, Threshold, default_warn, default_warn_pending }
+import ./old_formats { OverviewV1 }
 import ./schedules { Schedule }
 
 // Changes take turns, since other tasks run while one is being saved.
@@ -50,21 +51,6 @@ pub Overview is Bytes {
 
   failures as "alerts"
 }
-
-// It had one failure for all of a duty's days.
-data OverviewV1 {
-  zone_name: Text,
-  notice: Duration,
-  closed_through: Moment? = none,
-  heartbeat: Moment? = none,
-  last_message: Int = 0,
-  last_ignored: (Moment, Text)? = none,
-  alerts: Map<Text, Text> = Map(),
-  warn: Threshold = default_warn,
-  warn_pending: Threshold = default_warn_pending,
-}
-
-pub OverviewV1 is Bytes { notice as "cutoff" }
 
 pub fn Overview.cutoff(self) -> Cutoff {
   notice = Notice.of(@notice) else fail error.other("the saved cutoff is damaged")
