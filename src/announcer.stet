@@ -2,12 +2,11 @@
 // for the receiver.
 import tasks
 import time
-import zone
 import ./alarms { Outbox, level_changes }
-import ./failures { Failures, by_duty }
-import ./book { apply_trades }
+import ./book { Book }
 import ./calendar { Day }
 import ./duties { SomeFailed, log }
+import ./failures { Failures, by_duty }
 import ./levels { Finding, Outlook }
 import ./receiver { Receiver }
 import ./state { StateFolder }
@@ -18,24 +17,24 @@ const pause = 2s
 const retry_pause = 5s
 
 // With no receiver it still runs, which clears an earlier run's failure.
-pub data Announcer { folder: StateFolder, receiver: Receiver?, market: zone.Zone }
+pub data Announcer { book: Book, receiver: Receiver? }
 
 // Returns when the task is canceled.
 pub fn Announcer.run(self) {
   // This leaves time for the first two looks at the trades, but doesn't wait for a share that
   // hangs.
   if tasks.sleep(pause) is not :woke { return }
-  duties.repeat(@folder, duty, pause, retry_pause, () => @send_alarms())
+  duties.repeat(@book.folder, duty, pause, retry_pause, () => @send_alarms())
 }
 
 // Sends alarms until there's nothing more to tell.
 fn Announcer.send_alarms(self) {
   destination = @receiver else return
-  var outbox = @folder.outbox()
+  var outbox = @book.folder.outbox()
   loop {
     @deliver(edit outbox, destination)
 
-    overview = @folder.existing_overview()
+    overview = @book.folder.existing_overview()
     failing = by_duty(Failures.all()).keys().filter(name => name != duty).sorted()
     Survey { changes, unreadable_days } = @survey(overview.outlook(now()))
     outbox.issue_if_due(failing, changes)
@@ -63,29 +62,29 @@ fn Announcer.deliver(self, edit outbox: Outbox, destination: Receiver) {
   alarm = outbox.outgoing else return
 
   // A retry saves it too, since what was read may come from a save that never synced.
-  @folder.save_outbox(outbox)
+  @book.folder.save_outbox(outbox)
   destination.post(alarm)
   log("sent alarm {alarm.id}")
 
   // It stays outgoing until all of it is recorded, so a crash in between only repeats it.
   for date, levels in alarm.levels {
-    var announced = @folder.announced(date)
+    var announced = @book.folder.announced(date)
     announced.record(levels)
-    @folder.save_announced(date, announced)
+    @book.folder.save_announced(date, announced)
   }
 
   outbox.confirm()
-  @folder.save_outbox(outbox)
+  @book.folder.save_outbox(outbox)
 }
 
 // A day that can't be read is listed with its reason, and doesn't silence the others.
 data Survey { changes: List<Finding> = [], unreadable_days: List<Text> = [] }
 
 fn Announcer.survey(self, outlook: Outlook) -> Survey {
-  today = @market.to_local(outlook.now).date
+  today = @book.market.to_local(outlook.now).date
   yesterday = today.plus_days(-1) else panic("the clock is at the start of the calendar")
   var survey = Survey {}
-  for date in @folder.dates_from(yesterday) {
+  for date in @book.folder.dates_from(yesterday) {
     survey.changes.append(@changes_on(date, outlook)) catch e {
       survey.unreadable_days.push("{date}: {e}")
     }
@@ -95,11 +94,13 @@ fn Announcer.survey(self, outlook: Outlook) -> Survey {
 }
 
 fn Announcer.changes_on(self, date: time.Date, outlook: Outlook) -> List<Finding> {
-  announced = @folder.announced(date)
+  announced = @book.folder.announced(date)
 
   // Reading a month of large days every few seconds would slow the other duties.
-  if announced.levels.is_empty() and not outlook.is_near(Day(date, @market).start) { return [] }
-  var schedule = @folder.schedule(date) else return []
-  apply_trades(edit schedule, outlook.cutoff, outlook.now)  // Its file may just have been replaced.
+  if announced.levels.is_empty() and not outlook.is_near(Day(date, @book.market).start) {
+    return []
+  }
+
+  schedule = @book.read(date) else return []
   level_changes(schedule, announced, outlook)
 }

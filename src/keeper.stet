@@ -2,15 +2,13 @@
 import error
 import tasks
 import time
-import zone
 import ./amounts { Slot }
 import ./announcer { Announcer }
-import ./book { Book, apply_trades }
+import ./book { Book }
 import ./calendar { Day }
 import ./daily { DailyDuty }
 import ./documents { outgoing_document }
 import ./duties { log, try_each }
-import ./failures { Failures, Job }
 import ./messages { Unusable, read_message }
 import ./operator { Envelope, Operator }
 import ./receipts { Receipts }
@@ -20,141 +18,76 @@ import ./schedules { Schedule }
 import ./state { StateFolder }
 import ./steady_clock { check_machine_clock, now }
 import ./timing { Timing }
-import ./trade_watch { TradeWatch }
-import ./trades { net }
+import ./trade_reader { TradeReader }
 import ./versions { Version, amount_after }
 
 const tick = 1s
 const slow_tick = 5s
 
 pub data Keeper {
-  folder: StateFolder,
+  book: Book,
   trade_file: Path,
   operator: Operator,
   receiver: Receiver?,
-  market: zone.Zone,
   timing: Timing,
-  days_ahead: Size,
 }
 
 // Returns when the task is canceled.
 pub fn Keeper.run(self) {
-  alarms = Announcer { folder: @folder, receiver: @receiver, market: @market }
+  alarms = Announcer { book: @book, receiver: @receiver }
   _ = tasks.all(() => @keep_schedules(), () => alarms.run())
 }
 
 fn Keeper.keep_schedules(self) {
-  reading = Job { duty: "reading trades" }
-  var booking = Booking { watch: TradeWatch(@trade_file, Failures.all().get(reading)) }
-
   // The trades may have changed while no keeper ran, so they get their two looks before anything is
   // sent.
-  tasks.cancel_when(
-    () => {
-      _ = duties.attempt(@folder, reading, () => @follow_trades(edit booking))
-      if tasks.sleep(tick) is not :woke { return }
-      _ = duties.attempt(@folder, reading, () => @follow_trades(edit booking))
-    },
-    () => @check_days(),
-  )
+  var reader = TradeReader(@book, @trade_file)
+  tasks.cancel_when(() => reader.take_first_looks(), () => @check_days())
 
   _ = tasks.all(
-    () => {
-      if tasks.sleep(tick) is not :woke { return }  // Without a pause, any file would seem steady.
-      duties.repeat(@folder, reading.duty, tick, () => @follow_trades(edit booking))
-    },
+    () => reader.run(),
     () => @send_versions(),
     () => {
       var settled = Set<time.Date>()
-      duties.repeat(@folder, "settling past days", slow_tick, () => @settle_past_days(edit settled))
+      duties.repeat(
+        @book.folder,
+        "settling past days",
+        slow_tick,
+        () => @settle_past_days(edit settled),
+      )
     },
     () => {
       var unnumbered = Set<Text>()
-      duties.repeat(@folder, "reading messages", slow_tick, () => @follow_messages(edit unnumbered))
+      duties.repeat(
+        @book.folder,
+        "reading messages",
+        slow_tick,
+        () => @follow_messages(edit unnumbered),
+      )
     },
     () => @chase_partners(),
-    () => duties.repeat(@folder, "keeping time", slow_tick, () => @keep_time()),
+    () => duties.repeat(@book.folder, "keeping time", slow_tick, () => @keep_time()),
   )
 }
-
-fn Keeper.today(self) -> time.Date { @market.to_local(now()).date }
 
 // A keeper that's frozen or can't write can't report a failure, but its heartbeat gets old.
 fn Keeper.keep_time(self) {
-  @folder.change_overview((edit overview) => overview.heartbeat = now())
+  @book.folder.change_overview((edit overview) => overview.heartbeat = now())
   check_machine_clock()
-}
-
-// ## Trades
-
-// `booked_dates` are those for which the watch's trades have been netted and saved.
-data Booking { watch: TradeWatch, booked_dates: List<time.Date> = [] }
-
-fn Keeper.follow_trades(self, edit booking: Booking) {
-  has_changed = booking.watch.look() catch e {
-    @book(edit booking)  // A new day still gets the last good trades.
-    fail e
-  }
-
-  if has_changed { booking.booked_dates.clear() }
-  @book(edit booking)
-}
-
-fn Keeper.book(self, edit booking: Booking) {
-  trades = booking.watch.trades else return
-  dates = @dates_in_view()
-  if dates == booking.booked_dates { return }
-  Book.keep_only(dates)
-  try_each(dates, date => {
-    Book.set(date, Frozen.of(net(trades, Day(date, @market))))
-    _ = @booked_schedule(date)
-  })
-
-  booking.booked_dates = dates
-}
-
-fn Keeper.dates_in_view(self) -> List<time.Date> {
-  closing = @market.to_local(now() + @timing.cutoff.notice).date
-  last = closing.plus_days(@days_ahead) else panic("the clock is at the end of the year 9999")
-  var dates = @today().through(last)
-
-  // An earlier run may have looked further ahead. Such a day stays in view if its file is removed.
-  for date in @folder.dates() + Book.dates() {
-    if date >= @today() { dates.push_unique(date) }
-  }
-
-  dates
-}
-
-// Returns the day's saved schedule, after saving the book's amounts in it if it has others.
-fn Keeper.booked_schedule(self, date: time.Date) -> Schedule? {
-  claim if succeeds {
-    (last StateFolder.schedule returned kept and identical(result, kept))
-      or (last StateFolder.change_schedule returned changed and identical(result, some(changed)))
-  }
-
-  saved = @folder.schedule(date)
-  traded = Book.traded_on(date) else return saved
-  if traded.value == (saved?.traded else Map()) { return saved }
-  if saved is none { @folder.remake_days() }
-  @folder.change_schedule(
-    Day(date, @market),
-    (edit schedule) => apply_trades(edit schedule, @timing.cutoff, now()),
-  )
 }
 
 // ## Versions
 
 fn Keeper.sending(self) -> DailyDuty {
-  DailyDuty { folder: @folder, market: @market, duty: "sending versions", pause: tick }
+  DailyDuty { folder: @book.folder, market: @book.market, duty: "sending versions", pause: tick }
 }
 
 // Warns of a backup even while the first looks at the trades hang. It runs until it's canceled.
 fn Keeper.check_days(self) {
   @sending().run(
-    () => @dates_in_view(),
+    () => @book.dates_in_view(),
     date => {
-      @check_records(@folder.schedule(date) else Schedule { day: Day(date, @market) })
+      @check_records(@book.read(date) else Schedule { day: Day(date, @book.market) })
       _ = tasks.sleep(forever)  // Nothing has been sent, so this mustn't end the day's failure.
     },
   )
@@ -162,7 +95,7 @@ fn Keeper.check_days(self) {
 
 fn Keeper.send_versions(self) {
   @sending().run(
-    () => @dates_in_view(),
+    () => @book.dates_in_view(),
     date => tasks.cancel_when(() => @tend_day(date), () => @keep_booked(date)),
   )
 }
@@ -170,15 +103,15 @@ fn Keeper.send_versions(self) {
 // The day's file may be replaced while a call hangs. Its next round reports any failure here.
 fn Keeper.keep_booked(self, date: time.Date) {
   while tasks.sleep(slow_tick) is :woke {
-    _ = @booked_schedule(date) catch _ {}
+    _ = @book.save_trades(date) catch _ {}
   }
 }
 
 // An outage may have left a version in doubt on a day that has ended. Such a day gets no new
 // version, so once it's in `settled` it needn't be read again.
 fn Keeper.settle_past_days(self, edit settled: Set<time.Date>) {
-  today = @today()
-  for date in reverse @folder.dates() {
+  today = @book.today()
+  for date in reverse @book.folder.dates() {
     if date < today and not settled.has(date) {
       @tend_day(date)
       settled.add(date)
@@ -190,20 +123,20 @@ fn Keeper.settle_past_days(self, edit settled: Set<time.Date>) {
 fn Keeper.tend_day(self, date: time.Date) {
   // A version that may still be on its way is never given up.
   claim before Keeper.settle_expired(_, _, number) {
-    last Keeper.booked_schedule returned some(kept)
+    last Book.save_trades returned some(kept)
       and kept.history.outgoing is some(doubtful)
       and doubtful.number == number
       and last now returned moment
       and moment >= doubtful.valid_until
   }
 
-  var schedule = @booked_schedule(date) else Schedule { day: Day(date, @market) }
+  var schedule = @book.save_trades(date) else Schedule { day: Day(date, @book.market) }
   if schedule.history.outgoing is some(version) and now() >= version.valid_until {
     schedule = @settle_expired(schedule.day, version.number)
   }
 
   is_due = schedule.is_version_due(@timing, now())
-  if date >= @today() { @check_records(schedule, is_due) }
+  if date >= @book.today() { @check_records(schedule, is_due) }
 
   if schedule.history.outgoing is some(version) {
     if not version.can_arrive_in_time(@timing.cutoff, now()) { fail in_doubt(version) }
@@ -261,10 +194,9 @@ fn Keeper.send_version(self, day: Day, seen_number: Int) {
       }
   }
 
-  saved = @folder.change_schedule(day, (edit schedule) => {
+  saved = @book.change(day, (edit schedule) => {
     // An older file would give a number that the operator already has.
     if schedule.history.last_number < seen_number { fail error.other("its file was replaced") }
-    apply_trades(edit schedule, @timing.cutoff, now())
     schedule.issue_if_due(@timing, now())
   })
 
@@ -277,7 +209,7 @@ fn Keeper.send_version(self, day: Day, seen_number: Int) {
   Receipts.record_try(day.date, version.number)
   @operator.submit(document)
   log("{day.date}: sent version {version.number}")
-  _ = @folder.change_schedule(day, (edit schedule) => schedule.history.confirm(version.number))
+  _ = @book.change(day, (edit schedule) => schedule.history.confirm(version.number))
 }
 
 fn in_doubt(version: Version) -> error.Error {
@@ -290,7 +222,7 @@ fn Keeper.settle_expired(self, day: Day, number: Int) -> Schedule {
   has_arrived = @operator.newest_version(day.date) == number
   outcome = if has_arrived { "did arrive" } else { "never arrived" }
   log("{day.date}: version {number} {outcome}")
-  @folder.change_schedule(day, (edit schedule) => {
+  @book.change(day, (edit schedule) => {
     if has_arrived { schedule.history.confirm(number) } else { schedule.history.withdraw(number) }
   })
 }
@@ -303,7 +235,7 @@ fn Keeper.check_records(self, schedule: Schedule, is_due: Bool = false) {
     newest = @operator.newest_version(day.date)
     if newest == history.withdrawn?.number {
       log("{day.date}: version {newest} arrived after all")
-      _ = @folder.change_schedule(day, (edit latest) => latest.history.confirm(newest))
+      _ = @book.change(day, (edit latest) => latest.history.confirm(newest))
     }
 
     Receipts.record_answer(day.date, newest)
@@ -319,7 +251,7 @@ fn Keeper.check_records(self, schedule: Schedule, is_due: Bool = false) {
 // A message is marked as read only after it's recorded. Recording it twice does no harm.
 // One with no id can't be marked and may keep coming, so `unnumbered` has those of the last round.
 fn Keeper.follow_messages(self, edit unnumbered: Set<Text>) {
-  inbox = @operator.messages_after(@folder.existing_overview().last_message)
+  inbox = @operator.messages_after(@book.folder.existing_overview().last_message)
   for text in inbox.unnumbered.difference(unnumbered) {
     @warn_of_ignored("a message with no usable id was ignored: {text.first_bytes(200)}")
   }
@@ -330,20 +262,20 @@ fn Keeper.follow_messages(self, edit unnumbered: Set<Text>) {
       @warn_of_ignored("message {envelope.id} was ignored: {e.reason}")
     }
 
-    @folder.change_overview((edit overview) => overview.last_message = envelope.id)
+    @book.folder.change_overview((edit overview) => overview.last_message = envelope.id)
   }
 }
 
 fn Keeper.warn_of_ignored(self, why: Str) {
   log(why)
-  @folder.change_overview((edit overview) => overview.last_ignored = (now(), why))
+  @book.folder.change_overview((edit overview) => overview.last_ignored = (now(), why))
 }
 
 fn Keeper.record_message(self, envelope: Envelope) {
   message = read_message(envelope.text)
-  day = @folder.schedule(message.day)?.day else fail message.unknown_version()
+  day = @book.read(message.day)?.day else fail message.unknown_version()
   var left_out = 0
-  _ = @folder.change_schedule(day, (edit schedule) => left_out = message.apply_to(edit schedule))
+  _ = @book.change(day, (edit schedule) => left_out = message.apply_to(edit schedule))
   log(message.summary())
   if left_out > 0 {
     entries = left_out.with_noun("entry", "entries")
@@ -354,19 +286,25 @@ fn Keeper.record_message(self, envelope: Envelope) {
 // ## Reminders
 
 fn Keeper.chase_partners(self) {
-  daily = DailyDuty { folder: @folder, market: @market, duty: "chasing partners", pause: slow_tick }
-  daily.run(() => @folder.dates_from(@today()), date => @chase_day(date))
+  daily = DailyDuty {
+    folder: @book.folder,
+    market: @book.market,
+    duty: "chasing partners",
+    pause: slow_tick,
+  }
+
+  daily.run(() => @book.folder.dates_from(@book.today()), date => @chase_day(date))
 }
 
 // A reminder is recorded after it's sent, since one too many is better than none.
 fn Keeper.chase_day(self, date: time.Date) {
-  schedule = @booked_schedule(date) else return
+  schedule = @book.save_trades(date) else return
   due_at = now()
   try_each(due_reminders(schedule, @timing, due_at), reminder => {
     @operator.remind(date, reminder)
     log("{date}: sent the {reminder}")
     chased = schedule.reports[reminder.partner]
-    _ = @folder.change_schedule(
+    _ = @book.change(
       schedule.day,
       (edit latest) => latest.record_reminder(reminder.partner, chased, due_at),
     )

@@ -15,7 +15,7 @@ import tzdata
 import zone
 import ./amounts { Partner, Slot }
 import ./announcer { Announcer }
-import ./book { Book, NettedDays }
+import ./book { Book, Netted, NettedDays }
 import ./cutoffs { Cutoff, Notice }
 import ./failures { FailureBoard, Failures }
 import ./health { Health, health_of }
@@ -90,6 +90,18 @@ RisksOptions is cli.Cli {
   within as "--within SPAN"
 }
 
+// A running keeper gets at its days only through the book, so it never goes by a stale copy of the
+// trades.
+claim never uses StateFolder.schedule except [
+  Book.read,
+  Book.save_trades,
+  Book.change,
+  show_status,
+  risks_on,
+]
+
+claim never uses StateFolder.change_schedule except [Book.change]
+
 // Every version leaves through the one function that has the claims about sending.
 claim never uses Operator.submit except [Keeper.send_version]
 
@@ -117,11 +129,13 @@ fn run(options: RunOptions) {
       and started.timing.gather == options.gather
       and started.timing.chase == options.chase
       and started.timing.resend?.span == options.resend
-      and started.days_ahead == options.days_ahead
+      and started.book.days_ahead == options.days_ahead
   }
 
   claim before Keeper.run(started) {
-    last record_start returned recorded and started.timing.cutoff == recorded
+    last record_start returned recorded
+      and started.timing.cutoff == recorded
+      and started.book.cutoff == recorded
   }
 
   // With --trust-cutoff, just what its own cutoff has closed is closed.
@@ -177,11 +191,10 @@ fn run(options: RunOptions) {
   now = if options.trust_clock { Clock.now() } else { overview.time_at(Clock.now()) }
   cutoff = record_start(folder, overview, options, now)
   keeper = Keeper {
-    folder,
+    book: Book { folder, market, cutoff, days_ahead: options.days_ahead },
     trade_file: options.trades.path(),
     operator: grid_operator,
     receiver: alarm_receiver,
-    market,
     timing: Timing {
       cutoff,
       lead: options.lead,
@@ -189,13 +202,12 @@ fn run(options: RunOptions) {
       chase: options.chase,
       resend: options.resend.map(span => Resend { span, run_began: now }),
     },
-    days_ahead: options.days_ahead,
   }
 
   with Turns = semaphore.Semaphore.new(1),
       Time = SteadyClock(now),
       Failures = FailureBoard(overview.failures),
-      Book = NettedDays(),
+      Netted = NettedDays(),
       Receipts = ReceiptLog(),
       Http = client.new_pool(quiet: true) {
     _ = sockets.until_signal([:int, :term, :hup], 5s, () => keeper.run())
