@@ -1,6 +1,7 @@
 // How trades reach a day. The trade file in force is netted for each day in view, and the amounts
 // are kept in memory. A day's file only has a copy, since it may be replaced or removed. So the
 // running keeper reads and changes its days only through the Book, which puts the amounts in.
+import tasks
 import time
 import zone
 import ./amounts { Amounts }
@@ -52,11 +53,23 @@ pub fn Book.save_trades(self, date: time.Date) -> Schedule? {
       or (last StateFolder.change_schedule returned changed and identical(result, some(changed)))
   }
 
+  Netted.record_check(date, now())
   saved = @folder.schedule(date)
   traded = Netted.traded_on(date) else return saved
   if traded.value == (saved?.traded else Map()) { return saved }
   if saved is none { @folder.remake_days() }
   @change(Day(date, @market), (edit _) => {})
+}
+
+// A day's duties save its trades as they go, but its file may be replaced while they all wait for
+// calls that hang. So this checks any that they've left for 4 s. It runs until it's canceled.
+pub fn Book.watch_files(self) {
+  while tasks.sleep(1s) is :woke {
+    for date in Netted.unchecked_since(now() - 4s) {
+      // The day's next round of sending reports any failure or panic.
+      tasks.isolated(() => { _ = @save_trades(date) }) catch _ {}
+    }
+  }
 }
 
 // ## Reading and changing a day
@@ -83,13 +96,25 @@ fn Book.apply_trades(self, edit schedule: Schedule) {
 
 // ## The amounts in memory
 
-pub shared port Netted = NettedDays { set, keep_only, dates, traded_on }
+pub shared port Netted = NettedDays {
+  set,
+  keep_only,
+  dates,
+  traded_on,
+  record_check,
+  unchecked_since,
+}
 
-pub type NettedDays { by_date: Map<time.Date, Frozen<Amounts>> }
+pub type NettedDays { by_date: Map<time.Date, NettedDay> }
+
+// `checked_at` is when the day's file was last compared with `traded`.
+data NettedDay { traded: Frozen<Amounts>, checked_at: Moment = Moment.epoch() }
 
 pub fn NettedDays.new() -> NettedDays { NettedDays { by_date: Map() } }
 
-fn NettedDays.set(edit self, date: time.Date, traded: Frozen<Amounts>) { @by_date[date] = traded }
+fn NettedDays.set(edit self, date: time.Date, traded: Frozen<Amounts>) {
+  @by_date[date] = NettedDay { traded }
+}
 
 fn NettedDays.keep_only(edit self, dates: List<time.Date>) {
   @by_date.retain((date, _) => dates.has(date))
@@ -98,4 +123,12 @@ fn NettedDays.keep_only(edit self, dates: List<time.Date>) {
 fn NettedDays.dates(self) -> List<time.Date> { @by_date.keys() }
 
 // It's none for a day that has ended, and until this run has taken a trade file.
-fn NettedDays.traded_on(self, date: time.Date) -> Frozen<Amounts>? { @by_date.get(date) }
+fn NettedDays.traded_on(self, date: time.Date) -> Frozen<Amounts>? { @by_date.get(date)?.traded }
+
+fn NettedDays.record_check(edit self, date: time.Date, moment: Moment) {
+  if edit @by_date.get(date) is some(day) { day.checked_at = moment }
+}
+
+fn NettedDays.unchecked_since(self, moment: Moment) -> List<time.Date> {
+  @by_date.filter_map((date, day) => if day.checked_at <= moment { date } else { none })
+}

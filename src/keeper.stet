@@ -46,6 +46,7 @@ fn Keeper.keep_schedules(self) {
 
   _ = tasks.all(
     () => reader.run(),
+    () => @book.watch_files(),
     () => @send_versions(),
     () => {
       var settled = Set<time.Date>()
@@ -94,17 +95,7 @@ fn Keeper.check_days(self) {
 }
 
 fn Keeper.send_versions(self) {
-  @sending().run(
-    () => @book.dates_in_view(),
-    date => tasks.cancel_when(() => @tend_day(date), () => @keep_booked(date)),
-  )
-}
-
-// The day's file may be replaced while a call hangs. Its next round reports any failure here.
-fn Keeper.keep_booked(self, date: time.Date) {
-  while tasks.sleep(slow_tick) is :woke {
-    _ = @book.save_trades(date) catch _ {}
-  }
+  @sending().run(() => @book.dates_in_view(), date => @tend_day(date))
 }
 
 // An outage may have left a version in doubt on a day that has ended. Such a day gets no new

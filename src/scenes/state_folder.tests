@@ -7,9 +7,9 @@ import ../samples { at, today, tomorrow, trade_file }
 import ./fake_operator { FakeOperator }
 import ./stage {
   PauseMs, Small, all_clear, crash_while_sending, daily_purchases, date_after, day_file,
-  expect_warning, heard, listed, purchase, raw_status, received, row_in, run_arguments, saved_day,
-  shown, skip_to, start_agreed, start_at, start_keeper, start_on_hung_share, with_machine,
-  with_receiver, write_trades,
+  expect_warning, heard, listed, mismatch_at, operator_says, purchase, raw_status, received, row_in,
+  run_arguments, saved_day, shown, skip_to, start_agreed, start_at, start_keeper,
+  start_on_hung_share, with_machine, with_receiver, write_trades,
 }
 
 with scenarios, Peers = FakeOperator {}
@@ -228,6 +228,21 @@ test "a day that's removed while the operator is being asked about it isn't numb
     remove_file(day_file)
     wait(15s)
     expect Peers.received.size == 1 and listed().1.contains(lacks_version(1))
+  })
+}
+
+test "a replaced day gets its trades again while both its version and its reminder hang" {
+  pause = each(0..12)
+  with_machine(() => {
+    _ = start_agreed()
+    before = saved_day()
+    Peers.hung_calls = [("GET", today), ("POST", today)]
+    write_trades([purchase(1, "10:00", "10:15", 7)])
+    operator_says(1, mismatch_at(41))
+    wait(1s * pause)
+    write_file(day_file, before)
+    wait(5500ms)
+    expect row_in(raw_status(), "ALPHA") == "7 5 5 pending: not sent"
   })
 }
 
