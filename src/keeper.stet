@@ -6,14 +6,14 @@ import ./amounts { Slot }
 import ./announcer { Announcer }
 import ./book { Book }
 import ./calendar { Day }
+import ./chaser { Chaser }
 import ./daily { DailyDuty }
 import ./documents { outgoing_document }
-import ./duties { log, try_each }
-import ./messages { Unusable, read_message }
-import ./operator { Envelope, Operator }
+import ./duties { log }
+import ./listener { Listener }
+import ./operator { Operator }
 import ./receipts { Receipts }
 import ./receiver { Receiver }
-import ./reminders { due_reminders }
 import ./schedules { Schedule }
 import ./state { StateFolder }
 import ./steady_clock { check_machine_clock, now }
@@ -57,16 +57,8 @@ fn Keeper.keep_schedules(self) {
         () => @settle_past_days(edit settled),
       )
     },
-    () => {
-      var unnumbered = Set<Text>()
-      duties.repeat(
-        @book.folder,
-        "reading messages",
-        slow_tick,
-        () => @follow_messages(edit unnumbered),
-      )
-    },
-    () => @chase_partners(),
+    () => Listener { book: @book, operator: @operator }.run(),
+    () => Chaser { book: @book, operator: @operator, timing: @timing }.run(),
     () => duties.repeat(@book.folder, "keeping time", slow_tick, () => @keep_time()),
   )
 }
@@ -235,69 +227,4 @@ fn Keeper.check_records(self, schedule: Schedule, is_due: Bool = false) {
   if Receipts.newest(day.date) is some(newest) and newest > history.last_number {
     fail error.other("the operator has a version {newest}, which isn't in this state folder")
   }
-}
-
-// ## Messages
-
-// A message is marked as read only after it's recorded. Recording it twice does no harm.
-// One with no id can't be marked and may keep coming, so `unnumbered` has those of the last round.
-fn Keeper.follow_messages(self, edit unnumbered: Set<Text>) {
-  inbox = @operator.messages_after(@book.folder.existing_overview().last_message)
-  for text in inbox.unnumbered.difference(unnumbered) {
-    @warn_of_ignored("a message with no usable id was ignored: {text.first_bytes(200)}")
-  }
-
-  unnumbered = inbox.unnumbered
-  for envelope in inbox.envelopes {
-    @record_message(envelope) catch Unusable(e) {
-      @warn_of_ignored("message {envelope.id} was ignored: {e.reason}")
-    }
-
-    @book.folder.change_overview((edit overview) => overview.last_message = envelope.id)
-  }
-}
-
-fn Keeper.warn_of_ignored(self, why: Str) {
-  log(why)
-  @book.folder.change_overview((edit overview) => overview.last_ignored = (now(), why))
-}
-
-fn Keeper.record_message(self, envelope: Envelope) {
-  message = read_message(envelope.text)
-  day = @book.read(message.day)?.day else fail message.unknown_version()
-  var left_out = 0
-  _ = @book.change(day, (edit schedule) => left_out = message.apply_to(edit schedule))
-  log(message.summary())
-  if left_out > 0 {
-    entries = left_out.with_noun("entry", "entries")
-    @warn_of_ignored("message {envelope.id} had {entries} with no interval of {day.date}")
-  }
-}
-
-// ## Reminders
-
-fn Keeper.chase_partners(self) {
-  daily = DailyDuty {
-    folder: @book.folder,
-    market: @book.market,
-    duty: "chasing partners",
-    pause: slow_tick,
-  }
-
-  daily.run(() => @book.folder.dates_from(@book.today()), date => @chase_day(date))
-}
-
-// A reminder is recorded after it's sent, since one too many is better than none.
-fn Keeper.chase_day(self, date: time.Date) {
-  schedule = @book.save_trades(date) else return
-  due_at = now()
-  try_each(due_reminders(schedule, @timing, due_at), reminder => {
-    @operator.remind(date, reminder)
-    log("{date}: sent the {reminder}")
-    chased = schedule.reports[reminder.partner]
-    _ = @book.change(
-      schedule.day,
-      (edit latest) => latest.record_reminder(reminder.partner, chased, due_at),
-    )
-  })
 }
