@@ -26,6 +26,7 @@ import ./receipts { ReceiptLog, Receipts }
 import ./receiver { Receiver }
 import ./risks { describe_risks, risks_as_json }
 import ./schedules { Schedule }
+import ./sender { Sender }
 import ./state { Overview, StateFolder, Turns }
 import ./status { describe_day }
 import ./steady_clock { SteadyClock, Time }
@@ -103,14 +104,14 @@ claim never uses StateFolder.schedule except [
 claim never uses StateFolder.change_schedule except [Book.change]
 
 // Every version leaves through the one function that has the claims about sending.
-claim never uses Operator.submit except [Keeper.send_version]
+claim never uses Operator.submit except [Sender.send_version]
 
 // And it's made by the one that has the claims about closed quarter hours.
 claim never uses History.issue except [Schedule.issue_if_due]
 
 // A version is given up only where it's proved to have expired.
-claim never uses History.withdraw except [Keeper.settle_expired]
-claim never uses Keeper.settle_expired except [Keeper.tend_day]
+claim never uses History.withdraw except [Sender.settle_expired]
+claim never uses Sender.settle_expired except [Sender.tend_day]
 
 // Every alarm is saved, sent and recorded by the one function that has the claims about that.
 claim never uses Receiver.post except [Announcer.deliver]
