@@ -1,6 +1,5 @@
 // The duty of sending alarms. It only reads what the other duties have found, so they never wait
 // for the receiver.
-import tasks
 import time
 import ./alarms { Outbox, level_changes }
 import ./book { Book }
@@ -21,9 +20,6 @@ pub data Announcer { book: Book, receiver: Receiver? }
 
 // Returns when the task is canceled.
 pub fn Announcer.run(self) {
-  // This leaves time for the first two looks at the trades, but doesn't wait for a share that
-  // hangs.
-  if tasks.sleep(pause) is not :woke { return }
   duties.repeat(@book.folder, duty, pause, retry_pause, () => @send_alarms())
 }
 

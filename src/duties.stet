@@ -24,14 +24,19 @@ pub fn repeat<E: Shown>(
 // Tries the work once, and returns true if it succeeded.
 pub fn attempt<E: Shown>(folder: StateFolder, job: Job, work: fn() fails E) -> Bool {
   failure = failure_of(work)
-  if tasks.is_canceled() { return false }
+  report(folder, job, failure)
+  failure is none
+}
+
+// Records how a try at the job ended. One that was cut short by a cancel shows nothing.
+pub fn report(folder: StateFolder, job: Job, failure: Text?) {
+  if tasks.is_canceled() { return }
   if Failures.report(job, failure) {
     log("{job.duty}: {job.describe(failure else "working again")}")
   }
 
   // If the disk won't take the failure, it's in the log, and any duty's next round tries again.
   publish_failures(folder) catch _ {}
-  failure is none
 }
 
 fn publish_failures(folder: StateFolder) {
@@ -56,7 +61,8 @@ pub fn try_each<T: Shown, E: Shown>(items: [T], work: concurrent fn(T) fails E) 
   if not reasons.is_empty() { fail SomeFailed { reasons } }
 }
 
-fn failure_of<E: Shown>(work: fn() fails E) -> Text? {
+// Tries the work, and returns the reason if it fails.
+pub fn failure_of<E: Shown>(work: fn() fails E) -> Text? {
   work() catch e { return "{e}" }
   none
 }

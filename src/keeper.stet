@@ -1,4 +1,4 @@
-// The running keeper. Each of its duties is a task, so a slow one doesn't hold up the others.
+// Starts the keeper's duties. Each is a task, so a slow one doesn't hold up the others.
 import tasks
 import ./announcer { Announcer }
 import ./book { Book }
@@ -10,7 +10,7 @@ import ./receiver { Receiver }
 import ./sender { Sender }
 import ./steady_clock { check_machine_clock, now }
 import ./timing { Timing }
-import ./trade_reader { TradeReader }
+import ./trade_reader { TradeReader, first_looks_span }
 
 const heartbeat_pause = 5s
 
@@ -22,26 +22,36 @@ pub data Keeper {
   timing: Timing,
 }
 
-// Returns when the task is canceled.
+// This is all that happens at a start. Returns when the task is canceled.
 pub fn Keeper.run(self) {
-  alarms = Announcer { book: @book, receiver: @receiver }
-  _ = tasks.all(() => @keep_schedules(), () => alarms.run())
-}
+  // The duties go by the options that the keeper was given.
+  claim before Sender.run(started) { started.timing == @timing and started.book == @book }
+  claim before Chaser.run(started) { started.timing == @timing and started.book == @book }
 
-fn Keeper.keep_schedules(self) {
-  // The trades may have changed while no keeper ran, so they get their two looks before anything is
-  // sent.
-  sender = Sender { book: @book, operator: @operator, timing: @timing }
   var reader = TradeReader(@book, @trade_file)
-  tasks.cancel_when(() => reader.take_first_looks(), () => sender.check_days())
+  sender = Sender { book: @book, operator: @operator, timing: @timing }
+  listener = Listener { book: @book, operator: @operator }
+  chaser = Chaser { book: @book, operator: @operator, timing: @timing }
+  announcer = Announcer { book: @book, receiver: @receiver }
 
   _ = tasks.all(
-    () => reader.run(),
-    () => @book.watch_files(),
-    () => sender.run(),
-    () => Listener { book: @book, operator: @operator }.run(),
-    () => Chaser { book: @book, operator: @operator, timing: @timing }.run(),
-    () => duties.repeat(@book.folder, "keeping time", heartbeat_pause, () => @keep_time()),
+    () => {
+      // The trades may have changed while no keeper ran, so they're read before anything is sent.
+      // That can hang, so meanwhile the operator is asked whether the state folder is a backup.
+      tasks.cancel_when(() => reader.take_first_looks(), () => sender.check_days())
+
+      // Then the duties begin.
+      _ = tasks.all(
+        () => reader.run(),
+        () => @book.watch_files(),
+        () => sender.run(),
+        () => listener.run(),
+        () => chaser.run(),
+        () => duties.repeat(@book.folder, "keeping time", heartbeat_pause, () => @keep_time()),
+      )
+    },
+    // Alarms leave time for the trades to be read too, but don't wait for a share that hangs.
+    () => if tasks.sleep(first_looks_span) is :woke { announcer.run() },
   )
 }
 

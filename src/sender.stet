@@ -25,14 +25,12 @@ fn Sender.sending(self) -> DailyDuty {
   DailyDuty { folder: @book.folder, market: @book.market, duty: "sending versions", pause }
 }
 
-// Warns of a backup even while the first looks at the trades hang. It runs until it's canceled.
+// Warns of a state folder that's behind the operator, and sends nothing. Returns when the task is
+// canceled.
 pub fn Sender.check_days(self) {
-  @sending().run(
+  @sending().prepare(
     () => @book.dates_in_view(),
-    date => {
-      @check_records(@book.read(date) else Schedule { day: Day(date, @book.market) })
-      _ = tasks.sleep(forever)  // Nothing has been sent, so this mustn't end the day's failure.
-    },
+    date => @check_records(@book.read(date) else Schedule { day: Day(date, @book.market) }),
   )
 }
 

@@ -9,6 +9,9 @@ import ./trade_watch { TradeWatch }
 const job = Job { duty: "reading trades" }
 const pause = 1s  // Without one, any file would seem steady.
 
+// The first looks are over well within this time, unless the file's disk is slow.
+pub const first_looks_span = pause * 2
+
 pub type TradeReader {
   book: Book,
   watch: TradeWatch,
