@@ -4,8 +4,8 @@ import queue
 import tasks
 import time
 import zone
-import ./failures { Failures, Job }
 import ./duties
+import ./failures { Failures, Job }
 import ./state { StateFolder }
 import ./steady_clock { now }
 

@@ -11,10 +11,10 @@ import ./duties { log }
 import ./operator { Operator }
 import ./receipts { Receipts }
 import ./schedules { Schedule }
+import ./state { StateFolder }
 import ./steady_clock { now }
 import ./timing { Timing }
 import ./versions { Version, amount_after }
-import ./state
 
 const pause = 1s
 const settling_pause = 5s
@@ -30,7 +30,11 @@ fn Sender.sending(self) -> DailyDuty {
 pub fn Sender.check_days(self) {
   @sending().prepare(
     () => @book.dates_in_view(),
-    date => @check_records(@book.read(date) else Schedule { day: Day(date, @book.market) }),
+    date => {
+      schedule = @book.read(date) else Schedule { day: Day(date, @book.market) }
+      known = Receipts.newest(date, schedule.history.last_number)
+      refuse_if_behind(schedule, known else @ask_for_newest(schedule))
+    },
   )
 }
 
@@ -62,7 +66,10 @@ fn Sender.settle_past_days(self, edit settled: Set<time.Date>) {
   }
 }
 
-// Retries or settles the day's outgoing version, or sends a new one if it's due.
+// ## When a day may be sent
+
+// One round of a day, which decides whether a version goes. The rounds begin once the first looks
+// at the trades are over.
 fn Sender.tend_day(self, date: time.Date) {
   // A version that may still be on its way is never given up.
   claim before Sender.settle_expired(_, _, number) {
@@ -74,13 +81,23 @@ fn Sender.tend_day(self, date: time.Date) {
   }
 
   var schedule = @book.save_trades(date) else Schedule { day: Day(date, @book.market) }
+
+  // A version that has expired is settled first, since the next builds on what really arrived.
   if schedule.history.outgoing is some(version) and now() >= version.valid_until {
     schedule = @settle_expired(schedule.day, version.number)
   }
 
   is_due = schedule.is_version_due(@timing, now())
-  if date >= @book.today() { @check_records(schedule, is_due) }
 
+  // A scheduled day's file has to have all that the operator has. Its last answer will do, except
+  // for a new version. Once the file is known to be behind, only another file can help.
+  if date >= @book.today() {
+    known = Receipts.newest(date, schedule.history.last_number)
+    if known is some(newest) { refuse_if_behind(schedule, newest) }
+    if known is none or is_due { refuse_if_behind(schedule, @ask_for_newest(schedule)) }
+  }
+
+  // An outgoing version is retried while it can arrive in time, and a new one goes when it's due.
   if schedule.history.outgoing is some(version) {
     if not version.can_arrive_in_time(@timing.cutoff, now()) { fail in_doubt(version) }
   } else if not is_due {
@@ -90,12 +107,14 @@ fn Sender.tend_day(self, date: time.Date) {
   @send_version(schedule.day, schedule.history.last_number)
 }
 
+// ## Sending and settling a version
+
 // Sends the outgoing version, after issuing one if it's due. `seen_number` is the day's last
 // number as this round found it.
 fn Sender.send_version(self, day: Day, seen_number: Int) {
   // Only a version that's on disk is sent, so a restart can't give its number to another.
   claim before Operator.submit(_, sent) {
-    last state.StateFolder.change_schedule returned kept
+    last StateFolder.change_schedule returned kept
       and kept.history.outgoing is some(issued)
       and sent.version == issued.number
       and every series in sent.series { documents.says_newest(series, day, kept.history) }
@@ -103,12 +122,10 @@ fn Sender.send_version(self, day: Day, seen_number: Int) {
 
   // It goes to its own day, and leaves out no partner.
   claim before Operator.submit(_, sent) {
-    sent.day == day.date
-      and last state.StateFolder.change_schedule returned kept
-      and every slot: Slot {
-        kept.history.newest_amount(slot) == 0
-          or sent.series.any(series => series.partner == slot.partner)
-      }
+    sent.day == day.date and last StateFolder.change_schedule returned kept and every slot: Slot {
+      kept.history.newest_amount(slot) == 0
+        or sent.series.any(series => series.partner == slot.partner)
+    }
   }
 
   // It's sent only while it has more than 30 s left.
@@ -118,7 +135,7 @@ fn Sender.send_version(self, day: Day, seen_number: Int) {
 
   // And only while it can beat each cutoff that it races.
   claim before Operator.submit(_, _) {
-    last state.StateFolder.change_schedule returned kept
+    last StateFolder.change_schedule returned kept
       and kept.history.outgoing is some(issued)
       and last now returned moment
       and issued.can_arrive_in_time(@timing.cutoff, moment)
@@ -127,7 +144,7 @@ fn Sender.send_version(self, day: Day, seen_number: Int) {
   // Whatever it alters, other than by putting an amount back, is still open by this run's cutoff,
   // and it expires before that closes.
   claim before Operator.submit(_, sent) {
-    last state.StateFolder.change_schedule returned kept
+    last StateFolder.change_schedule returned kept
       and kept.history.outgoing is some(issued)
       and last now returned moment
       and every slot: Slot {
@@ -172,21 +189,27 @@ fn Sender.settle_expired(self, day: Day, number: Int) -> Schedule {
   })
 }
 
+// ## Checking the state folder against the operator
+
+// Returns the newest version that the operator has of this day.
+fn Sender.ask_for_newest(self, schedule: Schedule) -> Int {
+  newest = @operator.newest_version(schedule.day.date)
+  if newest == schedule.history.withdrawn?.number { @confirm_late_arrival(schedule.day, newest) }
+
+  // This comes last, so that the operator is asked again if that save fails.
+  Receipts.record_answer(schedule.day.date, newest)
+  newest
+}
+
+fn Sender.confirm_late_arrival(self, day: Day, number: Int) {
+  log("{day.date}: version {number} arrived after all")
+  _ = @book.change(day, (edit schedule) => schedule.history.confirm(number))
+}
+
 // With a new state folder, or one from a backup, we couldn't repeat the closed quarter hours, or
 // tell what's agreed.
-fn Sender.check_records(self, schedule: Schedule, is_due: Bool = false) {
-  Schedule { day, history, .. } = schedule
-  if Receipts.needs_asking(day.date, history.last_number, is_due) {
-    newest = @operator.newest_version(day.date)
-    if newest == history.withdrawn?.number {
-      log("{day.date}: version {newest} arrived after all")
-      _ = @book.change(day, (edit latest) => latest.history.confirm(newest))
-    }
-
-    Receipts.record_answer(day.date, newest)
-  }
-
-  if Receipts.newest(day.date) is some(newest) and newest > history.last_number {
+fn refuse_if_behind(schedule: Schedule, newest: Int) {
+  if newest > schedule.history.last_number {
     fail error.other("the operator has a version {newest}, which isn't in this state folder")
   }
 }
