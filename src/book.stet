@@ -89,6 +89,15 @@ pub fn Book.change<E>(self, day: Day, change: fn(edit Schedule) fails E) -> Sche
   })
 }
 
+// Saves a fact that doesn't depend on the trades, such as a verdict. Comparing the amounts at each
+// one would slow a burst of messages or reminders.
+pub fn Book.record<E>(self, day: Day, fact: fn(edit Schedule) fails E) {
+  _ = @folder.change_schedule(day, fact)
+}
+
+// Returns the day, if it has a schedule.
+pub fn Book.saved_day(self, date: time.Date) -> Day? { @folder.schedule(date)?.day }
+
 fn Book.apply_trades(self, edit schedule: Schedule) {
   traded = Netted.traded_on(schedule.day.date) else return
   if traded.value != schedule.traded { schedule.set_traded(traded.value, @cutoff, now()) }

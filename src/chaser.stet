@@ -26,7 +26,7 @@ fn Chaser.chase_day(self, date: time.Date) {
     @operator.remind(date, reminder)
     log("{date}: sent the {reminder}")
     chased = schedule.reports[reminder.partner]
-    _ = @book.change(
+    @book.record(
       schedule.day,
       (edit latest) => latest.record_reminder(reminder.partner, chased, due_at),
     )

@@ -40,9 +40,9 @@ fn Listener.warn_of_ignored(self, why: Str) {
 
 fn Listener.record_message(self, envelope: Envelope) {
   message = read_message(envelope.text)
-  day = @book.read(message.day)?.day else fail message.unknown_version()
+  day = @book.saved_day(message.day) else fail message.unknown_version()
   var left_out = 0
-  _ = @book.change(day, (edit schedule) => left_out = message.apply_to(edit schedule))
+  @book.record(day, (edit schedule) => left_out = message.apply_to(edit schedule))
   log(message.summary())
   if left_out > 0 {
     entries = left_out.with_noun("entry", "entries")

@@ -97,11 +97,13 @@ claim never uses StateFolder.schedule except [
   Book.read,
   Book.save_trades,
   Book.change,
+  Book.record,
+  Book.saved_day,
   show_status,
   risks_on,
 ]
 
-claim never uses StateFolder.change_schedule except [Book.change]
+claim never uses StateFolder.change_schedule except [Book.change, Book.record]
 
 // Every version leaves through the one function that has the claims about sending.
 claim never uses Operator.submit except [Sender.send_version]

@@ -171,7 +171,7 @@ fn Sender.send_version(self, day: Day, seen_number: Int) {
   Receipts.record_try(day.date, version.number)
   @operator.submit(document)
   log("{day.date}: sent version {version.number}")
-  _ = @book.change(day, (edit schedule) => schedule.history.confirm(version.number))
+  @book.record(day, (edit schedule) => schedule.history.confirm(version.number))
 }
 
 fn in_doubt(version: Version) -> error.Error {
@@ -203,7 +203,7 @@ fn Sender.ask_for_newest(self, schedule: Schedule) -> Int {
 
 fn Sender.confirm_late_arrival(self, day: Day, number: Int) {
   log("{day.date}: version {number} arrived after all")
-  _ = @book.change(day, (edit schedule) => schedule.history.confirm(number))
+  @book.record(day, (edit schedule) => schedule.history.confirm(number))
 }
 
 // With a new state folder, or one from a backup, we couldn't repeat the closed quarter hours, or
