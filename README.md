@@ -133,7 +133,7 @@ Each proof is about one step, from the state as it was loaded and the time as it
 - Reading the operator's messages, and saving a mismatch report or the entries of a partial rejection. The rules go by what was saved.
 - The text and the JSON that are printed or sent.
 
-REVIEWS.md has cases in which the saved trades were stale, and versions, messages or warnings were late.
+The known limits below include cases in which the saved trades were stale, and versions, messages or warnings were late.
 
 | Versions | Where it stops |
 |-|-|
@@ -182,3 +182,31 @@ The whole program runs against a fake operator that checks each version, and a f
 test/run.sh runs the built program with 100,000 trades, and alarms for 12,800 quarter hours. test/resend.sh has it repeat a version of that size. By hand, a million trades with 200 partners over 32 days were sent within 10 seconds, in 550 MB, with each trade lasting a whole day. With 200 partners, 44,600 items went out as 45 alarms in 3 seconds. Each alarm is made afresh, so with 60 full rejected versions of a day they went at about two a second.
 
 Repeats are kept like other versions, so a long silence slows whatever looks at that day. With 200 partners and 8,640 repeats, which is 24 hours of `--resend 10s`, a repeat went at most 2 seconds late, and `status` and `risks` took a second. Each alarm took up to a second too, with `--warn 48h`. Those times grow with the count of repeats.
+
+## Known limits
+In these cases `risks` can exit with 0 over a wrong amount.
+- An operator that has lost our versions isn't noticed, as after a move from a test system to the real one. What was agreed stays agreed and isn't sent again, and the new operator's messages go unread until their ids pass the old one's.
+- A rewrite of the trade file in place that keeps its size and time is missed, as by `cp -p` from a file with the same time. The old amount stays agreed.
+- A mismatch report about an older version than the partner's last report is dropped with no warning, even if it came later and the versions say the same. The amount stays agreed, and nobody is reminded.
+- A mismatch doesn't come back when the trade does. If we change to the partner's amount and then back, and both are accepted, ours is agreed until the operator reports it again.
+- Trades that come while the keeper is down over midnight never reach the day that ended. Its old amounts stay agreed, nothing is shown as missed, and no alarm goes.
+- A trade file that loses a trade every second is never taken, even if each copy is whole. For the first 30 seconds the old amounts stay agreed, with no warning.
+- A trade file that hangs at a start is warned of only after 25 seconds. Until then the last run's amounts stay agreed.
+- A restart on a trade file that's appended to twice a second goes by the old trades for 11 seconds, with no warning.
+
+In these cases an amount can miss its cutoff.
+- A large round of reminders holds up versions, with no warning. With 200 partners over 31 days, a change waited for 14 seconds or more, and one missed its cutoff.
+- A burst of messages is read slowly, and verdicts wait behind it with no warning. For a day of 60 full versions with 200 partners, 201 messages took over two minutes, and a new state folder takes longer still to skip years of old messages.
+- A version isn't retried in the last 30 seconds before it expires, and nothing replaces it then. A quarter hour that closes in that time is too late, even if the operator was back.
+- After `--trust-clock`, an undelivered version from while the clock was ahead blocks its day until it arrives or expires, which can take hours. The status does warn.
+- A rejected amount is never offered again if its version went within `--chase` of the cutoff. Reminders have a last call at `--lead`, but offers don't.
+- Without `--resend`, one unanswered version ends the offers of a rejected amount.
+- The keeper can undo a late acceptance. If an amount is rejected, is offered again and closes unanswered, the next version puts it back, even if the operator then accepts the offer.
+- A version that was given up, and turns up after its replacement was issued, is undone by that replacement even past its cutoff. The status says that it never arrived, and warns only of an ignored message.
+- A log that nobody reads, such as a full pipe, stops all versions and alarms. The status warns after 30 seconds.
+
+There are four more.
+- One bad message can hold up every day's verdicts, with a warning: one about a day whose file is damaged, or one with `NaN` or a raw tab in a string. A damaged day also makes `status` and `risks` list no day at all, unless `--day` names another.
+- Copying a state folder back can repeat alarm ids, and a new folder starts them again at 1. A receiver that drops the ids that it has had would drop those alarms.
+- A long reason for a rejection is copied into every row and item, so one of 206 KB made an alarm of 43 MB. A receiver that refuses that size holds up all later alarms.
+- The built-in zone rules differ from Python's for Havana and Casablanca in 2027. Nobody has checked which is the law.
