@@ -27,7 +27,6 @@
 - Once a day has ended, the trade file no longer changes it, but late messages do.
 
 ### Versions
-- A quarter hour counts as closed from 30 seconds before its cutoff, which is the time allowed for a call to arrive.
 - A day's first version goes at once. A day with nothing to declare gets none, and no version goes just to put a closed amount back.
 - The keeper asks for each scheduled day's newest version at a start, when the day comes into view, before each new version, and when the day's file lacks a version that this run has sent. Until the operator has answered, "sending versions" fails for that day, even if it has no trades, and nothing is sent or retried for it.
 - An unconfirmed version is retried each second. It expires after two minutes, or at the first cutoff that it races with a change or with a rejected amount that it offers again. If a restart's longer `--cutoff` would close one of those before it expires, it isn't retried, and its replacement waits for it to expire.
