@@ -13,6 +13,8 @@ import ./state { StateFolder }
 import ./steady_clock { now }
 import ./trades { Trade, net }
 
+const longest_unchecked = 5s
+
 pub data Book { folder: StateFolder, market: zone.Zone, cutoff: Cutoff, days_ahead: Size }
 
 pub fn Book.today(self) -> time.Date { @market.to_local(now()).date }
@@ -62,10 +64,10 @@ pub fn Book.save_trades(self, date: time.Date) -> Schedule? {
 }
 
 // A day's duties save its trades as they go, but its file may be replaced while they all wait for
-// calls that hang. So this checks any that they've left for 4 s. It runs until it's canceled.
+// calls that hang. So this checks any that they've left for too long. It runs until it's canceled.
 pub fn Book.watch_files(self) {
-  while tasks.sleep(1s) is :woke {
-    for date in Netted.unchecked_since(now() - 4s) {
+  while tasks.sleep((Netted.oldest_check() else now()) + longest_unchecked - now()) is :woke {
+    for date in Netted.unchecked_since(now() - longest_unchecked) {
       // The day's next round of sending reports any failure or panic.
       tasks.isolated(() => { _ = @save_trades(date) }) catch _ {}
     }
@@ -111,6 +113,7 @@ pub shared port Netted = NettedDays {
   dates,
   traded_on,
   record_check,
+  oldest_check,
   unchecked_since,
 }
 
@@ -137,6 +140,8 @@ fn NettedDays.traded_on(self, date: time.Date) -> Frozen<Amounts>? { @by_date.ge
 fn NettedDays.record_check(edit self, date: time.Date, moment: Moment) {
   if edit @by_date.get(date) is some(day) { day.checked_at = moment }
 }
+
+fn NettedDays.oldest_check(self) -> Moment? { @by_date.map((_, day) => day.checked_at).min() }
 
 fn NettedDays.unchecked_since(self, moment: Moment) -> List<time.Date> {
   @by_date.filter_map((date, day) => if day.checked_at <= moment { date } else { none })
