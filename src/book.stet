@@ -23,11 +23,12 @@ pub fn Book.today(self) -> time.Date { @market.to_local(now()).date }
 pub fn Book.dates_in_view(self) -> List<time.Date> {
   closing = @market.to_local(now() + @cutoff.notice).date
   last = closing.plus_days(@days_ahead) else panic("the clock is at the end of the year 9999")
-  var dates = @today().through(last)
+  today = @today()
+  var dates = today.through(last)
 
   // An earlier run may have looked further ahead. Such a day stays in view if its file is removed.
   for date in @folder.dates() + Netted.dates() {
-    if date >= @today() { dates.push_unique(date) }
+    if date >= today { dates.push_unique(date) }
   }
 
   dates
